@@ -1,0 +1,1 @@
+// Finds sweeping solar radio bursts in a stream of spectra.

@@ -1,0 +1,8 @@
+// A rectangle of the stream. Rows are numbered from 0 in the order that they were pushed, and
+// channels from 0 in the order that they have in a row. Both ends are included.
+pub data Area { first_row: Size, last_row: Size, first_channel: Size, last_channel: Size }
+  where first_row <= last_row and first_channel <= last_channel
+
+pub fn Area.row_count(self) -> Int { @last_row - @first_row + 1 }
+
+pub fn Area.channel_count(self) -> Int { @last_channel - @first_channel + 1 }

@@ -6,3 +6,7 @@ pub data Area { first_row: Size, last_row: Size, first_channel: Size, last_chann
 pub fn Area.row_count(self) -> Int { @last_row - @first_row + 1 }
 
 pub fn Area.channel_count(self) -> Int { @last_channel - @first_channel + 1 }
+
+pub fn Area.has(self, row: Int, channel: Int) -> Bool {
+  @first_row <= row <= @last_row and @first_channel <= channel <= @last_channel
+}

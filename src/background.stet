@@ -1,0 +1,97 @@
+// Learns what each channel reads when the sun is quiet.
+//
+// A burst is only known once it has ended, so learning runs behind the stream. The finder hands
+// over a row when no ridge that's still open could include it, and names each burst before that.
+
+import ./area { Area }
+import ./settings { Settings }
+import ./stats { Estimate }
+
+// The estimates are worked out again this many times while a channel's readings are all replaced.
+const estimates_per_window = 4
+
+pub type Background {
+  settings: Settings,
+  // For each channel, the latest readings that were outside every burst, oldest first.
+  pub readonly quiet: List<Deque<F32>>,
+  // This has an item for each channel, or is empty until enough rows have been learned.
+  pub readonly estimates: List<Estimate> = [],
+  // The row that's to be learned next.
+  pub readonly next_row: Size = 0,
+  next_estimate_row: Size,
+  // The bursts whose rows haven't all gone by.
+  bursts_ahead: List<Area> = [],
+  // Every burst that was ever named.
+  pub readonly bursts: ProofOnly<List<Area>> = proof_only([]),
+}
+  claim every area in @bursts { area.last_row < @next_row or @bursts_ahead.has(area) }
+  claim every area in @bursts_ahead { @bursts.has(area) }
+
+pub fn Background.new(channel_count: Size, settings: Settings) -> Background {
+  Background {
+    settings,
+    quiet: List.filled(channel_count, Deque<F32>()),
+    next_estimate_row: settings.background_rows,
+  }
+}
+
+// Keeps a burst's readings out of the background. None of its rows may have been learned yet.
+pub fn Background.leave_out(edit self, burst: Area) {
+  require burst.first_row >= @next_row
+  claim @bursts == old @bursts + [burst]
+  claim identical(@quiet, old @quiet) and @next_row == old @next_row
+
+  @bursts_ahead.push(burst)
+  @bursts = proof_only(@bursts + [burst])
+}
+
+// Learns from the readings of `next_row`.
+pub fn Background.learn(edit self, readings: [F32]) {
+  require readings.size == @quiet.size
+  claim @next_row == old @next_row + 1 and @bursts == old @bursts
+  claim @quiet.size == (old @quiet).size
+
+  // A reading inside a burst leaves its channel as it was, and any other is learned.
+  claim every channel in 0..@quiet.size {
+    if @bursts.any(area => area.has(old @next_row, channel)) {
+      identical(@quiet[channel], (old @quiet)[channel])
+    } else {
+      identical(@quiet[channel].last(), some(readings[channel]))
+    }
+  }
+
+  row = @next_row
+  bursts_here = @bursts_ahead.filter(area => area.first_row <= row <= area.last_row)
+  for channel, reading in readings {
+    if bursts_here.any(area => area.has(row, channel)) { continue }
+    edit quiet = @quiet[channel]
+    if quiet.size >= @settings.background_rows { quiet.pop_front() }
+    quiet.push_back(reading)
+  }
+
+  @bursts_ahead.retain(area => area.last_row > row)
+  @next_row += 1
+}
+
+// Works out the estimates again, if enough rows have been learned since the last time.
+pub fn Background.update_estimates(edit self) {
+  claim identical(@quiet, old @quiet) and @next_row == old @next_row and @bursts == old @bursts
+
+  if @next_row < @next_estimate_row { return }
+  @next_estimate_row = @next_row + @settings.background_rows / estimates_per_window
+  @estimates = @quiet.map(readings => {
+    found = stats.estimate(readings.map(reading => F64(reading)))
+    Estimate { ..found, noise: max(found.noise, @settings.min_noise) }
+  })
+}
+
+// Says which of a row's readings are bright. None are until the background is known.
+pub fn Background.find_bright(self, readings: [F32]) -> List<Bool> {
+  claim result.size == readings.size
+
+  if @estimates.is_empty() { return List.filled(readings.size, false) }
+  List.filled_by(readings.size, channel => {
+    estimate = @estimates[channel]
+    F64(readings[channel]) - estimate.level > @settings.threshold * estimate.noise
+  })
+}

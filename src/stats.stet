@@ -1,0 +1,27 @@
+// Statistics that a few wild values can't move.
+
+import sorted
+
+// Of an even count of values, this is halfway between the middle two.
+pub fn median(take values: List<F64>) -> F64 {
+  require values.size > 0
+
+  middle = values.size / 2
+  sorted.select_nth(edit values, middle, (a, b) => a < b)
+  if values.size % 2 == 1 { return values[middle] }
+  below = values[..middle].max() else panic("an even count is at least two")
+  (below + values[middle]) / 2.0
+}
+
+// The usual value of some readings, and their standard deviation around it.
+pub data Estimate { level: F64, noise: F64 }
+
+// The standard deviation of normal noise is this many times its median deviation.
+const deviations_per_median = 1.4826
+
+pub fn estimate(values: [F64]) -> Estimate {
+  require values.size > 0
+
+  level = median(values)
+  Estimate { level, noise: deviations_per_median * median(values.map(x => (x - level).abs())) }
+}

@@ -10,3 +10,13 @@ pub fn Area.channel_count(self) -> Int { @last_channel - @first_channel + 1 }
 pub fn Area.has(self, row: Int, channel: Int) -> Bool {
   @first_row <= row <= @last_row and @first_channel <= channel <= @last_channel
 }
+
+// The smallest area that holds both.
+pub fn Area.around(self, other: Area) -> Area {
+  Area {
+    first_row: min(@first_row, other.first_row),
+    last_row: max(@last_row, other.last_row),
+    first_channel: min(@first_channel, other.first_channel),
+    last_channel: max(@last_channel, other.last_channel),
+  }
+}

@@ -1,0 +1,43 @@
+// A ridge is a set of bright readings that are linked across rows and channels.
+
+import ./area { Area }
+
+// Neighboring bright channels in one row. Both ends are included.
+pub data Span { row: Size, first: Size, last: Size } where first <= last
+
+pub fn Span.area(self) -> Area {
+  Area { first_row: @row, last_row: @row, first_channel: @first, last_channel: @last }
+}
+
+// Returns the runs of channels in `first..=last` that pass a test, in order.
+pub fn spans_where(row: Size, first: Size, last: Size, is_lit: fn(Size) -> Bool) -> List<Span> {
+  var spans = List<Span>()
+  for channel in first..last + 1 {
+    if not is_lit(channel) { continue }
+    if edit spans.last() is some(span) and span.last + 1 == channel {
+      span.last = channel
+    } else {
+      spans.push(Span { row, first: channel, last: channel })
+    }
+  }
+
+  spans
+}
+
+pub data Ridge {
+  // These are in no particular order.
+  spans: List<Span>,
+  // The smallest area that holds the spans.
+  area: Area,
+  // It was ended while it could still have gone on.
+  is_cut_short: Bool = false,
+}
+
+pub fn Ridge.of(span: Span) -> Ridge { Ridge { spans: [span], area: span.area() } }
+
+pub fn Ridge.absorb(edit self, take other: Ridge) {
+  // Moving the shorter list keeps a long ridge from being copied at every row.
+  if other.spans.size > @spans.size { swap(edit @spans, edit other.spans) }
+  @area = @area.around(other.area)
+  @spans.append(other.spans)
+}

@@ -1,0 +1,79 @@
+import ./area { Area }
+import ./pictures { spans_of }
+import ./ridge { Ridge }
+import ./settings { Settings }
+
+const tight = Settings { ..Settings.standard(1.0, 0.0), gap_rows: 1, gap_channels: 1 }
+
+// In a picture, a | marks a masked channel.
+fn ridges_in(picture: [Text], settings: Settings = tight) -> List<Ridge> {
+  var tracer = Tracer.new(settings), ridges = List<Ridge>()
+  for row, line in picture {
+    ridges.append(tracer.advance(row, spans_of(row, line), line.bytes.map(b => b == '|')))
+  }
+
+  ridges + tracer.finish()
+}
+
+test "a ridge ends once it has been dark for longer than the gap" {
+  [ridge] = ridges_in(["##..", ".##.", "....", "...#", "....", "...."]) else panic("one ridge")
+  expect ridge.area == Area { first_row: 0, last_row: 3, first_channel: 0, last_channel: 3 }
+  expect not ridge.is_cut_short
+  expect ridges_in(["#", ".", ".", "#"]).map(each => each.is_cut_short) == [false, true]
+}
+
+test "a ridge skips a few dark channels, and any number of masked ones" {
+  expect ridges_in(["#...", "..#."]).size == 1
+  expect ridges_in(["#...", "...#"]).size == 2
+  expect ridges_in(["#||||||.", ".||||||#"]).size == 1
+  expect ridges_in(["#|||.|||#"]).size == 1
+}
+
+test "ridges that meet become one" {
+  ridges = ridges_in(["#......#", ".#....#.", "..####.."])
+  expect ridges.map(ridge => ridge.spans.size) == [5]
+}
+
+test "a ridge is cut short at the longest length" {
+  ridges = ridges_in(List.filled(7, "#"), Settings { ..tight, max_burst_rows: 3 })
+  expect ridges.map(ridge => ridge.area.row_count()) == [3, 3, 1]
+  expect ridges.all(ridge => ridge.is_cut_short)
+}
+
+type Row = Int where 0 <= it < 12
+type Channel = Int where 0 <= it < 12
+
+// The plain version gives each reading the least label of those near it, until nothing changes.
+fn plain_labels(cells: [(Row, Channel)]) -> List<Int> {
+  var labels = List.filled_by(cells.size, i => Int(i))
+  for _ in cells {
+    for i, a in cells {
+      for j, b in cells {
+        if (a.0 - b.0).abs() <= 2 and (a.1 - b.1).abs() <= 2 {
+          labels[i] = min(labels[i], labels[j])
+        }
+      }
+    }
+  }
+
+  labels
+}
+
+test "readings share a ridge just when a chain of near ones joins them" (
+  cells: List<(Row, Channel)>,
+) {
+  picture = List.filled_by(12, row => {
+    List.filled_by(12, channel => if cells.has((row, channel)) { "#" } else { "." }).join("")
+  })
+
+  ridges = ridges_in(picture)
+  owners = cells.map(((row, channel)) => {
+    ridges.find_where(ridge => ridge.spans.any(span => span.area().has(row, channel)))
+  })
+
+  labels = plain_labels(cells)
+  for i, owner in owners {
+    expect owner is not none
+    for j in 0..i { expect (owner == owners[j]) == (labels[i] == labels[j]) }
+  }
+}

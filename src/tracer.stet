@@ -7,11 +7,12 @@ import ./settings { Settings }
 // A ridge takes in any span that lights one of these channels, up to and including `last_row`.
 data Reach { first: Size, last: Size, last_row: Int }
 
-// A ridge that may still grow.
-type Trail { ridge: Ridge, reaches: List<Reach> }
+// A ridge that may still grow. `start` is a span from its first row.
+type Trail { ridge: Ridge, start: Span, reaches: List<Reach> }
 
 fn Trail.absorb(edit self, take other: Trail) {
-  Trail { ridge, reaches } = take other
+  Trail { ridge, start, reaches } = take other
+  if start.row < @start.row { @start = start }
   @ridge.absorb(ridge)
   @reaches.append(reaches)
 }
@@ -46,7 +47,10 @@ pub fn Tracer.advance(edit self, row: Size, spans: [Span], is_masked: [Bool]) ->
   }
 
   for i, span in spans {
-    join(edit joining[groups.find(i)], Trail { ridge: Ridge.of(span), reaches: [reaches[i]] })
+    edit group = joining[groups.find(i)]
+    start = group?.start else span
+    crossings = crossings_of(span, reaches[i], start, is_masked, @settings)
+    join(edit group, Trail { ridge: Ridge.of(span), start, reaches: crossings + [reaches[i]] })
   }
 
   for group in take joining {
@@ -105,6 +109,39 @@ fn reach_of(span: Span, is_masked: [Bool], settings: Settings) -> Reach {
     last: step_from(span.last, 1, steps, is_masked),
     last_row: span.row + settings.gap_rows + 1,
   }
+}
+
+// A ridge's pace is only known once its middle has moved this many channels.
+const min_channels_moved = 2
+
+// Bursts slow down as they fall, so a ridge is given this many times as long as its pace suggests.
+const crossing_allowance = 3
+
+// A slow ridge is out of sight for many rows while it's behind masked channels. For each side of a
+// span that has some, this returns a reach that lasts until the ridge should have crossed them.
+fn crossings_of(
+  span: Span,
+  reach: Reach,
+  start: Span,
+  is_masked: [Bool],
+  settings: Settings,
+) -> List<Reach> {
+  moved = (span.first + span.last - start.first - start.last).abs() / 2
+  if moved < min_channels_moved { return [] }
+
+  var crossings = List<Reach>()
+  for (first, last) in [(reach.first, span.first), (span.last, reach.last)] {
+    hidden = is_masked[first..last].count(masked => masked)
+    if hidden == 0 { continue }
+    wait = crossing_allowance * hidden * (span.row - start.row) / moved
+    crossings.push(Reach {
+      first,
+      last,
+      last_row: reach.last_row + min(wait, Int(settings.steady_rows)),
+    })
+  }
+
+  crossings
 }
 
 // Returns the unmasked channel that's so many unmasked channels away, or the last before the edge.

@@ -29,6 +29,25 @@ test "a ridge skips a few dark channels, and any number of masked ones" {
   expect ridges_in(["#|||.|||#"]).size == 1
 }
 
+// Draws a ridge that takes five rows over each channel, with channels 4 to 7 masked.
+fn slow_crossing(channels: [Int]) -> List<Text> {
+  channels.flat_map(lit => {
+    line = List.filled_by(12, at => if 4 <= at < 8 { "|" } else if at == lit { "#" } else { "." })
+    List.filled(5, line.join(""))
+  })
+}
+
+test "a slow ridge is waited for while it's behind masked channels" {
+  channels = List.filled_by(12, i => Int(i))
+  expect ridges_in(slow_crossing(channels)).size == 1
+  expect ridges_in(slow_crossing(channels.reversed())).size == 1
+}
+
+test "a ridge isn't waited for if it's far too late, or wasn't moving" {
+  expect ridges_in(slow_crossing([0, 1, 2, 3] + List.filled(20, 5) + [8, 9])).size == 2
+  expect ridges_in(slow_crossing([3, 3, 3, 3, 4, 5, 6, 7, 8])).size == 2
+}
+
 test "ridges that meet become one" {
   ridges = ridges_in(["#......#", ".#....#.", "..####.."])
   expect ridges.map(ridge => ridge.spans.size) == [5]

@@ -1,1 +1,132 @@
-// Finds sweeping solar radio bursts in a stream of spectra.
+// Finds sweeping solar radio bursts in a stream of spectra. The program that owns the receiver
+// makes a Finder, and pushes it a row of readings at a time.
+
+import ./src/area { Area }
+import ./src/background { Background }
+import ./src/history { Cutout, History }
+import ./src/ridge { Ridge }
+import ./src/settings { Setting, Settings }
+import ./src/sweep
+import ./src/tracer { Tracer }
+
+pub data Burst {
+  // The rows and channels in which it was bright.
+  area: Area,
+  duration_seconds: F64,
+  // In MHz a second. It's always negative, since a burst falls.
+  drift_rate: F64,
+  // The highest and lowest frequencies that it lit, in MHz.
+  high_frequency: F64,
+  low_frequency: F64,
+  // It may have gone on, but it reached `max_burst_rows` or the finder was flushed.
+  is_cut_short: Bool,
+  // The burst's area, and the same channels for `lead_in_rows` before it.
+  cutout: Cutout,
+}
+
+// `bad_frequency` holds the channel whose frequency is out of order, or isn't a positive number.
+pub type BadSetup = bad_setting(Setting) | too_few_channels | bad_frequency(Size)
+
+// `not_finite` holds the first channel whose reading is infinite or NaN.
+pub type BadRow = wrong_size | not_finite(Size)
+
+pub type Finder {
+  settings: Settings,
+  frequencies: List<F64>,
+  history: History,
+  background: Background,
+  tracer: Tracer,
+}
+
+// `frequencies` has each channel's frequency in MHz, in the order of a row's readings. They may
+// rise or fall, and needn't be evenly spaced.
+export fn Finder.new(frequencies: [F64], settings: Settings) -> Finder fails BadSetup {
+  if settings.first_bad() is some(setting) { fail :bad_setting(setting) }
+  if frequencies.size < settings.min_channels { fail :too_few_channels }
+  if first_bad_frequency(frequencies) is some(channel) { fail :bad_frequency(channel) }
+
+  Finder {
+    settings,
+    frequencies,
+    history: History.new(frequencies.size),
+    background: Background.new(frequencies.size, settings),
+    tracer: Tracer.new(settings),
+  }
+}
+
+// Neighbors may be equal, since some receivers pad their rows by repeating a frequency.
+fn first_bad_frequency(frequencies: [F64]) -> Size? {
+  require frequencies.size > 0
+
+  if frequencies.find_where(mhz => not (mhz.is_finite() and mhz > 0.0)) is some(at) { return at }
+  rises = frequencies[0] < frequencies[frequencies.size - 1]
+  for at in 1..frequencies.size {
+    step = frequencies[at] - frequencies[at - 1]
+    if (rises and step < 0.0) or (not rises and step > 0.0) { return at }
+  }
+
+  none
+}
+
+// Takes the next row, with a reading for each channel, and returns the bursts that are now known to
+// have ended. A row that's refused changes nothing, and doesn't get a number.
+export fn Finder.push(edit self, readings: [F32]) -> List<Burst> fails BadRow {
+  if readings.size != @frequencies.size { fail :wrong_size }
+  if readings.find_where(x => not x.is_finite()) is some(channel) { fail :not_finite(channel) }
+
+  row = @history.next_row()
+  @history.push(readings)
+  is_bright = @background.find_bright(readings)
+  spans = ridge.spans_where(row, 0, readings.size - 1, channel => is_bright[channel])
+  bursts = @report(@tracer.advance(row, spans, List.filled(readings.size, false)))
+  @learn_before(@tracer.oldest_row() else row + 1)
+  bursts
+}
+
+// Returns the bursts that are still going on. Call it when the stream ends, or where rows were
+// lost. You may go on pushing afterward. The background is kept, and rows go on being numbered, but
+// no burst or cutout will reach back across the break.
+export fn Finder.flush(edit self) -> List<Burst> {
+  bursts = @report(@tracer.finish())
+  @learn_before(@history.next_row())
+  @history.forget_before(@history.next_row())
+  bursts
+}
+
+// Returns the bursts among some ridges that have ended, and keeps them out of the background.
+fn Finder.report(edit self, ridges: [Ridge]) -> List<Burst> {
+  var bursts = List<Burst>()
+  for ridge in ridges {
+    burst = @burst_from(ridge) else continue
+    @background.leave_out(burst.area)
+    bursts.push(burst)
+  }
+
+  bursts
+}
+
+fn Finder.burst_from(self, ridge: Ridge) -> Burst? {
+  drift_rate = try sweep.drift_rate(ridge, @frequencies, @settings)
+  area = ridge.area
+  (one_end, other_end) = (@frequencies[area.first_channel], @frequencies[area.last_channel])
+  Burst {
+    area,
+    duration_seconds: F64(area.row_count()) * @settings.row_seconds,
+    drift_rate,
+    high_frequency: max(one_end, other_end),
+    low_frequency: min(one_end, other_end),
+    is_cut_short: ridge.is_cut_short,
+    cutout: @history.cut_out(Area { ..area, first_row: @lead_in_start(area.first_row) }),
+  }
+}
+
+fn Finder.lead_in_start(self, first_row: Size) -> Size {
+  max(first_row - @settings.lead_in_rows, @history.first_row)
+}
+
+// Learns from the rows that no burst can claim any more, and forgets those that no cutout can need.
+fn Finder.learn_before(edit self, row: Size) {
+  while @background.next_row < row { @background.learn(@history.row(@background.next_row)) }
+  @background.update_estimates()
+  @history.forget_before(row - @settings.lead_in_rows)
+}

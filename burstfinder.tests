@@ -1,0 +1,90 @@
+import ./src/area { Area }
+import ./src/settings { Settings }
+import ./tests/sky { Sky, brisk, channel_count, frequencies, only }
+
+fn one_burst(row_count: Size = 140) -> Sky {
+  var sky = Sky.quiet(row_count)
+  sky.sweep(80, 0.5, dwell: 4)
+  sky
+}
+
+test "a quiet sky has no bursts" { expect Sky.quiet(200).bursts().is_empty() }
+
+test "a burst is reported with its extent, duration and drift rate" {
+  burst = only(one_burst().bursts())
+  expect burst.area == Area { first_row: 80, last_row: 102, first_channel: 4, last_channel: 43 }
+  expect burst.duration_seconds == 11.5 and burst.drift_rate.is_near(-4.0, 0.2)
+  expect burst.high_frequency == 96.0 and burst.low_frequency == 57.0
+  expect not burst.is_cut_short
+}
+
+test "a receiver whose frequencies rise gives the same burst" {
+  var finder = Finder.new(frequencies().reversed(), brisk)
+  burst = only(Sky { rows: one_burst().rows.map(row => row.reversed()) }.push_to(edit finder))
+  expect burst.drift_rate == only(one_burst().bursts()).drift_rate
+  expect burst.high_frequency == 96.0 and burst.low_frequency == 57.0
+}
+
+test "a cutout has the original readings, from before the burst to its end" {
+  sky = one_burst()
+  cutout = only(sky.bursts()).cutout
+  expect cutout.area == Area { first_row: 70, last_row: 102, first_channel: 4, last_channel: 43 }
+  expect cutout.readings == sky.rows[70..103].flat_map(row => copy row[4..44])
+}
+
+test "a lead-in stops at the start of the stream" {
+  expect only(one_burst().bursts(Settings { ..brisk, lead_in_rows: 999 })).cutout.area.first_row
+    == 0
+}
+
+test "a flush cuts a burst short, and nothing reaches back across it" {
+  sky = one_burst()
+  var finder = Finder.new(frequencies(), brisk)
+  expect Sky { rows: sky.rows[..90] }.push_to(edit finder).is_empty()
+  before = only(finder.flush())
+  expect before.is_cut_short and before.area.last_row == 89
+
+  after = only(Sky { rows: sky.rows[90..] }.push_to(edit finder))
+  expect after.area.first_row == 90 and after.cutout.area.first_row == 90
+  expect finder.flush().is_empty()
+}
+
+test "what a burst's readings are makes no difference to the background" {
+  var faint = Sky.quiet(190)
+  faint.sweep(60, 2.0, dwell: 40)
+  var strong = copy faint
+  strong.sweep(60, 2.0, dwell: 40)
+
+  var one = Finder.new(frequencies(), brisk), other = Finder.new(frequencies(), brisk)
+  expect only(faint.push_to(edit one)).area == only(strong.push_to(edit other)).area
+  expect one.background.next_row > 180
+  expect one.background.quiet == other.background.quiet
+}
+
+test "only the lead-in is kept while the sky is quiet" {
+  var finder = Finder.new(frequencies(), brisk)
+  _ = one_burst(300).push_to(edit finder)
+  expect finder.history.first_row == 290
+}
+
+test "a bad row is refused" {
+  var finder = Finder.new(frequencies(), brisk), row = List.filled(channel_count, F32(1))
+  expect finder.push(row[1..]) fails :wrong_size
+  expect finder.push([]) fails :wrong_size
+  row[7] = each(F32.nan(), F32.infinity(), -F32.infinity())
+  expect finder.push(row) fails :not_finite(7)
+  expect finder.history.next_row() == 0
+}
+
+test "a bad setup is refused" {
+  expect Finder.new(frequencies(), Settings { ..brisk, threshold: 0.0 }) fails :bad_setting(
+    :threshold
+  )
+  expect Finder.new(frequencies()[..each(0, 5)], brisk) fails :too_few_channels
+  expect Finder.new(
+    [6.0, 5.0, each(7.0, 0.0, F64.nan()), 3.0, 2.0, 1.0],
+    brisk,
+  ) fails :bad_frequency(2)
+  expect Finder.new([1.0, 2.0, 1.5, 4.0, 5.0, 6.0], brisk) fails :bad_frequency(2)
+  expect Finder.new([5.0, 4.0, 3.0, 2.0, 1.0, 1.0], brisk) succeeds
+}

@@ -3,6 +3,7 @@
 
 import ./src/area { Area }
 import ./src/background { Background }
+import ./src/crackles { CrackleFilter }
 import ./src/history { Cutout, History }
 import ./src/ridge { Ridge }
 import ./src/settings { Setting, Settings }
@@ -35,6 +36,7 @@ pub type Finder {
   frequencies: List<F64>,
   history: History,
   background: Background,
+  crackles: CrackleFilter,
   tracer: Tracer,
 }
 
@@ -50,6 +52,7 @@ export fn Finder.new(frequencies: [F64], settings: Settings) -> Finder fails Bad
     frequencies,
     history: History.new(frequencies.size),
     background: Background.new(frequencies.size, settings),
+    crackles: CrackleFilter.new(0, settings),
     tracer: Tracer.new(settings),
   }
 }
@@ -74,12 +77,10 @@ export fn Finder.push(edit self, readings: [F32]) -> List<Burst> fails BadRow {
   if readings.size != @frequencies.size { fail :wrong_size }
   if readings.find_where(x => not x.is_finite()) is some(channel) { fail :not_finite(channel) }
 
-  row = @history.next_row()
   @history.push(readings)
-  is_bright = @background.find_bright(readings)
-  spans = ridge.spans_where(row, 0, readings.size - 1, channel => is_bright[channel])
-  bursts = @report(@tracer.advance(row, spans, List.filled(readings.size, false)))
-  @learn_before(@tracer.oldest_row() else row + 1)
+  @crackles.push(@background.find_bright(readings))
+  bursts = @report(@trace_before(@history.next_row() - sweep.instant_rows))
+  @learn_before(@tracer.oldest_row() else @crackles.next_row)
   bursts
 }
 
@@ -87,10 +88,27 @@ export fn Finder.push(edit self, readings: [F32]) -> List<Burst> fails BadRow {
 // lost. You may go on pushing afterward. The background is kept, and rows go on being numbered, but
 // no burst or cutout will reach back across the break.
 export fn Finder.flush(edit self) -> List<Burst> {
-  bursts = @report(@tracer.finish())
-  @learn_before(@history.next_row())
-  @history.forget_before(@history.next_row())
+  end = @history.next_row()
+  ended = @trace_before(end)
+  bursts = @report(ended + @tracer.finish())
+  @learn_before(end)
+  @history.forget_before(end)
+  @crackles = CrackleFilter.new(end, @settings)
   bursts
+}
+
+// Passes rows from the crackle filter to the tracer, and returns the ridges that end.
+fn Finder.trace_before(edit self, end: Int) -> List<Ridge> {
+  var ended = List<Ridge>()
+  while @crackles.next_row < end {
+    row = @crackles.next_row
+    is_masked = List.filled(@frequencies.size, false)
+    is_lit = @crackles.pop(is_masked)
+    spans = ridge.spans_where(row, 0, is_lit.size - 1, channel => is_lit[channel])
+    ended.append(@tracer.advance(row, spans, is_masked))
+  }
+
+  ended
 }
 
 // Returns the bursts among some ridges that have ended, and keeps them out of the background.

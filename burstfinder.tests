@@ -37,6 +37,20 @@ test "a lead-in stops at the start of the stream" {
     == 0
 }
 
+test "crackles aren't bursts, however many there are" {
+  var sky = Sky.quiet(140)
+  for row in 60..130 by each(3, 4, 7) { sky.light((row, row + 1 + row % 2), (0, channel_count)) }
+  expect sky.bursts().is_empty()
+}
+
+test "a crackle doesn't stretch a burst that it touches" {
+  var sky = one_burst()
+  row = each(78, 90, 104)
+  sky.light((row, row + 1), (0, channel_count))
+  burst = only(sky.bursts())
+  expect burst.area == only(one_burst().bursts()).area and burst.drift_rate.is_near(-4.0, 0.2)
+}
+
 test "a flush cuts a burst short, and nothing reaches back across it" {
   sky = one_burst()
   var finder = Finder.new(frequencies(), brisk)
@@ -64,7 +78,7 @@ test "what a burst's readings are makes no difference to the background" {
 test "only the lead-in is kept while the sky is quiet" {
   var finder = Finder.new(frequencies(), brisk)
   _ = one_burst(300).push_to(edit finder)
-  expect finder.history.first_row == 290
+  expect finder.history.first_row == 300 - 2 - 10  // Two rows wait in the crackle filter.
 }
 
 test "a bad row is refused" {

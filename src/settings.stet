@@ -54,7 +54,7 @@ export fn Settings.standard(row_seconds: F64, min_noise: F64) -> Settings {
     gap_rows: 2,
     gap_channels: 2,
     min_channels: 6,
-    crackle_share: 0.25,
+    crackle_share: 0.5,
     steady_rows: rows_in(180.0, row_seconds, at_least: 16),
     max_burst_rows: rows_in(1200.0, row_seconds, at_least: 128),
   }

@@ -5,8 +5,8 @@
   with rows at a fixed interval. Counts of up to 24 bits fit exactly.
 - **What is "inside" a burst?** Taken to be its whole rectangle, from its first row to its last and
   from its first channel to its last, so that its faint edges are kept out of the background too.
-- **Where does a slow burst end and a transmitter begin?** A channel that stays bright for
-  `steady_rows` (three minutes) is taken for a transmitter. So is a long solar continuum.
+- **Where does a slow burst end and a transmitter begin?** A ridge that stays on the same channels
+  for `steady_rows` (90 seconds) is taken for a transmitter. So is a long solar continuum.
 - **Do bursts that touch count as one?** They do here. Telling them apart is left to whoever reads
   the cutout.
 

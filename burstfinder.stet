@@ -5,6 +5,7 @@ import ./src/area { Area }
 import ./src/background { Background }
 import ./src/crackles { CrackleFilter }
 import ./src/history { Cutout, History }
+import ./src/mask { Mask }
 import ./src/ridge { Ridge }
 import ./src/settings { Setting, Settings }
 import ./src/sweep
@@ -19,14 +20,22 @@ pub data Burst {
   // The highest and lowest frequencies that it lit, in MHz.
   high_frequency: F64,
   low_frequency: F64,
-  // It may have gone on, but it reached `max_burst_rows` or the finder was flushed.
+  // It may have gone on, but it reached `max_burst_rows`, stopped moving, or the finder was
+  // flushed.
   is_cut_short: Bool,
   // The burst's area, and the same channels for `lead_in_rows` before it.
   cutout: Cutout,
+  // The cutout's channels that had interference, in order. Their readings are left as they were.
+  masked_channels: List<Size>,
 }
 
 // `bad_frequency` holds the channel whose frequency is out of order, or isn't a positive number.
-pub type BadSetup = bad_setting(Setting) | too_few_channels | bad_frequency(Size)
+// `no_such_channel` holds a number that was given as a channel to mask.
+pub type BadSetup =
+  | bad_setting(Setting)
+  | too_few_channels
+  | bad_frequency(Size)
+  | no_such_channel(Int)
 
 // `not_finite` holds the first channel whose reading is infinite or NaN.
 pub type BadRow = wrong_size | not_finite(Size)
@@ -36,22 +45,33 @@ pub type Finder {
   frequencies: List<F64>,
   history: History,
   background: Background,
+  mask: Mask,
   crackles: CrackleFilter,
   tracer: Tracer,
 }
 
 // `frequencies` has each channel's frequency in MHz, in the order of a row's readings. They may
-// rise or fall, and needn't be evenly spaced.
-export fn Finder.new(frequencies: [F64], settings: Settings) -> Finder fails BadSetup {
+// rise or fall, and needn't be evenly spaced. `always_masked` lists the channels that are known to
+// be spoiled, such as a broadcast band's. It may be empty, since narrow interference is found
+// anyway.
+export fn Finder.new(frequencies: [F64], always_masked: [Int], settings: Settings) -> Finder
+    fails BadSetup {
   if settings.first_bad() is some(setting) { fail :bad_setting(setting) }
   if frequencies.size < settings.min_channels { fail :too_few_channels }
   if first_bad_frequency(frequencies) is some(channel) { fail :bad_frequency(channel) }
+
+  var is_named = List.filled(frequencies.size, false)
+  for channel in always_masked {
+    if not 0 <= channel < is_named.size { fail :no_such_channel(channel) }
+    is_named[channel] = true
+  }
 
   Finder {
     settings,
     frequencies,
     history: History.new(frequencies.size),
     background: Background.new(frequencies.size, settings),
+    mask: Mask.new(is_named),
     crackles: CrackleFilter.new(0, settings),
     tracer: Tracer.new(settings),
   }
@@ -102,10 +122,9 @@ fn Finder.trace_before(edit self, end: Int) -> List<Ridge> {
   var ended = List<Ridge>()
   while @crackles.next_row < end {
     row = @crackles.next_row
-    is_masked = List.filled(@frequencies.size, false)
-    is_lit = @crackles.pop(is_masked)
+    is_lit = @crackles.pop(@mask.is_masked)
     spans = ridge.spans_where(row, 0, is_lit.size - 1, channel => is_lit[channel])
-    ended.append(@tracer.advance(row, spans, is_masked))
+    ended.append(@tracer.advance(row, spans, @mask.is_masked))
   }
 
   ended
@@ -126,6 +145,7 @@ fn Finder.report(edit self, ridges: [Ridge]) -> List<Burst> {
 fn Finder.burst_from(self, ridge: Ridge) -> Burst? {
   drift_rate = try sweep.drift_rate(ridge, @frequencies, @settings)
   area = ridge.area
+  is_masked = @mask.masked_since(@lead_in_start(area.first_row))
   (one_end, other_end) = (@frequencies[area.first_channel], @frequencies[area.last_channel])
   Burst {
     area,
@@ -133,8 +153,9 @@ fn Finder.burst_from(self, ridge: Ridge) -> Burst? {
     drift_rate,
     high_frequency: max(one_end, other_end),
     low_frequency: min(one_end, other_end),
-    is_cut_short: ridge.is_cut_short,
+    is_cut_short: ridge.ending != :faded,
     cutout: @history.cut_out(Area { ..area, first_row: @lead_in_start(area.first_row) }),
+    masked_channels: area.channels().filter(channel => is_masked[channel]),
   }
 }
 
@@ -145,6 +166,6 @@ fn Finder.lead_in_start(self, first_row: Size) -> Size {
 // Learns from the rows that no burst can claim any more, and forgets those that no cutout can need.
 fn Finder.learn_before(edit self, row: Size) {
   while @background.next_row < row { @background.learn(@history.row(@background.next_row)) }
-  @background.update_estimates()
+  if @background.update_estimates() { @mask.update(@background.estimates, @crackles.next_row) }
   @history.forget_before(row - @settings.lead_in_rows)
 }

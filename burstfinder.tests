@@ -19,7 +19,7 @@ test "a burst is reported with its extent, duration and drift rate" {
 }
 
 test "a receiver whose frequencies rise gives the same burst" {
-  var finder = Finder.new(frequencies().reversed(), brisk)
+  var finder = Finder.new(frequencies().reversed(), [], brisk)
   burst = only(Sky { rows: one_burst().rows.map(row => row.reversed()) }.push_to(edit finder))
   expect burst.drift_rate == only(one_burst().bursts()).drift_rate
   expect burst.high_frequency == 96.0 and burst.low_frequency == 57.0
@@ -51,9 +51,53 @@ test "a crackle doesn't stretch a burst that it touches" {
   expect burst.area == only(one_burst().bursts()).area and burst.drift_rate.is_near(-4.0, 0.2)
 }
 
+test "a burst is traced behind a transmitter, whose readings stay in the cutout" {
+  var sky = Sky.quiet(260)
+  sky.sweep(80, each(0.5, 4.0), dwell: 4)
+  sky.transmit((0, 260), (20, 26))
+  burst = only(sky.bursts())
+  expect burst.area.first_channel == 4 and burst.area.last_channel == 43
+  expect burst.masked_channels == [20, 21, 22, 23, 24, 25]
+  expect burst.cutout.readings
+    == sky.rows[70..burst.area.last_row + 1].flat_map(row => copy row[4..44])
+}
+
+test "a burst is traced behind a wide band that the observatory names" {
+  var sky = one_burst()
+  sky.transmit((0, 140), (12, 34))
+  var finder = Finder.new(frequencies(), List.filled_by(22, at => 12 + at) + [47], brisk)
+  burst = only(sky.push_to(edit finder))
+  expect burst.area == only(one_burst().bursts()).area and burst.drift_rate.is_near(-4.0, 0.2)
+  expect burst.masked_channels == List.filled_by(22, at => 12 + at)
+}
+
+test "two bursts that cross the same wide mask stay apart" {
+  var sky = one_burst(160)
+  sky.sweep(100, 0.5, dwell: 4)
+  var finder = Finder.new(frequencies(), List.filled_by(22, at => 12 + at), brisk)
+  expect sky.push_to(edit finder).map(burst => burst.area.first_row) == [80, 100]
+}
+
+test "a transmitter that comes on is learned and masked, and unmasked once it has gone" {
+  var sky = Sky.quiet(360)
+  sky.transmit((60, 220), (20, 21))
+  sky.sweep(160, 0.5, dwell: 4)
+  sky.sweep(320, 0.5, dwell: 4)
+  expect sky.bursts().map(burst => (burst.area.first_row, burst.masked_channels))
+    == [(160, [20]), (320, [])]
+}
+
+test "bursts are found again soon after the receiver's gain jumps, a lot or a little" {
+  var sky = Sky.quiet(300)
+  sky.light((60, 300), (0, channel_count), power: each(2.5, 3.0, 30.0))
+  sky.sweep(260, 0.5, dwell: 4)
+  area = only(sky.bursts()).area
+  expect area.first_row == 260 and area.last_row == 282
+}
+
 test "a flush cuts a burst short, and nothing reaches back across it" {
   sky = one_burst()
-  var finder = Finder.new(frequencies(), brisk)
+  var finder = Finder.new(frequencies(), [], brisk)
   expect Sky { rows: sky.rows[..90] }.push_to(edit finder).is_empty()
   before = only(finder.flush())
   expect before.is_cut_short and before.area.last_row == 89
@@ -69,20 +113,20 @@ test "what a burst's readings are makes no difference to the background" {
   var strong = copy faint
   strong.sweep(60, 2.0, dwell: 40)
 
-  var one = Finder.new(frequencies(), brisk), other = Finder.new(frequencies(), brisk)
+  var one = Finder.new(frequencies(), [], brisk), other = Finder.new(frequencies(), [], brisk)
   expect only(faint.push_to(edit one)).area == only(strong.push_to(edit other)).area
   expect one.background.next_row > 180
   expect one.background.quiet == other.background.quiet
 }
 
 test "only the lead-in is kept while the sky is quiet" {
-  var finder = Finder.new(frequencies(), brisk)
+  var finder = Finder.new(frequencies(), [], brisk)
   _ = one_burst(300).push_to(edit finder)
   expect finder.history.first_row == 300 - 2 - 10  // Two rows wait in the crackle filter.
 }
 
 test "a bad row is refused" {
-  var finder = Finder.new(frequencies(), brisk), row = List.filled(channel_count, F32(1))
+  var finder = Finder.new(frequencies(), [], brisk), row = List.filled(channel_count, F32(1))
   expect finder.push(row[1..]) fails :wrong_size
   expect finder.push([]) fails :wrong_size
   row[7] = each(F32.nan(), F32.infinity(), -F32.infinity())
@@ -91,14 +135,16 @@ test "a bad row is refused" {
 }
 
 test "a bad setup is refused" {
-  expect Finder.new(frequencies(), Settings { ..brisk, threshold: 0.0 }) fails :bad_setting(
+  expect Finder.new(frequencies(), [], Settings { ..brisk, threshold: 0.0 }) fails :bad_setting(
     :threshold
   )
-  expect Finder.new(frequencies()[..each(0, 5)], brisk) fails :too_few_channels
+  expect Finder.new(frequencies()[..each(0, 5)], [], brisk) fails :too_few_channels
   expect Finder.new(
     [6.0, 5.0, each(7.0, 0.0, F64.nan()), 3.0, 2.0, 1.0],
+    [],
     brisk,
   ) fails :bad_frequency(2)
-  expect Finder.new([1.0, 2.0, 1.5, 4.0, 5.0, 6.0], brisk) fails :bad_frequency(2)
-  expect Finder.new([5.0, 4.0, 3.0, 2.0, 1.0, 1.0], brisk) succeeds
+  expect Finder.new([1.0, 2.0, 1.5, 4.0, 5.0, 6.0], [], brisk) fails :bad_frequency(2)
+  expect Finder.new(frequencies(), [0, each(-1, 48)], brisk) fails :no_such_channel(_)
+  expect Finder.new([5.0, 4.0, 3.0, 2.0, 1.0, 1.0], [], brisk) succeeds
 }

@@ -7,6 +7,10 @@ pub fn Area.row_count(self) -> Int { @last_row - @first_row + 1 }
 
 pub fn Area.channel_count(self) -> Int { @last_channel - @first_channel + 1 }
 
+pub fn Area.channels(self) -> List<Size> {
+  List.filled_by(@channel_count(), at => @first_channel + at)
+}
+
 pub fn Area.has(self, row: Int, channel: Int) -> Bool {
   @first_row <= row <= @last_row and @first_channel <= channel <= @last_channel
 }

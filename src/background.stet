@@ -73,16 +73,19 @@ pub fn Background.learn(edit self, readings: [F32]) {
   @next_row += 1
 }
 
-// Works out the estimates again, if enough rows have been learned since the last time.
-pub fn Background.update_estimates(edit self) {
+// Works out the estimates again, if enough rows have been learned since the last time, and says
+// whether it did.
+pub fn Background.update_estimates(edit self) -> Bool {
   claim identical(@quiet, old @quiet) and @next_row == old @next_row and @bursts == old @bursts
 
-  if @next_row < @next_estimate_row { return }
+  if @next_row < @next_estimate_row { return false }
   @next_estimate_row = @next_row + @settings.background_rows / estimates_per_window
   @estimates = @quiet.map(readings => {
     found = stats.estimate(readings.map(reading => F64(reading)))
     Estimate { ..found, noise: max(found.noise, @settings.min_noise) }
   })
+
+  true
 }
 
 // Says which of a row's readings are bright. None are until the background is known.

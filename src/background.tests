@@ -8,7 +8,7 @@ fn two_channels() -> Background {
 fn Background.watch(edit self, readings: [F32], row_count: Size) {
   for _ in 0..row_count {
     @learn(readings)
-    @update_estimates()
+    _ = @update_estimates()
   }
 }
 

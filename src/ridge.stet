@@ -24,13 +24,21 @@ pub fn spans_where(row: Size, first: Size, last: Size, is_lit: fn(Size) -> Bool)
   spans
 }
 
+// Why a ridge was ended.
+pub type Ending =
+  // It went dark.
+  | faded
+  // It stayed on the same channels for `steady_rows`.
+  | stood_still
+  // It reached `max_burst_rows`, or the stream ended.
+  | cut_short
+
 pub data Ridge {
   // These are in no particular order.
   spans: List<Span>,
   // The smallest area that holds the spans.
   area: Area,
-  // It was ended while it could still have gone on.
-  is_cut_short: Bool = false,
+  ending: Ending = :faded,
 }
 
 pub fn Ridge.of(span: Span) -> Ridge { Ridge { spans: [span], area: span.area() } }

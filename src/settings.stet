@@ -23,7 +23,8 @@ pub data Settings {
   // A flash of one or two rows is a crackle if it lights this share of the unmasked channels. It
   // has to be over 0 and at most 1.
   crackle_share: F64,
-  // A channel that stays bright for this many rows is masked. It has to be at least 3.
+  // A ridge that stays on the same channels for this many rows is interference. It has to be at
+  // least 3.
   steady_rows: u32,
   // A ridge is cut short at this many rows, which limits the finder's memory. It has to be at
   // least 3.
@@ -42,8 +43,8 @@ pub type Setting =
   | max_burst_rows
 
 // Returns settings that suit bursts of seconds to minutes. They learn the background from one
-// minute, keep ten seconds before a burst, mask a channel that's bright for three minutes, and cut
-// a burst short at twenty.
+// minute, keep ten seconds before a burst, give up on a ridge that stands still for 90 seconds,
+// and cut a burst short at twenty minutes.
 export fn Settings.standard(row_seconds: F64, min_noise: F64) -> Settings {
   Settings {
     row_seconds,
@@ -55,7 +56,7 @@ export fn Settings.standard(row_seconds: F64, min_noise: F64) -> Settings {
     gap_channels: 2,
     min_channels: 6,
     crackle_share: 0.5,
-    steady_rows: rows_in(180.0, row_seconds, at_least: 16),
+    steady_rows: rows_in(90.0, row_seconds, at_least: 16),
     max_burst_rows: rows_in(1200.0, row_seconds, at_least: 128),
   }
 }

@@ -2,7 +2,7 @@ const usual = Settings.standard(0.25, 0.0)
 
 test "the standard settings turn times into rows" {
   expect usual.background_rows == 240 and usual.lead_in_rows == 40
-  expect usual.steady_rows == 720 and usual.max_burst_rows == 4800
+  expect usual.steady_rows == 360 and usual.max_burst_rows == 4800
 }
 
 test "the standard settings are valid for fast and slow receivers" {

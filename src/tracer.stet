@@ -1,20 +1,49 @@
 // Links each row's bright spans to those of the rows before, to make ridges.
 
 import graph { UnionFind }
-import ./ridge { Ridge, Span }
+import ./ridge { Ending, Ridge, Span }
 import ./settings { Settings }
 
 // A ridge takes in any span that lights one of these channels, up to and including `last_row`.
-data Reach { first: Size, last: Size, last_row: Int }
+data Reach { first: Size, last: Size, last_row: Int, is_crossing: Bool = false }
 
-// A ridge that may still grow. `start` is a span from its first row.
-type Trail { ridge: Ridge, start: Span, reaches: List<Reach> }
+// A ridge that may still grow.
+type Trail {
+  ridge: Ridge,
+  // A span from its first row.
+  start: Span,
+  reaches: List<Reach>,
+  // The channels that it could reach at an earlier row, to tell whether it's moving.
+  checkpoint: Span? = none,
+}
 
 fn Trail.absorb(edit self, take other: Trail) {
-  Trail { ridge, start, reaches } = take other
-  if start.row < @start.row { @start = start }
+  Trail { ridge, start, reaches, checkpoint } = take other
+  if start.row < @start.row { (@start, @checkpoint) = (start, checkpoint) }
   @ridge.absorb(ridge)
   @reaches.append(reaches)
+}
+
+// A ridge has moved if either edge has shifted by more than its width over this.
+const width_per_move = 8
+
+// Returns why a trail ends at this row, or none if it goes on.
+fn Trail.close_row(edit self, row: Size, settings: Settings) -> Ending? {
+  @reaches.retain(reach => reach.last_row > row)
+  first = @reaches.map(reach => reach.first).min() else return :faded
+  last = @reaches.map(reach => reach.last).max() else return :faded
+  if row - @ridge.area.first_row + 1 >= settings.max_burst_rows { return :cut_short }
+
+  // A ridge that's out of sight behind a mask isn't standing still.
+  if @ridge.area.last_row < row { return none }
+  if @checkpoint is some(before) {
+    if row - before.row < settings.steady_rows { return none }
+    shift = max((first - before.first).abs(), (last - before.last).abs())
+    if shift * width_per_move <= last - first { return :stood_still }
+  }
+
+  @checkpoint = Span { row, first, last }
+  none
 }
 
 pub type Tracer { settings: Settings, trails: List<Trail> = [] }
@@ -36,8 +65,11 @@ pub fn Tracer.advance(edit self, row: Size, spans: [Span], is_masked: [Bool]) ->
 
   var joining: List<Trail?> = List.filled(spans.size, none)
   var trails = List<Trail>()
-  earlier = replace(edit @trails, [])
-  firsts = earlier.map(trail => link(trail, row, spans, edit groups))
+  var earlier = replace(edit @trails, []), firsts = List<Size?>()
+  for edit trail in earlier {
+    firsts.push(link(edit trail.reaches, row, spans, edit groups))
+  }
+
   for i, trail in take earlier {
     if firsts[i] is some(first) {
       join(edit joining[groups.find(first)], trail)
@@ -49,8 +81,12 @@ pub fn Tracer.advance(edit self, row: Size, spans: [Span], is_masked: [Bool]) ->
   for i, span in spans {
     edit group = joining[groups.find(i)]
     start = group?.start else span
-    crossings = crossings_of(span, reaches[i], start, is_masked, @settings)
-    join(edit group, Trail { ridge: Ridge.of(span), start, reaches: crossings + [reaches[i]] })
+    var trail = Trail { ridge: Ridge.of(span), start, reaches: [reaches[i]] }
+    if crossing_of(span, reaches[i], start, is_masked, @settings) is some(crossing) {
+      trail.reaches.push(crossing)
+    }
+
+    join(edit group, trail)
   }
 
   for group in take joining {
@@ -62,7 +98,7 @@ pub fn Tracer.advance(edit self, row: Size, spans: [Span], is_masked: [Bool]) ->
 
 // Ends every ridge that's still open.
 pub fn Tracer.finish(edit self) -> List<Ridge> {
-  replace(edit @trails, []).map(trail => Ridge { ..trail.ridge, is_cut_short: true })
+  replace(edit @trails, []).map(trail => Ridge { ..trail.ridge, ending: :cut_short })
 }
 
 // Keeps the trails that may go on after this row, and returns the ridges of the others.
@@ -70,11 +106,8 @@ fn Tracer.keep_open(edit self, take trails: List<Trail>, row: Size) -> List<Ridg
   var ended = List<Ridge>()
   for each in take trails {
     var trail = each
-    trail.reaches.retain(reach => reach.last_row > row)
-    if trail.reaches.is_empty() {
-      ended.push(trail.ridge)
-    } else if row - trail.ridge.area.first_row + 1 >= @settings.max_burst_rows {
-      ended.push(Ridge { ..trail.ridge, is_cut_short: true })
+    if trail.close_row(row, @settings) is some(ending) {
+      ended.push(Ridge { ..trail.ridge, ending })
     } else {
       @trails.push(trail)
     }
@@ -84,14 +117,17 @@ fn Tracer.keep_open(edit self, take trails: List<Trail>, row: Size) -> List<Ridg
 }
 
 // Puts all the spans that a trail reaches in one group, and returns the position of one of them.
-fn link(trail: Trail, row: Size, spans: [Span], edit groups: UnionFind) -> Size? {
+fn link(edit reaches: [Reach], row: Size, spans: [Span], edit groups: UnionFind) -> Size? {
   var found: Size? = none
-  for reach in trail.reaches {
+  for edit reach in reaches {
     if reach.last_row < row { continue }
     var at = spans.partition_point(span => span.last < reach.first)
     while at < spans.size and spans[at].first <= reach.last {
       if found is some(first) { _ = groups.union(first, at) } else { found = at }
       at += 1
+
+      // The ridge has come out. To wait any longer would only catch the next burst.
+      if reach.is_crossing { reach.last_row = row }
     }
   }
 
@@ -117,31 +153,29 @@ const min_channels_moved = 2
 // Bursts slow down as they fall, so a ridge is given this many times as long as its pace suggests.
 const crossing_allowance = 3
 
-// A slow ridge is out of sight for many rows while it's behind masked channels. For each side of a
-// span that has some, this returns a reach that lasts until the ridge should have crossed them.
-fn crossings_of(
+// A slow ridge is out of sight for many rows while it's behind masked channels. If a span is
+// heading into some, this returns a reach on their far side, which lasts until the ridge should be
+// there.
+fn crossing_of(
   span: Span,
   reach: Reach,
   start: Span,
   is_masked: [Bool],
   settings: Settings,
-) -> List<Reach> {
-  moved = (span.first + span.last - start.first - start.last).abs() / 2
-  if moved < min_channels_moved { return [] }
+) -> Reach? {
+  moved = (span.first + span.last - start.first - start.last) / 2
+  if moved.abs() < min_channels_moved { return none }
 
-  var crossings = List<Reach>()
-  for (first, last) in [(reach.first, span.first), (span.last, reach.last)] {
-    hidden = is_masked[first..last].count(masked => masked)
-    if hidden == 0 { continue }
-    wait = crossing_allowance * hidden * (span.row - start.row) / moved
-    crossings.push(Reach {
-      first,
-      last,
-      last_row: reach.last_row + min(wait, Int(settings.steady_rows)),
-    })
+  (near, far) = if moved > 0 { (span.last, reach.last) } else { (span.first, reach.first) }
+  ahead = is_masked[min(near, far)..max(near, far)]
+  hidden = min(near, far) + try ahead.find(true)
+  wait = crossing_allowance * ahead.count(masked => masked) * (span.row - start.row) / moved.abs()
+  Reach {
+    first: min(hidden, far),
+    last: max(hidden, far),
+    last_row: reach.last_row + min(wait, Int(settings.steady_rows)),
+    is_crossing: true,
   }
-
-  crossings
 }
 
 // Returns the unmasked channel that's so many unmasked channels away, or the last before the edge.

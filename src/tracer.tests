@@ -18,8 +18,8 @@ fn ridges_in(picture: [Text], settings: Settings = tight) -> List<Ridge> {
 test "a ridge ends once it has been dark for longer than the gap" {
   [ridge] = ridges_in(["##..", ".##.", "....", "...#", "....", "...."]) else panic("one ridge")
   expect ridge.area == Area { first_row: 0, last_row: 3, first_channel: 0, last_channel: 3 }
-  expect not ridge.is_cut_short
-  expect ridges_in(["#", ".", ".", "#"]).map(each => each.is_cut_short) == [false, true]
+  expect ridge.ending == :faded
+  expect ridges_in(["#", ".", ".", "#"]).map(each => each.ending) == [:faded, :cut_short]
 }
 
 test "a ridge skips a few dark channels, and any number of masked ones" {
@@ -56,7 +56,17 @@ test "ridges that meet become one" {
 test "a ridge is cut short at the longest length" {
   ridges = ridges_in(List.filled(7, "#"), Settings { ..tight, max_burst_rows: 3 })
   expect ridges.map(ridge => ridge.area.row_count()) == [3, 3, 1]
-  expect ridges.all(ridge => ridge.is_cut_short)
+  expect ridges.all(ridge => ridge.ending == :cut_short)
+}
+
+test "a ridge that stands still is ended, and one that creeps along isn't" {
+  impatient = Settings { ..tight, steady_rows: 8 }
+  still = ridges_in(List.filled(12, "..##.."), impatient)
+  expect still.map(ridge => (ridge.area.last_row, ridge.ending))
+    == [(8, :stood_still), (11, :cut_short)]
+
+  creeping = List.filled_by(60, row => ".".repeat(row / 6) + "#" + ".".repeat(10 - row / 6))
+  expect ridges_in(creeping, impatient).size == 1
 }
 
 type Row = Int where 0 <= it < 12

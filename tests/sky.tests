@@ -37,6 +37,13 @@ pub fn Sky.light(edit self, rows: (Int, Int), channels: (Int, Int), power: F32 =
   }
 }
 
+// A transmitter drowns whatever else is in its channels.
+pub fn Sky.transmit(edit self, rows: (Int, Int), channels: (Int, Int)) {
+  for row in rows.0..min(rows.1, @rows.size) {
+    for channel in channels.0..channels.1 { @rows[row][channel] = 200.0 + F32(row % 3) / 2.0 }
+  }
+}
+
 // Adds a burst that falls through channels 4 to 43, and lights each of them for `dwell` rows.
 pub fn Sky.sweep(edit self, first_row: Int, rows_per_channel: F64, dwell: Int) {
   for step in 0..40 {
@@ -52,7 +59,7 @@ pub fn Sky.push_to(self, edit finder: Finder) -> List<Burst> {
 }
 
 pub fn Sky.bursts(self, settings: Settings = brisk) -> List<Burst> {
-  var finder = Finder.new(frequencies(), settings)
+  var finder = Finder.new(frequencies(), [], settings)
   bursts = @push_to(edit finder)
   bursts + finder.flush()
 }

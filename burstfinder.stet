@@ -5,6 +5,7 @@ import ./src/area { Area }
 import ./src/background { Background }
 import ./src/crackles { CrackleFilter }
 import ./src/history { Cutout, History }
+import ./src/interference
 import ./src/mask { Mask }
 import ./src/ridge { Ridge }
 import ./src/settings { Setting, Settings }
@@ -110,7 +111,7 @@ export fn Finder.push(edit self, readings: [F32]) -> List<Burst> fails BadRow {
 export fn Finder.flush(edit self) -> List<Burst> {
   end = @history.next_row()
   ended = @trace_before(end)
-  bursts = @report(ended + @tracer.finish())
+  bursts = @report(ended + @tracer.finish(:cut_short))
   @learn_before(end)
   @history.forget_before(end)
   @crackles = CrackleFilter.new(end, @settings)
@@ -133,19 +134,23 @@ fn Finder.trace_before(edit self, end: Int) -> List<Ridge> {
 // Returns the bursts among some ridges that have ended, and keeps them out of the background.
 fn Finder.report(edit self, ridges: [Ridge]) -> List<Burst> {
   var bursts = List<Burst>()
-  for ridge in ridges {
-    burst = @burst_from(ridge) else continue
-    @background.leave_out(burst.area)
-    bursts.push(burst)
+  for whole in ridges {
+    if not sweep.is_large_enough(whole, @settings) { continue }
+    var is_masked = @mask.masked_since(@lead_in_start(whole.area.first_row))
+    interference.mask_transmitters(whole, edit is_masked, @settings)
+    for piece in interference.retrace(whole, is_masked, @settings) {
+      burst = @burst_from(piece, is_masked) else continue
+      @background.leave_out(burst.area)
+      bursts.push(burst)
+    }
   }
 
   bursts
 }
 
-fn Finder.burst_from(self, ridge: Ridge) -> Burst? {
+fn Finder.burst_from(self, ridge: Ridge, is_masked: [Bool]) -> Burst? {
   drift_rate = try sweep.drift_rate(ridge, @frequencies, @settings)
   area = ridge.area
-  is_masked = @mask.masked_since(@lead_in_start(area.first_row))
   (one_end, other_end) = (@frequencies[area.first_channel], @frequencies[area.last_channel])
   Burst {
     area,

@@ -78,6 +78,52 @@ test "two bursts that cross the same wide mask stay apart" {
   expect sky.push_to(edit finder).map(burst => burst.area.first_row) == [80, 100]
 }
 
+test "a slow burst keeps its drift rate when a fast one crosses it" {
+  var sky = Sky.quiet(280)
+  sky.sweep(70, 4.0, dwell: 12)
+  sky.sweep(each(80, 150), 0.2, dwell: 4)
+  expect only(sky.bursts()).drift_rate.is_near(-0.5, 0.03)
+}
+
+test "a group of bursts that touch is one burst, with their drift rate" {
+  var sky = Sky.quiet(140)
+  for start in [80, 85, 90, 95] { sky.sweep(start, 0.25, dwell: 4) }
+  burst = only(sky.bursts())
+  expect burst.area.first_row == 80 and burst.drift_rate.is_near(-8.0, 0.4)
+}
+
+test "a transmitter that has just come on doesn't stretch or join the bursts that cross it" {
+  var sky = one_burst(260)
+  sky.sweep(110, 0.5, dwell: 4)
+  sky.transmit((70, each(135, 260)), (20, each(21, 23)))
+  bursts = sky.bursts()
+  expect bursts.map(burst => (burst.area.first_row, burst.area.last_row)) == [(80, 102), (110, 132)]
+  expect bursts.all(burst => burst.masked_channels.has(20) and not burst.is_cut_short)
+}
+
+test "nor does a wide one, if it stays on" {
+  var sky = one_burst(260)
+  sky.transmit((70, 260), (18, 28))
+  burst = only(sky.bursts())
+  expect burst.area == only(one_burst().bursts()).area and burst.masked_channels.size == 10
+}
+
+type Channel = Int where 0 <= it < 48
+
+test "a transmitter on one channel is never a burst, even among crackles" (
+  channel: Channel,
+  spells: List<(u8, u8)>,
+  crackles: Set<u8>,
+) {
+  var sky = Sky.quiet(260)
+  for (start, length) in spells {
+    sky.transmit((start, Int(start) + length), (channel, channel + 1))
+  }
+
+  for row in crackles { sky.light((row, Int(row) + 1), (0, channel_count)) }
+  expect sky.bursts().is_empty()
+}
+
 test "a transmitter that comes on is learned and masked, and unmasked once it has gone" {
   var sky = Sky.quiet(360)
   sky.transmit((60, 220), (20, 21))

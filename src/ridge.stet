@@ -43,6 +43,11 @@ pub data Ridge {
 
 pub fn Ridge.of(span: Span) -> Ridge { Ridge { spans: [span], area: span.area() } }
 
+// Returns the spans of each row that has some, in order of row and then of channel.
+pub fn Ridge.rows(self) -> List<List<Span>> {
+  @spans.sorted_by(span => (span.row, span.first)).chunks_by(span => span.row).map(row => copy row)
+}
+
 pub fn Ridge.absorb(edit self, take other: Ridge) {
   // Moving the shorter list keeps a long ridge from being copied at every row.
   if other.spans.size > @spans.size { swap(edit @spans, edit other.spans) }

@@ -13,6 +13,15 @@ pub fn median(take values: List<F64>) -> F64 {
   (below + values[middle]) / 2.0
 }
 
+// The mean of the middle half of some values. It's finer than their median if they're rounded.
+pub fn middle_mean(values: [F64]) -> F64 {
+  require values.size > 0
+
+  quarter = values.size / 4
+  middle = values.sorted()[quarter..values.size - quarter]
+  middle.sum() / F64(middle.size)
+}
+
 // The usual value of some readings, and their standard deviation around it.
 pub data Estimate { level: F64, noise: F64 }
 

@@ -6,6 +6,8 @@ test "the median is the middle of the sorted values" (first: i16, rest: List<i16
   expect median(values) == (in_order[(values.size - 1) / 2] + in_order[values.size / 2]) / 2.0
 }
 
+expect middle_mean([900.0, 2.0, 1.0, -50.0]) == 1.5
+
 test "an estimate finds the level and the noise, despite some wild values" {
   var rng = random.new(1)
   found =

@@ -1,44 +1,20 @@
 // Decides whether a ridge slides from high frequencies to low ones, and measures how fast.
 
+import ./passage { Passage }
 import ./ridge { Ridge }
 import ./settings { Settings }
-import ./stats { median }
+import ./stats { median, middle_mean }
 
 // Anything that's over in this many rows is instant. It's two because a spark may straddle rows.
 pub const instant_rows = 2
-
-// How a ridge passed through one channel.
-// `mean_row` counts from the ridge's first row.
-pub data Passage { channel: Size, bright_rows: Int, mean_row: F64 }
-
-// Returns a passage for each channel that a ridge lit, in order of channel.
-pub fn passages_of(ridge: Ridge) -> List<Passage> {
-  area = ridge.area
-  var counts = List.filled(area.channel_count(), 0), sums = List.filled(area.channel_count(), 0)
-  for span in ridge.spans {
-    for channel in span.first..span.last + 1 {
-      counts[channel - area.first_channel] += 1
-      sums[channel - area.first_channel] += span.row - area.first_row
-    }
-  }
-
-  var passages = List<Passage>()
-  for at, bright_rows in counts {
-    if bright_rows == 0 { continue }
-    mean_row = F64(sums[at]) / F64(bright_rows)
-    passages.push(Passage { channel: area.first_channel + at, bright_rows, mean_row })
-  }
-
-  passages
-}
 
 // A cheap first test, which the specks of noise that make up most ridges fail.
 pub fn is_large_enough(ridge: Ridge, settings: Settings) -> Bool {
   ridge.area.row_count() > instant_rows and ridge.area.channel_count() >= settings.min_channels
 }
 
-// A channel is on a ridge's fringe if its core's channels were bright this many times as long.
-const fringe_ratio = 8
+// A passage is left out of a ridge's core if those in the core weigh this many times as much.
+const fringe_ratio = 6.0
 
 // Returns a ridge's drift rate in MHz a second, or none if it isn't a burst.
 pub fn drift_rate(ridge: Ridge, frequencies: [F64], settings: Settings) -> F64? {
@@ -48,56 +24,77 @@ pub fn drift_rate(ridge: Ridge, frequencies: [F64], settings: Settings) -> F64? 
   claim if result is not none { ridge.area.channel_count() >= settings.min_channels }
 
   if not is_large_enough(ridge, settings) { return none }
-  var passages = passages_of(ridge)
-  if passages.size < settings.min_channels { return none }
-  passages.sort_by(passage => -frequencies[passage.channel])
+  var channels = passage.by_channel(ridge, settings.gap_rows)
+  if channels.size < settings.min_channels { return none }
+  channels.sort_by(passages => -frequencies[passages[0].channel])
 
-  // Something brief that touches a slow burst mustn't set its rate, so the core is tried first.
-  lengths = passages.map(passage => passage.bright_rows).sorted()
-  core_rows = lengths[lengths.size - settings.min_channels]
-  core = passages.filter(passage => passage.bright_rows * fringe_ratio >= core_rows)
-  per_row = try (slope(core, frequencies) else slope(passages, frequencies))
+  // The core is the slow burst, if a crackle or a fast burst has touched one. A group of fast
+  // bursts has no one core, but its front is the first of them.
+  front = channels.map(passages => passages[0])
+  per_row = try (slope(core_of(channels, settings), frequencies) else slope(front, frequencies))
   rate = per_row / settings.row_seconds
   if rate < 0.0 { rate } else { none }
 }
 
-// A sweep has to take at least this share of the time that a channel stays bright. Less than that
-// could be the jitter of something that lit every channel at once.
-const min_delay_share = 0.2
+// Returns each channel's heaviest passage, if it's not far lighter than the other channels'.
+fn core_of(channels: [List<Passage>], settings: Settings) -> List<Passage> {
+  heaviest = channels.filter_map(passages => passages.max_by(each => each.weight))
+  weights = heaviest.map(each => each.weight).sorted()
+  core_weight = weights[weights.size - settings.min_channels]
+  heaviest.filter(each => each.weight * fringe_ratio >= core_weight)
+}
 
-// Of the pairs of channels that are a third of a ridge apart, this share has to be in order.
-const min_share_in_order = 0.75
-
-// Returns the MHz that a ridge falls in a row, as a negative number, or none if it doesn't fall all
-// along. Its passages run from high frequencies to low. This is Tukey's resistant line, which joins
-// the medians of the first and last thirds, so that a few stray channels can't tilt it.
+// Returns the MHz that some passages fall in a row, as a negative number, or none if they aren't a
+// sweep. They run from high frequencies to low. The line joins the middles of the first and last
+// thirds, as Tukey's resistant line does, so that a few stray channels can't tilt it.
 fn slope(passages: [Passage], frequencies: [F64]) -> F64? {
   third = passages.size / 3
-  if third == 0 { return none }
-  high = passages[..third]
-  middle = passages[third..passages.size - third]
-  low = passages[passages.size - third..]
-  if not median_row(high) < median_row(middle) < median_row(low) { return none }
+  if third == 0 or not arrives_in_steps(passages) or not is_in_order(passages) { return none }
 
-  delay = median_row(low) - median_row(high)
-  usual_length = median(passages.map(passage => F64(passage.bright_rows)))
-  if delay < max(1.0, min_delay_share * usual_length) { return none }
-  if share_in_order(passages, third) < min_share_in_order { return none }
+  high = passages.first_items(third)
+  low = passages.last_items(third)
+  delay = middle_mean(low.map(middle_row)) - middle_mean(high.map(middle_row))
 
-  (median_frequency(low, frequencies) - median_frequency(high, frequencies)) / delay
+  // A band that comes on all at once has ragged edges, which matter less the more channels it has.
+  jitter = median(passages.map(each => F64(each.length()))) / 4.0 / F64(passages.size).sqrt()
+  if delay < max(1.0, jitter) { return none }
+
+  fall = middle_mean(low.map(each => frequencies[each.channel]))
+    - middle_mean(high.map(each => frequencies[each.channel]))
+  fall / delay
 }
 
-fn share_in_order(passages: [Passage], apart: Size) -> F64 {
-  var in_order = 0
-  for i in apart..passages.size {
-    if passages[i - apart].mean_row < passages[i].mean_row { in_order += 1 }
+fn middle_row(each: Passage) -> F64 { F64(each.first_row + each.last_row) / 2.0 }
+
+const min_steps = 3
+
+// A few crackles can make a staircase by chance, so a ridge of instant flashes needs more steps.
+const min_instant_steps = 6
+
+// Says whether each stretch of the channels lights later than the stretch above it.
+fn arrives_in_steps(passages: [Passage]) -> Bool {
+  is_instant = passages.count(each => each.bright_rows <= instant_rows) * 2 > passages.size
+  steps = min(if is_instant { min_instant_steps } else { min_steps }, passages.size)
+  var previous = -1.0
+  for step in 0..steps {
+    stretch = passages[step * passages.size / steps..(step + 1) * passages.size / steps]
+    arrival = median(stretch.map(each => F64(each.first_row)))
+    if arrival <= previous { return false }
+    previous = arrival
   }
 
-  F64(in_order) / F64(passages.size - apart)
+  true
 }
 
-fn median_row(passages: [Passage]) -> F64 { median(passages.map(passage => passage.mean_row)) }
+// Of the pairs of channels that are a third of a ridge apart, this share has to be in order.
+const min_share_in_order = 0.8
 
-fn median_frequency(passages: [Passage], frequencies: [F64]) -> F64 {
-  median(passages.map(passage => frequencies[passage.channel]))
+fn is_in_order(passages: [Passage]) -> Bool {
+  apart = passages.size / 3
+  var in_order = 0
+  for i in apart..passages.size {
+    if passages[i - apart].first_row < passages[i].first_row { in_order += 1 }
+  }
+
+  F64(in_order) >= min_share_in_order * F64(passages.size - apart)
 }

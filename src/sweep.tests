@@ -13,7 +13,16 @@ const diagonal: List<Text> = ["#.....", ".#....", "..#...", "...#..", "....#.", 
 
 test "a falling ridge's rate is in MHz a second" {
   expect rate_of(diagonal) == -4.0
-  expect rate_of(["###......", "...###...", "......###"]) == -12.0
+  expect rate_of(diagonal.map(line => line.replace(".", "...").replace("#", "###"))) == -12.0
+}
+
+test "three instant flashes in a staircase aren't a sweep, but three lingering ones are" {
+  expect rate_of(["###......", "...###...", "......###"]) is none
+  expect rate_of(["###......", "######...", "#########", "...######", "......###"]) == -12.0
+}
+
+test "a flash that only fades from high frequencies to low isn't a sweep" {
+  expect rate_of(List.filled_by(18, row => ".".repeat(row / 3) + "#".repeat(6 - row / 3))) is none
 }
 
 test "it's the frequency that has to fall, whichever way the channels run" {

@@ -97,8 +97,8 @@ pub fn Tracer.advance(edit self, row: Size, spans: [Span], is_masked: [Bool]) ->
 }
 
 // Ends every ridge that's still open.
-pub fn Tracer.finish(edit self) -> List<Ridge> {
-  replace(edit @trails, []).map(trail => Ridge { ..trail.ridge, ending: :cut_short })
+pub fn Tracer.finish(edit self, ending: Ending) -> List<Ridge> {
+  replace(edit @trails, []).map(trail => Ridge { ..trail.ridge, ending })
 }
 
 // Keeps the trails that may go on after this row, and returns the ridges of the others.

@@ -12,7 +12,7 @@ fn ridges_in(picture: [Text], settings: Settings = tight) -> List<Ridge> {
     ridges.append(tracer.advance(row, spans_of(row, line), line.bytes.map(b => b == '|')))
   }
 
-  ridges + tracer.finish()
+  ridges + tracer.finish(:cut_short)
 }
 
 test "a ridge ends once it has been dark for longer than the gap" {

@@ -1,0 +1,55 @@
+// Takes transmitters out of a ridge that has ended.
+//
+// A transmitter that has only just come on isn't masked yet, so it's traced like anything else. If
+// a burst crosses it, the two make one ridge, which is too long and may hold other bursts too.
+
+import ./passage
+import ./ridge { Ridge }
+import ./settings { Settings }
+import ./stats { median }
+import ./tracer { Tracer }
+
+// A channel is compared with this many on each side, so a transmitter may spill over that many.
+const neighbors = 3
+
+// A transmitter is bright for more than twice as long as its neighbors, and this many rows more.
+const spare_rows = 4.0
+
+// Masks the channels in which a ridge looks like a transmitter.
+pub fn mask_transmitters(ridge: Ridge, edit is_masked: [Bool], settings: Settings) {
+  var lengths = List.filled(is_masked.size, 0.0)
+  passages = passage.by_channel(ridge, settings.gap_rows).join([])
+  for each in passages { lengths[each.channel] += F64(each.bright_rows) }
+
+  // A burst's length changes smoothly from channel to channel.
+  clear =
+    List.filled_by(is_masked.size, channel => channel).filter(channel => not is_masked[channel])
+  for at, channel in clear {
+    if lengths[channel] <= spare_rows { continue }
+    around = clear[max(at - neighbors, 0)..min(at + neighbors + 1, clear.size)]
+    if lengths[channel] > 2.0 * median(around.map(each => lengths[each])) + spare_rows {
+      is_masked[channel] = true
+    }
+  }
+
+  // Whatever was still there when a ridge was found to stand still is a transmitter, however wide.
+  if ridge.ending == :stood_still {
+    for each in passages {
+      if each.last_row >= ridge.area.last_row - settings.gap_rows { is_masked[each.channel] = true }
+    }
+  }
+}
+
+// Traces a ridge again without its masked channels, and returns the ridges that are left.
+pub fn retrace(whole: Ridge, is_masked: [Bool], settings: Settings) -> List<Ridge> {
+  var tracer = Tracer.new(settings), pieces = List<Ridge>()
+  for in_row in whole.rows() {
+    clear = in_row.flat_map(span => {
+      ridge.spans_where(span.row, span.first, span.last, channel => not is_masked[channel])
+    })
+
+    pieces.append(tracer.advance(in_row[0].row, clear, is_masked))
+  }
+
+  pieces + tracer.finish(whole.ending)
+}

@@ -1,0 +1,36 @@
+import ./pictures { ridge_of }
+import ./ridge { Ending, Ridge }
+import ./settings { Settings }
+
+const usual = Settings.standard(1.0, 0.0)
+
+// Returns a line with a | for each channel that's taken for a transmitter.
+fn transmitters_in(picture: [Text], ending: Ending = :faded) -> Text {
+  var is_masked = List.filled(picture[0].size, false)
+  mask_transmitters(Ridge { ..ridge_of(picture), ending }, edit is_masked, usual)
+  is_masked.map(masked => if masked { "|" } else { "." }).join("")
+}
+
+test "a narrow line that outlasts its neighbors is a transmitter" {
+  expect transmitters_in(["#########"] + List.filled(8, "...##....")) == "...||...."
+  expect transmitters_in(["#########"] + List.filled(8, "#........")) == "|........"
+}
+
+test "a burst that lingers at its low end has no transmitter" {
+  expect transmitters_in(List.filled_by(45, row => ".".repeat(row / 5) + "#".repeat(9 - row / 5)))
+    == "........."
+}
+
+test "a wide band is a transmitter only if the ridge stood still" {
+  picture: List<Text> = ["#########"] + List.filled(8, "..#####..")
+  expect transmitters_in(picture) == "........."
+  expect transmitters_in(picture, :stood_still) == "..|||||.."
+}
+
+test "bursts that only a transmitter joined come apart, and each still crosses it" {
+  burst: List<Text> = ["###..", "..###"]
+  whole = Ridge { ..ridge_of(burst + List.filled(5, "..#..") + burst), ending: :cut_short }
+  pieces = retrace(whole, [false, false, true, false, false], usual)
+  expect pieces.map(piece => (piece.area.first_row, piece.area.last_row)) == [(0, 1), (7, 8)]
+  expect pieces.map(piece => piece.ending) == [:faded, :cut_short]
+}

@@ -1,0 +1,51 @@
+// Looks at a ridge one channel at a time.
+
+import ./ridge { Ridge }
+
+// A spell in which a ridge lit one channel, with no break longer than a ridge may skip.
+pub data Passage {
+  channel: Size,
+  first_row: Size,
+  last_row: Size,
+  bright_rows: Int = 0,
+  // How much of the ridge's time it accounts for, if each row is shared among the channels that are
+  // lit in it. That's about the rows that the ridge takes to move by one channel.
+  weight: F64 = 0.0,
+}
+
+pub fn Passage.length(self) -> Int { @last_row - @first_row + 1 }
+
+// Returns the passages of each channel that a ridge lit. The channels are in order, and so are each
+// one's passages.
+pub fn by_channel(ridge: Ridge, gap_rows: Int) -> List<List<Passage>> {
+  var channels = List.filled(ridge.area.channel_count(), List<Passage>())
+  for row in ridge.rows() {
+    share = 1.0 / F64(row.sum(span => span.last - span.first + 1))
+    for span in row {
+      for channel in span.first..span.last + 1 {
+        add_reading(
+          edit channels[channel - ridge.area.first_channel],
+          span.row,
+          channel,
+          share,
+          gap_rows,
+        )
+      }
+    }
+  }
+
+  channels.retain(passages => not passages.is_empty())
+  channels
+}
+
+fn add_reading(edit passages: List<Passage>, row: Size, channel: Size, share: F64, gap_rows: Int) {
+  goes_on = passages.last() is some(latest) and row - latest.last_row - 1 <= gap_rows
+  if not goes_on {
+    passages.push(Passage { channel, first_row: row, last_row: row })
+  }
+
+  edit passage = passages[passages.size - 1]
+  passage.last_row = row
+  passage.bright_rows += 1
+  passage.weight += share
+}

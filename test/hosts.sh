@@ -1,0 +1,16 @@
+#!/bin/sh
+# Builds the library for C, and runs the sample recorder and the C tests. It runs in the package's folder.
+set -eu
+
+stet build --lib c burstfinder.stet -o dist/c
+for program in recorder tests; do
+  cc -O2 -Wall -Wextra -Werror -Idist/c hosts/c/$program.c hosts/c/receiver.c dist/c/libburstfinder.a -lm -o dist/$program
+done
+
+dist/recorder > dist/recorder.txt
+diff - dist/recorder.txt <<END
+Burst at 119 s: 7 s long, 200 to 40 MHz, -42 MHz/s, 23 channels masked
+Burst at 231 s: 268 s long, 160 to 60 MHz, -0.4 MHz/s, 22 channels masked
+END
+
+dist/tests

@@ -71,6 +71,13 @@ test "a burst is traced behind a wide band that the observatory names" {
   expect burst.masked_channels == List.filled_by(22, at => 12 + at)
 }
 
+test "a slow burst may be behind a wide mask for longer than a ridge may stand still" {
+  var sky = Sky.quiet(300)
+  sky.sweep(60, 5.0, dwell: 8)
+  var finder = Finder.new(frequencies(), List.filled_by(18, at => 20 + at), brisk)
+  expect only(sky.push_to(edit finder)).area.channel_count() == 40
+}
+
 test "two bursts that cross the same wide mask stay apart" {
   var sky = one_burst(160)
   sky.sweep(100, 0.5, dwell: 4)

@@ -169,11 +169,14 @@ fn crossing_of(
   (near, far) = if moved > 0 { (span.last, reach.last) } else { (span.first, reach.first) }
   ahead = is_masked[min(near, far)..max(near, far)]
   hidden = min(near, far) + try ahead.find(true)
-  wait = crossing_allowance * ahead.count(masked => masked) * (span.row - start.row) / moved.abs()
+  age = span.row - start.row
+  wait = crossing_allowance * ahead.count(masked => masked) * age / moved.abs()
+
+  // Learning stops while a ridge is open, so one that's young can't hold it up for long.
   Reach {
     first: min(hidden, far),
     last: max(hidden, far),
-    last_row: reach.last_row + min(wait, Int(settings.steady_rows)),
+    last_row: reach.last_row + min(wait, age + settings.steady_rows),
     is_crossing: true,
   }
 }

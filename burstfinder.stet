@@ -49,6 +49,30 @@ pub type Finder {
   mask: Mask,
   crackles: CrackleFilter,
   tracer: Tracer,
+  // The first row since the last flush.
+  run_start: ProofOnly<Size> = proof_only(0),
+}
+  claim @settings.min_channels >= 3
+  // Just enough rows are kept for the lead-in of any burst that may yet be reported.
+  claim @history.first_row == max(@run_start, @background.next_row - @settings.lead_in_rows)
+
+// What's promised of every burst that's reported.
+spec fn Finder.vouches_for(self, burst: Burst, run_start: Int) -> Bool {
+  (area, cut) = (burst.area, burst.cutout.area)
+
+  // It's no transmitter on one channel, and no instant crackle.
+  area.last_channel - area.first_channel + 1 >= @settings.min_channels
+    and area.last_row - area.first_row + 1 >= 3
+    and burst.drift_rate < 0.0
+    // The background will never learn from it.
+    and @background.bursts.has(area)
+    // Its cutout has all of it and its lead-in, just as they were pushed.
+    and cut.first_row == max(area.first_row - @settings.lead_in_rows, run_start)
+    and cut.last_row == area.last_row
+    and cut.first_channel == area.first_channel
+    and cut.last_channel == area.last_channel
+    and cut.last_channel < @history.channel_count
+    and history.is_exact(burst.cutout, @history.stream)
 }
 
 // `frequencies` has each channel's frequency in MHz, in the order of a row's readings. They may
@@ -57,6 +81,10 @@ pub type Finder {
 // anyway.
 export fn Finder.new(frequencies: [F64], always_masked: [Int], settings: Settings) -> Finder
     fails BadSetup {
+  claim if succeeds {
+    identical(result.settings, settings) and result.history.stream.size == 0
+  }
+
   if settings.first_bad() is some(setting) { fail :bad_setting(setting) }
   if frequencies.size < settings.min_channels { fail :too_few_channels }
   if first_bad_frequency(frequencies) is some(channel) { fail :bad_frequency(channel) }
@@ -95,6 +123,15 @@ fn first_bad_frequency(frequencies: [F64]) -> Size? {
 // Takes the next row, with a reading for each channel, and returns the bursts that are now known to
 // have ended. A row that's refused changes nothing, and doesn't get a number.
 export fn Finder.push(edit self, readings: [F32]) -> List<Burst> fails BadRow {
+  claim fails == (readings.size != @frequencies.size or readings.any(x => not x.is_finite()))
+  claim if fails { identical(self, old self) }
+  claim if succeeds { identical(@history.stream, old @history.stream + [readings]) }
+  claim if succeeds {
+    every burst in result { @vouches_for(burst, @run_start) }
+  }
+
+  claim @run_start == old @run_start
+
   if readings.size != @frequencies.size { fail :wrong_size }
   if readings.find_where(x => not x.is_finite()) is some(channel) { fail :not_finite(channel) }
 
@@ -109,11 +146,15 @@ export fn Finder.push(edit self, readings: [F32]) -> List<Burst> fails BadRow {
 // lost. You may go on pushing afterward. The background is kept, and rows go on being numbered, but
 // no burst or cutout will reach back across the break.
 export fn Finder.flush(edit self) -> List<Burst> {
+  claim identical(@history.stream, old @history.stream) and @run_start == @history.stream.size
+  claim every burst in result { @vouches_for(burst, old @run_start) }
+
   end = @history.next_row()
   ended = @trace_before(end)
   bursts = @report(ended + @tracer.finish(:cut_short))
   @learn_before(end)
   @history.forget_before(end)
+  @run_start = proof_only(end)
   @crackles = CrackleFilter.new(end, @settings)
   bursts
 }
@@ -133,6 +174,8 @@ fn Finder.trace_before(edit self, end: Int) -> List<Ridge> {
 
 // Returns the bursts among some ridges that have ended, and keeps them out of the background.
 fn Finder.report(edit self, ridges: [Ridge]) -> List<Burst> {
+  claim every burst in result { @vouches_for(burst, @run_start) }
+
   var bursts = List<Burst>()
   for whole in ridges {
     if not sweep.is_large_enough(whole, @settings) { continue }
@@ -170,7 +213,14 @@ fn Finder.lead_in_start(self, first_row: Size) -> Size {
 
 // Learns from the rows that no burst can claim any more, and forgets those that no cutout can need.
 fn Finder.learn_before(edit self, row: Size) {
+  claim @background.bursts == old @background.bursts
+
+  // The background goes by a row's number to tell whether it's in a burst.
+  claim before Background.learn(learner, readings) {
+    identical(readings, (old @history.stream)[learner.next_row])
+  }
+
   while @background.next_row < row { @background.learn(@history.row(@background.next_row)) }
   if @background.update_estimates() { @mask.update(@background.estimates, @crackles.next_row) }
-  @history.forget_before(row - @settings.lead_in_rows)
+  @history.forget_before(@background.next_row - @settings.lead_in_rows)
 }

@@ -201,3 +201,62 @@ test "a bad setup is refused" {
   expect Finder.new(frequencies(), [0, each(-1, 48)], brisk) fails :no_such_channel(_)
   expect Finder.new([5.0, 4.0, 3.0, 2.0, 1.0, 1.0], [], brisk) succeeds
 }
+
+type Small = u32 where it <= 12
+type Length = Int where 1 <= it <= 70
+type Event = wait(Length) | flush | patch(Length, Channel, Length) | sweep(Small, Length)
+type Events = List<Event> where it.size <= 10
+
+// Returns the sky that some events make, and the rows before which the finder is to be flushed.
+fn sky_of(events: [Event]) -> (Sky, List<Int>) {
+  var sky = Sky.quiet(240), flushes = List<Int>(), now = 24
+  for event in events {
+    match event {
+      :wait(rows) => now += rows
+      :flush => flushes.push(now)
+      :patch(rows, first, width) =>
+        sky.light((now, now + rows), (first, min(first + width, channel_count)))
+      :sweep(quarters, dwell) => sky.sweep(now, F64(quarters) / 4.0, dwell)
+    }
+  }
+
+  (sky, flushes)
+}
+
+test "in any sky, the background is the latest readings outside the bursts, and few rows are kept" (
+  events: Events,
+  gap_rows: Small,
+  gap_channels: Small,
+  lead_in_rows: Small,
+  steady_rows: Length,
+  max_burst_rows: Length,
+) {
+  settings = Settings {
+    ..brisk,
+    background_rows: 24,
+    min_noise: 0.6,
+    gap_rows,
+    gap_channels,
+    lead_in_rows,
+    steady_rows: u32(2 + steady_rows),
+    max_burst_rows: u32(2 + max_burst_rows),
+  }
+
+  (sky, flushes) = sky_of(events)
+  var finder = Finder.new(frequencies(), [9], settings), bursts = List<Burst>()
+  for row, readings in sky.rows {
+    bursts.append(finder.push(readings))
+    kept = finder.history.next_row() - finder.history.first_row
+    expect kept <= Int(lead_in_rows) + settings.max_burst_rows + 2
+    if not flushes.has(row) and row < sky.rows.size - 1 { continue }
+
+    bursts.append(finder.flush())
+    for channel in 0..channel_count {
+      outside = List
+        .filled_by(row + 1, at => at)
+        .filter(at => not bursts.any(burst => burst.area.has(at, channel)))
+      expect finder.background.quiet[channel].into_list()
+        == outside.last_items(24).map(at => sky.rows[at][channel])
+    }
+  }
+}

@@ -1,9 +1,9 @@
 import ./area { Area }
 
 // Each reading's tens are its row, and its units are its channel.
-fn numbered(row_count: Size) -> History {
+fn numbered(row_count: u8) -> History {
   var history = History.new(4)
-  for row in 0..row_count {
+  for row in 0..Int(row_count) {
     history.push(List.filled_by(4, channel => F32(row * 10 + channel)))
   }
 

@@ -106,12 +106,15 @@ export fn Finder.new(frequencies: [F64], always_masked: [Int], settings: Setting
   }
 }
 
-// Neighbors may be equal, since some receivers pad their rows by repeating a frequency.
+// Neighbors may be equal, since some receivers pad their rows by repeating a frequency. The ends
+// may not, or nothing could ever fall.
 fn first_bad_frequency(frequencies: [F64]) -> Size? {
   require frequencies.size > 0
 
   if frequencies.find_where(mhz => not (mhz.is_finite() and mhz > 0.0)) is some(at) { return at }
-  rises = frequencies[0] < frequencies[frequencies.size - 1]
+  last = frequencies.size - 1
+  if frequencies[0] == frequencies[last] { return last }
+  rises = frequencies[0] < frequencies[last]
   for at in 1..frequencies.size {
     step = frequencies[at] - frequencies[at - 1]
     if (rises and step < 0.0) or (not rises and step > 0.0) { return at }

@@ -199,6 +199,7 @@ test "a bad setup is refused" {
   ) fails :bad_frequency(2)
   expect Finder.new([1.0, 2.0, 1.5, 4.0, 5.0, 6.0], [], brisk) fails :bad_frequency(2)
   expect Finder.new(frequencies(), [0, each(-1, 48)], brisk) fails :no_such_channel(_)
+  expect Finder.new(List.filled(6, 1.0), [], brisk) fails :bad_frequency(5)
   expect Finder.new([5.0, 4.0, 3.0, 2.0, 1.0, 1.0], [], brisk) succeeds
 }
 

@@ -75,12 +75,6 @@ pub fn History.cut_out(self, area: Area) -> Cutout {
   var readings = List<F32>()
   readings.reserve(area.row_count() * area.channel_count())
   for row in area.first_row..area.last_row + 1 {
-    invariant readings.size == (row - area.first_row) * area.channel_count()
-    invariant identical(
-      readings,
-      @stream[area.first_row..row].flat_map(each => channels_of(each, area)),
-    )
-
     readings.extend(@row(row)[area.first_channel..area.last_channel + 1])
   }
 

@@ -45,6 +45,11 @@ pub fn Background.leave_out(edit self, burst: Area) {
   @bursts = proof_only(@bursts + [burst])
 }
 
+// This is apart from `Area.has`, so that a slip in that would break the claim below.
+spec fn is_inside(area: Area, row: Int, channel: Int) -> Bool {
+  area.first_row <= row <= area.last_row and area.first_channel <= channel <= area.last_channel
+}
+
 // Learns from the readings of `next_row`.
 pub fn Background.learn(edit self, readings: [F32]) {
   require readings.size == @quiet.size
@@ -53,7 +58,7 @@ pub fn Background.learn(edit self, readings: [F32]) {
 
   // A reading inside a burst leaves its channel as it was, and any other is learned.
   claim every channel in 0..@quiet.size {
-    if @bursts.any(area => area.has(old @next_row, channel)) {
+    if @bursts.any(area => is_inside(area, old @next_row, channel)) {
       identical(@quiet[channel], (old @quiet)[channel])
     } else {
       identical(@quiet[channel].last(), some(readings[channel]))

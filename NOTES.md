@@ -20,3 +20,21 @@
 5. A burst that crosses masked channels is reported once, and not in pieces.
 6. A row that's refused changes nothing.
 7. The finder can run for ever without its memory growing.
+
+## Other rules
+- A channel's background is the median of its latest `background_rows` readings outside bursts, and
+  its noise is their median deviation, scaled to a standard deviation. Both are worked out again
+  four times in that many rows.
+- Learning waits, in every channel, for the oldest ridge that's still open. So the background is
+  stale for as long as a burst lasts.
+- A channel is masked while its level or its noise stands out from its neighbors'. That includes a
+  dead channel. The mask is lifted once the background has forgotten the cause.
+- A transmitter that has just come on is masked for the bursts that cross it if it's up to three
+  channels wide, or if it stays on until its ridge is found to stand still. A wider one that goes
+  off sooner makes those bursts look longer.
+- After a jump in the receiver's gain, bursts may be missed for up to about twice `steady_rows`.
+- A ridge that's heading into masked channels is waited for three times as long as its pace
+  suggests, but no longer than its own age plus `steady_rows`.
+- The drift rate is one straight line through the middle of the ridge, even if the burst curves.
+- A burst that's cut short is still reported, and its rest may be reported as another.
+- Bursts come back in the order that their ridges end, which may not be the order that they began.

@@ -1,3 +1,103 @@
 # Solar Radio Burst Finder
 
-A library for C programs that traces sweeping bursts through a stream of solar radio spectra.
+A library for C programs that traces sweeping bursts through a stream of solar radio spectra. Your
+recorder keeps the receiver, and pushes a row of readings at a time. The library learns each
+channel's background, masks transmitters, drops broadband crackles, and links what's left into
+ridges. It returns each ridge that falls in frequency, with its duration, its drift rate and a cutout
+that begins a little before it.
+
+## Try it
+
+    stet build --lib c burstfinder.stet -o dist/c
+    cc -O2 -Idist/c hosts/c/recorder.c hosts/c/receiver.c dist/c/libburstfinder.a -lm -o dist/recorder
+    dist/recorder dist
+
+The sample recorder watches ten minutes of a simulated sky, with FM radio, two other transmitters,
+three crackles and two bursts. It saves each cutout in the folder as a PGM picture, and prints:
+
+    Burst at 119 s: 7 s long, 200 to 40 MHz, -42 MHz/s, 23 channels masked
+    Burst at 231 s: 268 s long, 160 to 60 MHz, -0.4 MHz/s, 22 channels masked
+
+## Call it
+
+This reads rows of 200 floats from its standard input. Build it like the recorder.
+
+```c
+#include <stdio.h>
+#include "burstfinder.h"
+
+static void report(burstfinder_BurstList bursts) {
+  for (size_t i = 0; i < bursts.size; i++) {
+    printf("%g s, %.2g MHz/s\n", bursts.data[i].duration_seconds, bursts.data[i].drift_rate);
+  }
+  burstfinder_drop_BurstList(&bursts);
+}
+
+int main(void) {
+  double mhz[200];
+  for (int i = 0; i < 200; i++) mhz[i] = 220 - i;
+
+  // A row every quarter of a second, with readings that are good to 0.01.
+  burstfinder_Settings settings = burstfinder_Settings_standard(0.25, 0.01);
+  burstfinder_IntSlice always_masked = {NULL, 0};
+  burstfinder_FinderOrBadSetup made =
+    burstfinder_Finder_new((burstfinder_F64Slice){mhz, 200}, always_masked, &settings);
+  if (made.kind != burstfinder_FinderOrBadSetup_ok) return 1;
+
+  float row[200];
+  while (fread(row, sizeof row, 1, stdin) == 1) {
+    burstfinder_BurstListOrBadRow pushed =
+      burstfinder_Finder_push(&made.ok, (burstfinder_F32Slice){row, 200});
+    if (pushed.kind == burstfinder_BurstListOrBadRow_ok) {
+      report(pushed.ok);
+    } else {
+      fputs("Skipped a row with a NaN or an infinity.\n", stderr);
+      report(burstfinder_Finder_flush(&made.ok));  // This marks the break in time.
+    }
+  }
+
+  report(burstfinder_Finder_flush(&made.ok));
+  burstfinder_drop_Finder(&made.ok);
+}
+```
+
+dist/c/burstfinder.h describes each setting and each field of a burst.
+
+- **Nothing is found in the first minute,** while the background is learned. After that a burst
+  usually comes back five rows after it ends. It can take minutes if it crossed a transmitter that
+  had just come on, or ended at a mask.
+- **If your readings are whole numbers, give 1 as the least noise.**
+- **Name any band of interference that's 12 or more channels wide** in `always_masked`. Narrower
+  ones are found for you.
+- **A cutout is yours,** and outlives the finder. Use a finder from one thread at a time.
+- **A push takes about 50 ns a reading on average.** Some do a lot more than others, up to 0.2 s at
+  4,096 channels, so buffer the receiver's rows. A quiet day at 200 channels and four rows a second
+  takes 4 s and under 2 MB. Rows are kept while a ridge is open, for up to twenty minutes.
+- **Running out of memory ends the process,** unless you make the calls inside `burstfinder_TRY`.
+
+## What's proved
+- Every burst that's reported spans at least `min_channels` channels, which is never under three,
+  lasts at least three rows, and has a negative drift rate. So one channel or one instant is never a
+  burst. That a burst's extent and rate match the sky is only tested.
+- A cutout holds, bit for bit, the readings that were pushed for the burst's channels, masked or
+  not. It runs from `lead_in_rows` before the burst, or from the start or the last flush if that's
+  later, to the burst's last row.
+- Once a burst is reported, no reading in its rectangle is added to what the background is learned
+  from. That none of its rows was learned earlier is checked at run time, for every burst.
+- A row is refused just when it has the wrong size, a NaN or an infinity, and then nothing changes.
+
+## What's only tested
+Finding the bursts is only tested, and on simulated skies, never on a real receiver's data. That
+covers the estimates of the background, the masks and their lists, the crackle filter, linking
+ridges, the drift rate and the limit on rows that are kept. Linking and learning are compared with
+plain models. The C tests in hosts/c watch a whole simulated day, and test/hosts.sh runs them.
+Indexes and sums that aren't proved safe are checked at run time.
+
+The tests and some random trials showed these limits:
+- Bursts that touch are reported as one. A slow burst keeps its drift rate when a fast one crosses
+  it, but the rate of a group of fast ones was over 15% out in about one trial in twelve.
+- Interference can pass for a sweep by chance. A false burst came from about 3% of two-minute storms
+  with a crackle on a random part of the band each second, and from about 2% of jumps in gain that
+  were close to the threshold.
+- A burst that lights half of the band at once, for no more than two rows a channel, is taken for a
+  crackle. One that's so thin and slow that it goes dark between channels needs a larger `gap_rows`.

@@ -67,8 +67,8 @@ dist/c/burstfinder.h describes each setting and each field of a burst.
   usually comes back five rows after it ends. It can take minutes if it crossed a transmitter that
   had just come on, or ended at a mask.
 - **If your readings are whole numbers, give 1 as the least noise.**
-- **Name any band of interference that's 12 or more channels wide** in `always_masked`. Narrower
-  ones are found for you.
+- **Name any band of interference that's over six channels wide** in `always_masked`. The finder
+  compares a channel with its neighbors, so it can miss a wide band.
 - **A cutout is yours,** and outlives the finder. Use a finder from one thread at a time.
 - **A push takes about 50 ns a reading on average.** Some do a lot more than others, up to 0.2 s at
   4,096 channels, so buffer the receiver's rows. A quiet day at 200 channels and four rows a second

@@ -1,15 +1,5 @@
 # Notes
 
-## Open questions about the spec
-- **What is a reading?** Taken to be a finite 32-bit float, in any unit where more means brighter,
-  with rows at a fixed interval. Counts of up to 24 bits fit exactly.
-- **What is "inside" a burst?** Taken to be its whole rectangle, from its first row to its last and
-  from its first channel to its last, so that its faint edges are kept out of the background too.
-- **Where does a slow burst end and a transmitter begin?** A ridge that stays on the same channels
-  for `steady_rows` (90 seconds) is taken for a transmitter. So is a long solar continuum.
-- **Do bursts that touch count as one?** They do here. Telling them apart is left to whoever reads
-  the cutout.
-
 ## Rules that must always hold
 1. A steady transmitter on one channel is never reported as a burst.
 2. An instant broadband crackle is never reported as a burst, and every burst slides from high
@@ -22,6 +12,13 @@
 7. The finder can run for ever without its memory growing.
 
 ## Other rules
+- A reading is a finite 32-bit float, in any unit where more means brighter, and rows come at a
+  fixed interval. Counts of up to 24 bits fit exactly.
+- "Inside" a burst means its whole rectangle, from its first row to its last and from its first
+  channel to its last, so that its faint edges are kept out of the background too.
+- A ridge that stays on the same channels for `steady_rows` (90 seconds) is a transmitter. So is a
+  long solar continuum.
+- Bursts that touch count as one. Telling them apart is left to whoever reads the cutout.
 - A channel's background is the median of its latest `background_rows` readings outside bursts, and
   its noise is their median deviation, scaled to a standard deviation. Both are worked out again
   four times in that many rows.

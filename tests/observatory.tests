@@ -1,0 +1,75 @@
+// Noiseless skies at an observatory's size, with the standard settings. Channel c is at 220 - c
+// MHz, and there are four rows a second.
+
+import ../burstfinder { Burst, Finder }
+import ../src/area { Area }
+import ../src/settings { Settings }
+import ./sky { Sky, only }
+
+fn ten_minutes() -> Sky { Sky { rows: List.filled(2400, List.filled(200, F32(100))) } }
+
+// Here a range includes both of its ends.
+fn Sky.block(edit self, rows: (Int, Int), channels: (Int, Int)) {
+  @light((rows.0, rows.1 + 1), (channels.0, channels.1 + 1), power: 30.0)
+}
+
+fn Sky.slow_sweep(edit self, last_channel: Int = 159) {
+  for channel in 60..=last_channel {
+    row = 400 + 10 * (channel - 60)
+    @block((row, row + 29), (channel, channel))
+  }
+}
+
+fn Sky.fast_sweep(edit self, first_row: Int, first_channel: Int, dwell: Int = 8) {
+  for channel in first_channel..=179 {
+    row = first_row + (channel - first_channel) / 10
+    @block((row, row + dwell - 1), (channel, channel))
+  }
+}
+
+fn fm_band() -> List<Int> { List.filled_by(21, at => 112 + at) }
+
+fn Sky.watch(self, always_masked: [Int]) -> List<Burst> {
+  frequencies = List.filled_by(200, channel => 220.0 - F64(channel))
+  var finder = Finder.new(frequencies, always_masked, Settings.standard(0.25, 1.0))
+  bursts = @push_to(edit finder)
+  bursts + finder.flush()
+}
+
+fn area(rows: (Size, Size), channels: (Size, Size)) -> Area {
+  Area { first_row: rows.0, last_row: rows.1, first_channel: channels.0, last_channel: channels.1 }
+}
+
+test "a speck beyond the band doesn't split the slow burst that's behind it" {
+  var sky = ten_minutes()
+  sky.slow_sweep()
+  sky.block((1000, 1000), (133, 133))
+  burst = only(sky.watch(fm_band()))
+  expect burst.area == area((400, 1419), (60, 159)) and burst.drift_rate.is_near(-0.4, 0.02)
+  expect burst.masked_channels.map(channel => Int(channel)) == fm_band()
+}
+
+test "nor does a fast burst" {
+  var sky = ten_minutes()
+  sky.slow_sweep()
+  sky.fast_sweep(1000, 20)
+  bursts = sky.watch(fm_band())
+  expect bursts.map(burst => burst.area)
+    == [area((1000, 1022), (20, 179)), area((400, 1419), (60, 159))]
+  expect bursts[1].drift_rate.is_near(-0.4, 0.04)
+}
+
+test "two fast bursts that cross the band stay apart" {
+  var sky = ten_minutes()
+  sky.fast_sweep(400, 20)
+  sky.fast_sweep(440, 20)
+  expect sky.watch(fm_band()).map(burst => burst.area)
+    == [area((400, 422), (20, 179)), area((440, 462), (20, 179))]
+}
+
+test "a burst that dies behind the band isn't cut short" {
+  var sky = ten_minutes()
+  sky.slow_sweep(last_channel: 120)
+  burst = only(sky.watch(fm_band()))
+  expect burst.area == area((400, 939), (60, 111)) and not burst.is_cut_short
+}

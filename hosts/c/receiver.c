@@ -9,7 +9,7 @@ double random_share(uint64_t *seed) {
   return (double)(*seed >> 11) * 0x1p-53;
 }
 
-static double random_normal(uint64_t *seed) {
+double random_normal(uint64_t *seed) {
   double radius = sqrt(-2 * log(1 - random_share(seed)));
   return radius * cos(2 * M_PI * random_share(seed));
 }

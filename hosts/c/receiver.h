@@ -35,4 +35,7 @@ void receiver_read(Receiver *receiver, float *readings);
 // Returns a number from 0 up to 1.
 double random_share(uint64_t *seed);
 
+// Returns a number whose mean is 0 and whose standard deviation is 1.
+double random_normal(uint64_t *seed);
+
 #endif

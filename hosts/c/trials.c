@@ -12,6 +12,25 @@ static const double ROW_SECONDS = 0.25;
 static float sky[MAX_ROWS][CHANNELS];
 static int row_count;
 
+// The noise has a standard deviation of 1.
+static void draw_noise(int rows, uint64_t *seed) {
+  for (row_count = 0; row_count < rows; row_count++) {
+    for (int channel = 0; channel < CHANNELS; channel++) sky[row_count][channel] = (float)(100 + random_normal(seed));
+  }
+}
+
+// Adds a bell curve in time to one channel. Times are in seconds.
+static void draw_bell(int mhz, double middle, double deviation, double peak) {
+  for (int row = 0; row < row_count; row++) {
+    double from_peak = (row * ROW_SECONDS - middle) / deviation;
+    if (fabs(from_peak) < 5) sky[row][220 - mhz] += (float)(peak * exp(-from_peak * from_peak / 2));
+  }
+}
+
+static void draw_sweep(double start, int high, int low, double drift_rate, double deviation, double peak) {
+  for (int mhz = high; mhz >= low; mhz--) draw_bell(mhz, start + (mhz - high) / drift_rate, deviation, peak);
+}
+
 // All of the bursts are counted, and the first few are kept, without their cutouts.
 typedef struct {
   size_t count;
@@ -67,6 +86,14 @@ static bool sample_sky_has_two_bursts(uint64_t seed) {
   return found.count == 2 && runs_from_160_to_60(&found, 1);
 }
 
+static bool faint_burst_crosses_whole(uint64_t seed) {
+  double peak = seed % 2 ? 10 : 6;
+  draw_noise(1800, &seed);
+  draw_sweep(110, 160, 60, -0.4, 8, peak);
+  Found found = watch(true);
+  return found.count == 1 && runs_from_160_to_60(&found, 0);
+}
+
 // Tries a kind of sky with each seed from 1 to `runs`.
 static bool passes(const char *title, bool (*is_right)(uint64_t seed), int runs, int allowed) {
   int wrong = 0;
@@ -78,5 +105,6 @@ static bool passes(const char *title, bool (*is_right)(uint64_t seed), int runs,
 int main(void) {
   bool ok = true;
   ok &= passes("The sample recorder's sky", sample_sky_has_two_bursts, 200, 0);
+  ok &= passes("A faint burst behind the FM band", faint_burst_crosses_whole, 100, 0);
   return !ok;
 }

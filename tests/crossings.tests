@@ -1,0 +1,126 @@
+// Draws slow bursts that cross a mask, and whatever else may be going on at the time.
+
+import random
+import ../burstfinder { Burst, Finder }
+import ../src/area { Area }
+import ./sky { Sky, brisk, channel_count, frequencies }
+
+type Pace = Int where 2 <= it <= 7
+type Offset = Int where 0 <= it <= 12
+type Percent = Int where 0 <= it <= 100
+
+// A burst that falls through channels 4 to 43, and a mask that leaves it 3 channels or more on each
+// side.
+type Scene { pace: Pace, channels_before: Offset, extra_width: Offset, is_rising: Bool }
+
+const first_row = 60
+
+fn Scene.first_masked(self) -> Int { 7 + @channels_before }
+
+fn Scene.first_beyond(self) -> Int { @first_masked() + 10 + @extra_width }
+
+fn Scene.dwell(self) -> Int { 2 * @pace }
+
+fn Scene.arrival(self, channel: Int) -> Int { first_row + (channel - 4) * @pace }
+
+fn Scene.last_row(self) -> Int { @arrival(43) + @dwell() - 1 }
+
+// A row at which the burst is out of sight.
+fn Scene.hidden_row(self, when: Percent) -> Int {
+  gone = @arrival(@first_masked() - 1) + @dwell()
+  gone + (@arrival(@first_beyond()) - 1 - gone) * when / 100
+}
+
+fn Scene.sky(self, row_count: Size) -> Sky {
+  var sky = Sky.quiet(row_count)
+  sky.sweep(first_row, F64(@pace), @dwell())
+  sky
+}
+
+// Returns the areas that are reported, with channel 0 as the highest frequency.
+fn Scene.areas_in(self, sky: Sky) -> List<Area> {
+  masked = List.filled_by(@first_beyond() - @first_masked(), at => @first_masked() + at)
+  if not @is_rising { return watch(sky, frequencies(), masked) }
+
+  top = channel_count - 1
+  mirrored = Sky { rows: sky.rows.map(row => row.reversed()) }
+  watch(mirrored, frequencies().reversed(), masked.map(channel => top - channel)).map(area => {
+    Area { ..area, first_channel: top - area.last_channel, last_channel: top - area.first_channel }
+  })
+}
+
+fn watch(sky: Sky, mhz: [F64], masked: [Int]) -> List<Area> {
+  var finder = Finder.new(mhz, masked, brisk)
+  bursts = sky.push_to(edit finder)
+  (bursts + finder.flush()).map(burst => burst.area)
+}
+
+fn Scene.is_whole_in(self, sky: Sky) -> Bool {
+  @areas_in(sky).count(area => area.has(first_row, 4) and area.has(@last_row(), 43)) == 1
+}
+
+// Each says when it begins, and how far beyond the mask.
+type Clutter =
+  | speck(Percent, Offset)
+  | crackle(Percent, Offset)
+  | transmitter(Percent, Offset, Percent)
+  | fast_burst(Percent)
+
+type Clutters = List<Clutter> where it.size <= 3
+
+test "a burst comes back whole, whatever lights the far side while it's hidden" (
+  scene: Scene,
+  clutters: Clutters,
+) {
+  var sky = scene.sky(420)
+  far = scene.first_beyond()
+  for clutter in clutters {
+    match clutter {
+      :speck(when, beyond) => {
+        (row, channel) = (scene.hidden_row(when), far + beyond / 2)
+        sky.light((row, row + 1), (channel, channel + 1))
+      }
+      :crackle(when, width) => {
+        row = scene.hidden_row(when)
+        sky.light((row, row + 2), (far, min(far + 1 + width, channel_count)))
+      }
+      :transmitter(when, beyond, rows) => {
+        (row, channel) = (scene.hidden_row(when), far + beyond % 2)
+        sky.transmit((row, row + rows), (channel, channel + 1))
+      }
+      :fast_burst(when) => sky.sweep(scene.hidden_row(when), 0.2, dwell: 3)
+    }
+  }
+
+  expect scene.is_whole_in(sky)
+}
+
+test "a burst comes back whole, however it flickers as it comes out" (scene: Scene, seed: u16) {
+  var sky = scene.sky(420), rng = random.new(seed)
+  quiet = Sky.quiet(420)
+  for channel in scene.first_beyond()..scene.first_beyond() + 2 {
+    for row in scene.hidden_row(50)..scene.arrival(channel) + scene.dwell() {
+      chance = if row < scene.arrival(channel) { 0.1 } else { 0.4 }
+      sky.rows[row][channel] = quiet.rows[row][channel]
+        + if rng.chance(chance) { 20.0 } else { 0.0 }
+    }
+  }
+
+  expect scene.is_whole_in(sky)
+}
+
+test "two bursts stay apart, unless they light the mask's two edges at once" (
+  scene: Scene,
+  delay: Percent,
+) {
+  rows = scene.dwell() + 3 * scene.pace + 4 + 2 * delay
+  var sky = scene.sky(620)
+  sky.sweep(first_row + rows, F64(scene.pace), scene.dwell())
+
+  crossing_rows = (scene.first_beyond() - scene.first_masked()) * scene.pace
+  ends = scene.areas_in(sky).map(area => (Int(area.first_row), Int(area.last_row)))
+  one = (first_row, scene.last_row())
+  other = (first_row + rows, scene.last_row() + rows)
+  may_touch = (rows - crossing_rows).abs() <= scene.dwell() + 3 * scene.pace + 2
+  expect ends == [one, other] or (may_touch and ends == [(one.0, other.1)])
+}

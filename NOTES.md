@@ -7,7 +7,8 @@
 3. Readings inside a detected burst don't update the background.
 4. A cutout holds exactly the readings that I pushed, from before the burst began to its end.
    Masked channels are listed beside it, and never blanked.
-5. A burst that crosses masked channels is reported once, and not in pieces.
+5. A burst that crosses masked channels is reported once, and not in pieces, however faintly it comes
+   out and whatever else lights the far side. Separate bursts that cross the same mask stay apart.
 6. A row that's refused changes nothing.
 7. The finder can run for ever without its memory growing.
 
@@ -30,8 +31,13 @@
   channels wide, or if it stays on until its ridge is found to stand still. A wider one that goes
   off sooner makes those bursts look longer.
 - After a jump in the receiver's gain, bursts may be missed for up to about twice `steady_rows`.
-- A ridge that's heading into masked channels is waited for three times as long as its pace
-  suggests, but no longer than its own age plus `steady_rows`.
+- A ridge that's heading into masked channels is waited for three times as long as its pace in the
+  last six channels suggests. If it doesn't slide in those, the wait is no longer than its own age
+  plus `steady_rows`.
+- The wait only ends early for a ridge that comes out on time and at a like pace. Anything else that
+  begins within six channels of the far side is joined to the burst, unless it's far briefer or went
+  in on its own. So a transmitter there can widen the burst's area.
 - The drift rate is one straight line through the middle of the ridge, even if the burst curves.
 - A burst that's cut short is still reported, and its rest may be reported as another.
-- Bursts come back in the order that their ridges end, which may not be the order that they began.
+- Bursts come back in the order that they're known to have ended, which may not be the order that
+  they began.

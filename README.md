@@ -96,6 +96,8 @@ Indexes and sums that aren't proved safe are checked at run time.
 The tests and some random trials showed these limits:
 - Bursts that touch are reported as one. A slow burst keeps its drift rate when a fast one crosses
   it, but the rate of a group of fast ones was over 15% out in about one trial in twelve.
+- A slow burst that begins only one or two channels above a mask loses those channels, since it takes
+  three to show that it's moving. Two bursts that light a mask's two edges at once count as touching.
 - Interference can pass for a sweep by chance. A false burst came from about 3% of two-minute storms
   with a crackle on a random part of the band each second, and from about 2% of jumps in gain that
   were close to the threshold.

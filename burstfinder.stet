@@ -102,7 +102,10 @@ export fn Finder.new(frequencies: [F64], always_masked: [Int], settings: Setting
     background: Background.new(frequencies.size, settings),
     mask: Mask.new(is_named),
     crackles: CrackleFilter.new(0, settings),
-    tracer: Tracer.new(settings),
+    tracer: Tracer.new(
+      if frequencies[0] > frequencies[frequencies.size - 1] { 1 } else { -1 },
+      settings,
+    ),
   }
 }
 
@@ -154,7 +157,7 @@ export fn Finder.flush(edit self) -> List<Burst> {
 
   end = @history.next_row()
   ended = @trace_before(end)
-  bursts = @report(ended + @tracer.finish(:cut_short))
+  bursts = @report(ended + @tracer.finish(:cut_short, @mask.is_masked))
   @learn_before(end)
   @history.forget_before(end)
   @run_start = proof_only(end)
@@ -184,7 +187,7 @@ fn Finder.report(edit self, ridges: [Ridge]) -> List<Burst> {
     if not sweep.is_large_enough(whole, @settings) { continue }
     var is_masked = @mask.masked_since(@lead_in_start(whole.area.first_row))
     interference.mask_transmitters(whole, edit is_masked, @settings)
-    for piece in interference.retrace(whole, is_masked, @settings) {
+    for piece in interference.retrace(whole, is_masked, @tracer.downward, @settings) {
       burst = @burst_from(piece, is_masked) else continue
       @background.leave_out(burst.area)
       bursts.push(burst)

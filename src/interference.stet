@@ -22,11 +22,11 @@ pub fn mask_transmitters(ridge: Ridge, edit is_masked: [Bool], settings: Setting
   for each in passages { lengths[each.channel] += F64(each.bright_rows) }
 
   // A burst's length changes smoothly from channel to channel.
-  clear =
-    List.filled_by(is_masked.size, channel => channel).filter(channel => not is_masked[channel])
+  // At a ridge's end the neighbors are all on one side, or one faint channel would be their median.
+  clear = ridge.area.channels().filter(channel => not is_masked[channel])
   for at, channel in clear {
     if lengths[channel] <= spare_rows { continue }
-    around = clear[max(at - neighbors, 0)..min(at + neighbors + 1, clear.size)]
+    around = clear.first_items(max(at, neighbors) + neighbors + 1).last_items(2 * neighbors + 1)
     if lengths[channel] > 2.0 * median(around.map(each => lengths[each])) + spare_rows {
       is_masked[channel] = true
     }
@@ -41,8 +41,8 @@ pub fn mask_transmitters(ridge: Ridge, edit is_masked: [Bool], settings: Setting
 }
 
 // Traces a ridge again without its masked channels, and returns the ridges that are left.
-pub fn retrace(whole: Ridge, is_masked: [Bool], settings: Settings) -> List<Ridge> {
-  var tracer = Tracer.new(settings), pieces = List<Ridge>()
+pub fn retrace(whole: Ridge, is_masked: [Bool], downward: Int, settings: Settings) -> List<Ridge> {
+  var tracer = Tracer.new(downward, settings), pieces = List<Ridge>()
   for in_row in whole.rows() {
     clear = in_row.flat_map(span => {
       ridge.spans_where(span.row, span.first, span.last, channel => not is_masked[channel])
@@ -51,5 +51,5 @@ pub fn retrace(whole: Ridge, is_masked: [Bool], settings: Settings) -> List<Ridg
     pieces.append(tracer.advance(in_row[0].row, clear, is_masked))
   }
 
-  pieces + tracer.finish(whole.ending)
+  pieces + tracer.finish(whole.ending, is_masked)
 }

@@ -21,6 +21,10 @@ test "a burst that lingers at its low end has no transmitter" {
     == "........."
 }
 
+test "one faint channel doesn't make a transmitter of a ridge's end" {
+  expect transmitters_in(["...########"] + List.filled(11, "...###.####")) == "..........."
+}
+
 test "a wide band is a transmitter only if the ridge stood still" {
   picture: List<Text> = ["#########"] + List.filled(8, "..#####..")
   expect transmitters_in(picture) == "........."
@@ -30,7 +34,7 @@ test "a wide band is a transmitter only if the ridge stood still" {
 test "bursts that only a transmitter joined come apart, and each still crosses it" {
   burst: List<Text> = ["###..", "..###"]
   whole = Ridge { ..ridge_of(burst + List.filled(5, "..#..") + burst), ending: :cut_short }
-  pieces = retrace(whole, [false, false, true, false, false], usual)
+  pieces = retrace(whole, [false, false, true, false, false], 1, usual)
   expect pieces.map(piece => (piece.area.first_row, piece.area.last_row)) == [(0, 1), (7, 8)]
   expect pieces.map(piece => piece.ending) == [:faded, :cut_short]
 }

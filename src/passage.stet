@@ -15,6 +15,8 @@ pub data Passage {
 
 pub fn Passage.length(self) -> Int { @last_row - @first_row + 1 }
 
+pub fn Passage.middle_row(self) -> F64 { F64(@first_row + @last_row) / 2.0 }
+
 // Returns the passages of each channel that a ridge lit. The channels are in order, and so are each
 // one's passages.
 pub fn by_channel(ridge: Ridge, gap_rows: Int) -> List<List<Passage>> {

@@ -54,3 +54,14 @@ pub fn Ridge.absorb(edit self, take other: Ridge) {
   @area = @area.around(other.area)
   @spans.append(other.spans)
 }
+
+// Returns the unmasked channel that's so many unmasked channels away, or the last before the edge.
+pub fn step_from(start: Size, direction: Int, steps: Int, is_masked: [Bool]) -> Size {
+  var reached = start, channel = start + direction, left = steps
+  while left > 0 and 0 <= channel < is_masked.size {
+    if not is_masked[channel] { (reached, left) = (channel, left - 1) }
+    channel += direction
+  }
+
+  reached
+}

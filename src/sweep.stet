@@ -53,7 +53,8 @@ fn slope(passages: [Passage], frequencies: [F64]) -> F64? {
 
   high = passages.first_items(third)
   low = passages.last_items(third)
-  delay = middle_mean(low.map(middle_row)) - middle_mean(high.map(middle_row))
+  delay = middle_mean(low.map(each => each.middle_row()))
+    - middle_mean(high.map(each => each.middle_row()))
 
   // A band that comes on all at once has ragged edges, which matter less the more channels it has.
   jitter = median(passages.map(each => F64(each.length()))) / 4.0 / F64(passages.size).sqrt()
@@ -63,8 +64,6 @@ fn slope(passages: [Passage], frequencies: [F64]) -> F64? {
     - middle_mean(high.map(each => frequencies[each.channel]))
   fall / delay
 }
-
-fn middle_row(each: Passage) -> F64 { F64(each.first_row + each.last_row) / 2.0 }
 
 const min_steps = 3
 

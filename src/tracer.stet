@@ -1,57 +1,86 @@
 // Links each row's bright spans to those of the rows before, to make ridges.
+//
+// A slow ridge is out of sight for many rows while it's behind masked channels, so it's traced in
+// pieces. A piece that has ended is held until it's been joined to the rest, or nothing more can
+// come.
 
 import graph { UnionFind }
-import ./ridge { Ending, Ridge, Span }
+import ./crossing { Crossing, best_fit }
+import ./ridge { Ending, Ridge, Span, step_from }
 import ./settings { Settings }
+import ./visit { Band }
 
 // A ridge takes in any span that lights one of these channels, up to and including `last_row`.
-data Reach { first: Size, last: Size, last_row: Int, is_crossing: Bool = false }
+data Reach { first: Size, last: Size, last_row: Int }
 
 // A ridge that may still grow.
-type Trail {
-  ridge: Ridge,
-  // A span from its first row.
-  start: Span,
-  reaches: List<Reach>,
-  // The channels that it could reach at an earlier row, to tell whether it's moving.
-  checkpoint: Span? = none,
-}
+type Trail { ridge: Ridge, reaches: List<Reach>, checkpoint: Checkpoint? = none }
+
+// The channels that a trail could reach at an earlier row, to tell whether it's moving. It also has
+// the number of rows that were lit since, and the total of their widths.
+data Checkpoint { reach: Span, rows: Int = 0, widths: Int = 0 }
 
 fn Trail.absorb(edit self, take other: Trail) {
-  Trail { ridge, start, reaches, checkpoint } = take other
-  if start.row < @start.row { (@start, @checkpoint) = (start, checkpoint) }
+  Trail { ridge, reaches, checkpoint } = take other
+  if ridge.area.first_row < @ridge.area.first_row { @checkpoint = checkpoint }
   @ridge.absorb(ridge)
   @reaches.append(reaches)
 }
 
-// A ridge has moved if either edge has shifted by more than its width over this.
+// A ridge has moved if either edge has shifted by more than its unmasked width over this.
 const width_per_move = 8
 
+// So has one that's usually narrower by its width over this. It's only back in place by chance.
+const width_per_swell = 4
+
 // Returns why a trail ends at this row, or none if it goes on.
-fn Trail.close_row(edit self, row: Size, settings: Settings) -> Ending? {
+fn Trail.close_row(edit self, row: Size, is_masked: [Bool], settings: Settings) -> Ending? {
   @reaches.retain(reach => reach.last_row > row)
   first = @reaches.map(reach => reach.first).min() else return :faded
   last = @reaches.map(reach => reach.last).max() else return :faded
   if row - @ridge.area.first_row + 1 >= settings.max_burst_rows { return :cut_short }
 
-  // A ridge that's out of sight behind a mask isn't standing still.
+  // A ridge that's dark isn't standing still.
   if @ridge.area.last_row < row { return none }
-  if @checkpoint is some(before) {
-    if row - before.row < settings.steady_rows { return none }
-    shift = max((first - before.first).abs(), (last - before.last).abs())
-    if shift * width_per_move <= last - first { return :stood_still }
+  if edit @checkpoint is some(before) {
+    before.rows += 1
+    before.widths += last - first
+    if row - before.reach.row < settings.steady_rows { return none }
+    width = last - first - is_masked[first..last].count(masked => masked)
+    shift = max((first - before.reach.first).abs(), (last - before.reach.last).abs())
+    swell = last - first - before.widths.ceil_div(before.rows)
+    if shift * width_per_move <= width and swell * width_per_swell <= width { return :stood_still }
   }
 
-  @checkpoint = Span { row, first, last }
+  @checkpoint = Checkpoint { reach: Span { row, first, last } }
   none
 }
 
-pub type Tracer { settings: Settings, trails: List<Trail> = [] }
+// A ridge whose trail has ended.
+type Piece { ridge: Ridge, crossings: List<Crossing> }
 
-pub fn Tracer.new(settings: Settings) -> Tracer { Tracer { settings } }
+fn Piece.absorb(edit self, take tail: Piece) {
+  Piece { ridge, crossings } = take tail
+  if ridge.area.last_row >= @ridge.area.last_row { @ridge.ending = ridge.ending }
+  @ridge.absorb(ridge)
+  crossing.join(edit @crossings, crossings)
+}
 
-// The first row of any ridge that's still open.
-pub fn Tracer.oldest_row(self) -> Size? { @trails.map(trail => trail.ridge.area.first_row).min() }
+pub type Tracer {
+  settings: Settings,
+  pub readonly downward: Int,
+  trails: List<Trail> = [],
+  held: List<Piece> = [],
+}
+
+// `downward` is the step, 1 or -1, from a channel to the next lower frequency.
+pub fn Tracer.new(downward: Int, settings: Settings) -> Tracer { Tracer { settings, downward } }
+
+// The first row of any ridge that hasn't been returned.
+pub fn Tracer.oldest_row(self) -> Size? {
+  open = @trails.map(trail => trail.ridge.area.first_row)
+  (open + @held.map(piece => piece.ridge.area.first_row)).min()
+}
 
 // Takes one row's spans, in order of channel, and returns the ridges that have now ended.
 pub fn Tracer.advance(edit self, row: Size, spans: [Span], is_masked: [Bool]) -> List<Ridge> {
@@ -66,9 +95,7 @@ pub fn Tracer.advance(edit self, row: Size, spans: [Span], is_masked: [Bool]) ->
   var joining: List<Trail?> = List.filled(spans.size, none)
   var trails = List<Trail>()
   var earlier = replace(edit @trails, []), firsts = List<Size?>()
-  for edit trail in earlier {
-    firsts.push(link(edit trail.reaches, row, spans, edit groups))
-  }
+  for trail in earlier { firsts.push(link(trail.reaches, row, spans, edit groups)) }
 
   for i, trail in take earlier {
     if firsts[i] is some(first) {
@@ -79,34 +106,94 @@ pub fn Tracer.advance(edit self, row: Size, spans: [Span], is_masked: [Bool]) ->
   }
 
   for i, span in spans {
-    edit group = joining[groups.find(i)]
-    start = group?.start else span
-    var trail = Trail { ridge: Ridge.of(span), start, reaches: [reaches[i]] }
-    if crossing_of(span, reaches[i], start, is_masked, @settings) is some(crossing) {
-      trail.reaches.push(crossing)
-    }
-
-    join(edit group, trail)
+    join(edit joining[groups.find(i)], Trail { ridge: Ridge.of(span), reaches: [reaches[i]] })
   }
 
   for group in take joining {
     if take group is some(trail) { trails.push(trail) }
   }
 
-  @keep_open(trails, row)
+  ended = @hold(@keep_open(trails, row, is_masked), is_masked)
+  ended + @release(row)
 }
 
-// Ends every ridge that's still open.
-pub fn Tracer.finish(edit self, ending: Ending) -> List<Ridge> {
-  replace(edit @trails, []).map(trail => Ridge { ..trail.ridge, ending })
+// Ends every ridge that's still open, or is still behind a mask.
+pub fn Tracer.finish(edit self, ending: Ending, is_masked: [Bool]) -> List<Ridge> {
+  open = replace(edit @trails, []).map(trail => Ridge { ..trail.ridge, ending })
+  ended = @hold(open, is_masked)
+  ended + replace(edit @held, []).map(piece => {
+    if piece.crossings.any(each => each.is_hidden()) {
+      Ridge { ..piece.ridge, ending }
+    } else {
+      piece.ridge
+    }
+  })
+}
+
+// Holds the ridges that are near a mask, joined to any pieces that they fit, and returns the
+// others.
+fn Tracer.hold(edit self, take ridges: List<Ridge>, is_masked: [Bool]) -> List<Ridge> {
+  var others = List<Ridge>()
+  for ridge in take ridges {
+    crossings = crossing.find(ridge, is_masked, @downward, @settings)
+    if crossings.is_empty() {
+      others.push(ridge)
+      continue
+    }
+
+    // It's usually the rest of a piece that's held, but the rest may have ended first.
+    var piece = Piece { ridge, crossings }
+    while best_fit(@held, held => crossing.misfit(held.crossings, piece.crossings))
+        is some((at, _)) {
+      tail = replace(edit piece, @held.remove(at))
+      piece.absorb(tail)
+    }
+
+    while best_fit(@held, held => crossing.misfit(piece.crossings, held.crossings))
+        is some((at, _)) {
+      piece.absorb(@held.remove(at))
+    }
+
+    @held.push(piece)
+  }
+
+  others
+}
+
+// Returns the pieces that nothing more can be joined to after this row.
+fn Tracer.release(edit self, row: Size) -> List<Ridge> {
+  var ended = List<Ridge>()
+  for piece in take replace(edit @held, []) {
+    if not piece.crossings.any(each => each.is_waiting(side => @open_since(side) else (row + 1))) {
+      ended.push(piece.ridge)
+    } else if row - piece.ridge.area.first_row + 1 >= @settings.max_burst_rows {
+      ended.push(Ridge { ..piece.ridge, ending: :cut_short })
+    } else {
+      @held.push(piece)
+    }
+  }
+
+  ended
+}
+
+// The first row of any open ridge whose area has some of these channels.
+fn Tracer.open_since(self, side: Band) -> Size? {
+  var areas = @trails.map(trail => trail.ridge.area)
+  areas.retain(area => side.overlaps(Band.between(area.first_channel, area.last_channel)))
+  areas.map(area => area.first_row).min()
 }
 
 // Keeps the trails that may go on after this row, and returns the ridges of the others.
-fn Tracer.keep_open(edit self, take trails: List<Trail>, row: Size) -> List<Ridge> {
+fn Tracer.keep_open(
+  edit self,
+  take trails: List<Trail>,
+  row: Size,
+  is_masked: [Bool],
+) -> List<Ridge> {
   var ended = List<Ridge>()
   for each in take trails {
     var trail = each
-    if trail.close_row(row, @settings) is some(ending) {
+    if trail.close_row(row, is_masked, @settings) is some(ending) {
       ended.push(Ridge { ..trail.ridge, ending })
     } else {
       @trails.push(trail)
@@ -117,17 +204,14 @@ fn Tracer.keep_open(edit self, take trails: List<Trail>, row: Size) -> List<Ridg
 }
 
 // Puts all the spans that a trail reaches in one group, and returns the position of one of them.
-fn link(edit reaches: [Reach], row: Size, spans: [Span], edit groups: UnionFind) -> Size? {
+fn link(reaches: [Reach], row: Size, spans: [Span], edit groups: UnionFind) -> Size? {
   var found: Size? = none
-  for edit reach in reaches {
+  for reach in reaches {
     if reach.last_row < row { continue }
     var at = spans.partition_point(span => span.last < reach.first)
     while at < spans.size and spans[at].first <= reach.last {
       if found is some(first) { _ = groups.union(first, at) } else { found = at }
       at += 1
-
-      // The ridge has come out. To wait any longer would only catch the next burst.
-      if reach.is_crossing { reach.last_row = row }
     }
   }
 
@@ -145,49 +229,4 @@ fn reach_of(span: Span, is_masked: [Bool], settings: Settings) -> Reach {
     last: step_from(span.last, 1, steps, is_masked),
     last_row: span.row + settings.gap_rows + 1,
   }
-}
-
-// A ridge's pace is only known once its middle has moved this many channels.
-const min_channels_moved = 2
-
-// Bursts slow down as they fall, so a ridge is given this many times as long as its pace suggests.
-const crossing_allowance = 3
-
-// A slow ridge is out of sight for many rows while it's behind masked channels. If a span is
-// heading into some, this returns a reach on their far side, which lasts until the ridge should be
-// there.
-fn crossing_of(
-  span: Span,
-  reach: Reach,
-  start: Span,
-  is_masked: [Bool],
-  settings: Settings,
-) -> Reach? {
-  moved = (span.first + span.last - start.first - start.last) / 2
-  if moved.abs() < min_channels_moved { return none }
-
-  (near, far) = if moved > 0 { (span.last, reach.last) } else { (span.first, reach.first) }
-  ahead = is_masked[min(near, far)..max(near, far)]
-  hidden = min(near, far) + try ahead.find(true)
-  age = span.row - start.row
-  wait = crossing_allowance * ahead.count(masked => masked) * age / moved.abs()
-
-  // Learning stops while a ridge is open, so one that's young can't hold it up for long.
-  Reach {
-    first: min(hidden, far),
-    last: max(hidden, far),
-    last_row: reach.last_row + min(wait, age + settings.steady_rows),
-    is_crossing: true,
-  }
-}
-
-// Returns the unmasked channel that's so many unmasked channels away, or the last before the edge.
-fn step_from(start: Size, direction: Int, steps: Int, is_masked: [Bool]) -> Size {
-  var reached = start, channel = start + direction, left = steps
-  while left > 0 and 0 <= channel < is_masked.size {
-    if not is_masked[channel] { (reached, left) = (channel, left - 1) }
-    channel += direction
-  }
-
-  reached
 }

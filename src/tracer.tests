@@ -6,13 +6,14 @@ import ./settings { Settings }
 const tight = Settings { ..Settings.standard(1.0, 0.0), gap_rows: 1, gap_channels: 1 }
 
 // In a picture, a | marks a masked channel.
-fn ridges_in(picture: [Text], settings: Settings = tight) -> List<Ridge> {
-  var tracer = Tracer.new(settings), ridges = List<Ridge>()
+fn ridges_in(picture: [Text], settings: Settings = tight, downward: Int = 1) -> List<Ridge> {
+  var tracer = Tracer.new(downward, settings), ridges = List<Ridge>()
+  is_masked = picture[0].bytes.map(b => b == '|')
   for row, line in picture {
-    ridges.append(tracer.advance(row, spans_of(row, line), line.bytes.map(b => b == '|')))
+    ridges.append(tracer.advance(row, spans_of(row, line), is_masked))
   }
 
-  ridges + tracer.finish(:cut_short)
+  ridges + tracer.finish(:cut_short, is_masked)
 }
 
 test "a ridge ends once it has been dark for longer than the gap" {
@@ -40,12 +41,34 @@ fn slow_crossing(channels: [Int]) -> List<Text> {
 test "a slow ridge is waited for while it's behind masked channels" {
   channels = List.filled_by(12, i => Int(i))
   expect ridges_in(slow_crossing(channels)).size == 1
-  expect ridges_in(slow_crossing(channels.reversed())).size == 1
+  expect ridges_in(slow_crossing(channels.reversed()), downward: -1).size == 1
 }
 
 test "a ridge isn't waited for if it's far too late, or wasn't moving" {
   expect ridges_in(slow_crossing([0, 1, 2, 3] + List.filled(20, 5) + [8, 9])).size == 2
   expect ridges_in(slow_crossing([3, 3, 3, 3, 4, 5, 6, 7, 8])).size == 2
+}
+
+test "a slow ridge is followed through masks that have single channels between them" {
+  picture = List.filled_by(5 * 34, row => {
+    line = List.filled_by(34, at => if at > 3 and at % 3 != 0 {
+      "|"
+    } else if at == row / 5 {
+      "#"
+    } else {
+      "."
+    })
+
+    line.join("")
+  })
+
+  expect ridges_in(picture).size == 1
+}
+
+test "a ridge that's still behind a mask when the stream ends is cut short" {
+  expect ridges_in(slow_crossing([0, 1, 2, 3, 4, 5])).map(ridge => ridge.ending) == [:cut_short]
+  expect ridges_in(slow_crossing([0, 1, 2, 3] + List.filled(20, 5))).map(ridge => ridge.ending)
+    == [:faded]
 }
 
 test "ridges that meet become one" {
@@ -67,6 +90,14 @@ test "a ridge that stands still is ended, and one that creeps along isn't" {
 
   creeping = List.filled_by(60, row => ".".repeat(row / 6) + "#" + ".".repeat(10 - row / 6))
   expect ridges_in(creeping, impatient).size == 1
+}
+
+test "a wide mask doesn't make a ridge that creeps out of it look still" {
+  creeping = List.filled_by(
+    18,
+    row => "." + "|".repeat(30) + ".".repeat(row / 6) + "#" + ".".repeat(6 - row / 6),
+  )
+  expect ridges_in(creeping, Settings { ..tight, steady_rows: 8 }).size == 1
 }
 
 type Row = Int where 0 <= it < 12

@@ -3,6 +3,7 @@
 import random
 import ../burstfinder { Burst, Finder }
 import ../src/area { Area }
+import ../src/settings { Settings }
 import ./sky { Sky, brisk, channel_count, frequencies }
 
 type Pace = Int where 2 <= it <= 7
@@ -50,7 +51,7 @@ fn Scene.areas_in(self, sky: Sky) -> List<Area> {
 }
 
 fn watch(sky: Sky, mhz: [F64], masked: [Int]) -> List<Area> {
-  var finder = Finder.new(mhz, masked, brisk)
+  var finder = Finder.new(mhz, masked, Settings { ..brisk, max_burst_rows: 800 })
   bursts = sky.push_to(edit finder)
   (bursts + finder.flush()).map(burst => burst.area)
 }
@@ -92,6 +93,32 @@ test "a burst comes back whole, whatever lights the far side while it's hidden" 
     }
   }
 
+  expect scene.is_whole_in(sky)
+}
+
+test "a burst comes back whole though a transmitter that it touched is given up on" {
+  (scene, rows) = each(
+    (Scene { pace: 5, channels_before: 2, extra_width: 9, is_rising: false }, (90, 178)),
+    (Scene { pace: 7, channels_before: 3, extra_width: 7, is_rising: false }, (110, 181)),
+  )
+
+  var sky = scene.sky(420)
+  sky.transmit(rows, (scene.first_beyond(), scene.first_beyond() + 1))
+  expect scene.is_whole_in(sky)
+}
+
+test "a burst that has got to where a fast one was before isn't standing still" {
+  scene = Scene { pace: 3, channels_before: 11, extra_width: 1, is_rising: false }
+  var sky = scene.sky(420)
+  sky.transmit((105, 179), (29, 30))
+  sky.sweep(109, 0.2, dwell: 3)
+  expect scene.is_whole_in(sky)
+}
+
+test "a burst whose last few channels are under a fast one comes back whole" {
+  scene = Scene { pace: 2, channels_before: 12, extra_width: 12, is_rising: false }
+  var sky = scene.sky(420)
+  sky.sweep(126, 0.2, dwell: 3)
   expect scene.is_whole_in(sky)
 }
 

@@ -13,8 +13,8 @@ fn Sky.block(edit self, rows: (Int, Int), channels: (Int, Int)) {
   @light((rows.0, rows.1 + 1), (channels.0, channels.1 + 1), power: 30.0)
 }
 
-fn Sky.slow_sweep(edit self, last_channel: Int = 159) {
-  for channel in 60..=last_channel {
+fn Sky.slow_sweep(edit self, first_channel: Int = 60, last_channel: Int = 159) {
+  for channel in first_channel..=last_channel {
     row = 400 + 10 * (channel - 60)
     @block((row, row + 29), (channel, channel))
   }
@@ -57,6 +57,20 @@ test "nor does a fast burst" {
   expect bursts.map(burst => burst.area)
     == [area((1000, 1022), (20, 179)), area((400, 1419), (60, 159))]
   expect bursts[1].drift_rate.is_near(-0.4, 0.04)
+}
+
+test "a slow burst needs three channels above the band to keep them" {
+  (first, kept_from) = each((109, 109), (110, 133), (111, 133))
+  var sky = ten_minutes()
+  sky.slow_sweep(first_channel: first)
+  expect only(sky.watch(fm_band())).area.first_channel == kept_from
+}
+
+test "a fast burst stays apart from a slow one that has ended, behind the band or beyond it" {
+  var sky = ten_minutes()
+  sky.slow_sweep(last_channel: each(120, 134, 159))
+  sky.fast_sweep(1450, 20)
+  expect sky.watch(fm_band()).map(burst => Int(burst.area.first_row)).sorted() == [400, 1450]
 }
 
 test "two fast bursts that cross the band stay apart" {

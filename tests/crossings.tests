@@ -122,6 +122,13 @@ test "a burst whose last few channels are under a fast one comes back whole" {
   expect scene.is_whole_in(sky)
 }
 
+test "a burst isn't lost because a block of interference touches it across a mask" {
+  scene = Scene { pace: 2, channels_before: 7, extra_width: 12, is_rising: false }
+  var sky = scene.sky(420)
+  sky.light((82, 86), (36, 47))
+  expect scene.is_whole_in(sky)
+}
+
 test "a burst comes back whole, however it flickers as it comes out" (scene: Scene, seed: u16) {
   var sky = scene.sky(420), rng = random.new(seed)
   quiet = Sky.quiet(420)

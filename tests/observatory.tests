@@ -87,3 +87,19 @@ test "a burst that dies behind the band isn't cut short" {
   burst = only(sky.watch(fm_band()))
   expect burst.area == area((400, 939), (60, 111)) and not burst.is_cut_short
 }
+
+test "two fast bursts that touch are one, though the earlier begins at a lower frequency" {
+  (first_channel, dwell) = each((80, 8), (100, 12))
+  var sky = ten_minutes()
+  sky.fast_sweep(400, first_channel, dwell)
+  sky.fast_sweep(404, 20)
+  burst = only(sky.watch([]))
+  expect burst.area == area((400, 426), (20, 179)) and -50.0 <= burst.drift_rate <= -30.0
+}
+
+test "two blocks in a staircase aren't a burst, since neither slides" {
+  var sky = ten_minutes()
+  sky.block((400, 411), (20, 99))
+  sky.block((406, 417), (100, 179))
+  expect sky.watch([]).is_empty()
+}

@@ -94,6 +94,67 @@ static bool faint_burst_crosses_whole(uint64_t seed) {
   return found.count == 1 && runs_from_160_to_60(&found, 0);
 }
 
+// A curved burst slows down, and lingers for longer, as it falls.
+static void draw_fast_burst(double start, int high, bool is_curved) {
+  for (int mhz = high; mhz >= 40; mhz--) {
+    double stretch = is_curved ? 100.0 / mhz : 1;
+    draw_bell(mhz, start, 0.5 * stretch, 30);
+    start += pow(stretch, 1.84) / 40;
+  }
+}
+
+// Five fast bursts each begin at their own frequency. One burst has to cover them all, at a rate
+// like those that they have alone. One of them may just miss the others, and be reported beside them.
+static bool group_is_found(uint64_t seed, double seconds_apart, bool is_curved) {
+  int highs[5];
+  double fastest = 0, slowest = -INFINITY, highest = 0;
+  for (int i = 0; i < 5; i++) {
+    highs[i] = 120 + (int)(101 * random_share(&seed));
+    draw_noise(340, &seed);
+    draw_fast_burst(65, highs[i], is_curved);
+    double rate = watch(false).bursts[0].drift_rate;
+    fastest = fmin(fastest, rate), slowest = fmax(slowest, rate), highest = fmax(highest, highs[i]);
+  }
+
+  draw_noise(400, &seed);
+  for (int i = 0; i < 5; i++) draw_fast_burst(65 + i * seconds_apart, highs[i], is_curved);
+  Found found = watch(false);
+  bool is_covered = false;
+  for (size_t i = 0; i < found.count && i < MAX_BURSTS; i++) {
+    double rate = found.bursts[i].drift_rate;
+    if (rate < 1.25 * fastest || rate > 0.75 * slowest) return false;
+    is_covered |= found.bursts[i].high >= highest && found.bursts[i].low <= 40;
+  }
+  return is_covered;
+}
+
+static bool straight_group_is_found(uint64_t seed) { return group_is_found(seed, 2, false); }
+
+static bool curved_group_is_found(uint64_t seed) { return group_is_found(seed, 3, true); }
+
+// For two minutes, each second has a crackle on a random part of the band.
+static bool storm_is_no_burst(uint64_t seed) {
+  draw_noise(760, &seed);
+  for (int second = 65; second < 185; second++) {
+    int row = 4 * second + (int)(4 * random_share(&seed)), rows = 1 + (int)(2 * random_share(&seed));
+    int one = (int)(CHANNELS * random_share(&seed)), other = (int)(CHANNELS * random_share(&seed));
+    for (int channel = one < other ? one : other; channel <= one || channel <= other; channel++) {
+      for (int i = 0; i < rows; i++) sky[row + i][channel] += 30;
+    }
+  }
+  return watch(seed % 2).count == 0;
+}
+
+// The receiver's gain jumps by about the threshold.
+static bool gain_jump_is_no_burst(uint64_t seed) {
+  draw_noise(1000, &seed);
+  float jump = (float)(1.5 + 3.5 * random_share(&seed));
+  for (int row = 260; row < row_count; row++) {
+    for (int channel = 0; channel < CHANNELS; channel++) sky[row][channel] += jump;
+  }
+  return watch(seed % 2).count == 0;
+}
+
 // Tries a kind of sky with each seed from 1 to `runs`.
 static bool passes(const char *title, bool (*is_right)(uint64_t seed), int runs, int allowed) {
   int wrong = 0;
@@ -106,5 +167,9 @@ int main(void) {
   bool ok = true;
   ok &= passes("The sample recorder's sky", sample_sky_has_two_bursts, 200, 0);
   ok &= passes("A faint burst behind the FM band", faint_burst_crosses_whole, 100, 0);
+  ok &= passes("A group of straight bursts", straight_group_is_found, 100, 0);
+  ok &= passes("A group of curved bursts", curved_group_is_found, 100, 0);
+  ok &= passes("A storm of crackles", storm_is_no_burst, 100, 5);
+  ok &= passes("A jump in gain", gain_jump_is_no_burst, 100, 4);
   return !ok;
 }

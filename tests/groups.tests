@@ -1,0 +1,47 @@
+// Draws bursts that touch, each with its own channels and its own start.
+
+import ../burstfinder { Burst }
+import ./sky { Sky, only }
+
+type First = Int where 0 <= it <= 18
+type Last = Int where 30 <= it <= 47
+type Step = Int where 0 <= it <= 6
+
+// It lights channel 24 for `4 + extra_rows`, from `lag` rows after the burst before it does.
+type Member { first: First, last: Last, lag: Step, extra_rows: Step }
+type Members = List<Member> where 2 <= it.size <= 5
+type Speed = fast | medium | slow
+
+table rows_per_channel(speed: Speed) -> F64 {
+  :fast   => 0.5
+  :medium => 1.0
+  :slow   => 2.0
+}
+
+fn Sky.add(edit self, member: Member, middle_row: Int, pace: F64) {
+  for channel in member.first..=member.last {
+    row = middle_row + (F64(channel - 24) * pace).floor().to_int_clamped()
+    @light((row, row + 4 + member.extra_rows), (channel, channel + 1))
+  }
+}
+
+test "bursts that are found alone are one burst when they touch, which covers them at their rate" (
+  members: Members,
+  speed: Speed,
+) {
+  pace = rows_per_channel(speed)
+  var together = Sky.quiet(210), alone = List<Burst>(), row = 100
+  for member in members {
+    row += member.lag
+    var sky = Sky.quiet(210)
+    sky.add(member, row, pace)
+    alone.push(only(sky.bursts()))
+    together.add(member, row, pace)
+  }
+
+  group = only(together.bursts())
+  var covered = alone[0].area
+  for burst in alone { covered = covered.around(burst.area) }
+  expect group.area == covered
+  expect (group.drift_rate / alone[0].drift_rate).is_near(1.0, 0.25)
+}

@@ -10,7 +10,8 @@
 5. A burst that crosses masked channels is reported once, and not in pieces, however faintly it comes
    out and whatever else lights the far side. Separate bursts that cross the same mask stay apart.
 6. A row that's refused changes nothing.
-7. The finder can run for ever without its memory growing.
+7. A burst isn't lost because another burst touches it.
+8. The finder can run for ever without its memory growing.
 
 ## Other rules
 - A reading is a finite 32-bit float, in any unit where more means brighter, and rows come at a
@@ -38,6 +39,9 @@
   begins within six channels of the far side is joined to the burst, unless it's far briefer or went
   in on its own. So a transmitter there can widen the burst's area.
 - The drift rate is one straight line through the middle of the ridge, even if the burst curves.
+- A ridge whose edges jump from one burst to another is a burst if any part between the jumps is a
+  sweep, or if it falls in six steps or more. Its drift rate is the slope of its edges between the
+  jumps. Slower parts count for more, so a slow burst keeps its rate when fast ones touch it.
 - A burst that's cut short is still reported, and its rest may be reported as another.
 - Bursts come back in the order that they're known to have ended, which may not be the order that
   they began.

@@ -94,12 +94,13 @@ plain models. The C tests in hosts/c watch a whole simulated day, and test/hosts
 Indexes and sums that aren't proved safe are checked at run time.
 
 The tests and some random trials showed these limits:
-- Bursts that touch are reported as one. A slow burst keeps its drift rate when a fast one crosses
-  it, but the rate of a group of fast ones was over 15% out in about one trial in twelve.
+- Bursts that touch are reported as one, with a drift rate like theirs. A slow burst keeps its rate
+  when a fast one crosses it. About one group in a hundred was still lost where its bursts were barely
+  found alone, because they lit under 17 channels or lingered almost as fast as they fell.
 - A slow burst that begins only one or two channels above a mask loses those channels, since it takes
   three to show that it's moving. Two bursts that light a mask's two edges at once count as touching.
-- Interference can pass for a sweep by chance. A false burst came from about 3% of two-minute storms
-  with a crackle on a random part of the band each second, and from about 2% of jumps in gain that
+- Interference can pass for a sweep by chance. A false burst came from under 1% of two-minute storms
+  with a crackle on a random part of the band each second, and from about 5% of jumps in gain that
   were close to the threshold.
 - A burst that lights half of the band at once, for no more than two rows a channel, is taken for a
   crackle. One that's so thin and slow that it goes dark between channels needs a larger `gap_rows`.

@@ -1,5 +1,6 @@
 // Decides whether a ridge slides from high frequencies to low ones, and measures how fast.
 
+import ./group
 import ./passage { Passage }
 import ./ridge { Ridge }
 import ./settings { Settings }
@@ -28,12 +29,55 @@ pub fn drift_rate(ridge: Ridge, frequencies: [F64], settings: Settings) -> F64? 
   if channels.size < settings.min_channels { return none }
   channels.sort_by(passages => -frequencies[passages[0].channel])
 
-  // The core is the slow burst, if a crackle or a fast burst has touched one. A group of fast
-  // bursts has no one core, but its front is the first of them.
-  front = channels.map(passages => passages[0])
-  per_row = try (slope(core_of(channels, settings), frequencies) else slope(front, frequencies))
-  rate = per_row / settings.row_seconds
+  rate = (try slope_of(channels, frequencies, settings)) / settings.row_seconds
   if rate < 0.0 { rate } else { none }
+}
+
+// The line through a core may differ from the slope of the ridge's edges by one of these ratios.
+const smooth_ratio = 1.6
+const jumpy_ratio = 1.07
+
+// Returns the MHz that a ridge falls in a row. Its channels run from high frequencies to low.
+fn slope_of(channels: [List<Passage>], frequencies: [F64], settings: Settings) -> F64? {
+  // The core is the slow burst, if a crackle or a fast burst has touched one. If the core is
+  // interference instead, the front may still be a burst.
+  core = core_of(channels, settings)
+  front = channels.map(passages => passages[0])
+  outline = channels.map(outline_of)
+  core_line = slope(core, frequencies)
+  line = core_line else slope(front, frequencies)
+
+  // A line that goes across jumps may only be a staircase of interference.
+  is_smooth = line is not none and not group.has_jumps(outline, frequencies)
+  is_burst = is_smooth
+    or (line is not none and (has_steps(core, many_steps) or has_steps(front, many_steps)))
+    or group.holds_sweep(outline, frequencies, settings)
+    or group.holds_sweep(core, frequencies, settings)
+    or group.holds_sweep(front, frequencies, settings)
+  if not is_burst { return none }
+
+  // The core's line is the finer measure, unless it has strayed from one burst to another.
+  by_edges = group.slope(outline, frequencies, settings) else return line
+  by_core = core_line else return by_edges
+  ratio = if is_smooth and not group.has_jumps(core, frequencies) {
+    smooth_ratio
+  } else {
+    jumpy_ratio
+  }
+
+  if 1.0 / ratio < by_core / by_edges < ratio { by_core } else { by_edges }
+}
+
+// Joins one channel's passages, apart from any that are far lighter than its heaviest.
+fn outline_of(passages: [Passage]) -> Passage {
+  most = passages.map(each => each.weight).max() else panic("a lit channel has a passage")
+  kept = passages.filter(each => each.weight * fringe_ratio >= most)
+  Passage {
+    ..kept[0],
+    last_row: kept[kept.size - 1].last_row,
+    bright_rows: kept.sum(each => each.bright_rows),
+    weight: kept.sum(each => each.weight),
+  }
 }
 
 // Returns each channel's heaviest passage, if it's not far lighter than the other channels'.
@@ -45,35 +89,42 @@ fn core_of(channels: [List<Passage>], settings: Settings) -> List<Passage> {
 }
 
 // Returns the MHz that some passages fall in a row, as a negative number, or none if they aren't a
-// sweep. They run from high frequencies to low. The line joins the middles of the first and last
-// thirds, as Tukey's resistant line does, so that a few stray channels can't tilt it.
+// sweep. They run from high frequencies to low.
 fn slope(passages: [Passage], frequencies: [F64]) -> F64? {
+  if passages.size < 3 or not arrives_in_steps(passages) { return none }
+  if not is_in_order(passages.map(each => each.first_row)) { return none }
+
+  delay = change(passages, each => each.middle_row())
+  if delay < least_delay(passages) { return none }
+  change(passages, each => frequencies[each.channel]) / delay
+}
+
+// Returns how much a value grows from the middle of the first third to that of the last. As in
+// Tukey's resistant line, a few stray channels can't move it.
+pub fn change(passages: [Passage], value: fn(Passage) -> F64) -> F64 {
   third = passages.size / 3
-  if third == 0 or not arrives_in_steps(passages) or not is_in_order(passages) { return none }
+  middle_mean(passages.last_items(third).map(value))
+    - middle_mean(passages.first_items(third).map(value))
+}
 
-  high = passages.first_items(third)
-  low = passages.last_items(third)
-  delay = middle_mean(low.map(each => each.middle_row()))
-    - middle_mean(high.map(each => each.middle_row()))
-
-  // A band that comes on all at once has ragged edges, which matter less the more channels it has.
-  jitter = median(passages.map(each => F64(each.length()))) / 4.0 / F64(passages.size).sqrt()
-  if delay < max(1.0, jitter) { return none }
-
-  fall = middle_mean(low.map(each => frequencies[each.channel]))
-    - middle_mean(high.map(each => frequencies[each.channel]))
-  fall / delay
+// A band that comes on all at once has ragged edges, which matter less the more channels it has.
+pub fn least_delay(passages: [Passage]) -> F64 {
+  max(1.0, median(passages.map(each => F64(each.length()))) / 4.0 / F64(passages.size).sqrt())
 }
 
 const min_steps = 3
 
-// A few crackles can make a staircase by chance, so a ridge of instant flashes needs more steps.
-const min_instant_steps = 6
+// A few crackles can make a staircase by chance, so a ridge of flashes or jumps needs more steps.
+const many_steps = 6
 
-// Says whether each stretch of the channels lights later than the stretch above it.
-fn arrives_in_steps(passages: [Passage]) -> Bool {
+pub fn arrives_in_steps(passages: [Passage]) -> Bool {
   is_instant = passages.count(each => each.bright_rows <= instant_rows) * 2 > passages.size
-  steps = min(if is_instant { min_instant_steps } else { min_steps }, passages.size)
+  has_steps(passages, if is_instant { many_steps } else { min_steps })
+}
+
+// Says whether each of so many stretches of the channels lights later than the stretch above it.
+fn has_steps(passages: [Passage], count: Int) -> Bool {
+  steps = min(count, passages.size)
   var previous = -1.0
   for step in 0..steps {
     stretch = passages[step * passages.size / steps..(step + 1) * passages.size / steps]
@@ -88,12 +139,12 @@ fn arrives_in_steps(passages: [Passage]) -> Bool {
 // Of the pairs of channels that are a third of a ridge apart, this share has to be in order.
 const min_share_in_order = 0.8
 
-fn is_in_order(passages: [Passage]) -> Bool {
-  apart = passages.size / 3
+pub fn is_in_order(rows: [Size]) -> Bool {
+  apart = rows.size / 3
   var in_order = 0
-  for i in apart..passages.size {
-    if passages[i - apart].first_row < passages[i].first_row { in_order += 1 }
+  for i in apart..rows.size {
+    if rows[i - apart] < rows[i] { in_order += 1 }
   }
 
-  F64(in_order) >= min_share_in_order * F64(passages.size - apart)
+  F64(in_order) >= min_share_in_order * F64(rows.size - apart)
 }

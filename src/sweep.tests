@@ -51,3 +51,8 @@ test "a crackle that touches a slow burst doesn't change its rate" {
   expect rate_of(slow) == -0.2
   expect rate_of(["#".repeat(12) + "......"] + slow) == -0.2
 }
+
+test "wide blocks that come on in turn aren't a sweep, since none of them slides" {
+  blocks = List.filled_by(3, at => ".".repeat(12 * at) + "#".repeat(12) + ".".repeat(24 - 12 * at))
+  expect rate_of(blocks.flat_map(line => List.filled(5, copy line))) is none
+}

@@ -45,3 +45,20 @@ test "bursts that are found alone are one burst when they touch, which covers th
   expect group.area == covered
   expect (group.drift_rate / alone[0].drift_rate).is_near(1.0, 0.25)
 }
+
+test "two bursts that a third one bridges keep their rate" {
+  var sky = Sky.quiet(210)
+  sky.add(Member { first: 5, last: 34, lag: 0, extra_rows: 2 }, 100, 1.0)
+  sky.add(Member { first: 13, last: 30, lag: 0, extra_rows: 0 }, 104, 1.0)
+  sky.add(Member { first: 5, last: 34, lag: 0, extra_rows: 4 }, 109, 1.0)
+  expect only(sky.bursts()).drift_rate.is_near(-2.0, 0.2)
+}
+
+test "three short bursts keep their rate, though their front jumps every few channels" {
+  var sky = Sky.quiet(210)
+  for (first, row) in [(15, 100), (10, 105), (3, 108)] {
+    sky.add(Member { first: First(first), last: 30, lag: 0, extra_rows: 0 }, row, 1.0)
+  }
+
+  expect only(sky.bursts()).drift_rate.is_near(-2.0, 0.2)
+}

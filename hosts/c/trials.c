@@ -169,7 +169,7 @@ int main(void) {
   ok &= passes("A faint burst behind the FM band", faint_burst_crosses_whole, 100, 0);
   ok &= passes("A group of straight bursts", straight_group_is_found, 100, 0);
   ok &= passes("A group of curved bursts", curved_group_is_found, 100, 0);
-  ok &= passes("A storm of crackles", storm_is_no_burst, 100, 5);
+  ok &= passes("A storm of crackles", storm_is_no_burst, 100, 1);
   ok &= passes("A jump in gain", gain_jump_is_no_burst, 100, 4);
   return !ok;
 }

@@ -27,11 +27,9 @@ fn Trail.absorb(edit self, take other: Trail) {
   @reaches.append(reaches)
 }
 
-// A ridge has moved if either edge has shifted by more than its unmasked width over this.
+// A ridge has moved if either edge has shifted by more than its unmasked width over this. So has
+// one that's usually that much narrower, since it's only back in place by chance.
 const width_per_move = 8
-
-// So has one that's usually narrower by its width over this. It's only back in place by chance.
-const width_per_swell = 4
 
 // Returns why a trail ends at this row, or none if it goes on.
 fn Trail.close_row(edit self, row: Size, is_masked: [Bool], settings: Settings) -> Ending? {
@@ -49,7 +47,7 @@ fn Trail.close_row(edit self, row: Size, is_masked: [Bool], settings: Settings) 
     width = last - first - is_masked[first..last].count(masked => masked)
     shift = max((first - before.reach.first).abs(), (last - before.reach.last).abs())
     swell = last - first - before.widths.ceil_div(before.rows)
-    if shift * width_per_move <= width and swell * width_per_swell <= width { return :stood_still }
+    if max(shift, swell) * width_per_move <= width { return :stood_still }
   }
 
   @checkpoint = Checkpoint { reach: Span { row, first, last } }

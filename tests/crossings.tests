@@ -115,6 +115,14 @@ test "a burst that has got to where a fast one was before isn't standing still" 
   expect scene.is_whole_in(sky)
 }
 
+test "nor is one that has got to where a crackle was" {
+  scene = Scene { pace: 7, channels_before: 0, extra_width: 0, is_rising: false }
+  var sky = scene.sky(420)
+  sky.light((126, 128), (17, 22))
+  sky.transmit((126, 185), (18, 19))
+  expect scene.is_whole_in(sky)
+}
+
 test "a burst whose last few channels are under a fast one comes back whole" {
   scene = Scene { pace: 2, channels_before: 12, extra_width: 12, is_rising: false }
   var sky = scene.sky(420)

@@ -103,3 +103,20 @@ test "two blocks in a staircase aren't a burst, since neither slides" {
   sky.block((406, 417), (100, 179))
   expect sky.watch([]).is_empty()
 }
+
+test "spikes that happen to lie along a slope aren't a burst" {
+  var sky = ten_minutes()
+  for (row, channel) in [
+    (400, 50),
+    (402, 53),
+    (403, 55),
+    (406, 56),
+    (408, 59),
+    (409, 61),
+    (412, 62),
+  ] {
+    sky.block((row, row), (channel, channel))
+  }
+
+  expect sky.watch([]).is_empty()
+}

@@ -155,6 +155,25 @@ static bool gain_jump_is_no_burst(uint64_t seed) {
   return watch(seed % 2).count == 0;
 }
 
+// For ten minutes, four readings of each row are spikes.
+static bool spikes_are_no_burst(uint64_t seed) {
+  bool masks_fm_band = seed % 2;
+  draw_noise(MAX_ROWS, &seed);
+  for (int row = 0; row < row_count; row++) {
+    for (int i = 0; i < 4; i++) sky[row][(int)(CHANNELS * random_share(&seed))] += 30;
+  }
+  return watch(masks_fm_band).count == 0;
+}
+
+// What keeps spikes out mustn't lose a sweep at 6 times the noise, whether it's fast or slow.
+static bool faint_sweep_is_found(uint64_t seed) {
+  bool is_fast = seed % 2;
+  draw_noise(is_fast ? 340 : 1600, &seed);
+  draw_sweep(is_fast ? 70 : 100, 160, 60, is_fast ? -40 : -0.4, is_fast ? 0.5 : 8, 6);
+  Found found = watch(false);
+  return found.count == 1 && runs_from_160_to_60(&found, 0);
+}
+
 // Tries a kind of sky with each seed from 1 to `runs`.
 static bool passes(const char *title, bool (*is_right)(uint64_t seed), int runs, int allowed) {
   int wrong = 0;
@@ -171,5 +190,7 @@ int main(void) {
   ok &= passes("A group of curved bursts", curved_group_is_found, 100, 0);
   ok &= passes("A storm of crackles", storm_is_no_burst, 100, 1);
   ok &= passes("A jump in gain", gain_jump_is_no_burst, 100, 4);
+  ok &= passes("Scattered spikes", spikes_are_no_burst, 200, 4);
+  ok &= passes("A faint sweep", faint_sweep_is_found, 60, 0);
   return !ok;
 }

@@ -91,16 +91,25 @@ Finding the bursts is only tested, and on simulated skies, never on a real recei
 covers the estimates of the background, the masks and their lists, the crackle filter, linking
 ridges, the drift rate and the limit on rows that are kept. Linking and learning are compared with
 plain models. The C tests in hosts/c watch a whole simulated day, and test/hosts.sh runs them.
+test/trials.sh counts the mistakes in hundreds of noisy skies, with masks, groups and spikes.
 Indexes and sums that aren't proved safe are checked at run time.
 
 The tests and some random trials showed these limits:
 - Bursts that touch are reported as one, with a drift rate like theirs. A slow burst keeps its rate
   when a fast one crosses it. About one group in a hundred was still lost where its bursts were barely
   found alone, because they lit under 17 channels or lingered almost as fast as they fell.
+  The rate is less sure, by over 15% in one trial in twenty, for a chain of fifty bursts or more, and
+  for a faint, fast burst that lingers for far longer than it takes to fall.
 - A slow burst that begins only one or two channels above a mask loses those channels, since it takes
   three to show that it's moving. Two bursts that light a mask's two edges at once count as touching.
+  One that barely reaches the threshold can break up anywhere, with a mask or without.
+- Scattered spikes can lie along a slope by chance. So a ridge that lights under four times
+  `min_channels` (24 channels) has to be unbroken in at least `min_channels` - 1 (5) of them. A channel
+  is unbroken if it's lit for three rows, or has a reading that touches one in the next channel, even
+  by a corner. With spikes in 4 of each row's 200 readings, under 1% of ten-minute runs had a false
+  burst. At 6 a row it was 1%, and at 8 it was 26%. A real burst that's so short and broken is lost.
 - Interference can pass for a sweep by chance. A false burst came from under 1% of two-minute storms
-  with a crackle on a random part of the band each second, and from about 5% of jumps in gain that
+  with a crackle on a random part of the band each second, and from about 4% of jumps in gain that
   were close to the threshold.
 - A burst that lights half of the band at once, for no more than two rows a channel, is taken for a
   crackle. One that's so thin and slow that it goes dark between channels needs a larger `gap_rows`.

@@ -55,8 +55,13 @@ fn is_sweep(part: [Passage], frequencies: [F64], settings: Settings) -> Bool {
 
 // Says whether passages are mostly lit, and nine in ten of them touch the next.
 fn is_solid(part: [Passage]) -> Bool {
+  var meeting = 0
+  for i in 1..part.size {
+    if part[i - 1].meets(part[i]) { meeting += 1 }
+  }
+
   part.sum(each => each.bright_rows) * 2 >= part.sum(each => each.length())
-    and passage.count_touching(part) * 10 >= (part.size - 1) * 9
+    and meeting * 10 >= (part.size - 1) * 9
 }
 
 // Returns the MHz that a group's bursts fall in a row, as a negative number. It's the mean slope of

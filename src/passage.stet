@@ -17,15 +17,9 @@ pub fn Passage.length(self) -> Int { @last_row - @first_row + 1 }
 
 pub fn Passage.middle_row(self) -> F64 { F64(@first_row + @last_row) / 2.0 }
 
-// Counts the passages that are lit along with the one before, or in the row next to it.
-pub fn count_touching(passages: [Passage]) -> Int {
-  var count = 0
-  for i in 1..passages.size {
-    (one, other) = (passages[i - 1], passages[i])
-    if one.first_row <= other.last_row + 1 and other.first_row <= one.last_row + 1 { count += 1 }
-  }
-
-  count
+// Says whether two passages share a row, or one begins just as the other ends.
+pub fn Passage.meets(self, other: Passage) -> Bool {
+  @first_row <= other.last_row + 1 and other.first_row <= @last_row + 1
 }
 
 // Returns the passages of each channel that a ridge lit. The channels are in order, and so are each

@@ -26,11 +26,32 @@ pub fn drift_rate(ridge: Ridge, frequencies: [F64], settings: Settings) -> F64? 
 
   if not is_large_enough(ridge, settings) { return none }
   var channels = passage.by_channel(ridge, settings.gap_rows)
-  if channels.size < settings.min_channels { return none }
+  if channels.size < settings.min_channels or is_spikes(channels, settings) { return none }
   channels.sort_by(passages => -frequencies[passages[0].channel])
 
   rate = (try slope_of(channels, frequencies, settings)) / settings.row_seconds
   if rate < 0.0 { rate } else { none }
+}
+
+// Spikes seldom chain through this many times `min_channels`, but a thin, dotted sweep does.
+const long_chain_ratio = 4
+
+// Says whether a ridge is too short and too broken to tell from spikes that lie in a line by
+// chance. The last channel of an unbroken ridge has none to run on into.
+fn is_spikes(channels: [List<Passage>], settings: Settings) -> Bool {
+  if channels.size >= long_chain_ratio * Int(settings.min_channels) { return false }
+  var unbroken = 0
+  for at, passages in channels {
+    next = channels[at + 1..].first_items(1).join([])
+    runs_on = passages.any(one => {
+      one.bright_rows > instant_rows
+        or next.any(other => other.channel == one.channel + 1 and one.meets(other))
+    })
+
+    if runs_on { unbroken += 1 }
+  }
+
+  unbroken < Int(settings.min_channels) - 1
 }
 
 // The line through a core may differ from the slope of the ridge's edges by one of these ratios.

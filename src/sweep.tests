@@ -56,3 +56,15 @@ test "wide blocks that come on in turn aren't a sweep, since none of them slides
   blocks = List.filled_by(3, at => ".".repeat(12 * at) + "#".repeat(12) + ".".repeat(24 - 12 * at))
   expect rate_of(blocks.flat_map(line => List.filled(5, copy line))) is none
 }
+
+// Draws a line with one reading in each channel, and a dark row between them.
+fn dotted(count: Size) -> List<Text> {
+  List
+    .filled_by(count, at => ".".repeat(at) + "#" + ".".repeat(count - 1 - at))
+    .flat_map(line => [line, ".".repeat(count)])
+}
+
+test "a dotted line has to be four times as long as an unbroken one" {
+  expect rate_of(dotted(23)) is none
+  expect rate_of(dotted(24)) == -2.0
+}

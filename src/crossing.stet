@@ -94,7 +94,7 @@ fn Entry.may_lead_to(self, exit: Visit) -> Bool {
     and rows_per_channel * allowance >= @visit.weight
 }
 
-// Ends the wait for the entries that have come out. An exit answers for just one.
+// Ends the wait for the entries that have come out.
 fn Crossing.pair_up(edit self) {
   for edit exit in @exits {
     if exit.misfit is not none { continue }
@@ -103,7 +103,8 @@ fn Crossing.pair_up(edit self) {
       if is_answer { entry.visit.misfit(exit.visit) } else { none }
     }) else continue
 
-    exit.misfit = misfit
+    // An exit that lasts over twice as long as its entry did may hold another burst too.
+    if exit.visit.edge_rows <= 2 * @entries[at].visit.edge_rows + 1 { exit.misfit = misfit }
     if exit.visit.channel_count == visit.most_channels {
       @entries.remove(at)
     } else {

@@ -123,6 +123,13 @@ test "nor is one that has got to where a crackle was" {
   expect scene.is_whole_in(sky)
 }
 
+test "a burst that fast ones cover just as it goes in comes back whole" {
+  scene = Scene { pace: 2, channels_before: 0, extra_width: 4, is_rising: false }
+  var sky = scene.sky(420)
+  for row in [68, 72, 85] { sky.sweep(row, 0.2, dwell: 3) }
+  expect scene.is_whole_in(sky)
+}
+
 test "a burst whose last few channels are under a fast one comes back whole" {
   scene = Scene { pace: 2, channels_before: 12, extra_width: 12, is_rising: false }
   var sky = scene.sky(420)

@@ -100,7 +100,8 @@ pub fn Visit.misfit(self, other: Visit) -> F64 { (@midway_row - other.midway_row
 pub fn Visit.is_repeated_by(self, exit: Visit, mask: Band) -> Bool {
   exit.channel_count >= least_channels
     and F64(exit.last_row) >= @due_row(mask) - pace_error * F64(mask.size()) / 2.0
-    // A burst doesn't speed up.
-    and @pace <= 2.0 * max(exit.pace, 0.0) + pace_error
+    // A burst slows down within reason, and doesn't speed up.
+    and exit.pace <= 4.0 * max(@pace, 0.0) + pace_error
+    and @pace <= 2.0 * max(exit.pace, 0.0) + pace_error / 2.0
     and max(@weight, exit.weight) <= weight_ratio * min(@weight, exit.weight) + pace_error
 }

@@ -124,9 +124,18 @@ test "nor is one that has got to where a crackle was" {
 }
 
 test "a burst that fast ones cover just as it goes in comes back whole" {
-  scene = Scene { pace: 2, channels_before: 0, extra_width: 4, is_rising: false }
+  (extra_width, last) = each((4, 85), (0, 81))
+  scene = Scene { pace: 2, channels_before: 0, extra_width: Offset(extra_width), is_rising: false }
   var sky = scene.sky(420)
-  for row in [68, 72, 85] { sky.sweep(row, 0.2, dwell: 3) }
+  for row in [68, 72, last] { sky.sweep(row, 0.2, dwell: 3) }
+  expect scene.is_whole_in(sky)
+}
+
+test "a transmitter and a fast burst together don't pass for the burst that's hidden" {
+  scene = Scene { pace: 2, channels_before: 0, extra_width: 3, is_rising: false }
+  var sky = scene.sky(420)
+  sky.transmit((71, 82), (20, 21))
+  sky.sweep(81, 0.2, dwell: 3)
   expect scene.is_whole_in(sky)
 }
 

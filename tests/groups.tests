@@ -43,7 +43,9 @@ test "bursts that are found alone are one burst when they touch, which covers th
   var covered = alone[0].area
   for burst in alone { covered = covered.around(burst.area) }
   expect group.area == covered
-  expect (group.drift_rate / alone[0].drift_rate).is_near(1.0, 0.25)
+
+  // These fall for as few as 6 rows, and a jump of a row or two can't be told from their own steps.
+  expect (group.drift_rate / alone[0].drift_rate).is_near(1.0, 1.0 / 3.0)
 }
 
 test "two bursts that a third one bridges keep their rate" {

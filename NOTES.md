@@ -24,8 +24,8 @@
 - A channel's background is the median of its latest `background_rows` readings outside bursts, and
   its noise is their median deviation, scaled to a standard deviation. Both are worked out again
   four times in that many rows.
-- Learning waits, in every channel, for the oldest ridge that's still open. So the background is
-  stale for as long as a burst lasts.
+- Learning waits, in every channel, for the oldest ridge that's still open or behind a mask. So the
+  background is stale for as long as a burst lasts.
 - A channel is masked while its level or its noise stands out from its neighbors'. That includes a
   dead channel. The mask is lifted once the background has forgotten the cause.
 - A transmitter that has just come on is masked for the bursts that cross it if it's up to three
@@ -38,7 +38,8 @@
 - The wait only ends early for a ridge that comes out on time and at a like pace. Anything else that
   begins within six channels of the far side is joined to the burst, unless it's far briefer or went
   in on its own. So a transmitter there can widen the burst's area.
-- The drift rate is one straight line through the middle of the ridge, even if the burst curves.
+- A burst has one drift rate, even if it curves. That's a straight line through the middle of the
+  ridge, or the slope of its edges if the two disagree.
 - A ridge whose edges jump from one burst to another is a burst if any part between the jumps is a
   sweep, or if it falls in six steps or more. Its drift rate is the slope of its edges between the
   jumps. Slower parts count for more, so a slow burst keeps its rate when fast ones touch it.

@@ -96,13 +96,15 @@ Indexes and sums that aren't proved safe are checked at run time.
 
 The tests and some random trials showed these limits:
 - Bursts that touch are reported as one, with a drift rate like theirs. A slow burst keeps its rate
-  when a fast one crosses it. About one group in a hundred was still lost where its bursts were barely
-  found alone, because they lit under 17 channels or lingered almost as fast as they fell.
-  The rate is less sure, by over 15% in one trial in twenty, for a chain of fifty bursts or more, and
-  for a faint, fast burst that lingers for far longer than it takes to fall.
-- A slow burst that begins only one or two channels above a mask loses those channels, since it takes
-  three to show that it's moving. Two bursts that light a mask's two edges at once count as touching.
-  One that barely reaches the threshold can break up anywhere, with a mask or without.
+  when a fast one crosses it. About one group in a hundred was still lost where its bursts were
+  barely found alone, because they lit under 17 channels or lingered almost as fast as they fell.
+- The drift rate was over 15% out in about one trial in twenty for a chain of fifty bursts or more,
+  and for a faint burst that's fast but lingers for far longer than it takes to fall.
+- A slow burst that begins only one or two channels above a mask loses those channels, since it
+  takes three to show that it's moving.
+- Two bursts that light a mask's two edges at once count as touching. A hidden burst can still be
+  split by another that begins behind the mask, and comes out at much the same pace just as it's
+  due. One that barely reaches the threshold can break up anywhere, with a mask or without.
 - Scattered spikes can lie along a slope by chance. So a ridge that lights under four times
   `min_channels` (24 channels) has to be unbroken in at least `min_channels` - 1 (5) of them. A channel
   is unbroken if it's lit for three rows, or has a reading that touches one in the next channel, even

@@ -3,5 +3,5 @@
 set -eu
 
 stet build --lib c burstfinder.stet -o dist/trials
-cc -O2 -Wall -Wextra -Werror -Idist/trials hosts/c/trials.c hosts/c/receiver.c dist/trials/libburstfinder.a -lm -o dist/trials/run
+cc -O2 -Wall -Wextra -Werror -Idist/trials hosts/c/trials.c hosts/c/sky.c hosts/c/receiver.c dist/trials/libburstfinder.a -lm -o dist/trials/run
 dist/trials/run

@@ -1,23 +1,8 @@
 // Runs the finder over many noisy skies of each kind, and counts the runs that it gets wrong.
 #include <math.h>
-#include <stdio.h>
 
-#include "burstfinder.h"
 #include "receiver.h"
-
-enum { CHANNELS = 200, MAX_ROWS = 2400, MAX_BURSTS = 8 };
-static const double ROW_SECONDS = 0.25;
-
-// Channel c is at 220 - c MHz.
-static float sky[MAX_ROWS][CHANNELS];
-static int row_count;
-
-// The noise has a standard deviation of 1.
-static void draw_noise(int rows, uint64_t *seed) {
-  for (row_count = 0; row_count < rows; row_count++) {
-    for (int channel = 0; channel < CHANNELS; channel++) sky[row_count][channel] = (float)(100 + random_normal(seed));
-  }
-}
+#include "sky.h"
 
 // Adds a bell curve in time to one channel. Times are in seconds.
 static void draw_bell(int mhz, double middle, double deviation, double peak) {
@@ -29,43 +14,6 @@ static void draw_bell(int mhz, double middle, double deviation, double peak) {
 
 static void draw_sweep(double start, int high, int low, double drift_rate, double deviation, double peak) {
   for (int mhz = high; mhz >= low; mhz--) draw_bell(mhz, start + (mhz - high) / drift_rate, deviation, peak);
-}
-
-// All of the bursts are counted, and the first few are kept, without their cutouts.
-typedef struct {
-  size_t count;
-  struct { double high, low, drift_rate; } bursts[MAX_BURSTS];
-} Found;
-
-static void keep(Found *found, burstfinder_BurstList bursts) {
-  for (size_t i = 0; i < bursts.size; i++, found->count++) {
-    if (found->count >= MAX_BURSTS) continue;
-    found->bursts[found->count].high = bursts.data[i].high_frequency;
-    found->bursts[found->count].low = bursts.data[i].low_frequency;
-    found->bursts[found->count].drift_rate = bursts.data[i].drift_rate;
-  }
-  burstfinder_drop_BurstList(&bursts);
-}
-
-static Found watch(bool masks_fm_band) {
-  double frequencies[CHANNELS];
-  int64_t masked[CHANNELS];
-  size_t masked_count = 0;
-  for (int channel = 0; channel < CHANNELS; channel++) {
-    frequencies[channel] = 220 - channel;
-    if (masks_fm_band && channel >= 112 && channel <= 132) masked[masked_count++] = channel;
-  }
-
-  burstfinder_Settings settings = burstfinder_Settings_standard(ROW_SECONDS, 0.01);
-  burstfinder_Finder finder = burstfinder_Finder_new(
-    (burstfinder_F64Slice){frequencies, CHANNELS}, (burstfinder_IntSlice){masked, masked_count}, &settings).ok;
-  Found found = {0};
-  for (int row = 0; row < row_count; row++) {
-    keep(&found, burstfinder_Finder_push(&finder, (burstfinder_F32Slice){sky[row], CHANNELS}).ok);
-  }
-  keep(&found, burstfinder_Finder_flush(&finder));
-  burstfinder_drop_Finder(&finder);
-  return found;
 }
 
 static bool runs_from_160_to_60(const Found *found, size_t at) {
@@ -172,14 +120,6 @@ static bool faint_sweep_is_found(uint64_t seed) {
   draw_sweep(is_fast ? 70 : 100, 160, 60, is_fast ? -40 : -0.4, is_fast ? 0.5 : 8, 6);
   Found found = watch(false);
   return found.count == 1 && runs_from_160_to_60(&found, 0);
-}
-
-// Tries a kind of sky with each seed from 1 to `runs`.
-static bool passes(const char *title, bool (*is_right)(uint64_t seed), int runs, int allowed) {
-  int wrong = 0;
-  for (int seed = 1; seed <= runs; seed++) wrong += !is_right((uint64_t)seed);
-  printf("%s%s: wrong in %d of %d runs\n", wrong > allowed ? "FAILED: " : "", title, wrong, runs);
-  return wrong <= allowed;
 }
 
 int main(void) {

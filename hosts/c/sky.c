@@ -1,0 +1,53 @@
+#include "sky.h"
+
+#include <stdio.h>
+
+#include "burstfinder.h"
+#include "receiver.h"
+
+float sky[MAX_ROWS][CHANNELS];
+int row_count;
+
+void draw_noise(int rows, uint64_t *seed) {
+  for (row_count = 0; row_count < rows; row_count++) {
+    for (int channel = 0; channel < CHANNELS; channel++) sky[row_count][channel] = (float)(100 + random_normal(seed));
+  }
+}
+
+static void keep(Found *found, burstfinder_BurstList bursts) {
+  for (size_t i = 0; i < bursts.size; i++, found->count++) {
+    if (found->count >= MAX_BURSTS) continue;
+    found->bursts[found->count].high = bursts.data[i].high_frequency;
+    found->bursts[found->count].low = bursts.data[i].low_frequency;
+    found->bursts[found->count].drift_rate = bursts.data[i].drift_rate;
+  }
+  burstfinder_drop_BurstList(&bursts);
+}
+
+Found watch(bool masks_fm_band) {
+  double frequencies[CHANNELS];
+  int64_t masked[CHANNELS];
+  size_t masked_count = 0;
+  for (int channel = 0; channel < CHANNELS; channel++) {
+    frequencies[channel] = 220 - channel;
+    if (masks_fm_band && channel >= 112 && channel <= 132) masked[masked_count++] = channel;
+  }
+
+  burstfinder_Settings settings = burstfinder_Settings_standard(ROW_SECONDS, 0.01);
+  burstfinder_Finder finder = burstfinder_Finder_new(
+    (burstfinder_F64Slice){frequencies, CHANNELS}, (burstfinder_IntSlice){masked, masked_count}, &settings).ok;
+  Found found = {0};
+  for (int row = 0; row < row_count; row++) {
+    keep(&found, burstfinder_Finder_push(&finder, (burstfinder_F32Slice){sky[row], CHANNELS}).ok);
+  }
+  keep(&found, burstfinder_Finder_flush(&finder));
+  burstfinder_drop_Finder(&finder);
+  return found;
+}
+
+bool passes(const char *title, bool (*is_right)(uint64_t seed), int runs, int allowed) {
+  int wrong = 0;
+  for (int seed = 1; seed <= runs; seed++) wrong += !is_right((uint64_t)seed);
+  printf("%s%s: wrong in %d of %d runs\n", wrong > allowed ? "FAILED: " : "", title, wrong, runs);
+  return wrong <= allowed;
+}

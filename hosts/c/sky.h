@@ -1,0 +1,30 @@
+// A noisy sky for trials to draw on, and a finder that watches it with the standard settings.
+#ifndef SKY_H
+#define SKY_H
+
+#include <stdbool.h>
+#include <stddef.h>
+#include <stdint.h>
+
+enum { CHANNELS = 200, MAX_ROWS = 2400, MAX_BURSTS = 8 };
+static const double ROW_SECONDS = 0.25;
+
+// Channel c is at 220 - c MHz.
+extern float sky[MAX_ROWS][CHANNELS];
+extern int row_count;
+
+// Begins a new sky. The noise has a standard deviation of 1.
+void draw_noise(int rows, uint64_t *seed);
+
+// All of the bursts are counted, and the first few are kept, without their cutouts.
+typedef struct {
+  size_t count;
+  struct { double high, low, drift_rate; } bursts[MAX_BURSTS];
+} Found;
+
+Found watch(bool masks_fm_band);
+
+// Tries a kind of sky with each seed from 1 to `runs`.
+bool passes(const char *title, bool (*is_right)(uint64_t seed), int runs, int allowed);
+
+#endif

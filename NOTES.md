@@ -38,8 +38,10 @@
 - The wait only ends early for a ridge that comes out on time and at a like pace. Anything else that
   begins within six channels of the far side is joined to the burst, unless it's far briefer or went
   in on its own. So a transmitter there can widen the burst's area.
-- A burst has one drift rate, even if it curves. That's a straight line through the middle of the
-  ridge, or the slope of its edges if the two disagree.
+- A straight burst's drift rate is the slope of the middle of its light, however ragged its edges
+  are. Bursts that overlap so closely that they look like one straight burst are measured as one.
+- Any other burst has one drift rate too, even if it curves. That's a straight line through the
+  middle of the ridge, or the slope of its edges if the two disagree.
 - A ridge whose edges jump from one burst to another is a burst if any part between the jumps is a
   sweep, or if it falls in six steps or more. Its drift rate is the slope of its edges between the
   jumps. Slower parts count for more, so a slow burst keeps its rate when fast ones touch it.

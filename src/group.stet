@@ -47,8 +47,8 @@ fn is_sweep(part: [Passage], frequencies: [F64], settings: Settings) -> Bool {
   if not is_in_order or paces.is_empty() { return false }
 
   // A patch that swells and shrinks has a leading edge that falls, but its trailing edge doesn't.
-  leading = sweep.change(part, each => F64(each.first_row))
-  trailing = -sweep.change(part, each => frequencies[each.channel]) * middle_mean(paces)
+  leading = stats.change(part.map(each => F64(each.first_row)))
+  trailing = -stats.change(part.map(each => frequencies[each.channel])) * middle_mean(paces)
   if trailing * 3.0 < leading { return false }
   min(leading, trailing) >= if is_long { 1.0 } else { sweep.least_delay(part) }
 }

@@ -13,13 +13,25 @@ pub fn median(take values: List<F64>) -> F64 {
   (below + values[middle]) / 2.0
 }
 
+pub fn mean(values: [F64]) -> F64 {
+  require values.size > 0
+
+  values.sum() / F64(values.size)
+}
+
 // The mean of the middle half of some values. It's finer than their median if they're rounded.
 pub fn middle_mean(values: [F64]) -> F64 {
   require values.size > 0
 
   quarter = values.size / 4
-  middle = values.sorted()[quarter..values.size - quarter]
-  middle.sum() / F64(middle.size)
+  mean(values.sorted()[quarter..values.size - quarter])
+}
+
+// Returns how much some values grow from the middle of the first third to that of the last. As in
+// Tukey's resistant line, a few strays can't move it.
+pub fn change(values: [F64]) -> F64 {
+  third = values.size / 3
+  middle_mean(values.last_items(third)) - middle_mean(values.first_items(third))
 }
 
 // The usual value of some readings, and their standard deviation around it.

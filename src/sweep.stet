@@ -4,7 +4,8 @@ import ./group
 import ./passage { Passage }
 import ./ridge { Ridge }
 import ./settings { Settings }
-import ./stats { median, middle_mean }
+import ./spine
+import ./stats { median }
 
 // Anything that's over in this many rows is instant. It's two because a spark may straddle rows.
 pub const instant_rows = 2
@@ -76,6 +77,7 @@ fn slope_of(channels: [List<Passage>], frequencies: [F64], settings: Settings) -
     or group.holds_sweep(core, frequencies, settings)
     or group.holds_sweep(front, frequencies, settings)
   if not is_burst { return none }
+  if spine.straight_slope(channels, frequencies) is some(straight) { return straight }
 
   // The core's line is the finer measure, unless it has strayed from one burst to another.
   by_edges = group.slope(outline, frequencies, settings) else return line
@@ -115,17 +117,9 @@ fn slope(passages: [Passage], frequencies: [F64]) -> F64? {
   if passages.size < 3 or not arrives_in_steps(passages) { return none }
   if not is_in_order(passages.map(each => each.first_row)) { return none }
 
-  delay = change(passages, each => each.middle_row())
+  delay = stats.change(passages.map(each => each.middle_row()))
   if delay < least_delay(passages) { return none }
-  change(passages, each => frequencies[each.channel]) / delay
-}
-
-// Returns how much a value grows from the middle of the first third to that of the last. As in
-// Tukey's resistant line, a few stray channels can't move it.
-pub fn change(passages: [Passage], value: fn(Passage) -> F64) -> F64 {
-  third = passages.size / 3
-  middle_mean(passages.last_items(third).map(value))
-    - middle_mean(passages.first_items(third).map(value))
+  stats.change(passages.map(each => frequencies[each.channel])) / delay
 }
 
 // A band that comes on all at once has ragged edges, which matter less the more channels it has.

@@ -51,3 +51,8 @@ test "so does one at low frequencies" {
   burst = only(Shape { peak: 10.0, delay: 5.9, width: 4.0, high: 80, low: 21 }.bursts(each(1..4)))
   expect burst.drift_rate.is_near(-10.0, 1.5)
 }
+
+test "so does a faint, fast one, whose frayed edges seem to jump" {
+  burst = only(Shape { peak: 6.0, delay: 1.2, width: 0.5 }.bursts(each(12..16)))
+  expect burst.drift_rate.is_near(-133.0, 20.0)
+}

@@ -50,6 +50,13 @@ static double share_of_drawn_rate(uint64_t seed) {
 
 static bool drawn_has_its_rate(uint64_t seed) { return fabs(share_of_drawn_rate(seed) - 1) <= 0.15; }
 
+// It crosses the band in a few rows, so noise moves its edges as much as its fall does.
+static bool faint_fast_has_its_rate(uint64_t seed) {
+  double width = between(&seed, 0.5, 0.7), peak = between(&seed, 6, 7);
+  Shape shape = {200, 40, peak, between(&seed, 1.2, 1.3), width};
+  return fabs(share_of_rate(shape, seed) - 1) <= 0.15;
+}
+
 // Small errors spoil a catalog too, if they're all in one direction.
 static bool rates_are_right_on_average(uint64_t seed) {
   double total = 0;
@@ -69,6 +76,7 @@ int main(void) {
   ok &= given_passes("A straight burst, 4 s wide, at 50", straight(200, 40, -40, 4, 50), given_has_its_rate, 5);
   ok &= given_passes("A straight burst from 80 MHz", straight(80, 21, -10, 4, 10), given_has_its_rate, 5);
   ok &= passes("Any straight burst", drawn_has_its_rate, 200, 4);
+  ok &= passes("Any faint, fast burst", faint_fast_has_its_rate, 100, 5);
   ok &= passes("The mean rate of fifty straight bursts", rates_are_right_on_average, 1, 0);
   return !ok;
 }

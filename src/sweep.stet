@@ -34,13 +34,18 @@ pub fn drift_rate(ridge: Ridge, frequencies: [F64], settings: Settings) -> F64? 
   if rate < 0.0 { rate } else { none }
 }
 
-// Spikes seldom chain through this many times `min_channels`, but a thin, dotted sweep does.
+// Interference seldom lines up through this many times `min_channels`, but a thin or frayed sweep
+// does.
 const long_chain_ratio = 4
+
+fn is_long(channels: [List<Passage>], settings: Settings) -> Bool {
+  channels.size >= long_chain_ratio * Int(settings.min_channels)
+}
 
 // Says whether a ridge is too short and too broken to tell from spikes that lie in a line by
 // chance. The last channel of an unbroken ridge has none to run on into.
 fn is_spikes(channels: [List<Passage>], settings: Settings) -> Bool {
-  if channels.size >= long_chain_ratio * Int(settings.min_channels) { return false }
+  if is_long(channels, settings) { return false }
   var unbroken = 0
   for at, passages in channels {
     next = channels[at + 1..].first_items(1).join([])
@@ -68,16 +73,19 @@ fn slope_of(channels: [List<Passage>], frequencies: [F64], settings: Settings) -
   outline = channels.map(outline_of)
   core_line = slope(core, frequencies)
   line = core_line else slope(front, frequencies)
+  straight = spine.straight_slope(channels, frequencies)
 
-  // A line that goes across jumps may only be a staircase of interference.
-  is_smooth = line is not none and not group.has_jumps(outline, frequencies)
+  // A line that goes across jumps may only be a staircase of interference. But if a long ridge is
+  // straight, they're only noise.
+  is_frayed = straight is not none and is_long(channels, settings)
+  is_smooth = line is not none and (is_frayed or not group.has_jumps(outline, frequencies))
   is_burst = is_smooth
     or (line is not none and (has_steps(core, many_steps) or has_steps(front, many_steps)))
     or group.holds_sweep(outline, frequencies, settings)
     or group.holds_sweep(core, frequencies, settings)
     or group.holds_sweep(front, frequencies, settings)
   if not is_burst { return none }
-  if spine.straight_slope(channels, frequencies) is some(straight) { return straight }
+  if straight is not none { return straight }
 
   // The core's line is the finer measure, unless it has strayed from one burst to another.
   by_edges = group.slope(outline, frequencies, settings) else return line

@@ -6,13 +6,39 @@ import ../burstfinder { Burst, Finder }
 import ../src/settings { Settings }
 import ./sky { Sky, only }
 
-// It peaks at `high` MHz at 130 s, and at `low` MHz `delay` seconds later.
-type Shape { peak: F64, delay: F64, width: F64, high: Int = 200, low: Int = 40 }
+// How a shape rises to its peak, or falls from it.
+type Flank = bell | exponential | sheer
+
+table share_of_peak(flank: Flank, widths: F64) -> F64 {
+  :bell        | _ => (-widths * widths / 2.0).exp()
+  :exponential | _ => (-widths / 2.0).exp()
+  :sheer       | _ => 0.0
+}
+
+// It peaks at `high` MHz at `start` seconds, and at `low` MHz `delay` seconds later. Its width
+// there is `widening` seconds more.
+type Shape {
+  peak: F64,
+  delay: F64,
+  width: F64,
+  widening: F64 = 0.0,
+  rise: Flank = :bell,
+  decay: Flank = :bell,
+  start: F64 = 130.0,
+  high: Int = 200,
+  low: Int = 40,
+}
+
+// Like a real fast burst, it lasts longer at low frequencies and dies away more slowly than it
+// rises.
+fn widening(peak: F64, delay: F64) -> Shape {
+  Shape { peak, delay, width: 0.5, widening: 1.5, decay: :exponential }
+}
 
 fn Shape.power(self, mhz: Int, seconds: F64) -> F64 {
   x = F64(@high - mhz) / F64(@high - @low)
-  widths = (seconds - 130.0 - @delay * x) / @width
-  @peak * (-widths * widths / 2.0).exp()
+  widths = (seconds - @start - @delay * x) / (@width + @widening * x)
+  @peak * share_of_peak(if widths < 0.0 { @rise } else { @decay }, widths.abs())
 }
 
 fn noise(seed: Int) -> Sky {
@@ -35,10 +61,15 @@ fn Sky.watch(self) -> List<Burst> {
   bursts + finder.flush()
 }
 
-fn Shape.bursts(self, seed: Int) -> List<Burst> {
+// The receiver gives no reading over `ceiling`.
+fn Shape.bursts(self, seed: Int, ceiling: F32 = F32.max_value()) -> List<Burst> {
   var sky = noise(seed)
   sky.draw(self)
-  sky.watch()
+  Sky { rows: sky.rows.map(row => row.map(reading => min(reading, ceiling))) }.watch()
+}
+
+fn Shape.is_covered_by(self, burst: Burst) -> Bool {
+  burst.high_frequency.is_near(F64(@high), 3.0) and burst.low_frequency.is_near(F64(@low), 3.0)
 }
 
 test "a broad, straight burst gets its rate" {
@@ -55,4 +86,40 @@ test "so does one at low frequencies" {
 test "so does a faint, fast one, whose frayed edges seem to jump" {
   burst = only(Shape { peak: 6.0, delay: 1.2, width: 0.5 }.bursts(each(12..16)))
   expect burst.drift_rate.is_near(-133.0, 20.0)
+}
+
+test "a widening burst is found however bright it is" {
+  shape = widening(each(10.0, 30.0, 100.0, 300.0, 10_000.0), 4.0)
+  expect shape.is_covered_by(only(shape.bursts(1)))
+}
+
+test "even if the receiver clips its top" {
+  shape = widening(each(300.0, 10_000.0), 4.0)
+  expect shape.is_covered_by(only(shape.bursts(1, ceiling: 255)))
+}
+
+test "or another bright one touches it" {
+  shape = widening(300.0, 4.0)
+  var sky = noise(1)
+  sky.draw(shape)
+  sky.draw(Shape { ..shape, start: each(126.0, 133.0, 145.0), high: each(200, 160) })
+  expect shape.is_covered_by(only(sky.watch()))
+}
+
+test "or a brighter crackle does" {
+  shape = widening(300.0, 4.0)
+  var sky = noise(1)
+  sky.draw(shape)
+  sky.light((528, 530), (0, 200), power: 1000.0)
+  expect shape.is_covered_by(only(sky.watch()))
+}
+
+test "a widening shape that peaks all at once, or climbs, is no burst" {
+  shape = widening(each(10.0, 30.0, 300.0, 10_000.0), each(0.0, -2.0))
+  expect shape.bursts(1, ceiling: each(255, F32.max_value())).is_empty()
+}
+
+test "nor is a flash that lingers at low frequencies" {
+  shape = Shape { ..widening(each(10.0, 30.0, 300.0, 10_000.0), 0.0), rise: :sheer }
+  expect shape.bursts(1, ceiling: each(255, F32.max_value())).is_empty()
 }

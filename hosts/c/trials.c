@@ -93,6 +93,20 @@ static bool storm_is_no_burst(uint64_t seed) {
   return watch(seed % 2).count == 0;
 }
 
+// These crackles differ in brightness, and last long enough to have a peak.
+static bool uneven_storm_is_no_burst(uint64_t seed) {
+  draw_noise(760, &seed);
+  for (int second = 65; second < 185; second++) {
+    int row = 4 * second + (int)(4 * random_share(&seed)), rows = 1 + (int)(4 * random_share(&seed));
+    int one = (int)(CHANNELS * random_share(&seed)), other = (int)(CHANNELS * random_share(&seed));
+    float power = (float)(5 + 95 * random_share(&seed));
+    for (int channel = one < other ? one : other; channel <= one || channel <= other; channel++) {
+      for (int i = 0; i < rows; i++) sky[row + i][channel] += power;
+    }
+  }
+  return watch(false).count == 0;
+}
+
 // The receiver's gain jumps by about the threshold.
 static bool gain_jump_is_no_burst(uint64_t seed) {
   draw_noise(1000, &seed);
@@ -129,6 +143,7 @@ int main(void) {
   ok &= passes("A group of straight bursts", straight_group_is_found, 100, 0);
   ok &= passes("A group of curved bursts", curved_group_is_found, 100, 0);
   ok &= passes("A storm of crackles", storm_is_no_burst, 100, 1);
+  ok &= passes("An uneven storm", uneven_storm_is_no_burst, 100, 1);
   ok &= passes("A jump in gain", gain_jump_is_no_burst, 100, 4);
   ok &= passes("Scattered spikes", spikes_are_no_burst, 200, 4);
   ok &= passes("A faint sweep", faint_sweep_is_found, 60, 0);

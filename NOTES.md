@@ -12,6 +12,9 @@
 6. A row that's refused changes nothing.
 7. A burst isn't lost because another burst touches it.
 8. The finder can run for ever without its memory growing.
+9. Making a burst brighter doesn't make it vanish, even if the receiver clips its top.
+10. A lone straight burst's drift rate is within 15% in at least 95 runs in 100, from 6 times the
+    noise up, and its errors aren't in one direction.
 
 ## Other rules
 - A reading is a finite 32-bit float, in any unit where more means brighter, and rows come at a
@@ -45,6 +48,11 @@
 - A ridge whose edges jump from one burst to another is a burst if any part between the jumps is a
   sweep, or if it falls in six steps or more. Its drift rate is the slope of its edges between the
   jumps. Slower parts count for more, so a slow burst keeps its rate when fast ones touch it.
+- A ridge whose edges don't fall is still a burst if its peaks clearly do, and its rate is then their
+  slope. Half of its channels have to reach twice the threshold for that. A channel's peak is the
+  first hump that's at least 60% as high as its highest, not counting flashes of one or two rows.
+- A clipped peak is placed by how steep its two flanks are, nearer the steeper one. The peaks have to
+  fall whether each flank is a bell curve or an exponential, as far as the readings leave that open.
 - A burst that's cut short is still reported, and its rest may be reported as another.
 - Bursts come back in the order that they're known to have ended, which may not be the order that
   they began.

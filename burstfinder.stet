@@ -198,7 +198,8 @@ fn Finder.report(edit self, ridges: [Ridge]) -> List<Burst> {
 }
 
 fn Finder.burst_from(self, ridge: Ridge, is_masked: [Bool]) -> Burst? {
-  drift_rate = try sweep.drift_rate(ridge, @frequencies, @settings)
+  drift_rate =
+    try sweep.drift_rate(ridge, (row, channel) => @height_at(row, channel), @frequencies, @settings)
   area = ridge.area
   (one_end, other_end) = (@frequencies[area.first_channel], @frequencies[area.last_channel])
   Burst {
@@ -211,6 +212,10 @@ fn Finder.burst_from(self, ridge: Ridge, is_masked: [Bool]) -> Burst? {
     cutout: @history.cut_out(Area { ..area, first_row: @lead_in_start(area.first_row) }),
     masked_channels: area.channels().filter(channel => is_masked[channel]),
   }
+}
+
+fn Finder.height_at(self, row: Size, channel: Size) -> F64 {
+  @background.height_of(@history.row(row)[channel], channel)
 }
 
 fn Finder.lead_in_start(self, first_row: Size) -> Size {

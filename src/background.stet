@@ -93,6 +93,16 @@ pub fn Background.update_estimates(edit self) -> Bool {
   true
 }
 
+// This is far below any difference between two readings, so a height is finite even with no noise.
+const least_noise = 1e-60
+
+// Returns how many standard deviations a reading is above its channel's background, once that's
+// known.
+pub fn Background.height_of(self, reading: F32, channel: Size) -> F64 {
+  estimate = @estimates[channel]
+  (F64(reading) - estimate.level) / max(estimate.noise, least_noise)
+}
+
 // Says which of a row's readings are bright. None are until the background is known.
 pub fn Background.find_bright(self, readings: [F32]) -> List<Bool> {
   claim result.size == readings.size

@@ -7,10 +7,10 @@ import ./passage { Passage }
 import ./stats { median }
 
 // Where an edge crosses a channel.
-data Point { channel: Size, mhz: F64, row: F64 }
+pub data Point { channel: Size, mhz: F64, row: F64 }
 
 // The points run from high frequencies to low, one for each of the passages that it was made from.
-pub type Edge { points: List<Point> }
+pub data Edge { points: List<Point> }
 
 // Some of an edge's points, by their positions. `end` is left out.
 pub data Stretch { start: Size, end: Size } where start <= end

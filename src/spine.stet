@@ -48,7 +48,7 @@ const rounding_rows = 0.25
 // sets a whole run of channels apart from the run before. `lengths` has each one's bright rows.
 fn is_noise(misses: [F64], lengths: [F64]) -> Bool {
   // A row more or less at one edge moves the middle by half a row.
-  wobbles = List.filled_by(lengths.size - 1, at => (lengths[at + 1] - lengths[at]).abs() / 2.0)
+  wobbles = stats.steps(lengths).map(step => step.abs() / 2.0)
   usual = middle_mean(wobbles)
   for parts in [4, 8, 16] {
     run = max(misses.size / parts, 1)

@@ -27,6 +27,11 @@ pub fn middle_mean(values: [F64]) -> F64 {
   mean(values.sorted()[quarter..values.size - quarter])
 }
 
+// Returns how much each value but the first is over the one before.
+pub fn steps(values: [F64]) -> List<F64> {
+  List.filled_by(values.size - 1, at => values[at + 1] - values[at])
+}
+
 // Returns how much some values grow from the middle of the first third to that of the last. As in
 // Tukey's resistant line, a few strays can't move it.
 pub fn change(values: [F64]) -> F64 {

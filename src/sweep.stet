@@ -1,5 +1,6 @@
 // Decides whether a ridge slides from high frequencies to low ones, and measures how fast.
 
+import ./crest
 import ./group
 import ./passage { Passage }
 import ./ridge { Ridge }
@@ -18,8 +19,14 @@ pub fn is_large_enough(ridge: Ridge, settings: Settings) -> Bool {
 // A passage is left out of a ridge's core if those in the core weigh this many times as much.
 const fringe_ratio = 6.0
 
-// Returns a ridge's drift rate in MHz a second, or none if it isn't a burst.
-pub fn drift_rate(ridge: Ridge, frequencies: [F64], settings: Settings) -> F64? {
+// Returns a ridge's drift rate in MHz a second, or none if it isn't a burst. `height_at` takes a
+// row and a channel, and says how many standard deviations that reading is above the background.
+pub fn drift_rate(
+  ridge: Ridge,
+  height_at: fn(Size, Size) -> F64,
+  frequencies: [F64],
+  settings: Settings,
+) -> F64? {
   require settings.min_channels >= 3
   claim if result is some(rate) { rate < 0.0 }
   claim if result is not none { ridge.area.row_count() >= 3 }
@@ -30,7 +37,10 @@ pub fn drift_rate(ridge: Ridge, frequencies: [F64], settings: Settings) -> F64? 
   if channels.size < settings.min_channels or is_spikes(channels, settings) { return none }
   channels.sort_by(passages => -frequencies[passages[0].channel])
 
-  rate = (try slope_of(channels, frequencies, settings)) / settings.row_seconds
+  // A ridge's outline can show a burst under other things, and its crest one that's very bright.
+  per_row = slope_of(channels, frequencies, settings)
+    else crest.slope(channels.map(outline_of), height_at, frequencies, settings)
+  rate = (try per_row) / settings.row_seconds
   if rate < 0.0 { rate } else { none }
 }
 

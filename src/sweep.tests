@@ -6,7 +6,12 @@ const half_seconds = Settings.standard(0.5, 0.0)
 // The first channel is at 100 MHz, and each of the others is `step` from the one before.
 fn rate_of(picture: [Text], step: F64 = -2.0) -> F64? {
   frequencies = List.filled_by(picture[0].size, channel => 100.0 + step * F64(channel))
-  drift_rate(ridge_of(picture), frequencies, half_seconds)
+  drift_rate(
+    ridge_of(picture),
+    (row, channel) => if picture[row][channel] == '#' { 30.0 } else { 0.0 },
+    frequencies,
+    half_seconds,
+  )
 }
 
 const diagonal: List<Text> = ["#.....", ".#....", "..#...", "...#..", "....#.", ".....#"]

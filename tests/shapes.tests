@@ -123,3 +123,19 @@ test "nor is a flash that lingers at low frequencies" {
   shape = Shape { ..widening(each(10.0, 30.0, 300.0, 10_000.0), 0.0), rise: :sheer }
   expect shape.bursts(1, ceiling: each(255, F32.max_value())).is_empty()
 }
+
+test "nor are a few flashes in turn, though each is at lower frequencies than the last" {
+  var sky = noise(each(1..6))
+  for step in 0..3 {
+    high = 200 - 50 * step
+    sky.draw(Shape {
+      ..widening(12.0, 0.0),
+      widening: 0.0,
+      start: 130.0 + F64(step),
+      high,
+      low: high - 49,
+    })
+  }
+
+  expect sky.watch().is_empty()
+}

@@ -1,5 +1,14 @@
 # Notes
 
+## Open questions
+1. Should a shape be refused if its edges fall but its peak doesn't? One that swells more slowly at
+   high frequencies, or is brighter there, and then ends quickly, is reported as a burst, against
+   rule 2. It looks much like a real burst under a flash, or like two bursts that blend, and refusing
+   it would lose those, against rule 7. For now it's reported.
+2. Should a burst be kept when it's so bright and broad that it lights the same channels for
+   minutes? It's taken for a continuum, since it stands still for `steady_rows`, against rule 9. For
+   now standing still decides, and a larger `steady_rows` keeps such a burst.
+
 ## Rules that must always hold
 1. A steady transmitter on one channel is never reported as a burst.
 2. An instant broadband crackle is never reported as a burst, and every burst slides from high
@@ -12,7 +21,8 @@
 6. A row that's refused changes nothing.
 7. A burst isn't lost because another burst touches it.
 8. The finder can run for ever without its memory growing.
-9. Making a burst brighter doesn't make it vanish, even if the receiver clips its top.
+9. Making a burst brighter doesn't make it vanish, even if the receiver clips its top. README.md
+   gives the limits.
 10. A lone straight burst's drift rate is within 15% in at least 95 runs in 100, from 6 times the
     noise up, and its errors aren't in one direction.
 

@@ -70,9 +70,10 @@ dist/c/burstfinder.h describes each setting and each field of a burst.
 - **Name any band of interference that's over six channels wide** in `always_masked`. The finder
   compares a channel with its neighbors, so it can miss a wide band.
 - **A cutout is yours,** and outlives the finder. Use a finder from one thread at a time.
-- **A push takes about 50 ns a reading on average.** Some do a lot more than others, up to 0.2 s at
-  4,096 channels, so buffer the receiver's rows. A quiet day at 200 channels and four rows a second
-  takes 4 s and under 2 MB. Rows are kept while a ridge is open, for up to twenty minutes.
+- **A push takes about 50 ns a reading on average.** Some do a lot more than others, up to 0.3 s at
+  4,096 channels, or 3 s among dense spikes and masks, so buffer the receiver's rows. A quiet day at
+  200 channels and four rows a second takes 4 s and under 2 MB. Rows are kept while a ridge is open,
+  for up to twenty minutes.
 - **Running out of memory ends the process,** unless you make the calls inside `burstfinder_TRY`.
 
 ## What's proved
@@ -89,17 +90,33 @@ dist/c/burstfinder.h describes each setting and each field of a burst.
 ## What's only tested
 Finding the bursts is only tested, and on simulated skies, never on a real receiver's data. That
 covers the estimates of the background, the masks and their lists, the crackle filter, linking
-ridges, the drift rate and the limit on rows that are kept. Linking and learning are compared with
-plain models. The C tests in hosts/c watch a whole simulated day, and test/hosts.sh runs them.
-test/trials.sh counts the mistakes in hundreds of noisy skies, with masks, groups and spikes.
-Indexes and sums that aren't proved safe are checked at run time.
+ridges, finding peaks, the drift rate and the limit on rows that are kept. Linking and learning are
+compared with plain models. The C tests in hosts/c watch a whole simulated day, and test/hosts.sh
+runs them. test/trials.sh counts the mistakes in hundreds of noisy skies, with masks, groups and
+spikes, and test/shapes.sh does so for lone bursts of many widths and brightnesses, and shapes that
+don't fall. Indexes and sums that aren't proved safe are checked at run time.
 
 The tests and some random trials showed these limits:
 - Bursts that touch are reported as one, with a drift rate like theirs. A slow burst keeps its rate
   when a fast one crosses it. About one group in a hundred was still lost where its bursts were
   barely found alone, because they lit under 17 channels or lingered almost as fast as they fell.
-- The drift rate was over 15% out in about one trial in twenty for a chain of fifty bursts or more,
-  and for a faint burst that's fast but lingers for far longer than it takes to fall.
+- A lone straight burst's rate was within 15% in at least 97 of 100 that were found, from 6 times the
+  noise up, with no lean either way. A faint one may not be found if it takes less time to fall than
+  its own deviation in time, or only a few rows.
+- Other rates are rougher. A chain of fifty bursts or more was over 15% out in about one trial in
+  twenty. Broad, faint bursts tend to come out too slow if they curve or are in a group. A lopsided
+  burst's rate is only sure to be negative, and so is that of a burst that a long flash overlaps.
+- A burst that lasts longer at low frequencies, and dies away slowly, was found from 10 times the
+  noise up to a billion. If it's broad for how fast it falls, it can come and go below about 30.
+  Up to 3% of tight groups of such bursts were lost.
+- A clipped burst is placed by its flanks, so enough of them has to be left. With the top clipped
+  at 155 times the noise, it was found up to a million times the noise. Clipped at 50 it was found up
+  to 10,000, at 30 up to 1,000, and at 15 up to 100. Near those limits, a shape that peaks at once can
+  pass for a burst if it starts or ends abruptly, far from its peak.
+- A burst that lights all of its channels for about three minutes stands still, and is lost in whole
+  or in part. One with a deviation of 30 s did at 1,000 times the noise. Raise `steady_rows` for those.
+- A shape whose front and middle both fall is reported even if its peak doesn't, as when it swells
+  more slowly at high frequencies. So are some staircases of three or more lingering flashes.
 - A slow burst that begins only one or two channels above a mask loses those channels, since it
   takes three to show that it's moving.
 - Two bursts that light a mask's two edges at once count as touching. A hidden burst can still be

@@ -61,6 +61,8 @@
 - A ridge whose edges don't fall is still a burst if its peaks clearly do, and its rate is then their
   slope. Half of its channels have to reach twice the threshold for that. A channel's peak is the
   first hump that's at least 60% as high as its highest, not counting flashes of one or two rows.
+- A curved burst's peaks need only fall in the lowest half or quarter of its channels, if that's 12
+  or more. Its rate is then that part's slope.
 - A clipped peak is placed by how steep its two flanks are, nearer the steeper one. The peaks have to
   fall whether each flank is a bell curve or an exponential, as far as the readings leave that open.
 - A burst that's cut short is still reported, and its rest may be reported as another.

@@ -9,6 +9,11 @@ import ./peak { Peak }
 import ./settings { Settings }
 import ./stats { mean, median, middle_mean }
 
+// A curved burst crosses its high channels within a row or two, so it may only be seen to fall in
+// its lowest half or quarter. Each part is another chance for noise to pass, so it needs this many
+// channels.
+const min_part_channels = 12
+
 // Returns the MHz that a ridge's peaks fall in a row, as a negative number, if they clearly fall
 // whatever the shape of their tops. `outline` has a passage for each channel, from high frequencies
 // to low.
@@ -18,14 +23,30 @@ pub fn slope(
   frequencies: [F64],
   settings: Settings,
 ) -> F64? {
-  var peaks = List<Peak>(), channels = List<Size>()
-  for each in outline {
+  peaks = outline.map(each => {
     heights = List.filled_by(each.length(), at => height_at(each.first_row + at, each.channel))
-    peaks.push(peak.find(heights, each.first_row, settings.threshold) else continue)
+    peak.find(heights, each.first_row, settings.threshold)
+  })
+
+  for parts in [1, 2, 4] {
+    count = outline.size / parts
+    if parts > 1 and count < min_part_channels { break }
+    found = slope_of_part(outline.last_items(count), peaks.last_items(count), frequencies, settings)
+    if found is not none { return found }
+  }
+
+  none
+}
+
+// `tops` has the peak of each passage, if it has one.
+fn slope_of_part(part: [Passage], tops: [Peak?], frequencies: [F64], settings: Settings) -> F64? {
+  var peaks = List<Peak>(), channels = List<Size>()
+  for at, each in part {
+    peaks.push(tops[at] else continue)
     channels.push(each.channel)
   }
 
-  if peaks.size < settings.min_channels or peaks.size * 2 < outline.size { return none }
+  if peaks.size < settings.min_channels or peaks.size * 2 < part.size { return none }
 
   (least, most) = peak.roundness_range(peaks)
   var paces = List<F64>()

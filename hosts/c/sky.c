@@ -24,13 +24,19 @@ static void keep(Found *found, burstfinder_BurstList bursts) {
   burstfinder_drop_BurstList(&bursts);
 }
 
-Found watch(bool masks_fm_band) {
+double frequency_in(Band band, int channel) {
+  return band.high - (band.high - band.low) * channel / (CHANNELS - 1);
+}
+
+Found watch(bool masks_fm_band) { return watch_band((Band){220, 21}, masks_fm_band); }
+
+Found watch_band(Band band, bool masks_fm_band) {
   double frequencies[CHANNELS];
   int64_t masked[CHANNELS];
   size_t masked_count = 0;
   for (int channel = 0; channel < CHANNELS; channel++) {
-    frequencies[channel] = 220 - channel;
-    if (masks_fm_band && channel >= 112 && channel <= 132) masked[masked_count++] = channel;
+    double mhz = frequencies[channel] = frequency_in(band, channel);
+    if (masks_fm_band && mhz >= 88 && mhz <= 108) masked[masked_count++] = channel;
   }
 
   burstfinder_Settings settings = burstfinder_Settings_standard(ROW_SECONDS, 0.01);

@@ -9,7 +9,6 @@
 enum { CHANNELS = 200, MAX_ROWS = 2400, MAX_BURSTS = 8 };
 static const double ROW_SECONDS = 0.25;
 
-// Channel c is at 220 - c MHz.
 extern float sky[MAX_ROWS][CHANNELS];
 extern int row_count;
 
@@ -22,6 +21,14 @@ typedef struct {
   struct { double high, low, drift_rate; } bursts[MAX_BURSTS];
 } Found;
 
+// The channels are evenly spaced, and the first is the highest. The FM band is 88 to 108 MHz.
+typedef struct { double high, low; } Band;
+
+double frequency_in(Band band, int channel);
+
+Found watch_band(Band band, bool masks_fm_band);
+
+// Channel c is at 220 - c MHz.
 Found watch(bool masks_fm_band);
 
 // Tries a kind of sky with each seed from 1 to `runs`.

@@ -48,9 +48,10 @@
 - A ridge that's heading into masked channels is waited for three times as long as its pace in the
   last six channels suggests. If it doesn't slide in those, the wait is no longer than its own age
   plus `steady_rows`.
-- The wait only ends early for a ridge that comes out on time and at a like pace. Anything else that
-  begins within six channels of the far side is joined to the burst, unless it's far briefer or went
-  in on its own. So a transmitter there can widen the burst's area.
+- The wait only ends early for a ridge that comes out on time and at a like pace. One that's over
+  before the burst is due has to light six channels, and spend within a factor of two as long on
+  each. Anything else that begins within six channels of the far side is joined to the burst, unless
+  it's far briefer or went in on its own. So a transmitter there can widen the burst's area.
 - A straight burst's drift rate is the slope of the middle of its light, however ragged its edges
   are. Bursts that overlap so closely that they look like one straight burst are measured as one.
 - Any other burst has one drift rate too, even if it curves. That's a straight line through the

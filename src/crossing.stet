@@ -108,10 +108,12 @@ fn Crossing.pair_up(edit self) {
     if exit.visit.channel_count == visit.most_channels {
       @entries.remove(at)
     } else {
-      // A faint ridge may have broken off, and go on in a moment.
+      // A faint ridge may have broken off, and go on in a moment. Or this was only some specks, and
+      // the ridge isn't due yet.
       edit entry = @entries[at]
       pause = (allowance * entry.visit.weight).to_int_clamped(0, entry.last_row)
-      entry.last_row = min(entry.last_row, exit.visit.last_row + pause)
+      due = entry.visit.due_row(@mask).to_int_clamped(0, entry.last_row)
+      entry.last_row = min(entry.last_row, max(exit.visit.last_row, due) + pause)
     }
   }
 }

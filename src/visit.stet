@@ -96,12 +96,19 @@ pub fn Visit.due_row(self, mask: Band) -> F64 { @midway_row + @pace * F64(mask.s
 // By how many rows two visits on opposite sides miss each other behind the mask.
 pub fn Visit.misfit(self, other: Visit) -> F64 { (@midway_row - other.midway_row).abs() }
 
+// A jumble of flashes and transmitters can have a pace by chance, but it seldom has the weight too.
+// So what's over before a burst is due is held to this closer ratio.
+const early_weight_ratio = 2.0
+
 // Says whether a visit to a mask's low side looks just like this one, coming out.
 pub fn Visit.is_repeated_by(self, exit: Visit, mask: Band) -> Bool {
+  rows_early = @due_row(mask) - F64(exit.last_row)
+  (lighter, heavier) = (min(@weight, exit.weight), max(@weight, exit.weight))
   exit.channel_count >= least_channels
-    and F64(exit.last_row) >= @due_row(mask) - pace_error * F64(mask.size()) / 2.0
+    and rows_early <= pace_error * F64(mask.size()) / 2.0
+    and (rows_early <= 0.0 or heavier <= early_weight_ratio * lighter)
     // A burst slows down within reason, and doesn't speed up.
     and exit.pace <= 4.0 * max(@pace, 0.0) + pace_error
     and @pace <= 2.0 * max(exit.pace, 0.0) + pace_error / 2.0
-    and max(@weight, exit.weight) <= weight_ratio * min(@weight, exit.weight) + pace_error
+    and heavier <= weight_ratio * lighter + pace_error
 }

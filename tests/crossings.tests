@@ -69,31 +69,52 @@ type Clutter =
 
 type Clutters = List<Clutter> where it.size <= 3
 
+fn Scene.is_whole_despite(self, clutters: [Clutter]) -> Bool {
+  var sky = @sky(420)
+  far = @first_beyond()
+  for clutter in clutters {
+    match clutter {
+      :speck(when, beyond) => {
+        (row, channel) = (@hidden_row(when), far + beyond / 2)
+        sky.light((row, row + 1), (channel, channel + 1))
+      }
+      :crackle(when, width) => {
+        row = @hidden_row(when)
+        sky.light((row, row + 2), (far, min(far + 1 + width, channel_count)))
+      }
+      :transmitter(when, beyond, rows) => {
+        (row, channel) = (@hidden_row(when), far + beyond % 2)
+        sky.transmit((row, row + rows), (channel, channel + 1))
+      }
+      :fast_burst(when) => sky.sweep(@hidden_row(when), 0.2, dwell: 3)
+    }
+  }
+
+  @is_whole_in(sky)
+}
+
 test "a burst comes back whole, whatever lights the far side while it's hidden" (
   scene: Scene,
   clutters: Clutters,
 ) {
-  var sky = scene.sky(420)
-  far = scene.first_beyond()
-  for clutter in clutters {
-    match clutter {
-      :speck(when, beyond) => {
-        (row, channel) = (scene.hidden_row(when), far + beyond / 2)
-        sky.light((row, row + 1), (channel, channel + 1))
-      }
-      :crackle(when, width) => {
-        row = scene.hidden_row(when)
-        sky.light((row, row + 2), (far, min(far + 1 + width, channel_count)))
-      }
-      :transmitter(when, beyond, rows) => {
-        (row, channel) = (scene.hidden_row(when), far + beyond % 2)
-        sky.transmit((row, row + rows), (channel, channel + 1))
-      }
-      :fast_burst(when) => sky.sweep(scene.hidden_row(when), 0.2, dwell: 3)
-    }
-  }
+  expect scene.is_whole_despite(clutters)
+}
 
-  expect scene.is_whole_in(sky)
+fn scene_of(pace: Pace, channels_before: Offset, extra_width: Offset) -> Scene {
+  Scene { pace, channels_before, extra_width, is_rising: each(false, true) }
+}
+
+test "a jumble that has a burst's pace by chance doesn't end the wait before it's due" {
+  expect scene_of(2, 12, 7).is_whole_despite([:crackle(84, 5), :fast_burst(46)])
+  expect scene_of(3, 5, 12)
+    .is_whole_despite([:transmitter(23, 5, 46), :transmitter(29, 2, 31), :crackle(76, 5)])
+  expect scene_of(2, 12, 9)
+    .is_whole_despite([:transmitter(0, 10, 29), :crackle(45, 2), :speck(57, 8)])
+}
+
+test "nor do a few specks, even if they have its weight too" {
+  expect scene_of(2, 9, 7)
+    .is_whole_despite([:speck(75, 7), :transmitter(23, 12, 19), :crackle(10, 1)])
 }
 
 test "a burst comes back whole though a transmitter that it touched is given up on" {

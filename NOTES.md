@@ -31,8 +31,8 @@
   fixed interval. Counts of up to 24 bits fit exactly.
 - "Inside" a burst means its whole rectangle, from its first row to its last and from its first
   channel to its last, so that its faint edges are kept out of the background too.
-- A ridge that stays on the same channels for `steady_rows` (90 seconds) is a transmitter. So is a
-  long solar continuum.
+- A ridge that's on the same channels after `steady_rows` (90 seconds), and was for at least half of
+  the rows that it lit between, is a transmitter. So is a long solar continuum.
 - Bursts that touch count as one. Telling them apart is left to whoever reads the cutout.
 - A channel's background is the median of its latest `background_rows` readings outside bursts, and
   its noise is their median deviation, scaled to a standard deviation. Both are worked out again

@@ -17,8 +17,8 @@ data Reach { first: Size, last: Size, last_row: Int }
 type Trail { ridge: Ridge, reaches: List<Reach>, checkpoint: Checkpoint? = none }
 
 // The channels that a trail could reach at an earlier row, to tell whether it's moving. It also has
-// the number of rows that were lit since, and the total of their widths.
-data Checkpoint { reach: Span, rows: Int = 0, widths: Int = 0 }
+// their unmasked width, and counts the rows that were lit since.
+data Checkpoint { reach: Span, width: Int, rows_in_place: Int = 0, rows_away: Int = 0 }
 
 fn Trail.absorb(edit self, take other: Trail) {
   Trail { ridge, reaches, checkpoint } = take other
@@ -27,8 +27,7 @@ fn Trail.absorb(edit self, take other: Trail) {
   @reaches.append(reaches)
 }
 
-// A ridge has moved if either edge has shifted by more than its unmasked width over this. So has
-// one that's usually that much narrower, since it's only back in place by chance.
+// A ridge has moved if either edge has shifted by more than its unmasked width over this.
 const width_per_move = 8
 
 // Returns why a trail ends at this row, or none if it goes on.
@@ -41,16 +40,17 @@ fn Trail.close_row(edit self, row: Size, is_masked: [Bool], settings: Settings) 
   // A ridge that's dark isn't standing still.
   if @ridge.area.last_row < row { return none }
   if edit @checkpoint is some(before) {
-    before.rows += 1
-    before.widths += last - first
-    if row - before.reach.row < settings.steady_rows { return none }
-    width = last - first - is_masked[first..last].count(masked => masked)
     shift = max((first - before.reach.first).abs(), (last - before.reach.last).abs())
-    swell = last - first - before.widths.ceil_div(before.rows)
-    if max(shift, swell) * width_per_move <= width { return :stood_still }
+    is_in_place = shift * width_per_move <= before.width
+    if is_in_place { before.rows_in_place += 1 } else { before.rows_away += 1 }
+    if row - before.reach.row < settings.steady_rows { return none }
+
+    // A ridge that was usually elsewhere is only back in place by chance.
+    if is_in_place and before.rows_in_place >= before.rows_away { return :stood_still }
   }
 
-  @checkpoint = Checkpoint { reach: Span { row, first, last } }
+  width = last - first - is_masked[first..last].count(masked => masked)
+  @checkpoint = Checkpoint { reach: Span { row, first, last }, width }
   none
 }
 

@@ -144,6 +144,12 @@ test "nor is one that has got to where a crackle was" {
   expect scene.is_whole_in(sky)
 }
 
+test "nor is one that a transmitter joins to a flash, though it gets to just where that was" {
+  expect scene_of(4, 6, 7).is_whole_despite([:speck(40, 8), :transmitter(45, 3, 36)])
+  expect scene_of(5, 4, 0)
+    .is_whole_despite([:crackle(25, 4), :fast_burst(33), :transmitter(38, 1, 56)])
+}
+
 test "a burst that fast ones cover just as it goes in comes back whole" {
   (extra_width, last) = each((4, 85), (0, 81))
   scene = Scene { pace: 2, channels_before: 0, extra_width: Offset(extra_width), is_rising: false }

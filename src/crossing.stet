@@ -151,9 +151,8 @@ pub fn misfit(head: [Crossing], tail: [Crossing]) -> F64? {
 // to an entry that was due just then, or that fits it about as well.
 fn Exit.is_open_to(self, entry: Visit, mask: Band) -> Bool {
   paired = @misfit else return true
-  edge_rows = F64(@visit.edge_rows)
-  0.0 <= entry.due_row(mask) - F64(@visit.first_row) <= edge_rows
-    or entry.misfit(@visit) <= paired + edge_rows
+  F64(@visit.first_row) <= entry.due_row(mask) <= F64(@visit.edge_last_row + 1)
+    or entry.misfit(@visit) <= paired + F64(@visit.edge_rows)
 }
 
 // Adds the crossings of the rest of a ridge.

@@ -22,8 +22,9 @@ pub const least_channels = 3
 pub data Visit {
   first_row: Size,
   last_row: Size,
-  // The lit channel that's nearest the mask, and the rows from its first light to its last.
+  // The lit channel that's nearest the mask, its last light, and the rows from its first to that.
   edge: Size,
+  edge_last_row: Size,
   edge_rows: Int,
   channel_count: Int,
   // The rows that it took to fall by a channel, going by the slope of its passages.
@@ -73,6 +74,7 @@ fn Visit.of(spell: [Passage], midway: F64, downward: Int) -> Visit {
     first_row: spell[0].first_row,
     last_row: spell.map(each => each.last_row).max() else panic("a spell has a passage"),
     edge: core[0].channel,
+    edge_last_row: at_edge[at_edge.size - 1].last_row,
     edge_rows: at_edge[at_edge.size - 1].last_row - at_edge[0].first_row + 1,
     channel_count: core.size,
     pace: slope * F64(downward),

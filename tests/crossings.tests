@@ -158,6 +158,11 @@ test "a burst that fast ones cover just as it goes in comes back whole" {
   expect scene.is_whole_in(sky)
 }
 
+test "so does one that they cover just as it comes out, beside a transmitter" {
+  expect scene_of(2, 12, 9)
+    .is_whole_despite([:transmitter(59, 3, 56), :fast_burst(88), :fast_burst(99)])
+}
+
 test "a transmitter and a fast burst together don't pass for the burst that's hidden" {
   scene = Scene { pace: 2, channels_before: 0, extra_width: 3, is_rising: false }
   var sky = scene.sky(420)

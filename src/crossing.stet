@@ -133,9 +133,10 @@ pub fn best_fit<T>(items: [T], misfit_of: fn(T) -> F64?) -> (Size, F64)? {
 // If one ridge may be the rest of another that went in behind a mask, this returns their misfit.
 pub fn misfit(head: [Crossing], tail: [Crossing]) -> F64? {
   var misfits = List<F64>()
-  for going in head {
+  reach = try band_of(tail)
+  for going in overlapping(head, reach) {
     if not going.is_hidden() { continue }
-    coming = tail.first_where(each => each.mask.overlaps(going.mask)) else continue
+    coming = overlapping(tail, going.mask).first() else continue
     for entry in going.entries {
       for exit in coming.exits {
         fits = entry.may_lead_to(exit.visit) and exit.is_open_to(entry.visit, going.mask)
@@ -145,6 +146,16 @@ pub fn misfit(head: [Crossing], tail: [Crossing]) -> F64? {
   }
 
   misfits.min()
+}
+
+fn band_of(crossings: [Crossing]) -> Band? {
+  Band.between((try crossings.first()).mask.first, (try crossings.last()).mask.last)
+}
+
+// A ridge's crossings are in order of channel, and their masks don't overlap.
+fn overlapping(crossings: [Crossing], band: Band) -> [Crossing] {
+  rest = crossings[crossings.partition_point(each => each.mask.last < band.first)..]
+  rest[..rest.partition_point(each => each.mask.first <= band.last)]
 }
 
 // An exit that's paired may have been given the wrong entry, or hold two bursts. So it's still open
@@ -157,12 +168,14 @@ fn Exit.is_open_to(self, entry: Visit, mask: Band) -> Bool {
 
 // Adds the crossings of the rest of a ridge.
 pub fn join(edit head: List<Crossing>, take tail: List<Crossing>) {
+  // A ridge's own masks never overlap, so those that are added here needn't be searched.
+  own = head.size
   for each in take tail {
     // Between two masks there may be too few channels to show that it's moving.
     var coming = each
     for edit entry in coming.entries { entry.is_moving = true }
 
-    if edit head.first_where(going => going.mask.overlaps(coming.mask)) is some(going) {
+    if edit head[..own].first_where(going => going.mask.overlaps(coming.mask)) is some(going) {
       going.entries.append(coming.entries)
       going.exits.append(coming.exits)
       going.pair_up()
@@ -170,20 +183,36 @@ pub fn join(edit head: List<Crossing>, take tail: List<Crossing>) {
       head.push(coming)
     }
   }
+
+  if head.size > own { head.sort_by_int(each => each.mask.first) }
 }
 
 // Says whether the ridge went in and hasn't been seen to come out.
 pub fn Crossing.is_hidden(self) -> Bool { @entries.any(entry => entry.is_moving) }
 
-// Says whether more of the ridge may yet be traced on either side. `open_since` gives the first row
-// of the oldest open ridge in some channels, or else the next row.
-pub fn Crossing.is_waiting(self, open_since: fn(Band) -> Int) -> Bool {
-  for entry in @entries {
-    if entry.is_moving and open_since(@low_side) <= entry.last_row { return true }
+// Drops the visits that nothing still to be traced could answer. Among dense spikes a ridge would
+// gather hundreds at each mask, and every speck would be compared with them all. `open_since` has
+// the first row of the oldest open ridge in each channel, or else the next row.
+pub fn forget_stale(edit crossings: List<Crossing>, open_since: [Size]) {
+  for edit each in crossings {
+    (high_since, low_since) =
+      (oldest_in(each.high_side, open_since), oldest_in(each.low_side, open_since))
+    each.entries.retain(entry => low_since <= entry.last_row)
+    each.exits.retain(exit => high_since <= exit.visit.last_row)
   }
 
+  crossings.retain(each => not each.entries.is_empty() or not each.exits.is_empty())
+}
+
+// Says whether more of the ridge may yet be traced on either side, once stale visits are forgotten.
+pub fn Crossing.is_waiting(self, open_since: [Size]) -> Bool {
   // What went in may still be open, if it touched something that's still lit.
-  @exits.any(exit => {
-    exit.misfit is none and exit.visit.slides() and open_since(@high_side) <= exit.visit.first_row
+  high_since = oldest_in(@high_side, open_since)
+  @is_hidden() or @exits.any(exit => {
+    exit.misfit is none and exit.visit.slides() and high_since <= exit.visit.first_row
   })
+}
+
+fn oldest_in(side: Band, open_since: [Size]) -> Size {
+  open_since[side.first..side.last + 1].min() else panic("a band has a channel")
 }

@@ -8,7 +8,6 @@ import graph { UnionFind }
 import ./crossing { Crossing, best_fit }
 import ./ridge { Ending, Ridge, Span, step_from }
 import ./settings { Settings }
-import ./visit { Band }
 
 // A ridge takes in any span that lights one of these channels, up to and including `last_row`.
 data Reach { first: Size, last: Size, last_row: Int }
@@ -112,7 +111,7 @@ pub fn Tracer.advance(edit self, row: Size, spans: [Span], is_masked: [Bool]) ->
   }
 
   ended = @hold(@keep_open(trails, row, is_masked), is_masked)
-  ended + @release(row)
+  ended + @release(row, is_masked.size)
 }
 
 // Ends every ridge that's still open, or is still behind a mask.
@@ -159,10 +158,14 @@ fn Tracer.hold(edit self, take ridges: List<Ridge>, is_masked: [Bool]) -> List<R
 }
 
 // Returns the pieces that nothing more can be joined to after this row.
-fn Tracer.release(edit self, row: Size) -> List<Ridge> {
+fn Tracer.release(edit self, row: Size, channel_count: Size) -> List<Ridge> {
+  if @held.is_empty() { return [] }
+  open_since = @open_since(row + 1, channel_count)
   var ended = List<Ridge>()
-  for piece in take replace(edit @held, []) {
-    if not piece.crossings.any(each => each.is_waiting(side => @open_since(side) else (row + 1))) {
+  for held in take replace(edit @held, []) {
+    var piece = held
+    crossing.forget_stale(edit piece.crossings, open_since)
+    if not piece.crossings.any(each => each.is_waiting(open_since)) {
       ended.push(piece.ridge)
     } else if row - piece.ridge.area.first_row + 1 >= @settings.max_burst_rows {
       ended.push(Ridge { ..piece.ridge, ending: :cut_short })
@@ -174,11 +177,17 @@ fn Tracer.release(edit self, row: Size) -> List<Ridge> {
   ended
 }
 
-// The first row of any open ridge whose area has some of these channels.
-fn Tracer.open_since(self, side: Band) -> Size? {
-  var areas = @trails.map(trail => trail.ridge.area)
-  areas.retain(area => side.overlaps(Band.between(area.first_channel, area.last_channel)))
-  areas.map(area => area.first_row).min()
+// For each channel, the first row of any open ridge whose area has it, or else the next row.
+fn Tracer.open_since(self, next_row: Size, channel_count: Size) -> List<Size> {
+  var rows = List.filled(channel_count, next_row)
+  for trail in @trails {
+    area = trail.ridge.area
+    for edit row in rows[area.first_channel..area.last_channel + 1] {
+      row = min(row, area.first_row)
+    }
+  }
+
+  rows
 }
 
 // Keeps the trails that may go on after this row, and returns the ridges of the others.

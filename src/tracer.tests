@@ -1,6 +1,7 @@
+import random
 import ./area { Area }
 import ./pictures { spans_of }
-import ./ridge { Ridge }
+import ./ridge { Ridge, Span }
 import ./settings { Settings }
 
 const tight = Settings { ..Settings.standard(1.0, 0.0), gap_rows: 1, gap_channels: 1 }
@@ -135,5 +136,34 @@ test "readings share a ridge just when a chain of near ones joins them" (
   for i, owner in owners {
     expect owner is not none
     for j in 0..i { expect (owner == owners[j]) == (labels[i] == labels[j]) }
+  }
+}
+
+type Percent = Int where 0 <= it <= 100
+type Limit = u32 where 3 <= it <= 40
+
+test "among any spikes and masks, each span is held just once, and never for too long" (
+  seed: u16,
+  masked: Set<Channel>,
+  density: Percent,
+  max_burst_rows: Limit,
+  steady_rows: Limit,
+) {
+  var tracer = Tracer.new(each(1, -1), Settings { ..tight, max_burst_rows, steady_rows })
+  var rng = random.new(seed), waiting = List<Span>()
+  is_masked = List.filled_by(24, channel => masked.has(Channel(channel / 2)))
+  for row in 0..120 {
+    is_lit = is_masked.map(is_hidden => not is_hidden and rng.below(200) < density)
+    spans = ridge.spans_where(row, 0, 23, channel => is_lit[channel])
+    waiting.extend(spans)
+    for ended in tracer.advance(row, spans, is_masked) {
+      waiting.retain(span => not ended.spans.has(span))
+    }
+
+    ridges = tracer.trails.map(trail => trail.ridge) + tracer.held.map(piece => piece.ridge)
+    expect ridges.flat_map(each => each.spans).sorted_by(span => (span.row, span.first)) == waiting
+    expect waiting.all(span => row - span.row + 1 < max_burst_rows)
+    expect tracer.trails.all(trail => trail.reaches.all(reach => reach.last_row > row))
+    expect tracer.trails.all(trail => trail.reaches.size <= trail.ridge.spans.size)
   }
 }

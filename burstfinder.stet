@@ -53,6 +53,8 @@ pub type Finder {
   run_start: ProofOnly<Size> = proof_only(0),
 }
   claim @settings.min_channels >= 3
+  // No row is learned while it could still be in a burst.
+  claim @background.next_row <= @tracer.first_row <= @crackles.next_row <= @history.stream.size
   // Just enough rows are kept for the lead-in of any burst that may yet be reported.
   claim @history.first_row == max(@run_start, @background.next_row - @settings.lead_in_rows)
 
@@ -103,6 +105,7 @@ export fn Finder.new(frequencies: [F64], always_masked: [Int], settings: Setting
     mask: Mask.new(is_named),
     crackles: CrackleFilter.new(0, settings),
     tracer: Tracer.new(
+      0,
       if frequencies[0] > frequencies[frequencies.size - 1] { 1 } else { -1 },
       settings,
     ),
@@ -144,7 +147,7 @@ export fn Finder.push(edit self, readings: [F32]) -> List<Burst> fails BadRow {
   @history.push(readings)
   @crackles.push(@background.find_bright(readings))
   bursts = @report(@trace_before(@history.next_row() - sweep.instant_rows))
-  @learn_before(@tracer.oldest_row() else @crackles.next_row)
+  @learn_before(@tracer.settle(@crackles.next_row))
   bursts
 }
 
@@ -158,7 +161,7 @@ export fn Finder.flush(edit self) -> List<Burst> {
   end = @history.next_row()
   ended = @trace_before(end)
   bursts = @report(ended + @tracer.finish(:cut_short, @mask.is_masked))
-  @learn_before(end)
+  @learn_before(@tracer.settle(end))
   @history.forget_before(end)
   @run_start = proof_only(end)
   @crackles = CrackleFilter.new(end, @settings)
@@ -167,6 +170,11 @@ export fn Finder.flush(edit self) -> List<Burst> {
 
 // Passes rows from the crackle filter to the tracer, and returns the ridges that end.
 fn Finder.trace_before(edit self, end: Int) -> List<Ridge> {
+  proved require end <= @history.stream.size
+  claim @tracer.first_row == old @tracer.first_row
+  claim @crackles.next_row == max(old @crackles.next_row, end)
+  claim every each in result { @tracer.may_return(each) }
+
   var ended = List<Ridge>()
   while @crackles.next_row < end {
     row = @crackles.next_row
@@ -180,6 +188,7 @@ fn Finder.trace_before(edit self, end: Int) -> List<Ridge> {
 
 // Returns the bursts among some ridges that have ended, and keeps them out of the background.
 fn Finder.report(edit self, ridges: [Ridge]) -> List<Burst> {
+  proved require every whole in ridges { @tracer.may_return(whole) }
   claim every burst in result { @vouches_for(burst, @run_start) }
 
   var bursts = List<Burst>()
@@ -224,6 +233,7 @@ fn Finder.lead_in_start(self, first_row: Size) -> Size {
 
 // Learns from the rows that no burst can claim any more, and forgets those that no cutout can need.
 fn Finder.learn_before(edit self, row: Size) {
+  proved require row <= @tracer.first_row
   claim @background.bursts == old @background.bursts
 
   // The background goes by a row's number to tell whether it's in a burst.

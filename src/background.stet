@@ -37,7 +37,7 @@ pub fn Background.new(channel_count: Size, settings: Settings) -> Background {
 
 // Keeps a burst's readings out of the background. None of its rows may have been learned yet.
 pub fn Background.leave_out(edit self, burst: Area) {
-  require burst.first_row >= @next_row
+  proved require burst.first_row >= @next_row
   claim @bursts == old @bursts + [burst]
   claim identical(@quiet, old @quiet) and @next_row == old @next_row
 

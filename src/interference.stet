@@ -42,7 +42,9 @@ pub fn mask_transmitters(ridge: Ridge, edit is_masked: [Bool], settings: Setting
 
 // Traces a ridge again without its masked channels, and returns the ridges that are left.
 pub fn retrace(whole: Ridge, is_masked: [Bool], downward: Int, settings: Settings) -> List<Ridge> {
-  var tracer = Tracer.new(downward, settings), pieces = List<Ridge>()
+  claim every piece in result { piece.area.first_row >= whole.area.first_row }
+
+  var tracer = Tracer.new(whole.area.first_row, downward, settings), pieces = List<Ridge>()
   for in_row in whole.rows() {
     clear = in_row.flat_map(span => {
       ridge.spans_where(span.row, span.first, span.last, channel => not is_masked[channel])

@@ -1,5 +1,5 @@
 import ./pictures { ridge_of }
-import ./ridge { Ending, Ridge }
+import ./ridge { Ending }
 import ./settings { Settings }
 
 const usual = Settings.standard(1.0, 0.0)
@@ -7,7 +7,7 @@ const usual = Settings.standard(1.0, 0.0)
 // Returns a line with a | for each channel that's taken for a transmitter.
 fn transmitters_in(picture: [Text], ending: Ending = :faded) -> Text {
   var is_masked = List.filled(picture[0].size, false)
-  mask_transmitters(Ridge { ..ridge_of(picture), ending }, edit is_masked, usual)
+  mask_transmitters(ridge_of(picture).ended(ending), edit is_masked, usual)
   is_masked.map(masked => if masked { "|" } else { "." }).join("")
 }
 
@@ -33,7 +33,7 @@ test "a wide band is a transmitter only if the ridge stood still" {
 
 test "bursts that only a transmitter joined come apart, and each still crosses it" {
   burst: List<Text> = ["###..", "..###"]
-  whole = Ridge { ..ridge_of(burst + List.filled(5, "..#..") + burst), ending: :cut_short }
+  whole = ridge_of(burst + List.filled(5, "..#..") + burst).ended(:cut_short)
   pieces = retrace(whole, [false, false, true, false, false], 1, usual)
   expect pieces.map(piece => (piece.area.first_row, piece.area.last_row)) == [(0, 1), (7, 8)]
   expect pieces.map(piece => piece.ending) == [:faded, :cut_short]

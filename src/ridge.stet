@@ -11,6 +11,8 @@ pub fn Span.area(self) -> Area {
 
 // Returns the runs of channels in `first..=last` that pass a test, in order.
 pub fn spans_where(row: Size, first: Size, last: Size, is_lit: fn(Size) -> Bool) -> List<Span> {
+  claim every span in result { span.row == row }
+
   var spans = List<Span>()
   for channel in first..last + 1 {
     if not is_lit(channel) { continue }
@@ -33,22 +35,33 @@ pub type Ending =
   // It reached `max_burst_rows`, or the stream ended.
   | cut_short
 
-pub data Ridge {
+pub type Ridge {
   // These are in no particular order.
-  spans: List<Span>,
+  pub readonly spans: List<Span>,
   // The smallest area that holds the spans.
-  area: Area,
-  ending: Ending = :faded,
+  pub readonly area: Area,
+  pub ending: Ending = :faded,
 }
+  claim every span in @spans {
+    @area.has(span.row, span.first) and span.last <= @area.last_channel
+  }
 
 pub fn Ridge.of(span: Span) -> Ridge { Ridge { spans: [span], area: span.area() } }
 
+pub fn Ridge.ended(take self, ending: Ending) -> Ridge { Ridge { ..self, ending } }
+
 // Returns the spans of each row that has some, in order of row and then of channel.
 pub fn Ridge.rows(self) -> List<List<Span>> {
+  claim every row in result {
+    every span in row { @spans.has(span) }
+  }
+
   @spans.sorted_by(span => (span.row, span.first)).chunks_by(span => span.row).map(row => copy row)
 }
 
 pub fn Ridge.absorb(edit self, take other: Ridge) {
+  claim @area == (old @area).around((old other).area)
+
   // Moving the shorter list keeps a long ridge from being copied at every row.
   if other.spans.size > @spans.size { swap(edit @spans, edit other.spans) }
   @area = @area.around(other.area)

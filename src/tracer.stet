@@ -68,19 +68,39 @@ pub type Tracer {
   pub readonly downward: Int,
   trails: List<Trail> = [],
   held: List<Piece> = [],
+  // No ridge that's still to be returned begins before this row.
+  pub readonly first_row: ProofOnly<Size>,
 }
+  claim every trail in @trails { @may_return(trail.ridge) }
+  claim every piece in @held { @may_return(piece.ridge) }
+
+pub spec fn Tracer.may_return(self, ridge: Ridge) -> Bool { ridge.area.first_row >= @first_row }
+
+pub spec fn Tracer.is_empty(self) -> Bool { @trails.is_empty() and @held.is_empty() }
 
 // `downward` is the step, 1 or -1, from a channel to the next lower frequency.
-pub fn Tracer.new(downward: Int, settings: Settings) -> Tracer { Tracer { settings, downward } }
+pub fn Tracer.new(first_row: Size, downward: Int, settings: Settings) -> Tracer {
+  Tracer { settings, downward, first_row: proof_only(first_row) }
+}
 
-// The first row of any ridge that hasn't been returned.
-pub fn Tracer.oldest_row(self) -> Size? {
-  open = @trails.map(trail => trail.ridge.area.first_row)
-  (open + @held.map(piece => piece.ridge.area.first_row)).min()
+// Takes the row that's to be traced next, and returns the first that any later ridge can have.
+pub fn Tracer.settle(edit self, next_row: Size) -> Size {
+  claim result == @first_row and min(old @first_row, next_row) <= result <= next_row
+  claim if (old self).is_empty() { result == next_row }
+
+  var oldest = next_row
+  for trail in @trails { oldest = min(oldest, trail.ridge.area.first_row) }
+  for piece in @held { oldest = min(oldest, piece.ridge.area.first_row) }
+  @first_row = proof_only(oldest)
+  oldest
 }
 
 // Takes one row's spans, in order of channel, and returns the ridges that have now ended.
 pub fn Tracer.advance(edit self, row: Size, spans: [Span], is_masked: [Bool]) -> List<Ridge> {
+  proved require every span in spans { span.row >= @first_row }
+  claim @first_row == old @first_row
+  claim every ridge in result { @may_return(ridge) }
+
   reaches = spans.map(span => reach_of(span, is_masked, @settings))
 
   // Spans belong together if one reaches the next, or if the same trail reaches them.
@@ -95,6 +115,8 @@ pub fn Tracer.advance(edit self, row: Size, spans: [Span], is_masked: [Bool]) ->
   for trail in earlier { firsts.push(link(trail.reaches, row, spans, edit groups)) }
 
   for i, trail in take earlier {
+    invariant @may_keep(trails, joining)
+
     if firsts[i] is some(first) {
       join(edit joining[groups.find(first)], trail)
     } else {
@@ -103,10 +125,14 @@ pub fn Tracer.advance(edit self, row: Size, spans: [Span], is_masked: [Bool]) ->
   }
 
   for i, span in spans {
+    invariant @may_keep(trails, joining)
+
     join(edit joining[groups.find(i)], Trail { ridge: Ridge.of(span), reaches: [reaches[i]] })
   }
 
   for group in take joining {
+    invariant every trail in trails { @may_return(trail.ridge) }
+
     if take group is some(trail) { trails.push(trail) }
   }
 
@@ -114,13 +140,22 @@ pub fn Tracer.advance(edit self, row: Size, spans: [Span], is_masked: [Bool]) ->
   ended + @release(row, is_masked.size)
 }
 
+spec fn Tracer.may_keep(self, trails: [Trail], groups: [Trail?]) -> Bool {
+  (every trail in trails { @may_return(trail.ridge) }) and every group in groups {
+    if group is some(trail) { @may_return(trail.ridge) }
+  }
+}
+
 // Ends every ridge that's still open, or is still behind a mask.
 pub fn Tracer.finish(edit self, ending: Ending, is_masked: [Bool]) -> List<Ridge> {
-  open = replace(edit @trails, []).map(trail => Ridge { ..trail.ridge, ending })
+  claim @first_row == old @first_row and @is_empty()
+  claim every ridge in result { @may_return(ridge) }
+
+  open = replace(edit @trails, []).map(trail => trail.ridge.ended(ending))
   ended = @hold(open, is_masked)
   ended + replace(edit @held, []).map(piece => {
     if piece.crossings.any(each => each.is_hidden()) {
-      Ridge { ..piece.ridge, ending }
+      piece.ridge.ended(ending)
     } else {
       piece.ridge
     }
@@ -130,6 +165,9 @@ pub fn Tracer.finish(edit self, ending: Ending, is_masked: [Bool]) -> List<Ridge
 // Holds the ridges that are near a mask, joined to any pieces that they fit, and returns the
 // others.
 fn Tracer.hold(edit self, take ridges: List<Ridge>, is_masked: [Bool]) -> List<Ridge> {
+  proved require every ridge in ridges { @may_return(ridge) }
+  claim every ridge in result { @may_return(ridge) }
+
   var others = List<Ridge>()
   for ridge in take ridges {
     crossings = crossing.find(ridge, is_masked, @downward, @settings)
@@ -159,6 +197,8 @@ fn Tracer.hold(edit self, take ridges: List<Ridge>, is_masked: [Bool]) -> List<R
 
 // Returns the pieces that nothing more can be joined to after this row.
 fn Tracer.release(edit self, row: Size, channel_count: Size) -> List<Ridge> {
+  claim every ridge in result { @may_return(ridge) }
+
   if @held.is_empty() { return [] }
   open_since = @open_since(row + 1, channel_count)
   var ended = List<Ridge>()
@@ -168,7 +208,7 @@ fn Tracer.release(edit self, row: Size, channel_count: Size) -> List<Ridge> {
     if not piece.crossings.any(each => each.is_waiting(open_since)) {
       ended.push(piece.ridge)
     } else if row - piece.ridge.area.first_row + 1 >= @settings.max_burst_rows {
-      ended.push(Ridge { ..piece.ridge, ending: :cut_short })
+      ended.push(piece.ridge.ended(:cut_short))
     } else {
       @held.push(piece)
     }
@@ -197,11 +237,14 @@ fn Tracer.keep_open(
   row: Size,
   is_masked: [Bool],
 ) -> List<Ridge> {
+  proved require every trail in trails { @may_return(trail.ridge) }
+  claim every ridge in result { @may_return(ridge) }
+
   var ended = List<Ridge>()
   for each in take trails {
     var trail = each
     if trail.close_row(row, is_masked, @settings) is some(ending) {
-      ended.push(Ridge { ..trail.ridge, ending })
+      ended.push(trail.ridge.ended(ending))
     } else {
       @trails.push(trail)
     }

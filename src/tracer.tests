@@ -8,7 +8,7 @@ const tight = Settings { ..Settings.standard(1.0, 0.0), gap_rows: 1, gap_channel
 
 // In a picture, a | marks a masked channel.
 fn ridges_in(picture: [Text], settings: Settings = tight, downward: Int = 1) -> List<Ridge> {
-  var tracer = Tracer.new(downward, settings), ridges = List<Ridge>()
+  var tracer = Tracer.new(0, downward, settings), ridges = List<Ridge>()
   is_masked = picture[0].bytes.map(b => b == '|')
   for row, line in picture {
     ridges.append(tracer.advance(row, spans_of(row, line), is_masked))
@@ -149,7 +149,7 @@ test "among any spikes and masks, each span is held just once, and never for too
   max_burst_rows: Limit,
   steady_rows: Limit,
 ) {
-  var tracer = Tracer.new(each(1, -1), Settings { ..tight, max_burst_rows, steady_rows })
+  var tracer = Tracer.new(0, each(1, -1), Settings { ..tight, max_burst_rows, steady_rows })
   var rng = random.new(seed), waiting = List<Span>()
   is_masked = List.filled_by(24, channel => masked.has(Channel(channel / 2)))
   for row in 0..120 {

@@ -53,10 +53,15 @@ pub type Finder {
   run_start: ProofOnly<Size> = proof_only(0),
 }
   claim @settings.min_channels >= 3
+  claim is_monotonic(@frequencies)
   // No row is learned while it could still be in a burst.
   claim @background.next_row <= @tracer.first_row <= @crackles.next_row <= @history.stream.size
   // Just enough rows are kept for the lead-in of any burst that may yet be reported.
   claim @history.first_row == max(@run_start, @background.next_row - @settings.lead_in_rows)
+
+spec fn Finder.is_set_up_like(self, other: Finder) -> Bool {
+  identical(@settings, other.settings) and identical(@frequencies, other.frequencies)
+}
 
 // What's promised of every burst that's reported.
 spec fn Finder.vouches_for(self, burst: Burst, run_start: Int) -> Bool {
@@ -66,6 +71,7 @@ spec fn Finder.vouches_for(self, burst: Burst, run_start: Int) -> Bool {
   area.last_channel - area.first_channel + 1 >= @settings.min_channels
     and area.last_row - area.first_row + 1 >= 3
     and burst.drift_rate < 0.0
+    and @has_measured(burst)
     // The background will never learn from it.
     and @background.bursts.has(area)
     // Its cutout has all of it and its lead-in, just as they were pushed.
@@ -77,6 +83,33 @@ spec fn Finder.vouches_for(self, burst: Burst, run_start: Int) -> Bool {
     and history.is_exact(burst.cutout, @history.stream)
 }
 
+// Says that a burst's duration and frequencies are those of its area.
+spec fn Finder.has_measured(self, burst: Burst) -> Bool {
+  area = burst.area
+  if area.last_channel >= @frequencies.size { return false }
+  (one_end, other_end) = (@frequencies[area.first_channel], @frequencies[area.last_channel])
+  identical(burst.duration_seconds, F64(area.last_row - area.first_row + 1) * @settings.row_seconds)
+    and (burst.high_frequency == one_end or burst.high_frequency == other_end)
+    and (burst.low_frequency == one_end or burst.low_frequency == other_end)
+    and every channel in area.first_channel..area.last_channel + 1 {
+      burst.low_frequency <= @frequencies[channel] <= burst.high_frequency
+    }
+}
+
+spec fn is_monotonic(mhz: [F64]) -> Bool { never_falls(mhz) or never_rises(mhz) }
+
+spec fn never_falls(mhz: [F64]) -> Bool {
+  every later in 0..mhz.size {
+    every at in 0..later + 1 { mhz[at] <= mhz[later] }
+  }
+}
+
+spec fn never_rises(mhz: [F64]) -> Bool {
+  every later in 0..mhz.size {
+    every at in 0..later + 1 { mhz[at] >= mhz[later] }
+  }
+}
+
 // `frequencies` has each channel's frequency in MHz, in the order of a row's readings. They may
 // rise or fall, and needn't be evenly spaced. `always_masked` lists the channels that are known to
 // be spoiled, such as a broadcast band's. It may be empty, since narrow interference is found
@@ -86,6 +119,8 @@ export fn Finder.new(frequencies: [F64], always_masked: [Int], settings: Setting
   claim if succeeds {
     identical(result.settings, settings) and result.history.stream.size == 0
   }
+
+  claim if succeeds { identical(result.frequencies, frequencies) }
 
   if settings.first_bad() is some(setting) { fail :bad_setting(setting) }
   if frequencies.size < settings.min_channels { fail :too_few_channels }
@@ -116,14 +151,17 @@ export fn Finder.new(frequencies: [F64], always_masked: [Int], settings: Setting
 // may not, or nothing could ever fall.
 fn first_bad_frequency(frequencies: [F64]) -> Size? {
   require frequencies.size > 0
+  claim if result is none { is_monotonic(frequencies) }
 
   if frequencies.find_where(mhz => not (mhz.is_finite() and mhz > 0.0)) is some(at) { return at }
   last = frequencies.size - 1
   if frequencies[0] == frequencies[last] { return last }
   rises = frequencies[0] < frequencies[last]
   for at in 1..frequencies.size {
-    step = frequencies[at] - frequencies[at - 1]
-    if (rises and step < 0.0) or (not rises and step > 0.0) { return at }
+    invariant if rises { never_falls(frequencies[..at]) } else { never_rises(frequencies[..at]) }
+
+    (before, mhz) = (frequencies[at - 1], frequencies[at])
+    if (rises and mhz < before) or (not rises and mhz > before) { return at }
   }
 
   none
@@ -139,7 +177,7 @@ export fn Finder.push(edit self, readings: [F32]) -> List<Burst> fails BadRow {
     every burst in result { @vouches_for(burst, @run_start) }
   }
 
-  claim @run_start == old @run_start
+  claim @run_start == old @run_start and @is_set_up_like(old self)
 
   if readings.size != @frequencies.size { fail :wrong_size }
   if readings.find_where(x => not x.is_finite()) is some(channel) { fail :not_finite(channel) }
@@ -157,6 +195,7 @@ export fn Finder.push(edit self, readings: [F32]) -> List<Burst> fails BadRow {
 export fn Finder.flush(edit self) -> List<Burst> {
   claim identical(@history.stream, old @history.stream) and @run_start == @history.stream.size
   claim every burst in result { @vouches_for(burst, old @run_start) }
+  claim @is_set_up_like(old self)
 
   end = @history.next_row()
   ended = @trace_before(end)

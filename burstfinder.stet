@@ -51,20 +51,40 @@ pub type Finder {
   tracer: Tracer,
   // The first row since the last flush.
   run_start: ProofOnly<Size> = proof_only(0),
+  // For each row that has been traced, the channels that were masked in it.
+  masks: ProofOnly<List<List<Bool>>> = proof_only([]),
 }
   claim @settings.min_channels >= 3
   claim is_monotonic(@frequencies)
   // No row is learned while it could still be in a burst.
   claim @background.next_row <= @tracer.first_row <= @crackles.next_row <= @history.stream.size
+  claim @masks.size == @crackles.next_row and remembers(@mask, @masks)
   // Just enough rows are kept for the lead-in of any burst that may yet be reported.
   claim @history.first_row == max(@run_start, @background.next_row - @settings.lead_in_rows)
 
+spec fn remembers(mask: Mask, masks: [List<Bool>]) -> Bool {
+  every row, is_masked in masks {
+    every channel in 0..is_masked.size {
+      if is_masked[channel] { mask.was_masked_since(row, channel) }
+    }
+  }
+}
+
 spec fn Finder.is_set_up_like(self, other: Finder) -> Bool {
-  identical(@settings, other.settings) and identical(@frequencies, other.frequencies)
+  identical(@settings, other.settings)
+    and identical(@frequencies, other.frequencies)
+    and @mask.is_named == other.mask.is_named
 }
 
 // What's promised of every burst that's reported.
 spec fn Finder.vouches_for(self, burst: Burst, run_start: Int) -> Bool {
+  // The background will never learn from it.
+  @background.bursts.has(burst.area)
+    and @has_made_well(burst, run_start)
+    and @has_listed_masks(burst)
+}
+
+spec fn Finder.has_made_well(self, burst: Burst, run_start: Int) -> Bool {
   (area, cut) = (burst.area, burst.cutout.area)
 
   // It's no transmitter on one channel, and no instant crackle.
@@ -72,8 +92,6 @@ spec fn Finder.vouches_for(self, burst: Burst, run_start: Int) -> Bool {
     and area.last_row - area.first_row + 1 >= 3
     and burst.drift_rate < 0.0
     and @has_measured(burst)
-    // The background will never learn from it.
-    and @background.bursts.has(area)
     // Its cutout has all of it and its lead-in, just as they were pushed.
     and cut.first_row == max(area.first_row - @settings.lead_in_rows, run_start)
     and cut.last_row == area.last_row
@@ -81,6 +99,34 @@ spec fn Finder.vouches_for(self, burst: Burst, run_start: Int) -> Bool {
     and cut.last_channel == area.last_channel
     and cut.last_channel < @history.channel_count
     and history.is_exact(burst.cutout, @history.stream)
+}
+
+// Says that a burst lists each of its cutout's channels that was named, or masked in any of its
+// rows.
+spec fn Finder.has_listed_masks(self, burst: Burst) -> Bool {
+  (cut, listed) = (burst.cutout.area, burst.masked_channels)
+  is_listed_in_order(burst) and every channel in cut.first_channel..cut.last_channel + 1 {
+    listed.has(channel)
+      or (not is_set(@mask.is_named, channel)
+        and every row in cut.first_row..min(cut.last_row + 1, @masks.size) {
+          not is_set(@masks[row], channel)
+        })
+  }
+}
+
+spec fn is_listed_in_order(burst: Burst) -> Bool {
+  (area, listed) = (burst.area, burst.masked_channels)
+  (every at in 1..listed.size { listed[at - 1] < listed[at] })
+    and every channel in listed { area.first_channel <= channel <= area.last_channel }
+}
+
+spec fn is_set(flags: [Bool], channel: Int) -> Bool { 0 <= channel < flags.size and flags[channel] }
+
+// Says that a burst lists the channels of its cutout that are flagged, and no others.
+spec fn lists_just(burst: Burst, is_masked: [Bool]) -> Bool {
+  every channel in burst.area.first_channel..burst.area.last_channel + 1 {
+    burst.masked_channels.has(channel) == is_set(is_masked, channel)
+  }
 }
 
 // Says that a burst's duration and frequencies are those of its area.
@@ -121,6 +167,11 @@ export fn Finder.new(frequencies: [F64], always_masked: [Int], settings: Setting
   }
 
   claim if succeeds { identical(result.frequencies, frequencies) }
+  claim if succeeds {
+    every channel in 0..frequencies.size {
+      is_set(result.mask.is_named, channel) == always_masked.has(channel)
+    }
+  }
 
   if settings.first_bad() is some(setting) { fail :bad_setting(setting) }
   if frequencies.size < settings.min_channels { fail :too_few_channels }
@@ -218,6 +269,7 @@ fn Finder.trace_before(edit self, end: Int) -> List<Ridge> {
   while @crackles.next_row < end {
     row = @crackles.next_row
     is_lit = @crackles.pop(@mask.is_masked)
+    @masks = proof_only(@masks + [@mask.is_masked])
     spans = ridge.spans_where(row, 0, is_lit.size - 1, channel => is_lit[channel])
     ended.append(@tracer.advance(row, spans, @mask.is_masked))
   }
@@ -229,14 +281,17 @@ fn Finder.trace_before(edit self, end: Int) -> List<Ridge> {
 fn Finder.report(edit self, ridges: [Ridge]) -> List<Burst> {
   proved require every whole in ridges { @tracer.may_return(whole) }
   claim every burst in result { @vouches_for(burst, @run_start) }
+  claim every burst in result {
+    any whole in ridges { lists_just(burst, (old self).masked_for(whole)) }
+  }
 
   var bursts = List<Burst>()
   for whole in ridges {
     if not sweep.is_large_enough(whole, @settings) { continue }
-    var is_masked = @mask.masked_since(@lead_in_start(whole.area.first_row))
-    interference.mask_transmitters(whole, edit is_masked, @settings)
+    is_masked = @masked_for(whole)
     for piece in interference.retrace(whole, is_masked, @tracer.downward, @settings) {
       burst = @burst_from(piece, is_masked) else continue
+      prove @has_listed_masks(burst)
       @background.leave_out(burst.area)
       bursts.push(burst)
     }
@@ -245,7 +300,27 @@ fn Finder.report(edit self, ridges: [Ridge]) -> List<Burst> {
   bursts
 }
 
+// The channels that were masked since a ridge's lead-in began, and any new transmitters in it.
+fn Finder.masked_for(self, whole: Ridge) -> List<Bool> {
+  claim every channel in 0..@mask.is_masked.size {
+    if @mask.was_masked_since(@lead_in_start(whole.area.first_row), channel) {
+      is_set(result, channel)
+    }
+  }
+
+  var is_masked = @mask.masked_since(@lead_in_start(whole.area.first_row))
+  interference.mask_transmitters(whole, edit is_masked, @settings)
+  is_masked
+}
+
 fn Finder.burst_from(self, ridge: Ridge, is_masked: [Bool]) -> Burst? {
+  proved require @tracer.may_return(ridge)
+  claim if result is some(burst) {
+    burst.area == ridge.area and @has_made_well(burst, @run_start)
+  }
+
+  claim if result is some(burst) { lists_just(burst, is_masked) and is_listed_in_order(burst) }
+
   drift_rate =
     try sweep.drift_rate(ridge, (row, channel) => @height_at(row, channel), @frequencies, @settings)
   area = ridge.area
@@ -258,7 +333,7 @@ fn Finder.burst_from(self, ridge: Ridge, is_masked: [Bool]) -> Burst? {
     low_frequency: min(one_end, other_end),
     is_cut_short: ridge.ending != :faded,
     cutout: @history.cut_out(Area { ..area, first_row: @lead_in_start(area.first_row) }),
-    masked_channels: area.channels().filter(channel => is_masked[channel]),
+    masked_channels: area.channels_where(is_masked),
   }
 }
 

@@ -71,6 +71,34 @@ test "a burst is traced behind a wide band that the observatory names" {
   expect burst.masked_channels == List.filled_by(22, at => 12 + at)
 }
 
+test "a burst lists just the channels that were named or had a transmitter" (
+  named: Set<Channel>,
+  loud: Channel,
+  is_new: Bool,
+) {
+  masked = named.keys().first_items(8).map(channel => Int(channel))
+  var sky = one_burst(200), finder = Finder.new(frequencies(), masked, brisk)
+  sky.transmit((if is_new { 70 } else { 0 }, 200), (loud, loud + 1))
+  burst = only(sky.push_to(edit finder))
+  channels = List.filled_by(burst.area.channel_count(), at => burst.area.first_channel + at)
+  expect burst.masked_channels.map(channel => Int(channel))
+    == channels.filter(channel => channel == loud or masked.has(channel))
+}
+
+test "a mask that's lifted during a burst's lead-in is listed, and one that's lifted before isn't" {
+  var sky = Sky.quiet(240), finder = Finder.new(frequencies(), [], brisk), lifted = 0
+  sky.transmit((0, 100), (20, 21))
+  for row, readings in sky.rows {
+    _ = finder.push(readings)
+    if finder.mask.is_masked[20] { lifted = row }
+  }
+
+  // Tracing is two rows behind, so row `lifted` is the first that's traced without the mask.
+  (delay, is_listed) = each((9, true), (10, false))
+  sky.sweep(lifted + delay, 0.5, dwell: 4)
+  expect only(sky.bursts()).masked_channels.has(20) == is_listed
+}
+
 test "a slow burst may be behind a wide mask for longer than a ridge may stand still" {
   var sky = Sky.quiet(300)
   sky.sweep(60, 5.0, dwell: 8)

@@ -7,8 +7,27 @@ pub fn Area.row_count(self) -> Int { @last_row - @first_row + 1 }
 
 pub fn Area.channel_count(self) -> Int { @last_channel - @first_channel + 1 }
 
-pub fn Area.channels(self) -> List<Size> {
-  List.filled_by(@channel_count(), at => @first_channel + at)
+// Returns the channels whose flags are set, in order.
+pub fn Area.channels_where(self, is_wanted: [Bool]) -> List<Size> {
+  require @last_channel < is_wanted.size
+  claim every channel in @first_channel..@last_channel + 1 {
+    result.has(channel) == is_wanted[channel]
+  }
+
+  claim every channel in result { @first_channel <= channel <= @last_channel }
+  claim every at in 1..result.size { result[at - 1] < result[at] }
+
+  var found = List<Size>()
+  for channel in @first_channel..@last_channel + 1 {
+    invariant every each in found { @first_channel <= each < channel and is_wanted[each] }
+    invariant every each in @first_channel..channel {
+      if is_wanted[each] { found.has(each) }
+    }
+
+    if is_wanted[channel] { found.push(channel) }
+  }
+
+  found
 }
 
 pub fn Area.has(self, row: Int, channel: Int) -> Bool {

@@ -17,13 +17,17 @@ const spare_rows = 4.0
 
 // Masks the channels in which a ridge looks like a transmitter.
 pub fn mask_transmitters(ridge: Ridge, edit is_masked: [Bool], settings: Settings) {
+  claim every channel in 0..is_masked.size {
+    if (old is_masked)[channel] { is_masked[channel] }
+  }
+
   var lengths = List.filled(is_masked.size, 0.0)
   passages = passage.by_channel(ridge, settings.gap_rows).join([])
   for each in passages { lengths[each.channel] += F64(each.bright_rows) }
 
   // A burst's length changes smoothly from channel to channel.
   // At a ridge's end the neighbors are all on one side, or one faint channel would be their median.
-  clear = ridge.area.channels().filter(channel => not is_masked[channel])
+  clear = ridge.area.channels_where(is_masked.map(masked => not masked))
   for at, channel in clear {
     if lengths[channel] <= spare_rows { continue }
     around = clear.first_items(max(at, neighbors) + neighbors + 1).last_items(2 * neighbors + 1)

@@ -4,11 +4,18 @@ import ./stats { Estimate }
 
 pub type Mask {
   // The channels that the observatory named, which are always masked.
-  is_named: List<Bool>,
+  pub readonly is_named: List<Bool>,
   pub readonly is_masked: List<Bool>,
   // For each channel, the row at which its last mask was lifted, or 0.
   lifted_at: List<Size>,
 } where is_named.size == is_masked.size and lifted_at.size == is_masked.size
+  claim every channel in 0..@is_named.size {
+    if @is_named[channel] { @is_masked[channel] }
+  }
+
+pub spec fn Mask.was_masked_since(self, row: Int, channel: Int) -> Bool {
+  0 <= channel < @is_masked.size and (@is_masked[channel] or @lifted_at[channel] > max(row, 0))
+}
 
 pub fn Mask.new(is_named: [Bool]) -> Mask {
   Mask { is_named, is_masked: is_named, lifted_at: List.filled(is_named.size, 0) }
@@ -17,6 +24,13 @@ pub fn Mask.new(is_named: [Bool]) -> Mask {
 // Masks the channels whose background stands out, from this row on, and unmasks the others.
 pub fn Mask.update(edit self, estimates: [Estimate], row: Size) {
   require estimates.size == @is_masked.size
+  claim @is_named == old @is_named
+
+  // The time that a mask is lifted is kept, and no other.
+  claim every channel in 0..@is_masked.size {
+    is_lifted = (old @is_masked)[channel] and not @is_masked[channel]
+    @lifted_at[channel] == if is_lifted { row } else { (old @lifted_at)[channel] }
+  }
 
   for channel in 0..estimates.size {
     is_masked = @is_named[channel] or stands_out(channel, estimates, @is_named)
@@ -27,6 +41,9 @@ pub fn Mask.update(edit self, estimates: [Estimate], row: Size) {
 
 // Says which channels were masked at any time from a row on.
 pub fn Mask.masked_since(self, row: Int) -> List<Bool> {
+  claim result.size == @is_masked.size
+  claim every channel in 0..result.size { result[channel] == @was_masked_since(row, channel) }
+
   List.filled_by(
     @is_masked.size,
     channel => @is_masked[channel] or @lifted_at[channel] > max(row, 0),

@@ -7,7 +7,7 @@ import ./src/crackles { CrackleFilter }
 import ./src/history { Cutout, History }
 import ./src/interference
 import ./src/mask { Mask }
-import ./src/ridge { Ridge }
+import ./src/ridge { Ridge, Span }
 import ./src/settings { Setting, Settings }
 import ./src/sweep
 import ./src/tracer { Tracer }
@@ -59,8 +59,14 @@ pub type Finder {
   // No row is learned while it could still be in a burst.
   claim @background.next_row <= @tracer.first_row <= @crackles.next_row <= @history.stream.size
   claim @masks.size == @crackles.next_row and remembers(@mask, @masks)
+  claim @crackles.stream.size == @history.stream.size
+  claim every span in @tracer.given { is_all_bright(span, @crackles) }
   // Just enough rows are kept for the lead-in of any burst that may yet be reported.
   claim @history.first_row == max(@run_start, @background.next_row - @settings.lead_in_rows)
+
+spec fn is_all_bright(span: Span, crackles: CrackleFilter) -> Bool {
+  every channel in span.first..span.last + 1 { crackles.was_bright(span.row, channel) }
+}
 
 spec fn remembers(mask: Mask, masks: [List<Bool>]) -> Bool {
   every row, is_masked in masks {
@@ -82,6 +88,21 @@ spec fn Finder.vouches_for(self, burst: Burst, run_start: Int) -> Bool {
   @background.bursts.has(burst.area)
     and @has_made_well(burst, run_start)
     and @has_listed_masks(burst)
+    and @clear_channel_count(burst) >= @settings.min_channels
+}
+
+// Counts the channels that had a bright reading during a burst, and that it doesn't list as masked.
+spec fn Finder.clear_channel_count(self, burst: Burst) -> Int {
+  area = burst.area
+  range_list(area.first_channel, area.last_channel + 1)
+    .count(channel => is_clearly_lit(burst, channel, @crackles))
+}
+
+spec fn is_clearly_lit(burst: Burst, channel: Int, crackles: CrackleFilter) -> Bool {
+  (every listed in burst.masked_channels { listed != channel })
+    and any row in burst.area.first_row..burst.area.last_row + 1 {
+      crackles.was_bright(row, channel)
+    }
 }
 
 spec fn Finder.has_made_well(self, burst: Burst, run_start: Int) -> Bool {
@@ -189,7 +210,7 @@ export fn Finder.new(frequencies: [F64], always_masked: [Int], settings: Setting
     history: History.new(frequencies.size),
     background: Background.new(frequencies.size, settings),
     mask: Mask.new(is_named),
-    crackles: CrackleFilter.new(0, settings),
+    crackles: CrackleFilter.new(settings),
     tracer: Tracer.new(
       0,
       if frequencies[0] > frequencies[frequencies.size - 1] { 1 } else { -1 },
@@ -228,6 +249,10 @@ export fn Finder.push(edit self, readings: [F32]) -> List<Burst> fails BadRow {
     every burst in result { @vouches_for(burst, @run_start) }
   }
 
+  claim if succeeds {
+    @crackles.stream == old @crackles.stream + [(old @background).find_bright(readings)]
+  }
+
   claim @run_start == old @run_start and @is_set_up_like(old self)
 
   if readings.size != @frequencies.size { fail :wrong_size }
@@ -246,7 +271,7 @@ export fn Finder.push(edit self, readings: [F32]) -> List<Burst> fails BadRow {
 export fn Finder.flush(edit self) -> List<Burst> {
   claim identical(@history.stream, old @history.stream) and @run_start == @history.stream.size
   claim every burst in result { @vouches_for(burst, old @run_start) }
-  claim @is_set_up_like(old self)
+  claim @is_set_up_like(old self) and @crackles.stream == old @crackles.stream
 
   end = @history.next_row()
   ended = @trace_before(end)
@@ -254,14 +279,14 @@ export fn Finder.flush(edit self) -> List<Burst> {
   @learn_before(@tracer.settle(end))
   @history.forget_before(end)
   @run_start = proof_only(end)
-  @crackles = CrackleFilter.new(end, @settings)
+  @crackles.restart()
   bursts
 }
 
 // Passes rows from the crackle filter to the tracer, and returns the ridges that end.
 fn Finder.trace_before(edit self, end: Int) -> List<Ridge> {
   proved require end <= @history.stream.size
-  claim @tracer.first_row == old @tracer.first_row
+  claim @tracer.first_row == old @tracer.first_row and @crackles.stream == old @crackles.stream
   claim @crackles.next_row == max(old @crackles.next_row, end)
   claim every each in result { @tracer.may_return(each) }
 
@@ -314,7 +339,13 @@ fn Finder.masked_for(self, whole: Ridge) -> List<Bool> {
 }
 
 fn Finder.burst_from(self, ridge: Ridge, is_masked: [Bool]) -> Burst? {
-  proved require @tracer.may_return(ridge)
+  proved require ridge.area.first_row >= @tracer.first_row
+  proved require every span in ridge.spans {
+    is_all_bright(span, @crackles)
+      and every channel in span.first..span.last + 1 { not is_set(is_masked, channel) }
+  }
+
+  claim if result is some(burst) { @clear_channel_count(burst) >= @settings.min_channels }
   claim if result is some(burst) {
     burst.area == ridge.area and @has_made_well(burst, @run_start)
   }
@@ -325,7 +356,7 @@ fn Finder.burst_from(self, ridge: Ridge, is_masked: [Bool]) -> Burst? {
     try sweep.drift_rate(ridge, (row, channel) => @height_at(row, channel), @frequencies, @settings)
   area = ridge.area
   (one_end, other_end) = (@frequencies[area.first_channel], @frequencies[area.last_channel])
-  Burst {
+  burst = Burst {
     area,
     duration_seconds: F64(area.row_count()) * @settings.row_seconds,
     drift_rate,
@@ -335,6 +366,13 @@ fn Finder.burst_from(self, ridge: Ridge, is_masked: [Bool]) -> Burst? {
     cutout: @history.cut_out(Area { ..area, first_row: @lead_in_start(area.first_row) }),
     masked_channels: area.channels_where(is_masked),
   }
+
+  prove every channel in area.first_channel..area.last_channel + 1 {
+    if ridge.lights(channel) { is_clearly_lit(burst, channel, @crackles) }
+  }
+
+  prove ridge.lit_channel_count() <= @clear_channel_count(burst)
+  burst
 }
 
 fn Finder.height_at(self, row: Size, channel: Size) -> F64 {

@@ -159,6 +159,13 @@ test "a transmitter on one channel is never a burst, even among crackles" (
   expect sky.bursts().is_empty()
 }
 
+test "masked channels don't count toward those that a burst has to light" {
+  // This leaves channels 4 to 6, and either 41 to 43 or 42 and 43.
+  (width, count) = each((34, 1), (35, 0))
+  var finder = Finder.new(frequencies(), List.filled_by(width, at => 7 + at), brisk)
+  expect one_burst().push_to(edit finder).size == count
+}
+
 test "a transmitter that comes on is learned and masked, and unmasked once it has gone" {
   var sky = Sky.quiet(360)
   sky.transmit((60, 220), (20, 21))

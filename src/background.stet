@@ -106,6 +106,11 @@ pub fn Background.height_of(self, reading: F32, channel: Size) -> F64 {
 // Says which of a row's readings are bright. None are until the background is known.
 pub fn Background.find_bright(self, readings: [F32]) -> List<Bool> {
   claim result.size == readings.size
+  claim every channel, is_bright in result {
+    is_bright
+      == (@estimates.get(channel) is some(usual)
+        and F64(readings[channel]) - usual.level > @settings.threshold * usual.noise)
+  }
 
   if @estimates.is_empty() { return List.filled(readings.size, false) }
   List.filled_by(readings.size, channel => {

@@ -2,7 +2,7 @@ import ./settings { Settings }
 
 // In a picture, a | marks a masked channel.
 fn filtered(picture: [Text]) -> List<Text> {
-  var filter = CrackleFilter.new(0, Settings { ..Settings.standard(1.0, 0.0), min_channels: 3 })
+  var filter = CrackleFilter.new(Settings { ..Settings.standard(1.0, 0.0), min_channels: 3 })
   for line in picture { filter.push(line.bytes.map(b => b != '.')) }
   picture.map(line => {
     is_lit = filter.pop(line.bytes.map(b => b == '|'))

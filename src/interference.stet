@@ -4,7 +4,7 @@
 // a burst crosses it, the two make one ridge, which is too long and may hold other bursts too.
 
 import ./passage
-import ./ridge { Ridge }
+import ./ridge { Ridge, Span }
 import ./settings { Settings }
 import ./stats { median }
 import ./tracer { Tracer }
@@ -44,15 +44,42 @@ pub fn mask_transmitters(ridge: Ridge, edit is_masked: [Bool], settings: Setting
   }
 }
 
+// Says that a span is within one of some others, and has no masked channel.
+pub spec fn is_clear_part(span: Span, spans: [Span], is_masked: [Bool]) -> Bool {
+  (any own in spans {
+    own.row == span.row and own.first <= span.first and span.last <= own.last
+  })
+    and every channel in span.first..span.last + 1 {
+      channel < is_masked.size and not is_masked[channel]
+    }
+}
+
+fn clear_parts(spans: [Span], is_masked: [Bool]) -> List<Span> {
+  claim every part in result { is_clear_part(part, spans, is_masked) }
+
+  var parts = List<Span>()
+  for span in spans {
+    parts.append(
+      ridge.spans_where(span.row, span.first, span.last, channel => not is_masked[channel])
+    )
+  }
+
+  parts
+}
+
 // Traces a ridge again without its masked channels, and returns the ridges that are left.
 pub fn retrace(whole: Ridge, is_masked: [Bool], downward: Int, settings: Settings) -> List<Ridge> {
   claim every piece in result { piece.area.first_row >= whole.area.first_row }
+  claim every piece in result {
+    every span in piece.spans { is_clear_part(span, whole.spans, is_masked) }
+  }
 
   var tracer = Tracer.new(whole.area.first_row, downward, settings), pieces = List<Ridge>()
   for in_row in whole.rows() {
-    clear = in_row.flat_map(span => {
-      ridge.spans_where(span.row, span.first, span.last, channel => not is_masked[channel])
-    })
+    invariant every span in tracer.given { is_clear_part(span, whole.spans, is_masked) }
+
+    clear = clear_parts(in_row, is_masked)
+    prove every span in clear { is_clear_part(span, whole.spans, is_masked) }
 
     pieces.append(tracer.advance(in_row[0].row, clear, is_masked))
   }

@@ -25,11 +25,19 @@ pub fn Passage.meets(self, other: Passage) -> Bool {
 // Returns the passages of each channel that a ridge lit. The channels are in order, and so are each
 // one's passages.
 pub fn by_channel(ridge: Ridge, gap_rows: Int) -> List<List<Passage>> {
+  claim result.size <= ridge.lit_channel_count()
+
   var channels = List.filled(ridge.area.channel_count(), List<Passage>())
   for row in ridge.rows() {
+    invariant has_only_lit(channels, ridge)
+
     share = 1.0 / F64(row.sum(span => span.last - span.first + 1))
     for span in row {
+      invariant has_only_lit(channels, ridge)
+
       for channel in span.first..span.last + 1 {
+        invariant has_only_lit(channels, ridge)
+
         add_reading(
           edit channels[channel - ridge.area.first_channel],
           span.row,
@@ -43,6 +51,13 @@ pub fn by_channel(ridge: Ridge, gap_rows: Int) -> List<List<Passage>> {
 
   channels.retain(passages => not passages.is_empty())
   channels
+}
+
+spec fn has_only_lit(channels: [List<Passage>], ridge: Ridge) -> Bool {
+  channels.size == ridge.area.last_channel - ridge.area.first_channel + 1
+    and every at, passages in channels {
+      passages.is_empty() or ridge.lights(ridge.area.first_channel + at)
+    }
 }
 
 fn add_reading(edit passages: List<Passage>, row: Size, channel: Size, share: F64, gap_rows: Int) {

@@ -11,7 +11,13 @@ pub fn Span.area(self) -> Area {
 
 // Returns the runs of channels in `first..=last` that pass a test, in order.
 pub fn spans_where(row: Size, first: Size, last: Size, is_lit: fn(Size) -> Bool) -> List<Span> {
-  claim every span in result { span.row == row }
+  claim every span in result {
+    span.row == row and first <= span.first and span.last <= last
+  }
+
+  claim every span in result {
+    every channel in span.first..span.last + 1 { is_lit(channel) }
+  }
 
   var spans = List<Span>()
   for channel in first..last + 1 {
@@ -48,6 +54,15 @@ pub type Ridge {
 
 pub fn Ridge.of(span: Span) -> Ridge { Ridge { spans: [span], area: span.area() } }
 
+pub spec fn Ridge.lights(self, channel: Int) -> Bool {
+  any span in @spans { span.first <= channel <= span.last }
+}
+
+// Masked channels and dark ones can be inside a ridge's area, and don't count here.
+pub spec fn Ridge.lit_channel_count(self) -> Int {
+  range_list(@area.first_channel, @area.last_channel + 1).count(channel => @lights(channel))
+}
+
 pub fn Ridge.ended(take self, ending: Ending) -> Ridge { Ridge { ..self, ending } }
 
 // Returns the spans of each row that has some, in order of row and then of channel.
@@ -61,6 +76,7 @@ pub fn Ridge.rows(self) -> List<List<Span>> {
 
 pub fn Ridge.absorb(edit self, take other: Ridge) {
   claim @area == (old @area).around((old other).area)
+  claim every span in @spans { (old @spans).has(span) or (old other).spans.has(span) }
 
   // Moving the shorter list keeps a long ridge from being copied at every row.
   if other.spans.size > @spans.size { swap(edit @spans, edit other.spans) }

@@ -31,6 +31,7 @@ pub fn drift_rate(
   claim if result is some(rate) { rate < 0.0 }
   claim if result is not none { ridge.area.row_count() >= 3 }
   claim if result is not none { ridge.area.channel_count() >= settings.min_channels }
+  claim if result is not none { ridge.lit_channel_count() >= settings.min_channels }
 
   if not is_large_enough(ridge, settings) { return none }
   var channels = passage.by_channel(ridge, settings.gap_rows)

@@ -57,6 +57,11 @@ fn Trail.close_row(edit self, row: Size, is_masked: [Bool], settings: Settings) 
 type Piece { ridge: Ridge, crossings: List<Crossing> }
 
 fn Piece.absorb(edit self, take tail: Piece) {
+  claim @ridge.area == (old @ridge).area.around((old tail).ridge.area)
+  claim every span in @ridge.spans {
+    (old @ridge).spans.has(span) or (old tail).ridge.spans.has(span)
+  }
+
   Piece { ridge, crossings } = take tail
   if ridge.area.last_row >= @ridge.area.last_row { @ridge.ending = ridge.ending }
   @ridge.absorb(ridge)
@@ -70,11 +75,15 @@ pub type Tracer {
   held: List<Piece> = [],
   // No ridge that's still to be returned begins before this row.
   pub readonly first_row: ProofOnly<Size>,
+  // Every span that it was ever given.
+  pub readonly given: ProofOnly<List<Span>> = proof_only([]),
 }
   claim every trail in @trails { @may_return(trail.ridge) }
   claim every piece in @held { @may_return(piece.ridge) }
 
-pub spec fn Tracer.may_return(self, ridge: Ridge) -> Bool { ridge.area.first_row >= @first_row }
+pub spec fn Tracer.may_return(self, ridge: Ridge) -> Bool {
+  ridge.area.first_row >= @first_row and every span in ridge.spans { @given.has(span) }
+}
 
 pub spec fn Tracer.is_empty(self) -> Bool { @trails.is_empty() and @held.is_empty() }
 
@@ -98,9 +107,10 @@ pub fn Tracer.settle(edit self, next_row: Size) -> Size {
 // Takes one row's spans, in order of channel, and returns the ridges that have now ended.
 pub fn Tracer.advance(edit self, row: Size, spans: [Span], is_masked: [Bool]) -> List<Ridge> {
   proved require every span in spans { span.row >= @first_row }
-  claim @first_row == old @first_row
+  claim @first_row == old @first_row and @given == old @given + spans
   claim every ridge in result { @may_return(ridge) }
 
+  @given = proof_only(@given + spans)
   reaches = spans.map(span => reach_of(span, is_masked, @settings))
 
   // Spans belong together if one reaches the next, or if the same trail reaches them.
@@ -148,7 +158,7 @@ spec fn Tracer.may_keep(self, trails: [Trail], groups: [Trail?]) -> Bool {
 
 // Ends every ridge that's still open, or is still behind a mask.
 pub fn Tracer.finish(edit self, ending: Ending, is_masked: [Bool]) -> List<Ridge> {
-  claim @first_row == old @first_row and @is_empty()
+  claim @first_row == old @first_row and @given == old @given and @is_empty()
   claim every ridge in result { @may_return(ridge) }
 
   open = replace(edit @trails, []).map(trail => trail.ridge.ended(ending))
@@ -180,12 +190,16 @@ fn Tracer.hold(edit self, take ridges: List<Ridge>, is_masked: [Bool]) -> List<R
     var piece = Piece { ridge, crossings }
     while best_fit(@held, held => crossing.misfit(held.crossings, piece.crossings))
         is some((at, _)) {
+      invariant @may_return(piece.ridge) and every held in @held { @may_return(held.ridge) }
+
       tail = replace(edit piece, @held.remove(at))
       piece.absorb(tail)
     }
 
     while best_fit(@held, held => crossing.misfit(piece.crossings, held.crossings))
         is some((at, _)) {
+      invariant @may_return(piece.ridge) and every held in @held { @may_return(held.ridge) }
+
       piece.absorb(@held.remove(at))
     }
 

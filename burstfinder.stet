@@ -61,6 +61,7 @@ pub type Finder {
   claim @masks.size == @crackles.next_row and remembers(@mask, @masks)
   claim @crackles.stream.size == @history.stream.size
   claim every span in @tracer.given { is_all_bright(span, @crackles) }
+  claim identical(@tracer.settings, @settings) and @tracer.has_room_for(@crackles.next_row)
   // Just enough rows are kept for the lead-in of any burst that may yet be reported.
   claim @history.first_row == max(@run_start, @background.next_row - @settings.lead_in_rows)
 
@@ -251,6 +252,12 @@ export fn Finder.push(edit self, readings: [F32]) -> List<Burst> fails BadRow {
 
   claim if succeeds {
     @crackles.stream == old @crackles.stream + [(old @background).find_bright(readings)]
+  }
+
+  // However long it runs, it keeps only so many rows.
+  claim if succeeds {
+    @history.stream.size - @history.first_row
+      <= @settings.max_burst_rows + @settings.lead_in_rows + 2
   }
 
   claim @run_start == old @run_start and @is_set_up_like(old self)

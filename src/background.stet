@@ -25,7 +25,8 @@ pub type Background {
   pub readonly bursts: ProofOnly<List<Area>> = proof_only([]),
 }
   claim every area in @bursts { area.last_row < @next_row or @bursts_ahead.has(area) }
-  claim every area in @bursts_ahead { @bursts.has(area) }
+  claim every area in @bursts_ahead { @bursts.has(area) and area.last_row >= @next_row }
+  claim every readings in @quiet { readings.size <= max(@settings.background_rows, 1) }
 
 pub fn Background.new(channel_count: Size, settings: Settings) -> Background {
   Background {

@@ -16,6 +16,7 @@ pub type CrackleFilter {
   // Every row that was ever pushed.
   pub readonly stream: ProofOnly<List<List<Bool>>> = proof_only([]),
 }
+  claim @popped <= instant_rows
   claim @popped <= min(@next_row, @rows.size) and @stream.size == @next_row - @popped + @rows.size
   claim every i in 0..@rows.size { @rows[i] == @stream[@next_row - @popped + i] }
 

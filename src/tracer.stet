@@ -69,7 +69,7 @@ fn Piece.absorb(edit self, take tail: Piece) {
 }
 
 pub type Tracer {
-  settings: Settings,
+  pub readonly settings: Settings,
   pub readonly downward: Int,
   trails: List<Trail> = [],
   held: List<Piece> = [],
@@ -85,6 +85,13 @@ pub spec fn Tracer.may_return(self, ridge: Ridge) -> Bool {
   ridge.area.first_row >= @first_row and every span in ridge.spans { @given.has(span) }
 }
 
+// Says that no ridge that it holds would be too long if it went on to this row.
+pub spec fn Tracer.has_room_for(self, row: Int) -> Bool {
+  oldest = row - @settings.max_burst_rows + 1
+  (every trail in @trails { trail.ridge.area.first_row >= oldest })
+    and every piece in @held { piece.ridge.area.first_row >= oldest }
+}
+
 pub spec fn Tracer.is_empty(self) -> Bool { @trails.is_empty() and @held.is_empty() }
 
 // `downward` is the step, 1 or -1, from a channel to the next lower frequency.
@@ -96,6 +103,9 @@ pub fn Tracer.new(first_row: Size, downward: Int, settings: Settings) -> Tracer 
 pub fn Tracer.settle(edit self, next_row: Size) -> Size {
   claim result == @first_row and min(old @first_row, next_row) <= result <= next_row
   claim if (old self).is_empty() { result == next_row }
+  claim if (old self).has_room_for(next_row) {
+    @has_room_for(next_row) and next_row - result <= @settings.max_burst_rows
+  }
 
   var oldest = next_row
   for trail in @trails { oldest = min(oldest, trail.ridge.area.first_row) }
@@ -108,6 +118,7 @@ pub fn Tracer.settle(edit self, next_row: Size) -> Size {
 pub fn Tracer.advance(edit self, row: Size, spans: [Span], is_masked: [Bool]) -> List<Ridge> {
   proved require every span in spans { span.row >= @first_row }
   claim @first_row == old @first_row and @given == old @given + spans
+  claim @has_room_for(row + 1)
   claim every ridge in result { @may_return(ridge) }
 
   @given = proof_only(@given + spans)

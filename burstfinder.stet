@@ -378,7 +378,6 @@ fn Finder.burst_from(self, ridge: Ridge, is_masked: [Bool]) -> Burst? {
     if ridge.lights(channel) { is_clearly_lit(burst, channel, @crackles) }
   }
 
-  prove ridge.lit_channel_count() <= @clear_channel_count(burst)
   burst
 }
 

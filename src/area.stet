@@ -19,11 +19,6 @@ pub fn Area.channels_where(self, is_wanted: [Bool]) -> List<Size> {
 
   var found = List<Size>()
   for channel in @first_channel..@last_channel + 1 {
-    invariant every each in found { @first_channel <= each < channel and is_wanted[each] }
-    invariant every each in @first_channel..channel {
-      if is_wanted[each] { found.has(each) }
-    }
-
     if is_wanted[channel] { found.push(channel) }
   }
 

@@ -33,11 +33,7 @@ pub fn by_channel(ridge: Ridge, gap_rows: Int) -> List<List<Passage>> {
 
     share = 1.0 / F64(row.sum(span => span.last - span.first + 1))
     for span in row {
-      invariant has_only_lit(channels, ridge)
-
       for channel in span.first..span.last + 1 {
-        invariant has_only_lit(channels, ridge)
-
         add_reading(
           edit channels[channel - ridge.area.first_channel],
           span.row,

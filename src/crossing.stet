@@ -133,8 +133,7 @@ pub fn best_fit<T>(items: [T], misfit_of: fn(T) -> F64?) -> (Size, F64)? {
 // If one ridge may be the rest of another that went in behind a mask, this returns their misfit.
 pub fn misfit(head: [Crossing], tail: [Crossing]) -> F64? {
   var misfits = List<F64>()
-  reach = try band_of(tail)
-  for going in overlapping(head, reach) {
+  for going in overlapping(head, band_of(tail)) {
     if not going.is_hidden() { continue }
     coming = overlapping(tail, going.mask).first() else continue
     for entry in going.entries {
@@ -148,8 +147,21 @@ pub fn misfit(head: [Crossing], tail: [Crossing]) -> F64? {
   misfits.min()
 }
 
-fn band_of(crossings: [Crossing]) -> Band? {
-  Band.between((try crossings.first()).mask.first, (try crossings.last()).mask.last)
+// The channels from a ridge's first mask to its last.
+pub fn band_of(crossings: [Crossing]) -> Band {
+  require crossings.size > 0
+
+  Band.between(crossings[0].mask.first, crossings[crossings.size - 1].mask.last)
+}
+
+// The channels in which a ridge's crossings change when some more are joined to them. A mask may
+// have been wider when one of the two was traced.
+pub fn band_changed_by(more: [Crossing], own: [Crossing]) -> Band {
+  band = band_of(more)
+  touched = overlapping(own, band)
+  if touched.is_empty() { return band }
+  wider = band_of(touched)
+  Band { first: min(band.first, wider.first), last: max(band.last, wider.last) }
 }
 
 // A ridge's crossings are in order of channel, and their masks don't overlap.

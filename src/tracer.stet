@@ -199,25 +199,43 @@ fn Tracer.hold(edit self, take ridges: List<Ridge>, is_masked: [Bool]) -> List<R
 
     // It's usually the rest of a piece that's held, but the rest may have ended first.
     var piece = Piece { ridge, crossings }
-    while best_fit(@held, held => crossing.misfit(held.crossings, piece.crossings))
-        is some((at, _)) {
-      invariant @may_return(piece.ridge) and every held in @held { @may_return(held.ridge) }
-
-      tail = replace(edit piece, @held.remove(at))
-      piece.absorb(tail)
-    }
-
-    while best_fit(@held, held => crossing.misfit(piece.crossings, held.crossings))
-        is some((at, _)) {
-      invariant @may_return(piece.ridge) and every held in @held { @may_return(held.ridge) }
-
-      piece.absorb(@held.remove(at))
-    }
-
+    @gather(edit piece, :head)
+    @gather(edit piece, :tail)
     @held.push(piece)
   }
 
   others
+}
+
+// A head goes in behind a mask, and a tail comes out.
+type Role = head | tail
+
+// Joins each held piece that fits in this role to a piece, with the best fit first.
+fn Tracer.gather(edit self, edit piece: Piece, role: Role) {
+  proved require @may_return(piece.ridge)
+  claim @may_return(piece.ridge)
+
+  // Among dense spikes a ridge can gather thousands, so a misfit is kept until its mask changes.
+  var misfits: List<F64?> = List.filled(@held.size, none)
+  var changed = crossing.band_of(piece.crossings)
+  loop {
+    invariant @may_return(piece.ridge) and every held in @held { @may_return(held.ridge) }
+
+    for at, held in @held {
+      if not crossing.band_of(held.crossings).overlaps(changed) { continue }
+      misfits[at] = match role {
+        :head => crossing.misfit(held.crossings, piece.crossings)
+        :tail => crossing.misfit(piece.crossings, held.crossings)
+      }
+    }
+
+    (best, _) = best_fit(misfits, misfit => misfit) else return
+    misfits.remove(best)
+    var other = @held.remove(best)
+    changed = crossing.band_changed_by(other.crossings, piece.crossings)
+    if role == :head { swap(edit piece, edit other) }
+    piece.absorb(other)
+  }
 }
 
 // Returns the pieces that nothing more can be joined to after this row.

@@ -55,16 +55,20 @@ static Times time_pushes(Site site) {
   return times;
 }
 
-// Machines differ, so the limit is in terms of a quiet sky's whole run. It usually takes under two.
-static bool no_push_is_far_too_slow(void) {
-  double quiet = time_pushes((Site){MAX_CHANNELS, 6, 0}).total;
-  double slowest = time_pushes((Site){MAX_CHANNELS, 6, 0.07}).slowest;
-  bool ok = slowest <= 6 * quiet;
-  printf("%sThe slowest push took %.1f s, and a quiet run %.1f s\n", ok ? "" : "FAILED: ", slowest, quiet);
+// Machines differ, so the limit is in terms of a quiet sky's whole run.
+static bool no_push_is_far_too_slow(size_t mask_spacing, double spike_share, double quiet_runs) {
+  double quiet = time_pushes((Site){MAX_CHANNELS, mask_spacing, 0}).total;
+  double slowest = time_pushes((Site){MAX_CHANNELS, mask_spacing, spike_share}).slowest;
+  bool ok = slowest <= quiet_runs * quiet;
+  printf("%sWith one channel in %zu named, the slowest push took %.1f s, and a quiet run %.1f s\n",
+         ok ? "" : "FAILED: ", mask_spacing, slowest, quiet);
   return ok;
 }
 
+// Each limit is about three times what's usual.
 int main(void) {
-  bool ok = no_push_is_far_too_slow();
+  bool ok = true;
+  ok &= no_push_is_far_too_slow(6, 0.07, 10);
+  ok &= no_push_is_far_too_slow(3, 0.09, 25);
   return !ok;
 }

@@ -1,6 +1,8 @@
 // Finds sweeping solar radio bursts in a stream of spectra. The program that owns the receiver
 // makes a Finder, and pushes it a row of readings at a time.
 
+part src/promises
+
 import ./src/area { Area }
 import ./src/background { Background }
 import ./src/crackles { CrackleFilter }
@@ -58,125 +60,15 @@ pub type Finder {
   claim is_monotonic(@frequencies)
   // No row is learned while it could still be in a burst.
   claim @background.next_row <= @tracer.first_row <= @crackles.next_row <= @history.stream.size
+  // A mask isn't forgotten when it's lifted.
   claim @masks.size == @crackles.next_row and remembers(@mask, @masks)
+  // Only bright readings are traced.
   claim @crackles.stream.size == @history.stream.size
   claim every span in @tracer.given { is_all_bright(span, @crackles) }
+  // No ridge is kept for longer than `max_burst_rows`.
   claim identical(@tracer.settings, @settings) and @tracer.has_room_for(@crackles.next_row)
   // Just enough rows are kept for the lead-in of any burst that may yet be reported.
   claim @history.first_row == max(@run_start, @background.next_row - @settings.lead_in_rows)
-
-spec fn is_all_bright(span: Span, crackles: CrackleFilter) -> Bool {
-  every channel in span.first..span.last + 1 { crackles.was_bright(span.row, channel) }
-}
-
-spec fn remembers(mask: Mask, masks: [List<Bool>]) -> Bool {
-  every row, is_masked in masks {
-    every channel in 0..is_masked.size {
-      if is_masked[channel] { mask.was_masked_since(row, channel) }
-    }
-  }
-}
-
-spec fn Finder.is_set_up_like(self, other: Finder) -> Bool {
-  identical(@settings, other.settings)
-    and identical(@frequencies, other.frequencies)
-    and @mask.is_named == other.mask.is_named
-}
-
-// What's promised of every burst that's reported.
-spec fn Finder.vouches_for(self, burst: Burst, run_start: Int) -> Bool {
-  // The background will never learn from it.
-  @background.bursts.has(burst.area)
-    and @has_made_well(burst, run_start)
-    and @has_listed_masks(burst)
-    and @clear_channel_count(burst) >= @settings.min_channels
-}
-
-// Counts the channels that had a bright reading during a burst, and that it doesn't list as masked.
-spec fn Finder.clear_channel_count(self, burst: Burst) -> Int {
-  area = burst.area
-  range_list(area.first_channel, area.last_channel + 1)
-    .count(channel => is_clearly_lit(burst, channel, @crackles))
-}
-
-spec fn is_clearly_lit(burst: Burst, channel: Int, crackles: CrackleFilter) -> Bool {
-  (every listed in burst.masked_channels { listed != channel })
-    and any row in burst.area.first_row..burst.area.last_row + 1 {
-      crackles.was_bright(row, channel)
-    }
-}
-
-spec fn Finder.has_made_well(self, burst: Burst, run_start: Int) -> Bool {
-  (area, cut) = (burst.area, burst.cutout.area)
-
-  // It's no transmitter on one channel, and no instant crackle.
-  area.last_channel - area.first_channel + 1 >= @settings.min_channels
-    and area.last_row - area.first_row + 1 >= 3
-    and burst.drift_rate < 0.0
-    and @has_measured(burst)
-    // Its cutout has all of it and its lead-in, just as they were pushed.
-    and cut.first_row == max(area.first_row - @settings.lead_in_rows, run_start)
-    and cut.last_row == area.last_row
-    and cut.first_channel == area.first_channel
-    and cut.last_channel == area.last_channel
-    and cut.last_channel < @history.channel_count
-    and history.is_exact(burst.cutout, @history.stream)
-}
-
-// Says that a burst lists each of its cutout's channels that was named, or masked in any of its
-// rows.
-spec fn Finder.has_listed_masks(self, burst: Burst) -> Bool {
-  (cut, listed) = (burst.cutout.area, burst.masked_channels)
-  is_listed_in_order(burst) and every channel in cut.first_channel..cut.last_channel + 1 {
-    listed.has(channel)
-      or (not is_set(@mask.is_named, channel)
-        and every row in cut.first_row..min(cut.last_row + 1, @masks.size) {
-          not is_set(@masks[row], channel)
-        })
-  }
-}
-
-spec fn is_listed_in_order(burst: Burst) -> Bool {
-  (area, listed) = (burst.area, burst.masked_channels)
-  (every at in 1..listed.size { listed[at - 1] < listed[at] })
-    and every channel in listed { area.first_channel <= channel <= area.last_channel }
-}
-
-spec fn is_set(flags: [Bool], channel: Int) -> Bool { 0 <= channel < flags.size and flags[channel] }
-
-// Says that a burst lists the channels of its cutout that are flagged, and no others.
-spec fn lists_just(burst: Burst, is_masked: [Bool]) -> Bool {
-  every channel in burst.area.first_channel..burst.area.last_channel + 1 {
-    burst.masked_channels.has(channel) == is_set(is_masked, channel)
-  }
-}
-
-// Says that a burst's duration and frequencies are those of its area.
-spec fn Finder.has_measured(self, burst: Burst) -> Bool {
-  area = burst.area
-  if area.last_channel >= @frequencies.size { return false }
-  (one_end, other_end) = (@frequencies[area.first_channel], @frequencies[area.last_channel])
-  identical(burst.duration_seconds, F64(area.last_row - area.first_row + 1) * @settings.row_seconds)
-    and (burst.high_frequency == one_end or burst.high_frequency == other_end)
-    and (burst.low_frequency == one_end or burst.low_frequency == other_end)
-    and every channel in area.first_channel..area.last_channel + 1 {
-      burst.low_frequency <= @frequencies[channel] <= burst.high_frequency
-    }
-}
-
-spec fn is_monotonic(mhz: [F64]) -> Bool { never_falls(mhz) or never_rises(mhz) }
-
-spec fn never_falls(mhz: [F64]) -> Bool {
-  every later in 0..mhz.size {
-    every at in 0..later + 1 { mhz[at] <= mhz[later] }
-  }
-}
-
-spec fn never_rises(mhz: [F64]) -> Bool {
-  every later in 0..mhz.size {
-    every at in 0..later + 1 { mhz[at] >= mhz[later] }
-  }
-}
 
 // `frequencies` has each channel's frequency in MHz, in the order of a row's readings. They may
 // rise or fall, and needn't be evenly spaced. `always_masked` lists the channels that are known to
@@ -374,6 +266,7 @@ fn Finder.burst_from(self, ridge: Ridge, is_masked: [Bool]) -> Burst? {
     masked_channels: area.channels_where(is_masked),
   }
 
+  // So the ridge's count of lit channels carries over to the burst.
   prove every channel in area.first_channel..area.last_channel + 1 {
     if ridge.lights(channel) { is_clearly_lit(burst, channel, @crackles) }
   }

@@ -56,7 +56,7 @@ pub type Finder {
   // For each row that has been traced, the channels that were masked in it.
   masks: ProofOnly<List<List<Bool>>> = proof_only([]),
 }
-  claim @settings.min_channels >= 3
+  claim @settings.min_channels >= 3 and identical(@background.settings, @settings)
   claim is_monotonic(@frequencies)
   // No row is learned while it could still be in a burst.
   claim @background.next_row <= @tracer.first_row <= @crackles.next_row <= @history.stream.size

@@ -11,7 +11,7 @@ import ./stats { Estimate }
 const estimates_per_window = 4
 
 pub type Background {
-  settings: Settings,
+  pub readonly settings: Settings,
   // For each channel, the latest readings that were outside every burst, oldest first.
   pub readonly quiet: List<Deque<F32>>,
   // This has an item for each channel, or is empty until enough rows have been learned.

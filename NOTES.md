@@ -8,6 +8,8 @@
 2. Should a burst be kept when it's so bright and broad that it lights the same channels for
    minutes? It's taken for a continuum, since it stands still for `steady_rows`, against rule 9. For
    now standing still decides, and a larger `steady_rows` keeps such a burst.
+3. Which rate should a curved burst have? No rule says. A faint one gets about that of its slow, low
+   end, and a bright one that of its middle, which can be six times as fast. For now that's left.
 
 ## Rules that must always hold
 1. A steady transmitter on one channel is never reported as a burst.
@@ -41,6 +43,8 @@
   background is stale for as long as a burst lasts.
 - A channel is masked while its level or its noise stands out from its neighbors'. That includes a
   dead channel. The mask is lifted once the background has forgotten the cause.
+- Bursts that a transmitter joined all list the masks since the first one's lead-in began. So a later
+  one may list a channel whose mask was lifted before its own cutout.
 - A transmitter that has just come on is masked for the bursts that cross it if it's up to three
   channels wide, or if it stays on until its ridge is found to stand still. A wider one that goes
   off sooner makes those bursts look longer.

@@ -71,30 +71,52 @@ dist/c/burstfinder.h describes each setting and each field of a burst.
   compares a channel with its neighbors, so it can miss a wide band.
 - **A cutout is yours,** and outlives the finder. Use a finder from one thread at a time.
 - **A push takes about 50 ns a reading on average.** Some do a lot more than others, up to 0.3 s at
-  4,096 channels, or 3 s among dense spikes and masks, so buffer the receiver's rows. A quiet day at
-  200 channels and four rows a second takes 4 s and under 2 MB. Rows are kept while a ridge is open,
-  for up to twenty minutes.
+  4,096 channels, so buffer the receiver's rows. A quiet day at 200 channels and four rows a second
+  takes 4 s and about 2 MB. Rows are kept while a ridge is open, for up to twenty minutes.
+- **Dense spikes make one ridge of the whole sky,** and the push that ends it is slow. At 4,096
+  channels, with every sixth one named and spikes in 7% of the readings, it took 2 to 4 s. Over
+  spikes in 4% to 40% and up to half of the channels named, the worst was 13 s and about 320 MB. At
+  200 channels it was 0.2 s. Those are measurements, and not bounds.
 - **Running out of memory ends the process,** unless you make the calls inside `burstfinder_TRY`.
 
 ## What's proved
-- Every burst that's reported spans at least `min_channels` channels, which is never under three,
-  lasts at least three rows, and has a negative drift rate. So one channel or one instant is never a
-  burst. That a burst's extent and rate match the sky is only tested.
+These hold for every push and flush that returns. None says that a burst is ever found.
+- Every burst that's reported has at least `min_channels` channels, which is never under three, that
+  each had a reading over the threshold during it, and weren't masked. It lasts at least three rows,
+  and has a negative drift rate. So one channel or one instant is never a burst. The background that
+  a reading is compared with is only tested, and so is that a burst's extent and rate match the sky.
+- A burst's duration is its number of rows times `row_seconds`. Its high and low frequencies are the
+  highest and lowest of its area's channels.
 - A cutout holds, bit for bit, the readings that were pushed for the burst's channels, masked or
   not. It runs from `lead_in_rows` before the burst, or from the start or the last flush if that's
   later, to the burst's last row.
-- Once a burst is reported, no reading in its rectangle is added to what the background is learned
-  from. That none of its rows was learned earlier is checked at run time, for every burst.
+- A burst lists, in order, each of its cutout's channels that you named or that was masked in any of
+  the cutout's rows, and no channel outside the cutout. The list is just those of its channels that
+  were set aside when its ridge was judged. That only masks and new transmitters are set aside is
+  only tested.
+- No reading in a reported burst's rectangle is ever added to what the background is learned from,
+  either before it's reported or after.
 - A row is refused just when it has the wrong size, a NaN or an infinity, and then nothing changes.
+- At most `max_burst_rows` + `lead_in_rows` + 2 rows are kept, and no open or waiting ridge began
+  more than `max_burst_rows` before the next row to be traced. The background keeps at most
+  `background_rows` readings a channel, and lets go of a burst once its rows have gone by. That the
+  memory as a whole doesn't grow is only tested.
 
 ## What's only tested
 Finding the bursts is only tested, and on simulated skies, never on a real receiver's data. That
-covers the estimates of the background, the masks and their lists, the crackle filter, linking
-ridges, finding peaks, the drift rate and the limit on rows that are kept. Linking and learning are
-compared with plain models. The C tests in hosts/c watch a whole simulated day, and test/hosts.sh
-runs them. test/trials.sh counts the mistakes in hundreds of noisy skies, with masks, groups and
-spikes, and test/shapes.sh does so for lone bursts of many widths and brightnesses, and shapes that
-don't fall. Indexes and sums that aren't proved safe are checked at run time.
+covers the estimates of the background, which channels get masked, the crackle filter, linking
+ridges across rows and masks, finding peaks and the drift rate. Linking and learning are compared
+with plain models. Indexes and sums that aren't proved safe are checked at run time, where a slip
+would end the process.
+
+| Script in test/ | What it tries, from C |
+|-|-|
+| hosts.sh | The sample recorder, and a whole simulated day |
+| trials.sh | Hundreds of noisy skies, with masks, groups and spikes |
+| shapes.sh | Lone bursts of many widths and brightnesses, and shapes that don't fall |
+| curves.sh | Fast bursts that curve, on three receivers and up to 10,000 times the noise |
+| memory.sh | That the heap stays level over 300,000 rows of each of five busy skies |
+| load.sh | The slowest push among dense spikes and masks |
 
 The tests and some random trials showed these limits:
 - Bursts that touch are reported as one, with a drift rate like theirs. A slow burst keeps its rate
@@ -109,6 +131,12 @@ The tests and some random trials showed these limits:
 - A burst that lasts longer at low frequencies, and dies away slowly, was found from 10 times the
   noise up to a billion. If it's broad for how fast it falls, it can come and go below about 30.
   Up to 3% of tight groups of such bursts were lost.
+- A fast burst that curves as real ones do was found in every run from 30 times the noise up to a
+  million, or in 99 of 100 up to 10,000 with its top clipped at 155. Fainter, it can come and go. At
+  10 times the noise it was lost in 1% to 6% of runs if it crossed a mask, and in a quarter if it
+  fell in 60% of the usual time. It was lost more often too if it lit only about 20 channels.
+- A curved burst's one rate depends on its brightness. From 400 to 45 MHz, the same burst got about
+  -30 MHz/s at 100 times the noise, where its edges decide, and -170 at 300, where its peaks do.
 - A clipped burst is placed by its flanks, so enough of them has to be left. With the top clipped
   at 155 times the noise, it was found up to a million times the noise. Clipped at 50 it was found up
   to 10,000, at 30 up to 1,000, and at 15 up to 100. Near those limits, a shape that peaks at once can
@@ -121,7 +149,9 @@ The tests and some random trials showed these limits:
   takes three to show that it's moving.
 - Two bursts that light a mask's two edges at once count as touching. A hidden burst can still be
   split by another that begins behind the mask, and comes out at much the same pace just as it's
-  due. One that barely reaches the threshold can break up anywhere, with a mask or without.
+  due. One that barely reaches the threshold can break up anywhere, with a mask or without. With three
+  specks, crackles, transmitters or fast bursts on the far side, none of 400,000 drawn crossings was
+  split.
 - Scattered spikes can lie along a slope by chance. So a ridge that lights under four times
   `min_channels` (24 channels) has to be unbroken in at least `min_channels` - 1 (5) of them. A channel
   is unbroken if it's lit for three rows, or has a reading that touches one in the next channel, even

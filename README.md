@@ -149,9 +149,9 @@ The tests and some random trials showed these limits:
   takes three to show that it's moving.
 - Two bursts that light a mask's two edges at once count as touching. A hidden burst can still be
   split by another that begins behind the mask, and comes out at much the same pace just as it's
-  due. One that barely reaches the threshold can break up anywhere, with a mask or without. With three
-  specks, crackles, transmitters or fast bursts on the far side, none of 400,000 drawn crossings was
-  split.
+  due. One that barely reaches the threshold can break up anywhere, with a mask or without. With
+  three specks, crackles, transmitters or fast bursts on the far side, none of 400,000 drawn
+  crossings was split.
 - Scattered spikes can lie along a slope by chance. So a ridge that lights under four times
   `min_channels` (24 channels) has to be unbroken in at least `min_channels` - 1 (5) of them. A channel
   is unbroken if it's lit for three rows, or has a reading that touches one in the next channel, even

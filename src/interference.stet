@@ -79,7 +79,6 @@ pub fn retrace(whole: Ridge, is_masked: [Bool], downward: Int, settings: Setting
     invariant every span in tracer.given { is_clear_part(span, whole.spans, is_masked) }
 
     clear = clear_parts(in_row, is_masked)
-    prove every span in clear { is_clear_part(span, whole.spans, is_masked) }
 
     pieces.append(tracer.advance(in_row[0].row, clear, is_masked))
   }

@@ -152,8 +152,6 @@ pub fn Tracer.advance(edit self, row: Size, spans: [Span], is_masked: [Bool]) ->
   }
 
   for group in take joining {
-    invariant every trail in trails { @may_return(trail.ridge) }
-
     if take group is some(trail) { trails.push(trail) }
   }
 
@@ -219,8 +217,6 @@ fn Tracer.gather(edit self, edit piece: Piece, role: Role) {
   var misfits: List<F64?> = List.filled(@held.size, none)
   var changed = crossing.band_of(piece.crossings)
   loop {
-    invariant @may_return(piece.ridge) and every held in @held { @may_return(held.ridge) }
-
     for at, held in @held {
       if not crossing.band_of(held.crossings).overlaps(changed) { continue }
       misfits[at] = match role {

@@ -116,7 +116,7 @@ would end the process.
 | shapes.sh | Lone bursts of many widths and brightnesses, and shapes that don't fall |
 | curves.sh | Fast bursts that curve, on three receivers and up to 10,000 times the noise |
 | memory.sh | That the heap stays level over 300,000 rows of each of five busy skies |
-| load.sh | The slowest push among dense spikes and masks |
+| load.sh | The slowest push among dense spikes and masks. slow/worst_load.sh tries a worse sky |
 
 The tests and some random trials showed these limits:
 - Bursts that touch are reported as one, with a drift rate like theirs. A slow burst keeps its rate

@@ -4,4 +4,4 @@ set -eu
 
 stet build --lib c burstfinder.stet -o dist/load
 cc -O2 -Wall -Wextra -Werror -Idist/load hosts/c/load.c hosts/c/receiver.c dist/load/libburstfinder.a -lm -o dist/load/run
-dist/load/run
+dist/load/run "$@"

@@ -1,6 +1,7 @@
 // Tries the finder among dense spikes and masks, which is the most work that it's known to have.
 #include <stdbool.h>
 #include <stdio.h>
+#include <string.h>
 #include <time.h>
 
 #include "burstfinder.h"
@@ -65,10 +66,8 @@ static bool no_push_is_far_too_slow(size_t mask_spacing, double spike_share, dou
   return ok;
 }
 
-// Each limit is about three times what's usual.
-int main(void) {
-  bool ok = true;
-  ok &= no_push_is_far_too_slow(6, 0.07, 10);
-  ok &= no_push_is_far_too_slow(3, 0.09, 25);
-  return !ok;
+// Each limit is about three times what's usual. With --worst, it tries the slowest sky that's known.
+int main(int argc, char **argv) {
+  bool is_worst = argc > 1 && strcmp(argv[1], "--worst") == 0;
+  return !(is_worst ? no_push_is_far_too_slow(3, 0.09, 25) : no_push_is_far_too_slow(6, 0.07, 10));
 }

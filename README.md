@@ -75,8 +75,9 @@ dist/c/burstfinder.h describes each setting and each field of a burst.
   takes 4 s and about 2 MB. Rows are kept while a ridge is open, for up to twenty minutes.
 - **Dense spikes make one ridge of the whole sky,** and the push that ends it is slow. At 4,096
   channels, with every sixth one named and spikes in 7% of the readings, it took 2 to 4 s. Over
-  spikes in 4% to 40% and up to half of the channels named, the worst was 13 s and about 320 MB. At
-  200 channels it was 0.2 s. Those are measurements, and not bounds.
+  spikes in 4% to 40% and up to half of the channels named, the worst sky took 11 to 19 s, from run to
+  run, and the most memory was about 320 MB. At 200 channels it was 0.2 s. Those are measurements,
+  and not bounds.
 - **Running out of memory ends the process,** unless you make the calls inside `burstfinder_TRY`.
 
 ## What's proved

@@ -120,3 +120,42 @@ test "spikes that happen to lie along a slope aren't a burst" {
 
   expect sky.watch([]).is_empty()
 }
+
+// It stays on to the end.
+fn Sky.switch_on(edit self, first_row: Int, channels: (Int, Int)) {
+  @block((first_row, @rows.size - 1), channels)
+}
+
+// Adds a burst from `first_channel` on, which lights each channel until just after the next.
+fn Sky.arrive(edit self, first_channel: Int, rows: [Int]) {
+  for step in 0..rows.size - 1 {
+    @block((rows[step], rows[step + 1] + 19), (first_channel + step, first_channel + step))
+  }
+}
+
+test "a burst that slows down isn't cut in two by a transmitter that it crossed" {
+  var sky = ten_minutes()
+  sky.arrive(60, List.filled_by(101, step => 300 + 2 * step + step.pow(3) / 550))
+  sky.switch_on(290, (70, 70))
+  burst = only(sky.watch([]))
+  expect burst.area == area((300, 2337), (60, 159)) and not burst.is_cut_short
+  expect burst.masked_channels == [70]
+}
+
+test "nor is one that falls between two transmitters, which a fast burst has joined" {
+  var sky = ten_minutes()
+  sky.slow_sweep()
+  sky.switch_on(380, (70, 70))
+  sky.switch_on(380, (170, 170))
+  sky.fast_sweep(500, 20)
+  burst = only(sky.watch([]))
+  expect burst.area == area((400, 1419), (20, 179)) and not burst.is_cut_short
+  expect burst.masked_channels == [70, 170]
+}
+
+test "nor is one that's behind the band when a transmitter beside that is given up on" {
+  var sky = ten_minutes()
+  sky.arrive(100, List.filled_by(42, step => 300 + 45 * step))
+  sky.switch_on(290, (108, 108))
+  expect only(sky.watch(fm_band())).area == area((300, 2164), (100, 140))
+}

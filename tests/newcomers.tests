@@ -1,0 +1,73 @@
+// Draws a slow burst, and interference that comes on too late to have been learned and stays on.
+
+import ../burstfinder { Burst, Finder }
+import ../src/settings { Settings }
+import ./sky { Sky, brisk, channel_count, frequencies, only }
+
+type Pace = Int where 2 <= it <= 7
+type Slowing = Int where 0 <= it <= 3
+
+// A burst that falls through channels 4 to 43. It takes `pace` rows over the first, and up to
+// `slowing` times as many more over the last. Channels 24 to 35 may be named.
+type Scene { pace: Pace, slowing: Slowing, has_band: Bool }
+
+const first_row = 70
+
+fn Scene.arrival(self, channel: Int) -> Int {
+  steps = channel - 4
+  first_row + @pace * steps + @pace * @slowing * steps * steps / 80
+}
+
+// Each channel is lit until the burst has gone two further.
+fn Scene.last_row(self, channel: Int = 43) -> Int { @arrival(channel + 2) - 1 }
+
+fn Scene.band(self) -> List<Int> {
+  if @has_band { List.filled_by(12, at => 24 + at) } else { [] }
+}
+
+fn Scene.sky(self) -> Sky {
+  var sky = Sky.quiet(Size(@last_row() + 150))
+  for channel in 4..=43 {
+    sky.light((@arrival(channel), @last_row(channel) + 1), (channel, channel + 1))
+  }
+
+  sky
+}
+
+fn Scene.bursts_in(self, sky: Sky) -> List<Burst> {
+  var finder = Finder.new(frequencies(), @band(), Settings { ..brisk, max_burst_rows: 1200 })
+  bursts = sky.push_to(edit finder)
+  bursts + finder.flush()
+}
+
+fn Scene.is_covered_by(self, burst: Burst) -> Bool {
+  burst.area.has(first_row, 4) and burst.area.has(@last_row(), 43)
+}
+
+type Delay = Int where 0 <= it <= 40
+type Place = Int where 0 <= it <= 9
+
+// These are clear of the burst's ends and the band's edges, which a transmitter would hide.
+const places = [0, 2, 8, 12, 16, 20, 22, 38, 41, 46]
+
+type Transmitters = List<(Place, Delay)> where it.size <= 3
+
+test "a slow burst comes back whole, and lists just the transmitters, whichever of them come on" (
+  scene: Scene,
+  transmitters: Transmitters,
+  flash: Delay?,
+) {
+  var sky = scene.sky()
+  for (place, delay) in transmitters {
+    sky.transmit((55 + delay, sky.rows.size), (places[place], places[place] + 1))
+  }
+
+  // This is too long for a crackle, so it joins whatever is on.
+  if flash is some(delay) { sky.light((75 + delay, 78 + delay), (0, channel_count)) }
+
+  burst = only(scene.bursts_in(sky))
+  expect scene.is_covered_by(burst)
+  expect burst.masked_channels.all(channel => {
+    scene.band().has(channel) or transmitters.any(((place, _)) => places[place] == channel)
+  })
+}

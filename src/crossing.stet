@@ -43,16 +43,21 @@ pub fn find(whole: Ridge, is_masked: [Bool], downward: Int, settings: Settings) 
     high_side = Band.between(top - downward, step_from(top, -downward, steps, is_masked))
     low_side = Band.between(bottom + downward, step_from(bottom, downward, steps, is_masked))
 
-    entries = visit.find(channels, high_side, mask, downward, settings.gap_rows)
-      .filter_map(each => {
-        far = step_from(each.edge, downward, Int(settings.gap_channels) + 1, is_masked)
-        ahead = Band.between(each.edge, far)
-        if not ahead.overlaps(mask) { return none }
-        hidden = is_masked[ahead.first..ahead.last + 1].count(masked => masked)
-        moved = min((each.edge - start.first) * downward, (each.edge - start.last) * downward)
-        is_moving = each.slides() or moved >= min_channels_moved
-        Entry { visit: each, is_moving, last_row: wait_until(each, hidden, whole, settings) }
-      })
+    arrivals = visit.find(channels, high_side, mask, downward, settings.gap_rows)
+    is_faded = has_faded(whole, arrivals, settings)
+    entries = arrivals.filter_map(each => {
+      far = step_from(each.edge, downward, Int(settings.gap_channels) + 1, is_masked)
+      ahead = Band.between(each.edge, far)
+      if not ahead.overlaps(mask) { return none }
+      hidden = is_masked[ahead.first..ahead.last + 1].count(masked => masked)
+      moved = min((each.edge - start.first) * downward, (each.edge - start.last) * downward)
+      is_moving = each.slides() or moved >= min_channels_moved
+      Entry {
+        visit: each,
+        is_moving,
+        last_row: wait_until(each, hidden, whole, is_faded, settings),
+      }
+    })
 
     exits = visit.find(channels, low_side, mask, downward, settings.gap_rows)
       .map(each => Exit { visit: each })
@@ -65,13 +70,18 @@ pub fn find(whole: Ridge, is_masked: [Bool], downward: Int, settings: Settings) 
 // A ridge is moving if it has come this many channels from where it began.
 const min_channels_moved = 2
 
+// Says whether a ridge had gone dark at a mask's edge. A transmitter may keep it open long after.
+fn has_faded(whole: Ridge, arrivals: [Visit], settings: Settings) -> Bool {
+  whole.ending == :faded
+    or arrivals.all(each => whole.area.last_row - each.edge_last_row >= settings.lull_rows())
+}
+
 // Bursts slow down as they fall, so a ridge is given this many times as long as its pace suggests.
 const allowance = 3.0
 
 // Returns the last row at which an entry may come out from behind so many channels.
-fn wait_until(entry: Visit, hidden: Int, whole: Ridge, settings: Settings) -> Int {
+fn wait_until(entry: Visit, hidden: Int, whole: Ridge, is_faded: Bool, settings: Settings) -> Int {
   // What was still lit when its ridge was given up on hasn't gone in.
-  is_faded = whole.ending == :faded
   if not is_faded and entry.last_row >= whole.area.last_row - settings.gap_rows {
     return entry.last_row
   }

@@ -66,6 +66,9 @@ fn rows_in(seconds: F64, row_seconds: F64, at_least: u32) -> u32 {
   u32((seconds / row_seconds).ceil().to_int_clamped(at_least, u32.max_value()))
 }
 
+// A channel that's dark for this many rows isn't just flickering.
+pub fn Settings.lull_rows(self) -> Int { Int(@steady_rows).ceil_div(4) }
+
 pub fn Settings.first_bad(self) -> Setting? {
   if not 1e-9 <= @row_seconds <= 86_400.0 { return :row_seconds }
   if not (@min_noise.is_finite() and @min_noise >= 0.0) { return :min_noise }

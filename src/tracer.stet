@@ -6,8 +6,10 @@
 
 import graph { UnionFind }
 import ./crossing { Crossing, best_fit }
+import ./passage
 import ./ridge { Ending, Ridge, Span, step_from }
 import ./settings { Settings }
+import ./sweep { instant_rows }
 
 // A ridge takes in any span that lights one of these channels, up to and including `last_row`.
 data Reach { first: Size, last: Size, last_row: Int }
@@ -45,12 +47,33 @@ fn Trail.close_row(edit self, row: Size, is_masked: [Bool], settings: Settings) 
     if row - before.reach.row < settings.steady_rows { return none }
 
     // A ridge that was usually elsewhere is only back in place by chance.
-    if is_in_place and before.rows_in_place >= before.rows_away { return :stood_still }
+    is_still = is_in_place and before.rows_in_place >= before.rows_away
+    if is_still and not is_advancing(@ridge, before.reach.row, settings) { return :stood_still }
   }
 
   width = last - first - is_masked[first..last].count(masked => masked)
   @checkpoint = Checkpoint { reach: Span { row, first, last }, width }
   none
+}
+
+// A channel was left dark if it was bright in under one row of this many.
+const dark_ratio = 4
+
+// Says whether a ridge has lately lit a channel that it had left dark since an earlier row. Its
+// outer edges don't show that if they're transmitters', or are far apart because of one.
+fn is_advancing(ridge: Ridge, since: Size, settings: Settings) -> Bool {
+  passage.by_channel(ridge, settings.gap_rows).any(passages => {
+    latest = passages[passages.size - 1]
+    rows_before = latest.first_row - since
+    bright_before = passages[..passages.size - 1]
+      .filter(each => each.last_row >= since)
+      .sum(each => each.bright_rows)
+
+    // Noise lights new channels too, but only for an instant, or much as it did before.
+    ridge.area.last_row - latest.last_row < settings.lull_rows() <= rows_before
+      and latest.bright_rows > max(instant_rows, bright_before)
+      and bright_before * dark_ratio < rows_before
+  })
 }
 
 // A ridge whose trail has ended.

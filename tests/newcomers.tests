@@ -71,3 +71,10 @@ test "a slow burst comes back whole, and lists just the transmitters, whichever 
     scene.band().has(channel) or transmitters.any(((place, _)) => places[place] == channel)
   })
 }
+
+test "a burst keeps its last channel, though it ends just as a transmitter is given up on" {
+  scene = Scene { pace: 2, slowing: 2, has_band: true }
+  var sky = scene.sky()
+  sky.transmit((56, sky.rows.size), (2, 3))
+  expect scene.is_covered_by(only(scene.bursts_in(sky)))
+}

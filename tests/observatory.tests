@@ -159,3 +159,11 @@ test "nor is one that's behind the band when a transmitter beside that is given 
   sky.switch_on(290, (108, 108))
   expect only(sky.watch(fm_band())).area == area((300, 2164), (100, 140))
 }
+
+test "a wide transmitter is listed, though it was given up on while the burst was behind the band" {
+  var sky = ten_minutes()
+  sky.arrive(90, List.filled_by(52, step => 300 + 30 * step))
+  sky.switch_on(290, (96, 100))
+  expect only(sky.watch(fm_band())).masked_channels.map(channel => Int(channel))
+    == [96, 97, 98, 99, 100] + fm_band()
+}

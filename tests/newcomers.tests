@@ -78,3 +78,18 @@ test "a burst keeps its last channel, though it ends just as a transmitter is gi
   sky.transmit((56, sky.rows.size), (2, 3))
   expect scene.is_covered_by(only(scene.bursts_in(sky)))
 }
+
+type Width = Int where 1 <= it <= 6
+
+test "a transmitter of any width is listed, whenever it's given up on" (
+  scene: Scene,
+  width: Width,
+  delay: Delay,
+) {
+  var sky = scene.sky()
+  sky.transmit((scene.arrival(10) - 30 + delay / 2, sky.rows.size), (10, 10 + width))
+  burst = only(scene.bursts_in(sky))
+  expect scene.is_covered_by(burst)
+  expect burst.masked_channels.map(channel => Int(channel))
+    == List.filled_by(width, at => 10 + at) + scene.band()
+}

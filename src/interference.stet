@@ -37,10 +37,8 @@ pub fn mask_transmitters(ridge: Ridge, edit is_masked: [Bool], settings: Setting
   }
 
   // Whatever was still there when a ridge was found to stand still is a transmitter, however wide.
-  if ridge.ending == :stood_still {
-    for each in passages {
-      if each.last_row >= ridge.area.last_row - settings.gap_rows { is_masked[each.channel] = true }
-    }
+  for span in ridge.standing {
+    for channel in span.first..span.last + 1 { is_masked[channel] = true }
   }
 }
 

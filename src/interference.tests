@@ -1,13 +1,14 @@
 import ./pictures { ridge_of }
-import ./ridge { Ending }
 import ./settings { Settings }
 
 const usual = Settings.standard(1.0, 0.0)
 
 // Returns a line with a | for each channel that's taken for a transmitter.
-fn transmitters_in(picture: [Text], ending: Ending = :faded) -> Text {
+fn transmitters_in(picture: [Text], has_stood_still: Bool = false) -> Text {
+  var ridge = ridge_of(picture)
+  if has_stood_still { ridge.mark_standing(usual.gap_rows) }
   var is_masked = List.filled(picture[0].size, false)
-  mask_transmitters(ridge_of(picture).ended(ending), edit is_masked, usual)
+  mask_transmitters(ridge, edit is_masked, usual)
   is_masked.map(masked => if masked { "|" } else { "." }).join("")
 }
 
@@ -28,7 +29,7 @@ test "one faint channel doesn't make a transmitter of a ridge's end" {
 test "a wide band is a transmitter only if the ridge stood still" {
   picture: List<Text> = ["#########"] + List.filled(8, "..#####..")
   expect transmitters_in(picture) == "........."
-  expect transmitters_in(picture, :stood_still) == "..|||||.."
+  expect transmitters_in(picture, has_stood_still: true) == "..|||||.."
 }
 
 test "bursts that only a transmitter joined come apart, and each still crosses it" {

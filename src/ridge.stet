@@ -47,6 +47,8 @@ pub type Ridge {
   // The smallest area that holds the spans.
   pub readonly area: Area,
   pub ending: Ending = :faded,
+  // The spans that were still lit when it, or a ridge that it took in, was found to stand still.
+  pub readonly standing: List<Span> = [],
 }
   claim every span in @spans {
     @area.has(span.row, span.first) and span.last <= @area.last_channel
@@ -65,6 +67,11 @@ pub spec fn Ridge.lit_channel_count(self) -> Int {
 
 pub fn Ridge.ended(take self, ending: Ending) -> Ridge { Ridge { ..self, ending } }
 
+// Notes that whatever it lit in its last few rows has stood still.
+pub fn Ridge.mark_standing(edit self, gap_rows: Int) {
+  @standing = @spans.filter(span => span.row >= @area.last_row - gap_rows)
+}
+
 // Returns the spans of each row that has some, in order of row and then of channel.
 pub fn Ridge.rows(self) -> List<List<Span>> {
   claim every row in result {
@@ -82,6 +89,7 @@ pub fn Ridge.absorb(edit self, take other: Ridge) {
   if other.spans.size > @spans.size { swap(edit @spans, edit other.spans) }
   @area = @area.around(other.area)
   @spans.append(other.spans)
+  @standing.append(other.standing)
 }
 
 // Returns the unmasked channel that's so many unmasked channels away, or the last before the edge.

@@ -306,6 +306,7 @@ fn Tracer.keep_open(
   for each in take trails {
     var trail = each
     if trail.close_row(row, is_masked, @settings) is some(ending) {
+      if ending == :stood_still { trail.ridge.mark_standing(@settings.gap_rows) }
       ended.push(trail.ridge.ended(ending))
     } else {
       @trails.push(trail)

@@ -93,3 +93,10 @@ test "a transmitter of any width is listed, whenever it's given up on" (
   expect burst.masked_channels.map(channel => Int(channel))
     == List.filled_by(width, at => 10 + at) + scene.band()
 }
+
+test "a burst that's behind a wide transmitter isn't given up on with it" {
+  scene = Scene { pace: 3, slowing: 3, has_band: false }
+  var sky = scene.sky()
+  sky.transmit((62, sky.rows.size), (10, 16))
+  expect scene.is_covered_by(only(scene.bursts_in(sky)))
+}

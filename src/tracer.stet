@@ -6,7 +6,7 @@
 
 import graph { UnionFind }
 import ./crossing { Crossing, best_fit }
-import ./passage
+import ./passage { Passage }
 import ./ridge { Ending, Ridge, Span, step_from }
 import ./settings { Settings }
 import ./sweep { instant_rows }
@@ -48,7 +48,7 @@ fn Trail.close_row(edit self, row: Size, is_masked: [Bool], settings: Settings) 
 
     // A ridge that was usually elsewhere is only back in place by chance.
     is_still = is_in_place and before.rows_in_place >= before.rows_away
-    if is_still and not is_advancing(@ridge, before.reach.row, settings) { return :stood_still }
+    if is_still and not is_advancing(@ridge, settings) { return :stood_still }
   }
 
   width = last - first - is_masked[first..last].count(masked => masked)
@@ -56,24 +56,40 @@ fn Trail.close_row(edit self, row: Size, is_masked: [Bool], settings: Settings) 
   none
 }
 
-// A channel was left dark if it was bright in under one row of this many.
+// Says whether a ridge has lately moved on to some channel. Its outer edges don't show that if
+// they're transmitters', or are far apart because of one.
+fn is_advancing(ridge: Ridge, settings: Settings) -> Bool {
+  passage.by_channel(ridge, settings.gap_rows).any(passages => {
+    is_recent(passages[passages.size - 1], ridge, settings)
+      and ends_in_arrival(passages, ridge, settings)
+  })
+}
+
+// A burst may be behind a transmitter for this many times as long as it lit the channel before.
+// Learning waits meanwhile, so that's limited to twice `steady_rows`.
+const hiding_ratio = 6
+
+fn is_recent(passage: Passage, ridge: Ridge, settings: Settings) -> Bool {
+  longest = 2 * Int(settings.steady_rows)
+  wait = (hiding_ratio * passage.length()).clamp(settings.lull_rows(), longest)
+  passage.length() < settings.steady_rows and ridge.area.last_row - passage.last_row < wait
+}
+
+// A channel was dark if it was bright in under one row of this many.
 const dark_ratio = 4
 
-// Says whether a ridge has lately lit a channel that it had left dark since an earlier row. Its
-// outer edges don't show that if they're transmitters', or are far apart because of one.
-fn is_advancing(ridge: Ridge, since: Size, settings: Settings) -> Bool {
-  passage.by_channel(ridge, settings.gap_rows).any(passages => {
-    latest = passages[passages.size - 1]
-    rows_before = latest.first_row - since
-    bright_before = passages[..passages.size - 1]
-      .filter(each => each.last_row >= since)
-      .sum(each => each.bright_rows)
-
-    // Noise lights new channels too, but only for an instant, or much as it did before.
-    ridge.area.last_row - latest.last_row < settings.lull_rows() <= rows_before
-      and latest.bright_rows > max(instant_rows, bright_before)
-      and bright_before * dark_ratio < rows_before
-  })
+// Says whether a channel's last passage came out of the dark. Noise lights dark channels too, but
+// only for an instant, or much as it did before.
+fn ends_in_arrival(passages: [Passage], ridge: Ridge, settings: Settings) -> Bool {
+  latest = passages[passages.size - 1]
+  rows_before = min(latest.first_row - ridge.area.first_row, settings.steady_rows)
+  bright_before = passages[..passages.size - 1]
+    .filter(each => latest.first_row - each.last_row <= rows_before)
+    .sum(each => each.bright_rows)
+  rows_before >= settings.lull_rows()
+    and bright_before * dark_ratio < rows_before
+    and latest.bright_rows > bright_before
+    and (latest.bright_rows > instant_rows or latest.last_row == ridge.area.last_row)
 }
 
 // A ridge whose trail has ended.

@@ -25,8 +25,9 @@ fn Scene.band(self) -> List<Int> {
   if @has_band { List.filled_by(12, at => 24 + at) } else { [] }
 }
 
+// It goes on for long enough that whatever stays on is found to stand still.
 fn Scene.sky(self) -> Sky {
-  var sky = Sky.quiet(Size(@last_row() + 150))
+  var sky = Sky.quiet(Size(@last_row() + 4 * Int(brisk.steady_rows)))
   for channel in 4..=43 {
     sky.light((@arrival(channel), @last_row(channel) + 1), (channel, channel + 1))
   }
@@ -99,4 +100,19 @@ test "a burst that's behind a wide transmitter isn't given up on with it" {
   var sky = scene.sky()
   sky.transmit((62, sky.rows.size), (10, 16))
   expect scene.is_covered_by(only(scene.bursts_in(sky)))
+}
+
+test "nor is one that's behind it for longer than a ridge may stand still" {
+  scene = Scene { pace: 7, slowing: 3, has_band: false }
+  var sky = scene.sky()
+  sky.transmit((scene.arrival(10) - 30, sky.rows.size), (10, 16))
+  expect scene.is_covered_by(only(scene.bursts_in(sky)))
+}
+
+test "a channel that a burst has only just reached isn't taken for a transmitter's" {
+  scene = Scene { pace: 3, slowing: 2, has_band: true }
+  var sky = scene.sky()
+  sky.transmit((55, sky.rows.size), (22, 23))
+  sky.transmit((62, sky.rows.size), (2, 3))
+  expect not only(scene.bursts_in(sky)).masked_channels.has(36)
 }

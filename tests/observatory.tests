@@ -167,3 +167,11 @@ test "a wide transmitter is listed, though it was given up on while the burst wa
   expect only(sky.watch(fm_band())).masked_channels.map(channel => Int(channel))
     == [96, 97, 98, 99, 100] + fm_band()
 }
+
+test "a burst that outlasts a jump in gain isn't stretched over the whole band" {
+  var sky = ten_minutes()
+  sky.slow_sweep()
+  sky.switch_on(390, (0, 199))
+  burst = only(sky.watch([]))
+  expect burst.area.first_channel >= 60 and burst.area.last_channel == 159
+}

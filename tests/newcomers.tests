@@ -116,3 +116,28 @@ test "a channel that a burst has only just reached isn't taken for a transmitter
   sky.transmit((62, sky.rows.size), (2, 3))
   expect not only(scene.bursts_in(sky)).masked_channels.has(36)
 }
+
+type Percent = Int where 0 <= it <= 100
+type Gain = Int where 8 <= it <= 60
+
+// Every reading rises, some way through the burst.
+fn Scene.jump_row(self, when: Percent) -> Int {
+  first_row + (@arrival(43) - first_row) * when / 100
+}
+
+fn Scene.bursts_with_jump(self, when: Percent, gain: Gain) -> List<Burst> {
+  var sky = @sky()
+  sky.light((@jump_row(when), sky.rows.size), (0, channel_count), power: F32(gain))
+  @bursts_in(sky)
+}
+
+test "nothing outside a burst is reported as part of it, whenever the gain jumps" (
+  scene: Scene,
+  when: Percent,
+  gain: Gain,
+) {
+  for burst in scene.bursts_with_jump(when, gain) {
+    expect burst.area.first_channel >= 4 and burst.area.last_channel <= 43
+    expect burst.area.first_row >= first_row and burst.area.last_row <= scene.last_row()
+  }
+}

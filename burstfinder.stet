@@ -194,7 +194,13 @@ fn Finder.trace_before(edit self, end: Int) -> List<Ridge> {
     row = @crackles.next_row
     is_lit = @crackles.pop(@mask.is_masked)
     @masks = proof_only(@masks + [@mask.is_masked])
-    spans = ridge.spans_where(row, 0, is_lit.size - 1, channel => is_lit[channel])
+
+    // The background may have been learned again while the row waited in the filter.
+    readings = @history.row(row)
+    spans = ridge.spans_where(row, 0, is_lit.size - 1, channel => {
+      is_lit[channel] and @background.is_bright(readings[channel], channel)
+    })
+
     ended.append(@tracer.advance(row, spans, @mask.is_masked))
   }
 

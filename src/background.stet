@@ -104,6 +104,12 @@ pub fn Background.height_of(self, reading: F32, channel: Size) -> F64 {
   (F64(reading) - estimate.level) / max(estimate.noise, least_noise)
 }
 
+// Says whether a reading is over the threshold, once the background is known.
+pub fn Background.is_bright(self, reading: F32, channel: Size) -> Bool {
+  estimate = @estimates[channel]
+  F64(reading) - estimate.level > @settings.threshold * estimate.noise
+}
+
 // Says which of a row's readings are bright. None are until the background is known.
 pub fn Background.find_bright(self, readings: [F32]) -> List<Bool> {
   claim result.size == readings.size
@@ -114,8 +120,5 @@ pub fn Background.find_bright(self, readings: [F32]) -> List<Bool> {
   }
 
   if @estimates.is_empty() { return List.filled(readings.size, false) }
-  List.filled_by(readings.size, channel => {
-    estimate = @estimates[channel]
-    F64(readings[channel]) - estimate.level > @settings.threshold * estimate.noise
-  })
+  List.filled_by(readings.size, channel => @is_bright(readings[channel], channel))
 }

@@ -175,3 +175,20 @@ test "a burst that outlasts a jump in gain isn't stretched over the whole band" 
   burst = only(sky.watch([]))
   expect burst.area.first_channel >= 60 and burst.area.last_channel == 159
 }
+
+test "a slow burst isn't lost when the gain jumps just before its end" {
+  var sky = ten_minutes()
+  sky.slow_sweep()
+  sky.switch_on(1400, (0, 199))
+  burst = only(sky.watch([]))
+  expect burst.area == area((400, 1389), (60, 156)) and burst.drift_rate.is_near(-0.4, 0.02)
+  expect burst.is_cut_short and burst.masked_channels.is_empty()
+}
+
+test "nor is a fast one that a continuum follows, over all of its channels or some" {
+  var sky = ten_minutes()
+  sky.fast_sweep(400, 20)
+  sky.switch_on(424, (each(0, 100), 199))
+  burst = only(sky.watch([]))
+  expect burst.area == area((400, 420), (20, 159)) and burst.drift_rate.is_near(-40.0, 4.0)
+}

@@ -141,3 +141,25 @@ test "nothing outside a burst is reported as part of it, whenever the gain jumps
     expect burst.area.first_row >= first_row and burst.area.last_row <= scene.last_row()
   }
 }
+
+test "what a burst had finished with is reported, whatever covers it afterward" (
+  scene: Scene,
+  when: Percent,
+  gain: Gain,
+  first_covered: Place,
+) {
+  // The burst has passed at least 8 channels by then.
+  row = max(scene.jump_row(when), scene.last_row(11) + 5)
+  var sky = scene.sky()
+  sky.light((row, sky.rows.size), (first_covered, channel_count), power: F32(gain))
+
+  passed = List
+    .filled_by(40, step => 4 + step)
+    .filter(channel => scene.last_row(channel) + 4 < row and not scene.band().has(channel))
+  last = passed[passed.size - 1]
+  expect scene.bursts_in(sky).any(burst => {
+    burst.area.has(first_row, 4)
+      and burst.area.has(scene.last_row(last), last)
+      and burst.area.last_row < row
+  })
+}

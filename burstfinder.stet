@@ -7,7 +7,7 @@ import ./src/area { Area }
 import ./src/background { Background }
 import ./src/crackles { CrackleFilter }
 import ./src/history { Cutout, History }
-import ./src/interference
+import ./src/interference { Onset }
 import ./src/mask { Mask }
 import ./src/ridge { Ridge, Span }
 import ./src/settings { Setting, Settings }
@@ -23,8 +23,8 @@ pub data Burst {
   // The highest and lowest frequencies that it lit, in MHz.
   high_frequency: F64,
   low_frequency: F64,
-  // It may have gone on, but it reached `max_burst_rows`, stopped moving, or the finder was
-  // flushed.
+  // It may have gone on, but it reached `max_burst_rows`, stopped moving, ran into something that
+  // had stopped, or the finder was flushed.
   is_cut_short: Bool,
   // The burst's area, and the same channels for `lead_in_rows` before it.
   cutout: Cutout,
@@ -212,15 +212,18 @@ fn Finder.report(edit self, ridges: [Ridge]) -> List<Burst> {
   proved require every whole in ridges { @tracer.may_return(whole) }
   claim every burst in result { @vouches_for(burst, @run_start) }
   claim every burst in result {
-    any whole in ridges { lists_just(burst, (old self).masked_for(whole)) }
+    any whole in ridges {
+      lists_only_interference(burst, whole, (old self).masked_for(whole))
+    }
   }
 
   var bursts = List<Burst>()
   for whole in ridges {
     if not sweep.is_large_enough(whole, @settings) { continue }
     is_masked = @masked_for(whole)
-    for piece in interference.retrace(whole, is_masked, @tracer.downward, @settings) {
-      burst = @burst_from(piece, is_masked) else continue
+    onsets = interference.find_onsets(whole, (row, channel) => @height_at(row, channel), @settings)
+    for piece in interference.retrace(whole, is_masked, onsets, @tracer.downward, @settings) {
+      burst = @burst_from(piece, is_masked, onsets) else continue
       prove @has_listed_masks(burst)
       @background.leave_out(burst.area)
       bursts.push(burst)
@@ -243,7 +246,7 @@ fn Finder.masked_for(self, whole: Ridge) -> List<Bool> {
   is_masked
 }
 
-fn Finder.burst_from(self, ridge: Ridge, is_masked: [Bool]) -> Burst? {
+fn Finder.burst_from(self, ridge: Ridge, is_masked: [Bool], onsets: [Onset]) -> Burst? {
   proved require ridge.area.first_row >= @tracer.first_row
   proved require every span in ridge.spans {
     is_all_bright(span, @crackles)
@@ -255,7 +258,9 @@ fn Finder.burst_from(self, ridge: Ridge, is_masked: [Bool]) -> Burst? {
     burst.area == ridge.area and @has_made_well(burst, @run_start)
   }
 
-  claim if result is some(burst) { lists_just(burst, is_masked) and is_listed_in_order(burst) }
+  claim if result is some(burst) {
+    lists_just(burst, ridge, is_masked, onsets) and is_listed_in_order(burst)
+  }
 
   drift_rate =
     try sweep.drift_rate(ridge, (row, channel) => @height_at(row, channel), @frequencies, @settings)
@@ -267,9 +272,9 @@ fn Finder.burst_from(self, ridge: Ridge, is_masked: [Bool]) -> Burst? {
     drift_rate,
     high_frequency: max(one_end, other_end),
     low_frequency: min(one_end, other_end),
-    is_cut_short: ridge.ending != :faded,
+    is_cut_short: ridge.ending != :faded or interference.runs_into(ridge, onsets, @settings),
     cutout: @history.cut_out(Area { ..area, first_row: @lead_in_start(area.first_row) }),
-    masked_channels: area.channels_where(is_masked),
+    masked_channels: area.channels_where(interference.hidden_from(ridge, is_masked, onsets)),
   }
 
   // So the ridge's count of lit channels carries over to the burst.

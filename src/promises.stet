@@ -63,10 +63,23 @@ spec fn is_listed_in_order(burst: Burst) -> Bool {
 
 spec fn is_set(flags: [Bool], channel: Int) -> Bool { 0 <= channel < flags.size and flags[channel] }
 
-// Says that a burst lists the channels of its cutout that are flagged, and no others.
-spec fn lists_just(burst: Burst, is_masked: [Bool]) -> Bool {
+// Says that a burst lists the channels of its cutout in which it was hidden, and no others.
+spec fn lists_just(burst: Burst, piece: Ridge, is_masked: [Bool], onsets: [Onset]) -> Bool {
   every channel in burst.area.first_channel..burst.area.last_channel + 1 {
-    burst.masked_channels.has(channel) == is_set(is_masked, channel)
+    burst.masked_channels.has(channel)
+      == interference.is_hidden_from(piece, channel, is_masked, onsets)
+  }
+}
+
+// Says that a burst lists the channels of its cutout that are flagged, and that its ridge stood
+// still in any others that it lists.
+spec fn lists_only_interference(burst: Burst, whole: Ridge, is_masked: [Bool]) -> Bool {
+  every channel in burst.area.first_channel..burst.area.last_channel + 1 {
+    if burst.masked_channels.has(channel) {
+      is_set(is_masked, channel) or whole.has_stood_in(channel)
+    } else {
+      not is_set(is_masked, channel)
+    }
   }
 }
 

@@ -60,6 +60,10 @@ pub spec fn Ridge.lights(self, channel: Int) -> Bool {
   any span in @spans { span.first <= channel <= span.last }
 }
 
+pub spec fn Ridge.has_stood_in(self, channel: Int) -> Bool {
+  any span in @standing { span.first <= channel <= span.last }
+}
+
 // Masked channels and dark ones can be inside a ridge's area, and don't count here.
 pub spec fn Ridge.lit_channel_count(self) -> Int {
   range_list(@area.first_channel, @area.last_channel + 1).count(channel => @lights(channel))
@@ -70,6 +74,30 @@ pub fn Ridge.ended(take self, ending: Ending) -> Ridge { Ridge { ..self, ending 
 // Notes that whatever it lit in its last few rows has stood still.
 pub fn Ridge.mark_standing(edit self, gap_rows: Int) {
   @standing = @spans.filter(span => span.row >= @area.last_row - gap_rows)
+}
+
+// Returns the channels in which it stood still, each with the first row that was found to.
+pub fn Ridge.still_rows(self) -> Map<Size, Size> {
+  claim every channel: Size {
+    if result.has(channel) { @has_stood_in(channel) }
+  }
+
+  var rows = Map<Size, Size>()
+  for span in @standing {
+    invariant every each: Size {
+      if rows.has(each) { @has_stood_in(each) }
+    }
+
+    for channel in span.first..span.last + 1 {
+      invariant every each: Size {
+        if rows.has(each) { @has_stood_in(each) }
+      }
+
+      rows[channel] = min(span.row, rows.get(channel) else span.row)
+    }
+  }
+
+  rows
 }
 
 // Returns the spans of each row that has some, in order of row and then of channel.

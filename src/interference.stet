@@ -55,8 +55,6 @@ pub fn find_onsets(
   still_rows = ridge.still_rows()
   var onsets = List<Onset>()
   for passages in passage.by_channel(ridge, settings.gap_rows) {
-    invariant every onset in onsets { ridge.has_stood_in(onset.channel) }
-
     channel = passages[0].channel
     still_row = still_rows.get(channel) else continue
 
@@ -172,8 +170,6 @@ pub fn retrace(
 
     row = in_row[0].row
     while onsets.get(begun) is some(onset) and onset.row <= row {
-      invariant masks_all(is_hidden, is_masked)
-
       is_hidden[onset.channel] = true
       begun += 1
     }

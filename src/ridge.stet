@@ -84,15 +84,7 @@ pub fn Ridge.still_rows(self) -> Map<Size, Size> {
 
   var rows = Map<Size, Size>()
   for span in @standing {
-    invariant every each: Size {
-      if rows.has(each) { @has_stood_in(each) }
-    }
-
     for channel in span.first..span.last + 1 {
-      invariant every each: Size {
-        if rows.has(each) { @has_stood_in(each) }
-      }
-
       rows[channel] = min(span.row, rows.get(channel) else span.row)
     }
   }

@@ -48,7 +48,7 @@ fn Trail.close_row(edit self, row: Size, is_masked: [Bool], settings: Settings) 
 
     // A ridge that was usually elsewhere is only back in place by chance.
     is_still = is_in_place and before.rows_in_place >= before.rows_away
-    if is_still and not is_advancing(@ridge, settings) { return :stood_still }
+    if is_still and not @is_advancing(settings) { return :stood_still }
   }
 
   width = last - first - is_masked[first..last].count(masked => masked)
@@ -58,21 +58,23 @@ fn Trail.close_row(edit self, row: Size, is_masked: [Bool], settings: Settings) 
 
 // Says whether a ridge has lately moved on to some channel. Its outer edges don't show that if
 // they're transmitters', or are far apart because of one.
-fn is_advancing(ridge: Ridge, settings: Settings) -> Bool {
-  passage.by_channel(ridge, settings.gap_rows).any(passages => {
-    is_recent(passages[passages.size - 1], ridge, settings)
-      and ends_in_arrival(passages, ridge, settings)
+fn Trail.is_advancing(self, settings: Settings) -> Bool {
+  passage.by_channel(@ridge, settings.gap_rows).any(passages => {
+    @is_recent(passages[passages.size - 1], settings)
+      and ends_in_arrival(passages, @ridge, settings)
   })
 }
 
-// A burst may be behind a transmitter for this many times as long as it lit the channel before.
+// A burst may be behind a transmitter for this many times as long as it lit the channel beside it.
 // Learning waits meanwhile, so that's limited to twice `steady_rows`.
 const hiding_ratio = 6
 
-fn is_recent(passage: Passage, ridge: Ridge, settings: Settings) -> Bool {
-  longest = 2 * Int(settings.steady_rows)
-  wait = (hiding_ratio * passage.length()).clamp(settings.lull_rows(), longest)
-  passage.length() < settings.steady_rows and ridge.area.last_row - passage.last_row < wait
+fn Trail.is_recent(self, passage: Passage, settings: Settings) -> Bool {
+  if passage.length() >= settings.steady_rows { return false }
+  dark_rows = @ridge.area.last_row - passage.last_row
+  dark_rows < settings.lull_rows()
+    or (dark_rows < min(hiding_ratio * passage.length(), 2 * Int(settings.steady_rows))
+      and @reaches.any(reach => reach.first <= passage.channel <= reach.last))
 }
 
 // A channel was dark if it was bright in under one row of this many.

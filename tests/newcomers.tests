@@ -163,3 +163,13 @@ test "what a burst had finished with is reported, whatever covers it afterward" 
       and burst.area.last_row < row
   })
 }
+
+test "a burst that ends far from a transmitter isn't waited for as if it were behind it" {
+  scene = Scene { pace: 7, slowing: 3, has_band: false }
+  var sky = scene.sky()
+  sky.transmit((each(60, 80, 100), sky.rows.size), (12, 16))
+
+  // The ridge is seen to have shrunk within `steady_rows`, and to stand still within as many more.
+  sky.rows.truncate(Size(scene.last_row() + 2 * Int(brisk.steady_rows) + 10))
+  expect only(scene.bursts_in(sky)).area.last_row == scene.last_row()
+}

@@ -10,6 +10,17 @@
    now standing still decides, and a larger `steady_rows` keeps such a burst.
 3. Which rate should a curved burst have? No rule says. A faint one gets about that of its slow, low
    end, and a bright one that of its middle, which can be six times as fast. For now that's left.
+4. Should a burst be kept when a long continuum begins in its channels before it has faded? Only its
+   front can be seen then, and a gain that creeps up unevenly has a falling front too. For now it's
+   lost, against rule 7.
+5. Should the background follow the gain while a slow burst lasts? Learning waits in every channel,
+   so a gain that creeps up spoils such a burst. Following it by the unlit channels would assume
+   that all channels drift together. For now it waits.
+6. Should a burst list every transmitter in its cutout? One that comes on in a channel after the
+   burst has passed is usually not listed, since it hid none of the burst.
+7. Should a crackle be limited in seconds, and not to two rows? A spark of half a second can light
+   three rows at four a second, and then widens any burst that it touches. A longer limit would take
+   more fast bursts for crackles.
 
 ## Rules that must always hold
 1. A steady transmitter on one channel is never reported as a burst.
@@ -35,6 +46,9 @@
   channel to its last, so that its faint edges are kept out of the background too.
 - A ridge that's on the same channels after `steady_rows` (90 seconds), and was for at least half of
   the rows that it lit between, is a transmitter. So is a long solar continuum.
+- That's put off while a burst in the ridge is advancing, which is for a quarter of `steady_rows`
+  after it lights a channel that had been dark. If it went dark beside something that's still lit,
+  it's for six times as long as it lit that channel, up to twice `steady_rows`.
 - Bursts that touch count as one. Telling them apart is left to whoever reads the cutout.
 - A channel's background is the median of its latest `background_rows` readings outside bursts, and
   its noise is their median deviation, scaled to a standard deviation. Both are worked out again
@@ -46,9 +60,13 @@
 - Bursts that a transmitter joined all list the masks since the first one's lead-in began. So a later
   one may list a channel whose mask was lifted before its own cutout.
 - A transmitter that has just come on is masked for the bursts that cross it if it's up to three
-  channels wide, or if it stays on until its ridge is found to stand still. A wider one that goes
-  off sooner makes those bursts look longer.
-- After a jump in the receiver's gain, bursts may be missed for up to about twice `steady_rows`.
+  channels wide and outlasts them twice over, or if it stays on until its ridge is found to stand
+  still. Any other makes those bursts look longer.
+- What stands still hides a channel only from when it came on, if three readings there had been over
+  twice the threshold before that. A burst that was seen in such a channel doesn't list it, and one
+  that ends beside a hidden channel is cut short.
+- After a jump in the receiver's gain, bursts may be missed for up to about twice `steady_rows`, and
+  now and then for longer if the jump was close to the threshold.
 - A ridge that's heading into masked channels is waited for three times as long as its pace in the
   last six channels suggests. If it doesn't slide in those, the wait is no longer than its own age
   plus `steady_rows`.

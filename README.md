@@ -92,9 +92,9 @@ These hold for every push and flush that returns. None says that a burst is ever
   not. It runs from `lead_in_rows` before the burst, or from the start or the last flush if that's
   later, to the burst's last row.
 - A burst lists, in order, each of its cutout's channels that you named or that was masked in any of
-  the cutout's rows, and no channel outside the cutout. The list is just those of its channels that
-  were set aside when its ridge was judged. That only masks and new transmitters are set aside is
-  only tested.
+  the cutout's rows, and no channel outside the cutout. Any other that it lists was taken for a new
+  transmitter, or for something that stood still. Telling which channels those are is only tested,
+  so a cutout can hold interference that isn't listed.
 - No reading in a reported burst's rectangle is ever added to what the background is learned from,
   either before it's reported or after.
 - A row is refused just when it has the wrong size, a NaN or an infinity, and then nothing changes.
@@ -135,9 +135,11 @@ The tests and some random trials showed these limits:
 - A fast burst that curves as real ones do was found in every run from 30 times the noise up to a
   million, or in 99 of 100 up to 10,000 with its top clipped at 155. Fainter, it can come and go. At
   10 times the noise it was lost in 1% to 6% of runs if it crossed a mask, and in a quarter if it
-  fell in 60% of the usual time. It was lost more often too if it lit only about 20 channels.
-- A curved burst's one rate depends on its brightness. From 400 to 45 MHz, the same burst got about
-  -30 MHz/s at 100 times the noise, where its edges decide, and -170 at 300, where its peaks do.
+  fell in 60% of the usual time, or in four fifths if it also began at 150 MHz, just above a mask.
+  It was lost more often too if it lit only about 20 channels.
+- A curved burst's one rate is about -30 MHz/s where its edges decide, and -160 where its peaks do,
+  for the same burst from 400 to 45 MHz. Its peaks decided in a fifth of runs at 100 times the
+  noise, and in three quarters at 300.
 - A clipped burst is placed by its flanks, so enough of them has to be left. With the top clipped
   at 155 times the noise, it was found up to a million times the noise. Clipped at 50 it was found up
   to 10,000, at 30 up to 1,000, and at 15 up to 100. Near those limits, a shape that peaks at once can
@@ -145,7 +147,16 @@ The tests and some random trials showed these limits:
 - A burst that lights all of its channels for about three minutes stands still, and is lost in whole
   or in part. One with a deviation of 30 s did at 1,000 times the noise. Raise `steady_rows` for those.
 - A shape whose front and middle both fall is reported even if its peak doesn't, as when it swells
-  more slowly at high frequencies. So are some staircases of three or more lingering flashes.
+  more slowly at high frequencies. So were over half of the even staircases of three or four
+  lingering flashes.
+- A burst that's covered by a jump in gain, or by a long continuum, is reported as far as it had
+  got, if it was over twice the threshold. It's lost in any channel where the continuum began before
+  it had faded. After a jump of under 7 times the noise, about half were lost or had a wrong extent.
+- A slow burst needs a steady gain. Creeping up by half of the noise each minute stretched or broke
+  every burst of five minutes, and a quarter of the noise stretched one in five.
+- A slow burst that crosses a transmitter that has just come on was split in 1 run of 900, when that
+  transmitter was wide.
+- A flash of three rows or more isn't a crackle, so a burst that it touches takes on its channels.
 - A slow burst that begins only one or two channels above a mask loses those channels, since it
   takes three to show that it's moving.
 - Two bursts that light a mask's two edges at once count as touching. A hidden burst can still be
@@ -160,6 +171,8 @@ The tests and some random trials showed these limits:
   burst. At 6 a row it was 1%, and at 8 it was 26%. A real burst that's so short and broken is lost.
 - Interference can pass for a sweep by chance. A false burst came from under 1% of two-minute storms
   with a crackle on a random part of the band each second, and from about 4% of jumps in gain that
-  were close to the threshold.
+  were close to the threshold. An unnamed band of 20 channels, each busy for a fifth of the time,
+  gave one in nine of ten runs of twenty minutes. Spikes in 4% to 7% of 4,096 channels gave 20 to
+  300 in 25 minutes.
 - A burst that lights half of the band at once, for no more than two rows a channel, is taken for a
   crackle. One that's so thin and slow that it goes dark between channels needs a larger `gap_rows`.

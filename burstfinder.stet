@@ -28,7 +28,8 @@ pub data Burst {
   is_cut_short: Bool,
   // The burst's area, and the same channels for `lead_in_rows` before it.
   cutout: Cutout,
-  // The cutout's channels that had interference, in order. Their readings are left as they were.
+  // The cutout's channels that were masked, in order. Their readings are left as they were. A
+  // transmitter that came on in a channel after the burst had passed it may not be among them.
   masked_channels: List<Size>,
 }
 

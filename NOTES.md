@@ -1,31 +1,13 @@
 # Notes
 
 ## Open questions
-1. Should a shape be refused if its edges fall but its peak doesn't? One that swells more slowly at
-   high frequencies, or is brighter there, and then ends quickly, is reported as a burst, against
-   rule 2. It looks much like a real burst under a flash, or like two bursts that blend, and refusing
-   it would lose those, against rule 7. For now it's reported.
-2. Should a burst be kept when it's so bright and broad that it lights the same channels for
-   minutes? It's taken for a continuum, since it stands still for `steady_rows`, against rule 9. For
-   now standing still decides, and a larger `steady_rows` keeps such a burst.
-3. Which rate should a curved burst have? No rule says. A faint one gets about that of its slow, low
-   end, and a bright one that of its middle, which can be six times as fast. For now that's left.
-4. Should a burst be kept when a long continuum begins in its channels before it has faded? Only its
-   front can be seen then, and a gain that creeps up unevenly has a falling front too. For now it's
-   lost, against rule 7.
-5. Should the background follow the gain while a slow burst lasts? Learning waits in every channel,
-   so a gain that creeps up spoils such a burst. Following it by the unlit channels would assume
-   that all channels drift together. For now it waits.
-6. Should a burst list every transmitter in its cutout? One that comes on in a channel after the
-   burst has passed is usually not listed, since it hid none of the burst.
-7. Should a crackle be limited in seconds, and not to two rows? A spark of half a second can light
-   three rows at four a second, and then widens any burst that it touches. A longer limit would take
-   more fast bursts for crackles.
+None.
 
 ## Rules that must always hold
 1. A steady transmitter on one channel is never reported as a burst.
 2. An instant broadband crackle is never reported as a burst, and every burst slides from high
-   frequencies to low ones.
+   frequencies to low ones. A passing shape whose front and middle both fall does, even if its peak
+   doesn't.
 3. Readings inside a detected burst don't update the background.
 4. A cutout holds exactly the readings that I pushed, from before the burst began to its end.
    Masked channels are listed beside it, and never blanked.
@@ -34,18 +16,28 @@
 6. A row that's refused changes nothing.
 7. A burst isn't lost because another burst touches it.
 8. The finder can run for ever without its memory growing.
-9. Making a burst brighter doesn't make it vanish, even if the receiver clips its top. README.md
-   gives the limits.
+9. Making a burst brighter doesn't make it vanish, even if the receiver clips its top. But one that
+   stands still for `steady_rows` is a continuum. README.md gives the other limits.
 10. A lone straight burst's drift rate is within 15% in at least 95 runs in 100, from 6 times the
     noise up, and its errors aren't in one direction.
+11. A burst stands clear of a continuum in a channel if it adds at least ten times the noise there,
+    and at least twice what the continuum adds. It's reported in all such channels, whenever the
+    continuum began, with its own area and rate. They aren't listed on the continuum's account.
+12. A steady continuum alone is no burst, even if its front falls.
+13. A flash is also a crackle if it comes on in a single row across `crackle_share` of the unmasked
+    channels, and is over within one second. It adds nothing to a burst's area.
+14. A burst lists every channel of its cutout that held a transmitter during the cutout's rows, if
+    that transmitter touched it, or had been on for `steady_rows` when it ended.
 
 ## Other rules
 - A reading is a finite 32-bit float, in any unit where more means brighter, and rows come at a
   fixed interval. Counts of up to 24 bits fit exactly.
 - "Inside" a burst means its whole rectangle, from its first row to its last and from its first
   channel to its last, so that its faint edges are kept out of the background too.
-- A ridge that's on the same channels after `steady_rows` (90 seconds), and was for at least half of
-  the rows that it lit between, is a transmitter. So is a long solar continuum.
+- Light that stands still for `steady_rows` (90 seconds) is a transmitter if it's on at most a tenth
+  of the receiver's channels side by side, or on six if that's more. Anything wider is a continuum.
+- A ridge is given up on if it's on the same channels after `steady_rows`, and was for at least half
+  of the rows that it lit between.
 - That's put off while a burst in the ridge is advancing, which is for a quarter of `steady_rows`
   after it lights a channel that had been dark. If it went dark beside something that's still lit,
   it's for six times as long as it lit that channel, up to twice `steady_rows`.
@@ -54,7 +46,7 @@
   its noise is their median deviation, scaled to a standard deviation. Both are worked out again
   four times in that many rows.
 - Learning waits, in every channel, for the oldest ridge that's still open or behind a mask. So the
-  background is stale for as long as a burst lasts.
+  background is stale for as long as a burst lasts, even if the gain creeps.
 - A channel is masked while its level or its noise stands out from its neighbors'. That includes a
   dead channel. The mask is lifted once the background has forgotten the cause.
 - Bursts that a transmitter joined all list the masks since the first one's lead-in began. So a later
@@ -77,7 +69,8 @@
 - A straight burst's drift rate is the slope of the middle of its light, however ragged its edges
   are. Bursts that overlap so closely that they look like one straight burst are measured as one.
 - Any other burst has one drift rate too, even if it curves. That's a straight line through the
-  middle of the ridge, or the slope of its edges if the two disagree.
+  middle of the ridge, or the slope of its edges if the two disagree. So a faint curve gets about
+  the rate of its slow, low end, and a bright one that of its middle.
 - A ridge whose edges jump from one burst to another is a burst if any part between the jumps is a
   sweep, or if it falls in six steps or more. Its drift rate is the slope of its edges between the
   jumps. Slower parts count for more, so a slow burst keeps its rate when fast ones touch it.

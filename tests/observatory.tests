@@ -192,3 +192,10 @@ test "nor is a fast one that a continuum follows, over all of its channels or so
   burst = only(sky.watch([]))
   expect burst.area == area((400, 420), (20, 159)) and burst.drift_rate.is_near(-40.0, 4.0)
 }
+
+test "a spark of three or four rows doesn't widen the burst that it touches" {
+  var sky = ten_minutes()
+  sky.fast_sweep(400, 20)
+  sky.block((408, each(410, 411)), (0, 199))
+  expect only(sky.watch([])).area == area((400, 422), (20, 179))
+}

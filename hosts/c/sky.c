@@ -1,5 +1,6 @@
 #include "sky.h"
 
+#include <math.h>
 #include <stdio.h>
 
 #include "burstfinder.h"
@@ -14,12 +15,30 @@ void draw_noise(int rows, uint64_t *seed) {
   }
 }
 
+void draw_bell(int mhz, double middle, double deviation, double peak) {
+  for (int row = 0; row < row_count; row++) {
+    double from_peak = (row * ROW_SECONDS - middle) / deviation;
+    if (fabs(from_peak) < 5) sky[row][220 - mhz] += (float)(peak * exp(-from_peak * from_peak / 2));
+  }
+}
+
+void draw_sweep(double start, int high, int low, double drift_rate, double deviation, double peak) {
+  for (int mhz = high; mhz >= low; mhz--) draw_bell(mhz, start + (mhz - high) / drift_rate, deviation, peak);
+}
+
 static void keep(Found *found, burstfinder_BurstList bursts) {
   for (size_t i = 0; i < bursts.size; i++, found->count++) {
     if (found->count >= MAX_BURSTS) continue;
     found->bursts[found->count].high = bursts.data[i].high_frequency;
     found->bursts[found->count].low = bursts.data[i].low_frequency;
     found->bursts[found->count].drift_rate = bursts.data[i].drift_rate;
+    found->bursts[found->count].seconds = bursts.data[i].duration_seconds;
+
+    burstfinder_IntList masked = bursts.data[i].masked_channels;
+    found->bursts[found->count].masked_count = masked.size;
+    if (masked.size == 0) continue;
+    found->bursts[found->count].first_masked = (size_t)masked.data[0];
+    found->bursts[found->count].last_masked = (size_t)masked.data[masked.size - 1];
   }
   burstfinder_drop_BurstList(&bursts);
 }

@@ -6,7 +6,7 @@
 #include <stddef.h>
 #include <stdint.h>
 
-enum { CHANNELS = 200, MAX_ROWS = 2400, MAX_BURSTS = 8 };
+enum { CHANNELS = 200, MAX_ROWS = 5000, MAX_BURSTS = 8 };
 static const double ROW_SECONDS = 0.25;
 
 extern float sky[MAX_ROWS][CHANNELS];
@@ -15,10 +15,18 @@ extern int row_count;
 // Begins a new sky. The noise has a standard deviation of 1.
 void draw_noise(int rows, uint64_t *seed);
 
+// Adds a bell curve in time to one channel, where channel c is at 220 - c MHz. Times are in seconds.
+void draw_bell(int mhz, double middle, double deviation, double peak);
+
+void draw_sweep(double start, int high, int low, double drift_rate, double deviation, double peak);
+
 // All of the bursts are counted, and the first few are kept, without their cutouts.
 typedef struct {
   size_t count;
-  struct { double high, low, drift_rate; } bursts[MAX_BURSTS];
+  struct {
+    double high, low, drift_rate, seconds;
+    size_t masked_count, first_masked, last_masked;
+  } bursts[MAX_BURSTS];
 } Found;
 
 // The channels are evenly spaced, and the first is the highest. The FM band is 88 to 108 MHz.

@@ -4,17 +4,7 @@
 #include "receiver.h"
 #include "sky.h"
 
-// Adds a bell curve in time to one channel. Times are in seconds.
-static void draw_bell(int mhz, double middle, double deviation, double peak) {
-  for (int row = 0; row < row_count; row++) {
-    double from_peak = (row * ROW_SECONDS - middle) / deviation;
-    if (fabs(from_peak) < 5) sky[row][220 - mhz] += (float)(peak * exp(-from_peak * from_peak / 2));
-  }
-}
-
-static void draw_sweep(double start, int high, int low, double drift_rate, double deviation, double peak) {
-  for (int mhz = high; mhz >= low; mhz--) draw_bell(mhz, start + (mhz - high) / drift_rate, deviation, peak);
-}
+enum { TEN_MINUTES = 2400 };
 
 static bool runs_from_160_to_60(const Found *found, size_t at) {
   return fabs(found->bursts[at].high - 160) <= 3 && fabs(found->bursts[at].low - 60) <= 3;
@@ -29,7 +19,7 @@ static bool sample_sky_has_two_bursts(uint64_t seed) {
     {SWEEP, 120, 1, 200, 40, 10, -40}, {SWEEP, 240, 8, 160, 60, 3, -0.4},
   };
   Receiver receiver = {CHANNELS, ROW_SECONDS, sources, sizeof sources / sizeof *sources, .seed = seed};
-  for (row_count = 0; row_count < MAX_ROWS; row_count++) receiver_read(&receiver, sky[row_count]);
+  for (row_count = 0; row_count < TEN_MINUTES; row_count++) receiver_read(&receiver, sky[row_count]);
   Found found = watch(true);
   return found.count == 2 && runs_from_160_to_60(&found, 1);
 }
@@ -120,7 +110,7 @@ static bool gain_jump_is_no_burst(uint64_t seed) {
 // For ten minutes, four readings of each row are spikes.
 static bool spikes_are_no_burst(uint64_t seed) {
   bool masks_fm_band = seed % 2;
-  draw_noise(MAX_ROWS, &seed);
+  draw_noise(TEN_MINUTES, &seed);
   for (int row = 0; row < row_count; row++) {
     for (int i = 0; i < 4; i++) sky[row][(int)(CHANNELS * random_share(&seed))] += 30;
   }

@@ -58,6 +58,7 @@ pub type Finder {
   masks: ProofOnly<List<List<Bool>>> = proof_only([]),
 }
   claim @settings.min_channels >= 3 and identical(@background.settings, @settings)
+  claim identical(@crackles.settings, @settings)
   claim is_monotonic(@frequencies)
   // No row is learned while it could still be in a burst.
   claim @background.next_row <= @tracer.first_row <= @crackles.next_row <= @history.stream.size
@@ -98,18 +99,15 @@ export fn Finder.new(frequencies: [F64], always_masked: [Int], settings: Setting
     is_named[channel] = true
   }
 
+  downward = if frequencies[0] > frequencies[frequencies.size - 1] { 1 } else { -1 }
   Finder {
     settings,
     frequencies,
     history: History.new(frequencies.size),
     background: Background.new(frequencies.size, settings),
     mask: Mask.new(is_named),
-    crackles: CrackleFilter.new(settings),
-    tracer: Tracer.new(
-      0,
-      if frequencies[0] > frequencies[frequencies.size - 1] { 1 } else { -1 },
-      settings,
-    ),
+    crackles: CrackleFilter.new(downward, settings),
+    tracer: Tracer.new(0, downward, settings),
   }
 }
 
@@ -150,7 +148,7 @@ export fn Finder.push(edit self, readings: [F32]) -> List<Burst> fails BadRow {
   // However long it runs, it keeps only so many rows.
   claim if succeeds {
     @history.stream.size - @history.first_row
-      <= @settings.max_burst_rows + @settings.lead_in_rows + 2
+      <= @settings.max_burst_rows + @settings.lead_in_rows + @most_waiting()
   }
 
   claim @run_start == old @run_start and @is_set_up_like(old self)
@@ -159,8 +157,8 @@ export fn Finder.push(edit self, readings: [F32]) -> List<Burst> fails BadRow {
   if readings.find_where(x => not x.is_finite()) is some(channel) { fail :not_finite(channel) }
 
   @history.push(readings)
-  @crackles.push(@background.find_bright(readings))
-  bursts = @report(@trace_before(@history.next_row() - sweep.instant_rows))
+  @crackles.push(@background.find_bright(readings), @background.find_heights(readings))
+  bursts = @report(@trace_waiting(has_ended: false))
   @learn_before(@tracer.settle(@crackles.next_row))
   bursts
 }
@@ -174,7 +172,7 @@ export fn Finder.flush(edit self) -> List<Burst> {
   claim @is_set_up_like(old self) and @crackles.stream == old @crackles.stream
 
   end = @history.next_row()
-  ended = @trace_before(end)
+  ended = @trace_waiting(has_ended: true)
   bursts = @report(ended + @tracer.finish(:cut_short, @mask.is_masked))
   @learn_before(@tracer.settle(end))
   @history.forget_before(end)
@@ -183,15 +181,17 @@ export fn Finder.flush(edit self) -> List<Burst> {
   bursts
 }
 
-// Passes rows from the crackle filter to the tracer, and returns the ridges that end.
-fn Finder.trace_before(edit self, end: Int) -> List<Ridge> {
-  proved require end <= @history.stream.size
+// Passes the rows that the crackle filter can judge to the tracer, and returns the ridges that end.
+// If the stream has ended, that's all of them.
+fn Finder.trace_waiting(edit self, has_ended: Bool) -> List<Ridge> {
   claim @tracer.first_row == old @tracer.first_row and @crackles.stream == old @crackles.stream
-  claim @crackles.next_row == max(old @crackles.next_row, end)
+  claim @crackles.next_row >= old @crackles.next_row
+  claim @history.stream.size - @crackles.next_row <= if has_ended { 0 } else { @most_waiting() }
   claim every each in result { @tracer.may_return(each) }
 
   var ended = List<Ridge>()
-  while @crackles.next_row < end {
+  end = @history.next_row() - if has_ended { 0 } else { sweep.instant_rows }
+  while @crackles.next_row < end and (has_ended or not @crackles.is_waiting(@mask.is_masked)) {
     row = @crackles.next_row
     is_lit = @crackles.pop(@mask.is_masked)
     @masks = proof_only(@masks + [@mask.is_masked])

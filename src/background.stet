@@ -104,6 +104,12 @@ pub fn Background.height_of(self, reading: F32, channel: Size) -> F64 {
   (F64(reading) - estimate.level) / max(estimate.noise, least_noise)
 }
 
+// Returns the heights of a row's readings. They're all 0 until the background is known.
+pub fn Background.find_heights(self, readings: [F32]) -> List<F64> {
+  if @estimates.is_empty() { return List.filled(readings.size, 0.0) }
+  List.filled_by(readings.size, channel => @height_of(readings[channel], channel))
+}
+
 // Says whether a reading is over the threshold, once the background is known.
 pub fn Background.is_bright(self, reading: F32, channel: Size) -> Bool {
   estimate = @estimates[channel]

@@ -96,6 +96,9 @@ spec fn Finder.has_measured(self, burst: Burst) -> Bool {
     }
 }
 
+// The most rows that wait in the crackle filter.
+spec fn Finder.most_waiting(self) -> Int { @settings.spark_rows() + 2 }
+
 spec fn is_all_bright(span: Span, crackles: CrackleFilter) -> Bool {
   every channel in span.first..span.last + 1 { crackles.was_bright(span.row, channel) }
 }

@@ -20,8 +20,9 @@ pub data Settings {
   gap_channels: u32,
   // How many channels a burst has to light, which is at least 3.
   min_channels: u32,
-  // A flash of one or two rows is a crackle if it lights this share of the unmasked channels. It
-  // has to be over 0 and at most 1.
+  // A flash of one or two rows is a crackle if it lights this share of the unmasked channels. So
+  // is one that comes on across that share in a single row, and is over within a second. It has to
+  // be over 0 and at most 1.
   crackle_share: F64,
   // A ridge that stays on the same channels for this many rows is interference. It has to be at
   // least 3.
@@ -68,6 +69,16 @@ fn rows_in(seconds: F64, row_seconds: F64, at_least: u32) -> u32 {
 
 // A channel that's dark for this many rows isn't just flickering.
 pub fn Settings.lull_rows(self) -> Int { Int(@steady_rows).ceil_div(4) }
+
+// The rows in a second, which is the longest that a spark lasts. The division may fall just short.
+pub fn Settings.spark_rows(self) -> Size {
+  (1.0 / @row_seconds + 1e-6).to_int_clamped(0, u32.max_value())
+}
+
+// Says whether a flash lights enough to be a crackle, out of the channels that could show one.
+pub fn Settings.is_broad(self, flashing: Int, watching: Int) -> Bool {
+  flashing >= @min_channels and F64(flashing) >= @crackle_share * F64(watching)
+}
 
 pub fn Settings.first_bad(self) -> Setting? {
   if not 1e-9 <= @row_seconds <= 86_400.0 { return :row_seconds }

@@ -87,6 +87,7 @@ int main(void) {
   ok &= given_passes(wide, 150, true, 300, 0);
   ok &= given_passes(wide, 150, true, 10000, 0);
   ok &= given_passes((Band){220, 21}, 220, true, 1000, 0);
+  ok &= given_passes((Band){870, 45}, 870, false, 20, 0);  // Its top half looks like a spark.
   ok &= passes("Any curved burst, ever brighter", drawn_is_found_at_any_brightness, 200, 2);
   ok &= passes("Any curve that doesn't fall", drawn_is_no_burst_unless_it_falls, 400, 4);
   return !ok;

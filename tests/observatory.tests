@@ -199,3 +199,27 @@ test "a spark of three or four rows doesn't widen the burst that it touches" {
   sky.block((408, each(410, 411)), (0, 199))
   expect only(sky.watch([])).area == area((400, 422), (20, 179))
 }
+
+// It adds a third as much as a burst does, and stays on for five minutes.
+fn Sky.glow(edit self, first_row: Int, channels: (Int, Int)) {
+  @light((first_row, first_row + 1200), (channels.0, channels.1 + 1), power: 10.0)
+}
+
+test "a burst isn't lost to a continuum that began before it, or during it" {
+  var sky = ten_minutes()
+  sky.fast_sweep(400, 20)
+  sky.glow(each(300, 412), (each(0, 20), 179))
+  burst = only(sky.watch([]))
+  expect burst.area.first_channel == 20 and burst.area.last_channel == 179
+  expect burst.area.first_row == 400 and burst.area.last_row == 422
+  expect burst.drift_rate.is_near(-40.0, 6.0) and burst.masked_channels.is_empty()
+  expect not burst.is_cut_short
+}
+
+test "nor to one in its wake" {
+  var sky = ten_minutes()
+  sky.slow_sweep()
+  for channel in 60..=159 { sky.glow(415 + 10 * (channel - 60), (channel, channel)) }
+  burst = only(sky.watch([]))
+  expect burst.area == area((400, 1419), (60, 159)) and burst.masked_channels.is_empty()
+}

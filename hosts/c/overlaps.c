@@ -8,10 +8,11 @@
 #include "sky.h"
 
 // It peaks at `high` MHz at START seconds.
-typedef struct { int high, low; double drift_rate, deviation, most_seconds; } Sweep;
+typedef struct { int high, low; double drift_rate, deviation, peak, most_seconds; } Sweep;
 
 static const double START = 130;
-static const Sweep FAST = {200, 40, -40, 0.5, 30}, SLOW = {160, 60, -0.4, 8, 360};
+static const Sweep FAST = {200, 40, -40, 0.5, 30, 30}, SLOW = {160, 60, -0.4, 8, 30, 360};
+static const Sweep BRIGHT = {200, 40, -40, 0.5, 300, INFINITY};
 
 // The sky that a trial tries.
 typedef struct {
@@ -20,6 +21,8 @@ typedef struct {
   int burst_count;
   // A spark on every channel, which begins in one of so many rows from START on.
   struct { int rows, latest; } spark;
+  // A glow on the sweep's channels from `high` MHz down. With no start, it's in the sweep's wake.
+  struct { int high; double power, start, seconds, halving; } glow;
 } Scene;
 
 static Scene given;
@@ -30,13 +33,25 @@ static void draw_block(int first_row, int end_row, int first_channel, int end_ch
   }
 }
 
+static void draw_glow(void) {
+  for (int mhz = given.glow.high; mhz > 0 && mhz >= given.sweep.low; mhz--) {
+    double start = given.glow.start ? given.glow.start : START + (mhz - given.sweep.high) / given.sweep.drift_rate;
+    for (int row = 0; row < row_count; row++) {
+      double since = row * ROW_SECONDS - start;
+      if (since < 0 || since >= given.glow.seconds) continue;
+      sky[row][220 - mhz] += (float)(given.glow.power * (given.glow.halving ? exp2(-since / given.glow.halving) : 1));
+    }
+  }
+}
+
 static void draw_given(uint64_t seed) {
   Sweep sweep = given.sweep;
   draw_noise(MAX_ROWS, &seed);
   for (int i = 0; i < given.burst_count; i++) {
-    draw_sweep(START + 50 * i, sweep.high, sweep.low, sweep.drift_rate, sweep.deviation, 30);
+    draw_sweep(START + 50 * i, sweep.high, sweep.low, sweep.drift_rate, sweep.deviation, sweep.peak);
   }
 
+  draw_glow();
   int row = (int)(START / ROW_SECONDS + given.spark.latest * random_share(&seed));
   draw_block(row, row + given.spark.rows, 0, CHANNELS, 50);
 }
@@ -44,8 +59,9 @@ static void draw_given(uint64_t seed) {
 static bool is_right(const Found *found, size_t at) {
   Sweep sweep = given.sweep;
   double rate_error = fabs(found->bursts[at].drift_rate / sweep.drift_rate - 1);
+  double allowed = given.glow.halving ? INFINITY : given.spark.rows > 0 ? 0.25 : 0.15;
   return fabs(found->bursts[at].high - sweep.high) <= 4 && fabs(found->bursts[at].low - sweep.low) <= 4 &&
-         rate_error <= (given.spark.rows > 0 ? 0.25 : 0.15) && found->bursts[at].seconds < sweep.most_seconds &&
+         rate_error <= allowed && found->bursts[at].seconds < sweep.most_seconds &&
          found->bursts[at].masked_count == 0;
 }
 
@@ -59,6 +75,16 @@ static bool given_comes_back_right(uint64_t seed) {
 
 int main(int argc, char **argv) {
   const Scene scenes[] = {
+    {"A fast burst and a glow in its wake", FAST, 1, .glow = {200, 10, .seconds = 300}},
+    {"A fast burst and a glow from before it", FAST, 1, .glow = {200, 10, 120, 300}},
+    {"A fast burst and a glow from its middle", FAST, 1, .glow = {200, 10, 132, 300}},
+    {"Two fast bursts in a glow", FAST, 2, .glow = {200, 10, 120, 300}},
+    {"A slow burst and a glow in its wake", SLOW, 1, .glow = {160, 10, .seconds = 600}},
+    {"A bright burst and a fading glow", BRIGHT, 1, .glow = {100, 100, .seconds = INFINITY, .halving = 40}},
+    {"A glow with a fast front, alone", FAST, .glow = {200, 10, .seconds = 300}},
+    {"A glow from 120 s, alone", FAST, .glow = {200, 10, 120, 300}},
+    {"A glow from 132 s, alone", FAST, .glow = {200, 10, 132, 300}},
+    {"A glow with a slow front, alone", SLOW, .glow = {160, 10, .seconds = 600}},
     {"A fast burst and a spark of three rows", FAST, 1, .spark = {3, 16}},
     {"A fast burst and a spark of four rows", FAST, 1, .spark = {4, 16}},
     {"A slow burst and a spark of three rows", SLOW, 1, .spark = {3, 1000}},

@@ -5,6 +5,7 @@ part src/promises
 
 import ./src/area { Area }
 import ./src/background { Background }
+import ./src/continuum { View }
 import ./src/crackles { CrackleFilter }
 import ./src/history { Cutout, History }
 import ./src/interference { Onset }
@@ -221,10 +222,13 @@ fn Finder.report(edit self, ridges: [Ridge]) -> List<Burst> {
   var bursts = List<Burst>()
   for whole in ridges {
     if not sweep.is_large_enough(whole, @settings) { continue }
-    is_masked = @masked_for(whole)
-    onsets = interference.find_onsets(whole, (row, channel) => @height_at(row, channel), @settings)
-    for piece in interference.retrace(whole, is_masked, onsets, @tracer.downward, @settings) {
-      burst = @burst_from(piece, is_masked, onsets) else continue
+    view = @view_of(whole)
+    is_masked = @masked_for(view.ridge)
+    onsets = interference
+      .find_onsets(whole, (row, channel) => @height_at(row, channel), @settings)
+      .filter(onset => view.is_hidden_by(onset))
+    for piece in interference.retrace(view.ridge, is_masked, onsets, @tracer.downward, @settings) {
+      burst = @burst_from(piece, is_masked, onsets, view.is_clear) else continue
       prove @has_listed_masks(burst)
       @background.leave_out(burst.area)
       bursts.push(burst)
@@ -232,6 +236,21 @@ fn Finder.report(edit self, ridges: [Ridge]) -> List<Burst> {
   }
 
   bursts
+}
+
+// Returns a ridge without its continua, if it has any.
+fn Finder.view_of(self, whole: Ridge) -> View {
+  claim result.ridge.is_part_of(whole)
+
+  continuum.see_through(
+    whole,
+    not whole.standing.is_empty(),
+    @history.around(whole.area, @settings.steady_rows),
+    (row, channel) => @height_at(row, channel),
+    @mask.is_masked,
+    @tracer.downward,
+    @settings,
+  ) else View.plain(whole, @frequencies.size)
 }
 
 // The channels that were masked since a ridge's lead-in began, and any new transmitters in it.
@@ -247,7 +266,13 @@ fn Finder.masked_for(self, whole: Ridge) -> List<Bool> {
   is_masked
 }
 
-fn Finder.burst_from(self, ridge: Ridge, is_masked: [Bool], onsets: [Onset]) -> Burst? {
+fn Finder.burst_from(
+  self,
+  ridge: Ridge,
+  is_masked: [Bool],
+  onsets: [Onset],
+  is_clear: [Bool],
+) -> Burst? {
   proved require ridge.area.first_row >= @tracer.first_row
   proved require every span in ridge.spans {
     is_all_bright(span, @crackles)
@@ -273,7 +298,8 @@ fn Finder.burst_from(self, ridge: Ridge, is_masked: [Bool], onsets: [Onset]) -> 
     drift_rate,
     high_frequency: max(one_end, other_end),
     low_frequency: min(one_end, other_end),
-    is_cut_short: ridge.ending != :faded or interference.runs_into(ridge, onsets, @settings),
+    is_cut_short: ridge.ending != :faded
+      or interference.runs_into(ridge, onsets, is_clear, @settings),
     cutout: @history.cut_out(Area { ..area, first_row: @lead_in_start(area.first_row) }),
     masked_channels: area.channels_where(interference.hidden_from(ridge, is_masked, onsets)),
   }

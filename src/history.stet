@@ -41,6 +41,15 @@ pub fn History.row(self, row: Size) -> [F32] {
   @rows[row - @first_row]
 }
 
+// Returns an area with up to so many more rows on each side, as far as those are kept.
+pub fn History.around(self, area: Area, row_count: Size) -> Area {
+  Area {
+    ..area,
+    first_row: max(area.first_row - row_count, @first_row),
+    last_row: min(area.last_row + row_count, @next_row() - 1),
+  }
+}
+
 pub fn History.forget_before(edit self, row: Int) {
   require row <= @next_row()
   claim @first_row == max(old @first_row, row)

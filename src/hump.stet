@@ -2,9 +2,10 @@
 // deviations above the background.
 //
 // A burst that adds twice what a continuum does has fallen to a third of its height once it's over.
-// So a hump is a top that falls below half of its height on both sides, and soon.
+// So a hump is a top that falls well below half of its height on both sides, and soon.
 
 import ./settings { Settings }
+import ./stats { median }
 import ./sweep { instant_rows }
 
 pub data Humps {
@@ -14,74 +15,138 @@ pub data Humps {
   is_rising: Bool,
 }
 
-// A hump is this much more than the threshold above the continuum, so that noise makes none.
-const spare_height = 2.5
-
-pub fn least_height(settings: Settings) -> F64 { settings.threshold + spare_height }
-
-// The continuum is measured over twice a hump's width on each side, or at least this many rows.
-const min_side_rows = 8
-
 pub fn find(heights: [F64], settings: Settings) -> Humps {
-  least = least_height(settings)
-  var tops = List.filled_by(heights.size, at => Size(at)).filter(at => heights[at] >= least)
+  var tops = List
+    .filled_by(heights.size, at => Size(at))
+    .filter(at => heights[at] > settings.threshold + spare_height)
   tops.sort_by(at => -heights[at])
 
   // A hump may be on the flank of a higher one, or under a spark, so lower tops are tried too.
   var is_tried = List.filled(heights.size, false), is_lit = copy is_tried, is_rising = false
   for top in tops {
     if is_tried[top] { continue }
-    height = heights[top]
-    first = top - count_over(heights[..top], height / 2.0, -1)
-    end = top + count_over(heights[top..], height / 2.0, 1)
-    for at in first..end { is_tried[at] = true }
-    if end - first >= settings.steady_rows { continue }
-
-    side_rows = max(min(2 * (end - first), settings.lull_rows()), min_side_rows)
-    (before, after) =
-      (heights[..first].last_items(side_rows), heights[end..].first_items(side_rows))
-    (earlier, later) = (level_of(before), level_of(after))
-    if height - max(earlier, later) < least { continue }
-    if after.is_empty() {
-      if end - first > instant_rows and earlier > 1.0 { is_rising = true }
-      continue
+    var cut = Cut.across(heights, top, 0.5, settings)
+    for at in cut.first..cut.end() { is_tried[at] = true }
+    if cut.after.is_empty() and cut.is_above_glow(settings) { is_rising = true }
+    if not cut.is_hump(settings) {
+      cut = Cut.across(heights, top, edge_share, settings)
+      if not cut.is_hump_at_edge(settings) { continue }
     }
 
-    if is_fading(heights[top..end], settings) { continue }
-    from = top - count_over(heights[first - before.size..top], foot_of(earlier, settings), -1)
-    to = top + count_over(heights[top..end + after.size], foot_of(later, settings), 1)
+    from = cut.first - count_flank(cut.before.reversed(), settings)
+    to = cut.end() + count_flank(cut.after, settings)
     for at in from..to { (is_lit[at], is_tried[at]) = (true, true) }
   }
 
   Humps { is_lit, is_rising }
 }
 
-// Counts the heights on end that reach a level, from the first if `direction` is 1 or else the
-// last.
-fn count_over(heights: [F64], level: F64, direction: Int) -> Size {
-  if direction > 0 {
-    return heights.find_where(height => height < level) else heights.size
-  }
+// The rows around a top that reach some share of its height, and the heights on each side of them.
+data Cut {
+  first: Size,
+  level: F64,
+  heights: [F64],
+  // The top's position among those.
+  top: Size,
+  before: [F64],
+  after: [F64],
+}
 
-  heights.size - 1 - (heights.find_last_where(height => height < level) else -1)
+// The continuum is measured over twice a hump's width on each side, or at least this many rows.
+const min_side_rows = 8
+
+fn Cut.across(heights: [F64], top: Size, share: F64, settings: Settings) -> Cut {
+  level = share * heights[top]
+  first = (heights[..top].find_last_where(height => height < level) else -1) + 1
+  end = top + count_over(heights[top..], level)
+  side_rows = max(min(2 * (end - first), settings.lull_rows()), min_side_rows)
+  Cut {
+    first,
+    level,
+    heights: heights[first..end],
+    top: top - first,
+    before: heights[..first].last_items(side_rows),
+    after: heights[end..].first_items(side_rows),
+  }
+}
+
+fn Cut.end(self) -> Size { @first + @heights.size }
+
+fn count_over(heights: [F64], level: F64) -> Size {
+  heights.find_where(height => height < level) else heights.size
+}
+
+// A hump is this much more than the threshold above a continuum, so that noise makes none.
+const spare_height = 2.0
+
+// The noise in a continuum's level. A side that's under this has none.
+const dark_height = 1.0
+
+// Its height without the highest few readings, which noise has raised.
+fn Cut.body(self) -> F64 { @heights.sorted()[@heights.size - 1 - @heights.size / 8] }
+
+fn Cut.is_above(self, glow: F64, settings: Settings) -> Bool {
+  @heights.size < settings.steady_rows
+    and @level >= glow + dark_height
+    and @body() >= max(2.0 * (glow + dark_height), glow + spare_height + settings.threshold)
+}
+
+fn Cut.is_above_glow(self, settings: Settings) -> Bool {
+  glow = glow_in(@before)
+  @heights.size > instant_rows and glow > dark_height and @is_above(glow, settings)
+}
+
+fn Cut.is_hump(self, settings: Settings) -> Bool {
+  if not @falls_soon(settings) { return false }
+
+  // A flank is cut lower than its top was, and mustn't be cut in the continuum's own noise.
+  glow = max(glow_in(@before), glow_in(@after))
+  @is_above(glow, settings) and (not @is_flank() or @level >= foot_over(glow, settings))
+}
+
+fn Cut.is_flank(self) -> Bool { @heights.any(height => height > @heights[@top]) }
+
+// If a continuum only comes on after a burst's top, the burst need never fall below half.
+const edge_share = 0.7
+
+// The rows may miss a burst's very top. So this ratio will do, if the continuum is seen to come on.
+const least_ratio = 1.8
+
+// Says whether it's dark on one side, and twice as high as the other.
+fn Cut.is_hump_at_edge(self, settings: Settings) -> Bool {
+  if not @falls_soon(settings) or @is_flank() { return false }
+  (earlier, later) = (glow_in(@before), glow_in(@after))
+  glow = max(earlier, later)
+  comes_on = stats.steps(@heights[@top..] + @after)
+    .any(step => step > max(settings.threshold + spare_height, waver_share * glow))
+  min(earlier, later) < max(dark_height, waver_share * glow)
+    and @heights.size < settings.steady_rows
+    and @level >= glow + dark_height
+    and @body() >= glow + settings.threshold
+    and @body() > glow * if comes_on { least_ratio } else { 2.0 }
+}
+
+// Says whether it's more than the start of a continuum that fades. That takes longer than a lull to
+// halve, going by the lower half of its decay.
+fn Cut.falls_soon(self, settings: Settings) -> Bool {
+  middle = (@heights[@top] + @level) / 2.0
+  not @after.is_empty()
+    and F64(@heights[@top..].count(height => height < middle))
+      <= F64(settings.lull_rows()) * (middle / @level).log2()
 }
 
 // The lower quartile, which a hump's own flank or the next burst of a group hardly moves.
-fn level_of(side: [F64]) -> F64 { side.sorted().get(side.size / 4) else 0.0 }
+fn glow_in(side: [F64]) -> F64 { side.sorted().get(side.size / 4) else 0.0 }
 
 // A continuum may waver by this share of its height.
-const waver_share = 0.25
+pub const waver_share = 0.25
 
 // Returns the height at which a hump sinks into a continuum.
-fn foot_of(level: F64, settings: Settings) -> F64 {
-  level + max(settings.threshold, waver_share * level)
+fn foot_over(glow: F64, settings: Settings) -> F64 {
+  glow + max(settings.threshold, waver_share * glow)
 }
 
-// A burst falls from three quarters of its height to half in one part of `steady_rows` in this
-// many.
-const fading_ratio = 6
-
-// Says whether a top is only the start of a continuum that fades. `heights` run from it to half.
-fn is_fading(heights: [F64], settings: Settings) -> Bool {
-  heights.count(height => height < 0.75 * heights[0]) * fading_ratio > settings.steady_rows
+// Counts the heights on one side of a cut that are still the hump's. They run away from it.
+fn count_flank(side: [F64], settings: Settings) -> Size {
+  if side.is_empty() { 0 } else { count_over(side, foot_over(median(side), settings)) }
 }

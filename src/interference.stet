@@ -110,10 +110,11 @@ pub spec fn is_hidden_from(piece: Ridge, channel: Int, is_masked: [Bool], onsets
 }
 
 // Says whether a piece of a ridge ends beside a hidden channel, so that it may have gone on unseen.
-pub fn runs_into(piece: Ridge, onsets: [Onset], settings: Settings) -> Bool {
+// Where it was clear of a continuum, it would have been seen.
+pub fn runs_into(piece: Ridge, onsets: [Onset], is_clear: [Bool], settings: Settings) -> Bool {
   (end, steps) = (piece.area.last_row, Int(settings.gap_channels) + 1)
   piece.spans.any(span => {
-    span.row == end and onsets.any(onset => {
+    span.row == end and not is_clear[span.first..span.last + 1].has(true) and onsets.any(onset => {
       onset.row <= end and span.first - steps <= onset.channel <= span.last + steps
     })
   })
@@ -175,6 +176,11 @@ pub fn retrace(
     }
 
     pieces.append(tracer.advance(row, clear_parts(in_row, is_hidden), is_hidden))
+  }
+
+  // The ridge may have gone on with nothing but a continuum in it.
+  if whole.spans.all(span => span.row < whole.area.last_row) {
+    pieces.append(tracer.advance(whole.area.last_row, [], is_hidden))
   }
 
   pieces + tracer.finish(whole.ending, is_hidden)

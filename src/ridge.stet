@@ -44,7 +44,7 @@ pub type Ending =
 pub type Ridge {
   // These are in no particular order.
   pub readonly spans: List<Span>,
-  // The smallest area that holds the spans.
+  // The smallest area that holds the spans, and any that were taken out.
   pub readonly area: Area,
   pub ending: Ending = :faded,
   // The spans that were still lit when it, or a ridge that it took in, was found to stand still.
@@ -70,6 +70,30 @@ pub spec fn Ridge.lit_channel_count(self) -> Int {
 }
 
 pub fn Ridge.ended(take self, ending: Ending) -> Ridge { Ridge { ..self, ending } }
+
+pub spec fn Span.is_part_of(self, spans: [Span]) -> Bool {
+  any own in spans {
+    own.row == @row and own.first <= @first and @last <= own.last
+  }
+}
+
+pub spec fn Ridge.is_part_of(self, whole: Ridge) -> Bool {
+  @area == whole.area and every span in @spans { span.is_part_of(whole.spans) }
+}
+
+// Returns it with just the readings that pass a test, which takes a row and a channel.
+pub fn Ridge.keeping(self, is_kept: fn(Size, Size) -> Bool) -> Ridge {
+  claim result.is_part_of(self)
+
+  var spans = List<Span>()
+  for span in @spans {
+    spans.append(
+      spans_where(span.row, span.first, span.last, channel => is_kept(span.row, channel))
+    )
+  }
+
+  Ridge { spans, area: @area, ending: @ending, standing: @standing }
+}
 
 // Notes that whatever it lit in its last few rows has stood still.
 pub fn Ridge.mark_standing(edit self, gap_rows: Int) {

@@ -13,6 +13,8 @@ pub data Spell { channel: Size, first_row: Size, last_row: Size } where first_ro
 
 pub fn Spell.length(self) -> Int { @last_row - @first_row + 1 }
 
+pub fn Spell.has(self, row: Int) -> Bool { @first_row <= row <= @last_row }
+
 fn Spell.rows_shared_with(self, other: Spell) -> Int {
   min(@last_row, other.last_row) - max(@first_row, other.first_row) + 1
 }

@@ -157,10 +157,12 @@ test "what a burst had finished with is reported, whatever covers it afterward" 
     .filled_by(40, step => 4 + step)
     .filter(channel => scene.last_row(channel) + 4 < row and not scene.band().has(channel))
   last = passed[passed.size - 1]
+
+  // The burst adds 20, so more of it may be seen above a smaller jump.
   expect scene.bursts_in(sky).any(burst => {
     burst.area.has(first_row, 4)
       and burst.area.has(scene.last_row(last), last)
-      and burst.area.last_row < row
+      and burst.area.last_row <= if gain < 30 { scene.last_row() } else { row - 1 }
   })
 }
 

@@ -1,0 +1,213 @@
+// Takes continua out of a ridge, and leaves whatever stands clear of them.
+//
+// A continuum that has only just come on isn't in the background yet, so it's traced like anything
+// else. A burst in its channels is then lost in one broad ridge.
+
+import ./area { Area }
+import ./crackles { CrackleFilter }
+import ./hump { Humps }
+import ./interference { Onset }
+import ./ridge { Ridge }
+import ./settings { Settings }
+import ./spark
+import ./steady { Light, Spell }
+import ./sweep { instant_rows }
+
+// A ridge as it would be without its continua.
+pub data View {
+  ridge: Ridge,
+  // For each channel, whether something stands clear of a continuum there.
+  is_clear: List<Bool>,
+  // For each channel that has a continuum, whether something was seen before that, or clear of it.
+  is_seen: List<Bool>,
+  // Something is above a continuum in the last rows, and may yet turn out to be a burst.
+  is_rising: Bool,
+}
+
+// The view of a ridge that has no continuum.
+pub fn View.plain(ridge: Ridge, channel_count: Size) -> View {
+  nowhere = List.filled(channel_count, false)
+  View { ridge, is_clear: nowhere, is_seen: nowhere, is_rising: false }
+}
+
+// Says whether what stood still in a channel hides it. It doesn't hide all of its rows if something
+// was seen there first.
+pub fn View.is_hidden_by(self, onset: Onset) -> Bool {
+  not @is_clear[onset.channel] and not (onset.row == 0 and @is_seen[onset.channel])
+}
+
+// A spell, with its channel's humps in all of the rows that were looked at, and its own heights
+// outside those.
+data Glow { spell: Spell, humps: Humps, rest: List<F64> }
+
+fn Glow.of(
+  spell: Spell,
+  around: Area,
+  height_at: fn(Size, Size) -> F64,
+  settings: Settings,
+) -> Glow {
+  heights =
+    List.filled_by(around.row_count(), at => height_at(around.first_row + at, spell.channel))
+  humps = hump.find(heights, settings)
+  rest = List
+    .filled_by(spell.length(), at => spell.first_row - around.first_row + at)
+    .filter_map(at => if humps.is_lit[at] { none } else { heights[at] })
+  Glow { spell, humps, rest }
+}
+
+fn Glow.hump_rows(self) -> Int { @spell.length() - @rest.size }
+
+fn Glow.is_mostly_hump(self) -> Bool { @hump_rows() > @rest.size }
+
+// Returns none if a ridge has no continuum. `around` has its area, and some rows on each side.
+// `height_at` takes a row and a channel, and says how many standard deviations that reading is
+// above the background.
+pub fn see_through(
+  whole: Ridge,
+  is_still: Bool,
+  around: Area,
+  height_at: fn(Size, Size) -> F64,
+  is_masked: [Bool],
+  downward: Int,
+  settings: Settings,
+) -> View? {
+  claim if result is some(view) { view.ridge.is_part_of(whole) }
+
+  if whole.area.row_count() < settings.lull_rows() { return none }
+
+  // A glow that's still on may not have had its time yet, as at the end of a slow front.
+  var glows = List<Glow>()
+  for light in steady.find(around, settings.lull_rows(), height_at, is_masked, settings) {
+    if not light.is_wide { continue }
+    own = light.spells.map(spell => Glow.of(spell, around, height_at, settings))
+    has_stood = is_still and light.spells.any(spell => spell.last_row >= whole.area.last_row)
+    if not is_continuum(own, has_stood, settings) { continue }
+    glows.append(own)
+    glows.append(fringe_of(light, around, height_at, settings))
+  }
+
+  if glows.is_empty() { return none }
+  is_lit = light_left(around, glows, height_at, is_masked, downward, settings)
+  View {
+    ridge: whole.keeping((row, channel) => is_lit[row - around.first_row][channel]),
+    is_clear: seen_in(glows, is_lit, around, settings, (spell, row) => spell.has(row)),
+    is_seen: seen_in(glows, is_lit, around, settings, (spell, row) => row <= spell.last_row),
+    is_rising: glows.any(glow => glow.humps.is_rising),
+  }
+}
+
+// A slow, broad burst glows for as long as a continuum. But it's mostly one hump, or else it swells
+// and shrinks with nothing on top.
+fn is_continuum(glows: [Glow], has_stood: Bool, settings: Settings) -> Bool {
+  if glows.count(glow => glow.is_mostly_hump()) * 2 > glows.size { return false }
+  if has_stood { return true }
+
+  // A ridge in a faint glow may break up before that has stood still.
+  lasting = glows.filter(glow => glow.spell.length() >= settings.steady_rows)
+  carrying = glows.count(glow => {
+    glow.hump_rows() > instant_rows
+      and glow.hump_rows() * 2 < glow.rest.size
+      and (glow.spell.length() >= settings.steady_rows or is_faint(glow.rest, settings))
+  })
+
+  carrying >= settings.min_channels
+    or lasting.count(glow => not glow.is_mostly_hump() and is_even(glow.rest, settings)) * 2
+      > glows.size
+}
+
+// Returns the glows that are too faint to have whole spells, in or beside a continuum. Their
+// flicker would look like transmitters. Each gets the rows of the longest spell that's near it.
+fn fringe_of(
+  light: Light,
+  around: Area,
+  height_at: fn(Size, Size) -> F64,
+  settings: Settings,
+) -> List<Glow> {
+  var glows = List<Glow>()
+  for channel in around.first_channel..=around.last_channel {
+    near = light.spells.min_by(spell => {
+      ((spell.channel - channel).abs() / settings.min_channels, -spell.length())
+    }) else panic("a light has a spell")
+
+    heights = List.filled_by(near.length(), at => height_at(near.first_row + at, channel))
+    if is_faint(heights, settings) {
+      glows.push(Glow.of(Spell { ..near, channel }, around, height_at, settings))
+    }
+  }
+
+  glows
+}
+
+// Says whether three in four of some heights are over the background, and most aren't bright.
+fn is_faint(heights: [F64], settings: Settings) -> Bool {
+  heights.count(height => height > 0.0) * 4 > heights.size * 3
+    and heights.count(height => height > settings.threshold) * 2 < heights.size
+}
+
+// Says whether the middle half of some heights are as close as noise and wavering leave them.
+fn is_even(heights: [F64], settings: Settings) -> Bool {
+  sorted = heights.sorted()
+  (low, high) = (sorted[sorted.size / 4], sorted[sorted.size * 3 / 4])
+  high - low <= max(settings.threshold / 2.0, hump.waver_share * low)
+}
+
+// Says which readings are still bright, for each of the rows. The crackle filter couldn't see into
+// a continuum, so they go through one again.
+fn light_left(
+  around: Area,
+  glows: [Glow],
+  height_at: fn(Size, Size) -> F64,
+  is_masked: [Bool],
+  downward: Int,
+  settings: Settings,
+) -> List<List<Bool>> {
+  var filter = CrackleFilter.new(downward, settings), rows = List<List<Bool>>()
+  for row in around.first_row..=around.last_row {
+    heights = List.filled_by(is_masked.size, channel => height_at(row, channel))
+    var is_bright = heights.map(height => height > settings.threshold)
+    for glow in glows {
+      if glow.spell.has(row) {
+        is_bright[glow.spell.channel] = glow.humps.is_lit[row - around.first_row]
+      }
+    }
+
+    filter.push(is_bright, heights)
+    if row - around.first_row >= settings.spark_rows() + spark.margin_rows {
+      rows.push(filter.pop(is_masked))
+    }
+  }
+
+  while rows.size < around.row_count() { rows.push(filter.pop(is_masked)) }
+  rows
+}
+
+// Says which channels of some glows have a hump left that's more than a speck, in the rows that
+// pass a test. `is_lit` has the rows of `around`.
+fn seen_in(
+  glows: [Glow],
+  is_lit: [List<Bool>],
+  around: Area,
+  settings: Settings,
+  is_wanted: fn(Spell, Size) -> Bool,
+) -> List<Bool> {
+  var is_seen = List.filled(is_lit[0].size, false)
+  for glow in glows {
+    channel = glow.spell.channel
+    for at, row in is_lit {
+      if not (glow.humps.is_lit[at] and row[channel]) { continue }
+      if not is_wanted(glow.spell, around.first_row + at) { continue }
+      is_wide = row.get(channel - 1) == true or row.get(channel + 1) == true
+      lit_rows = is_lit[at..].first_items(instant_rows + 1).count(later => later[channel])
+      if is_wide or lit_rows > instant_rows { is_seen[channel] = true }
+    }
+  }
+
+  // Noise can hide a hump in a channel or two.
+  seen = around.channels_where(is_seen)
+  for at in 1..seen.size {
+    if seen[at] - seen[at - 1] - 1 > settings.gap_channels { continue }
+    for channel in seen[at - 1]..seen[at] { is_seen[channel] = true }
+  }
+
+  is_seen
+}

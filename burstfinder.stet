@@ -203,7 +203,10 @@ fn Finder.trace_waiting(edit self, has_ended: Bool) -> List<Ridge> {
       is_lit[channel] and @background.is_bright(readings[channel], channel)
     })
 
-    ended.append(@tracer.advance(row, spans, @mask.is_masked))
+    downward = @tracer.downward
+    ended.append(@tracer.advance(row, spans, @mask.is_masked, still => {
+      view_of(still, true, @history, @background, @mask, downward).is_busy(@settings)
+    }))
   }
 
   ended
@@ -222,7 +225,8 @@ fn Finder.report(edit self, ridges: [Ridge]) -> List<Burst> {
   var bursts = List<Burst>()
   for whole in ridges {
     if not sweep.is_large_enough(whole, @settings) { continue }
-    view = @view_of(whole)
+    is_still = not whole.standing.is_empty()
+    view = view_of(whole, is_still, @history, @background, @mask, @tracer.downward)
     is_masked = @masked_for(view.ridge)
     onsets = interference
       .find_onsets(whole, (row, channel) => @height_at(row, channel), @settings)
@@ -233,24 +237,33 @@ fn Finder.report(edit self, ridges: [Ridge]) -> List<Burst> {
       @background.leave_out(burst.area)
       bursts.push(burst)
     }
+
+    @background.expect_fading(view.channels)
   }
 
   bursts
 }
 
-// Returns a ridge without its continua, if it has any.
-fn Finder.view_of(self, whole: Ridge) -> View {
+// Returns a ridge without its continua. It takes the finder's parts, since the tracer calls it too.
+fn view_of(
+  whole: Ridge,
+  is_still: Bool,
+  history: History,
+  background: Background,
+  mask: Mask,
+  downward: Int,
+) -> View {
   claim result.ridge.is_part_of(whole)
 
   continuum.see_through(
     whole,
-    not whole.standing.is_empty(),
-    @history.around(whole.area, @settings.steady_rows),
-    (row, channel) => @height_at(row, channel),
-    @mask.is_masked,
-    @tracer.downward,
-    @settings,
-  ) else View.plain(whole, @frequencies.size)
+    is_still,
+    history.around(whole.area, background.settings.steady_rows),
+    (row, channel) => background.height_of(history.row(row)[channel], channel),
+    mask.is_masked,
+    downward,
+    background.settings,
+  ) else View.plain(whole, history.channel_count)
 }
 
 // The channels that were masked since a ridge's lead-in began, and any new transmitters in it.

@@ -19,6 +19,8 @@ pub type Background {
   // The row that's to be learned next.
   pub readonly next_row: Size = 0,
   next_estimate_row: Size,
+  // For each channel, whether a continuum has been found in it.
+  has_glowed: List<Bool>,
   // The bursts whose rows haven't all gone by.
   bursts_ahead: List<Area> = [],
   // Every burst that was ever named.
@@ -33,7 +35,13 @@ pub fn Background.new(channel_count: Size, settings: Settings) -> Background {
     settings,
     quiet: List.filled(channel_count, Deque<F32>()),
     next_estimate_row: settings.background_rows,
+    has_glowed: List.filled(channel_count, false),
   }
+}
+
+// Notes that some channels have a continuum, which will fade or end some time after it's learned.
+pub fn Background.expect_fading(edit self, channels: [Size]) {
+  for channel in channels { @has_glowed[channel] = true }
 }
 
 // Keeps a burst's readings out of the background. None of its rows may have been learned yet.
@@ -86,12 +94,34 @@ pub fn Background.update_estimates(edit self) -> Bool {
 
   if @next_row < @next_estimate_row { return false }
   @next_estimate_row = @next_row + @settings.background_rows / estimates_per_window
-  @estimates = @quiet.map(readings => {
-    found = stats.estimate(readings.map(reading => F64(reading)))
-    Estimate { ..found, noise: max(found.noise, @settings.min_noise) }
+  @estimates = List.filled_by(@quiet.size, channel => {
+    readings = @quiet[channel].map(reading => F64(reading))
+    faded = if @has_glowed[channel] { estimate_if_fading(readings, @settings) } else { none }
+    faded else estimate_of(readings, @settings)
   })
 
   true
+}
+
+fn estimate_of(readings: [F64], settings: Settings) -> Estimate {
+  found = stats.estimate(readings)
+  Estimate { ..found, noise: max(found.noise, settings.min_noise) }
+}
+
+// If some readings have been falling, this returns the estimate from just the latest of them. That
+// from all of them would take the fall for noise, and hide a burst.
+fn estimate_if_fading(readings: [F64], settings: Settings) -> Estimate? {
+  count = readings.size / estimates_per_window
+  parts = List.filled_by(estimates_per_window, at => {
+    estimate_of(readings[..readings.size - at * count].last_items(count), settings)
+  })
+
+  // The parts run from the latest to the oldest.
+  latest = parts[0]
+  rises = stats.steps(parts.map(part => part.level))
+  has_fallen =
+    rises.all(rise => rise > -latest.noise) and rises.sum() > settings.threshold * latest.noise
+  if has_fallen { latest } else { none }
 }
 
 // This is far below any difference between two readings, so a height is finite even with no noise.

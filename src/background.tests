@@ -46,3 +46,10 @@ test "readings inside a burst aren't learned, and those beside and after it are"
   expect background.quiet[0].into_list().last_items(3) == [10.0, 11.0, 12.0]
   expect background.bursts_ahead.is_empty()
 }
+
+test "where there's been a continuum, a fall isn't taken for noise" {
+  var background = two_channels()
+  background.expect_fading([1])
+  for level in [F32(40), 30, 20, 10] { background.watch([level, level], 2) }
+  expect background.find_bright([30.0, 30.0]) == [false, true]
+}

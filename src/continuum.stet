@@ -7,15 +7,20 @@ import ./area { Area }
 import ./crackles { CrackleFilter }
 import ./hump { Humps }
 import ./interference { Onset }
+import ./passage
 import ./ridge { Ridge }
 import ./settings { Settings }
 import ./spark
+import ./stats
 import ./steady { Light, Spell }
 import ./sweep { instant_rows }
+import ./tracer
 
 // A ridge as it would be without its continua.
 pub data View {
   ridge: Ridge,
+  // The channels that have one.
+  channels: List<Size>,
   // For each channel, whether something stands clear of a continuum there.
   is_clear: List<Bool>,
   // For each channel that has a continuum, whether something was seen before that, or clear of it.
@@ -27,13 +32,24 @@ pub data View {
 // The view of a ridge that has no continuum.
 pub fn View.plain(ridge: Ridge, channel_count: Size) -> View {
   nowhere = List.filled(channel_count, false)
-  View { ridge, is_clear: nowhere, is_seen: nowhere, is_rising: false }
+  View { ridge, channels: [], is_clear: nowhere, is_seen: nowhere, is_rising: false }
 }
 
-// Says whether what stood still in a channel hides it. It doesn't hide all of its rows if something
-// was seen there first.
+// Says whether what stood still in a channel hides it. One in which something was seen is only
+// hidden from a later row on, and only if nothing stands clear of the continuum anywhere.
 pub fn View.is_hidden_by(self, onset: Onset) -> Bool {
-  not @is_clear[onset.channel] and not (onset.row == 0 and @is_seen[onset.channel])
+  is_waived = onset.row == 0 or @is_clear.has(true)
+  not (is_waived and @is_seen[onset.channel])
+}
+
+// Says whether a burst is still going on above a continuum, or may be behind a mask.
+pub fn View.is_busy(self, settings: Settings) -> Bool {
+  @is_rising or passage.by_channel(@ridge, settings.gap_rows).join([]).any(each => {
+    wait = min(tracer.hiding_ratio * each.length(), settings.steady_rows)
+    @is_clear[each.channel]
+      and each.bright_rows > instant_rows
+      and @ridge.area.last_row - each.last_row < max(wait, settings.lull_rows())
+  })
 }
 
 // A spell, with its channel's humps in all of the rows that were looked at, and its own heights
@@ -90,6 +106,7 @@ pub fn see_through(
   is_lit = light_left(around, glows, height_at, is_masked, downward, settings)
   View {
     ridge: whole.keeping((row, channel) => is_lit[row - around.first_row][channel]),
+    channels: glows.map(glow => glow.spell.channel),
     is_clear: seen_in(glows, is_lit, around, settings, (spell, row) => spell.has(row)),
     is_seen: seen_in(glows, is_lit, around, settings, (spell, row) => row <= spell.last_row),
     is_rising: glows.any(glow => glow.humps.is_rising),
@@ -115,8 +132,8 @@ fn is_continuum(glows: [Glow], has_stood: Bool, settings: Settings) -> Bool {
       > glows.size
 }
 
-// Returns the glows that are too faint to have whole spells, in or beside a continuum. Their
-// flicker would look like transmitters. Each gets the rows of the longest spell that's near it.
+// Returns the glows in or beside a continuum that are just too faint or too brief for whole spells.
+// They would look like transmitters. Each gets the rows of the longest spell that's near it.
 fn fringe_of(
   light: Light,
   around: Area,
@@ -130,7 +147,9 @@ fn fringe_of(
     }) else panic("a light has a spell")
 
     heights = List.filled_by(near.length(), at => height_at(near.first_row + at, channel))
-    if is_faint(heights, settings) {
+    is_missed = not light.spells.any(spell => spell.channel == channel)
+    if is_faint(heights, settings)
+        or (is_missed and is_glowing(heights) and is_even(heights, settings)) {
       glows.push(Glow.of(Spell { ..near, channel }, around, height_at, settings))
     }
   }
@@ -138,10 +157,13 @@ fn fringe_of(
   glows
 }
 
-// Says whether three in four of some heights are over the background, and most aren't bright.
-fn is_faint(heights: [F64], settings: Settings) -> Bool {
+// Says whether three in four of some heights are over the background.
+fn is_glowing(heights: [F64]) -> Bool {
   heights.count(height => height > 0.0) * 4 > heights.size * 3
-    and heights.count(height => height > settings.threshold) * 2 < heights.size
+}
+
+fn is_faint(heights: [F64], settings: Settings) -> Bool {
+  is_glowing(heights) and heights.count(height => height > settings.threshold) * 2 < heights.size
 }
 
 // Says whether the middle half of some heights are as close as noise and wavering leave them.
@@ -171,6 +193,16 @@ fn light_left(
       }
     }
 
+    strays = glows.filter_map(glow => {
+      channel = glow.spell.channel
+      if glow.spell.has(row) and is_stray(channel, is_bright, heights, settings) {
+        channel
+      } else {
+        none
+      }
+    })
+
+    for channel in strays { is_bright[channel] = false }
     filter.push(is_bright, heights)
     if row - around.first_row >= settings.spark_rows() + spark.margin_rows {
       rows.push(filter.pop(is_masked))
@@ -179,6 +211,18 @@ fn light_left(
 
   while rows.size < around.row_count() { rows.push(filter.pop(is_masked)) }
   rows
+}
+
+// A reading is compared with this many channels on each side.
+const neighbors = 3
+
+// Says whether a reading was taken for a hump, though most of those beside it are as high and
+// weren't.
+fn is_stray(channel: Size, is_lit: [Bool], heights: [F64], settings: Settings) -> Bool {
+  (first, end) = (max(channel - neighbors, 0), min(channel + neighbors + 1, heights.size))
+  is_lit[channel]
+    and is_lit[first..end].count(lit => lit) * 2 < end - first
+    and heights[channel] < hump.foot_over(stats.median(heights[first..end]), settings)
 }
 
 // Says which channels of some glows have a hump left that's more than a speck, in the rows that
@@ -196,7 +240,7 @@ fn seen_in(
     for at, row in is_lit {
       if not (glow.humps.is_lit[at] and row[channel]) { continue }
       if not is_wanted(glow.spell, around.first_row + at) { continue }
-      is_wide = row.get(channel - 1) == true or row.get(channel + 1) == true
+      is_wide = row[max(channel - 2, 0)..min(channel + 3, row.size)].count(lit => lit) > 2
       lit_rows = is_lit[at..].first_items(instant_rows + 1).count(later => later[channel])
       if is_wide or lit_rows > instant_rows { is_seen[channel] = true }
     }

@@ -50,6 +50,9 @@ data Cut {
   top: Size,
   before: [F64],
   after: [F64],
+  // These go further, to get past the other bursts of a group.
+  far_before: [F64],
+  far_after: [F64],
 }
 
 // The continuum is measured over twice a hump's width on each side, or at least this many rows.
@@ -59,7 +62,8 @@ fn Cut.across(heights: [F64], top: Size, share: F64, settings: Settings) -> Cut 
   level = share * heights[top]
   first = (heights[..top].find_last_where(height => height < level) else -1) + 1
   end = top + count_over(heights[top..], level)
-  side_rows = max(min(2 * (end - first), settings.lull_rows()), min_side_rows)
+  far_rows = max(settings.lull_rows(), min_side_rows)
+  side_rows = (2 * (end - first)).clamp(min_side_rows, far_rows)
   Cut {
     first,
     level,
@@ -67,6 +71,8 @@ fn Cut.across(heights: [F64], top: Size, share: F64, settings: Settings) -> Cut 
     top: top - first,
     before: heights[..first].last_items(side_rows),
     after: heights[end..].first_items(side_rows),
+    far_before: heights[..first].last_items(far_rows),
+    far_after: heights[end..].first_items(far_rows),
   }
 }
 
@@ -100,16 +106,17 @@ fn Cut.is_hump(self, settings: Settings) -> Bool {
   if not @falls_soon(settings) { return false }
 
   // A flank is cut lower than its top was, and mustn't be cut in the continuum's own noise.
-  glow = max(glow_in(@before), glow_in(@after))
+  glow = max(glow_in(@far_before), glow_in(@far_after))
   @is_above(glow, settings) and (not @is_flank() or @level >= foot_over(glow, settings))
 }
 
 fn Cut.is_flank(self) -> Bool { @heights.any(height => height > @heights[@top]) }
 
-// If a continuum only comes on after a burst's top, the burst need never fall below half.
+// If a continuum begins after a burst's top, or ends before it, the burst need never fall below
+// half.
 const edge_share = 0.7
 
-// The rows may miss a burst's very top. So this ratio will do, if the continuum is seen to come on.
+// The rows may miss a burst's very top. So this ratio will do, if the continuum's edge is seen.
 const least_ratio = 1.8
 
 // Says whether it's dark on one side, and twice as high as the other.
@@ -117,13 +124,17 @@ fn Cut.is_hump_at_edge(self, settings: Settings) -> Bool {
   if not @falls_soon(settings) or @is_flank() { return false }
   (earlier, later) = (glow_in(@before), glow_in(@after))
   glow = max(earlier, later)
-  comes_on = stats.steps(@heights[@top..] + @after)
-    .any(step => step > max(settings.threshold + spare_height, waver_share * glow))
+
+  // Away from its top a burst only falls, so a rise there is the continuum's edge.
+  least_step = max(settings.threshold + spare_height, waver_share * glow)
+  has_edge = [(@before + @heights[..@top + 1]).reversed(), @heights[@top..] + @after].any(
+    flank => stats.steps(flank).any(step => step > least_step)
+  )
   min(earlier, later) < max(dark_height, waver_share * glow)
     and @heights.size < settings.steady_rows
     and @level >= glow + dark_height
     and @body() >= glow + settings.threshold
-    and @body() > glow * if comes_on { least_ratio } else { 2.0 }
+    and @body() > glow * if has_edge { least_ratio } else { 2.0 }
 }
 
 // Says whether it's more than the start of a continuum that fades. That takes longer than a lull to
@@ -142,7 +153,7 @@ fn glow_in(side: [F64]) -> F64 { side.sorted().get(side.size / 4) else 0.0 }
 pub const waver_share = 0.25
 
 // Returns the height at which a hump sinks into a continuum.
-fn foot_over(glow: F64, settings: Settings) -> F64 {
+pub fn foot_over(glow: F64, settings: Settings) -> F64 {
   glow + max(settings.threshold, waver_share * glow)
 }
 

@@ -175,12 +175,12 @@ pub fn retrace(
       begun += 1
     }
 
-    pieces.append(tracer.advance(row, clear_parts(in_row, is_hidden), is_hidden))
+    pieces.append(tracer.advance(row, clear_parts(in_row, is_hidden), is_hidden, _ => false))
   }
 
   // The ridge may have gone on with nothing but a continuum in it.
   if whole.spans.all(span => span.row < whole.area.last_row) {
-    pieces.append(tracer.advance(whole.area.last_row, [], is_hidden))
+    pieces.append(tracer.advance(whole.area.last_row, [], is_hidden, _ => false))
   }
 
   pieces + tracer.finish(whole.ending, is_hidden)

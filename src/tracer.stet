@@ -5,6 +5,7 @@
 // come.
 
 import graph { UnionFind }
+import ./area { Area }
 import ./crossing { Crossing, best_fit }
 import ./passage { Passage }
 import ./ridge { Ending, Ridge, Span, step_from }
@@ -32,8 +33,25 @@ fn Trail.absorb(edit self, take other: Trail) {
 const width_per_move = 8
 
 // Returns why a trail ends at this row, or none if it goes on.
-fn Trail.close_row(edit self, row: Size, is_masked: [Bool], settings: Settings) -> Ending? {
+fn Trail.close_row(
+  edit self,
+  row: Size,
+  is_masked: [Bool],
+  is_busy: fn(Ridge) -> Bool,
+  settings: Settings,
+) -> Ending? {
   @reaches.retain(reach => reach.last_row > row)
+  if @reaches.is_empty() and @may_come_out(row, is_masked, is_busy, settings) {
+    Area { first_channel, last_channel, .. } = @ridge.area
+    @reaches.push(Reach {
+      first: first_channel,
+      last: last_channel,
+      last_row: row + settings.steady_rows,
+    })
+
+    @checkpoint = none
+  }
+
   first = @reaches.map(reach => reach.first).min() else return :faded
   last = @reaches.map(reach => reach.last).max() else return :faded
   if row - @ridge.area.first_row + 1 >= settings.max_burst_rows { return :cut_short }
@@ -48,12 +66,28 @@ fn Trail.close_row(edit self, row: Size, is_masked: [Bool], settings: Settings) 
 
     // A ridge that was usually elsewhere is only back in place by chance.
     is_still = is_in_place and before.rows_in_place >= before.rows_away
-    if is_still and not @is_advancing(settings) { return :stood_still }
+    if is_still and not @is_advancing(settings) and not is_busy(@ridge) { return :stood_still }
   }
 
   width = last - first - is_masked[first..last].count(masked => masked)
   @checkpoint = Checkpoint { reach: Span { row, first, last }, width }
   none
+}
+
+// Says whether a continuum has just ended, while a burst in it may be behind a mask. The burst's
+// way in was lost in the continuum, so nothing else would wait for it.
+fn Trail.may_come_out(
+  self,
+  row: Size,
+  is_masked: [Bool],
+  is_busy: fn(Ridge) -> Bool,
+  settings: Settings,
+) -> Bool {
+  area = @ridge.area
+  area.row_count() >= settings.steady_rows
+    and row - area.last_row == Int(settings.gap_rows) + 1
+    and is_masked[area.first_channel..area.last_channel].has(true)
+    and is_busy(@ridge)
 }
 
 // Says whether a ridge has lately moved on to some channel. Its outer edges don't show that if
@@ -67,7 +101,7 @@ fn Trail.is_advancing(self, settings: Settings) -> Bool {
 
 // A burst may be behind a transmitter for this many times as long as it lit the channel beside it.
 // Learning waits meanwhile, so that's limited to twice `steady_rows`.
-const hiding_ratio = 6
+pub const hiding_ratio = 6
 
 fn Trail.is_recent(self, passage: Passage, settings: Settings) -> Bool {
   if passage.length() >= settings.steady_rows { return false }
@@ -155,8 +189,15 @@ pub fn Tracer.settle(edit self, next_row: Size) -> Size {
   oldest
 }
 
-// Takes one row's spans, in order of channel, and returns the ridges that have now ended.
-pub fn Tracer.advance(edit self, row: Size, spans: [Span], is_masked: [Bool]) -> List<Ridge> {
+// Takes one row's spans, in order of channel, and returns the ridges that have now ended. A ridge
+// that stands still is kept while `is_busy` says that a burst is going on inside it.
+pub fn Tracer.advance(
+  edit self,
+  row: Size,
+  spans: [Span],
+  is_masked: [Bool],
+  is_busy: fn(Ridge) -> Bool,
+) -> List<Ridge> {
   proved require every span in spans { span.row >= @first_row }
   claim @first_row == old @first_row and @given == old @given + spans
   claim @has_room_for(row + 1)
@@ -196,7 +237,7 @@ pub fn Tracer.advance(edit self, row: Size, spans: [Span], is_masked: [Bool]) ->
     if take group is some(trail) { trails.push(trail) }
   }
 
-  ended = @hold(@keep_open(trails, row, is_masked), is_masked)
+  ended = @hold(@keep_open(trails, row, is_masked, is_busy), is_masked)
   ended + @release(row, is_masked.size)
 }
 
@@ -316,6 +357,7 @@ fn Tracer.keep_open(
   take trails: List<Trail>,
   row: Size,
   is_masked: [Bool],
+  is_busy: fn(Ridge) -> Bool,
 ) -> List<Ridge> {
   proved require every trail in trails { @may_return(trail.ridge) }
   claim every ridge in result { @may_return(ridge) }
@@ -323,7 +365,7 @@ fn Tracer.keep_open(
   var ended = List<Ridge>()
   for each in take trails {
     var trail = each
-    if trail.close_row(row, is_masked, @settings) is some(ending) {
+    if trail.close_row(row, is_masked, is_busy, @settings) is some(ending) {
       if ending == :stood_still { trail.ridge.mark_standing(@settings.gap_rows) }
       ended.push(trail.ridge.ended(ending))
     } else {

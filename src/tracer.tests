@@ -11,7 +11,7 @@ fn ridges_in(picture: [Text], settings: Settings = tight, downward: Int = 1) -> 
   var tracer = Tracer.new(0, downward, settings), ridges = List<Ridge>()
   is_masked = picture[0].bytes.map(b => b == '|')
   for row, line in picture {
-    ridges.append(tracer.advance(row, spans_of(row, line), is_masked))
+    ridges.append(tracer.advance(row, spans_of(row, line), is_masked, _ => false))
   }
 
   ridges + tracer.finish(:cut_short, is_masked)
@@ -156,7 +156,7 @@ test "among any spikes and masks, each span is held just once, and never for too
     is_lit = is_masked.map(is_hidden => not is_hidden and rng.below(200) < density)
     spans = ridge.spans_where(row, 0, 23, channel => is_lit[channel])
     waiting.extend(spans)
-    for ended in tracer.advance(row, spans, is_masked) {
+    for ended in tracer.advance(row, spans, is_masked, _ => false) {
       waiting.retain(span => not ended.spans.has(span))
     }
 

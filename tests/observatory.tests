@@ -223,3 +223,36 @@ test "nor to one in its wake" {
   burst = only(sky.watch([]))
   expect burst.area == area((400, 1419), (60, 159)) and burst.masked_channels.is_empty()
 }
+
+test "nor is a slow one cut in two, though the continuum stands still under it" {
+  var sky = ten_minutes()
+  sky.slow_sweep()
+  sky.glow(300, (0, 199))
+  expect only(sky.watch(each(List<Int>(), fm_band()))).area == area((400, 1419), (60, 159))
+}
+
+test "nor if the continuum ends while the burst is behind the band" {
+  var sky = ten_minutes()
+  sky.slow_sweep()
+  sky.light((300, 1000), (0, 200), power: 10.0)
+  expect only(sky.watch(fm_band())).area == area((400, 1419), (60, 159))
+}
+
+test "a group of bursts on a continuum lists no channel on its account" {
+  var sky = ten_minutes()
+  for row in [400, 409, 418] { sky.fast_sweep(row, 20) }
+  sky.glow(300, (0, 199))
+  burst = only(sky.watch([]))
+  expect burst.area == area((400, 440), (20, 179)) and burst.masked_channels.is_empty()
+}
+
+test "a burst isn't lost to a fading continuum that the background has learned" {
+  var sky = ten_minutes()
+  for row in 300..2400 {
+    sky.light((row, row + 1), (0, 200), power: F32(80.0 * 0.5.pow(F64(row - 300) / 140.0)))
+  }
+
+  // The continuum adds about 12 by then, and has just been found to stand still.
+  sky.fast_sweep(680, 20)
+  expect only(sky.watch([])).area == area((680, 702), (20, 179))
+}

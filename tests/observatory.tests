@@ -256,3 +256,13 @@ test "a burst isn't lost to a fading continuum that the background has learned" 
   sky.fast_sweep(680, 20)
   expect only(sky.watch([])).area == area((680, 702), (20, 179))
 }
+
+test "a transmitter that comes on as a burst leaves it, or later, is listed in full" {
+  var sky = ten_minutes()
+  sky.slow_sweep()
+  last = each(84, 89)
+  sky.switch_on(each(650, 890), (80, last))
+  burst = only(sky.watch([]))
+  expect burst.area == area((400, 1419), (60, 159))
+  expect burst.masked_channels == List.filled_by(last - 79, at => Size(80 + at))
+}

@@ -10,6 +10,7 @@
 // It peaks at `high` MHz at START seconds.
 typedef struct { int high, low; double drift_rate, deviation, peak, most_seconds; } Sweep;
 
+enum { FIRST_SPOILED = 80 };
 static const double START = 130;
 static const Sweep FAST = {200, 40, -40, 0.5, 30, 30}, SLOW = {160, 60, -0.4, 8, 30, 360};
 static const Sweep BRIGHT = {200, 40, -40, 0.5, 300, INFINITY};
@@ -23,6 +24,8 @@ typedef struct {
   struct { int rows, latest; } spark;
   // A glow on the sweep's channels from `high` MHz down. With no start, it's in the sweep's wake.
   struct { int high; double power, start, seconds, halving; } glow;
+  // A transmitter on so many channels from FIRST_SPOILED up, which stays on.
+  struct { size_t width; double start; } transmitter;
 } Scene;
 
 static Scene given;
@@ -54,6 +57,15 @@ static void draw_given(uint64_t seed) {
   draw_glow();
   int row = (int)(START / ROW_SECONDS + given.spark.latest * random_share(&seed));
   draw_block(row, row + given.spark.rows, 0, CHANNELS, 50);
+  row = (int)(given.transmitter.start / ROW_SECONDS);
+  draw_block(row, row_count, FIRST_SPOILED, FIRST_SPOILED + (int)given.transmitter.width, 50);
+}
+
+static bool lists_just_the_transmitter(const Found *found, size_t at) {
+  size_t width = given.transmitter.width;
+  if (found->bursts[at].masked_count != width) return false;
+  return width == 0 ||
+         (found->bursts[at].first_masked == FIRST_SPOILED && found->bursts[at].last_masked == FIRST_SPOILED + width - 1);
 }
 
 static bool is_right(const Found *found, size_t at) {
@@ -62,7 +74,7 @@ static bool is_right(const Found *found, size_t at) {
   double allowed = given.glow.halving ? INFINITY : given.spark.rows > 0 ? 0.25 : 0.15;
   return fabs(found->bursts[at].high - sweep.high) <= 4 && fabs(found->bursts[at].low - sweep.low) <= 4 &&
          rate_error <= allowed && found->bursts[at].seconds < sweep.most_seconds &&
-         found->bursts[at].masked_count == 0;
+         lists_just_the_transmitter(found, at);
 }
 
 static bool given_comes_back_right(uint64_t seed) {
@@ -91,6 +103,10 @@ int main(int argc, char **argv) {
     {"A slow burst and a spark of four rows", SLOW, 1, .spark = {4, 1000}},
     {"A spark of three rows alone", .spark = {3, 1000}},
     {"A spark of four rows alone", .spark = {4, 1000}},
+    {"A transmitter on five channels from 200 s", SLOW, 1, .transmitter = {5, 200}},
+    {"A transmitter on five channels from 260 s", SLOW, 1, .transmitter = {5, 260}},
+    {"A transmitter on ten channels from 200 s", SLOW, 1, .transmitter = {10, 200}},
+    {"A transmitter on ten channels from 260 s", SLOW, 1, .transmitter = {10, 260}},
   };
 
   int runs = argc > 1 ? atoi(argv[1]) : 100;

@@ -175,3 +175,23 @@ test "a burst that ends far from a transmitter isn't waited for as if it were be
   sky.rows.truncate(Size(scene.last_row() + 2 * Int(brisk.steady_rows) + 10))
   expect only(scene.bursts_in(sky)).area.last_row == scene.last_row()
 }
+
+type Spell = Int where 60 <= it <= 400
+
+test "a transmitter that's on during a cutout is listed, whenever it comes on and goes off" (
+  scene: Scene,
+  width: Width,
+  when: Percent,
+  rows: Spell,
+) {
+  // It has been on for `steady_rows` by the burst's end, and is still on in the cutout's first row.
+  start = 50 + (scene.last_row() - Int(brisk.steady_rows) - 49) * when / 100
+  var sky = scene.sky()
+  sky.transmit((start, start + rows), (10, 10 + width))
+  bursts = scene.bursts_in(sky).filter(burst => burst.cutout.area.has(start + 20, 10))
+  expect not bursts.is_empty()
+  for burst in bursts {
+    expect burst.masked_channels.map(channel => Int(channel)).filter(channel => channel < 24)
+      == List.filled_by(width, at => 10 + at)
+  }
+}

@@ -14,6 +14,7 @@ import ./src/ridge { Ridge, Span }
 import ./src/settings { Setting, Settings }
 import ./src/sweep
 import ./src/tracer { Tracer }
+import ./src/transmitter
 
 pub data Burst {
   // The rows and channels in which it was bright.
@@ -29,8 +30,9 @@ pub data Burst {
   is_cut_short: Bool,
   // The burst's area, and the same channels for `lead_in_rows` before it.
   cutout: Cutout,
-  // The cutout's channels that were masked, in order. Their readings are left as they were. A
-  // transmitter that came on in a channel after the burst had passed it may not be among them.
+  // The cutout's channels that were masked or held a transmitter, in order. Their readings are left
+  // as they were. A transmitter that never touched the burst, and hadn't been on for `steady_rows`
+  // when the burst ended, may not be among them.
   masked_channels: List<Size>,
 }
 
@@ -217,31 +219,65 @@ fn Finder.report(edit self, ridges: [Ridge]) -> List<Burst> {
   proved require every whole in ridges { @tracer.may_return(whole) }
   claim every burst in result { @vouches_for(burst, @run_start) }
   claim every burst in result {
-    any whole in ridges {
-      lists_only_interference(burst, whole, (old self).masked_for(whole))
-    }
+    any whole in ridges { (old self).lists_exactly(burst, whole) }
   }
 
-  var bursts = List<Burst>()
+  (bursts, glowing) = @bursts_among(ridges)
+  for at, burst in bursts {
+    invariant every earlier in bursts[..at] { @background.bursts.has(earlier.area) }
+
+    @background.leave_out(burst.area)
+  }
+
+  @background.expect_fading(glowing)
+  bursts
+}
+
+// Returns the bursts among some ridges, and the channels that had a continuum.
+fn Finder.bursts_among(self, ridges: [Ridge]) -> (List<Burst>, List<Size>) {
+  proved require every whole in ridges { @tracer.may_return(whole) }
+  claim every burst in result.0 {
+    burst.area.first_row >= @tracer.first_row and @is_sound(burst, @run_start)
+  }
+
+  claim every burst in result.0 {
+    any whole in ridges { @lists_exactly(burst, whole) }
+  }
+
+  var bursts = List<Burst>(), glowing = List<Size>()
   for whole in ridges {
     if not sweep.is_large_enough(whole, @settings) { continue }
-    is_still = not whole.standing.is_empty()
-    view = view_of(whole, is_still, @history, @background, @mask, @tracer.downward)
-    is_masked = @masked_for(view.ridge)
-    onsets = interference
-      .find_onsets(whole, (row, channel) => @height_at(row, channel), @settings)
-      .filter(onset => view.is_hidden_by(onset))
-    for piece in interference.retrace(view.ridge, is_masked, onsets, @tracer.downward, @settings) {
-      burst = @burst_from(piece, is_masked, onsets, view.is_clear) else continue
+    scene = @scene_of(whole)
+    glowing.extend(scene.view.channels)
+    for piece in @pieces_of(scene) {
+      burst = @burst_from(piece, scene) else continue
       prove @has_listed_masks(burst)
-      @background.leave_out(burst.area)
+      prove every channel in burst.area.first_channel..burst.area.last_channel + 1 {
+        is_set(scene.is_masked, channel) or @was_unmasked(burst.cutout.area, channel)
+      }
+
+      prove @is_sound(burst, @run_start)
       bursts.push(burst)
     }
-
-    @background.expect_fading(view.channels)
   }
 
-  bursts
+  (bursts, glowing)
+}
+
+// A ridge that has ended, and the interference that hides some of it.
+data Scene { view: View, is_masked: List<Bool>, onsets: List<Onset> }
+
+fn Finder.scene_of(self, whole: Ridge) -> Scene {
+  is_still = not whole.standing.is_empty()
+  view = view_of(whole, is_still, @history, @background, @mask, @tracer.downward)
+  onsets = interference
+    .find_onsets(whole, (row, channel) => @height_at(row, channel), @settings)
+    .filter(onset => view.is_hidden_by(onset))
+  Scene { is_masked: @masked_for(view.ridge), view, onsets }
+}
+
+fn Finder.pieces_of(self, scene: Scene) -> List<Ridge> {
+  interference.retrace(scene.view.ridge, scene.is_masked, scene.onsets, @tracer.downward, @settings)
 }
 
 // Returns a ridge without its continua. It takes the finder's parts, since the tracer calls it too.
@@ -279,31 +315,36 @@ fn Finder.masked_for(self, whole: Ridge) -> List<Bool> {
   is_masked
 }
 
-fn Finder.burst_from(
-  self,
-  ridge: Ridge,
-  is_masked: [Bool],
-  onsets: [Onset],
-  is_clear: [Bool],
-) -> Burst? {
+fn Finder.transmitters_in(self, cutout: Area, scene: Scene) -> List<Bool> {
+  transmitter.find(cutout, scene.view.ridge.still_rows(), @history, @background, @mask.is_masked)
+}
+
+fn Finder.burst_from(self, ridge: Ridge, scene: Scene) -> Burst? {
   proved require ridge.area.first_row >= @tracer.first_row
   proved require every span in ridge.spans {
     is_all_bright(span, @crackles)
-      and every channel in span.first..span.last + 1 { not is_set(is_masked, channel) }
+      and every channel in span.first..span.last + 1 { not is_set(scene.is_masked, channel) }
   }
 
-  claim if result is some(burst) { @clear_channel_count(burst) >= @settings.min_channels }
+  claim if result is some(burst) {
+    clear_channel_count(burst, @crackles, channel => not is_set(scene.is_masked, channel))
+      >= @settings.min_channels
+  }
+
   claim if result is some(burst) {
     burst.area == ridge.area and @has_made_well(burst, @run_start)
   }
 
   claim if result is some(burst) {
-    lists_just(burst, ridge, is_masked, onsets) and is_listed_in_order(burst)
+    @lists_just(burst, ridge, scene) and is_listed_in_order(burst)
   }
 
   drift_rate =
     try sweep.drift_rate(ridge, (row, channel) => @height_at(row, channel), @frequencies, @settings)
   area = ridge.area
+  cutout = @history.cut_out(Area { ..area, first_row: @lead_in_start(area.first_row) })
+  is_hidden = interference.hidden_from(ridge, scene.is_masked, scene.onsets)
+  is_held = @transmitters_in(cutout.area, scene)
   (one_end, other_end) = (@frequencies[area.first_channel], @frequencies[area.last_channel])
   burst = Burst {
     area,
@@ -312,14 +353,18 @@ fn Finder.burst_from(
     high_frequency: max(one_end, other_end),
     low_frequency: min(one_end, other_end),
     is_cut_short: ridge.ending != :faded
-      or interference.runs_into(ridge, onsets, is_clear, @settings),
-    cutout: @history.cut_out(Area { ..area, first_row: @lead_in_start(area.first_row) }),
-    masked_channels: area.channels_where(interference.hidden_from(ridge, is_masked, onsets)),
+      or interference.runs_into(ridge, scene.onsets, scene.view.is_clear, @settings),
+    cutout,
+    masked_channels: area.channels_where(
+      List.filled_by(is_hidden.size, channel => is_hidden[channel] or is_held[channel])
+    ),
   }
 
   // So the ridge's count of lit channels carries over to the burst.
   prove every channel in area.first_channel..area.last_channel + 1 {
-    if ridge.lights(channel) { is_clearly_lit(burst, channel, @crackles) }
+    if ridge.lights(channel) {
+      is_lit_during(burst, channel, @crackles) and not is_set(scene.is_masked, channel)
+    }
   }
 
   burst

@@ -5,23 +5,35 @@ part of burstfinder
 // What's promised of every burst that's reported.
 spec fn Finder.vouches_for(self, burst: Burst, run_start: Int) -> Bool {
   // The background will never learn from it.
-  @background.bursts.has(burst.area)
-    and @has_made_well(burst, run_start)
+  @background.bursts.has(burst.area) and @is_sound(burst, run_start)
+}
+
+spec fn Finder.is_sound(self, burst: Burst, run_start: Int) -> Bool {
+  @has_made_well(burst, run_start)
     and @has_listed_masks(burst)
-    and @clear_channel_count(burst) >= @settings.min_channels
+    and clear_channel_count(burst, @crackles, channel => @was_unmasked(burst.cutout.area, channel))
+      >= @settings.min_channels
 }
 
-// Counts the channels that had a bright reading during a burst, and that it doesn't list as masked.
-spec fn Finder.clear_channel_count(self, burst: Burst) -> Int {
-  area = burst.area
-  range_list(area.first_channel, area.last_channel + 1)
-    .count(channel => is_clearly_lit(burst, channel, @crackles))
+// Counts the channels that pass a test, and had a bright reading during a burst.
+spec fn clear_channel_count(
+  burst: Burst,
+  crackles: CrackleFilter,
+  is_clear: fn(Int) -> Bool,
+) -> Int {
+  range_list(burst.area.first_channel, burst.area.last_channel + 1)
+    .count(channel => is_lit_during(burst, channel, crackles) and is_clear(channel))
 }
 
-spec fn is_clearly_lit(burst: Burst, channel: Int, crackles: CrackleFilter) -> Bool {
-  (every listed in burst.masked_channels { listed != channel })
-    and any row in burst.area.first_row..burst.area.last_row + 1 {
-      crackles.was_bright(row, channel)
+spec fn is_lit_during(burst: Burst, channel: Int, crackles: CrackleFilter) -> Bool {
+  any row in burst.area.first_row..burst.area.last_row + 1 { crackles.was_bright(row, channel) }
+}
+
+// Says that a channel wasn't named, or masked in any of a cutout's rows.
+spec fn Finder.was_unmasked(self, cut: Area, channel: Int) -> Bool {
+  not is_set(@mask.is_named, channel)
+    and every row in cut.first_row..min(cut.last_row + 1, @masks.size) {
+      not is_set(@masks[row], channel)
     }
 }
 
@@ -47,11 +59,7 @@ spec fn Finder.has_made_well(self, burst: Burst, run_start: Int) -> Bool {
 spec fn Finder.has_listed_masks(self, burst: Burst) -> Bool {
   (cut, listed) = (burst.cutout.area, burst.masked_channels)
   is_listed_in_order(burst) and every channel in cut.first_channel..cut.last_channel + 1 {
-    listed.has(channel)
-      or (not is_set(@mask.is_named, channel)
-        and every row in cut.first_row..min(cut.last_row + 1, @masks.size) {
-          not is_set(@masks[row], channel)
-        })
+    listed.has(channel) or @was_unmasked(cut, channel)
   }
 }
 
@@ -63,23 +71,21 @@ spec fn is_listed_in_order(burst: Burst) -> Bool {
 
 spec fn is_set(flags: [Bool], channel: Int) -> Bool { 0 <= channel < flags.size and flags[channel] }
 
-// Says that a burst lists the channels of its cutout in which it was hidden, and no others.
-spec fn lists_just(burst: Burst, piece: Ridge, is_masked: [Bool], onsets: [Onset]) -> Bool {
+// Says that a burst lists the channels of its cutout in which it was hidden or a transmitter was
+// found, and no others.
+spec fn Finder.lists_just(self, burst: Burst, piece: Ridge, scene: Scene) -> Bool {
   every channel in burst.area.first_channel..burst.area.last_channel + 1 {
     burst.masked_channels.has(channel)
-      == interference.is_hidden_from(piece, channel, is_masked, onsets)
+      == (interference.is_hidden_from(piece, channel, scene.is_masked, scene.onsets)
+        or is_set(@transmitters_in(burst.cutout.area, scene), channel))
   }
 }
 
-// Says that a burst lists the channels of its cutout that are flagged, and that its ridge stood
-// still in any others that it lists.
-spec fn lists_only_interference(burst: Burst, whole: Ridge, is_masked: [Bool]) -> Bool {
-  every channel in burst.area.first_channel..burst.area.last_channel + 1 {
-    if burst.masked_channels.has(channel) {
-      is_set(is_masked, channel) or whole.has_stood_in(channel)
-    } else {
-      not is_set(is_masked, channel)
-    }
+// Says that a burst is a piece of a ridge, and lists just what that piece should.
+spec fn Finder.lists_exactly(self, burst: Burst, whole: Ridge) -> Bool {
+  scene = @scene_of(whole)
+  any piece in @pieces_of(scene) {
+    piece.area == burst.area and @lists_just(burst, piece, scene)
   }
 }
 

@@ -22,6 +22,17 @@ fn Spell.rows_shared_with(self, other: Spell) -> Int {
 // Spells that are side by side, in order of channel.
 pub data Light { spells: List<Spell>, is_wide: Bool }
 
+// Returns the first and last rows that all of its spells have. The first is later if there are
+// none.
+pub fn Light.shared_rows(self) -> (Size, Size) {
+  var first = @spells[0].first_row, last = @spells[0].last_row
+  for spell in @spells {
+    (first, last) = (max(first, spell.first_row), min(last, spell.last_row))
+  }
+
+  (first, last)
+}
+
 // Returns the most channels that a transmitter is on.
 pub fn widest_transmitter(channel_count: Size) -> Int { max(channel_count / 10, 6) }
 
@@ -50,10 +61,16 @@ pub fn find(
     }
   }
 
-  side_by_side(channels, is_masked, settings).map(spells => {
-    width = spells.chunks_by(spell => spell.channel).size
-    Light { spells, is_wide: width > widest_transmitter(is_masked.size) }
-  })
+  side_by_side(channels, is_masked, settings)
+    .map(spells => Light.of(spells, is_masked.size, settings))
+}
+
+// A spell that's far younger than the rest may be a burst passing by, so it adds no width.
+fn Light.of(spells: [Spell], channel_count: Size, settings: Settings) -> Light {
+  longest = spells.map(spell => spell.length()).max() else panic("a light has a spell")
+  lasting = spells.filter(spell => spell.length() * 4 >= min(longest, settings.steady_rows) * 3)
+  is_wide = lasting.chunks_by(spell => spell.channel).size > widest_transmitter(channel_count)
+  Light { spells: if is_wide { copy spells } else { lasting }, is_wide }
 }
 
 // Groups the spells of each channel with those of the next that were on at the same time. A masked

@@ -266,3 +266,43 @@ test "a transmitter that comes on as a burst leaves it, or later, is listed in f
   expect burst.area == area((400, 1419), (60, 159))
   expect burst.masked_channels == List.filled_by(last - 79, at => Size(80 + at))
 }
+
+fn listed(burst: Burst) -> List<Int> { burst.masked_channels.map(channel => Int(channel)) }
+
+test "light on twenty channels is a transmitter, and on more it's a continuum" {
+  (width, count) = each((20, 20), (21, 0))
+  var sky = ten_minutes()
+  sky.slow_sweep()
+  sky.light((each(300, 1000), 2400), (80, 80 + width), power: 10.0)
+  expect listed(only(sky.watch([]))) == List.filled_by(count, at => 80 + at)
+}
+
+test "a transmitter that's too wide to be masked is listed, though it has been learned" {
+  var sky = ten_minutes()
+  sky.fast_sweep(1500, 20)
+  sky.switch_on(each(0, 300), (80, 95))
+  expect listed(only(sky.watch([]))) == List.filled_by(16, at => 80 + at)
+}
+
+test "so is one on top of a continuum" {
+  var sky = ten_minutes()
+  sky.slow_sweep()
+  sky.glow(300, (0, 199))
+  sky.switch_on(890, (80, 84))
+  expect listed(only(sky.watch([]))) == [80, 81, 82, 83, 84]
+}
+
+test "one that's off before the cutout begins, or comes on after it ends, isn't" {
+  var sky = ten_minutes()
+  sky.fast_sweep(1500, 20)
+  sky.light(each((300, 1460), (1523, 2400)), (80, 96), power: 10.0)
+  expect listed(only(sky.watch([]))).is_empty()
+}
+
+test "a burst is still reported if under `min_channels` of its channels are left unlisted" {
+  var sky = ten_minutes()
+  sky.arrive(60, List.filled_by(9, step => 300 + 100 * step))
+  sky.switch_on(740, (58, 62))
+  burst = only(sky.watch([]))
+  expect burst.area.channel_count() == 8 and listed(burst) == [60, 61, 62]
+}

@@ -87,7 +87,13 @@ pub fn CrackleFilter.pop(edit self, is_masked: [Bool]) -> List<Bool> {
   }
 
   if @may_spark(is_masked) {
-    @spark = spark.find((row, channel) => @reading(row, channel), is_masked, @downward, @settings)
+    @spark = spark.find(
+      (row, channel) => @reading(row, channel),
+      @rows.size - @popped,
+      is_masked,
+      @downward,
+      @settings,
+    )
     @spark_row = @next_row
   }
 

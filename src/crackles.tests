@@ -56,3 +56,7 @@ test "a burst is carried through a spark at its own pace" {
   expect filtered(before + [wide, wide, wide] + after, 0.25)[3..6]
     == ["..###.......", "...###......", "....###....."]
 }
+
+test "a spark is taken out at the end of the stream, however many rows a second has" {
+  expect filtered([dark, lit, lit, lit], each(0.25, 1e-9)) == List.filled(4, copy dark)
+}

@@ -44,9 +44,11 @@ pub fn may_begin(at: fn(Int, Size) -> Reading, is_masked: [Bool], settings: Sett
   settings.is_broad(lit, clear)
 }
 
-// `downward` is the step, 1 or -1, from a channel to the next lower frequency.
+// `downward` is the step, 1 or -1, from a channel to the next lower frequency. `row_count` rows
+// have come, from row 0 on.
 pub fn find(
   at: fn(Int, Size) -> Reading,
+  row_count: Size,
   is_masked: [Bool],
   downward: Int,
   settings: Settings,
@@ -55,13 +57,7 @@ pub fn find(
     List.filled_by(is_masked.size, channel => Size(channel)).filter(each => not is_masked[each])
   lit = clear.filter(channel => comes_on(at(-1, channel), at(0, channel), settings))
 
-  // It ends at the first row by which it's over in the most channels.
-  counts = List.filled_by(settings.spark_rows(), row => {
-    lit.count(channel => is_over(at, row + 1, channel, settings))
-  })
-
-  end = (try counts.find_min_by(count => -count)) + 1
-  if not settings.is_broad(counts[end - 1], clear.size) { return none }
+  end = try end_of(at, lit, clear.size, min(row_count, settings.spark_rows()), settings)
 
   // A burst may move into many of its channels meanwhile, but a flash that only dims isn't over.
   was_dark = lit.filter(channel => not at(-1, channel).is_bright)
@@ -69,6 +65,27 @@ pub fn find(
   if dark_again * 4 <= was_dark.size { return none }
   if runs_on(at, if downward > 0 { copy clear } else { clear.reversed() }, end) { return none }
   Spark { row_count: end, passers: find_passers(at, clear, end, settings) }
+}
+
+// A flash has stopped fading if twice as long would end it in under one more channel of this many.
+const settled_ratio = 32
+
+// Returns the row by which a flash is over in enough channels, if that's within so many rows.
+fn end_of(
+  at: fn(Int, Size) -> Reading,
+  lit: [Size],
+  clear_count: Size,
+  most_rows: Size,
+  settings: Settings,
+) -> Size? {
+  for end in 1..=most_rows {
+    over = lit.count(channel => is_over(at, end, channel, settings))
+    if not settings.is_broad(over, clear_count) { continue }
+    later = lit.count(channel => is_over(at, min(2 * end, most_rows), channel, settings))
+    if (later - over) * settled_ratio < lit.size { return end }
+  }
+
+  none
 }
 
 // A channel that stays bright shows the end of a flash by how much it falls.

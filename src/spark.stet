@@ -2,6 +2,7 @@
 // over within a second. Only unmasked channels count, and the spark's first row is row 0.
 
 import ./settings { Settings }
+import ./sweep { instant_rows }
 import ./visit { Band }
 
 // So many rows on each side of a spark are looked at too.
@@ -154,6 +155,13 @@ fn find_passers(
     later.filter_map(after => {
       (first, last) = (max(before.first, after.first), min(before.last, after.last))
       if first - last - 1 > widths_per_move * (min(before.size(), after.size()) - 1) { return none }
+
+      // The filter judges the channels of an instant flash one by one, so it's left all of them.
+      if end <= instant_rows {
+        both = Band { first: min(before.first, after.first), last: max(before.last, after.last) }
+        return Passer { before: both, after: both }
+      }
+
       if is_moving(at, clear, before, -1, -2) and is_moving(at, clear, after, end, end + 1) {
         return Passer { before, after }
       }

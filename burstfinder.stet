@@ -207,7 +207,13 @@ fn Finder.trace_waiting(edit self, has_ended: Bool) -> List<Ridge> {
 
     downward = @tracer.downward
     ended.append(@tracer.advance(row, spans, @mask.is_masked, still => {
-      view_of(still, true, @history, @background, @mask, downward).is_busy(@settings)
+      // Only its latest rows can tell.
+      lately = Area {
+        ..still.area,
+        first_row: max(still.area.last_row - @settings.steady_rows, still.area.first_row),
+      }
+
+      view_of(still, lately, true, @history, @background, @mask, downward).is_busy(@settings)
     }))
   }
 
@@ -269,7 +275,7 @@ data Scene { view: View, is_masked: List<Bool>, onsets: List<Onset> }
 
 fn Finder.scene_of(self, whole: Ridge) -> Scene {
   is_still = not whole.standing.is_empty()
-  view = view_of(whole, is_still, @history, @background, @mask, @tracer.downward)
+  view = view_of(whole, whole.area, is_still, @history, @background, @mask, @tracer.downward)
   onsets = interference
     .find_onsets(whole, (row, channel) => @height_at(row, channel), @settings)
     .filter(onset => view.is_hidden_by(onset))
@@ -280,9 +286,11 @@ fn Finder.pieces_of(self, scene: Scene) -> List<Ridge> {
   interference.retrace(scene.view.ridge, scene.is_masked, scene.onsets, @tracer.downward, @settings)
 }
 
-// Returns a ridge without its continua. It takes the finder's parts, since the tracer calls it too.
+// Returns part of a ridge without its continua. It takes the finder's parts, since the tracer calls
+// it too.
 fn view_of(
   whole: Ridge,
+  part: Area,
   is_still: Bool,
   history: History,
   background: Background,
@@ -294,7 +302,7 @@ fn view_of(
   continuum.see_through(
     whole,
     is_still,
-    history.around(whole.area, background.settings.steady_rows),
+    history.around(part, background.settings.steady_rows),
     (row, channel) => background.height_of(history.row(row)[channel], channel),
     mask.is_masked,
     downward,

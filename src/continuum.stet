@@ -42,13 +42,14 @@ pub fn View.is_hidden_by(self, onset: Onset) -> Bool {
   not (is_waived and @is_seen[onset.channel])
 }
 
-// Says whether a burst is still going on above a continuum, or may be behind a mask.
+// Says whether a burst is still going on above a continuum, or may be behind a mask. Flashes
+// don't count, or a storm would keep a jump in gain from being learned.
 pub fn View.is_busy(self, settings: Settings) -> Bool {
   @is_rising or passage.by_channel(@ridge, settings.gap_rows).join([]).any(each => {
     wait = min(tracer.hiding_ratio * each.length(), settings.steady_rows)
     @is_clear[each.channel]
-      and each.bright_rows > instant_rows
-      and @ridge.area.last_row - each.last_row < max(wait, settings.lull_rows())
+      and each.bright_rows > max(instant_rows, settings.spark_rows())
+      and @ridge.area.last_row - each.last_row < wait
   })
 }
 
@@ -75,9 +76,9 @@ fn Glow.hump_rows(self) -> Int { @spell.length() - @rest.size }
 
 fn Glow.is_mostly_hump(self) -> Bool { @hump_rows() > @rest.size }
 
-// Returns none if a ridge has no continuum. `around` has its area, and some rows on each side.
-// `height_at` takes a row and a channel, and says how many standard deviations that reading is
-// above the background.
+// Returns none if a ridge has no continuum. Only the rows of `around` are kept, which has its
+// channels. `height_at` takes a row and a channel, and says how many standard deviations that
+// reading is above the background.
 pub fn see_through(
   whole: Ridge,
   is_still: Bool,
@@ -105,7 +106,9 @@ pub fn see_through(
   if glows.is_empty() { return none }
   is_lit = light_left(around, glows, height_at, is_masked, downward, settings)
   View {
-    ridge: whole.keeping((row, channel) => is_lit[row - around.first_row][channel]),
+    ridge: whole.keeping(
+      (row, channel) => around.has(row, channel) and is_lit[row - around.first_row][channel]
+    ),
     channels: glows.map(glow => glow.spell.channel),
     is_clear: seen_in(glows, is_lit, around, settings, (spell, row) => spell.has(row)),
     is_seen: seen_in(glows, is_lit, around, settings, (spell, row) => row <= spell.last_row),
@@ -142,12 +145,11 @@ fn fringe_of(
 ) -> List<Glow> {
   var glows = List<Glow>()
   for channel in around.first_channel..=around.last_channel {
-    near = light.spells.min_by(spell => {
-      ((spell.channel - channel).abs() / settings.min_channels, -spell.length())
-    }) else panic("a light has a spell")
-
-    heights = List.filled_by(near.length(), at => height_at(near.first_row + at, channel))
-    is_missed = not light.spells.any(spell => spell.channel == channel)
+    at = min(light.spells.partition_point(spell => spell.channel < channel), light.spells.size - 1)
+    nearest = light.spells[max(at - neighbors, 0)..].first_items(2 * neighbors + 1)
+    near = nearest.max_by(spell => spell.length()) else panic("a light has a spell")
+    heights = List.filled_by(near.length(), step => height_at(near.first_row + step, channel))
+    is_missed = light.spells[at].channel != channel
     if is_faint(heights, settings)
         or (is_missed and is_glowing(heights) and is_even(heights, settings)) {
       glows.push(Glow.of(Spell { ..near, channel }, around, height_at, settings))

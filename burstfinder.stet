@@ -254,7 +254,7 @@ fn Finder.bursts_among(self, ridges: [Ridge]) -> (List<Burst>, List<Size>) {
   for whole in ridges {
     if not sweep.is_large_enough(whole, @settings) { continue }
     scene = @scene_of(whole)
-    glowing.extend(scene.view.channels)
+    glowing.append(scene.view.spells.map(spell => spell.channel))
     for piece in @pieces_of(scene) {
       burst = @burst_from(piece, scene) else continue
       prove @has_listed_masks(burst)
@@ -276,10 +276,8 @@ data Scene { view: View, is_masked: List<Bool>, onsets: List<Onset> }
 fn Finder.scene_of(self, whole: Ridge) -> Scene {
   is_still = not whole.standing.is_empty()
   view = view_of(whole, whole.area, is_still, @history, @background, @mask, @tracer.downward)
-  onsets = interference
-    .find_onsets(whole, (row, channel) => @height_at(row, channel), @settings)
-    .filter(onset => view.is_hidden_by(onset))
-  Scene { is_masked: @masked_for(view.ridge), view, onsets }
+  standing = interference.find_onsets(whole, (row, channel) => @height_at(row, channel), @settings)
+  Scene { is_masked: @masked_for(view.ridge), onsets: view.onsets(standing, @settings), view }
 }
 
 fn Finder.pieces_of(self, scene: Scene) -> List<Ridge> {

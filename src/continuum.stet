@@ -19,8 +19,8 @@ import ./tracer
 // A ridge as it would be without its continua.
 pub data View {
   ridge: Ridge,
-  // The channels that have one.
-  channels: List<Size>,
+  // The continua's spells.
+  spells: List<Spell>,
   // For each channel, whether something stands clear of a continuum there.
   is_clear: List<Bool>,
   // For each channel that has a continuum, whether something was seen before that, or clear of it.
@@ -32,14 +32,30 @@ pub data View {
 // The view of a ridge that has no continuum.
 pub fn View.plain(ridge: Ridge, channel_count: Size) -> View {
   nowhere = List.filled(channel_count, false)
-  View { ridge, channels: [], is_clear: nowhere, is_seen: nowhere, is_rising: false }
+  View { ridge, spells: [], is_clear: nowhere, is_seen: nowhere, is_rising: false }
 }
 
-// Says whether what stood still in a channel hides it. One in which something was seen is only
-// hidden from a later row on, and only if nothing stands clear of the continuum anywhere.
-pub fn View.is_hidden_by(self, onset: Onset) -> Bool {
-  is_waived = onset.row == 0 or @is_clear.has(true)
-  not (is_waived and @is_seen[onset.channel])
+// Returns what hides a channel, earliest first, given the onsets of what the whole ridge stood
+// still in.
+pub fn View.onsets(self, standing: [Onset], settings: Settings) -> List<Onset> {
+  if @spells.is_empty() { return copy standing }
+
+  // A channel in which something was seen is only hidden from a later row on, and only if nothing
+  // stands clear of the continuum anywhere.
+  has_clear = @is_clear.has(true)
+  kept = standing.filter(onset => not (@is_seen[onset.channel] and (has_clear or onset.row == 0)))
+
+  // A continuum that ended too soon to be found still hides the channels that have nothing else.
+  var is_spoken_for = copy @is_seen
+  for onset in standing { is_spoken_for[onset.channel] = true }
+  for each in passage.by_channel(@ridge, settings.gap_rows).join([]) {
+    if each.bright_rows > instant_rows { is_spoken_for[each.channel] = true }
+  }
+
+  passing = @spells
+    .filter(spell => not is_spoken_for[spell.channel])
+    .map(spell => Onset { channel: spell.channel, row: 0 })
+  passing + kept
 }
 
 // Says whether a burst is still going on above a continuum, or may be behind a mask. Flashes
@@ -109,7 +125,7 @@ pub fn see_through(
     ridge: whole.keeping(
       (row, channel) => around.has(row, channel) and is_lit[row - around.first_row][channel]
     ),
-    channels: glows.map(glow => glow.spell.channel),
+    spells: glows.map(glow => glow.spell),
     is_clear: seen_in(glows, is_lit, around, settings, (spell, row) => spell.has(row)),
     is_seen: seen_in(glows, is_lit, around, settings, (spell, row) => row <= spell.last_row),
     is_rising: glows.any(glow => glow.humps.is_rising),

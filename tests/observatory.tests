@@ -306,3 +306,12 @@ test "a burst is still reported if under `min_channels` of its channels are left
   burst = only(sky.watch([]))
   expect burst.area.channel_count() == 8 and listed(burst) == [60, 61, 62]
 }
+
+test "a slow burst comes out whole from behind a brighter continuum that doesn't stay on" {
+  var sky = ten_minutes()
+  sky.slow_sweep()
+  sky.light((560, 1000), (80, 110), power: 50.0)
+  burst = only(sky.watch([]))
+  expect burst.area == area((400, 1419), (60, 159))
+  expect listed(burst) == List.filled_by(30, at => 80 + at)
+}

@@ -1,7 +1,13 @@
 # Notes
 
 ## Open questions
-None.
+1. Should a narrow continuum be kept from being masked? On a receiver of under 120 channels, light on
+   7 to 12 channels is a continuum. Once it's learned, it's masked if it's over 8 times the noise. So
+   a later burst lists those channels even if it stands clear, against rule 11. Unmasking them would
+   split a burst that such a band drowns, against rule 5. For now they're masked.
+2. Should a burst wait to see whether a glow under the threshold will stand still? One of 2 to 3
+   times the noise only flickers, so the burst's ridge can end first, with some flicker joined to it.
+   For now it doesn't wait, and README.md gives the limit.
 
 ## Rules that must always hold
 1. A steady transmitter on one channel is never reported as a burst.
@@ -38,13 +44,24 @@ None.
   of the receiver's channels side by side, or on six if that's more. Anything wider is a continuum.
 - A ridge is given up on if it's on the same channels after `steady_rows`, and was for at least half
   of the rows that it lit between.
-- That's put off while a burst in the ridge is advancing, which is for a quarter of `steady_rows`
+- That's put off for another `steady_rows` while a burst is going on above a continuum, and for six
+  times as long as it lit a channel afterward, up to `steady_rows`. A burst also waits `steady_rows`
+  more if its continuum ends meanwhile, and has a masked channel.
+- It's also put off while a burst in the ridge is advancing, which is for a quarter of `steady_rows`
   after it lights a channel that had been dark. If it went dark beside something that's still lit,
   it's for six times as long as it lit that channel, up to twice `steady_rows`.
+- A channel of a continuum is hidden and listed, like a transmitter's, if nothing can be seen in it.
+- A burst on a continuum runs from where it rises out of that to where it sinks back. If the
+  continuum comes or goes within about the burst's own width, that much of it counts as the burst's.
+- Light that takes over a quarter of `steady_rows` to halve is a continuum that's fading.
+- A spark hides what's under it. A burst that goes in and comes out is taken to have moved evenly,
+  and one that begins or ends under it loses those rows.
+- A flash isn't a spark if it runs on into the channels below, as the top of a curved burst does.
 - Bursts that touch count as one. Telling them apart is left to whoever reads the cutout.
 - A channel's background is the median of its latest `background_rows` readings outside bursts, and
   its noise is their median deviation, scaled to a standard deviation. Both are worked out again
-  four times in that many rows.
+  four times in that many rows. Where there's been a continuum, only the latest quarter of those
+  readings count while they're falling.
 - Learning waits, in every channel, for the oldest ridge that's still open or behind a mask. So the
   background is stale for as long as a burst lasts, even if the gain creeps.
 - A channel is masked while its level or its noise stands out from its neighbors'. That includes a
@@ -55,10 +72,14 @@ None.
   channels wide and outlasts them twice over, or if it stays on until its ridge is found to stand
   still. Any other makes those bursts look longer.
 - What stands still hides a channel only from when it came on, if three readings there had been over
-  twice the threshold before that. A burst that was seen in such a channel doesn't list it, and one
-  that ends beside a hidden channel is cut short.
+  twice the threshold before that. A burst that ends beside a hidden channel is cut short, unless it
+  was clear of a continuum there.
+- A band with sharp edges is listed as a transmitter even if it has been on since the stream began,
+  or is on top of a continuum. It has to be 1.5 times the threshold above both sides, and may be
+  listed after only seven eighths of `steady_rows`.
 - After a jump in the receiver's gain, bursts may be missed for up to about twice `steady_rows`, and
-  now and then for longer if the jump was close to the threshold.
+  now and then for longer if the jump was close to the threshold. A jump is a continuum, so bursts
+  that stand clear of it are found.
 - A ridge that's heading into masked channels is waited for three times as long as its pace in the
   last six channels suggests. If it doesn't slide in those, the wait is no longer than its own age
   plus `steady_rows`.

@@ -2,9 +2,9 @@
 
 A library for C programs that traces sweeping bursts through a stream of solar radio spectra. Your
 recorder keeps the receiver, and pushes a row of readings at a time. The library learns each
-channel's background, masks transmitters, drops broadband crackles, and links what's left into
-ridges. It returns each ridge that falls in frequency, with its duration, its drift rate and a cutout
-that begins a little before it.
+channel's background, masks transmitters, drops broadband crackles, sees through continua, and links
+what's left into ridges. It returns each ridge that falls in frequency, with its duration, its drift
+rate and a cutout that begins a little before it.
 
 ## Try it
 
@@ -64,48 +64,51 @@ int main(void) {
 dist/c/burstfinder.h describes each setting and each field of a burst.
 
 - **Nothing is found in the first minute,** while the background is learned. After that a burst
-  usually comes back five rows after it ends. It can take minutes if it crossed a transmitter that
-  had just come on, or ended at a mask.
+  usually comes back five rows after it ends, or a second later if there's a flash. It can take
+  minutes if it met a transmitter or a continuum that had just come on, or ended at a mask.
 - **If your readings are whole numbers, give 1 as the least noise.**
 - **Name any band of interference that's over six channels wide** in `always_masked`. The finder
   compares a channel with its neighbors, so it can miss a wide band.
 - **A cutout is yours,** and outlives the finder. Use a finder from one thread at a time.
 - **A push takes about 50 ns a reading on average.** Some do a lot more than others, up to 0.3 s at
-  4,096 channels, so buffer the receiver's rows. A quiet day at 200 channels and four rows a second
+  4,096 channels, so buffer the receiver's rows. A continuum or a jump in gain took 0.8 s there, and
+  3.5 s in a storm of flashes. A quiet day at 200 channels and four rows a second
   takes 4 s and about 2 MB. Rows are kept while a ridge is open, for up to twenty minutes.
 - **Dense spikes make one ridge of the whole sky,** and the push that ends it is slow. At 4,096
   channels, with every sixth one named and spikes in 7% of the readings, it took 2 to 4 s. Over
-  spikes in 4% to 40% and up to half of the channels named, the worst sky took 11 to 19 s, from run to
-  run, and the most memory was about 320 MB. At 200 channels it was 0.2 s. Those are measurements,
-  and not bounds.
+  spikes in 4% to 40% and up to half of the channels named, the worst sky took 11 to 19 s, from run
+  to run, and the most memory was about 320 MB. At 200 channels it was 0.2 s. Those are
+  measurements, and not bounds.
 - **Running out of memory ends the process,** unless you make the calls inside `burstfinder_TRY`.
 
 ## What's proved
 These hold for every push and flush that returns. None says that a burst is ever found.
 - Every burst that's reported has at least `min_channels` channels, which is never under three, that
-  each had a reading over the threshold during it, and weren't masked. It lasts at least three rows,
-  and has a negative drift rate. So one channel or one instant is never a burst. The background that
-  a reading is compared with is only tested, and so is that a burst's extent and rate match the sky.
+  each had a reading over the threshold during it, and weren't named or masked in its cutout's rows.
+  It lasts at least three rows, and has a negative drift rate. So one channel or one instant is
+  never a burst. The background that a reading is compared with is only tested, and so is that a
+  burst's extent and rate match the sky.
 - A burst's duration is its number of rows times `row_seconds`. Its high and low frequencies are the
   highest and lowest of its area's channels.
 - A cutout holds, bit for bit, the readings that were pushed for the burst's channels, masked or
   not. It runs from `lead_in_rows` before the burst, or from the start or the last flush if that's
   later, to the burst's last row.
 - A burst lists, in order, each of its cutout's channels that you named or that was masked in any of
-  the cutout's rows, and no channel outside the cutout. Any other that it lists was taken for a new
-  transmitter, or for something that stood still. Telling which channels those are is only tested,
-  so a cutout can hold interference that isn't listed.
+  the cutout's rows, and no channel outside the cutout. It lists any other just when interference was
+  found to hide the burst there, or a transmitter was found there. Finding those is only tested, so a
+  cutout can hold interference that isn't listed.
 - No reading in a reported burst's rectangle is ever added to what the background is learned from,
   either before it's reported or after.
 - A row is refused just when it has the wrong size, a NaN or an infinity, and then nothing changes.
-- At most `max_burst_rows` + `lead_in_rows` + 2 rows are kept, and no open or waiting ridge began
-  more than `max_burst_rows` before the next row to be traced. The background keeps at most
-  `background_rows` readings a channel, and lets go of a burst once its rows have gone by. That the
-  memory as a whole doesn't grow is only tested.
+- At most `max_burst_rows` + `lead_in_rows` + 2 rows are kept, plus those of one second. No open or
+  waiting ridge began more than `max_burst_rows` before the next row to be traced. The background
+  keeps at most `background_rows` readings a channel, and lets go of a burst once its rows have gone
+  by. That the memory as a whole doesn't grow is only tested.
 
 ## What's only tested
 Finding the bursts is only tested, and on simulated skies, never on a real receiver's data. That
-covers the estimates of the background, which channels get masked, the crackle filter, linking
+covers the estimates of the background, which channels get masked, the crackle filter, telling
+a burst from a continuum, linking
 ridges across rows and masks, finding peaks and the drift rate. Linking and learning are compared
 with plain models. Indexes and sums that aren't proved safe are checked at run time, where a slip
 would end the process.
@@ -116,6 +119,7 @@ would end the process.
 | trials.sh | Hundreds of noisy skies, with masks, groups and spikes |
 | shapes.sh | Lone bursts of many widths and brightnesses, and shapes that don't fall |
 | curves.sh | Fast bursts that curve, on three receivers and up to 10,000 times the noise |
+| overlaps.sh | Bursts with glows, sparks and transmitters. slow/all_overlaps.sh tries 100 seeds of each |
 | memory.sh | That the heap stays level over 300,000 rows of each of five busy skies |
 | load.sh | The slowest push among dense spikes and masks. slow/worst_load.sh tries a worse sky |
 
@@ -140,23 +144,32 @@ The tests and some random trials showed these limits:
 - A curved burst's one rate is about -30 MHz/s where its edges decide, and -160 where its peaks do,
   for the same burst from 400 to 45 MHz. Its peaks decided in a fifth of runs at 100 times the
   noise, and in three quarters at 300.
-- A clipped burst is placed by its flanks, so enough of them has to be left. With the top clipped
-  at 155 times the noise, it was found up to a million times the noise. Clipped at 50 it was found up
-  to 10,000, at 30 up to 1,000, and at 15 up to 100. Near those limits, a shape that peaks at once can
-  pass for a burst if it starts or ends abruptly, far from its peak.
+- A clipped burst is placed by its flanks, so enough of them has to be left. With the top clipped at
+  155 times the noise, it was found up to a million times the noise. Clipped at 50 it was found up
+  to 10,000, at 30 up to 1,000, and at 15 up to 100. Near those limits, a shape that peaks at once
+  can pass for a burst if it starts or ends abruptly, far from its peak.
 - A burst that lights all of its channels for about three minutes stands still, and is lost in whole
-  or in part. One with a deviation of 30 s did at 1,000 times the noise. Raise `steady_rows` for those.
-- A shape whose front and middle both fall is reported even if its peak doesn't, as when it swells
-  more slowly at high frequencies. So were over half of the even staircases of three or four
-  lingering flashes.
-- A burst that's covered by a jump in gain, or by a long continuum, is reported as far as it had
-  got, if it was over twice the threshold. It's lost in any channel where the continuum began before
-  it had faded. After a jump of under 7 times the noise, about half were lost or had a wrong extent.
+  or in part. One with a deviation of 30 s did at 1,000 times the noise. So is one that stays level
+  in its channels for 90 s. Raise `steady_rows` for those.
+- Over half of the even staircases of three or four lingering flashes were reported.
+- A burst that stands clear of a steady continuum of 3 times the noise or more came back right in at
+  least 95 runs of 100, whenever that began. In a glow of 2 to 3 times the noise, a third were too
+  wide or had false bursts beside them. A continuum that wavers by 30% can have clear channels
+  listed, and so did one that faded under a slow burst, in one run in six.
+- A fainter burst was still found whole if it added 7 times the noise, and 1.5 times what the
+  continuum did. Below that it loses channels, and one that adds no more than the continuum is
+  reported as far as it had got when the continuum began, if it was over twice the threshold, and is
+  traced behind the rest as it is behind a mask.
+- A continuum that fades, and has a falling front, passed for a burst in under one run in ten.
 - A slow burst needs a steady gain. Creeping up by half of the noise each minute stretched or broke
   every burst of five minutes, and a quarter of the noise stretched one in five.
 - A slow burst that crosses a transmitter that has just come on was split in 1 run of 900, when that
   transmitter was wide.
-- A flash of three rows or more isn't a crackle, so a burst that it touches takes on its channels.
+- A flash that lasts over a second isn't a crackle, so a burst that it touches takes on its channels.
+  A spark can hide too much of a burst that's very fast or thin. At 130 MHz/s it lost a fifth of
+  those that it touched, and spoiled the rate of another fifth.
+- A transmitter that has been learned, or is on top of a continuum, is only listed if it's masked or
+  has sharp edges. That needs about 7 times the noise.
 - A slow burst that begins only one or two channels above a mask loses those channels, since it
   takes three to show that it's moving.
 - Two bursts that light a mask's two edges at once count as touching. A hidden burst can still be
@@ -165,10 +178,11 @@ The tests and some random trials showed these limits:
   three specks, crackles, transmitters or fast bursts on the far side, none of 400,000 drawn
   crossings was split.
 - Scattered spikes can lie along a slope by chance. So a ridge that lights under four times
-  `min_channels` (24 channels) has to be unbroken in at least `min_channels` - 1 (5) of them. A channel
-  is unbroken if it's lit for three rows, or has a reading that touches one in the next channel, even
-  by a corner. With spikes in 4 of each row's 200 readings, under 1% of ten-minute runs had a false
-  burst. At 6 a row it was 1%, and at 8 it was 26%. A real burst that's so short and broken is lost.
+  `min_channels` (24 channels) has to be unbroken in at least `min_channels` - 1 (5) of them. A
+  channel is unbroken if it's lit for three rows, or has a reading that touches one in the next
+  channel, even by a corner. With spikes in 4 of each row's 200 readings, under 1% of ten-minute
+  runs had a false burst. At 6 a row it was 1%, and at 8 it was 26%. A real burst that's so short
+  and broken is lost.
 - Interference can pass for a sweep by chance. A false burst came from under 1% of two-minute storms
   with a crackle on a random part of the band each second, and from about 4% of jumps in gain that
   were close to the threshold. An unnamed band of 20 channels, each busy for a fifth of the time,

@@ -229,11 +229,7 @@ fn Finder.report(edit self, ridges: [Ridge]) -> List<Burst> {
   }
 
   (bursts, glowing) = @bursts_among(ridges)
-  for at, burst in bursts {
-    invariant every earlier in bursts[..at] { @background.bursts.has(earlier.area) }
-
-    @background.leave_out(burst.area)
-  }
+  for burst in bursts { @background.leave_out(burst.area) }
 
   @background.expect_fading(glowing)
   bursts

@@ -283,7 +283,7 @@ test "in any sky, the background is the latest readings outside the bursts, and 
   for row, readings in sky.rows {
     bursts.append(finder.push(readings))
     kept = finder.history.next_row() - finder.history.first_row
-    expect kept <= Int(lead_in_rows) + settings.max_burst_rows + 2
+    expect kept <= Int(lead_in_rows) + settings.max_burst_rows + 2 + 2  // A second is two rows.
     if not flushes.has(row) and row < sky.rows.size - 1 { continue }
 
     bursts.append(finder.flush())

@@ -63,7 +63,10 @@ pub fn find(
   // A burst may move into many of its channels meanwhile, but a flash that only dims isn't over.
   was_dark = lit.filter(channel => not at(-1, channel).is_bright)
   dark_again = was_dark.count(channel => not at(end, channel).is_bright)
-  if dark_again * 4 <= was_dark.size { return none }
+  gone = was_dark.count(
+    channel => not at(end, channel).is_bright or is_square(at, end, channel, settings)
+  )
+  if dark_again == 0 or gone * 4 <= was_dark.size { return none }
   if runs_on(at, if downward > 0 { copy clear } else { clear.reversed() }, end) { return none }
   Spark { row_count: end, passers: find_passers(at, clear, end, settings) }
 }
@@ -94,6 +97,13 @@ fn is_over(at: fn(Int, Size) -> Reading, row: Int, channel: Size, settings: Sett
   rise = at(0, channel).height - at(-1, channel).height
   fall = at(row - 1, channel).height - at(row, channel).height
   not at(row, channel).is_bright or fall > max(settings.threshold, 0.75 * rise)
+}
+
+// Says whether a flash is over in a channel, and didn't swell much first as a burst's top would.
+fn is_square(at: fn(Int, Size) -> Reading, end: Size, channel: Size, settings: Settings) -> Bool {
+  heights = List.filled_by(end, row => at(row, channel).height)
+  fall = heights[end - 1] - at(end, channel).height
+  is_over(at, end, channel, settings) and heights.all(height => height - heights[0] < fall / 2.0)
 }
 
 // This many channels below a flash show whether it runs on.

@@ -56,3 +56,10 @@ test "a longer flash is part of the burst that it touches" {
   scene.flash(edit sky, 120, scene.rows_a_second + 1)
   expect scene.burst_in(sky).area.channel_count() == channel_count
 }
+
+test "a flash is taken out though a broad burst moves into most of the channels that were dark" {
+  scene = Scene { rows_a_second: 7, quarters: 2, extra_rows: 7, margins: (1, 3) }
+  var sky = scene.sky()
+  scene.flash(edit sky, 94, 5)
+  expect scene.burst_in(sky).area.channel_count() == 40
+}

@@ -172,27 +172,45 @@ fn find_passers(
         return Passer { before: both, after: both }
       }
 
-      if is_moving(at, clear, before, -1, -2) and is_moving(at, clear, after, end, end + 1) {
-        return Passer { before, after }
+      (going, coming) =
+        (motion_of(at, clear, before, -1, -2), motion_of(at, clear, after, end, end + 1))
+      if going == :brief and coming == :brief { return none }
+
+      // A thin, slow burst doesn't move in every row.
+      is_thin = max(before.size(), after.size()) < 2 * Int(settings.min_channels)
+      match (going, coming) {
+        (:moving, :moving) => return Passer { before, after }
+        (:moving | :still, :moving | :still) if is_thin => return Passer { before, after }
+        else => {}
       }
 
-      // Two other flashes would be made into a sweep.
+      // Two other flashes, or two spikes, would be made into a sweep.
       if first > last { return none }
       Passer { before: Band { first, last }, after: Band { first, last } }
     })
   })
 }
 
-// Says whether a band's light is there in another row too, but not in just the same channels.
-fn is_moving(
+// Light is brief if it isn't in the next row away from a spark, and still if it's just the same
+// there.
+type Motion = brief | still | moving
+
+fn motion_of(
   at: fn(Int, Size) -> Reading,
   clear: [Size],
   band: Band,
   row: Int,
   other_row: Int,
-) -> Bool {
+) -> Motion {
   from = clear.partition_point(channel => channel < band.first - 1)
   near = clear[from..clear.partition_point(channel => channel <= band.last + 1)]
-  near.any(channel => at(row, channel).is_bright and at(other_row, channel).is_bright)
-    and near.any(channel => at(row, channel).is_bright != at(other_row, channel).is_bright)
+  if not near.any(channel => at(row, channel).is_bright and at(other_row, channel).is_bright) {
+    return :brief
+  }
+
+  if near.all(channel => at(row, channel).is_bright == at(other_row, channel).is_bright) {
+    :still
+  } else {
+    :moving
+  }
 }

@@ -63,3 +63,10 @@ test "a flash is taken out though a broad burst moves into most of the channels 
   scene.flash(edit sky, 94, 5)
   expect scene.burst_in(sky).area.channel_count() == 40
 }
+
+test "a thin, slow burst isn't cut in two, though it comes out beside where it went in" {
+  scene = Scene { rows_a_second: 3, quarters: 7, extra_rows: 2, margins: (0, 0) }
+  var sky = scene.sky()
+  scene.flash(edit sky, 99, 3)
+  expect scene.burst_in(sky).area.channel_count() == 40
+}

@@ -33,8 +33,7 @@ pub fn find(heights: [F64], settings: Settings) -> Humps {
       if not cut.is_hump_at_edge(settings) { continue }
     }
 
-    from = cut.first - count_flank(cut.before.reversed(), settings)
-    to = cut.end() + count_flank(cut.after, settings)
+    (from, to) = cut.extent(settings)
     for at in from..to { (is_lit[at], is_tried[at]) = (true, true) }
   }
 
@@ -155,6 +154,20 @@ pub const waver_share = 0.25
 // Returns the height at which a hump sinks into a continuum.
 pub fn foot_over(glow: F64, settings: Settings) -> F64 {
   glow + max(settings.threshold, waver_share * glow)
+}
+
+// Returns a hump's first position and its end. Those are usually beyond the cut, but one that's
+// only just above a continuum is cut in its noise.
+fn Cut.extent(self, settings: Settings) -> (Size, Size) {
+  (rise_foot, decay_foot) =
+    (foot_over(glow_in(@far_before), settings), foot_over(glow_in(@far_after), settings))
+  early = @heights[..@top].find_where(height => height >= rise_foot) else @top
+  late = @heights[@top..].find_last_where(height => height >= decay_foot) else 0
+  end = @first + @top + late + 1
+  (
+    if early > 0 { @first + early } else { @first - count_flank(@before.reversed(), settings) },
+    if end < @end() { end } else { end + count_flank(@after, settings) },
+  )
 }
 
 // Counts the heights on one side of a cut that are still the hump's. They run away from it.

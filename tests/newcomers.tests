@@ -195,3 +195,10 @@ test "a transmitter that's on during a cutout is listed, whenever it comes on an
       == List.filled_by(width, at => 10 + at)
   }
 }
+
+test "a burst that's barely seen above a jump in gain doesn't run on into the noise" {
+  scene = Scene { pace: 3, slowing: 1, has_band: false }
+  var sky = scene.sky()
+  sky.light((104, sky.rows.size), (0, channel_count), power: 19.0)
+  expect only(scene.bursts_in(sky)).area.last_row == scene.last_row()
+}

@@ -65,7 +65,8 @@
 - Learning waits, in every channel, for the oldest ridge that's still open or behind a mask. So the
   background is stale for as long as a burst lasts, even if the gain creeps.
 - A channel is masked while its level or its noise stands out from its neighbors'. That includes a
-  dead channel. The mask is lifted once the background has forgotten the cause.
+  dead channel, but not three or more that are only low because a continuum stops short of the
+  band's end. The mask is lifted once the background has forgotten the cause.
 - Bursts that a transmitter joined all list the masks since the first one's lead-in began. So a later
   one may list a channel whose mask was lifted before its own cutout.
 - A transmitter that has just come on is masked for the bursts that cross it if it's up to three

@@ -391,6 +391,9 @@ fn Finder.learn_before(edit self, row: Size) {
   }
 
   while @background.next_row < row { @background.learn(@history.row(@background.next_row)) }
-  if @background.update_estimates() { @mask.update(@background.estimates, @crackles.next_row) }
+  if @background.update_estimates() {
+    @mask.update(@background.estimates, @crackles.next_row, @background.has_glowed)
+  }
+
   @history.forget_before(@background.next_row - @settings.lead_in_rows)
 }

@@ -20,7 +20,7 @@ pub type Background {
   pub readonly next_row: Size = 0,
   next_estimate_row: Size,
   // For each channel, whether a continuum has been found in it.
-  has_glowed: List<Bool>,
+  pub readonly has_glowed: List<Bool>,
   // The bursts whose rows haven't all gone by.
   bursts_ahead: List<Area> = [],
   // Every burst that was ever named.

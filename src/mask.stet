@@ -22,7 +22,8 @@ pub fn Mask.new(is_named: [Bool]) -> Mask {
 }
 
 // Masks the channels whose background stands out, from this row on, and unmasks the others.
-pub fn Mask.update(edit self, estimates: [Estimate], row: Size) {
+// `has_glowed` says which channels have had a continuum, if any have.
+pub fn Mask.update(edit self, estimates: [Estimate], row: Size, has_glowed: [Bool] = []) {
   require estimates.size == @is_masked.size
   claim @is_named == old @is_named
 
@@ -32,8 +33,19 @@ pub fn Mask.update(edit self, estimates: [Estimate], row: Size) {
     @lifted_at[channel] == if is_lifted { row } else { (old @lifted_at)[channel] }
   }
 
+  // Between a continuum and the band's end there may be too few channels to outvote it.
+  first_glow = has_glowed.find(true) else 0
+  end_of_glow = (has_glowed.find_last_where(glowed => glowed) else estimates.size - 1) + 1
   for channel in 0..estimates.size {
-    is_masked = @is_named[channel] or stands_out(channel, estimates, @is_named)
+    peers = if channel < first_glow {
+      estimates[..first_glow]
+    } else if channel >= end_of_glow {
+      estimates[end_of_glow..]
+    } else {
+      estimates
+    }
+
+    is_masked = @is_named[channel] or stands_out(channel, estimates, @is_named, peers)
     if @is_masked[channel] and not is_masked { @lifted_at[channel] = row }
     @is_masked[channel] = is_masked
   }
@@ -59,8 +71,9 @@ const level_ratio = 8.0
 // How many times its neighbors' noise a channel has to have.
 const noise_ratio = 4.0
 
-// A transmitter raises a channel's level or its noise, and a dead channel's level is low.
-fn stands_out(channel: Size, estimates: [Estimate], is_named: [Bool]) -> Bool {
+// A transmitter raises a channel's level or its noise, and a dead channel's level is low. If it has
+// only a few `peers`, it has to be low for them too.
+fn stands_out(channel: Size, estimates: [Estimate], is_named: [Bool], peers: [Estimate]) -> Bool {
   var around = List<Estimate>()
   for at in max(channel - neighbors, 0)..min(channel + neighbors + 1, estimates.size) {
     if at == channel or not is_named[at] { around.push(estimates[at]) }
@@ -70,6 +83,10 @@ fn stands_out(channel: Size, estimates: [Estimate], is_named: [Bool]) -> Bool {
   levels = stats.estimate(around.map(each => each.level))
   noise = stats.median(around.map(each => each.noise))
   own = estimates[channel]
-  (own.level - levels.level).abs() > level_ratio * max(levels.noise, noise)
-    or own.noise > noise_ratio * noise
+  limit = level_ratio * max(levels.noise, noise)
+  is_low = levels.level - own.level > limit
+    and (not 3 <= peers.size <= neighbors
+      or peers.size == estimates.size
+      or stats.median(peers.map(each => each.level)) - own.level > limit)
+  is_low or own.level - levels.level > limit or own.noise > noise_ratio * noise
 }

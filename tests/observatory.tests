@@ -315,3 +315,10 @@ test "a slow burst comes out whole from behind a brighter continuum that doesn't
   expect burst.area == area((400, 1419), (60, 159))
   expect listed(burst) == List.filled_by(30, at => 80 + at)
 }
+
+test "the last few channels beside a learned continuum aren't taken for dead ones" {
+  var sky = ten_minutes()
+  sky.fast_sweep(1200, 2)
+  sky.glow(300, (8, 199))
+  expect listed(only(sky.watch([]))).is_empty()
+}

@@ -10,7 +10,7 @@
 // It peaks at `high` MHz at START seconds.
 typedef struct { int high, low; double drift_rate, deviation, peak, most_seconds; } Sweep;
 
-enum { FIRST_SPOILED = 80 };
+enum { ROWS = 5000, FIRST_SPOILED = 80 };
 static const double START = 130;
 static const Sweep FAST = {200, 40, -40, 0.5, 30, 30}, SLOW = {160, 60, -0.4, 8, 30, 360};
 static const Sweep BRIGHT = {200, 40, -40, 0.5, 300, INFINITY};
@@ -49,7 +49,7 @@ static void draw_glow(void) {
 
 static void draw_given(uint64_t seed) {
   Sweep sweep = given.sweep;
-  draw_noise(MAX_ROWS, &seed);
+  draw_noise(ROWS, &seed);
   for (int i = 0; i < given.burst_count; i++) {
     draw_sweep(START + 50 * i, sweep.high, sweep.low, sweep.drift_rate, sweep.deviation, sweep.peak);
   }

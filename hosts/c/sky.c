@@ -33,9 +33,14 @@ static void keep(Found *found, burstfinder_BurstList bursts) {
     found->bursts[found->count].low = bursts.data[i].low_frequency;
     found->bursts[found->count].drift_rate = bursts.data[i].drift_rate;
     found->bursts[found->count].seconds = bursts.data[i].duration_seconds;
+    found->bursts[found->count].first_row = (int)bursts.data[i].area.first_row;
+    found->bursts[found->count].last_row = (int)bursts.data[i].area.last_row;
+    found->bursts[found->count].first_channel = (int)bursts.data[i].area.first_channel;
+    found->bursts[found->count].last_channel = (int)bursts.data[i].area.last_channel;
 
     burstfinder_IntList masked = bursts.data[i].masked_channels;
     found->bursts[found->count].masked_count = masked.size;
+    for (size_t at = 0; at < masked.size; at++) found->is_listed[masked.data[at]] = true;
     if (masked.size == 0) continue;
     found->bursts[found->count].first_masked = (size_t)masked.data[0];
     found->bursts[found->count].last_masked = (size_t)masked.data[masked.size - 1];

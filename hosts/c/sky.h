@@ -6,7 +6,7 @@
 #include <stddef.h>
 #include <stdint.h>
 
-enum { CHANNELS = 200, MAX_ROWS = 5000, MAX_BURSTS = 8 };
+enum { CHANNELS = 200, MAX_ROWS = 8000, MAX_BURSTS = 500 };
 static const double ROW_SECONDS = 0.25;
 
 extern float sky[MAX_ROWS][CHANNELS];
@@ -25,8 +25,10 @@ typedef struct {
   size_t count;
   struct {
     double high, low, drift_rate, seconds;
+    int first_row, last_row, first_channel, last_channel;
     size_t masked_count, first_masked, last_masked;
   } bursts[MAX_BURSTS];
+  bool is_listed[CHANNELS];  // Whether any burst lists each channel.
 } Found;
 
 // The channels are evenly spaced, and the first is the highest. The FM band is 88 to 108 MHz.

@@ -1,0 +1,103 @@
+// Draws a group of distinct bursts of any length, alone or with other light in its channels.
+
+import ../burstfinder { Burst }
+import ./sky { Sky, brisk, channel_count }
+
+type Count = Int where 2 <= it <= 60
+type Spacing = Int where 6 <= it <= 20
+type Share = Int where 10 <= it <= 25
+type Pace = Int where 1 <= it <= 8
+type Power = Int where 10 <= it <= 1000
+type First = Int where 0 <= it <= 8
+type Last = Int where 39 <= it <= 47
+type Percent = Int where 0 <= it <= 100
+type Width = Int where 1 <= it <= 6
+
+// Other light comes on before the group or during it, and outlasts it. A continuum adds up to half
+// as much as a burst does.
+type Other = nothing | continuum(Percent, Percent) | transmitter(Percent, Width)
+
+// The bursts are `spacing` rows apart, and their deviation is `share` percent of that. They take
+// `quarters` quarters of a row over each channel.
+type Train {
+  count: Count,
+  spacing: Spacing,
+  share: Share,
+  quarters: Pace,
+  power: Power,
+  first: First,
+  last: Last,
+  runs_together: Bool,
+  other: Other,
+}
+
+const first_row = 140
+const first_spoiled = 20
+
+// At two rows a second, these are the ticket's ten seconds and its thirty.
+const cut_rows = 20
+const spare_rows = 60
+
+fn Train.peak_row(self, burst: Int, channel: Int) -> F64 {
+  F64(first_row + burst * @spacing) + F64((channel - @first) * @quarters) / 4.0
+}
+
+fn Train.last_row(self) -> Int { @peak_row(@count - 1, @last).to_int_clamped() }
+
+// The bursts only broaden below the channels in which they have to be distinct.
+fn Train.deviation(self, channel: Int) -> F64 {
+  broadening = if @runs_together { max(channel - @first - 30, 0) } else { 0 }
+  F64(@spacing) * (F64(@share) / 100.0 + F64(broadening) / 40.0)
+}
+
+fn Train.row_at(self, when: Percent) -> Int { 60 + (@last_row() - 60) * when / 100 }
+
+fn Train.sky(self) -> Sky {
+  var sky = Sky.quiet(Size(@last_row() + 300))
+  for burst in 0..@count {
+    for channel in @first..=@last {
+      (middle, deviation) = (@peak_row(burst, channel), @deviation(channel))
+      for row in middle.to_int_clamped() - 70..middle.to_int_clamped() + 70 {
+        x = (F64(row) - middle) / deviation
+        sky.rows[row][channel] += F32(F64(@power) * (-x * x / 2.0).exp())
+      }
+    }
+  }
+
+  match @other {
+    :nothing => {}
+    :continuum(when, share) =>
+      sky.light((@row_at(when), sky.rows.size), (0, channel_count), F32(@power * share / 200))
+    :transmitter(when, width) =>
+      sky.light((@row_at(when), sky.rows.size), (first_spoiled, first_spoiled + width), 50.0)
+  }
+
+  sky
+}
+
+fn Train.is_spoiled(self, channel: Int) -> Bool {
+  @other is :transmitter(_, width) and first_spoiled <= channel < first_spoiled + width
+}
+
+fn is_near_a_cut(row: Int, bursts: [Burst]) -> Bool {
+  bursts.any(burst => burst.is_cut_short and (row - burst.area.last_row).abs() <= cut_rows)
+}
+
+test "a group of distinct bursts is covered however long it is, and only interference is listed" (
+  train: Train,
+) {
+  bursts = train.sky().bursts()
+  for burst in 0..train.count {
+    for channel in train.first..=train.last {
+      row = train.peak_row(burst, channel).round().to_int_clamped()
+      expect bursts.any(each => each.area.has(row, channel)) or is_near_a_cut(row, bursts)
+    }
+  }
+
+  for burst in bursts {
+    expect first_row - spare_rows <= burst.area.first_row
+    expect burst.area.last_row <= train.last_row() + spare_rows
+    expect burst.masked_channels.all(channel => train.is_spoiled(channel))
+    expect not burst.is_cut_short or burst.area.last_row >= 60 + brisk.max_burst_rows - 1
+  }
+}

@@ -75,6 +75,9 @@ pub fn Settings.spark_rows(self) -> Size {
   (1.0 / @row_seconds + 1e-6).to_int_clamped(0, u32.max_value())
 }
 
+// The rows in ten seconds, which is the longest from one burst of a group to the next.
+pub fn Settings.spacing_rows(self) -> Size { rows_in(10.0, @row_seconds, at_least: 1) }
+
 // Says whether a flash lights enough to be a crackle, out of the channels that could show one.
 pub fn Settings.is_broad(self, flashing: Int, watching: Int) -> Bool {
   flashing >= @min_channels and F64(flashing) >= @crackle_share * F64(watching)

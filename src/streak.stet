@@ -1,0 +1,158 @@
+// Follows each distinct burst from channel to channel, however many others touch it.
+//
+// A long group lights its channels without a break, so a ridge's outline says little about it. But
+// each of its bursts still rises and falls, a little later in each channel than in the one above.
+
+import ./area { Area }
+import ./settings { Settings }
+import ./stats { median }
+import ./swell { Swell }
+
+pub data Streak {
+  // One for each channel that it was seen in, from high frequencies to low.
+  swells: List<Swell>,
+  area: Area,
+  // The MHz that it falls in a row, as a negative number.
+  slope: F64,
+}
+
+// Returns the fewest channels that a streak is seen in. A distinct burst has a third more, since
+// noise may hide it in some.
+pub fn least_channels(settings: Settings) -> Int { 3 * Int(settings.min_channels) }
+
+// Returns the streaks in an area, in order of their first rows. `height_at` takes a row and a
+// channel, and says how many standard deviations that reading is above the background.
+pub fn find(
+  area: Area,
+  height_at: fn(Size, Size) -> F64,
+  is_masked: [Bool],
+  frequencies: [F64],
+  settings: Settings,
+) -> List<Streak> {
+  var clear = area.channels_where(is_masked.map(masked => not masked))
+  if clear.size < least_channels(settings) { return [] }
+  if frequencies[area.first_channel] < frequencies[area.last_channel] { clear.reverse() }
+
+  var open = List<Chain>(), streaks = List<Streak>()
+  for channel in clear {
+    heights = List.filled_by(area.row_count(), at => height_at(area.first_row + at, channel))
+    link(edit open, swell.find(heights, channel, area.first_row, settings))
+    for chain in open {
+      is_over = chain.misses > settings.gap_channels or channel == clear[clear.size - 1]
+      if is_over and Streak.of(chain.swells, frequencies, settings) is some(streak) {
+        streaks.push(streak)
+      }
+    }
+
+    open.retain(chain => chain.misses <= settings.gap_channels)
+  }
+
+  streaks.sort_by_int(streak => streak.area.first_row)
+  streaks
+}
+
+// Swells that may be one burst's. It has had none in the last `misses` unmasked channels.
+type Chain { swells: List<Swell>, misses: Int = 0 }
+
+// A chain's pace is measured over this many channels, once it has them.
+const pace_channels = 8
+
+// Returns the row at which it's due in a channel, which may be beyond a mask.
+fn Chain.due_row(self, channel: Size) -> F64 {
+  latest = @swells[@swells.size - 1]
+  earlier = @swells.get(@swells.size - 1 - pace_channels) else return latest.middle()
+  pace = (latest.middle() - earlier.middle()) / F64(latest.channel - earlier.channel)
+  latest.middle() + pace * F64(channel - latest.channel)
+}
+
+// Returns the position of the swell that's nearest to where it's due, and by how many rows they
+// miss. There's none unless that swell would touch its latest.
+fn Chain.next_among(self, swells: [Swell]) -> (Size, F64)? {
+  due = @due_row((try swells.first()).channel)
+  from = max(swells.partition_point(each => each.middle() < due) - 1, 0)
+  at = from + try swells[from..].first_items(2).find_min_by(each => (each.middle() - due).abs())
+  misfit = (swells[at].middle() - due).abs()
+  reach = (swells[at].width() + @swells[@swells.size - 1].width()) / 2.0
+  if misfit <= reach { (at, misfit) } else { none }
+}
+
+// Adds each of the next channel's swells to the chain that it fits best, or begins a new one.
+fn link(edit open: List<Chain>, swells: [Swell]) {
+  var fits: List<(Size, F64)?> = List.filled(swells.size, none)
+  for owner, chain in open {
+    (at, misfit) = chain.next_among(swells) else continue
+
+    // An older chain keeps its swell, so that one which noise began doesn't cut a streak in two.
+    if fits[at] is some((_, least)) and misfit >= least - swells[at].width() / 2.0 { continue }
+    fits[at] = (owner, misfit)
+  }
+
+  for edit chain in open { chain.misses += 1 }
+  for at, each in swells {
+    if fits[at] is some((owner, _)) {
+      open[owner].swells.push(each)
+      open[owner].misses = 0
+    } else {
+      open.push(Chain { swells: [each] })
+    }
+  }
+}
+
+// One edge of a burst may take this many times as long to fall as the other.
+const edge_ratio = 5.0
+
+// Returns none unless some swells clearly fall. Both edges have to, since a pulse that's broader at
+// low frequencies only ends later there.
+fn Streak.of(swells: [Swell], frequencies: [F64], settings: Settings) -> Streak? {
+  if swells.size < least_channels(settings) { return none }
+  rise = try delay_of(swells.map(each => each.rise))
+  decay = try delay_of(swells.map(each => each.decay))
+  delay = (rise + decay) / 2.0
+  fall = stats.change(swells.map(each => frequencies[each.channel]))
+  if delay < 1.0 or fall >= 0.0 or max(rise, decay) > edge_ratio * min(rise, decay) { return none }
+
+  middles = swells.map(each => each.middle())
+  if is_ragged(middles, median(swells.map(each => each.width()))) or is_staircase(middles, delay) {
+    return none
+  }
+
+  var area = area_of(swells[0])
+  for each in swells { area = area.around(area_of(each)) }
+  Streak { swells, area, slope: fall / delay }
+}
+
+fn area_of(swell: Swell) -> Area {
+  Area {
+    first_row: swell.rise.floor().to_int() else panic("a swell is among its rows"),
+    last_row: swell.decay.ceil().to_int() else panic("a swell is among its rows"),
+    first_channel: swell.channel,
+    last_channel: swell.channel,
+  }
+}
+
+// Noise seldom makes a delay of this many of its standard errors.
+const standard_errors = 3.0
+
+// Returns the delay from the first third of some rows to the last, if it's more than noise.
+fn delay_of(rows: [F64]) -> F64? {
+  // A step has the noise of two rows, as the difference of two thirds has that of two means.
+  error = stats.estimate(stats.steps(rows)).noise / F64(rows.size / 3).sqrt()
+  delay = stats.change(rows)
+  if delay > standard_errors * error { delay } else { none }
+}
+
+// Says whether some swells' middles wander by much of their width, as a chain of spikes does.
+fn is_ragged(middles: [F64], width: F64) -> Bool {
+  steps = stats.steps(middles)
+  usual = median(steps)
+  stats.mean(steps.map(step => (step - usual).abs())) * 4.0 > width
+}
+
+// Says whether rows that are an eighth of the way apart usually show under half of their share of
+// the delay, as those of a few flashes in turn do.
+fn is_staircase(middles: [F64], delay: F64) -> Bool {
+  apart = max(middles.size / 8, 1)
+  share = F64(apart) / (F64(middles.size) * 2.0 / 3.0)
+  usual = median(List.filled_by(middles.size - apart, at => middles[at + apart] - middles[at]))
+  usual * 2.0 < share * delay
+}

@@ -14,6 +14,7 @@ import ./src/ridge { Ridge, Span }
 import ./src/settings { Setting, Settings }
 import ./src/sweep
 import ./src/tracer { Tracer }
+import ./src/train { Train }
 import ./src/transmitter
 
 pub data Burst {
@@ -213,7 +214,10 @@ fn Finder.trace_waiting(edit self, has_ended: Bool) -> List<Ridge> {
         first_row: max(still.area.last_row - @settings.steady_rows, still.area.first_row),
       }
 
-      view_of(still, lately, true, @history, @background, @mask, downward).is_busy(@settings)
+      trains = trains_near(lately, @history, @background, @mask, @frequencies)
+      train.keeps_open(trains, still, row, @settings)
+        or view_of(still, lately, true, trains, @history, @background, @mask, downward)
+          .is_busy(@settings)
     }))
   }
 
@@ -266,26 +270,54 @@ fn Finder.bursts_among(self, ridges: [Ridge]) -> (List<Burst>, List<Size>) {
   (bursts, glowing)
 }
 
-// A ridge that has ended, and the interference that hides some of it.
-data Scene { view: View, is_masked: List<Bool>, onsets: List<Onset> }
+// A ridge that has ended, the interference that hides some of it, and the distinct bursts around
+// it.
+data Scene { view: View, is_masked: List<Bool>, onsets: List<Onset>, trains: List<Train> }
 
 fn Finder.scene_of(self, whole: Ridge) -> Scene {
   is_still = not whole.standing.is_empty()
-  view = view_of(whole, whole.area, is_still, @history, @background, @mask, @tracer.downward)
+  trains = trains_near(whole.area, @history, @background, @mask, @frequencies)
+  view =
+    view_of(whole, whole.area, is_still, trains, @history, @background, @mask, @tracer.downward)
   standing = interference.find_onsets(whole, (row, channel) => @height_at(row, channel), @settings)
-  Scene { is_masked: @masked_for(view.ridge), onsets: view.onsets(standing, @settings), view }
+  Scene {
+    is_masked: @masked_for(view.ridge),
+    onsets: view.onsets(standing, @settings),
+    view,
+    trains,
+  }
 }
 
 fn Finder.pieces_of(self, scene: Scene) -> List<Ridge> {
-  interference.retrace(scene.view.ridge, scene.is_masked, scene.onsets, @tracer.downward, @settings)
+  interference.retrace(
+    scene.view.ridge, scene.is_masked, scene.onsets, scene.trains, @tracer.downward, @settings,
+  )
 }
 
-// Returns part of a ridge without its continua. It takes the finder's parts, since the tracer calls
-// it too.
+// Returns the trains in and around an area. This and `view_of` take the finder's parts, since the
+// tracer calls them too.
+fn trains_near(
+  part: Area,
+  history: History,
+  background: Background,
+  mask: Mask,
+  frequencies: [F64],
+) -> List<Train> {
+  train.find(
+    history.around(part, background.settings.steady_rows),
+    (row, channel) => background.height_of(history.row(row)[channel], channel),
+    mask.is_masked,
+    frequencies,
+    background.settings,
+  )
+}
+
+// Returns part of a ridge without its continua.
 fn view_of(
   whole: Ridge,
   part: Area,
   is_still: Bool,
+  trains: [Train],
   history: History,
   background: Background,
   mask: Mask,
@@ -297,6 +329,7 @@ fn view_of(
     whole,
     is_still,
     history.around(part, background.settings.steady_rows),
+    trains,
     (row, channel) => background.height_of(history.row(row)[channel], channel),
     mask.is_masked,
     downward,
@@ -318,7 +351,14 @@ fn Finder.masked_for(self, whole: Ridge) -> List<Bool> {
 }
 
 fn Finder.transmitters_in(self, cutout: Area, scene: Scene) -> List<Bool> {
-  transmitter.find(cutout, scene.view.ridge.still_rows(), @history, @background, @mask.is_masked)
+  transmitter.find(
+    cutout,
+    scene.view.ridge.still_rows(),
+    scene.trains,
+    @history,
+    @background,
+    @mask.is_masked,
+  )
 }
 
 fn Finder.burst_from(self, ridge: Ridge, scene: Scene) -> Burst? {
@@ -341,8 +381,13 @@ fn Finder.burst_from(self, ridge: Ridge, scene: Scene) -> Burst? {
     @lists_just(burst, ridge, scene) and is_listed_in_order(burst)
   }
 
-  drift_rate =
-    try sweep.drift_rate(ridge, (row, channel) => @height_at(row, channel), @frequencies, @settings)
+  drift_rate = try sweep.drift_rate(
+    ridge,
+    (row, channel) => @height_at(row, channel),
+    @frequencies,
+    @settings,
+    scene.trains,
+  )
   area = ridge.area
   cutout = @history.cut_out(Area { ..area, first_row: @lead_in_start(area.first_row) })
   is_hidden = interference.hidden_from(ridge, scene.is_masked, scene.onsets)

@@ -15,6 +15,7 @@ import ./stats
 import ./steady { Light, Spell }
 import ./sweep { instant_rows }
 import ./tracer
+import ./train { Train }
 
 // A ridge as it would be without its continua.
 pub data View {
@@ -70,25 +71,36 @@ pub fn View.is_busy(self, settings: Settings) -> Bool {
 }
 
 // A spell, with its channel's humps in all of the rows that were looked at, and its own heights
-// outside those.
-data Glow { spell: Spell, humps: Humps, rest: List<F64> }
+// outside those. A train's light is lit like a hump, but its rows can't show what's under it. So
+// they're counted apart.
+data Glow { spell: Spell, humps: Humps, rest: List<F64>, train_rows: Int }
 
 fn Glow.of(
   spell: Spell,
   around: Area,
+  trains: [Train],
   height_at: fn(Size, Size) -> F64,
   settings: Settings,
 ) -> Glow {
   heights =
     List.filled_by(around.row_count(), at => height_at(around.first_row + at, spell.channel))
-  humps = hump.find(heights, settings)
-  rest = List
-    .filled_by(spell.length(), at => spell.first_row - around.first_row + at)
-    .filter_map(at => if humps.is_lit[at] { none } else { heights[at] })
-  Glow { spell, humps, rest }
+  var humps = hump.find(heights, settings), rest = List<F64>(), train_rows = 0
+  for train in trains {
+    train.mark(heights, around.first_row, settings, edit humps.is_lit)
+  }
+
+  for row in spell.first_row..=spell.last_row {
+    if trains.any(train => train.first_row <= row <= train.last_row) {
+      train_rows += 1
+    } else if not humps.is_lit[row - around.first_row] {
+      rest.push(heights[row - around.first_row])
+    }
+  }
+
+  Glow { spell, humps, rest, train_rows }
 }
 
-fn Glow.hump_rows(self) -> Int { @spell.length() - @rest.size }
+fn Glow.hump_rows(self) -> Int { @spell.length() - @rest.size - @train_rows }
 
 fn Glow.is_mostly_hump(self) -> Bool { @hump_rows() > @rest.size }
 
@@ -99,6 +111,7 @@ pub fn see_through(
   whole: Ridge,
   is_still: Bool,
   around: Area,
+  trains: [Train],
   height_at: fn(Size, Size) -> F64,
   is_masked: [Bool],
   downward: Int,
@@ -110,13 +123,13 @@ pub fn see_through(
 
   // A glow that's still on may not have had its time yet, as at the end of a slow front.
   var glows = List<Glow>()
-  for light in steady.find(around, settings.lull_rows(), height_at, is_masked, settings) {
+  for light in steady.find(around, trains, settings.lull_rows(), height_at, is_masked, settings) {
     if not light.is_wide { continue }
-    own = light.spells.map(spell => Glow.of(spell, around, height_at, settings))
+    own = light.spells.map(spell => Glow.of(spell, around, trains, height_at, settings))
     has_stood = is_still and light.spells.any(spell => spell.last_row >= whole.area.last_row)
     if not is_continuum(own, has_stood, settings) { continue }
     glows.append(own)
-    glows.append(fringe_of(light, around, height_at, settings))
+    glows.append(fringe_of(light, around, trains, height_at, settings))
   }
 
   if glows.is_empty() { return none }
@@ -141,7 +154,7 @@ fn is_continuum(glows: [Glow], has_stood: Bool, settings: Settings) -> Bool {
   // A ridge in a faint glow may break up before that has stood still.
   lasting = glows.filter(glow => glow.spell.length() >= settings.steady_rows)
   carrying = glows.count(glow => {
-    glow.hump_rows() > instant_rows
+    glow.hump_rows() + glow.train_rows > instant_rows
       and glow.hump_rows() * 2 < glow.rest.size
       and (glow.spell.length() >= settings.steady_rows or is_faint(glow.rest, settings))
   })
@@ -156,6 +169,7 @@ fn is_continuum(glows: [Glow], has_stood: Bool, settings: Settings) -> Bool {
 fn fringe_of(
   light: Light,
   around: Area,
+  trains: [Train],
   height_at: fn(Size, Size) -> F64,
   settings: Settings,
 ) -> List<Glow> {
@@ -168,7 +182,7 @@ fn fringe_of(
     is_missed = light.spells[at].channel != channel
     if is_faint(heights, settings)
         or (is_missed and is_glowing(heights) and is_even(heights, settings)) {
-      glows.push(Glow.of(Spell { ..near, channel }, around, height_at, settings))
+      glows.push(Glow.of(Spell { ..near, channel }, around, trains, height_at, settings))
     }
   }
 
@@ -186,6 +200,7 @@ fn is_faint(heights: [F64], settings: Settings) -> Bool {
 
 // Says whether the middle half of some heights are as close as noise and wavering leave them.
 fn is_even(heights: [F64], settings: Settings) -> Bool {
+  if heights.is_empty() { return false }
   sorted = heights.sorted()
   (low, high) = (sorted[sorted.size / 4], sorted[sorted.size * 3 / 4])
   high - low <= max(settings.threshold / 2.0, hump.waver_share * low)

@@ -9,6 +9,7 @@ import ./settings { Settings }
 import ./stats { median }
 import ./sweep { instant_rows }
 import ./tracer { Tracer }
+import ./train { Train }
 
 // A channel is compared with this many on each side, so a transmitter may spill over that many.
 const neighbors = 3
@@ -155,6 +156,7 @@ pub fn retrace(
   whole: Ridge,
   is_masked: [Bool],
   onsets: [Onset],
+  trains: [Train],
   downward: Int,
   settings: Settings,
 ) -> List<Ridge> {
@@ -175,7 +177,9 @@ pub fn retrace(
       begun += 1
     }
 
-    pieces.append(tracer.advance(row, clear_parts(in_row, is_hidden), is_hidden, _ => false))
+    pieces.append(tracer.advance(row, clear_parts(in_row, is_hidden), is_hidden, still => {
+      train.keeps_open(trains, still, row, settings)
+    }))
   }
 
   // The ridge may have gone on with nothing but a continuum in it.

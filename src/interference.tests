@@ -36,7 +36,7 @@ test "a wide band is a transmitter only if the ridge stood still" {
 test "bursts that only a transmitter joined come apart, and each still crosses it" {
   burst: List<Text> = ["###..", "..###"]
   whole = ridge_of(burst + List.filled(5, "..#..") + burst).ended(:cut_short)
-  pieces = retrace(whole, [false, false, true, false, false], [], 1, usual)
+  pieces = retrace(whole, [false, false, true, false, false], [], [], 1, usual)
   expect pieces.map(piece => (piece.area.first_row, piece.area.last_row)) == [(0, 1), (7, 8)]
   expect pieces.map(piece => piece.ending) == [:faded, :cut_short]
 }

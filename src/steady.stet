@@ -7,6 +7,7 @@
 import graph { UnionFind }
 import ./area { Area }
 import ./settings { Settings }
+import ./train { Train }
 
 // Some rows in which one channel glows. The first and the last are over the threshold.
 pub data Spell { channel: Size, first_row: Size, last_row: Size } where first_row <= last_row
@@ -38,9 +39,11 @@ pub fn widest_transmitter(channel_count: Size) -> Int { max(channel_count / 10, 
 
 // Returns the lights in an area's rows that have any of its channels. Each spell lasts
 // `steady_rows`, or `least_rows` if it's still on in the last row. `height_at` takes a row and a
-// channel, and says how many standard deviations that reading is above the background.
+// channel, and says how many standard deviations that reading is above the background. A spell that
+// begins and ends with a train is the heap of its bursts, and is left out.
 pub fn find(
   area: Area,
+  trains: [Train],
   least_rows: Int,
   height_at: fn(Size, Size) -> F64,
   is_masked: [Bool],
@@ -48,7 +51,7 @@ pub fn find(
 ) -> List<Light> {
   var channels = List.filled(is_masked.size, List<Spell>())
   for channel in area.first_channel..=area.last_channel {
-    channels[channel] = spells_in(area, channel, least_rows, height_at, settings)
+    channels[channel] = spells_in(area, channel, trains, least_rows, height_at, settings)
   }
 
   // A light is followed beyond the area for as far as it goes.
@@ -57,7 +60,7 @@ pub fn find(
     while (is_masked[channel] or not channels[channel].is_empty())
         and 0 <= channel + step < channels.size {
       channel += step
-      channels[channel] = spells_in(area, channel, least_rows, height_at, settings)
+      channels[channel] = spells_in(area, channel, trains, least_rows, height_at, settings)
     }
   }
 
@@ -104,14 +107,21 @@ fn side_by_side(
 fn spells_in(
   area: Area,
   channel: Size,
+  trains: [Train],
   least_rows: Int,
   height_at: fn(Size, Size) -> F64,
   settings: Settings,
 ) -> List<Spell> {
   heights = List.filled_by(area.row_count(), at => height_at(area.first_row + at, channel))
-  find_spells(heights, least_rows, settings).map(((first, last)) => {
-    Spell { channel, first_row: area.first_row + first, last_row: area.first_row + last }
-  })
+  find_spells(heights, least_rows, settings)
+    .map(((first, last)) => {
+      Spell { channel, first_row: area.first_row + first, last_row: area.first_row + last }
+    })
+    .filter(spell => {
+      not trains.any(
+        each => each.reaches(spell.first_row, settings) and each.reaches(spell.last_row, settings)
+      )
+    })
 }
 
 // A channel glows while most of its readings are over this share of the threshold. A fainter glow

@@ -9,6 +9,7 @@ fn lights_in(picture: [Text], least_rows: Int = 8) -> List<(List<Size>, Bool)> {
   area = Area { first_row: 0, last_row: picture.size - 1, first_channel: 1, last_channel: 2 }
   find(
     area,
+    [],
     least_rows,
     (row, channel) => if picture[row][channel] == '#' { 9.0 } else { 0.0 },
     picture[0].bytes.map(b => b == '|'),

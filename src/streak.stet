@@ -4,6 +4,7 @@
 // each of its bursts still rises and falls, a little later in each channel than in the one above.
 
 import ./area { Area }
+import ./ridge { Ridge }
 import ./settings { Settings }
 import ./stats { median }
 import ./swell { Swell }
@@ -49,6 +50,15 @@ pub fn find(
 
   streaks.sort_by_int(streak => streak.area.first_row)
   streaks
+}
+
+// Any one place may have been taken out of the ridge, so a few are tried.
+pub fn Streak.is_in(self, ridge: Ridge) -> Bool {
+  [1, 2, 3].any(quarter => {
+    Swell { channel, .. } = @swells[quarter * @swells.size / 4]
+    row = @swells[quarter * @swells.size / 4].middle().round().to_int_clamped()
+    ridge.area.has(row, channel) and ridge.spans.any(span => span.area().has(row, channel))
+  })
 }
 
 // Swells that may be one burst's. It has had none in the last `misses` unmasked channels.
@@ -98,9 +108,6 @@ fn link(edit open: List<Chain>, swells: [Swell]) {
   }
 }
 
-// One edge of a burst may take this many times as long to fall as the other.
-const edge_ratio = 5.0
-
 // Returns none unless some swells clearly fall. Both edges have to, since a pulse that's broader at
 // low frequencies only ends later there.
 fn Streak.of(swells: [Swell], frequencies: [F64], settings: Settings) -> Streak? {
@@ -109,10 +116,11 @@ fn Streak.of(swells: [Swell], frequencies: [F64], settings: Settings) -> Streak?
   decay = try delay_of(swells.map(each => each.decay))
   delay = (rise + decay) / 2.0
   fall = stats.change(swells.map(each => frequencies[each.channel]))
-  if delay < 1.0 or fall >= 0.0 or max(rise, decay) > edge_ratio * min(rise, decay) { return none }
+  if delay < 1.0 or fall >= 0.0 { return none }
 
   middles = swells.map(each => each.middle())
-  if is_ragged(middles, median(swells.map(each => each.width()))) or is_staircase(middles, delay) {
+  width = median(swells.map(each => each.width()))
+  if is_lopsided(rise, decay, width) or is_ragged(middles, width) or is_staircase(middles, delay) {
     return none
   }
 
@@ -141,11 +149,18 @@ fn delay_of(rows: [F64]) -> F64? {
   if delay > standard_errors * error { delay } else { none }
 }
 
+// Says whether one edge's delay is small beside the other's, and beside the width. Where pulses
+// linger, each one's tail hides a little more of the next one's rise.
+fn is_lopsided(rise: F64, decay: F64, width: F64) -> Bool {
+  least = min(rise, decay)
+  least * 1.5 < max(rise, decay) and least * 4.0 < width
+}
+
 // Says whether some swells' middles wander by much of their width, as a chain of spikes does.
 fn is_ragged(middles: [F64], width: F64) -> Bool {
   steps = stats.steps(middles)
   usual = median(steps)
-  stats.mean(steps.map(step => (step - usual).abs())) * 4.0 > width
+  stats.mean(steps.map(step => (step - usual).abs())) * 6.0 > width
 }
 
 // Says whether rows that are an eighth of the way apart usually show under half of their share of

@@ -7,6 +7,7 @@ import ./ridge { Ridge }
 import ./settings { Settings }
 import ./spine
 import ./stats { median }
+import ./train { Train }
 
 // Anything that's over in this many rows is instant. It's two because a spark may straddle rows.
 pub const instant_rows = 2
@@ -26,6 +27,7 @@ pub fn drift_rate(
   height_at: fn(Size, Size) -> F64,
   frequencies: [F64],
   settings: Settings,
+  trains: [Train] = [],
 ) -> F64? {
   require settings.min_channels >= 3
   claim if result is some(rate) { rate < 0.0 }
@@ -41,6 +43,7 @@ pub fn drift_rate(
   // A ridge's outline can show a burst under other things, and its crest one that's very bright.
   per_row = slope_of(channels, frequencies, settings)
     else crest.slope(channels.map(outline_of), height_at, frequencies, settings)
+    else train.slope_in(ridge, trains)
   rate = (try per_row) / settings.row_seconds
   if rate < 0.0 { rate } else { none }
 }

@@ -7,6 +7,7 @@ import ./ridge
 import ./settings { Settings }
 import ./stats
 import ./steady { Light }
+import ./train { Train }
 import ./visit { Band }
 
 // Says which channels held a transmitter in some of a cutout's rows. Only the answers for its own
@@ -14,6 +15,7 @@ import ./visit { Band }
 pub fn find(
   cutout: Area,
   still_rows: Map<Size, Size>,
+  trains: [Train],
   history: History,
   background: Background,
   is_masked: [Bool],
@@ -23,6 +25,7 @@ pub fn find(
   around = history.around(cutout, settings.steady_rows)
   lights = steady.find(
     around,
+    trains,
     settings.lull_rows(),
     (row, channel) => background.height_of(history.row(row)[channel], channel),
     is_masked,

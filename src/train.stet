@@ -1,0 +1,166 @@
+// Finds when a group of distinct bursts was going on. That's called a train here.
+//
+// Its bursts may run together into a heap that never goes dark, and looks just like a continuum or
+// a transmitter. So whatever judges light that stands still has to know of the trains first.
+
+import ./area { Area }
+import ./hump
+import ./ridge { Ridge }
+import ./settings { Settings }
+import ./stats { median }
+import ./streak { Streak }
+import ./swell
+
+// The rows include any blurred bursts before, between or after the streaks.
+pub data Train { first_row: Size, last_row: Size, streaks: List<Streak> }
+
+fn Train.of(streak: Streak) -> Train {
+  Train { first_row: streak.area.first_row, last_row: streak.area.last_row, streaks: [streak] }
+}
+
+// Returns the trains in an area, in order. `height_at` takes a row and a channel, and says how many
+// standard deviations that reading is above the background.
+pub fn find(
+  area: Area,
+  height_at: fn(Size, Size) -> F64,
+  is_masked: [Bool],
+  frequencies: [F64],
+  settings: Settings,
+) -> List<Train> {
+  streaks = streak.find(area, height_at, is_masked, frequencies, settings)
+  runs = joined(streaks.map(Train.of), settings)
+  if runs.size == streaks.size { return [] }
+
+  widened = List.filled_by(runs.size, at => {
+    run = runs[at]
+    Train {
+      first_row: run.first_row - blurred_rows(run, -1, runs.get(at - 1), area, height_at, settings),
+      last_row: run.last_row + blurred_rows(run, 1, runs.get(at + 1), area, height_at, settings),
+      streaks: run.streaks,
+    }
+  })
+
+  joined(widened, settings).filter(train => train.has_pair(settings))
+}
+
+// Says whether two of its streaks follow each other directly. A storm of flashes has one now and
+// then by chance, and its other flashes would pass for blurred bursts between those.
+fn Train.has_pair(self, settings: Settings) -> Bool {
+  joined(@streaks.map(Train.of), settings).size < @streaks.size
+}
+
+// Joins each train to the one before, if it follows as soon as a group's bursts do.
+fn joined(take trains: List<Train>, settings: Settings) -> List<Train> {
+  var runs = List<Train>()
+  for train in take trains {
+    if edit runs.last() is some(run) and train.first_row - run.last_row <= settings.spacing_rows() {
+      run.last_row = max(run.last_row, train.last_row)
+      run.streaks.append(train.streaks)
+    } else {
+      runs.push(train)
+    }
+  }
+
+  runs
+}
+
+// A direction is 1 for later rows, and -1 for earlier ones.
+fn Train.end_row(self, direction: Int) -> Size {
+  if direction > 0 { @last_row } else { @first_row }
+}
+
+// Returns how low one channel's light dips near one of its ends.
+fn Train.dip_in(
+  self,
+  channel: Size,
+  direction: Int,
+  height_at: fn(Size, Size) -> F64,
+  settings: Settings,
+) -> F64 {
+  count = min(@last_row - @first_row + 1, settings.spacing_rows())
+  heights =
+    List.filled_by(count, step => height_at(@end_row(direction) - direction * step, channel))
+  heights.sorted()[count / 8]
+}
+
+// Counts the rows beyond one end of a run in which bursts that have no streaks go on. They stand
+// out from its dips and from the next run's, as a continuum that's under either can't.
+fn blurred_rows(
+  run: Train,
+  direction: Int,
+  next: read Train?,
+  area: Area,
+  height_at: fn(Size, Size) -> F64,
+  settings: Settings,
+) -> Size {
+  end = run.end_row(direction)
+  bound = next?.end_row(-direction) else if direction > 0 { area.last_row } else { area.first_row }
+  room = (bound - end) * direction
+  dips = List.filled_by(area.channel_count(), at => {
+    own = run.dip_in(area.first_channel + at, direction, height_at, settings)
+    if next is some(other) and room < settings.steady_rows {
+      max(own, other.dip_in(area.first_channel + at, -direction, height_at, settings))
+    } else {
+      own
+    }
+  })
+
+  var count: Size = 0, lit_rows = 0
+  for step in 1..=room {
+    var lit = 0
+    for at, dip in dips {
+      height = height_at(end + direction * step, area.first_channel + at)
+      if swell.stands_out(height, dip, settings) { lit += 1 }
+    }
+
+    lit_rows = if lit >= streak.least_channels(settings) { lit_rows + 1 } else { 0 }
+    if step - lit_rows - count > settings.spacing_rows() { break }
+
+    // A spark is too brief to count.
+    if lit_rows <= settings.spark_rows() { continue }
+    count = step
+
+    // It's a new continuum if it lasts, and that may have begun among the rows that gave the dips.
+    if settings.spacing_rows() + count >= settings.steady_rows { return 0 }
+  }
+
+  count
+}
+
+// Says whether a row is in it, or so near that its first or last bursts may light it.
+pub fn Train.reaches(self, row: Int, settings: Settings) -> Bool {
+  @first_row - settings.lull_rows() <= row <= @last_row + settings.lull_rows()
+}
+
+// Says whether a ridge is lit in the row that's being traced, while one of some trains goes on.
+pub fn keeps_open(trains: [Train], ridge: Ridge, row: Size, settings: Settings) -> Bool {
+  ridge.area.last_row == row and trains.any(train => train.reaches(row, settings))
+}
+
+// Returns the usual slope of the streaks that a ridge holds, if it holds any of some trains'.
+pub fn slope_in(ridge: Ridge, trains: [Train]) -> F64? {
+  slopes = trains.flat_map(train => {
+    train.streaks.filter_map(each => if each.is_in(ridge) { each.slope } else { none })
+  })
+
+  if slopes.is_empty() { none } else { median(slopes) }
+}
+
+// Marks the heights of one channel that are its own light. They begin at `first_row`. A continuum
+// can only be measured outside it, so one that isn't on both sides counts as its own meanwhile.
+pub fn Train.mark(self, heights: [F64], first_row: Size, settings: Settings, edit is_lit: [Bool]) {
+  (start, end) = (@first_row - first_row, @last_row - first_row + 1)
+  before = foot_in(heights[..start].last_items(2 * settings.lull_rows()), settings)
+  after = foot_in(heights[end..].first_items(2 * settings.lull_rows()), settings)
+  for at, height in heights {
+    foot = if at < start { before } else if at >= end { after } else { min(before, after) }
+    if height > foot and @reaches(first_row + at, settings) { is_lit[at] = true }
+  }
+}
+
+// Returns the height at which a train sinks into whatever is on one side of it. If there are too
+// few rows there, it may have gone on through them.
+fn foot_in(side: [F64], settings: Settings) -> F64 {
+  glow = if side.size > settings.spacing_rows() { max(median(side), 0.0) } else { 0.0 }
+  hump.foot_over(glow, settings)
+}

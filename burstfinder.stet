@@ -281,7 +281,7 @@ fn Finder.scene_of(self, whole: Ridge) -> Scene {
     view_of(whole, whole.area, is_still, trains, @history, @background, @mask, @tracer.downward)
   standing = interference.find_onsets(whole, (row, channel) => @height_at(row, channel), @settings)
   Scene {
-    is_masked: @masked_for(view.ridge),
+    is_masked: @masked_for(view.ridge, trains),
     onsets: view.onsets(standing, @settings),
     view,
     trains,
@@ -338,7 +338,7 @@ fn view_of(
 }
 
 // The channels that were masked since a ridge's lead-in began, and any new transmitters in it.
-fn Finder.masked_for(self, whole: Ridge) -> List<Bool> {
+fn Finder.masked_for(self, whole: Ridge, trains: [Train]) -> List<Bool> {
   claim every channel in 0..@mask.is_masked.size {
     if @mask.was_masked_since(@lead_in_start(whole.area.first_row), channel) {
       is_set(result, channel)
@@ -347,6 +347,15 @@ fn Finder.masked_for(self, whole: Ridge) -> List<Bool> {
 
   var is_masked = @mask.masked_since(@lead_in_start(whole.area.first_row))
   interference.mask_transmitters(whole, edit is_masked, @settings)
+
+  // A train keeps its ridge open, so a transmitter under it may never be found to stand still.
+  for train in trains {
+    during = train.part_of(whole.area) else continue
+    is_held =
+      transmitter.find(during, whole.still_rows(), trains, @history, @background, @mask.is_masked)
+    for channel in during.channels_where(is_held) { is_masked[channel] = true }
+  }
+
   is_masked
 }
 

@@ -90,7 +90,7 @@ fn Glow.of(
   }
 
   for row in spell.first_row..=spell.last_row {
-    if trains.any(train => train.first_row <= row <= train.last_row) {
+    if trains.any(train => train.has(row)) {
       train_rows += 1
     } else if not humps.is_lit[row - around.first_row] {
       rest.push(heights[row - around.first_row])

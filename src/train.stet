@@ -10,6 +10,7 @@ import ./settings { Settings }
 import ./stats { median }
 import ./streak { Streak }
 import ./swell
+import ./visit { Band }
 
 // The rows include any blurred bursts before, between or after the streaks.
 pub data Train { first_row: Size, last_row: Size, streaks: List<Streak> }
@@ -125,6 +126,22 @@ fn blurred_rows(
   }
 
   count
+}
+
+pub fn Train.has(self, row: Int) -> Bool { @first_row <= row <= @last_row }
+
+// Returns the rows of an area that are in it, if there are any.
+pub fn Train.part_of(self, area: Area) -> Area? {
+  (first_row, last_row) = (max(@first_row, area.first_row), min(@last_row, area.last_row))
+  if first_row <= last_row { Area { ..area, first_row, last_row } } else { none }
+}
+
+// Says whether most of its streaks begin and end in a band, whose light is then its own.
+pub fn Train.is_within(self, band: Band, settings: Settings) -> Bool {
+  @streaks.count(each => {
+    band.first - settings.min_channels <= each.area.first_channel
+      and each.area.last_channel <= band.last + settings.min_channels
+  }) * 2 > @streaks.size
 }
 
 // Says whether a row is in it, or so near that its first or last bursts may light it.

@@ -34,7 +34,7 @@ pub fn find(
 
   for light in lights {
     if light.is_wide or not has_lasted(light, still_rows, settings) { continue }
-    if not stands_alone(light, history, background, is_masked) { continue }
+    if not stands_alone(light, trains, history, background, is_masked) { continue }
     for spell in light.spells {
       if spell.first_row <= cutout.last_row and cutout.first_row <= spell.last_row {
         is_held[spell.channel] = true
@@ -44,7 +44,7 @@ pub fn find(
 
   // Either end of the cutout may have the only row in which a transmitter is on.
   for row in [cutout.first_row, cutout.last_row] {
-    for channel in raised_channels(cutout, row, history, background, is_masked) {
+    for channel in raised_channels(cutout, row, trains, history, background, is_masked) {
       is_held[channel] = true
     }
   }
@@ -62,33 +62,34 @@ fn has_lasted(light: Light, still_rows: Map<Size, Size>, settings: Settings) -> 
 }
 
 // Says whether a light is bright, and the channels beside it are far dimmer. Otherwise it's just
-// the part of a continuum or of a broad burst that lasted longest.
-fn stands_alone(light: Light, history: History, background: Background, is_masked: [Bool]) -> Bool {
+// the part of a continuum or of a broad burst that lasted longest. A train's rows can't tell.
+fn stands_alone(
+  light: Light,
+  trains: [Train],
+  history: History,
+  background: Background,
+  is_masked: [Bool],
+) -> Bool {
   (first, last) = light.shared_rows()
-  if first > last { return false }
+  var rows = List<Size>()
+  for row in first..=last {
+    if not trains.any(train => train.has(row)) { rows.push(row) }
+  }
+
+  if rows.is_empty() { return false }
   (top, bottom) = (light.spells[0].channel, light.spells[light.spells.size - 1].channel)
   beside = [
     ridge.step_from(top, -1, 1, is_masked),
     ridge.step_from(bottom, 1, 1, is_masked),
   ].filter(channel => not top <= channel <= bottom)
-  own = light.spells.map(spell => usual_height(spell.channel, first, last, history, background))
+  own = light.spells.map(spell => usual_height(spell.channel, rows, history, background))
   highest = own.max() else panic("a light has a spell")
   highest > background.settings.threshold
-    and beside.all(
-      channel => 2.0 * usual_height(channel, first, last, history, background) < highest
-    )
+    and beside.all(channel => 2.0 * usual_height(channel, rows, history, background) < highest)
 }
 
-fn usual_height(
-  channel: Size,
-  first: Size,
-  last: Size,
-  history: History,
-  background: Background,
-) -> F64 {
-  stats.median(List.filled_by(last - first + 1, at => {
-    background.height_of(history.row(first + at)[channel], channel)
-  }))
+fn usual_height(channel: Size, rows: [Size], history: History, background: Background) -> F64 {
+  stats.median(rows.map(row => background.height_of(history.row(row)[channel], channel)))
 }
 
 // So many rows are sampled in `steady_rows`.
@@ -101,6 +102,7 @@ const samples = 8
 fn raised_channels(
   cutout: Area,
   anchor: Size,
+  trains: [Train],
   history: History,
   background: Background,
   is_masked: [Bool],
@@ -119,8 +121,17 @@ fn raised_channels(
   end = min(cutout.last_row + (samples - 1) * stride + 1, history.next_row())
   var runs: List<Run?> = List.filled(clear.size, none), found = Set<Size>()
   for row in first..end by stride {
-    levels = clear.map(channel => F64(reading_at(row, channel, history, background)))
-    for at, band in between_edges(clear, levels, margins, is_masked.size) {
+    near = trains.first_where(train => train.reaches(row, background.settings))
+
+    // One row would catch a train's bursts on their way, and their flanks can be as steep as edges.
+    spread = if near is none { 0 } else { stride / 2 }
+    levels = clear.map(channel => level_at(row, spread, channel, history, background))
+    least_steps = if near is none { copy margins } else { steep_margins(clear, levels, margins) }
+    for at, widest_band in between_edges(clear, levels, least_steps, is_masked.size) {
+      is_own = near is some(train)
+        and widest_band is some(edges)
+        and train.is_within(edges, background.settings)
+      band = if is_own { none } else { widest_band }
       runs[at] = band.map(edges => Run.after(runs[at], edges))
       if runs[at] is some(run) and run.count >= samples { found.add(clear[at]) }
     }
@@ -140,6 +151,14 @@ fn Run.after(earlier: Run?, band: Band) -> Run {
         and (run.band.last - band.last).abs() <= 1 => Run { ..run, count: run.count + 1 }
     else => Run { band, count: 1 }
   }
+}
+
+// Returns the mean of a row's reading and of so many on each side, as far as those have come.
+fn level_at(row: Int, spread: Int, channel: Size, history: History, background: Background) -> F64 {
+  (first, end) = (row - spread, min(row + spread + 1, history.next_row()))
+  var total = 0.0
+  for each in first..end { total += F64(reading_at(each, channel, history, background)) }
+  total / F64(end - first)
 }
 
 // The background has some rows that are older than the history's. Its oldest stands in for the
@@ -162,6 +181,20 @@ fn edge_margins(clear: [Size], background: Background) -> List<F64> {
   List.filled_by(clear.size - 1, at => {
     noise = min(estimates[at].noise, estimates[at + 1].noise)
     edge_ratio * background.settings.threshold * max(noise, ripple)
+  })
+}
+
+// A slope is measured over this many steps on each side.
+const slope_steps = 3
+
+// The heap of a bright train slopes steeply from channel to channel, and more so across a mask.
+// This returns some margins with room for twice that slope.
+fn steep_margins(clear: [Size], levels: [F64], margins: [F64]) -> List<F64> {
+  widths = List.filled_by(margins.size, at => F64(clear[at + 1] - clear[at]))
+  slopes = List.filled_by(margins.size, at => (levels[at + 1] - levels[at]) / widths[at])
+  List.filled_by(margins.size, at => {
+    near = slopes[max(at - slope_steps, 0)..min(at + slope_steps + 1, slopes.size)]
+    margins[at] + 2.0 * stats.median(copy near).abs() * widths[at]
   })
 }
 

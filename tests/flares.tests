@@ -115,6 +115,35 @@ test "a group whose bursts only just touch lists no sunlit channel" {
   expect straight(60, 3.0, 0.5, each(1..5)).is_covered()
 }
 
+// Makes the bursts a hundred times as bright, and leaves the noise as it was.
+fn Flare.brighten(edit self, seed: Int) {
+  quiet = noise(@sky.rows.size, seed)
+  for row, readings in quiet.rows {
+    for channel, reading in readings {
+      @sky.rows[row][channel] += 99.0 * (@sky.rows[row][channel] - reading)
+    }
+  }
+}
+
+test "nor does a very bright one, though its heap slopes steeply" {
+  var flare = curved(100, 1)
+  flare.brighten(1)
+  expect flare.is_covered()
+}
+
+test "nor one that's as narrow as a transmitter, on a receiver with many channels" {
+  var flare = straight(50, 4.0, 1.0, 1)
+  flare.frequencies = List.filled_by(1800, channel => 220.0 - F64(channel) / 10.0)
+  for edit row in flare.sky.rows { row.append(List.filled(80, copy row[..20]).join([])) }
+  expect flare.is_covered()
+}
+
+test "a transmitter doesn't stretch a group, though it goes off too soon to be found still" {
+  var flare = straight(20, 4.0, 1.0, 1)
+  flare.sky.light((300, 1100), (80, 85), power: 15.0)
+  expect flare.is_covered([80, 81, 82, 83, 84])
+}
+
 test "a band that pulses all at once is no burst, and nor are pulses that rise" {
   expect straight(50, 4.0, 1.0, 1, delay: each(0.0, -4.0)).watch().is_empty()
 }

@@ -346,7 +346,18 @@ fn Finder.masked_for(self, whole: Ridge, trains: [Train]) -> List<Bool> {
   }
 
   var is_masked = @mask.masked_since(@lead_in_start(whole.area.first_row))
-  interference.mask_transmitters(whole, edit is_masked, @settings)
+
+  // A continuum may be left in a train's rows, and be lit far longer in one channel than the next.
+  interference.mask_transmitters(whole, edit is_masked, @settings, (channel, around) => {
+    trains.is_empty()
+      or interference.outshines(
+        channel,
+        around,
+        whole,
+        (row, each) => @height_at(row, each),
+        @settings,
+      )
+  })
 
   // A train keeps its ridge open, so a transmitter under it may never be found to stand still.
   for train in trains {

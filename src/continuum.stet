@@ -24,7 +24,8 @@ pub data View {
   spells: List<Spell>,
   // For each channel, whether something stands clear of a continuum there.
   is_clear: List<Bool>,
-  // For each channel that has a continuum, whether something was seen before that, or clear of it.
+  // For each channel that has a continuum, whether something was seen before that or clear of it,
+  // or a train would have been.
   is_seen: List<Bool>,
   // Something is above a continuum in the last rows, and may yet turn out to be a burst.
   is_rising: Bool,
@@ -84,25 +85,28 @@ fn Glow.of(
 ) -> Glow {
   heights =
     List.filled_by(around.row_count(), at => height_at(around.first_row + at, spell.channel))
-  var humps = hump.find(heights, settings), rest = List<F64>(), train_rows = 0
+  var humps = hump.find(heights, settings)
   for train in trains {
     train.mark(heights, around.first_row, settings, edit humps.is_lit)
   }
 
-  for row in spell.first_row..=spell.last_row {
-    if trains.any(train => train.has(row)) {
-      train_rows += 1
-    } else if not humps.is_lit[row - around.first_row] {
-      rest.push(heights[row - around.first_row])
-    }
-  }
-
-  Glow { spell, humps, rest, train_rows }
+  outside =
+    train.rows_outside(spell.first_row, spell.last_row, trains).map(row => row - around.first_row)
+  rest = outside.filter_map(at => if humps.is_lit[at] { none } else { heights[at] })
+  Glow { spell, humps, rest, train_rows: spell.length() - outside.size }
 }
 
 fn Glow.hump_rows(self) -> Int { @spell.length() - @rest.size - @train_rows }
 
 fn Glow.is_mostly_hump(self) -> Bool { @hump_rows() > @rest.size }
+
+// Says whether a train that's so high would be seen on it. If so it hides nothing, though none of
+// the bursts may have reached its channel.
+fn Glow.would_show(self, train: Train, height: F64) -> Bool {
+  @spell.first_row <= train.last_row
+    and train.first_row <= @spell.last_row
+    and @rest.count(each => each < height) * 2 > @rest.size
+}
 
 // Returns none if a ridge has no continuum. Only the rows of `around` are kept, which has its
 // channels. `height_at` takes a row and a channel, and says how many standard deviations that
@@ -134,13 +138,21 @@ pub fn see_through(
 
   if glows.is_empty() { return none }
   is_lit = light_left(around, glows, height_at, is_masked, downward, settings)
+  var is_seen = seen_in(glows, is_lit, around, settings, (spell, row) => row <= spell.last_row)
+  for train in trains {
+    height = train.height()
+    for glow in glows {
+      if glow.would_show(train, height) { is_seen[glow.spell.channel] = true }
+    }
+  }
+
   View {
     ridge: whole.keeping(
       (row, channel) => around.has(row, channel) and is_lit[row - around.first_row][channel]
     ),
     spells: glows.map(glow => glow.spell),
     is_clear: seen_in(glows, is_lit, around, settings, (spell, row) => spell.has(row)),
-    is_seen: seen_in(glows, is_lit, around, settings, (spell, row) => row <= spell.last_row),
+    is_seen,
     is_rising: glows.any(glow => glow.humps.is_rising),
   }
 }
@@ -178,7 +190,8 @@ fn fringe_of(
     at = min(light.spells.partition_point(spell => spell.channel < channel), light.spells.size - 1)
     nearest = light.spells[max(at - neighbors, 0)..].first_items(2 * neighbors + 1)
     near = nearest.max_by(spell => spell.length()) else panic("a light has a spell")
-    heights = List.filled_by(near.length(), step => height_at(near.first_row + step, channel))
+    heights =
+      train.rows_outside(near.first_row, near.last_row, trains).map(row => height_at(row, channel))
     is_missed = light.spells[at].channel != channel
     if is_faint(heights, settings)
         or (is_missed and is_glowing(heights) and is_even(heights, settings)) {

@@ -17,8 +17,14 @@ const neighbors = 3
 // A transmitter is bright for more than twice as long as its neighbors, and this many rows more.
 const spare_rows = 4.0
 
-// Masks the channels in which a ridge looks like a narrow transmitter.
-pub fn mask_transmitters(ridge: Ridge, edit is_masked: [Bool], settings: Settings) {
+// Masks the channels in which a ridge looks like a narrow transmitter, if they pass a test too.
+// That takes a channel, and those around it.
+pub fn mask_transmitters(
+  ridge: Ridge,
+  edit is_masked: [Bool],
+  settings: Settings,
+  is_likely: fn(Size, [Size]) -> Bool,
+) {
   claim every channel in 0..is_masked.size {
     if (old is_masked)[channel] { is_masked[channel] }
   }
@@ -33,10 +39,27 @@ pub fn mask_transmitters(ridge: Ridge, edit is_masked: [Bool], settings: Setting
   for at, channel in clear {
     if lengths[channel] <= spare_rows { continue }
     around = clear.first_items(max(at, neighbors) + neighbors + 1).last_items(2 * neighbors + 1)
-    if lengths[channel] > 2.0 * median(around.map(each => lengths[each])) + spare_rows {
+    if lengths[channel] > 2.0 * median(around.map(each => lengths[each])) + spare_rows
+        and is_likely(channel, around) {
       is_masked[channel] = true
     }
   }
+}
+
+// Says whether a channel is usually brighter than those around it, in the rows that a ridge lit it.
+// One in which a glow only flickers over the threshold more often isn't.
+pub fn outshines(
+  channel: Size,
+  around: [Size],
+  ridge: Ridge,
+  height_at: fn(Size, Size) -> F64,
+  settings: Settings,
+) -> Bool {
+  rows =
+    ridge.spans.filter_map(span => if span.first <= channel <= span.last { span.row } else { none })
+  rows.count(row => {
+    height_at(row, channel) - median(around.map(each => height_at(row, each))) > settings.threshold
+  }) * 2 > rows.size
 }
 
 // The row from which something that stood still hides a channel.

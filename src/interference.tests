@@ -8,7 +8,7 @@ fn transmitters_in(picture: [Text], has_stood_still: Bool = false) -> Text {
   var ridge = ridge_of(picture)
   if has_stood_still { ridge.mark_standing(usual.gap_rows) }
   var is_masked = List.filled(picture[0].size, false)
-  mask_transmitters(ridge, edit is_masked, usual)
+  mask_transmitters(ridge, edit is_masked, usual, (_, _) => true)
   for onset in find_onsets(ridge, (_, _) => 30.0, usual) { is_masked[onset.channel] = true }
   is_masked.map(masked => if masked { "|" } else { "." }).join("")
 }

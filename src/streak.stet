@@ -15,6 +15,8 @@ pub data Streak {
   area: Area,
   // The MHz that it falls in a row, as a negative number.
   slope: F64,
+  // The usual height of its swells.
+  height: F64,
 }
 
 // Returns the fewest channels that a streak is seen in. A distinct burst has a third more, since
@@ -126,7 +128,7 @@ fn Streak.of(swells: [Swell], frequencies: [F64], settings: Settings) -> Streak?
 
   var area = area_of(swells[0])
   for each in swells { area = area.around(area_of(each)) }
-  Streak { swells, area, slope: fall / delay }
+  Streak { swells, area, slope: fall / delay, height: median(swells.map(each => each.height)) }
 }
 
 fn area_of(swell: Swell) -> Area {

@@ -4,7 +4,8 @@
 import ./settings { Settings }
 
 // The rows at which it's halfway up and halfway down again, going by the higher of its two dips.
-pub data Swell { channel: Size, rise: F64, decay: F64 }
+// Its height is from that dip too.
+pub data Swell { channel: Size, rise: F64, decay: F64, height: F64 }
 
 pub fn Swell.middle(self) -> F64 { (@rise + @decay) / 2.0 }
 
@@ -30,12 +31,14 @@ pub fn find(heights: [F64], channel: Size, first_row: Size, settings: Settings) 
   for at, top in tops {
     before = heights[(tops.get(at - 1) else 0)..top + 1].reversed()
     after = heights[top..(tops.get(at + 1) else heights.size)]
-    level = (heights[top] + max(lowest(before), lowest(after))) / 2.0
+    dip = max(lowest(before), lowest(after))
+    level = (heights[top] + dip) / 2.0
     row = F64(first_row + top)
     swell = Swell {
       channel,
       rise: row - rows_to(before, level),
       decay: row + rows_to(after, level),
+      height: heights[top] - dip,
     }
 
     if swell.width() <= F64(settings.spacing_rows()) { swells.push(swell) }

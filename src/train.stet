@@ -128,7 +128,18 @@ fn blurred_rows(
   count
 }
 
-pub fn Train.has(self, row: Int) -> Bool { @first_row <= row <= @last_row }
+// Returns the rows from `first` to `last` that aren't in any of some trains.
+pub fn rows_outside(first: Size, last: Size, trains: [Train]) -> List<Size> {
+  var rows = List<Size>()
+  for row in first..=last {
+    if not trains.any(train => train.first_row <= row <= train.last_row) { rows.push(row) }
+  }
+
+  rows
+}
+
+// Returns how far its bursts usually rise from the dips between them.
+pub fn Train.height(self) -> F64 { median(@streaks.map(each => each.height)) }
 
 // Returns the rows of an area that are in it, if there are any.
 pub fn Train.part_of(self, area: Area) -> Area? {
@@ -150,8 +161,12 @@ pub fn Train.reaches(self, row: Int, settings: Settings) -> Bool {
 }
 
 // Says whether a ridge is lit in the row that's being traced, while one of some trains goes on.
+// It's kept for a lull beyond the train's reach, so that whatever stays on is seen to outlast that.
 pub fn keeps_open(trains: [Train], ridge: Ridge, row: Size, settings: Settings) -> Bool {
-  ridge.area.last_row == row and trains.any(train => train.reaches(row, settings))
+  ridge.area.last_row == row
+    and trains.any(
+      train => train.reaches(row, settings) or train.reaches(row - settings.lull_rows(), settings)
+    )
 }
 
 // Returns the usual slope of the streaks that a ridge holds, if it holds any of some trains'.

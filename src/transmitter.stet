@@ -71,11 +71,7 @@ fn stands_alone(
   is_masked: [Bool],
 ) -> Bool {
   (first, last) = light.shared_rows()
-  var rows = List<Size>()
-  for row in first..=last {
-    if not trains.any(train => train.has(row)) { rows.push(row) }
-  }
-
+  rows = train.rows_outside(first, last, trains)
   if rows.is_empty() { return false }
   (top, bottom) = (light.spells[0].channel, light.spells[light.spells.size - 1].channel)
   beside = [
@@ -126,8 +122,13 @@ fn raised_channels(
     // One row would catch a train's bursts on their way, and their flanks can be as steep as edges.
     spread = if near is none { 0 } else { stride / 2 }
     levels = clear.map(channel => level_at(row, spread, channel, history, background))
-    least_steps = if near is none { copy margins } else { steep_margins(clear, levels, margins) }
-    for at, widest_band in between_edges(clear, levels, least_steps, is_masked.size) {
+    bands = if near is none {
+      between_edges(clear, levels, margins, is_masked.size)
+    } else {
+      between_edges(clear, levels, steep_margins(clear, levels, margins), is_masked.size)
+    }
+
+    for at, widest_band in bands {
       is_own = near is some(train)
         and widest_band is some(edges)
         and train.is_within(edges, background.settings)

@@ -144,6 +144,12 @@ test "a transmitter doesn't stretch a group, though it goes off too soon to be f
   expect flare.is_covered([80, 81, 82, 83, 84])
 }
 
+test "a glow that flickers around the threshold has no channel listed, whenever it came on" {
+  var flare = straight(10, 4.0, 1.0, each(1..3))
+  flare.sky.light((each(490, 600), 1800), (0, 200), power: each(3.5, 4.5))
+  expect flare.is_covered()
+}
+
 test "a band that pulses all at once is no burst, and nor are pulses that rise" {
   expect straight(50, 4.0, 1.0, 1, delay: each(0.0, -4.0)).watch().is_empty()
 }

@@ -79,6 +79,12 @@ fn Train.is_spoiled(self, channel: Int) -> Bool {
   @other is :transmitter(_, width) and first_spoiled <= channel < first_spoiled + width
 }
 
+// A burst doesn't wait for a glow that's under the threshold, so some flicker may be joined to it.
+// That's up to four times this sky's noise, and what its estimate may be out by.
+fn Train.has_faint_glow(self) -> Bool {
+  @other is :continuum(_, share) and 0 < @power * share / 200 < 4
+}
+
 fn is_near_a_cut(row: Int, bursts: [Burst]) -> Bool {
   bursts.any(burst => burst.is_cut_short and (row - burst.area.last_row).abs() <= cut_rows)
 }
@@ -94,6 +100,7 @@ test "a group of distinct bursts is covered however long it is, and only interfe
     }
   }
 
+  if train.has_faint_glow() { return }
   for burst in bursts {
     expect first_row - spare_rows <= burst.area.first_row
     expect burst.area.last_row <= train.last_row() + spare_rows

@@ -14,7 +14,7 @@ import ./src/ridge { Ridge, Span }
 import ./src/settings { Setting, Settings }
 import ./src/sweep
 import ./src/tracer { Tracer }
-import ./src/train { Train }
+import ./src/train { Cut, Train }
 import ./src/transmitter
 
 pub data Burst {
@@ -56,6 +56,8 @@ pub type Finder {
   mask: Mask,
   crackles: CrackleFilter,
   tracer: Tracer,
+  // The latest train that was cut short, since the last flush.
+  cut: Cut? = none,
   // The first row since the last flush.
   run_start: ProofOnly<Size> = proof_only(0),
   // For each row that has been traced, the channels that were masked in it.
@@ -182,6 +184,7 @@ export fn Finder.flush(edit self) -> List<Burst> {
   @history.forget_before(end)
   @run_start = proof_only(end)
   @crackles.restart()
+  @cut = none
   bursts
 }
 
@@ -214,7 +217,7 @@ fn Finder.trace_waiting(edit self, has_ended: Bool) -> List<Ridge> {
         first_row: max(still.area.last_row - @settings.steady_rows, still.area.first_row),
       }
 
-      trains = trains_near(lately, @history, @background, @mask, @frequencies)
+      trains = trains_near(lately, @cut, @history, @background, @mask, @frequencies)
       train.keeps_open(trains, still, row, @settings)
         or view_of(still, lately, true, trains, @history, @background, @mask, downward)
           .is_busy(@settings)
@@ -232,15 +235,24 @@ fn Finder.report(edit self, ridges: [Ridge]) -> List<Burst> {
     any whole in ridges { (old self).lists_exactly(burst, whole) }
   }
 
-  (bursts, glowing) = @bursts_among(ridges)
+  (bursts, glowing, cut) = @bursts_among(ridges)
   for burst in bursts { @background.leave_out(burst.area) }
 
   @background.expect_fading(glowing)
+  if cut is some(latest) {
+    @cut = latest
+
+    // Only the start of a continuum that's under the train can be learned. That would pass for
+    // noise, and hide the train's rest.
+    @background.hold_estimates(latest.row)
+  }
+
   bursts
 }
 
-// Returns the bursts among some ridges, and the channels that had a continuum.
-fn Finder.bursts_among(self, ridges: [Ridge]) -> (List<Burst>, List<Size>) {
+// Returns the bursts among some ridges, the channels that had a continuum, and any train that was
+// cut short.
+fn Finder.bursts_among(self, ridges: [Ridge]) -> (List<Burst>, List<Size>, Cut?) {
   proved require every whole in ridges { @tracer.may_return(whole) }
   claim every burst in result.0 {
     burst.area.first_row >= @tracer.first_row and @is_sound(burst, @run_start)
@@ -250,11 +262,12 @@ fn Finder.bursts_among(self, ridges: [Ridge]) -> (List<Burst>, List<Size>) {
     any whole in ridges { @lists_exactly(burst, whole) }
   }
 
-  var bursts = List<Burst>(), glowing = List<Size>()
+  var bursts = List<Burst>(), glowing = List<Size>(), cut: Cut? = none
   for whole in ridges {
     if not sweep.is_large_enough(whole, @settings) { continue }
     scene = @scene_of(whole)
     glowing.append(scene.view.spells.map(spell => spell.channel))
+    cut = Cut.of(whole, scene.trains, @settings) else cut
     for piece in @pieces_of(scene) {
       burst = @burst_from(piece, scene) else continue
       prove @has_listed_masks(burst)
@@ -267,7 +280,7 @@ fn Finder.bursts_among(self, ridges: [Ridge]) -> (List<Burst>, List<Size>) {
     }
   }
 
-  (bursts, glowing)
+  (bursts, glowing, cut)
 }
 
 // A ridge that has ended, the interference that hides some of it, and the distinct bursts around
@@ -276,7 +289,7 @@ data Scene { view: View, is_masked: List<Bool>, onsets: List<Onset>, trains: Lis
 
 fn Finder.scene_of(self, whole: Ridge) -> Scene {
   is_still = not whole.standing.is_empty()
-  trains = trains_near(whole.area, @history, @background, @mask, @frequencies)
+  trains = trains_near(whole.area, @cut, @history, @background, @mask, @frequencies)
   view =
     view_of(whole, whole.area, is_still, trains, @history, @background, @mask, @tracer.downward)
   standing = interference.find_onsets(whole, (row, channel) => @height_at(row, channel), @settings)
@@ -298,6 +311,7 @@ fn Finder.pieces_of(self, scene: Scene) -> List<Ridge> {
 // tracer calls them too.
 fn trains_near(
   part: Area,
+  cut: Cut?,
   history: History,
   background: Background,
   mask: Mask,
@@ -305,6 +319,7 @@ fn trains_near(
 ) -> List<Train> {
   train.find(
     history.around(part, background.settings.steady_rows),
+    cut,
     (row, channel) => background.height_of(history.row(row)[channel], channel),
     mask.is_masked,
     frequencies,
@@ -406,7 +421,7 @@ fn Finder.burst_from(self, ridge: Ridge, scene: Scene) -> Burst? {
     (row, channel) => @height_at(row, channel),
     @frequencies,
     @settings,
-    scene.trains,
+    own => train.slope_in(ridge, scene.trains, own) else @cut?.slope_of_rest(ridge, @settings),
   )
   area = ridge.area
   cutout = @history.cut_out(Area { ..area, first_row: @lead_in_start(area.first_row) })

@@ -29,6 +29,10 @@ pub fn Area.has(self, row: Int, channel: Int) -> Bool {
   @first_row <= row <= @last_row and @first_channel <= channel <= @last_channel
 }
 
+pub fn Area.overlaps(self, other: Area) -> Bool {
+  @first_row <= other.last_row and other.first_row <= @last_row and @first_channel <= other.last_channel and other.first_channel <= @last_channel
+}
+
 // The smallest area that holds both.
 pub fn Area.around(self, other: Area) -> Area {
   Area {

@@ -7,7 +7,6 @@ import ./ridge { Ridge }
 import ./settings { Settings }
 import ./spine
 import ./stats { median }
-import ./train { Train }
 
 // Anything that's over in this many rows is instant. It's two because a spark may straddle rows.
 pub const instant_rows = 2
@@ -22,12 +21,13 @@ const fringe_ratio = 6.0
 
 // Returns a ridge's drift rate in MHz a second, or none if it isn't a burst. `height_at` takes a
 // row and a channel, and says how many standard deviations that reading is above the background.
+// `in_group` takes the MHz that the ridge seems to fall in a row, and corrects that if it's a train's.
 pub fn drift_rate(
   ridge: Ridge,
   height_at: fn(Size, Size) -> F64,
   frequencies: [F64],
   settings: Settings,
-  trains: [Train] = [],
+  in_group: fn(F64?) -> F64?,
 ) -> F64? {
   require settings.min_channels >= 3
   claim if result is some(rate) { rate < 0.0 }
@@ -43,8 +43,7 @@ pub fn drift_rate(
   // A ridge's outline can show a burst under other things, and its crest one that's very bright.
   per_row = slope_of(channels, frequencies, settings)
     else crest.slope(channels.map(outline_of), height_at, frequencies, settings)
-    else train.slope_in(ridge, trains)
-  rate = (try per_row) / settings.row_seconds
+  rate = (try in_group(per_row)) / settings.row_seconds
   if rate < 0.0 { rate } else { none }
 }
 

@@ -11,6 +11,7 @@ fn rate_of(picture: [Text], step: F64 = -2.0) -> F64? {
     (row, channel) => if picture[row][channel] == '#' { 30.0 } else { 0.0 },
     frequencies,
     half_seconds,
+    own => own,
   )
 }
 

@@ -20,17 +20,22 @@ fn Train.of(streak: Streak) -> Train {
 }
 
 // Returns the trains in an area, in order. `height_at` takes a row and a channel, and says how many
-// standard deviations that reading is above the background.
+// standard deviations that reading is above the background. What goes on from a `cut` is a train,
+// however few of its bursts are left.
 pub fn find(
   area: Area,
+  cut: Cut?,
   height_at: fn(Size, Size) -> F64,
   is_masked: [Bool],
   frequencies: [F64],
   settings: Settings,
 ) -> List<Train> {
   streaks = streak.find(area, height_at, is_masked, frequencies, settings)
-  runs = joined(streaks.map(Train.of), settings)
-  if runs.size == streaks.size { return [] }
+  resumed = cut?.resumed_in(area)
+  var parts = streaks.map(Train.of)
+  if resumed is some(start) { parts.push(start) }
+  runs = joined(parts.sorted_by(part => part.first_row), settings)
+  if runs.size == streaks.size and resumed is none { return [] }
 
   widened = List.filled_by(runs.size, at => {
     run = runs[at]
@@ -41,7 +46,9 @@ pub fn find(
     }
   })
 
-  joined(widened, settings).filter(train => train.has_pair(settings))
+  joined(widened, settings).filter(train => {
+    train.has_pair(settings) or (resumed is some(start) and train.first_row <= start.first_row <= train.last_row)
+  })
 }
 
 // Says whether two of its streaks follow each other directly. A storm of flashes has one now and
@@ -169,8 +176,9 @@ pub fn keeps_open(trains: [Train], ridge: Ridge, row: Size, settings: Settings) 
     )
 }
 
-// Returns the usual slope of the streaks that a ridge holds, if it holds any of some trains'.
-pub fn slope_in(ridge: Ridge, trains: [Train]) -> F64? {
+// Returns the usual slope of the streaks that a ridge holds, if it has no slope of its own.
+pub fn slope_in(ridge: Ridge, trains: [Train], own: F64?) -> F64? {
+  if own is not none { return own }
   slopes = trains.flat_map(train => {
     train.streaks.filter_map(each => if each.is_in(ridge) { each.slope } else { none })
   })
@@ -195,4 +203,27 @@ pub fn Train.mark(self, heights: [F64], first_row: Size, settings: Settings, edi
 fn foot_in(side: [F64], settings: Settings) -> F64 {
   glow = if side.size > settings.spacing_rows() { max(median(side), 0.0) } else { 0.0 }
   hump.foot_over(glow, settings)
+}
+
+// A train that was still going on when its ridge was cut short, at this row, and its latest streak.
+pub data Cut { first_row: Size, row: Size, streak: Streak }
+
+pub fn Cut.of(ridge: Ridge, trains: [Train], settings: Settings) -> Cut? {
+  if ridge.ending != :cut_short { return none }
+  row = ridge.area.last_row
+  train = try trains.first_where(each => each.first_row <= row <= each.last_row + settings.spacing_rows())
+  Cut { first_row: train.first_row, row, streak: train.streaks[train.streaks.size - 1] }
+}
+
+// Returns the rows of an area up to the first of its rest, as a train, if the area has that row.
+fn Cut.resumed_in(self, area: Area) -> Train? {
+  if not area.first_row <= @row + 1 <= area.last_row { return none }
+  Train { first_row: max(@first_row, area.first_row), last_row: @row + 1, streaks: [@streak] }
+}
+
+// Returns its slope if a ridge goes on from it. Too little may be left for that to be seen to fall.
+pub fn Cut.slope_of_rest(self, ridge: Ridge, settings: Settings) -> F64? {
+  Area { first_channel, last_channel, .. } = @streak.area
+  next = Area { first_row: @row + 1, last_row: @row + 1 + settings.gap_rows, first_channel, last_channel }
+  if ridge.spans.any(span => span.area().overlaps(next)) { @streak.slope } else { none }
 }

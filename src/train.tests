@@ -8,6 +8,7 @@ const usual = Settings.standard(1.0, 0.0)
 fn trains_in(starts: [Int], blocks: [(Int, Int, F64)] = []) -> List<(Int, Int)> {
   find(
     Area { first_row: 0, last_row: 299, first_channel: 0, last_channel: 23 },
+    none,
     (row, channel) => {
       starts.sum(
         start => 30.0 * max(1.0 - (F64(row - start) - F64(channel) / 4.0).abs() / 2.0, 0.0)

@@ -117,7 +117,7 @@ fn raised_channels(
   end = min(cutout.last_row + (samples - 1) * stride + 1, history.next_row())
   var runs: List<Run?> = List.filled(clear.size, none), found = Set<Size>()
   for row in first..end by stride {
-    near = trains.first_where(train => train.reaches(row, background.settings))
+    near = trains.find_where(train => train.reaches(row, background.settings))
 
     // One row would catch a train's bursts on their way, and their flanks can be as steep as edges.
     spread = if near is none { 0 } else { stride / 2 }
@@ -129,9 +129,9 @@ fn raised_channels(
     }
 
     for at, widest_band in bands {
-      is_own = near is some(train)
+      is_own = near is some(which)
         and widest_band is some(edges)
-        and train.is_within(edges, background.settings)
+        and trains[which].is_within(edges, background.settings)
       band = if is_own { none } else { widest_band }
       runs[at] = band.map(edges => Run.after(runs[at], edges))
       if runs[at] is some(run) and run.count >= samples { found.add(clear[at]) }

@@ -89,22 +89,69 @@ fn is_near_a_cut(row: Int, bursts: [Burst]) -> Bool {
   bursts.any(burst => burst.is_cut_short and (row - burst.area.last_row).abs() <= cut_rows)
 }
 
-test "a group of distinct bursts is covered however long it is, and only interference is listed" (
-  train: Train,
-) {
-  bursts = train.sky().bursts()
-  for burst in 0..train.count {
-    for channel in train.first..=train.last {
-      row = train.peak_row(burst, channel).round().to_int_clamped()
+fn Train.expect_covered(self) {
+  bursts = @sky().bursts()
+
+  // A channel that flickers can pass for a transmitter's, and an area doesn't end in one of those.
+  unjudged = if @has_faint_glow() { 4 } else { 0 }
+  for burst in 0..@count {
+    for channel in @first + unjudged..=@last - unjudged {
+      row = @peak_row(burst, channel).round().to_int_clamped()
       expect bursts.any(each => each.area.has(row, channel)) or is_near_a_cut(row, bursts)
     }
   }
 
-  if train.has_faint_glow() { return }
+  if @has_faint_glow() { return }
   for burst in bursts {
     expect first_row - spare_rows <= burst.area.first_row
-    expect burst.area.last_row <= train.last_row() + spare_rows
-    expect burst.masked_channels.all(channel => train.is_spoiled(channel))
+    expect burst.area.last_row <= @last_row() + spare_rows
+    expect burst.masked_channels.all(channel => @is_spoiled(channel))
     expect not burst.is_cut_short or burst.area.last_row >= 60 + brisk.max_burst_rows - 1
   }
+}
+
+test "a group of distinct bursts is covered however long it is, and only interference is listed" (
+  train: Train,
+) {
+  train.expect_covered()
+}
+
+const plain = Train {
+  count: 18,
+  spacing: 20,
+  share: 22,
+  quarters: 7,
+  power: 24,
+  first: 0,
+  last: 42,
+  runs_together: false,
+  other: :nothing,
+}
+
+test "the rest of a group isn't hidden by the start of a continuum that was learned at the cut" {
+  Train { ..plain, other: :continuum(10, 84) }.expect_covered()
+}
+
+test "nor is it lost if just one burst is left, in a glow that flickers" {
+  Train {
+    ..plain,
+    count: 17,
+    share: 23,
+    power: 10,
+    last: 39,
+    other: :continuum(10, 40),
+  }.expect_covered()
+}
+
+test "or just its end" { Train { ..plain, power: 36, last: 41 }.expect_covered() }
+
+test "even where that has run together with the bursts before the cut" {
+  Train {
+    ..plain,
+    share: 10,
+    quarters: 5,
+    power: 10,
+    runs_together: true,
+    other: :continuum(8, 40),
+  }.expect_covered()
 }

@@ -212,7 +212,7 @@ fn is_faint(heights: [F64], settings: Settings) -> Bool {
 }
 
 // Says whether the middle half of some heights are as close as noise and wavering leave them.
-fn is_even(heights: [F64], settings: Settings) -> Bool {
+pub fn is_even(heights: [F64], settings: Settings) -> Bool {
   if heights.is_empty() { return false }
   sorted = heights.sorted()
   (low, high) = (sorted[sorted.size / 4], sorted[sorted.size * 3 / 4])

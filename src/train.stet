@@ -190,7 +190,7 @@ pub fn slope_in(ridge: Ridge, trains: [Train], own: F64?) -> F64? {
 // can only be measured outside it, so one that isn't on both sides counts as its own meanwhile.
 pub fn Train.mark(self, heights: [F64], first_row: Size, settings: Settings, edit is_lit: [Bool]) {
   (start, end) = (@first_row - first_row, @last_row - first_row + 1)
-  before = foot_in(heights[..start].last_items(2 * settings.lull_rows()), settings)
+  before = foot_in(heights[..start].last_items(2 * settings.lull_rows()).reversed(), settings)
   after = foot_in(heights[end..].first_items(2 * settings.lull_rows()), settings)
   for at, height in heights {
     foot = if at < start { before } else if at >= end { after } else { min(before, after) }
@@ -198,11 +198,14 @@ pub fn Train.mark(self, heights: [F64], first_row: Size, settings: Settings, edi
   }
 }
 
-// Returns the height at which a train sinks into whatever is on one side of it. If there are too
-// few rows there, it may have gone on through them.
+// Returns the height at which a train sinks into whatever is on one side of it. The side's heights
+// run away from it. If there are too few, it may have gone on through them.
 fn foot_in(side: [F64], settings: Settings) -> F64 {
-  glow = if side.size > settings.spacing_rows() { max(median(side), 0.0) } else { 0.0 }
-  hump.foot_over(glow, settings)
+  if side.size <= settings.spacing_rows() { return hump.foot_over(0.0, settings) }
+
+  // The nearer half may have its tail, and the farther half a continuum that came too late to matter.
+  glow = min(median(copy side), median(copy side[side.size / 2..]))
+  hump.foot_over(max(glow, 0.0), settings)
 }
 
 // A train that was still going on when its ridge was cut short, at this row, and its latest streak.

@@ -2,6 +2,7 @@
 
 import ./area { Area }
 import ./background { Background }
+import ./continuum
 import ./history { History }
 import ./ridge
 import ./settings { Settings }
@@ -78,14 +79,18 @@ fn stands_alone(
     ridge.step_from(top, -1, 1, is_masked),
     ridge.step_from(bottom, 1, 1, is_masked),
   ].filter(channel => not top <= channel <= bottom)
-  own = light.spells.map(spell => usual_height(spell.channel, rows, history, background))
-  highest = own.max() else panic("a light has a spell")
+  own = light.spells.map(spell => heights_in(spell.channel, rows, history, background))
+  brightest = own.max_by(heights => stats.median(copy heights)) else panic("a light has a spell")
+
+  // What outlasts a train and dies away is its tail.
+  if rows.size <= last - first and not continuum.is_even(brightest, background.settings) { return false }
+  highest = stats.median(brightest)
   highest > background.settings.threshold
-    and beside.all(channel => 2.0 * usual_height(channel, rows, history, background) < highest)
+    and beside.all(channel => 2.0 * stats.median(heights_in(channel, rows, history, background)) < highest)
 }
 
-fn usual_height(channel: Size, rows: [Size], history: History, background: Background) -> F64 {
-  stats.median(rows.map(row => background.height_of(history.row(row)[channel], channel)))
+fn heights_in(channel: Size, rows: [Size], history: History, background: Background) -> List<F64> {
+  rows.map(row => background.height_of(history.row(row)[channel], channel))
 }
 
 // So many rows are sampled in `steady_rows`.

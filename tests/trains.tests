@@ -155,3 +155,27 @@ test "even where that has run together with the bursts before the cut" {
     other: :continuum(8, 40),
   }.expect_covered()
 }
+
+test "a low end that's lit long after the last peak isn't a transmitter" {
+  Train {
+    ..plain,
+    count: 2,
+    spacing: 19,
+    quarters: 6,
+    power: 39,
+    last: 39,
+    runs_together: true,
+  }.expect_covered()
+}
+
+test "nor does it count toward a continuum that comes on just then" {
+  Train {
+    ..plain,
+    count: 3,
+    share: 25,
+    power: 20,
+    last: 40,
+    runs_together: true,
+    other: :continuum(100, 90),
+  }.expect_covered()
+}

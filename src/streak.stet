@@ -39,7 +39,13 @@ pub fn find(
   var open = List<Chain>(), streaks = List<Streak>()
   for channel in clear {
     heights = List.filled_by(area.row_count(), at => height_at(area.first_row + at, channel))
-    link(edit open, swell.find(heights, channel, area.first_row, settings))
+    for edit chain in open {
+      due = chain.due_row(channel).round().to_int_clamped(area.first_row, area.last_row)
+      latest = chain.swells[chain.swells.size - 1]
+      if not latest.is_drowned_in(heights[due - area.first_row]) { chain.misses += 1 }
+    }
+
+    link(edit open, swell.find(heights, channel, area.first_row, settings), settings.gap_rows)
     for chain in open {
       is_over = chain.misses > settings.gap_channels or channel == clear[clear.size - 1]
       if is_over and Streak.of(chain.swells, frequencies, settings) is some(streak) {
@@ -63,7 +69,8 @@ pub fn Streak.is_in(self, ridge: Ridge) -> Bool {
   })
 }
 
-// Swells that may be one burst's. It has had none in the last `misses` unmasked channels.
+// Swells that may be one burst's. Since its latest, `misses` channels could have shown another. One
+// that's masked or has a transmitter couldn't.
 type Chain { swells: List<Swell>, misses: Int = 0 }
 
 // A chain's pace is measured over this many channels, once it has them.
@@ -78,28 +85,27 @@ fn Chain.due_row(self, channel: Size) -> F64 {
 }
 
 // Returns the position of the swell that's nearest to where it's due, and by how many rows they
-// miss. There's none unless that swell would touch its latest.
-fn Chain.next_among(self, swells: [Swell]) -> (Size, F64)? {
+// miss. There's none unless that swell would touch its latest, as near as a ridge's readings do.
+fn Chain.next_among(self, swells: [Swell], gap_rows: Int) -> (Size, F64)? {
   due = @due_row((try swells.first()).channel)
   from = max(swells.partition_point(each => each.middle() < due) - 1, 0)
   at = from + try swells[from..].first_items(2).find_min_by(each => (each.middle() - due).abs())
   misfit = (swells[at].middle() - due).abs()
-  reach = (swells[at].width() + @swells[@swells.size - 1].width()) / 2.0
+  reach = (swells[at].width() + @swells[@swells.size - 1].width()) / 2.0 + F64(gap_rows)
   if misfit <= reach { (at, misfit) } else { none }
 }
 
 // Adds each of the next channel's swells to the chain that it fits best, or begins a new one.
-fn link(edit open: List<Chain>, swells: [Swell]) {
+fn link(edit open: List<Chain>, swells: [Swell], gap_rows: Int) {
   var fits: List<(Size, F64)?> = List.filled(swells.size, none)
   for owner, chain in open {
-    (at, misfit) = chain.next_among(swells) else continue
+    (at, misfit) = chain.next_among(swells, gap_rows) else continue
 
     // An older chain keeps its swell, so that one which noise began doesn't cut a streak in two.
     if fits[at] is some((_, least)) and misfit >= least - swells[at].width() / 2.0 { continue }
     fits[at] = (owner, misfit)
   }
 
-  for edit chain in open { chain.misses += 1 }
   for at, each in swells {
     if fits[at] is some((owner, _)) {
       open[owner].swells.push(each)

@@ -34,6 +34,14 @@ test "each burst of a group is a streak with its own slope, on a continuum or ac
   )
 }
 
+test "a transmitter that isn't masked yet doesn't cut a streak in two" {
+  streaks = streaks_in((row, channel) => {
+    eight(row, F64(channel) / 2.0) + if 25 <= channel < 35 { 200.0 } else { 0.0 }
+  })
+
+  expect streaks.map(streak => streak.area.channel_count()) == List.filled(8, 60)
+}
+
 test "pulses are none if they come all at once or rise" {
   pace = each(0.0, -0.2)
   expect streaks_in((row, channel) => eight(row, pace * F64(channel))).is_empty()

@@ -23,6 +23,9 @@ pub fn stands_out(height: F64, dip: F64, settings: Settings) -> Bool {
   height - max(dip, 0.0) >= max(settings.threshold + spare_height, least_share * height)
 }
 
+// Says whether one like it couldn't stand out where the light is so high.
+pub fn Swell.is_drowned_in(self, height: F64) -> Bool { @height < least_share * height }
+
 // Returns the swells that are brief enough to be bursts of a group, in order. The heights begin at
 // `first_row`.
 pub fn find(heights: [F64], channel: Size, first_row: Size, settings: Settings) -> List<Swell> {

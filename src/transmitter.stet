@@ -125,7 +125,8 @@ fn raised_channels(
     near = trains.find_where(train => train.reaches(row, background.settings))
 
     // One row would catch a train's bursts on their way, and their flanks can be as steep as edges.
-    spread = if near is none { 0 } else { stride / 2 }
+    // This spread evens out any that keep time with the samples.
+    spread = if near is none { 0 } else { stride - 1 }
     levels = clear.map(channel => level_at(row, spread, channel, history, background))
     bands = if near is none {
       between_edges(clear, levels, margins, is_masked.size)
@@ -159,12 +160,17 @@ fn Run.after(earlier: Run?, band: Band) -> Run {
   }
 }
 
-// Returns the mean of a row's reading and of so many on each side, as far as those have come.
+// Returns the mean of a row's reading and of so many on each side, as far as those have come. The
+// farther ones weigh less, or a thin burst would make an edge where it leaves those rows.
 fn level_at(row: Int, spread: Int, channel: Size, history: History, background: Background) -> F64 {
-  (first, end) = (row - spread, min(row + spread + 1, history.next_row()))
-  var total = 0.0
-  for each in first..end { total += F64(reading_at(each, channel, history, background)) }
-  total / F64(end - first)
+  var total = 0.0, weights = 0.0
+  for each in row - spread..min(row + spread + 1, history.next_row()) {
+    weight = F64(spread + 1 - (each - row).abs())
+    total += weight * F64(reading_at(each, channel, history, background))
+    weights += weight
+  }
+
+  total / weights
 }
 
 // The background has some rows that are older than the history's. Its oldest stands in for the
@@ -194,13 +200,15 @@ fn edge_margins(clear: [Size], background: Background) -> List<F64> {
 const slope_steps = 3
 
 // The heap of a bright train slopes steeply from channel to channel, and more so across a mask.
-// This returns some margins with room for twice that slope.
+// This returns some margins with room for twice that slope. Nor is a step an edge if a far steeper
+// one is near, since that's where the train's light ends.
 fn steep_margins(clear: [Size], levels: [F64], margins: [F64]) -> List<F64> {
   widths = List.filled_by(margins.size, at => F64(clear[at + 1] - clear[at]))
   slopes = List.filled_by(margins.size, at => (levels[at + 1] - levels[at]) / widths[at])
   List.filled_by(margins.size, at => {
     near = slopes[max(at - slope_steps, 0)..min(at + slope_steps + 1, slopes.size)]
-    margins[at] + 2.0 * stats.median(copy near).abs() * widths[at]
+    steepest = near.map(slope => slope.abs()).max() else panic("it's near itself")
+    max(margins[at] + 2.0 * stats.median(copy near).abs() * widths[at], steepest / 2.0)
   })
 }
 

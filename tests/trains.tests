@@ -85,8 +85,13 @@ fn Train.has_faint_glow(self) -> Bool {
   @other is :continuum(_, share) and 0 < @power * share / 200 < 4
 }
 
+// No light comes on before row 60, so no ridge reaches `max_burst_rows` sooner than this.
 fn is_near_a_cut(row: Int, bursts: [Burst]) -> Bool {
-  bursts.any(burst => burst.is_cut_short and (row - burst.area.last_row).abs() <= cut_rows)
+  bursts.any(
+    burst => burst.is_cut_short
+      and burst.area.last_row >= 60 + brisk.max_burst_rows - 1
+      and (row - burst.area.last_row).abs() <= cut_rows
+  )
 }
 
 fn Train.expect_covered(self) {
@@ -106,7 +111,6 @@ fn Train.expect_covered(self) {
     expect first_row - spare_rows <= burst.area.first_row
     expect burst.area.last_row <= @last_row() + spare_rows
     expect burst.masked_channels.all(channel => @is_spoiled(channel))
-    expect not burst.is_cut_short or burst.area.last_row >= 60 + brisk.max_burst_rows - 1
   }
 }
 
@@ -177,5 +181,56 @@ test "nor does it count toward a continuum that comes on just then" {
     last: 40,
     runs_together: true,
     other: :continuum(100, 90),
+  }.expect_covered()
+}
+
+test "the last few channels aren't listed for being brighter than those above" {
+  Train {
+    ..plain,
+    count: 8,
+    spacing: 8,
+    share: 10,
+    quarters: 1,
+    power: 86,
+    first: 6,
+    last: 39,
+    runs_together: true,
+  }.expect_covered()
+}
+
+test "a faint group is found across a transmitter that isn't masked yet" {
+  Train {
+    ..plain,
+    count: 5,
+    spacing: 17,
+    quarters: 1,
+    power: 10,
+    first: 3,
+    last: 39,
+    other: :transmitter(15, 3),
+  }.expect_covered()
+}
+
+test "nor are any if the bursts keep time with the rows that are sampled for edges" {
+  Train {
+    ..plain,
+    count: 10,
+    spacing: 8,
+    share: 10,
+    quarters: each(3, 4),
+    power: 117,
+    last: 39,
+  }.expect_covered()
+}
+
+test "a group of thin, slow bursts is covered" {
+  Train {
+    ..plain,
+    count: 19,
+    spacing: 6,
+    share: 10,
+    power: 10,
+    first: 1,
+    last: 39,
   }.expect_covered()
 }

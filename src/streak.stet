@@ -12,6 +12,7 @@ import ./swell { Swell }
 pub data Streak {
   // One for each channel that it was seen in, from high frequencies to low.
   swells: List<Swell>,
+  // This includes any lower channels in which it has run together with others.
   area: Area,
   // The MHz that it falls in a row, as a negative number.
   slope: F64,
@@ -40,7 +41,7 @@ pub fn find(
   for channel in clear {
     heights = List.filled_by(area.row_count(), at => height_at(area.first_row + at, channel))
     for edit chain in open {
-      due = chain.due_row(channel).round().to_int_clamped(area.first_row, area.last_row)
+      due = chain.row_in(channel, area)
       latest = chain.swells[chain.swells.size - 1]
       if not latest.is_drowned_in(heights[due - area.first_row]) { chain.misses += 1 }
     }
@@ -49,7 +50,7 @@ pub fn find(
     for chain in open {
       is_over = chain.misses > settings.gap_channels or channel == clear[clear.size - 1]
       if is_over and Streak.of(chain.swells, frequencies, settings) is some(streak) {
-        streaks.push(streak)
+        streaks.push(Streak { ..streak, area: streak.area.around(chain.blurred_end(clear, area, height_at)) })
       }
     }
 
@@ -80,8 +81,26 @@ const pace_channels = 8
 fn Chain.due_row(self, channel: Size) -> F64 {
   latest = @swells[@swells.size - 1]
   earlier = @swells.get(@swells.size - 1 - pace_channels) else return latest.middle()
-  pace = (latest.middle() - earlier.middle()) / F64(latest.channel - earlier.channel)
-  latest.middle() + pace * F64(channel - latest.channel)
+  latest.middle() + earlier.pace_to(latest) * F64(channel - latest.channel)
+}
+
+// Follows it on through the `clear` channels for as long as they're half as bright as it was, just
+// when it's due. Returns the last reading that is.
+fn Chain.blurred_end(self, clear: [Size], area: Area, height_at: fn(Size, Size) -> F64) -> Area {
+  latest = @swells[@swells.size - 1]
+  var end = area_of(latest)
+  for channel in clear[(clear.find(latest.channel) else panic("a swell's channel is clear")) + 1..] {
+    row = @row_in(channel, area)
+    if height_at(row, channel) * 2.0 < latest.dip + latest.height { break }
+    end = Area { first_row: row, last_row: row, first_channel: channel, last_channel: channel }
+  }
+
+  end
+}
+
+// Returns the row of an area that's nearest to when it's due in a channel.
+fn Chain.row_in(self, channel: Size, area: Area) -> Size {
+  @due_row(channel).round().to_int_clamped(area.first_row, area.last_row)
 }
 
 // Returns the position of the swell that's nearest to where it's due, and by how many rows they
@@ -128,7 +147,7 @@ fn Streak.of(swells: [Swell], frequencies: [F64], settings: Settings) -> Streak?
 
   middles = swells.map(each => each.middle())
   width = median(swells.map(each => each.width()))
-  if is_lopsided(rise, decay, width) or is_ragged(middles, width) or is_staircase(middles, delay) {
+  if is_lopsided(rise, decay, width) or is_ragged(swells, width) or is_staircase(middles, delay) {
     return none
   }
 
@@ -165,8 +184,8 @@ fn is_lopsided(rise: F64, decay: F64, width: F64) -> Bool {
 }
 
 // Says whether some swells' middles wander by much of their width, as a chain of spikes does.
-fn is_ragged(middles: [F64], width: F64) -> Bool {
-  steps = stats.steps(middles)
+fn is_ragged(swells: [Swell], width: F64) -> Bool {
+  steps = List.filled_by(swells.size - 1, at => swells[at].pace_to(swells[at + 1]))
   usual = median(steps)
   stats.mean(steps.map(step => (step - usual).abs())) * 6.0 > width
 }

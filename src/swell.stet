@@ -4,12 +4,15 @@
 import ./settings { Settings }
 
 // The rows at which it's halfway up and halfway down again, going by the higher of its two dips.
-// Its height is from that dip too.
-pub data Swell { channel: Size, rise: F64, decay: F64, height: F64 }
+// Its height is from that dip.
+pub data Swell { channel: Size, rise: F64, decay: F64, dip: F64, height: F64 }
 
 pub fn Swell.middle(self) -> F64 { (@rise + @decay) / 2.0 }
 
 pub fn Swell.width(self) -> F64 { @decay - @rise }
+
+// Returns how many rows later another's middle is, for each channel that it's further on.
+pub fn Swell.pace_to(self, other: Swell) -> F64 { (other.middle() - @middle()) / F64(other.channel - @channel) }
 
 // A distinct burst falls by half. That's a third of its height if it only just stands clear of a
 // continuum, and this leaves a little for noise.
@@ -41,7 +44,7 @@ pub fn find(heights: [F64], channel: Size, first_row: Size, settings: Settings) 
       channel,
       rise: row - rows_to(before, level),
       decay: row + rows_to(after, level),
-      height: heights[top] - dip,
+      dip, height: heights[top] - dip,
     }
 
     if swell.width() <= F64(settings.spacing_rows()) { swells.push(swell) }

@@ -234,3 +234,30 @@ test "a group of thin, slow bursts is covered" {
     last: 39,
   }.expect_covered()
 }
+
+test "even across a mask" {
+  Train {
+    ..plain,
+    count: 8,
+    spacing: 8,
+    share: 10,
+    quarters: 8,
+    power: 12,
+    last: 39,
+    other: :transmitter(0, 5),
+  }.expect_covered()
+}
+
+test "and where they run together, long after the last of them was distinct" {
+  Train {
+    ..plain,
+    count: 6,
+    spacing: 10,
+    share: 11,
+    quarters: 8,
+    power: 10,
+    last: 46,
+    runs_together: true,
+    other: :continuum(9, 80),
+  }.expect_covered()
+}

@@ -30,7 +30,10 @@ pub fn Area.has(self, row: Int, channel: Int) -> Bool {
 }
 
 pub fn Area.overlaps(self, other: Area) -> Bool {
-  @first_row <= other.last_row and other.first_row <= @last_row and @first_channel <= other.last_channel and other.first_channel <= @last_channel
+  @first_row <= other.last_row
+    and other.first_row <= @last_row
+    and @first_channel <= other.last_channel
+    and other.first_channel <= @last_channel
 }
 
 // The smallest area that holds both.

@@ -46,7 +46,8 @@ pub fn Background.expect_fading(edit self, channels: [Size]) {
 
 // Puts off the next estimates until well after a row has been learned.
 pub fn Background.hold_estimates(edit self, row: Size) {
-  @next_estimate_row = max(@next_estimate_row, row + @settings.background_rows / estimates_per_window)
+  @next_estimate_row =
+    max(@next_estimate_row, row + @settings.background_rows / estimates_per_window)
 }
 
 // Keeps a burst's readings out of the background. None of its rows may have been learned yet.

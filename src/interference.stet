@@ -47,7 +47,8 @@ pub fn mask_transmitters(
 }
 
 // Says whether a channel is usually brighter than those around it, in the rows that a ridge lit it.
-// One in which a glow only flickers over the threshold more often isn't.
+// One in which a glow only flickers over the threshold more often isn't. It has to be so for longer
+// than one burst of a group lasts.
 pub fn outshines(
   channel: Size,
   around: [Size],
@@ -59,7 +60,7 @@ pub fn outshines(
     ridge.spans.filter_map(span => if span.first <= channel <= span.last { span.row } else { none })
   rows.count(row => {
     height_at(row, channel) - median(around.map(each => height_at(row, each))) > settings.threshold
-  }) * 2 > rows.size
+  }) > max(rows.size / 2, settings.spacing_rows())
 }
 
 // The row from which something that stood still hides a channel.

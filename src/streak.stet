@@ -8,6 +8,7 @@ import ./ridge { Ridge }
 import ./settings { Settings }
 import ./stats { median }
 import ./swell { Swell }
+import ./visit { Band }
 
 pub data Streak {
   // One for each channel that it was seen in, from high frequencies to low.
@@ -18,6 +19,10 @@ pub data Streak {
   slope: F64,
   // The usual height of its swells.
   height: F64,
+}
+
+pub fn Streak.band(self) -> Band {
+  Band { first: @area.first_channel, last: @area.last_channel }
 }
 
 // Returns the fewest channels that a streak is seen in. A distinct burst has a third more, since
@@ -50,7 +55,10 @@ pub fn find(
     for chain in open {
       is_over = chain.misses > settings.gap_channels or channel == clear[clear.size - 1]
       if is_over and Streak.of(chain.swells, frequencies, settings) is some(streak) {
-        streaks.push(Streak { ..streak, area: streak.area.around(chain.blurred_end(clear, area, height_at)) })
+        streaks.push(Streak {
+          ..streak,
+          area: streak.area.around(chain.blurred_end(clear, area, height_at)),
+        })
       }
     }
 
@@ -89,7 +97,9 @@ fn Chain.due_row(self, channel: Size) -> F64 {
 fn Chain.blurred_end(self, clear: [Size], area: Area, height_at: fn(Size, Size) -> F64) -> Area {
   latest = @swells[@swells.size - 1]
   var end = area_of(latest)
-  for channel in clear[(clear.find(latest.channel) else panic("a swell's channel is clear")) + 1..] {
+  for channel in clear[
+    (clear.find(latest.channel) else panic("a swell's channel is clear")) + 1..
+  ] {
     row = @row_in(channel, area)
     if height_at(row, channel) * 2.0 < latest.dip + latest.height { break }
     end = Area { first_row: row, last_row: row, first_channel: channel, last_channel: channel }

@@ -21,7 +21,8 @@ const fringe_ratio = 6.0
 
 // Returns a ridge's drift rate in MHz a second, or none if it isn't a burst. `height_at` takes a
 // row and a channel, and says how many standard deviations that reading is above the background.
-// `in_group` takes the MHz that the ridge seems to fall in a row, and corrects that if it's a train's.
+// `in_group` takes the MHz that the ridge seems to fall in a row, and corrects that if it's a
+// train's.
 pub fn drift_rate(
   ridge: Ridge,
   height_at: fn(Size, Size) -> F64,

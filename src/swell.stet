@@ -12,7 +12,9 @@ pub fn Swell.middle(self) -> F64 { (@rise + @decay) / 2.0 }
 pub fn Swell.width(self) -> F64 { @decay - @rise }
 
 // Returns how many rows later another's middle is, for each channel that it's further on.
-pub fn Swell.pace_to(self, other: Swell) -> F64 { (other.middle() - @middle()) / F64(other.channel - @channel) }
+pub fn Swell.pace_to(self, other: Swell) -> F64 {
+  (other.middle() - @middle()) / F64(other.channel - @channel)
+}
 
 // A distinct burst falls by half. That's a third of its height if it only just stands clear of a
 // continuum, and this leaves a little for noise.
@@ -44,7 +46,8 @@ pub fn find(heights: [F64], channel: Size, first_row: Size, settings: Settings) 
       channel,
       rise: row - rows_to(before, level),
       decay: row + rows_to(after, level),
-      dip, height: heights[top] - dip,
+      dip,
+      height: heights[top] - dip,
     }
 
     if swell.width() <= F64(settings.spacing_rows()) { swells.push(swell) }

@@ -47,14 +47,26 @@ pub fn find(
   })
 
   joined(widened, settings).filter(train => {
-    train.has_pair(settings) or (resumed is some(start) and train.first_row <= start.first_row <= train.last_row)
+    train.has_pair(settings)
+      or (resumed is some(start) and train.first_row <= start.first_row <= train.last_row)
   })
 }
 
-// Says whether two of its streaks follow each other directly. A storm of flashes has one now and
-// then by chance, and its other flashes would pass for blurred bursts between those.
+// Says whether two of its streaks follow each other directly, in the same channels. A slow burst
+// may be found in parts. A storm of flashes has a streak now and then by chance, and its other
+// flashes would pass for blurred bursts between those.
 fn Train.has_pair(self, settings: Settings) -> Bool {
-  joined(@streaks.map(Train.of), settings).size < @streaks.size
+  for at, one in @streaks {
+    for next in @streaks[at + 1..] {
+      if next.area.first_row - one.area.first_row > settings.spacing_rows() + settings.gap_rows {
+        break
+      }
+
+      if one.band().overlaps(next.band()) { return true }
+    }
+  }
+
+  false
 }
 
 // Joins each train to the one before, if it follows as soon as a group's bursts do.
@@ -190,7 +202,7 @@ pub fn slope_in(ridge: Ridge, trains: [Train], own: F64?) -> F64? {
 // can only be measured outside it, so one that isn't on both sides counts as its own meanwhile.
 pub fn Train.mark(self, heights: [F64], first_row: Size, settings: Settings, edit is_lit: [Bool]) {
   (start, end) = (@first_row - first_row, @last_row - first_row + 1)
-  before = foot_in(heights[..start].last_items(2 * settings.lull_rows()).reversed(), settings)
+  before = foot_in(heights[..start].last_items(2 * settings.lull_rows()), settings)
   after = foot_in(heights[end..].first_items(2 * settings.lull_rows()), settings)
   for at, height in heights {
     foot = if at < start { before } else if at >= end { after } else { min(before, after) }
@@ -198,14 +210,11 @@ pub fn Train.mark(self, heights: [F64], first_row: Size, settings: Settings, edi
   }
 }
 
-// Returns the height at which a train sinks into whatever is on one side of it. The side's heights
-// run away from it. If there are too few, it may have gone on through them.
+// Returns the height at which a train sinks into whatever is on one side of it. If there are too
+// few rows there, it may have gone on through them.
 fn foot_in(side: [F64], settings: Settings) -> F64 {
-  if side.size <= settings.spacing_rows() { return hump.foot_over(0.0, settings) }
-
-  // The nearer half may have its tail, and the farther half a continuum that came too late to matter.
-  glow = min(median(copy side), median(copy side[side.size / 2..]))
-  hump.foot_over(max(glow, 0.0), settings)
+  glow = if side.size > settings.spacing_rows() { max(median(side), 0.0) } else { 0.0 }
+  hump.foot_over(glow, settings)
 }
 
 // A train that was still going on when its ridge was cut short, at this row, and its latest streak.
@@ -214,7 +223,8 @@ pub data Cut { first_row: Size, row: Size, streak: Streak }
 pub fn Cut.of(ridge: Ridge, trains: [Train], settings: Settings) -> Cut? {
   if ridge.ending != :cut_short { return none }
   row = ridge.area.last_row
-  train = try trains.first_where(each => each.first_row <= row <= each.last_row + settings.spacing_rows())
+  train =
+    try trains.first_where(each => each.first_row <= row <= each.last_row + settings.spacing_rows())
   Cut { first_row: train.first_row, row, streak: train.streaks[train.streaks.size - 1] }
 }
 
@@ -227,6 +237,12 @@ fn Cut.resumed_in(self, area: Area) -> Train? {
 // Returns its slope if a ridge goes on from it. Too little may be left for that to be seen to fall.
 pub fn Cut.slope_of_rest(self, ridge: Ridge, settings: Settings) -> F64? {
   Area { first_channel, last_channel, .. } = @streak.area
-  next = Area { first_row: @row + 1, last_row: @row + 1 + settings.gap_rows, first_channel, last_channel }
+  next = Area {
+    first_row: @row + 1,
+    last_row: @row + 1 + settings.gap_rows,
+    first_channel,
+    last_channel,
+  }
+
   if ridge.spans.any(span => span.area().overlaps(next)) { @streak.slope } else { none }
 }

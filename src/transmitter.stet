@@ -83,10 +83,15 @@ fn stands_alone(
   brightest = own.max_by(heights => stats.median(copy heights)) else panic("a light has a spell")
 
   // What outlasts a train and dies away is its tail.
-  if rows.size <= last - first and not continuum.is_even(brightest, background.settings) { return false }
+  if rows.size <= last - first and not continuum.is_even(brightest, background.settings) {
+    return false
+  }
+
   highest = stats.median(brightest)
   highest > background.settings.threshold
-    and beside.all(channel => 2.0 * stats.median(heights_in(channel, rows, history, background)) < highest)
+    and beside.all(
+      channel => 2.0 * stats.median(heights_in(channel, rows, history, background)) < highest
+    )
 }
 
 fn heights_in(channel: Size, rows: [Size], history: History, background: Background) -> List<F64> {

@@ -86,7 +86,13 @@ fn Train.has_faint_glow(self) -> Bool {
 }
 
 // No light comes on before row 60, so no ridge reaches `max_burst_rows` sooner than this.
-fn is_near_a_cut(row: Int, bursts: [Burst]) -> Bool {
+fn Train.is_near_a_cut(self, row: Int, bursts: [Burst]) -> Bool {
+  // Other light may begin a ridge of bursts that come back apart, with none reported as cut short.
+  if @other is :continuum(when, _) | :transmitter(when, _)
+      and (row - @row_at(when) - brisk.max_burst_rows).abs() <= cut_rows {
+    return true
+  }
+
   bursts.any(
     burst => burst.is_cut_short
       and burst.area.last_row >= 60 + brisk.max_burst_rows - 1
@@ -101,8 +107,10 @@ fn Train.expect_covered(self) {
   unjudged = if @has_faint_glow() { 4 } else { 0 }
   for burst in 0..@count {
     for channel in @first + unjudged..=@last - unjudged {
+      // A continuum may be given up on while the first burst is still no more than a speck on it.
+      if burst == 0 and channel < @first + 4 and @other is :continuum(_, _) { continue }
       row = @peak_row(burst, channel).round().to_int_clamped()
-      expect bursts.any(each => each.area.has(row, channel)) or is_near_a_cut(row, bursts)
+      expect bursts.any(each => each.area.has(row, channel)) or @is_near_a_cut(row, bursts)
     }
   }
 
@@ -259,5 +267,18 @@ test "and where they run together, long after the last of them was distinct" {
     last: 46,
     runs_together: true,
     other: :continuum(9, 80),
+  }.expect_covered()
+}
+
+test "the end of a burst that's cut short isn't a narrow transmitter" {
+  Train {
+    ..plain,
+    share: 10,
+    quarters: 6,
+    power: 17,
+    first: 3,
+    last: 39,
+    runs_together: true,
+    other: :continuum(16, 48),
   }.expect_covered()
 }

@@ -421,7 +421,8 @@ fn Finder.burst_from(self, ridge: Ridge, scene: Scene) -> Burst? {
     (row, channel) => @height_at(row, channel),
     @frequencies,
     @settings,
-    own => train.slope_in(ridge, scene.trains, own) else @cut?.slope_of_rest(ridge, @settings),
+    own => train.slope_in(ridge, own, scene.trains, not scene.view.spells.is_empty(), @settings)
+      else @cut?.slope_of_rest(ridge, @settings),
   )
   area = ridge.area
   cutout = @history.cut_out(Area { ..area, first_row: @lead_in_start(area.first_row) })

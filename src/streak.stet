@@ -92,7 +92,10 @@ fn Chain.due_row(self, channel: Size) -> F64 {
   latest.middle() + earlier.pace_to(latest) * F64(channel - latest.channel)
 }
 
-// Follows it on through the `clear` channels for as long as they're half as bright as it was, just
+// A continuum that a burst stands clear of has under this share of its height, even with noise.
+const blurred_share = 0.6
+
+// Follows it on through the `clear` channels for as long as they're about as bright as it was, just
 // when it's due. Returns the last reading that is.
 fn Chain.blurred_end(self, clear: [Size], area: Area, height_at: fn(Size, Size) -> F64) -> Area {
   latest = @swells[@swells.size - 1]
@@ -101,7 +104,7 @@ fn Chain.blurred_end(self, clear: [Size], area: Area, height_at: fn(Size, Size) 
     (clear.find(latest.channel) else panic("a swell's channel is clear")) + 1..
   ] {
     row = @row_in(channel, area)
-    if height_at(row, channel) * 2.0 < latest.dip + latest.height { break }
+    if height_at(row, channel) < blurred_share * (latest.dip + latest.height) { break }
     end = Area { first_row: row, last_row: row, first_channel: channel, last_channel: channel }
   }
 

@@ -188,14 +188,32 @@ pub fn keeps_open(trains: [Train], ridge: Ridge, row: Size, settings: Settings) 
     )
 }
 
-// Returns the usual slope of the streaks that a ridge holds, if it has no slope of its own.
-pub fn slope_in(ridge: Ridge, trains: [Train], own: F64?) -> F64? {
-  if own is not none { return own }
+// A ridge's own slope may be this many times as steep as that of its streaks.
+const steep_ratio = 1.15
+
+// Returns the MHz that a ridge falls in a row, given the slope that it seems to have. That of its
+// streaks is better if it's all one train, and a continuum or a cut has flattened one of its edges.
+// Otherwise a slower slope may be right, since a slow burst counts for more than fast ones.
+pub fn slope_in(
+  ridge: Ridge,
+  own: F64?,
+  trains: [Train],
+  has_continuum: Bool,
+  settings: Settings,
+) -> F64? {
+  is_one_train = trains.any(
+    train => train.reaches(ridge.area.first_row, settings)
+      and train.reaches(ridge.area.last_row, settings)
+  )
+  if own is not none and not is_one_train { return own }
   slopes = trains.flat_map(train => {
     train.streaks.filter_map(each => if each.is_in(ridge) { each.slope } else { none })
   })
 
-  if slopes.is_empty() { none } else { median(slopes) }
+  if slopes.is_empty() { return own }
+  usual = median(slopes)
+  seeming = own else return usual
+  if slopes.size > 1 and (has_continuum or seeming < steep_ratio * usual) { usual } else { own }
 }
 
 // Marks the heights of one channel that are its own light. They begin at `first_row`. A continuum

@@ -4,7 +4,7 @@
 import random
 import ../burstfinder { Burst, Finder }
 import ../src/settings { Settings }
-import ./sky { Sky }
+import ./sky { Sky, only }
 
 // In one channel, a burst peaks at `seconds`.
 data Top { channel: Size, seconds: F64 }
@@ -148,6 +148,17 @@ test "a glow that flickers around the threshold has no channel listed, whenever 
   var flare = straight(10, 4.0, 1.0, each(1..3))
   flare.sky.light((each(490, 600), 1800), (0, 200), power: each(3.5, 4.5))
   expect flare.is_covered()
+}
+
+test "a group keeps its rate, though a continuum comes on during it or the stream ends" {
+  var flare = straight(50, 4.0, 1.0, 1)
+  if each(true, false) {
+    flare.sky.light((800, 1800), (0, 200), power: 15.0)
+  } else {
+    flare.sky.rows.truncate(1000)
+  }
+
+  expect only(flare.watch()).drift_rate.is_near(-40.0, 2.0)
 }
 
 test "a band that pulses all at once is no burst, and nor are pulses that rise" {

@@ -8,8 +8,9 @@ import ./ridge { Ridge, step_from }
 import ./settings { Settings }
 import ./visit { Band, Visit }
 
-// A visit to a mask's high side, which may come out on its low side until `last_row`.
-data Entry { visit: Visit, is_moving: Bool, last_row: Int }
+// A visit to a mask's high side, which may come out on its low side until `last_row`. It has
+// `hidden` masked channels to cross.
+data Entry { visit: Visit, is_moving: Bool, hidden: Int, last_row: Int }
 
 // A visit to a mask's low side. Once it's paired with an entry, it has their misfit.
 data Exit { visit: Visit, misfit: F64? = none }
@@ -55,6 +56,7 @@ pub fn find(whole: Ridge, is_masked: [Bool], downward: Int, settings: Settings) 
       Entry {
         visit: each,
         is_moving,
+        hidden,
         last_row: wait_until(each, hidden, whole, is_faded, settings),
       }
     })
@@ -96,12 +98,15 @@ fn wait_until(entry: Visit, hidden: Int, whole: Ridge, is_faded: Bool, settings:
   entry.last_row + settings.gap_rows + 1 + wait
 }
 
-// Says whether an exit came in time to be this entry's, and wasn't far too brief.
+// Says whether an exit came in time to be this entry's, and wasn't far too brief. A group's pace
+// may be far out, so an exit also has to be about as slow as its own lateness says.
 fn Entry.may_lead_to(self, exit: Visit) -> Bool {
   rows_per_channel = F64(exit.last_row - exit.first_row + 1) / F64(exit.channel_count)
   exit.first_row <= @last_row
     and exit.last_row >= @visit.first_row
     and rows_per_channel * allowance >= @visit.weight
+    and rows_per_channel * allowance * allowance * F64(@hidden)
+      >= F64(exit.first_row - @visit.last_row)
 }
 
 // Ends the wait for the entries that have come out.

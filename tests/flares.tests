@@ -161,6 +161,12 @@ test "a group keeps its rate, though a continuum comes on during it or the strea
   expect only(flare.watch()).drift_rate.is_near(-40.0, 2.0)
 }
 
+test "a speck beyond the FM band doesn't stretch a group that ended long before" {
+  var flare = curved(20, 10)
+  flare.sky.light((810, 811), (176, 177))
+  expect flare.is_covered()
+}
+
 test "a band that pulses all at once is no burst, and nor are pulses that rise" {
   expect straight(50, 4.0, 1.0, 1, delay: each(0.0, -4.0)).watch().is_empty()
 }

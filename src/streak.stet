@@ -123,8 +123,8 @@ fn Chain.next_among(self, swells: [Swell], gap_rows: Int) -> (Size, F64)? {
   from = max(swells.partition_point(each => each.middle() < due) - 1, 0)
   at = from + try swells[from..].first_items(2).find_min_by(each => (each.middle() - due).abs())
   misfit = (swells[at].middle() - due).abs()
-  reach = (swells[at].width() + @swells[@swells.size - 1].width()) / 2.0 + F64(gap_rows)
-  if misfit <= reach { (at, misfit) } else { none }
+  reach = (swells[at].width() + @swells[@swells.size - 1].width()) / 2.0
+  if misfit <= max(reach, F64(gap_rows + 1)) { (at, misfit) } else { none }
 }
 
 // Adds each of the next channel's swells to the chain that it fits best, or begins a new one.

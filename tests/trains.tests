@@ -1,6 +1,7 @@
 // Draws a group of distinct bursts of any length, alone or with other light in its channels.
 
 import ../burstfinder { Burst }
+import ../src/settings { Settings }
 import ./sky { Sky, brisk, channel_count }
 
 type Count = Int where 2 <= it <= 60
@@ -281,4 +282,8 @@ test "the end of a burst that's cut short isn't a narrow transmitter" {
     runs_together: true,
     other: :continuum(16, 48),
   }.expect_covered()
+}
+
+test "a group is found even if nothing is ever to stand still" {
+  expect not plain.sky().bursts(Settings { ..brisk, steady_rows: u32.max_value() }).is_empty()
 }

@@ -45,6 +45,13 @@ static bool transmitters_that_come_and_go(int row, int channel, uint64_t *seed) 
   return (channel == 10 && row < 300) || (channel == 50 && row % 7 < 2) || is_swept(row, channel, 400, 1);
 }
 
+// Its bursts run together in the lowest channels, and it's cut short once in each lap.
+static bool long_group(int row, int channel, uint64_t *seed) {
+  (void)seed;
+  int since = row - 100 - channel / 2;
+  return since >= 0 && since < 400 && since % 8 < (channel < 52 ? 6 : 8);
+}
+
 static bool dense_spikes(int row, int channel, uint64_t *seed) {
   (void)row, (void)channel;
   return random_share(seed) < 0.07;
@@ -114,6 +121,7 @@ int main(void) {
   ok &= stays_level((Sky){"Bursts that die behind a mask", bursts_that_die_behind_a_mask, 1});
   ok &= stays_level((Sky){"An endless zigzag", endless_zigzag, 0});
   ok &= stays_level((Sky){"Transmitters that come and go", transmitters_that_come_and_go, 1});
+  ok &= stays_level((Sky){"A long group", long_group, 2});
   ok &= stays_level((Sky){"Dense spikes", dense_spikes, 0});
   return !ok;
 }

@@ -72,8 +72,8 @@ pub fn find(
 // Any one place may have been taken out of the ridge, so a few are tried.
 pub fn Streak.is_in(self, ridge: Ridge) -> Bool {
   [1, 2, 3].any(quarter => {
-    Swell { channel, .. } = @swells[quarter * @swells.size / 4]
-    row = @swells[quarter * @swells.size / 4].middle().round().to_int_clamped()
+    each = @swells[quarter * @swells.size / 4]
+    (row, channel) = (each.middle().round().to_int_clamped(), each.channel)
     ridge.area.has(row, channel) and ridge.spans.any(span => span.area().has(row, channel))
   })
 }
@@ -100,9 +100,8 @@ const blurred_share = 0.6
 fn Chain.blurred_end(self, clear: [Size], area: Area, height_at: fn(Size, Size) -> F64) -> Area {
   latest = @swells[@swells.size - 1]
   var end = area_of(latest)
-  for channel in clear[
-    (clear.find(latest.channel) else panic("a swell's channel is clear")) + 1..
-  ] {
+  at = clear.find(latest.channel) else panic("a swell's channel is clear")
+  for channel in clear[at + 1..] {
     row = @row_in(channel, area)
     if height_at(row, channel) < blurred_share * (latest.dip + latest.height) { break }
     end = Area { first_row: row, last_row: row, first_channel: channel, last_channel: channel }

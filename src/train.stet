@@ -243,7 +243,11 @@ pub fn Cut.of(ridge: Ridge, trains: [Train], settings: Settings) -> Cut? {
   row = ridge.area.last_row
   train =
     try trains.first_where(each => each.first_row <= row <= each.last_row + settings.spacing_rows())
-  Cut { first_row: train.first_row, row, streak: train.streaks[train.streaks.size - 1] }
+  streak = train.streaks[train.streaks.size - 1]
+
+  // Otherwise, if ridges are cut very short, each cut would carry the train on to the next.
+  if row - streak.area.last_row >= settings.steady_rows { return none }
+  Cut { first_row: train.first_row, row, streak }
 }
 
 // Returns the rows of an area up to the first of its rest, as a train, if the area has that row.

@@ -127,7 +127,9 @@ fn raised_channels(
   end = min(cutout.last_row + (samples - 1) * stride + 1, history.next_row())
   var runs: List<Run?> = List.filled(clear.size, none), found = Set<Size>()
   for row in first..end by stride {
-    near = trains.find_where(train => row >= history.first_row and train.reaches(row, background.settings))
+    near = trains.find_where(
+      train => row >= history.first_row and train.reaches(row, background.settings)
+    )
 
     // One row would catch a train's bursts on their way, and their flanks can be as steep as edges.
     // This spread evens out any that keep time with the samples.
@@ -169,7 +171,10 @@ fn Run.after(earlier: Run?, band: Band) -> Run {
 // farther ones weigh less, or a thin burst would make an edge where it leaves those rows.
 fn level_at(row: Int, spread: Int, channel: Size, history: History, background: Background) -> F64 {
   var total = 0.0, weights = 0.0
-  for each in max(row - spread, min(row, history.first_row))..min(row + spread + 1, history.next_row()) {
+  for each in max(row - spread, min(row, history.first_row))..min(
+    row + spread + 1,
+    history.next_row(),
+  ) {
     weight = F64(spread + 1 - (each - row).abs())
     total += weight * F64(reading_at(each, channel, history, background))
     weights += weight

@@ -287,3 +287,10 @@ test "the end of a burst that's cut short isn't a narrow transmitter" {
 test "a group is found even if nothing is ever to stand still" {
   expect not plain.sky().bursts(Settings { ..brisk, steady_rows: u32.max_value() }).is_empty()
 }
+
+test "a continuum isn't carried on as a group's rest from one cut to the next" {
+  var sky = Train { ..plain, count: 12, spacing: 6, share: 20, quarters: 1 }.sky()
+  sky.light((170, sky.rows.size), (0, channel_count), power: 8.0)
+  bursts = sky.bursts(Settings { ..brisk, max_burst_rows: 20 })
+  expect not bursts.is_empty() and bursts.all(burst => burst.area.last_row < 320)
+}

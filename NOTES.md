@@ -1,13 +1,9 @@
 # Notes
 
 ## Open questions
-1. Should a narrow continuum be kept from being masked? On a receiver of under 120 channels, light on
-   7 to 12 channels is a continuum. Once it's learned, it's masked if it's over 8 times the noise. So
-   a later burst lists those channels even if it stands clear, against rule 11. Unmasking them would
-   split a burst that such a band drowns, against rule 5. For now they're masked.
-2. Should a burst wait to see whether a glow under the threshold will stand still? One of 2 to 3
-   times the noise only flickers, so the burst's ridge can end first, with some flicker joined to it.
-   For now it doesn't wait, and README.md gives the limit.
+1. Should a group be carried through a blurred stretch of over 80 seconds, if most of its bursts are
+   distinct? Such a stretch is level light, just like a continuum that comes on in a group's wake,
+   and rule 12 says that's no burst. For now it's a continuum, and the distinct parts are reported.
 
 ## Rules that must always hold
 1. A steady transmitter on one channel is never reported as a burst.
@@ -20,7 +16,8 @@
 5. A burst that crosses masked channels is reported once, and not in pieces, however faintly it comes
    out and whatever else lights the far side. Separate bursts that cross the same mask stay apart.
 6. A row that's refused changes nothing.
-7. A burst isn't lost because another burst touches it.
+7. A burst isn't lost because others touch it, however long their group goes on, and the group's
+   readings don't update the background.
 8. The finder can run for ever without its memory growing.
 9. Making a burst brighter doesn't make it vanish, even if the receiver clips its top. But one that
    stands still for `steady_rows` is a continuum. README.md gives the other limits.
@@ -29,11 +26,24 @@
 11. A burst stands clear of a continuum in a channel if it adds at least ten times the noise there,
     and at least twice what the continuum adds. It's reported in all such channels, whenever the
     continuum began, with its own area and rate. They aren't listed on the continuum's account.
+    The limit is a narrow continuum that has been learned, which stays masked. That's one of 7 to 12
+    channels, on a receiver of under 120, that's over 8 times the noise.
 12. A steady continuum alone is no burst, even if its front falls.
 13. A flash is also a crackle if it comes on in a single row across `crackle_share` of the unmasked
     channels, and is over within one second. It adds nothing to a burst's area.
 14. A burst lists every channel of its cutout that held a transmitter during the cutout's rows, if
     that transmitter touched it, or had been on for `steady_rows` when it ended.
+15. A group is a run of bursts that each begin within ten seconds of the one before. One of them is
+    distinct if there are 24 unmasked channels in which it adds at least ten times the noise, and
+    the group's light dips below half of that peak on both sides. If most are distinct, the group is
+    neither a continuum nor a transmitter, even where its bursts have run together, and no channel
+    is listed on its account.
+16. Each burst of such a group has its peak inside a reported area, in every unmasked channel where
+    it adds ten times the noise, or stands clear of a continuum. The group may come back as one
+    burst or as several. It's cut short at `max_burst_rows`, and its rest is reported too.
+17. A continuum under a group may count as the group's while that lasts, and no longer. README.md
+    gives the limit.
+18. A band that pulses in all of its channels at once is no burst, and nor are pulses that rise.
 
 ## Other rules
 - A reading is a finite 32-bit float, in any unit where more means brighter, and rows come at a
@@ -50,20 +60,32 @@
 - It's also put off while a burst in the ridge is advancing, which is for a quarter of `steady_rows`
   after it lights a channel that had been dark. If it went dark beside something that's still lit,
   it's for six times as long as it lit that channel, up to twice `steady_rows`.
+- It's put off while a group goes on, and for half of `steady_rows` after.
+- A burst doesn't wait to see whether a glow that's under the threshold will stand still.
 - A channel of a continuum is hidden and listed, like a transmitter's, if nothing can be seen in it.
+  It isn't if a group was going on whose bursts are brighter than the continuum.
 - A burst on a continuum runs from where it rises out of that to where it sinks back. If the
   continuum comes or goes within about the burst's own width, that much of it counts as the burst's.
 - Light that takes over a quarter of `steady_rows` to halve is a continuum that's fading.
 - A spark hides what's under it. A burst that goes in and comes out is taken to have moved evenly,
   and one that begins or ends under it loses those rows.
 - A flash isn't a spark if it runs on into the channels below, as the top of a curved burst does.
+- A group is known by two bursts that follow each other, and are each seen to fall through three
+  times `min_channels` (18 channels). Blurred bursts before, between or after count as the group's
+  if they're clearly above its dips, and are over within ten seconds less than `steady_rows`.
+- A transmitter that's found under a group is masked for all the bursts that it or a continuum
+  joined to the group. One with sharp edges may be listed though it came on, or went off, up to an
+  eighth of `steady_rows` outside the group's cutout.
+- Whatever goes on in a group's channels when it's cut short at `max_burst_rows` is its rest. A
+  flush ends a group.
 - Bursts that touch count as one. Telling them apart is left to whoever reads the cutout.
 - A channel's background is the median of its latest `background_rows` readings outside bursts, and
   its noise is their median deviation, scaled to a standard deviation. Both are worked out again
   four times in that many rows. Where there's been a continuum, only the latest quarter of those
   readings count while they're falling.
 - Learning waits, in every channel, for the oldest ridge that's still open or behind a mask. So the
-  background is stale for as long as a burst lasts, even if the gain creeps.
+  background is stale for as long as a burst lasts, even if the gain creeps. For a group that's cut
+  short, that's until its rest has ended too.
 - A channel is masked while its level or its noise stands out from its neighbors'. That includes a
   dead channel, but not three or more that are only low because a continuum stops short of the
   band's end. The mask is lifted once the background has forgotten the cause.
@@ -87,7 +109,8 @@
 - The wait only ends early for a ridge that comes out on time and at a like pace. One that's over
   before the burst is due has to light six channels, and spend within a factor of two as long on
   each. Anything else that begins within six channels of the far side is joined to the burst, unless
-  it's far briefer or went in on its own. So a transmitter there can widen the burst's area.
+  it's far briefer, is too brief for how late it is, or went in on its own. So a transmitter there
+  can widen the burst's area.
 - A straight burst's drift rate is the slope of the middle of its light, however ragged its edges
   are. Bursts that overlap so closely that they look like one straight burst are measured as one.
 - Any other burst has one drift rate too, even if it curves. That's a straight line through the
@@ -99,6 +122,8 @@
 - A ridge whose edges don't fall is still a burst if its peaks clearly do, and its rate is then their
   slope. Half of its channels have to reach twice the threshold for that. A channel's peak is the
   first hump that's at least 60% as high as its highest, not counting flashes of one or two rows.
+- A group has the median rate of its distinct bursts if it has no other, if that would be over 15%
+  faster, or if it's on a continuum. That doesn't go for a ridge that lasts well beyond the group.
 - A curved burst's peaks need only fall in the lowest half or quarter of its channels, if that's 12
   or more. Its rate is then that part's slope.
 - A clipped peak is placed by how steep its two flanks are, nearer the steeper one. The peaks have to

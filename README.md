@@ -3,8 +3,9 @@
 A library for C programs that traces sweeping bursts through a stream of solar radio spectra. Your
 recorder keeps the receiver, and pushes a row of readings at a time. The library learns each
 channel's background, masks transmitters, drops broadband crackles, sees through continua, and links
-what's left into ridges. It returns each ridge that falls in frequency, with its duration, its drift
-rate and a cutout that begins a little before it.
+what's left into ridges. A long group of bursts is told from a continuum by following each one down
+the band. It returns each ridge that falls in frequency, with its duration, its drift rate and a
+cutout that begins a little before it.
 
 ## Try it
 
@@ -65,14 +66,16 @@ dist/c/burstfinder.h describes each setting and each field of a burst.
 
 - **Nothing is found in the first minute,** while the background is learned. After that a burst
   usually comes back five rows after it ends, or a second later if there's a flash. It can take
-  minutes if it met a transmitter or a continuum that had just come on, or ended at a mask.
+  minutes if it met a transmitter or a continuum that had just come on, or ended at a mask. A group
+  whose bursts touch comes back when all of it has ended.
 - **If your readings are whole numbers, give 1 as the least noise.**
 - **Name any band of interference that's over six channels wide** in `always_masked`. The finder
   compares a channel with its neighbors, so it can miss a wide band.
 - **A cutout is yours,** and outlives the finder. Use a finder from one thread at a time.
 - **A push takes about 50 ns a reading on average.** Some do a lot more than others, up to 0.3 s at
   4,096 channels, so buffer the receiver's rows. A continuum or a jump in gain took 0.8 s there, and
-  3.5 s in a storm of flashes. A quiet day at 200 channels and four rows a second
+  3.5 s in a storm of flashes. A group of twenty minutes took 5 s there, and one of five minutes
+  took 0.07 s at 200 channels. A quiet day at 200 channels and four rows a second
   takes 4 s and about 2 MB. Rows are kept while a ridge is open, for up to twenty minutes.
 - **Dense spikes make one ridge of the whole sky,** and the push that ends it is slow. At 4,096
   channels, with every sixth one named and spikes in 7% of the readings, it took 2 to 4 s. Over
@@ -107,11 +110,10 @@ These hold for every push and flush that returns. None says that a burst is ever
 
 ## What's only tested
 Finding the bursts is only tested, and on simulated skies, never on a real receiver's data. That
-covers the estimates of the background, which channels get masked, the crackle filter, telling
-a burst from a continuum, linking
-ridges across rows and masks, finding peaks and the drift rate. Linking and learning are compared
-with plain models. Indexes and sums that aren't proved safe are checked at run time, where a slip
-would end the process.
+covers the estimates of the background, which channels get masked, the crackle filter, telling a
+burst or a group from a continuum or a transmitter, linking ridges across rows and masks, finding
+peaks and the drift rate. Linking and learning are compared with plain models. Indexes and sums that
+aren't proved safe are checked at run time, where a slip would end the process.
 
 | Script in test/ | What it tries, from C |
 |-|-|
@@ -120,13 +122,29 @@ would end the process.
 | shapes.sh | Lone bursts of many widths and brightnesses, and shapes that don't fall |
 | curves.sh | Fast bursts that curve, on three receivers and up to 10,000 times the noise |
 | overlaps.sh | Bursts with glows, sparks and transmitters. slow/all_overlaps.sh tries 100 seeds of each |
-| memory.sh | That the heap stays level over 300,000 rows of each of five busy skies |
+| flares.sh | Long groups of bursts, and trains of pulses. slow/all_flares.sh tries 100 seeds of each |
+| memory.sh | That the heap stays level over 300,000 rows of each of six busy skies |
 | load.sh | The slowest push among dense spikes and masks. slow/worst_load.sh tries a worse sky |
 
 The tests and some random trials showed these limits:
 - Bursts that touch are reported as one, with a drift rate like theirs. A slow burst keeps its rate
   when a fast one crosses it. About one group in a hundred was still lost where its bursts were
   barely found alone, because they lit under 17 channels or lingered almost as fast as they fell.
+- A group of distinct bursts was covered in at least 98 runs of 100, straight or curved, 1 to 10 s
+  apart, from 10 times the noise to 10,000, alone or with a transmitter or a steady continuum of 3
+  times the noise or more. One in thirty was lost in whole or in part if its bursts were faint, and
+  only 24 to 45 channels wide. Those took far less time to fall than they lasted. One in fifty was
+  too long if its bursts took a minute to fall, on a continuum. A spark can hide the start of a
+  group, as it can a lone burst's.
+- A continuum under a group can't be told from the heap of its bursts. So it may count as the
+  group's while that lasts, and for a quarter of `steady_rows` (22 s) on each side. The group's area
+  then takes in the continuum's channels, and a slow burst that's wholly inside it gets its rate.
+  Broad light that touches a group, and is over the threshold for less than `steady_rows`, counts as
+  the group's in full, and so does a continuum that ends that soon after a group is cut short. A
+  glow of 2 to 3 times the noise stretched one group in ten.
+- A group that's more blurred is only found as one burst would be. If it's level for 90 s, it's a
+  continuum, and is lost in whole or in part. So is a blurred stretch of over 80 s in a distinct
+  group, and a group that's so bright that the receiver clips its dips.
 - A lone straight burst's rate was within 15% in at least 97 of 100 that were found, from 6 times the
   noise up, with no lean either way. A faint one may not be found if it takes less time to fall than
   its own deviation in time, or only a few rows.

@@ -86,6 +86,9 @@
 - Learning waits, in every channel, for the oldest ridge that's still open or behind a mask. So the
   background is stale for as long as a burst lasts, even if the gain creeps. For a group that's cut
   short, that's until its rest has ended too.
+- The background isn't worked out again while bursts follow each other with gaps of up to half of
+  their length, and ten seconds. The readings in those gaps are outside the bursts, so they count
+  afterward, until they're replaced.
 - A channel is masked while its level or its noise stands out from its neighbors'. That includes a
   dead channel, but not three or more that are only low because a continuum stops short of the
   band's end. The mask is lifted once the background has forgotten the cause.

@@ -23,6 +23,8 @@ pub type Background {
   pub readonly has_glowed: List<Bool>,
   // The bursts whose rows haven't all gone by.
   bursts_ahead: List<Area> = [],
+  // The last row of the latest burst that was named.
+  burst_end: Size? = none,
   // Every burst that was ever named.
   pub readonly bursts: ProofOnly<List<Area>> = proof_only([]),
 }
@@ -56,6 +58,14 @@ pub fn Background.leave_out(edit self, burst: Area) {
   claim @bursts == old @bursts + [burst]
   claim identical(@quiet, old @quiet) and @next_row == old @next_row
 
+  // The few rows between close bursts hold their flanks. Estimates from those would creep up, until
+  // they hid a long group's faint bursts.
+  if @burst_end is some(end)
+      and 0 < burst.first_row - end - 1 <= min(burst.row_count() / 2, @settings.spacing_rows()) {
+    @hold_estimates(burst.last_row)
+  }
+
+  @burst_end = burst.last_row
   @bursts_ahead.push(burst)
   @bursts = proof_only(@bursts + [burst])
 }

@@ -294,3 +294,16 @@ test "a continuum isn't carried on as a group's rest from one cut to the next" {
   bursts = sky.bursts(Settings { ..brisk, max_burst_rows: 20 })
   expect not bursts.is_empty() and bursts.all(burst => burst.area.last_row < 320)
 }
+
+test "the flanks between a long group's bursts don't raise the background until it hides them" {
+  Train {
+    ..plain,
+    count: 31,
+    spacing: 14,
+    share: 11,
+    quarters: 1,
+    power: 10,
+    first: 8,
+    last: 39,
+  }.expect_covered()
+}

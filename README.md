@@ -135,7 +135,8 @@ The tests and some random trials showed these limits:
   times the noise or more. One in thirty was lost in whole or in part if its bursts were faint, and
   only 24 to 45 channels wide. Those took far less time to fall than they lasted. One in fifty was
   too long if its bursts took a minute to fall, on a continuum. A spark can hide the start of a
-  group, as it can a lone burst's.
+  group, as it can a lone burst's. So can a continuum that's given up on just then, if the first
+  burst is as thin as a flash. That loses its first six channels, or its first two rows.
 - A continuum under a group can't be told from the heap of its bursts. So it may count as the
   group's while that lasts, and for a quarter of `steady_rows` (22 s) on each side. The group's area
   then takes in the continuum's channels, and a slow burst that's wholly inside it gets its rate.

@@ -101,6 +101,13 @@ fn Train.is_near_a_cut(self, row: Int, bursts: [Burst]) -> Bool {
   )
 }
 
+// A continuum may be given up on while the first burst is too small to be one, and too thin to tell
+// from a flash. Then that much of it is lost, as a lone burst's would be.
+fn Train.may_be_cut_off(self, channel: Int) -> Bool {
+  is_small = channel - @first < brisk.min_channels or @peak_row(0, channel) < F64(first_row + 2)
+  is_small and @other is :continuum(_, _)
+}
+
 fn Train.expect_covered(self) {
   bursts = @sky().bursts()
 
@@ -108,8 +115,7 @@ fn Train.expect_covered(self) {
   unjudged = if @has_faint_glow() { 4 } else { 0 }
   for burst in 0..@count {
     for channel in @first + unjudged..=@last - unjudged {
-      // A continuum may be given up on while the first burst is still no more than a speck on it.
-      if burst == 0 and channel < @first + 4 and @other is :continuum(_, _) { continue }
+      if burst == 0 and @may_be_cut_off(channel) { continue }
       row = @peak_row(burst, channel).round().to_int_clamped()
       expect bursts.any(each => each.area.has(row, channel)) or @is_near_a_cut(row, bursts)
     }

@@ -3,6 +3,7 @@
 // A transmitter that has only just come on isn't masked yet, so it's traced like anything else. If
 // a burst crosses it, the two make one ridge, which is too long and may hold other bursts too.
 
+import ./continuum
 import ./passage { Passage }
 import ./ridge { Ridge, Span }
 import ./settings { Settings }
@@ -47,8 +48,8 @@ pub fn mask_transmitters(
 }
 
 // Says whether a channel is usually brighter than those around it, in the rows that a ridge lit it.
-// One in which a glow only flickers over the threshold more often isn't. It has to be so for longer
-// than one burst of a group lasts.
+// One in which a glow only flickers over the threshold more often isn't. It has to be so steadily,
+// and for longer than a distinct burst lasts, or it may be the end of one that was cut short.
 pub fn outshines(
   channel: Size,
   around: [Size],
@@ -58,9 +59,11 @@ pub fn outshines(
 ) -> Bool {
   rows =
     ridge.spans.filter_map(span => if span.first <= channel <= span.last { span.row } else { none })
-  rows.count(row => {
-    height_at(row, channel) - median(around.map(each => height_at(row, each))) > settings.threshold
-  }) > max(rows.size / 2, settings.spacing_rows())
+  excesses = rows
+    .map(row => height_at(row, channel) - median(around.map(each => height_at(row, each))))
+    .filter(excess => excess > settings.threshold)
+  excesses.size > max(rows.size / 2, settings.spacing_rows())
+    and continuum.is_even(excesses, settings)
 }
 
 // The row from which something that stood still hides a channel.

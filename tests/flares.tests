@@ -167,6 +167,12 @@ test "a speck beyond the FM band doesn't stretch a group that ended long before"
   expect flare.is_covered()
 }
 
+test "a narrow transmitter that's only on for a while under a group is listed" {
+  var flare = straight(3, 4.0, 1.0, 1)
+  flare.sky.light((500, 740), (80, 82), power: 50.0)
+  expect flare.is_covered([80, 81])
+}
+
 test "a band that pulses all at once is no burst, and nor are pulses that rise" {
   expect straight(50, 4.0, 1.0, 1, delay: each(0.0, -4.0)).watch().is_empty()
 }

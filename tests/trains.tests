@@ -313,3 +313,17 @@ test "the flanks between a long group's bursts don't raise the background until 
     last: 39,
   }.expect_covered()
 }
+
+test "the end of a broad burst that's cut short isn't a narrow transmitter either" {
+  Train {
+    ..plain,
+    count: 58,
+    spacing: 19,
+    share: 11,
+    quarters: 8,
+    power: 18,
+    last: 39,
+    runs_together: true,
+    other: :continuum(2, 78),
+  }.expect_covered()
+}

@@ -28,8 +28,11 @@ pub fn stands_out(height: F64, dip: F64, settings: Settings) -> Bool {
   height - max(dip, 0.0) >= max(settings.threshold + spare_height, least_share * height)
 }
 
-// Says whether one like it couldn't stand out where the light is so high.
-pub fn Swell.is_drowned_in(self, height: F64) -> Bool { @height < least_share * height }
+// Says whether one like it might not stand out where the light is so high. This has a margin, since
+// noise decides for one that only just does.
+pub fn Swell.is_drowned_in(self, height: F64) -> Bool {
+  height > 2.5 * (@dip + @height) or @height < least_share * height
+}
 
 // Returns the swells that are brief enough to be bursts of a group, in order. The heights begin at
 // `first_row`.

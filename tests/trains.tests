@@ -327,3 +327,17 @@ test "the end of a broad burst that's cut short isn't a narrow transmitter eithe
     other: :continuum(2, 78),
   }.expect_covered()
 }
+
+test "a group is followed across a transmitter that it only just fails to stand out from" {
+  Train {
+    ..plain,
+    count: 15,
+    spacing: 19,
+    share: 10,
+    quarters: 2,
+    power: 19,
+    first: 5,
+    last: 39,
+    other: :transmitter(19, 5),
+  }.expect_covered()
+}

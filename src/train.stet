@@ -9,6 +9,7 @@ import ./ridge { Ridge }
 import ./settings { Settings }
 import ./stats { median }
 import ./streak { Streak }
+import ./sweep { instant_rows }
 import ./swell
 import ./visit { Band }
 
@@ -222,8 +223,18 @@ pub fn Train.mark(self, heights: [F64], first_row: Size, settings: Settings, edi
   (start, end) = (@first_row - first_row, @last_row - first_row + 1)
   before = foot_in(heights[..start].last_items(2 * settings.lull_rows()), settings)
   after = foot_in(heights[end..].first_items(2 * settings.lull_rows()), settings)
+
+  // Otherwise a continuum that comes on in its last rows would be cut to a flash, and hide those.
+  spare = max(settings.spark_rows(), instant_rows) + 1
   for at, height in heights {
-    foot = if at < start { before } else if at >= end { after } else { min(before, after) }
+    foot = if at < start - spare {
+      before
+    } else if at >= end + spare {
+      after
+    } else {
+      min(before, after)
+    }
+
     if height > foot and @reaches(first_row + at, settings) { is_lit[at] = true }
   }
 }

@@ -341,3 +341,17 @@ test "a group is followed across a transmitter that it only just fails to stand 
     other: :transmitter(19, 5),
   }.expect_covered()
 }
+
+test "a group keeps its last row, though a continuum comes on in that" {
+  Train {
+    ..plain,
+    count: 2,
+    spacing: 6,
+    share: 10,
+    quarters: 1,
+    power: 16,
+    first: 3,
+    last: 39,
+    other: :continuum(100, 50),
+  }.expect_covered()
+}

@@ -60,7 +60,7 @@
 - It's also put off while a burst in the ridge is advancing, which is for a quarter of `steady_rows`
   after it lights a channel that had been dark. If it went dark beside something that's still lit,
   it's for six times as long as it lit that channel, up to twice `steady_rows`.
-- It's put off while a group goes on, and for half of `steady_rows` after.
+- It's put off while a group goes on, and for `steady_rows` after.
 - A burst doesn't wait to see whether a glow that's under the threshold will stand still.
 - A channel of a continuum is hidden and listed, like a transmitter's, if nothing can be seen in it.
   It isn't if a group was going on whose bursts are brighter than the continuum.

@@ -181,11 +181,11 @@ pub fn Train.reaches(self, row: Int, settings: Settings) -> Bool {
 }
 
 // Says whether a ridge is lit in the row that's being traced, while one of some trains goes on.
-// It's kept for a lull beyond the train's reach, so that whatever stays on is seen to outlast that.
+// It's kept for `steady_rows` more, so that the train's tail isn't taken for what stays on.
 pub fn keeps_open(trains: [Train], ridge: Ridge, row: Size, settings: Settings) -> Bool {
   ridge.area.last_row == row
     and trains.any(
-      train => train.reaches(row, settings) or train.reaches(row - settings.lull_rows(), settings)
+      train => train.first_row - settings.lull_rows() <= row < train.last_row + settings.steady_rows
     )
 }
 

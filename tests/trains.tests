@@ -355,3 +355,18 @@ test "a group keeps its last row, though a continuum comes on in that" {
     other: :continuum(100, 50),
   }.expect_covered()
 }
+
+test "a long tail isn't found to stand still along with a transmitter" {
+  Train {
+    ..plain,
+    count: 47,
+    spacing: 19,
+    share: 10,
+    quarters: 6,
+    power: 271,
+    first: 1,
+    last: 47,
+    runs_together: true,
+    other: :transmitter(8, 1),
+  }.expect_covered()
+}

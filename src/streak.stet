@@ -69,6 +69,14 @@ pub fn find(
   streaks
 }
 
+// Returns the row at which it would reach an area's lowest frequency, if it kept its pace.
+pub fn Streak.row_leaving(self, area: Area) -> Size {
+  (first, last) = (@swells[0], @swells[@swells.size - 1])
+  lowest = if first.channel < last.channel { area.last_channel } else { area.first_channel }
+  due = last.middle() + first.pace_to(last) * F64(lowest - last.channel)
+  due.to_int_clamped(0, area.last_row + area.row_count())
+}
+
 // Any one place may have been taken out of the ridge, so a few are tried.
 pub fn Streak.is_in(self, ridge: Ridge) -> Bool {
   [1, 2, 3].any(quarter => {

@@ -247,7 +247,8 @@ fn foot_in(side: [F64], settings: Settings) -> F64 {
 }
 
 // A train that was still going on when its ridge was cut short, at this row, and its latest streak.
-pub data Cut { first_row: Size, row: Size, streak: Streak }
+// It goes on at least until that has crossed the ridge's channels, which is at `due_row`.
+pub data Cut { first_row: Size, row: Size, due_row: Size, streak: Streak }
 
 pub fn Cut.of(ridge: Ridge, trains: [Train], settings: Settings) -> Cut? {
   if ridge.ending != :cut_short { return none }
@@ -258,13 +259,23 @@ pub fn Cut.of(ridge: Ridge, trains: [Train], settings: Settings) -> Cut? {
 
   // Otherwise, if ridges are cut very short, each cut would carry the train on to the next.
   if row - streak.area.last_row >= settings.steady_rows { return none }
-  Cut { first_row: train.first_row, row, streak }
+  Cut {
+    first_row: train.first_row,
+    row,
+    due_row: max(streak.row_leaving(ridge.area), row + 1),
+    streak,
+  }
 }
 
-// Returns the rows of an area up to the first of its rest, as a train, if the area has that row.
+// Returns the rows of an area up to `due_row` as a train, if the area has the first row of its
+// rest.
 fn Cut.resumed_in(self, area: Area) -> Train? {
   if not area.first_row <= @row + 1 <= area.last_row { return none }
-  Train { first_row: max(@first_row, area.first_row), last_row: @row + 1, streaks: [@streak] }
+  Train {
+    first_row: max(@first_row, area.first_row),
+    last_row: min(@due_row, area.last_row),
+    streaks: [@streak],
+  }
 }
 
 // Returns its slope if a ridge goes on from it. Too little may be left for that to be seen to fall.

@@ -370,3 +370,17 @@ test "a long tail isn't found to stand still along with a transmitter" {
     other: :transmitter(8, 1),
   }.expect_covered()
 }
+
+test "nor is the rest of a slow group, though it's too little to be seen to fall" {
+  Train {
+    ..plain,
+    count: 30,
+    spacing: 12,
+    share: 18,
+    quarters: 8,
+    power: 10,
+    last: 44,
+    runs_together: true,
+    other: :transmitter(13, 2),
+  }.expect_covered()
+}

@@ -1,9 +1,7 @@
 # Notes
 
 ## Open questions
-1. Should a group be carried through a blurred stretch of over 80 seconds, if most of its bursts are
-   distinct? Such a stretch is level light, just like a continuum that comes on in a group's wake,
-   and rule 12 says that's no burst. For now it's a continuum, and the distinct parts are reported.
+None.
 
 ## Rules that must always hold
 1. A steady transmitter on one channel is never reported as a burst.
@@ -37,13 +35,39 @@
     distinct if there are 24 unmasked channels in which it adds at least ten times the noise, and
     the group's light dips below half of that peak on both sides. If most are distinct, the group is
     neither a continuum nor a transmitter, even where its bursts have run together, and no channel
-    is listed on its account.
+    is listed on its account. The limit is a blurred stretch of over 80 seconds, which is a continuum.
 16. Each burst of such a group has its peak inside a reported area, in every unmasked channel where
     it adds ten times the noise, or stands clear of a continuum. The group may come back as one
     burst or as several. It's cut short at `max_burst_rows`, and its rest is reported too.
 17. A continuum under a group may count as the group's while that lasts, and no longer. README.md
     gives the limit.
 18. A band that pulses in all of its channels at once is no burst, and nor are pulses that rise.
+19. A burst gives each cutout channel's level and noise, as the finder has them when it reports,
+    learned only from rows before the burst began. A reading's strength is the reading less that
+    level, so a continuum that hasn't been learned counts toward it.
+20. Every measurement can be checked against the cutout. A peak or a point is one of its readings,
+    inside the burst's area and in no listed channel, and its strength is exactly that reading less
+    the level given.
+21. Measuring doesn't change which bursts are reported, or when, or their areas, cutouts and listed
+    channels. A quiet sky is no slower for it.
+22. A burst's peak is the strongest reading in its own light, which leaves out a separate burst in
+    its rectangle. Ties go to the earliest row, and then the highest frequency. No peak or point is
+    a crackle, a spark or a lone spike, and a burst has no peak only if that leaves no reading.
+23. A track has at least `min_channels` points, at most one a channel, from high frequencies to low.
+    A point has the time at which its burst peaks there, and the reading nearest that time. No
+    reading is a point of two tracks. Tracks are in order of their first points' times.
+24. A burst shows in a channel if it adds ten times the noise and the light dips below half of that
+    on both sides, or if it stands clear of a continuum. A reported burst, or one inside it, that
+    shows in 24 unlisted channels has exactly one track, however fast or bright it is and whatever
+    it crosses. One that's cut short may have another in its rest. README.md gives the limits.
+25. That track has a point in nine tenths of those channels. Nine tenths of its points are within a
+    quarter of the burst's width at half height of the true peak, or one row if that's more. It goes
+    on across masks, transmitters and crackles, with no point where its peak is hidden or cut off.
+26. A track's rate is from the least-squares line of time against frequency through its points, and
+    is always negative. A lone burst that has a track takes that as its drift rate.
+27. A track's rate at a frequency is from the same line through just its points from 0.8 to 1.2
+    times that frequency, inclusive. There's none outside the track's range, from under six points,
+    or if the line doesn't fall.
 
 ## Other rules
 - A reading is a finite 32-bit float, in any unit where more means brighter, and rows come at a
@@ -78,7 +102,7 @@
   eighth of `steady_rows` outside the group's cutout.
 - Whatever goes on in a group's channels when it's cut short at `max_burst_rows` is its rest. A
   flush ends a group.
-- Bursts that touch count as one. Telling them apart is left to whoever reads the cutout.
+- Bursts that touch are reported as one, with a track for each that can be followed.
 - A channel's background is the median of its latest `background_rows` readings outside bursts, and
   its noise is their median deviation, scaled to a standard deviation. Both are worked out again
   four times in that many rows. Where there's been a continuum, only the latest quarter of those
@@ -114,6 +138,7 @@
   each. Anything else that begins within six channels of the far side is joined to the burst, unless
   it's far briefer, is too brief for how late it is, or went in on its own. So a transmitter there
   can widen the burst's area.
+- The drift rates below are for a burst that isn't lone, or has no track.
 - A straight burst's drift rate is the slope of the middle of its light, however ragged its edges
   are. Bursts that overlap so closely that they look like one straight burst are measured as one.
 - Any other burst has one drift rate too, even if it curves. That's a straight line through the

@@ -35,6 +35,10 @@ pub data Burst {
   // as they were. A transmitter that never touched the burst, and hadn't been on for `steady_rows`
   // when the burst ended, may not be among them.
   masked_channels: List<Size>,
+  // The background of each of the cutout's channels, from its first to its last. It was learned
+  // only from rows before the burst began. The noise is a standard deviation.
+  levels: List<F64>,
+  noises: List<F64>,
 }
 
 // `bad_frequency` holds the channel whose frequency is out of order, or isn't a positive number.
@@ -429,6 +433,7 @@ fn Finder.burst_from(self, ridge: Ridge, scene: Scene) -> Burst? {
   is_hidden = interference.hidden_from(ridge, scene.is_masked, scene.onsets)
   is_held = @transmitters_in(cutout.area, scene)
   (one_end, other_end) = (@frequencies[area.first_channel], @frequencies[area.last_channel])
+  usual = @background.estimates[area.first_channel..area.last_channel + 1]
   burst = Burst {
     area,
     duration_seconds: F64(area.row_count()) * @settings.row_seconds,
@@ -441,6 +446,8 @@ fn Finder.burst_from(self, ridge: Ridge, scene: Scene) -> Burst? {
     masked_channels: area.channels_where(
       List.filled_by(is_hidden.size, channel => is_hidden[channel] or is_held[channel])
     ),
+    levels: usual.map(each => each.level),
+    noises: usual.map(each => each.noise),
   }
 
   // So the ridge's count of lit channels carries over to the burst.

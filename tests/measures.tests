@@ -1,0 +1,53 @@
+// Measures bursts in noiseless skies, where the noise is taken to be 1. Channel c is at 220 - c
+// MHz, and there are four rows a second. hosts/c/tracks.c tries noisy skies.
+
+import ../burstfinder { Burst, Finder }
+import ../src/area { Area }
+import ../src/settings { Settings }
+import ./sky { Sky, only }
+
+fn dark() -> Sky { Sky { rows: List.filled(1800, List.filled(200, F32(100))) } }
+
+// Adds a burst that peaks at 30 in each of channels 20 to 179, in row 400 + channel.
+fn Sky.slope(edit self) {
+  for channel in 20..=179 {
+    for at, power in [10.0, 20.0, 30.0, 20.0, 10.0] {
+      @rows[398 + channel + at][channel] += F32(power)
+    }
+  }
+}
+
+fn one_slope() -> Sky {
+  var sky = dark()
+  sky.slope()
+  sky
+}
+
+// The receiver may have its frequencies, and each row, the other way round.
+fn Sky.watch(self, is_reversed: Bool = false, named: [Int] = []) -> List<Burst> {
+  frequencies = List.filled_by(200, at => 220.0 - F64(channel_on(is_reversed, at)))
+  var finder = Finder.new(frequencies, named, Settings.standard(0.25, 1.0))
+  rows = @rows.map(row => if is_reversed { row.reversed() } else { row })
+  bursts = Sky { rows }.push_to(edit finder)
+  bursts + finder.flush()
+}
+
+fn channel_on(is_reversed: Bool, channel: Int) -> Size {
+  if is_reversed { 199 - channel } else { channel }
+}
+
+test "a burst has the level and noise of each of its channels" {
+  burst = only(one_slope().watch(each(false, true)))
+  expect burst.area == Area { first_row: 418, last_row: 581, first_channel: 20, last_channel: 179 }
+  expect burst.levels == List.filled(160, 100.0) and burst.noises == List.filled(160, 1.0)
+}
+
+test "they're in the cutout's order, and from before the burst began" {
+  var sky = one_slope()
+  for channel in 0..200 {
+    sky.light((0, 1800), (channel, channel + 1), F32(channel) / 8.0)
+  }
+
+  sky.light((418, 1800), (0, 200), -2.0)
+  expect only(sky.watch()).levels == List.filled_by(160, at => 100.0 + F64(20 + at) / 8.0)
+}

@@ -9,7 +9,9 @@ import ./src/continuum { View }
 import ./src/crackles { CrackleFilter }
 import ./src/history { Cutout, History }
 import ./src/interference { Onset }
+import ./src/lane { Lanes }
 import ./src/mask { Mask }
+import ./src/measure { Gauge, Measures, Peak }
 import ./src/ridge { Ridge, Span }
 import ./src/settings { Setting, Settings }
 import ./src/sweep
@@ -39,6 +41,9 @@ pub data Burst {
   // only from rows before the burst began. The noise is a standard deviation.
   levels: List<F64>,
   noises: List<F64>,
+  // The strongest reading in its own light that isn't in a listed channel, or a crackle, a spark or
+  // a lone spike. Ties go to the earliest row, and then the highest frequency.
+  peak: Peak?,
 }
 
 // `bad_frequency` holds the channel whose frequency is out of order, or isn't a positive number.
@@ -433,7 +438,12 @@ fn Finder.burst_from(self, ridge: Ridge, scene: Scene) -> Burst? {
   is_hidden = interference.hidden_from(ridge, scene.is_masked, scene.onsets)
   is_held = @transmitters_in(cutout.area, scene)
   (one_end, other_end) = (@frequencies[area.first_channel], @frequencies[area.last_channel])
+  masked_channels = area.channels_where(
+    List.filled_by(is_hidden.size, channel => is_hidden[channel] or is_held[channel])
+  )
   usual = @background.estimates[area.first_channel..area.last_channel + 1]
+  levels = usual.map(each => each.level)
+  measures = @measure(ridge, masked_channels, Gauge { cutout, levels, frequencies: @frequencies })
   burst = Burst {
     area,
     duration_seconds: F64(area.row_count()) * @settings.row_seconds,
@@ -443,11 +453,10 @@ fn Finder.burst_from(self, ridge: Ridge, scene: Scene) -> Burst? {
     is_cut_short: ridge.ending != :faded
       or interference.runs_into(ridge, scene.onsets, scene.view.is_clear, @settings),
     cutout,
-    masked_channels: area.channels_where(
-      List.filled_by(is_hidden.size, channel => is_hidden[channel] or is_held[channel])
-    ),
-    levels: usual.map(each => each.level),
+    masked_channels,
+    levels,
     noises: usual.map(each => each.noise),
+    peak: measures.peak,
   }
 
   // So the ridge's count of lit channels carries over to the burst.
@@ -458,6 +467,13 @@ fn Finder.burst_from(self, ridge: Ridge, scene: Scene) -> Burst? {
   }
 
   burst
+}
+
+fn Finder.measure(self, ridge: Ridge, listed: [Size], gauge: Gauge) -> Measures {
+  // The light has to be seen to fall on both sides of a peak.
+  around = @history.around(ridge.area, min(ridge.area.row_count(), @settings.lull_rows()))
+  lanes = Lanes.new(ridge, around, listed, @tracer.downward)
+  measure.of(lanes, gauge, (row, channel) => @height_at(row, channel), @settings)
 }
 
 fn Finder.height_at(self, row: Size, channel: Size) -> F64 {

@@ -3,6 +3,7 @@
 
 import ../burstfinder { Burst, Finder }
 import ../src/area { Area }
+import ../src/measure { Peak }
 import ../src/settings { Settings }
 import ./sky { Sky, only }
 
@@ -50,4 +51,54 @@ test "they're in the cutout's order, and from before the burst began" {
 
   sky.light((418, 1800), (0, 200), -2.0)
   expect only(sky.watch()).levels == List.filled_by(160, at => 100.0 + F64(20 + at) / 8.0)
+}
+
+fn peak_at(row: Size, channel: Size, strength: F64, is_reversed: Bool = false) -> Peak {
+  Peak { row, channel: channel_on(is_reversed, channel), frequency: 220.0 - F64(channel), strength }
+}
+
+test "a tie for the peak goes to the earliest row, and then the highest frequency" {
+  is_reversed = each(false, true)
+  var sky = one_slope()
+  expect only(sky.watch(is_reversed)).peak == peak_at(420, 20, 30.0, is_reversed)
+
+  for (row, channel) in [(500, 100), (500, 101), (501, 99)] { sky.rows[row][channel] = 132 }
+  expect only(sky.watch(is_reversed)).peak == peak_at(500, 100, 32.0, is_reversed)
+}
+
+test "a reading that's a third stronger than the rest is the peak" {
+  is_reversed = each(false, true)
+  var sky = one_slope()
+  sky.rows[490][90] += 10
+  expect only(sky.watch(is_reversed)).peak == peak_at(490, 90, 40.0, is_reversed)
+}
+
+test "a spike isn't, on the burst or beside it, and nor is a bright pair" {
+  var sky = one_slope()
+  row = each(487, 489, 490)
+  (power, count) = each((F32(35), 1), (F32(200), 1), (F32(200), 2))
+  sky.light((row, row + count), (90, 91), power)
+  expect only(sky.watch()).peak == peak_at(420, 20, 30.0)
+}
+
+test "nor is a reading in a listed channel" {
+  var sky = one_slope()
+  sky.light((400, 500), (88, 93), 5.0)
+  expect only(sky.watch(named: [88, 89, 90, 91, 92])).peak == peak_at(420, 20, 30.0)
+}
+
+test "nor is a separate burst in the rectangle" {
+  var sky = one_slope()
+  for step in 0..40 {
+    sky.light((520 + step / 4, 526 + step / 4), (30 + step, 31 + step), 90.0)
+  }
+
+  expect sky.watch().map(burst => burst.peak) == [peak_at(520, 30, 90.0), peak_at(420, 20, 30.0)]
+}
+
+test "a burst that lights each channel for one row isn't taken for spikes" {
+  var sky = dark()
+  pace = each(1, 3)
+  for step in 0..100 { sky.rows[400 + pace * step][20 + step] += 30 }
+  expect only(sky.watch()).peak == peak_at(400, 20, 30.0)
 }

@@ -1,0 +1,80 @@
+// Looks at a burst's own light one channel at a time, without the glitches that are on top of it.
+// Heights are in standard deviations above the background.
+
+import ./area { Area }
+import ./passage { Passage }
+import ./ridge { Ridge }
+import ./settings { Settings }
+import ./spike
+
+// One channel's readings, from `first_row` on.
+pub data Lane {
+  channel: Size,
+  first_row: Size,
+  // A straight line stands in for those that a glitch hides.
+  heights: List<F64>,
+  is_hidden: List<Bool>,
+  // Whether each is in the burst's own light, and isn't hidden.
+  is_own: List<Bool>,
+}
+
+// All of a burst's lanes. A long group's would take as much memory as its rows do, so each is made
+// when it's wanted.
+pub type Lanes {
+  // The burst's area, with some rows on each side.
+  around: Area,
+  // Its unlisted channels, from high frequencies to low.
+  pub readonly channels: List<Size>,
+  // What its ridge lit in each of the area's channels.
+  lit: List<List<Passage>>,
+}
+
+pub fn Lanes.new(ridge: Ridge, around: Area, listed: [Size], downward: Int) -> Lanes {
+  var is_clear = List.filled(around.last_channel + 1, true)
+  for channel in listed { is_clear[channel] = false }
+  var channels = around.channels_where(is_clear)
+  if downward < 0 { channels.reverse() }
+
+  var lit = List.filled(around.channel_count(), List<Passage>())
+  for passages in take passage.by_channel(ridge, 0) {
+    at = passages[0].channel - around.first_channel
+    lit[at] = passages
+  }
+
+  Lanes { around, channels, lit }
+}
+
+// `step` is a position in `channels`. `height_at` takes a row and a channel.
+pub fn Lanes.lane(self, step: Size, height_at: fn(Size, Size) -> F64, settings: Settings) -> Lane {
+  (channel, first_row) = (@channels[step], @around.first_row)
+  var heights = List.filled_by(@around.row_count(), at => height_at(first_row + at, channel))
+  is_hidden = List.filled_by(heights.size, at => {
+    heights[at] > settings.threshold
+      and spike.is_at(first_row + at, step, @channels, @around, height_at, settings)
+  })
+
+  bridge(edit heights, is_hidden)
+
+  var is_own = List.filled(heights.size, false)
+  for each in @lit[channel - @around.first_channel] {
+    for row in each.first_row..=each.last_row {
+      is_own[row - first_row] = not is_hidden[row - first_row]
+    }
+  }
+
+  Lane { channel, first_row, heights, is_hidden, is_own }
+}
+
+// Replaces each run of hidden heights with a straight line between those on each side.
+fn bridge(edit heights: [F64], is_hidden: [Bool]) {
+  var end: Size = 0
+  while is_hidden[end..].find(true) is some(skipped) {
+    first = end + skipped
+    end = first + (is_hidden[first..].find(false) else is_hidden.size - first)
+    before = heights.get(first - 1) else heights.get(end) else 0.0
+    after = heights.get(end) else before
+    for at in first..end {
+      heights[at] = before + (after - before) * F64(at - first + 1) / F64(end - first + 1)
+    }
+  }
+}

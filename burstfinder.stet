@@ -7,6 +7,7 @@ import ./src/area { Area }
 import ./src/background { Background }
 import ./src/continuum { View }
 import ./src/crackles { CrackleFilter }
+import ./src/flash
 import ./src/history { Cutout, History }
 import ./src/interference { Onset }
 import ./src/lane { Lanes }
@@ -472,7 +473,14 @@ fn Finder.burst_from(self, ridge: Ridge, scene: Scene) -> Burst? {
 fn Finder.measure(self, ridge: Ridge, listed: [Size], gauge: Gauge) -> Measures {
   // The light has to be seen to fall on both sides of a peak.
   around = @history.around(ridge.area, min(ridge.area.row_count(), @settings.lull_rows()))
-  lanes = Lanes.new(ridge, around, listed, @tracer.downward)
+  flashes = flash.find(
+    around,
+    (row, channel) => @height_at(row, channel),
+    @mask.is_masked,
+    @tracer.downward,
+    @settings,
+  )
+  lanes = Lanes.new(ridge, around, listed, flashes, @tracer.downward)
   measure.of(lanes, gauge, (row, channel) => @height_at(row, channel), @settings)
 }
 

@@ -1,7 +1,8 @@
-// Looks at a burst's own light one channel at a time, without the glitches that are on top of it.
+// Looks at a burst's own light one channel at a time, without any crackles, sparks and spikes.
 // Heights are in standard deviations above the background.
 
 import ./area { Area }
+import ./flash { Flash }
 import ./passage { Passage }
 import ./ridge { Ridge }
 import ./settings { Settings }
@@ -11,7 +12,7 @@ import ./spike
 pub data Lane {
   channel: Size,
   first_row: Size,
-  // A straight line stands in for those that a glitch hides.
+  // A straight line stands in for those that are hidden.
   heights: List<F64>,
   is_hidden: List<Bool>,
   // Whether each is in the burst's own light, and isn't hidden.
@@ -27,9 +28,16 @@ pub type Lanes {
   pub readonly channels: List<Size>,
   // What its ridge lit in each of the area's channels.
   lit: List<List<Passage>>,
+  flashes: List<Flash>,
 }
 
-pub fn Lanes.new(ridge: Ridge, around: Area, listed: [Size], downward: Int) -> Lanes {
+pub fn Lanes.new(
+  ridge: Ridge,
+  around: Area,
+  listed: [Size],
+  take flashes: List<Flash>,
+  downward: Int,
+) -> Lanes {
   var is_clear = List.filled(around.last_channel + 1, true)
   for channel in listed { is_clear[channel] = false }
   var channels = around.channels_where(is_clear)
@@ -41,18 +49,19 @@ pub fn Lanes.new(ridge: Ridge, around: Area, listed: [Size], downward: Int) -> L
     lit[at] = passages
   }
 
-  Lanes { around, channels, lit }
+  Lanes { around, channels, lit, flashes }
 }
 
 // `step` is a position in `channels`. `height_at` takes a row and a channel.
 pub fn Lanes.lane(self, step: Size, height_at: fn(Size, Size) -> F64, settings: Settings) -> Lane {
   (channel, first_row) = (@channels[step], @around.first_row)
   var heights = List.filled_by(@around.row_count(), at => height_at(first_row + at, channel))
-  is_hidden = List.filled_by(heights.size, at => {
+  var is_hidden = List.filled_by(heights.size, at => {
     heights[at] > settings.threshold
       and spike.is_at(first_row + at, step, @channels, @around, height_at, settings)
   })
 
+  for each in @flashes { each.mark(heights, first_row, edit is_hidden) }
   bridge(edit heights, is_hidden)
 
   var is_own = List.filled(heights.size, false)
@@ -71,10 +80,6 @@ fn bridge(edit heights: [F64], is_hidden: [Bool]) {
   while is_hidden[end..].find(true) is some(skipped) {
     first = end + skipped
     end = first + (is_hidden[first..].find(false) else is_hidden.size - first)
-    before = heights.get(first - 1) else heights.get(end) else 0.0
-    after = heights.get(end) else before
-    for at in first..end {
-      heights[at] = before + (after - before) * F64(at - first + 1) / F64(end - first + 1)
-    }
+    for at in first..end { heights[at] = flash.between(heights, first, end, at) }
   }
 }

@@ -102,3 +102,23 @@ test "a burst that lights each channel for one row isn't taken for spikes" {
   for step in 0..100 { sky.rows[400 + pace * step][20 + step] += 30 }
   expect only(sky.watch()).peak == peak_at(400, 20, 30.0)
 }
+
+test "a crackle or a spark isn't the peak, however faint it is" {
+  var sky = one_slope()
+  sky.light((490, 490 + each(1..=4)), (0, each(120, 200)), each(F32(6), 200))
+  expect only(sky.watch()).peak == peak_at(420, 20, 30.0)
+}
+
+test "nor is one on top of a continuum that lights the whole band" {
+  var sky = one_slope()
+  sky.light((300, 1800), (0, 200), 10.0)
+  sky.light((490, 490 + each(1..=4)), (0, 200), 200.0)
+  expect only(sky.watch()).peak == peak_at(420, 20, 40.0)
+}
+
+test "a crackle only hides the channels that it crosses" {
+  var sky = one_slope()
+  sky.rows[560][160] += 2
+  sky.light((560, 561), (0, 150), 200.0)
+  expect only(sky.watch()).peak == peak_at(560, 160, 32.0)
+}

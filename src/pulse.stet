@@ -1,0 +1,193 @@
+// Finds where each burst passes through one channel. Heights are in standard deviations above the
+// background.
+//
+// A pulse may be one row wide or a thousand, and a thin one may be on top of a broad one. So the
+// heights are searched again and again, each time with half as many, and without what's thinnest.
+
+import ./flash
+import ./lane { Lane }
+
+pub data Pulse {
+  // The middle of its upper half. That's steadier than its top, which it's beside if it's lopsided.
+  row: F64,
+  // Its rows at half of its height.
+  width: F64,
+  // The higher of its two dips, and its height from there.
+  dip: F64,
+  height: F64,
+}
+
+// Noise hardly moves a pulse that's this high, so no coarser search need look at it.
+const sure_height = 12.0
+
+// Returns the pulses in a lane's own light that aren't hidden, in order.
+pub fn find(lane: Lane) -> List<Pulse> {
+  var heights = copy lane.heights, stride = 1.0, pulses = List<Pulse>()
+  while F64(heights.size) > least_width {
+    found = pulses_in(heights, stride)
+    pulses = merged(pulses, found.map(each => {
+      Pulse {
+        ..each,
+        row: F64(lane.first_row) + (each.row + 0.5) * stride - 0.5,
+        width: each.width * stride,
+      }
+    }))
+
+    for each in found {
+      if each.height >= sure_height { each.erase(edit heights) }
+    }
+
+    (heights, stride) = (coarsened(heights), 2.0 * stride)
+  }
+
+  pulses.filter(each => each.is_seen_in(lane))
+}
+
+// With over a third of it hidden, there's no telling where it peaks.
+fn Pulse.is_seen_in(self, lane: Lane) -> Bool {
+  [first, middle, last] = [-0.5, 0.0, 0.5].map(share => {
+    (@row + share * @width - F64(lane.first_row)).round().to_int_clamped(0, lane.heights.size - 1)
+  }) else panic("there are three shares")
+
+  lane.is_own[middle]
+    and lane.is_hidden[first..=last].count(hidden => hidden) * 3 <= last - first + 1
+}
+
+// A pulse's flank falls by at least this share from one height to the next.
+const flank_share = 0.1
+
+// Takes it out of the heights that it was found in. A bright one's foot is far wider than it is.
+fn Pulse.erase(self, edit heights: [F64]) {
+  [first, last] = [-1, 1].map(direction => {
+    var at = (@row + F64(direction) * @width / 2.0).round().to_int_clamped(0, heights.size - 1)
+    while heights.get(at + direction) is some(next)
+        and next < (1.0 - flank_share) * heights[at]
+        and heights[at] > 0.0 {
+      at += direction
+    }
+
+    at
+  }) else panic("there are two sides")
+
+  for at in first + 1..last {
+    heights[at] = min(heights[at], flash.between(heights, first + 1, last, at))
+  }
+}
+
+// Takes out whatever is under three heights wide, and averages each pair of what's left.
+fn coarsened(heights: [F64]) -> List<F64> {
+  last = heights.size - 1
+  lows = List.filled_by(heights.size, at => {
+    min(heights[at], min(heights[max(at - 1, 0)], heights[min(at + 1, last)]))
+  })
+
+  List.filled_by(heights.size.ceil_div(2), half => {
+    (one, other) = (2 * half, min(2 * half + 1, last))
+    both = max(lows[one], lows[other])
+    (max(both, lows[max(one - 1, 0)]) + max(both, lows[min(other + 1, last)])) / 2.0
+  })
+}
+
+// Each search finds the pulses that are between so many heights wide. The first finds thinner ones
+// too.
+const least_width = 3.0
+const most_width = 8.0
+
+// A pulse's dips are within so many heights of its top.
+const side_size = 20
+
+// A burst that shows falls by half, or by five times the noise. These leave a little for noise.
+const least_share = 0.3
+const least_height = 4.5
+
+// Averages have less noise, so a broad pulse need only be this high.
+const least_broad_height = 2.5
+
+// Each height stands for `stride` rows. The pulses' rows and widths are counted in heights.
+fn pulses_in(heights: [F64], stride: F64) -> List<Pulse> {
+  least = max(least_height / stride.sqrt(), least_broad_height)
+  var pulses = List<Pulse>()
+  for top in 1..heights.size - 1 {
+    peak = heights[top]
+    if peak < least or peak <= heights[top - 1] or peak < heights[top + 1] { continue }
+    dip = max(dip_beside(heights, top, -1), dip_beside(heights, top, 1))
+    if peak - dip < max(least, least_share * peak) { continue }
+
+    half = (peak + dip) / 2.0
+    (rise, decay) = (crossing(heights, top, -1, half), crossing(heights, top, 1, half))
+    if decay - rise > most_width or (stride > 1.0 and decay - rise < least_width) { continue }
+    pulses.push(Pulse {
+      row: middle_over(heights, rise, decay, half),
+      width: decay - rise,
+      dip,
+      height: peak - dip,
+    })
+  }
+
+  pulses
+}
+
+// Returns how low the heights go on one side of a top, before any is higher than it. Of two tops
+// that are level, the first counts as higher.
+fn dip_beside(heights: [F64], top: Size, direction: Int) -> F64 {
+  var dip = heights[top]
+  for away in 1..=side_size {
+    height = heights.get(top + direction * away) else break
+    if height > heights[top] or (direction < 0 and height == heights[top]) { break }
+    dip = min(dip, height)
+  }
+
+  max(dip, 0.0)
+}
+
+// Returns where the heights on one side of a top fall to a level, which is over that side's dip.
+fn crossing(heights: [F64], top: Size, direction: Int, level: F64) -> F64 {
+  var at: Int = top
+  while heights[at + direction] > level { at += direction }
+  F64(at) + F64(direction) * (heights[at] - level) / (heights[at] - heights[at + direction])
+}
+
+// Returns the center of what's over a level, from one crossing to the next. The heights are joined
+// by straight lines, so that it hardly matters where the rows fall.
+fn middle_over(heights: [F64], rise: F64, decay: F64, level: F64) -> F64 {
+  var from = rise, before = 0.0, area = 0.0, moment = 0.0
+  while from < decay {
+    to = min(from.floor() + 1.0, decay)
+    after = if to < decay { heights[to.to_int_clamped()] - level } else { 0.0 }
+    area += (to - from) * (before + after) / 2.0
+    moment += (to - from) * (before * (2.0 * from + to) + after * (from + 2.0 * to)) / 6.0
+    (from, before) = (to, after)
+  }
+
+  moment / area
+}
+
+// Two searches may find the same pulse. It's another, on top, if it's this many times as thin.
+const thin_ratio = 3.0
+
+// Noise makes pulses on a broad one that are this many times as thin.
+const noise_ratio = 5.0
+
+// Adds a search's pulses to those of the finer ones, in order. Where both have a faint one the
+// coarser is kept, since it has less noise, unless it has run several together.
+fn merged(finer: [Pulse], coarser: [Pulse]) -> List<Pulse> {
+  var is_kept = List.filled(finer.size, true), added = List<Pulse>()
+  for pulse in coarser {
+    first = finer.partition_point(each => each.row < pulse.row - pulse.width / 2.0)
+    end = finer.partition_point(each => each.row <= pulse.row + pulse.width / 2.0)
+    inside = finer[first..end]
+    if inside.find_where(each => each.width * thin_ratio >= pulse.width) is some(same) {
+      if inside[same].height >= sure_height { continue }
+      if inside.count(each => each.width * noise_ratio >= pulse.width) > 1 { continue }
+      is_kept[first + same] = false
+    }
+
+    added.push(pulse)
+  }
+
+  for at, each in finer {
+    if is_kept[at] { added.push(each) }
+  }
+
+  added.sorted_by(each => each.row)
+}

@@ -17,6 +17,7 @@ import ./src/ridge { Ridge, Span }
 import ./src/settings { Setting, Settings }
 import ./src/sweep
 import ./src/tracer { Tracer }
+import ./src/track { Track }
 import ./src/train { Cut, Train }
 import ./src/transmitter
 
@@ -24,7 +25,8 @@ pub data Burst {
   // The rows and channels in which it was bright.
   area: Area,
   duration_seconds: F64,
-  // In MHz a second. It's always negative, since a burst falls.
+  // In MHz a second. It's always negative, since a burst falls. A lone burst that has a track has
+  // that track's rate.
   drift_rate: F64,
   // The highest and lowest frequencies that it lit, in MHz.
   high_frequency: F64,
@@ -45,6 +47,9 @@ pub data Burst {
   // The strongest reading in its own light that isn't in a listed channel, or a crackle, a spark or
   // a lone spike. Ties go to the earliest row, and then the highest frequency.
   peak: Peak?,
+  // One for each burst that can be followed in its own light, in order of their first points'
+  // times. No point is in a listed channel, or is a crackle, a spark or a lone spike.
+  tracks: List<Track>,
 }
 
 // `bad_frequency` holds the channel whose frequency is out of order, or isn't a positive number.
@@ -443,12 +448,18 @@ fn Finder.burst_from(self, ridge: Ridge, scene: Scene) -> Burst? {
     List.filled_by(is_hidden.size, channel => is_hidden[channel] or is_held[channel])
   )
   usual = @background.estimates[area.first_channel..area.last_channel + 1]
-  levels = usual.map(each => each.level)
-  measures = @measure(ridge, masked_channels, Gauge { cutout, levels, frequencies: @frequencies })
+  (levels, noises) = (usual.map(each => each.level), usual.map(each => each.noise))
+  measures = @measure(ridge, drift_rate, masked_channels, Gauge {
+    cutout,
+    levels,
+    noises,
+    frequencies: @frequencies,
+  })
+
   burst = Burst {
     area,
     duration_seconds: F64(area.row_count()) * @settings.row_seconds,
-    drift_rate,
+    drift_rate: measures.drift_rate,
     high_frequency: max(one_end, other_end),
     low_frequency: min(one_end, other_end),
     is_cut_short: ridge.ending != :faded
@@ -456,8 +467,9 @@ fn Finder.burst_from(self, ridge: Ridge, scene: Scene) -> Burst? {
     cutout,
     masked_channels,
     levels,
-    noises: usual.map(each => each.noise),
+    noises,
     peak: measures.peak,
+    tracks: measures.tracks,
   }
 
   // So the ridge's count of lit channels carries over to the burst.
@@ -470,7 +482,7 @@ fn Finder.burst_from(self, ridge: Ridge, scene: Scene) -> Burst? {
   burst
 }
 
-fn Finder.measure(self, ridge: Ridge, listed: [Size], gauge: Gauge) -> Measures {
+fn Finder.measure(self, ridge: Ridge, rate: F64, listed: [Size], gauge: Gauge) -> Measures {
   // The light has to be seen to fall on both sides of a peak.
   around = @history.around(ridge.area, min(ridge.area.row_count(), @settings.lull_rows()))
   flashes = flash.find(
@@ -481,7 +493,7 @@ fn Finder.measure(self, ridge: Ridge, listed: [Size], gauge: Gauge) -> Measures 
     @settings,
   )
   lanes = Lanes.new(ridge, around, listed, flashes, @tracer.downward)
-  measure.of(lanes, gauge, (row, channel) => @height_at(row, channel), @settings)
+  measure.of(lanes, rate, gauge, (row, channel) => @height_at(row, channel), @settings)
 }
 
 fn Finder.height_at(self, row: Size, channel: Size) -> F64 {

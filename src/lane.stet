@@ -23,11 +23,11 @@ pub data Lane {
 // when it's wanted.
 pub type Lanes {
   // The burst's area, with some rows on each side.
-  around: Area,
+  pub readonly around: Area,
   // Its unlisted channels, from high frequencies to low.
   pub readonly channels: List<Size>,
-  // What its ridge lit in each of the area's channels.
-  lit: List<List<Passage>>,
+  // What its ridge lit, for each of those.
+  pub readonly lit: List<List<Passage>>,
   flashes: List<Flash>,
 }
 
@@ -43,12 +43,13 @@ pub fn Lanes.new(
   var channels = around.channels_where(is_clear)
   if downward < 0 { channels.reverse() }
 
-  var lit = List.filled(around.channel_count(), List<Passage>())
+  var by_channel = List.filled(is_clear.size, List<Passage>())
   for passages in take passage.by_channel(ridge, 0) {
-    at = passages[0].channel - around.first_channel
-    lit[at] = passages
+    channel = passages[0].channel
+    by_channel[channel] = passages
   }
 
+  lit = channels.map(channel => replace(edit by_channel[channel], []))
   Lanes { around, channels, lit, flashes }
 }
 
@@ -65,7 +66,7 @@ pub fn Lanes.lane(self, step: Size, height_at: fn(Size, Size) -> F64, settings: 
   bridge(edit heights, is_hidden)
 
   var is_own = List.filled(heights.size, false)
-  for each in @lit[channel - @around.first_channel] {
+  for each in @lit[step] {
     for row in each.first_row..=each.last_row {
       is_own[row - first_row] = not is_hidden[row - first_row]
     }

@@ -1,8 +1,13 @@
 // Measures a burst that has been found. Each measurement is read from its cutout.
 
+import ./course { Course }
 import ./history { Cutout }
 import ./lane { Lane, Lanes }
+import ./pulse
 import ./settings { Settings }
+import ./splice
+import ./strand { Bead, Strand }
+import ./track { Point, Track }
 
 // One of a cutout's readings.
 pub data Peak {
@@ -15,7 +20,7 @@ pub data Peak {
 }
 
 // What a burst's measurements can be checked against. `frequencies` has all of the receiver's.
-pub data Gauge { cutout: read Cutout, levels: [F64], frequencies: [F64] }
+pub data Gauge { cutout: read Cutout, levels: [F64], noises: [F64], frequencies: [F64] }
 
 fn Gauge.read_at(self, row: Size, channel: Size) -> Peak {
   cut = @cutout.area
@@ -24,22 +29,70 @@ fn Gauge.read_at(self, row: Size, channel: Size) -> Peak {
   Peak { row, channel, frequency: @frequencies[channel], strength: F64(reading) - @levels[across] }
 }
 
-pub data Measures { peak: Peak? }
+pub data Measures { peak: Peak?, tracks: List<Track>, drift_rate: F64 }
 
-// `height_at` takes a row and a channel, and says how many standard deviations that reading is
-// above the background.
+// A track through bursts that have run together may be out by more than this share.
+const rate_share = 0.15
+
+// `ridge_rate` stays the drift rate unless it's a lone burst with a track. `height_at` takes a row
+// and a channel, and says how many standard deviations that reading is above the background.
 pub fn of(
   lanes: Lanes,
+  ridge_rate: F64,
   gauge: Gauge,
   height_at: fn(Size, Size) -> F64,
   settings: Settings,
 ) -> Measures {
-  var peak: Peak? = none
-  for step in 0..lanes.channels.size {
-    peak = strongest(peak, lanes.lane(step, height_at, settings), gauge)
+  var peak: Peak? = none, steps = List<List<Bead>>(), free = List<List<Bool>>()
+  for step, channel in lanes.channels {
+    lane = lanes.lane(step, height_at, settings)
+    peak = strongest(peak, lane, gauge)
+    mhz = gauge.frequencies[channel]
+    steps.push(pulse.find(lane).map(each => Bead { step, channel, mhz, pulse: each }))
+    free.push(lane.is_own)
   }
 
-  Measures { peak }
+  strands = splice.join(strand.find(steps, settings), steps.size, settings)
+  courses = strands.filter_map(each => Course.of(each, settings))
+  chosen = course.distinct(courses)
+  var tracks = List<Track>()
+  for each in chosen {
+    skew = each.skew(lanes.around, height_at, settings)
+    points = points_of(each.strand, skew, gauge, edit free, lanes.around.first_row, settings)
+    if points.size < settings.min_channels { continue }
+    tracks.push(Track.through(points) else continue)
+  }
+
+  tracks.sort_by(each => each.points[0].seconds)
+  lit = lanes.lit.filter(passages => not passages.is_empty())
+  is_lone = chosen.size == 1
+    and tracks.size == 1
+    and chosen[0].is_alone(courses, lit, gauge.frequencies, settings)
+    and ((tracks[0].rate / ridge_rate).is_near(1.0, rate_share)
+      or not chosen[0].has_seam(channel => gauge.noises[channel - gauge.cutout.area.first_channel]))
+  Measures { peak, drift_rate: if is_lone { tracks[0].rate } else { ridge_rate }, tracks }
+}
+
+// `free` says for each step which readings may yet be a point, from `first_row` on.
+fn points_of(
+  path: Strand,
+  skew: F64,
+  gauge: Gauge,
+  edit free: [List<Bool>],
+  first_row: Size,
+  settings: Settings,
+) -> List<Point> {
+  var points = List<Point>()
+  for bead in path.beads {
+    time = bead.pulse.row + skew * bead.pulse.width
+    row = time.round().to_int_clamped()
+    edit is_free = free[bead.step].get(row - first_row) else continue
+    if not replace(edit is_free, false) { continue }
+    Peak { channel, frequency, strength, .. } = gauge.read_at(row, bead.channel)
+    points.push(Point { channel, frequency, seconds: time * settings.row_seconds, row, strength })
+  }
+
+  points
 }
 
 // Returns the strongest of a lane's own readings, and of the peak so far.

@@ -26,14 +26,16 @@ pub fn is_at(
   if jut <= settings.threshold + rough_share * (height - jut) { return false }
 
   // A burst is earlier in the channels above, and later in those below, by as much as a ridge may
-  // skip. The rows may miss half of a thin one's top.
+  // skip. The rows may miss half of a thin one's top, and each channel's noise is only roughly
+  // known.
+  least = height - max(jut / 2.0, height / 3.0) - settings.threshold
   var alike = 0
   for away in -neighbors..=neighbors {
     if away == 0 { continue }
     channel = channels.get(step + away) else continue
     due = row + away * (Int(settings.gap_rows) + 1)
     for each in max(min(row - 1, due), around.first_row)..=min(max(row + 1, due), around.last_row) {
-      if height_at(each, channel) >= height - jut / 2.0 - settings.threshold
+      if height_at(each, channel) >= least
           and 2.0 * jut_of(each, channel, around, height_at) >= jut - settings.threshold {
         alike += 1
         break

@@ -5,6 +5,7 @@ import ../burstfinder { Burst, Finder }
 import ../src/area { Area }
 import ../src/measure { Peak }
 import ../src/settings { Settings }
+import ../src/track { Point, Track }
 import ./sky { Sky, only }
 
 fn dark() -> Sky { Sky { rows: List.filled(1800, List.filled(200, F32(100))) } }
@@ -121,4 +122,28 @@ test "a crackle only hides the channels that it crosses" {
   sky.rows[560][160] += 2
   sky.light((560, 561), (0, 150), 200.0)
   expect only(sky.watch()).peak == peak_at(560, 160, 32.0)
+}
+
+fn only_track(burst: Burst) -> Track {
+  [track] = burst.tracks else panic("expected one track, and found {burst.tracks.size}")
+  track
+}
+
+test "a track has a point in each channel, and a lone burst takes its rate" {
+  (is_reversed, extra) = (each(false, true), each(0.0, 10.0))
+  var sky = one_slope()
+  sky.rows[490][90] += F32(extra)
+  burst = only(sky.watch(is_reversed))
+  track = only_track(burst)
+  expect track.points.size == 160
+  for at, point in track.points {
+    wanted = peak_at(420 + at, 20 + at, if at == 70 { 30.0 + extra } else { 30.0 }, is_reversed)
+    Point { row, channel, frequency, strength, seconds } = point
+    expect Peak { row, channel, frequency, strength } == wanted
+    expect seconds.is_near(F64(row) / 4.0, 0.01)
+  }
+
+  expect track.rate.is_near(-4.0, 0.01) and burst.drift_rate == track.rate
+  expect [120.0, 41.0].all(mhz => track.rate_at(mhz) is some(rate) and rate.is_near(-4.0, 0.01))
+  expect [201.0, 40.0, F64.nan()].all(mhz => track.rate_at(mhz) is none)
 }

@@ -9,8 +9,10 @@ done
 
 dist/recorder > dist/recorder.txt
 diff - dist/recorder.txt <<END
-Burst at 119 s: 7 s long, 200 to 40 MHz, -42 MHz/s, 23 channels masked
+Burst at 119 s: 7 s long, 200 to 40 MHz, -40 MHz/s, 23 channels masked
+  Peak of 10.6 at 120.00 s and 199 MHz, 1 track
 Burst at 231 s: 268 s long, 160 to 60 MHz, -0.4 MHz/s, 22 channels masked
+  Peak of 6.3 at 287.25 s and 141 MHz, 1 track
 END
 
 dist/tests

@@ -53,6 +53,14 @@ static void report(burstfinder_BurstList bursts, const char *folder) {
            (double)burst->area.first_row * ROW_SECONDS, burst->duration_seconds,
            burst->high_frequency, burst->low_frequency, burst->drift_rate,
            burst->masked_channels.size);
+    if (burst->peak.is_some) {
+      const burstfinder_Peak *peak = &burst->peak.value;
+      printf("  Peak of %.1f at %.2f s and %.0f MHz", peak->strength, (double)peak->row * ROW_SECONDS,
+             peak->frequency);
+    } else {
+      printf("  No peak");
+    }
+    printf(", %zu %s\n", burst->tracks.size, burst->tracks.size == 1 ? "track" : "tracks");
     if (folder && !save_picture(folder, &burst->cutout)) {
       perror(folder);
       exit(1);

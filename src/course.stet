@@ -1,13 +1,10 @@
 // Picks out the strands that are each one burst. Others are flashes, noise, or bursts that have run
 // together.
 
-import ./area { Area }
-import ./line { Line }
+import ./line { Line, Mark }
 import ./passage { Passage }
-import ./peak { Peak }
-import ./pulse { Pulse }
 import ./settings { Settings }
-import ./stats { mean, median }
+import ./stats { median }
 import ./strand { Bead, Strand, line_of }
 import ./sweep { instant_rows }
 
@@ -63,7 +60,7 @@ fn Course.runs_with(self, other: Course) -> Bool {
     return false
   }
 
-  samples = @strand.samples()
+  samples = strand.samples_of(@strand.beads)
   var apart = 0
   for bead in samples {
     width = max(bead.pulse.width, other.bead_near(bead.mhz).pulse.width)
@@ -95,32 +92,43 @@ pub fn distinct(courses: [Course]) -> List<Course> {
   kept
 }
 
-// Says whether its pulses abruptly get higher or wider, or the opposite. They do where one of two
-// bursts that have run together begins or ends. `noise_in` takes a channel.
-pub fn Course.has_seam(self, noise_in: fn(Size) -> F64) -> Bool {
-  // Each channel's noise is only roughly known, so heights scatter far more than strengths do.
-  has_step(@strand.beads.map(bead => bead.pulse.height * noise_in(bead.channel)))
-    or has_step(@strand.beads.map(bead => bead.pulse.width))
+// Says whether it may go through several bursts that have run together. Its pulses change abruptly
+// where one of those begins or ends, and it jumps. `noise_in` takes a channel.
+pub fn Course.is_patchwork(self, noise_in: fn(Size) -> F64) -> Bool {
+  @has_seam(noise_in) and not @is_smooth()
 }
 
-// A step is from the mean of this many values to that of the next so many.
-const run_size = 3
+// At a seam, a pulse changes by this share, and by as much as this much noise could change it.
+const seam_share = 0.1
+const seam_height = 5.0
 
-// It's this many times the usual step between two values, and this share of the lesser mean.
-const step_ratio = 8.0
-const step_share = 0.2
+fn Course.has_seam(self, noise_in: fn(Size) -> F64) -> Bool {
+  for at in 1..@strand.size() {
+    (upper, lower) = (@strand.beads[at - 1], @strand.beads[at])
+    (one, other) = (upper.pulse, lower.pulse)
+    limit = 1.0 + seam_share + seam_height / min(one.height, other.height)
 
-fn has_step(values: [F64]) -> Bool {
-  steps = stats.steps(values).map(step => step.abs())
-  for at in run_size..=values.size - run_size {
-    (before, after) = (mean(values[at - run_size..at]), mean(values[at..at + run_size]))
-    usual = median(steps[..at].last_items(12) + steps[at..].first_items(12))
-    if (after - before).abs() > max(step_ratio * usual, step_share * min(before, after)) {
+    // Each channel's noise is only roughly known, so heights scatter far more than strengths do.
+    brightening = other.height * noise_in(lower.channel) / (one.height * noise_in(upper.channel))
+    if [brightening, other.width / one.width].any(ratio => not 1.0 / limit <= ratio <= limit) {
       return true
     }
   }
 
   false
+}
+
+// A smooth course is within this share of its delay of a curve, besides what noise adds.
+const smooth_share = 0.015
+
+// Says whether its time goes as some power of the frequency, as one burst's does.
+fn Course.is_smooth(self) -> Bool {
+  delay = @pace * (@strand.top().mhz - @strand.bottom().mhz)
+  noise = 2.0 * stats.mean(@strand.beads.map(bead => bead.pulse.width.sqrt() / bead.pulse.height))
+  List.filled_by(13, at => 1.0 - 0.24 * F64(at)).any(power => {
+    marks = @strand.beads.map(bead => Mark { mhz: bead.mhz.pow(power), time: bead.pulse.row })
+    Line.through(marks).scatter <= smooth_share * delay + noise
+  })
 }
 
 // Says whether it's the only burst in a ridge, which has some courses and lit some channels.
@@ -147,37 +155,4 @@ pub fn Course.is_alone(
   })
 
   elsewhere * 4 <= lit.size
-}
-
-// A thinner pulse's top is within a row of its middle.
-const least_lopsided_width = 4.0
-
-// Returns the share of their width by which its pulses' tops are later than their middles. One
-// channel is too noisy to tell, and its top may be clipped, so this goes by the flanks of many.
-// `height_at` takes a row and a channel of `around`.
-pub fn Course.skew(
-  self,
-  around: Area,
-  height_at: fn(Size, Size) -> F64,
-  settings: Settings,
-) -> F64 {
-  broad = @strand.beads.filter(bead => bead.pulse.width >= least_lopsided_width)
-  if broad.size * 8 < @strand.size() { return 0.0 }
-  samples = Strand { beads: broad }.samples()
-  var tops = List<(Pulse, Peak)>()
-  for bead in samples {
-    Pulse { row, width, dip, .. } = bead.pulse
-    first = (row - 1.5 * width).floor().to_int_clamped(around.first_row, around.last_row)
-    last = (row + 1.5 * width).ceil().to_int_clamped(first, around.last_row)
-    heights = List.filled_by(last - first + 1, at => height_at(first + at, bead.channel) - dip)
-    top = peak.find(heights, first, settings.threshold) else continue
-
-    // Otherwise it's another burst's.
-    if (top.row(1.0) - row).abs() <= near_share * width { tops.push((bead.pulse, top)) }
-  }
-
-  if tops.size * 2 <= samples.size { return 0.0 }
-  (least, most) = peak.roundness_range(tops.map(((_, top)) => top))
-  roundness = (least * most).sqrt()
-  stats.middle_mean(tops.map(((pulse, top)) => (top.row(roundness) - pulse.row) / pulse.width))
 }

@@ -15,20 +15,40 @@ pub data Flash { first_row: Size, lifts: List<F64> }
 // A flash needn't cross the whole band. It's in the channels where it adds this share of its lift.
 const least_share = 0.25
 
-// Marks the heights of one channel that it hides. They begin at `first_row`.
-pub fn Flash.mark(self, heights: [F64], first_row: Size, edit is_hidden: [Bool]) {
-  first = @first_row - first_row
-  for at, lift in @lifts {
-    under = between(heights, first, first + @lifts.size, first + at)
-    if heights[first + at] - under > least_share * lift { is_hidden[first + at] = true }
-  }
+pub fn Flash.end_row(self) -> Size { @first_row + @lifts.size }
+
+// If it hides a reading in one of its rows, this returns about what's under it. Only the rows of
+// `around` are looked at.
+pub fn Flash.under(
+  self,
+  row: Size,
+  channel: Size,
+  around: Area,
+  height_at: fn(Size, Size) -> F64,
+) -> F64? {
+  // A reading beside it may be a spike, so the lower of two is taken.
+  earlier = lowest_in(@first_row - 2, @first_row, channel, around, height_at)
+  later = lowest_in(@end_row(), @end_row() + 2, channel, around, height_at)
+  (before, after) = (earlier else later else 0.0, later else earlier else 0.0)
+  at = row - @first_row
+  below = before + (after - before) * F64(at + 1) / F64(@lifts.size + 1)
+  if height_at(row, channel) - below > least_share * @lifts[at] { below } else { none }
 }
 
-// Returns the height at a position, on a straight line across those from `first` to before `end`.
-pub fn between(heights: [F64], first: Size, end: Size, at: Size) -> F64 {
-  before = heights.get(first - 1) else heights.get(end) else 0.0
-  after = heights.get(end) else before
-  before + (after - before) * F64(at - first + 1) / F64(end - first + 1)
+fn lowest_in(
+  first: Int,
+  end: Int,
+  channel: Size,
+  around: Area,
+  height_at: fn(Size, Size) -> F64,
+) -> F64? {
+  var lowest: F64? = none
+  for row in max(first, around.first_row)..min(end, around.last_row + 1) {
+    height = height_at(row, channel)
+    lowest = min(height, lowest else height)
+  }
+
+  lowest
 }
 
 // Returns the flashes in an area's rows, in order. They're judged across all of the channels.
@@ -52,7 +72,7 @@ pub fn find(
   for at, found in lifts {
     lift = found else continue
     row = area.first_row + at
-    if edit flashes.last() is some(flash) and flash.first_row + flash.lifts.size == row {
+    if edit flashes.last() is some(flash) and flash.end_row() == row {
       flash.lifts.push(lift)
     } else {
       flashes.push(Flash { first_row: row, lifts: [lift] })

@@ -5,6 +5,7 @@ import ./history { Cutout }
 import ./lane { Lane, Lanes }
 import ./pulse
 import ./settings { Settings }
+import ./skew
 import ./splice
 import ./strand { Bead, Strand }
 import ./track { Point, Track }
@@ -31,8 +32,8 @@ fn Gauge.read_at(self, row: Size, channel: Size) -> Peak {
 
 pub data Measures { peak: Peak?, tracks: List<Track>, drift_rate: F64 }
 
-// A track through bursts that have run together may be out by more than this share.
-const rate_share = 0.15
+// A track that may go through several bursts is still trusted if its rate is this near the ridge's.
+const rate_share = 0.05
 
 // `ridge_rate` stays the drift rate unless it's a lone burst with a track. `height_at` takes a row
 // and a channel, and says how many standard deviations that reading is above the background.
@@ -57,8 +58,8 @@ pub fn of(
   chosen = course.distinct(courses)
   var tracks = List<Track>()
   for each in chosen {
-    skew = each.skew(lanes.around, height_at, settings)
-    points = points_of(each.strand, skew, gauge, edit free, lanes.around.first_row, settings)
+    share = skew.of(each.strand, lanes.around, height_at, settings)
+    points = points_of(each.strand, share, lanes, gauge, edit free, settings)
     if points.size < settings.min_channels { continue }
     tracks.push(Track.through(points) else continue)
   }
@@ -69,24 +70,26 @@ pub fn of(
     and tracks.size == 1
     and chosen[0].is_alone(courses, lit, gauge.frequencies, settings)
     and ((tracks[0].rate / ridge_rate).is_near(1.0, rate_share)
-      or not chosen[0].has_seam(channel => gauge.noises[channel - gauge.cutout.area.first_channel]))
+      or not chosen[0].is_patchwork(
+        channel => gauge.noises[channel - gauge.cutout.area.first_channel]
+      ))
   Measures { peak, drift_rate: if is_lone { tracks[0].rate } else { ridge_rate }, tracks }
 }
 
-// `free` says for each step which readings may yet be a point, from `first_row` on.
+// `free` says for each step which readings may yet be a point, in the rows that the lanes have.
 fn points_of(
   path: Strand,
-  skew: F64,
+  skew_share: F64,
+  lanes: Lanes,
   gauge: Gauge,
   edit free: [List<Bool>],
-  first_row: Size,
   settings: Settings,
 ) -> List<Point> {
   var points = List<Point>()
   for bead in path.beads {
-    time = bead.pulse.row + skew * bead.pulse.width
+    time = lanes.kept_lit(bead.step, bead.pulse.row, bead.pulse.row + skew_share * bead.pulse.width)
     row = time.round().to_int_clamped()
-    edit is_free = free[bead.step].get(row - first_row) else continue
+    edit is_free = free[bead.step].get(row - lanes.around.first_row) else continue
     if not replace(edit is_free, false) { continue }
     Peak { channel, frequency, strength, .. } = gauge.read_at(row, bead.channel)
     points.push(Point { channel, frequency, seconds: time * settings.row_seconds, row, strength })

@@ -26,6 +26,9 @@ pub fn Peak.row(self, roundness: F64) -> F64 {
   @rise.row + (@decay.row - @rise.row) * up / (up + down)
 }
 
+// Returns the rows that its two flanks take to halve. That's about its width, if it isn't clipped.
+pub fn Peak.flank_rows(self) -> F64 { @rise.halving + @decay.halving }
+
 // Roundness is rarely over 2. This has a margin, since a slope is measured some way below the top.
 const max_roundness = 3.0
 

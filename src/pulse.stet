@@ -4,8 +4,8 @@
 // A pulse may be one row wide or a thousand, and a thin one may be on top of a broad one. So the
 // heights are searched again and again, each time with half as many, and without what's thinnest.
 
-import ./flash
 import ./lane { Lane }
+import ./stats
 
 pub data Pulse {
   // The middle of its upper half. That's steadier than its top, which it's beside if it's lopsided.
@@ -22,56 +22,79 @@ const sure_height = 12.0
 
 // Returns the pulses in a lane's own light that aren't hidden, in order.
 pub fn find(lane: Lane) -> List<Pulse> {
-  var heights = copy lane.heights, stride = 1.0, pulses = List<Pulse>()
-  while F64(heights.size) > least_width {
-    found = pulses_in(heights, stride)
-    pulses = merged(pulses, found.map(each => {
-      Pulse {
-        ..each,
-        row: F64(lane.first_row) + (each.row + 0.5) * stride - 0.5,
-        width: each.width * stride,
-      }
-    }))
+  var heights = copy lane.heights, stride: Size = 1, pulses = List<Pulse>()
 
+  // For each row, the length of the stretch that was erased there.
+  var erased = List.filled(heights.size, 0.0)
+  while F64(heights.size) > least_width {
+    found = pulses_in(heights, F64(stride))
+    coarser = found.map(each => each.in_rows(F64(stride))).filter(each => not each.is_skirt(erased))
+    pulses = merged(pulses, coarser)
     for each in found {
-      if each.height >= sure_height { each.erase(edit heights) }
+      if each.height < sure_height { continue }
+      (first, end) = each.erase(edit heights)
+      for edit rows in erased[first * stride..].first_items((end - first) * stride) {
+        rows = max(rows, F64((end - first) * stride))
+      }
     }
 
-    (heights, stride) = (coarsened(heights), 2.0 * stride)
+    (heights, stride) = (coarsened(heights), 2 * stride)
   }
 
-  pulses.filter(each => each.is_seen_in(lane))
+  pulses
+    .filter(each => each.is_seen_in(lane))
+    .map(each => Pulse { ..each, row: each.row + F64(lane.first_row) })
 }
+
+// Takes one that's measured in heights, each of which stands for `stride` rows.
+fn Pulse.in_rows(self, stride: F64) -> Pulse {
+  Pulse { ..self, row: (@row + 0.5) * stride - 0.5, width: @width * stride }
+}
+
+// Returns the position that's a share of its width from its middle, among so many.
+fn Pulse.position(self, share: F64, count: Size) -> Size {
+  (@row + share * @width).round().to_int_clamped(0, count - 1)
+}
+
+// Returns the items of a list that are in its upper half.
+fn Pulse.part_of<T>(self, items: [T]) -> [T] {
+  items[@position(-0.5, items.size)..=@position(0.5, items.size)]
+}
+
+// Says whether it may be just what's left of one that was erased.
+fn Pulse.is_skirt(self, erased: [F64]) -> Bool { @part_of(erased).any(rows => 2.0 * rows > @width) }
 
 // With over a third of it hidden, there's no telling where it peaks.
 fn Pulse.is_seen_in(self, lane: Lane) -> Bool {
-  [first, middle, last] = [-0.5, 0.0, 0.5].map(share => {
-    (@row + share * @width - F64(lane.first_row)).round().to_int_clamped(0, lane.heights.size - 1)
-  }) else panic("there are three shares")
-
-  lane.is_own[middle]
-    and lane.is_hidden[first..=last].count(hidden => hidden) * 3 <= last - first + 1
+  is_hidden = @part_of(lane.is_hidden)
+  lane.is_own[@position(0.0, lane.is_own.size)]
+    and is_hidden.count(hidden => hidden) * 3 <= is_hidden.size
 }
 
 // A pulse's flank falls by at least this share from one height to the next.
 const flank_share = 0.1
 
-// Takes it out of the heights that it was found in. A bright one's foot is far wider than it is.
-fn Pulse.erase(self, edit heights: [F64]) {
-  [first, last] = [-1, 1].map(direction => {
-    var at = (@row + F64(direction) * @width / 2.0).round().to_int_clamped(0, heights.size - 1)
-    while heights.get(at + direction) is some(next)
-        and next < (1.0 - flank_share) * heights[at]
-        and heights[at] > 0.0 {
-      at += direction
-    }
-
-    at
-  }) else panic("there are two sides")
-
-  for at in first + 1..last {
-    heights[at] = min(heights[at], flash.between(heights, first + 1, last, at))
+// Takes it out of the heights that it was found in, and returns the first position that it had and
+// the end. A bright one's foot is far wider than it is.
+fn Pulse.erase(self, edit heights: [F64]) -> (Size, Size) {
+  first = @foot_in(heights, -1) + 1
+  end = max(@foot_in(heights, 1), first)
+  for at in first..end {
+    heights[at] = min(heights[at], stats.between(heights, first, end, at))
   }
+
+  (first, end)
+}
+
+fn Pulse.foot_in(self, heights: [F64], direction: Int) -> Size {
+  var at = @position(F64(direction) / 2.0, heights.size)
+  while heights[at] > 0.0
+      and heights.get(at + direction) is some(next)
+      and next < (1.0 - flank_share) * heights[at] {
+    at += direction
+  }
+
+  at
 }
 
 // Takes out whatever is under three heights wide, and averages each pair of what's left.

@@ -32,6 +32,13 @@ pub fn steps(values: [F64]) -> List<F64> {
   List.filled_by(values.size - 1, at => values[at + 1] - values[at])
 }
 
+// Returns the value at a position, on a straight line across those from `first` to before `end`.
+pub fn between(values: [F64], first: Size, end: Size, at: Size) -> F64 {
+  before = values.get(first - 1) else values.get(end) else 0.0
+  after = values.get(end) else before
+  before + (after - before) * F64(at - first + 1) / F64(end - first + 1)
+}
+
 // Returns how much some values grow from the middle of the first third to that of the last. As in
 // Tukey's resistant line, a few strays can't move it.
 pub fn change(values: [F64]) -> F64 {

@@ -20,10 +20,10 @@ pub fn Strand.top(self) -> Bead { @beads[0] }
 
 pub fn Strand.bottom(self) -> Bead { @beads[@beads.size - 1] }
 
-// Returns up to 32 of its beads, evenly spread.
-pub fn Strand.samples(self) -> List<Bead> {
-  count = min(@size(), 32)
-  List.filled_by(count, at => @beads[(2 * at + 1) * @size() / (2 * count)])
+// Returns up to 32 of some beads, evenly spread.
+pub fn samples_of(beads: [Bead]) -> List<Bead> {
+  count = min(beads.size, 32)
+  List.filled_by(count, at => beads[(2 * at + 1) * beads.size / (2 * count)])
 }
 
 // Returns the line of row against frequency through some beads.

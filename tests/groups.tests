@@ -64,3 +64,16 @@ test "three short bursts keep their rate, though their front jumps every few cha
 
   expect only(sky.bursts()).drift_rate.is_near(-2.0, 0.2)
 }
+
+test "bursts that have run together keep their rate, though a track goes through all of them" {
+  var sky = Sky.quiet(210)
+  for (first, last, extra_rows, row) in [(16, 44, 4, 102), (16, 30, 0, 105), (12, 30, 6, 106)] {
+    sky.add(
+      Member { first: First(first), last: Last(last), lag: 0, extra_rows: Step(extra_rows) },
+      row,
+      0.5,
+    )
+  }
+
+  expect only(sky.bursts()).drift_rate.is_near(-4.0, 0.6)
+}

@@ -117,6 +117,13 @@ test "nor is one on top of a continuum that lights the whole band" {
   expect only(sky.watch()).peak == peak_at(420, 20, 40.0)
 }
 
+test "a spike beside a crackle doesn't let either pass for the peak" {
+  var sky = one_slope()
+  sky.light((490, 490 + each(1, 2)), (0, 200), 100.0)
+  sky.rows[each(488, 489, 492)][90] += each(F32(80), 400)
+  expect only(sky.watch()).peak == peak_at(420, 20, 30.0)
+}
+
 test "a crackle only hides the channels that it crosses" {
   var sky = one_slope()
   sky.rows[560][160] += 2

@@ -3,7 +3,6 @@
 #include <math.h>
 #include <stdio.h>
 
-#include "burstfinder.h"
 #include "receiver.h"
 
 float sky[MAX_ROWS][CHANNELS];
@@ -26,7 +25,8 @@ void draw_sweep(double start, int high, int low, double drift_rate, double devia
   for (int mhz = high; mhz >= low; mhz--) draw_bell(mhz, start + (mhz - high) / drift_rate, deviation, peak);
 }
 
-static void keep(Found *found, burstfinder_BurstList bursts) {
+static void keep(void *owner, burstfinder_BurstList bursts) {
+  Found *found = owner;
   for (size_t i = 0; i < bursts.size; i++, found->count++) {
     if (found->count >= MAX_BURSTS) continue;
     found->bursts[found->count].high = bursts.data[i].high_frequency;
@@ -55,6 +55,12 @@ double frequency_in(Band band, int channel) {
 Found watch(bool masks_fm_band) { return watch_band((Band){220, 21}, masks_fm_band); }
 
 Found watch_band(Band band, bool masks_fm_band) {
+  Found found = {0};
+  watch_each(band, masks_fm_band, keep, &found);
+  return found;
+}
+
+void watch_each(Band band, bool masks_fm_band, void (*take)(void *owner, burstfinder_BurstList), void *owner) {
   double frequencies[CHANNELS];
   int64_t masked[CHANNELS];
   size_t masked_count = 0;
@@ -66,13 +72,11 @@ Found watch_band(Band band, bool masks_fm_band) {
   burstfinder_Settings settings = burstfinder_Settings_standard(ROW_SECONDS, 0.01);
   burstfinder_Finder finder = burstfinder_Finder_new(
     (burstfinder_F64Slice){frequencies, CHANNELS}, (burstfinder_IntSlice){masked, masked_count}, &settings).ok;
-  Found found = {0};
   for (int row = 0; row < row_count; row++) {
-    keep(&found, burstfinder_Finder_push(&finder, (burstfinder_F32Slice){sky[row], CHANNELS}).ok);
+    take(owner, burstfinder_Finder_push(&finder, (burstfinder_F32Slice){sky[row], CHANNELS}).ok);
   }
-  keep(&found, burstfinder_Finder_flush(&finder));
+  take(owner, burstfinder_Finder_flush(&finder));
   burstfinder_drop_Finder(&finder);
-  return found;
 }
 
 bool passes(const char *title, bool (*is_right)(uint64_t seed), int runs, int allowed) {

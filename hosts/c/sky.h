@@ -6,6 +6,8 @@
 #include <stddef.h>
 #include <stdint.h>
 
+#include "burstfinder.h"
+
 enum { CHANNELS = 200, MAX_ROWS = 8000, MAX_BURSTS = 500 };
 static const double ROW_SECONDS = 0.25;
 
@@ -35,6 +37,9 @@ typedef struct {
 typedef struct { double high, low; } Band;
 
 double frequency_in(Band band, int channel);
+
+// Hands over what each push returns, and then what the flush does.
+void watch_each(Band band, bool masks_fm_band, void (*take)(void *owner, burstfinder_BurstList), void *owner);
 
 Found watch_band(Band band, bool masks_fm_band);
 

@@ -3,6 +3,7 @@
 
 import ./line { Line, Mark }
 import ./passage { Passage }
+import ./pulse { Pulse }
 import ./settings { Settings }
 import ./stats { median }
 import ./strand { Bead, Strand, line_of }
@@ -38,7 +39,7 @@ fn Course.bead_near(self, mhz: F64) -> Bead {
 }
 
 // Returns the row at which it passes a frequency, whether or not it's seen there.
-fn Course.row_at(self, mhz: F64) -> F64 {
+pub fn Course.row_at(self, mhz: F64) -> F64 {
   if mhz >= @strand.top().mhz { return @above.time_at(mhz) }
   if mhz <= @strand.bottom().mhz { return @below.time_at(mhz) }
   at = @strand.beads.partition_point(bead => bead.mhz > mhz)
@@ -71,6 +72,27 @@ fn Course.runs_with(self, other: Course) -> Bool {
   true
 }
 
+// Says whether each begins before the other ends.
+pub fn Course.overlaps(self, other: Course) -> Bool {
+  margin = @width + other.width
+  @strand.top().pulse.row <= other.strand.bottom().pulse.row + margin
+    and other.strand.top().pulse.row <= @strand.bottom().pulse.row + margin
+}
+
+// A burst moves a pulse that it's part of if it has this share of the light.
+const blend_share = 0.2
+
+// Says whether it has no bead of its own where it passes through another's, and moves that.
+pub fn Course.is_blended_in(self, bead: Bead) -> Bool {
+  if not @strand.top().step < bead.step < @strand.bottom().step { return false }
+  below = @strand.beads[@strand.beads.partition_point(each => each.step < bead.step)]
+  Pulse { row, width, height, .. } = bead.pulse
+  below.step != bead.step
+    and (@row_at(bead.mhz) - row).abs() <= width
+    and below.pulse.width <= 2.0 * width
+    and below.pulse.width * below.pulse.height >= blend_share * width * height
+}
+
 // A burst that shows has beads in 22 channels, and scraps of other light seldom have this many.
 const long_size = 18
 
@@ -93,9 +115,10 @@ pub fn distinct(courses: [Course]) -> List<Course> {
 }
 
 // Says whether it may go through several bursts that have run together. Its pulses change abruptly
-// where one of those begins or ends, and it jumps. `noise_in` takes a channel.
+// or are lost where one of those begins or ends, and it jumps. `noise_in` takes a channel.
 pub fn Course.is_patchwork(self, noise_in: fn(Size) -> F64) -> Bool {
-  @has_seam(noise_in) and not @is_smooth()
+  is_sparse = @strand.size() * 4 < (@strand.bottom().step - @strand.top().step + 1) * 3
+  is_sparse or (@has_seam(noise_in) and not @is_smooth())
 }
 
 // At a seam, a pulse changes by this share, and by as much as this much noise could change it.

@@ -5,7 +5,7 @@ pub data Mark { mhz: F64, time: F64 }
 
 pub type Line {
   // The mean of its marks.
-  middle: Mark,
+  pub readonly middle: Mark,
   // The time that it takes to fall by one MHz, which is negative if it rises.
   pub readonly pace: F64,
   count: F64,

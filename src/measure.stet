@@ -3,11 +3,12 @@
 import ./course { Course }
 import ./history { Cutout }
 import ./lane { Lane, Lanes }
+import ./mend
 import ./pulse
 import ./settings { Settings }
 import ./skew
 import ./splice
-import ./strand { Bead, Strand }
+import ./strand { Bead }
 import ./track { Point, Track }
 
 // One of a cutout's readings.
@@ -53,13 +54,13 @@ pub fn of(
     free.push(lane.is_own)
   }
 
-  strands = splice.join(strand.find(steps, settings), steps.size, settings)
+  strands = splice.join(strand.find(steps, settings), steps.size)
   courses = strands.filter_map(each => Course.of(each, settings))
   chosen = course.distinct(courses)
   var tracks = List<Track>()
-  for each in chosen {
-    share = skew.of(each.strand, lanes.around, height_at, settings)
-    points = points_of(each.strand, share, lanes, gauge, edit free, settings)
+  for beads in mend.all(chosen, steps, settings) {
+    share = skew.of(beads, lanes.around, height_at, settings)
+    points = points_of(beads, share, lanes, gauge, edit free, settings)
     if points.size < settings.min_channels { continue }
     tracks.push(Track.through(points) else continue)
   }
@@ -78,7 +79,7 @@ pub fn of(
 
 // `free` says for each step which readings may yet be a point, in the rows that the lanes have.
 fn points_of(
-  path: Strand,
+  beads: [Bead],
   skew_share: F64,
   lanes: Lanes,
   gauge: Gauge,
@@ -86,7 +87,7 @@ fn points_of(
   settings: Settings,
 ) -> List<Point> {
   var points = List<Point>()
-  for bead in path.beads {
+  for bead in beads {
     time = lanes.kept_lit(bead.step, bead.pulse.row, bead.pulse.row + skew_share * bead.pulse.width)
     row = time.round().to_int_clamped()
     edit is_free = free[bead.step].get(row - lanes.around.first_row) else continue

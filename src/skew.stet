@@ -7,7 +7,7 @@ import ./peak { Peak }
 import ./pulse { Pulse }
 import ./settings { Settings }
 import ./stats { median, middle_mean }
-import ./strand { Bead, Strand }
+import ./strand { Bead }
 
 // A pulse with its heights from one foot to the other, which begin at `first_row`.
 data Profile { pulse: Pulse, first_row: Size, heights: List<F64> }
@@ -19,10 +19,15 @@ const least_broad_width = 5.0
 // to within this share of its true width.
 const doubt_share = 0.1
 
-// Returns the share of their width by which a strand's tops are later than its pulses' middles.
+// Returns the share of their width by which some beads' tops are later than their middles.
 // Only the rows of `around` are looked at.
-pub fn of(path: Strand, around: Area, height_at: fn(Size, Size) -> F64, settings: Settings) -> F64 {
-  broadest = path.beads.sorted_by(bead => -bead.pulse.width).first_items(max(path.size() / 4, 12))
+pub fn of(
+  beads: [Bead],
+  around: Area,
+  height_at: fn(Size, Size) -> F64,
+  settings: Settings,
+) -> F64 {
+  broadest = beads.sorted_by(bead => -bead.pulse.width).first_items(max(beads.size / 4, 12))
   samples = strand.samples_of(broadest)
   profiles = samples.filter_map(bead => profile_of(bead, around, height_at))
   if profiles.size * 2 <= samples.size { return 0.0 }

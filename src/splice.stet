@@ -1,81 +1,75 @@
 // Joins the strands of a burst that's hidden for a while, by a mask, a flash or another burst.
 
 import ./line { Line }
-import ./settings { Settings }
-import ./stats { mean }
 import ./strand { Bead, Strand, course_size }
 
-// Some strands, which are none once they've been joined to another. For each step, `tops` and
-// `bottoms` have the positions of those that begin and end there, or once did.
-type Pile { strands: List<Strand?>, tops: List<List<Size>>, bottoms: List<List<Size>> }
-
-fn Pile.put(edit self, at: Size, take piece: Strand) {
-  @tops[piece.top().step].push(at)
-  @bottoms[piece.bottom().step].push(at)
-  @strands[at] = piece
-}
-
-// It takes this many beads to show a slope.
+// It takes this many beads to show a slope. Shorter pieces are left out.
 const least_sloping = 4
 
 // Returns the strands that some pieces make, in a burst that has so many unlisted channels.
-pub fn join(take pieces: List<Strand>, step_count: Size, settings: Settings) -> List<Strand> {
-  // The longest have the surest lines, so they choose first.
-  pieces.sort_by_int(piece => -piece.size())
-  sloping = pieces.count(piece => piece.size() >= least_sloping)
-  nothing = List.filled(step_count, List<Size>())
-  var pile = Pile { strands: List.filled(pieces.size, none), tops: nothing, bottoms: nothing }
-  for at, piece in take pieces { pile.put(at, piece) }
-
-  for at in 0..sloping {
-    var whole = pile.strands[at].take() else continue
-    while pile.take_beside(whole, :below, settings) is some(lower) {
-      whole.beads.extend(lower.beads)
-    }
-
-    while pile.take_beside(whole, :above, settings) is some(upper) {
-      whole.beads = upper.beads + whole.beads
-    }
-
-    pile.put(at, whole)
+pub fn join(pieces: [Strand], step_count: Size) -> List<Strand> {
+  // A bend takes a share of the band, however many channels that is.
+  window = max(step_count / 25, course_size)
+  var strands = pieces.flat_map(each => straight_parts(each, window))
+  loop {
+    count = strands.size
+    strands = joined_once(strands, window)
+    if strands.size == count { return strands }
   }
-
-  pile.strands.filter_map(each => each)
 }
 
-// Returns how many unlisted channels may be between a strand of so many beads and another.
-fn widest_gap(size: Size, settings: Settings) -> Int { Int(settings.gap_channels) + 4 * (size - 1) }
+// Where two bursts run together, a piece can slide from one to the other. This returns its parts
+// without any such bends, going by the lines through so many beads on each side.
+fn straight_parts(piece: Strand, window: Size) -> List<Strand> {
+  var parts = List<Strand>(), start: Size = 0
+  stride = window / course_size
+  for at in least_sloping..=piece.size() - least_sloping by stride {
+    sides = Sides.of(piece.beads[..at], piece.beads[at..], window)
+    if sides.keeps_pace() { continue }
+    if at - start >= least_sloping * stride { parts.push(Strand { beads: piece.beads[start..at] }) }
+    start = at + 1
+  }
 
-type Side = above | below
+  if piece.size() - start >= least_sloping { parts.push(Strand { beads: piece.beads[start..] }) }
+  parts
+}
 
-// Takes out the piece that a strand goes on into, if there is one.
-fn Pile.take_beside(edit self, whole: Strand, side: Side, settings: Settings) -> Strand? {
-  var best: (Size, F64)? = none, last_gap = widest_gap(whole.size(), settings), gap = -1
-  while gap < last_gap {
-    gap += 1
-    step = if side == :below { whole.bottom().step + gap + 1 } else { whole.top().step - gap - 1 }
-    if not 0 <= step < @tops.size { break }
-    for at in if side == :below { @tops[step] } else { @bottoms[step] } {
-      piece = @strands[at] else continue
-      if gap > widest_gap(piece.size(), settings) { continue }
-      found = match side {
-        :below if piece.top().step == step => misfit(whole, piece)
-        :above if piece.bottom().step == step => misfit(piece, whole)
-        else => none
-      }
-
-      cost = (found else continue) + F64(gap) / F64(2 * course_size)
-      if best is some((_, least)) and least <= cost { continue }
-
-      // It needn't look much further, since two bursts that cross come apart together.
-      if best is none { last_gap = min(last_gap, gap + gap / 2 + course_size) }
-      best = (at, cost)
+// Joins each end of some strands to at most one other, with the best fits first.
+fn joined_once(take strands: List<Strand>, window: Size) -> List<Strand> {
+  strands.sort_by_int(each => each.top().step)
+  var fits = List<(F64, Size, Size)>()
+  for upper, one in strands {
+    for lower in strands.partition_point(
+      each => each.top().step <= one.bottom().step
+    )..strands.size {
+      if strands[lower].top().step - one.bottom().step > gap_ratio * one.size() { break }
+      fits.push((misfit(one, strands[lower], window) else continue, upper, lower))
     }
   }
 
-  (chosen, _) = try best
-  @strands[chosen].take()
+  var next: List<Size?> = List.filled(strands.size, none)
+  var is_tail = List.filled(strands.size, false)
+  for (_, upper, lower) in fits.sorted_by(((cost, _, _)) => cost) {
+    if next[upper] is none and not is_tail[lower] { (next[upper], is_tail[lower]) = (lower, true) }
+  }
+
+  var wholes = List<Strand>()
+  for head, first in strands {
+    if is_tail[head] { continue }
+    var whole = first, at = head
+    while next[at] is some(lower) {
+      whole.beads.extend(strands[lower].beads)
+      at = lower
+    }
+
+    wholes.push(whole)
+  }
+
+  wholes
 }
+
+// Two pieces may be this many unlisted channels apart for each bead of the shorter.
+const gap_ratio = 8
 
 // Noise seldom puts a line out by this many standard errors.
 const standard_errors = 3.0
@@ -83,59 +77,77 @@ const standard_errors = 3.0
 // A curve may put it out by this share of the time that it's hidden for.
 const bend_share = 0.15
 
+// One burst may bend sharply. That's only taken to be so if neither piece has a better fit.
+const bend_cost = 100.0
+
 // Returns how badly two pieces fit, or none if they aren't one burst's.
-fn misfit(upper: Strand, lower: Strand) -> F64? {
+fn misfit(upper: Strand, lower: Strand, window: Size) -> F64? {
+  (from, to) = (upper.bottom(), lower.top())
+  (gap, least_size) = (to.step - from.step, min(upper.size(), lower.size()))
+  if gap > gap_ratio * least_size or not may_reach(upper, lower) { return none }
+
   // The wider the gap is, the more beads it takes to aim across it.
-  count = max(strand.channels_between(upper.bottom(), lower.top()), course_size + least_sloping)
-  (above, below) = (upper.beads.last_items(count), lower.beads.first_items(count))
-  (one, other) = (strand.width_of(above), strand.width_of(below))
-  if not strand.are_alike(one, other) { return none }
-
-  slack = strand.slack_for(min(one, other))
-  gap_mhz = upper.bottom().mhz - lower.top().mhz
-  if below.size < least_sloping {
-    return misfit_of_few(strand.line_of(above), below, gap_mhz, slack)
-  }
-
-  if above.size < least_sloping {
-    return misfit_of_few(strand.line_of(below), above, gap_mhz, slack)
-  }
-
-  (going, coming) = (strand.line_of(above), strand.line_of(below))
-  if not keeps_pace(going, coming, slack / (above[0].mhz - below[below.size - 1].mhz)) {
-    return none
-  }
-
-  // The two tangents of a curve meet halfway, but the surer line is trusted further.
-  mhz = upper.bottom().mhz - gap_mhz * F64(above.size) / F64(above.size + below.size)
+  sides = Sides.of(upper.beads, lower.beads, max(strand.channels_between(from, to), window * 3 / 2))
+  if not strand.are_alike(sides.widths.0, sides.widths.1) { return none }
+  Sides { going, coming, mhz, .. } = sides
   miss = (going.time_at(mhz) - coming.time_at(mhz)).abs()
   error = going.error_at(mhz).hypot(coming.error_at(mhz))
-  hidden_rows = gap_mhz * (going.pace + coming.pace).abs() / 2.0
-  if miss > slack + standard_errors * error + bend_share * hidden_rows { return none }
+  hidden_rows = (from.mhz - to.mhz) * (going.pace + coming.pace).abs() / 2.0
+  if miss > sides.slack() + standard_errors * error + bend_share * hidden_rows { return none }
 
-  // The lines of two bursts that cross meet halfway too.
-  (miss + gap_mhz * (going.pace - coming.pace).abs() / 4.0) / slack
+  // The lines of two bursts that cross meet too, so the turn counts.
+  turn = (going.pace - coming.pace).abs() * (sides.high - sides.low) / 4.0
+  cost = (miss + error + turn) / sides.slack() + min(F64(gap) / F64(window), 1.0)
+  if sides.keeps_pace() { return cost }
+  if least_size >= 2 * window and gap <= 2 * window { cost + bend_cost } else { none }
 }
 
-// A few beads have no line of their own, so they never fit as well as a piece that has.
-fn misfit_of_few(line: Line, beads: [Bead], gap_mhz: F64, slack: F64) -> F64? {
-  mhz = mean(beads.map(bead => bead.mhz))
-  miss = (line.time_at(mhz) - mean(beads.map(bead => bead.pulse.row))).abs()
-  bend = 2.0 * bend_share * gap_mhz * line.pace.abs()
-  if miss <= slack + standard_errors * line.error_at(mhz) + bend {
-    1.0 + miss / slack
+// A cheap first test, which most of a long group's pieces fail. It's whether the time between them
+// is anything like what either would take.
+fn may_reach(upper: Strand, lower: Strand) -> Bool {
+  (from, to) = (upper.bottom(), lower.top())
+  pace = max(rough_pace(upper), rough_pace(lower))
+  margin = 2.0 * max(from.pulse.width, to.pulse.width) + 2.0
+  -margin <= to.pulse.row - from.pulse.row <= margin + 10.0 * pace * (from.mhz - to.mhz)
+}
+
+fn rough_pace(piece: Strand) -> F64 {
+  (top, bottom) = (piece.top(), piece.bottom())
+  if top.mhz > bottom.mhz {
+    max(bottom.pulse.row - top.pulse.row, 0.0) / (top.mhz - bottom.mhz)
   } else {
-    none
+    0.0
   }
 }
 
-// A burst may be this many times as slow when it comes out again, or as fast.
-const slowing_ratio = 4.0
-const speeding_ratio = 2.0
+// The lines through the beads above some place and below it, which run from `high` to `low` MHz.
+// They should meet at `mhz`.
+data Sides { going: Line, coming: Line, widths: (F64, F64), high: F64, mhz: F64, low: F64 }
 
-// Paces that differ by no more than `slack` can't be told apart.
-fn keeps_pace(going: Line, coming: Line, slack: F64) -> Bool {
-  margin = slack + standard_errors * going.pace_error().hypot(coming.pace_error())
-  coming.pace <= slowing_ratio * max(going.pace, 0.0) + margin
-    and going.pace <= speeding_ratio * max(coming.pace, 0.0) + margin
+fn Sides.of(upper: [Bead], lower: [Bead], count: Size) -> Sides {
+  (above, below) = (upper.last_items(count), lower.first_items(count))
+  (from, to) = (above[above.size - 1].mhz, below[0].mhz)
+  Sides {
+    going: strand.line_of(above),
+    coming: strand.line_of(below),
+    widths: (strand.width_of(above), strand.width_of(below)),
+    high: above[0].mhz,
+    // The two tangents of a curve meet halfway, but the surer line is trusted further.
+    mhz: from + (to - from) * F64(above.size) / F64(above.size + below.size),
+    low: below[below.size - 1].mhz,
+  }
+}
+
+fn Sides.slack(self) -> F64 { strand.slack_for(min(@widths.0, @widths.1)) }
+
+// A burst's pace may change by this ratio, and it may also slow down as this power of frequency.
+const pace_ratio = 1.5
+const slowing_power = 2.5
+
+fn Sides.keeps_pace(self) -> Bool {
+  (before, after) = (max(@going.pace, 0.0), max(@coming.pace, 0.0))
+  slowing = (@going.middle.mhz / @coming.middle.mhz).pow(slowing_power)
+  excess = max(@coming.pace - pace_ratio * slowing * before, @going.pace - pace_ratio * after)
+  error = @going.pace_error().hypot(@coming.pace_error())
+  (excess - standard_errors * error) * (@high - @low) <= @slack() / 2.0
 }

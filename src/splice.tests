@@ -42,7 +42,7 @@ fn strands_of(courses: [Course], has_mask: Bool = false) -> List<(F64, Int)> {
   })
 
   settings = Settings.standard(0.25, 1.0)
-  join(strand.find(steps, settings), steps.size, settings)
+  join(strand.find(steps, settings), steps.size)
     .map(each => (each.top().pulse.row, Int(each.size())))
     .sorted_by(((row, _)) => row)
 }

@@ -87,10 +87,13 @@ pub fn Course.is_blended_in(self, bead: Bead) -> Bool {
   if not @strand.top().step < bead.step < @strand.bottom().step { return false }
   below = @strand.beads[@strand.beads.partition_point(each => each.step < bead.step)]
   Pulse { row, width, height, .. } = bead.pulse
+
+  // Its nearest bead is only measured from the dip between the two.
+  (own_width, own_height) = (max(below.pulse.width, @width), below.pulse.dip + below.pulse.height)
   below.step != bead.step
     and (@row_at(bead.mhz) - row).abs() <= width
-    and below.pulse.width <= 2.0 * width
-    and below.pulse.width * below.pulse.height >= blend_share * width * height
+    and own_width <= 2.0 * width
+    and own_width * own_height >= blend_share * width * height
 }
 
 // A burst that shows has beads in 22 channels, and scraps of other light seldom have this many.
@@ -117,11 +120,13 @@ pub fn distinct(courses: [Course]) -> List<Course> {
 // Says whether it may go through several bursts that have run together. Its pulses change abruptly
 // or are lost where one of those begins or ends, and it jumps. `noise_in` takes a channel.
 pub fn Course.is_patchwork(self, noise_in: fn(Size) -> F64) -> Bool {
-  is_sparse = @strand.size() * 4 < (@strand.bottom().step - @strand.top().step + 1) * 3
-  is_sparse or (@has_seam(noise_in) and not @is_smooth())
+  gaps = stats.steps(@strand.beads.map(bead => F64(bead.step)))
+  span = gaps.sum()
+  gaps.any(gap => (gap - 1.0) * 4.0 > span) or (@has_seam(noise_in) and not @is_smooth())
 }
 
-// At a seam, a pulse changes by this share, and by as much as this much noise could change it.
+// At a seam, a pulse goes back by a row or changes by this share, besides what this much noise
+// could do.
 const seam_share = 0.1
 const seam_height = 5.0
 
@@ -129,7 +134,9 @@ fn Course.has_seam(self, noise_in: fn(Size) -> F64) -> Bool {
   for at in 1..@strand.size() {
     (upper, lower) = (@strand.beads[at - 1], @strand.beads[at])
     (one, other) = (upper.pulse, lower.pulse)
-    limit = 1.0 + seam_share + seam_height / min(one.height, other.height)
+    doubt = seam_height / min(one.height, other.height)
+    if one.row - other.row > 1.0 + doubt * one.width.sqrt() { return true }
+    limit = 1.0 + seam_share + doubt
 
     // Each channel's noise is only roughly known, so heights scatter far more than strengths do.
     brightening = other.height * noise_in(lower.channel) / (one.height * noise_in(upper.channel))
@@ -144,13 +151,16 @@ fn Course.has_seam(self, noise_in: fn(Size) -> F64) -> Bool {
 // A smooth course is within this share of its delay of a curve, besides what noise adds.
 const smooth_share = 0.015
 
+// A sheer edge is only placed to the nearest row, which leaves about this much scatter.
+const rounding_rows = 0.35
+
 // Says whether its time goes as some power of the frequency, as one burst's does.
 fn Course.is_smooth(self) -> Bool {
   delay = @pace * (@strand.top().mhz - @strand.bottom().mhz)
   noise = 2.0 * stats.mean(@strand.beads.map(bead => bead.pulse.width.sqrt() / bead.pulse.height))
   List.filled_by(13, at => 1.0 - 0.24 * F64(at)).any(power => {
     marks = @strand.beads.map(bead => Mark { mhz: bead.mhz.pow(power), time: bead.pulse.row })
-    Line.through(marks).scatter <= smooth_share * delay + noise
+    Line.through(marks).scatter <= max(smooth_share * delay + noise, rounding_rows)
   })
 }
 

@@ -56,11 +56,11 @@ pub fn of(
 
   strands = splice.join(strand.find(steps, settings), steps.size)
   courses = strands.filter_map(each => Course.of(each, settings))
-  chosen = course.distinct(courses)
+  chosen = mend.all(course.distinct(courses), steps, settings)
   var tracks = List<Track>()
-  for beads in mend.all(chosen, steps, settings) {
-    share = skew.of(beads, lanes.around, height_at, settings)
-    points = points_of(beads, share, lanes, gauge, edit free, settings)
+  for each in chosen {
+    share = skew.of(each.strand.beads, lanes.around, height_at, settings)
+    points = points_of(each.strand.beads, share, lanes, gauge, edit free, settings)
     if points.size < settings.min_channels { continue }
     tracks.push(Track.through(points) else continue)
   }

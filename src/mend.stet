@@ -2,22 +2,23 @@
 
 import ./course { Course }
 import ./settings { Settings }
-import ./strand { Bead, course_size }
+import ./strand { Bead, Strand, course_size }
 
-// Returns each course's beads with any loose ones that are on its way, and without those in which
-// it has run together with another. `steps` has each step's beads, in order of row.
-pub fn all(courses: [Course], steps: [List<Bead>], settings: Settings) -> List<List<Bead>> {
+// Returns each course with any loose beads that are on its way, and without those in which it
+// has run together with another. `steps` has each step's beads, in order of row.
+pub fn all(courses: [Course], steps: [List<Bead>], settings: Settings) -> List<Course> {
   var loose = Loose { steps, is_taken: steps.map(beads => List.filled(beads.size, false)) }
   for each in courses {
     for bead in each.strand.beads { _ = loose.take_near(bead.step, bead, _ => bead.pulse.row) }
   }
 
-  var mended = List<List<Bead>>()
+  var mended = List<Course>()
   for each in courses {
     near = courses.filter(other => other.overlaps(each))
     var beads = loose.filled(each, settings)
     beads.retain(bead => not near.any(other => other.is_blended_in(bead)))
-    mended.push(beads)
+    if beads.is_empty() { continue }
+    mended.push(Course.of(Strand { beads }, settings) else continue)
   }
 
   mended

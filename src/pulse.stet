@@ -126,6 +126,11 @@ const least_height = 4.5
 // Averages have less noise, so a broad pulse need only be this high.
 const least_broad_height = 2.5
 
+// A pulse that's over this wide has a long tail if it falls by this share in the far half of a
+// side.
+const tip_width = 4.0
+const tail_share = 0.25
+
 // Each height stands for `stride` rows. The pulses' rows and widths are counted in heights.
 fn pulses_in(heights: [F64], stride: F64) -> List<Pulse> {
   least = max(least_height / stride.sqrt(), least_broad_height)
@@ -133,12 +138,16 @@ fn pulses_in(heights: [F64], stride: F64) -> List<Pulse> {
   for top in 1..heights.size - 1 {
     peak = heights[top]
     if peak < least or peak <= heights[top - 1] or peak < heights[top + 1] { continue }
-    dip = max(dip_beside(heights, top, -1), dip_beside(heights, top, 1))
+    dip = dip_within(side_size, heights, top)
     if peak - dip < max(least, least_share * peak) { continue }
 
     half = (peak + dip) / 2.0
     (rise, decay) = (crossing(heights, top, -1, half), crossing(heights, top, 1, half))
     if decay - rise > most_width or (stride > 1.0 and decay - rise < least_width) { continue }
+
+    // If it has a long tail, this is only its tip, and the next search will see all of it.
+    tail = dip_within(side_size / 2, heights, top) - dip
+    if decay - rise > tip_width and tail > tail_share * (peak - dip) + 1.0 { continue }
     pulses.push(Pulse {
       row: middle_over(heights, rise, decay, half),
       width: decay - rise,
@@ -150,13 +159,25 @@ fn pulses_in(heights: [F64], stride: F64) -> List<Pulse> {
   pulses
 }
 
+// Returns the higher of the dips that are within so many heights of a top.
+fn dip_within(size: Int, heights: [F64], top: Size) -> F64 {
+  max(dip_beside(size, heights, top, -1), dip_beside(size, heights, top, 1))
+}
+
+// A bright pulse's own flank may rise again by this share of it.
+const rise_share = 0.05
+
 // Returns how low the heights go on one side of a top, before any is higher than it. Of two tops
 // that are level, the first counts as higher.
-fn dip_beside(heights: [F64], top: Size, direction: Int) -> F64 {
+fn dip_beside(size: Int, heights: [F64], top: Size, direction: Int) -> F64 {
   var dip = heights[top]
-  for away in 1..=side_size {
+  for away in 1..=size {
     height = heights.get(top + direction * away) else break
     if height > heights[top] or (direction < 0 and height == heights[top]) { break }
+
+    // That's the next pulse, and what's beyond it doesn't count.
+    is_deep = dip <= (1.0 - least_share) * heights[top]
+    if is_deep and height - dip > least_height + rise_share * heights[top] { break }
     dip = min(dip, height)
   }
 

@@ -32,29 +32,42 @@ pub fn of(
   profiles = samples.filter_map(bead => profile_of(bead, around, height_at))
   if profiles.size * 2 <= samples.size { return 0.0 }
 
-  (skew, doubt) = if median(samples.map(bead => bead.pulse.width)) < least_broad_width {
-    (stats.mean(profiles.map(each => each.share_to(each.highest_row()))), doubt_share)
-  } else {
-    by_flanks(profiles, settings) else return 0.0
-  }
-
-  skew - skew.clamp(-doubt, doubt)
+  is_broad = median(samples.map(bead => bead.pulse.width)) >= least_broad_width
+  if is_broad and by_flanks(profiles, settings) is some(skew) { return skew }
+  by_tops(profiles)
 }
 
-// Returns the skew and its doubt, unless most of the pulses are too faint or are blocks.
-fn by_flanks(profiles: [Profile], settings: Settings) -> (F64, F64)? {
+// The highest reading of a faint pulse or a block may be anywhere near its top, so this has to be
+// more than chance.
+fn by_tops(profiles: [Profile]) -> F64 {
+  shares = profiles.map(each => each.share_to(each.highest_row()))
+  skew = stats.mean(shares)
+  error = (shares.sum(share => (share - skew).powi(2))).sqrt() / F64(shares.size)
+  if skew.abs() > max(3.0 * error, doubt_share) { skew } else { 0.0 }
+}
+
+// A pulse is even if its flanks would put its top within this share of its width of its middle.
+const even_share = 0.05
+
+// Returns none if most of the pulses are too faint or are blocks.
+fn by_flanks(profiles: [Profile], settings: Settings) -> F64? {
   var tops = List<(Profile, Peak)>()
   for each in profiles {
     tops.push((each, peak.find(each.heights, each.first_row, settings.threshold) else continue))
   }
 
   if tops.size * 2 <= profiles.size { return none }
+
+  // Flanks that are alike have the same shape, though they may be too steep to show which.
+  if middle_mean(tops.map(((each, top)) => each.share_to(top.row(1.0)))).abs() < even_share {
+    return 0.0
+  }
+
   (least, most) = peak.roundness_range(tops.map(((_, top)) => top))
   roundness = (least * most).sqrt()
-  (
-    middle_mean(tops.map(((each, top)) => each.share_to(top.row(roundness)))),
-    doubt_share * middle_mean(tops.map(((each, top)) => top.flank_rows() / each.pulse.width)),
-  )
+  skew = middle_mean(tops.map(((each, top)) => each.share_to(top.row(roundness))))
+  doubt = doubt_share * middle_mean(tops.map(((each, top)) => top.flank_rows() / each.pulse.width))
+  skew - skew.clamp(-doubt, doubt)
 }
 
 fn Profile.share_to(self, row: F64) -> F64 { (row - @pulse.row) / @pulse.width }

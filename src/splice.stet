@@ -87,19 +87,16 @@ fn misfit(upper: Strand, lower: Strand, window: Size) -> F64? {
   if gap > gap_ratio * least_size or not may_reach(upper, lower) { return none }
 
   // The wider the gap is, the more beads it takes to aim across it.
-  sides = Sides.of(upper.beads, lower.beads, max(strand.channels_between(from, to), window * 3 / 2))
-  if not strand.are_alike(sides.widths.0, sides.widths.1) { return none }
-  Sides { going, coming, mhz, .. } = sides
-  miss = (going.time_at(mhz) - coming.time_at(mhz)).abs()
-  error = going.error_at(mhz).hypot(coming.error_at(mhz))
-  hidden_rows = (from.mhz - to.mhz) * (going.pace + coming.pace).abs() / 2.0
-  if miss > sides.slack() + standard_errors * error + bend_share * hidden_rows { return none }
+  count = max(strand.channels_between(from, to), window * 3 / 2)
+  sides = Sides.of(upper.beads, lower.beads, count)
+  distance = min(F64(gap) / F64(window), 1.0)
+  if sides.keeps_pace() and sides.misfit() is some(cost) { return cost + distance }
+  if least_size < 2 * window { return none }
 
-  // The lines of two bursts that cross meet too, so the turn counts.
-  turn = (going.pace - coming.pace).abs() * (sides.high - sides.low) / 4.0
-  cost = (miss + error + turn) / sides.slack() + min(F64(gap) / F64(window), 1.0)
-  if sides.keeps_pace() { return cost }
-  if least_size >= 2 * window and gap <= 2 * window { cost + bend_cost } else { none }
+  // Another burst may have pulled their ends aside.
+  further = Sides.of(upper.beads[..upper.size() - window], lower.beads[window..], 2 * count)
+  if further.keeps_pace() and further.misfit() is some(cost) { return cost + distance + 1.0 }
+  if gap <= 2 * window { (try sides.misfit()) + bend_cost } else { none }
 }
 
 // A cheap first test, which most of a long group's pieces fail. It's whether the time between them
@@ -122,7 +119,15 @@ fn rough_pace(piece: Strand) -> F64 {
 
 // The lines through the beads above some place and below it, which run from `high` to `low` MHz.
 // They should meet at `mhz`.
-data Sides { going: Line, coming: Line, widths: (F64, F64), high: F64, mhz: F64, low: F64 }
+data Sides {
+  going: Line,
+  coming: Line,
+  widths: (F64, F64),
+  high: F64,
+  mhz: F64,
+  low: F64,
+  gap_mhz: F64,
+}
 
 fn Sides.of(upper: [Bead], lower: [Bead], count: Size) -> Sides {
   (above, below) = (upper.last_items(count), lower.first_items(count))
@@ -135,10 +140,24 @@ fn Sides.of(upper: [Bead], lower: [Bead], count: Size) -> Sides {
     // The two tangents of a curve meet halfway, but the surer line is trusted further.
     mhz: from + (to - from) * F64(above.size) / F64(above.size + below.size),
     low: below[below.size - 1].mhz,
+    gap_mhz: from - to,
   }
 }
 
 fn Sides.slack(self) -> F64 { strand.slack_for(min(@widths.0, @widths.1)) }
+
+// Returns how badly its lines meet, or none if they don't.
+fn Sides.misfit(self) -> F64? {
+  if not strand.are_alike(@widths.0, @widths.1) { return none }
+  miss = (@going.time_at(@mhz) - @coming.time_at(@mhz)).abs()
+  error = @going.error_at(@mhz).hypot(@coming.error_at(@mhz))
+  hidden_rows = @gap_mhz * (@going.pace + @coming.pace).abs() / 2.0
+  if miss > @slack() + standard_errors * error + bend_share * hidden_rows { return none }
+
+  // The lines of two bursts that cross meet too, so the turn counts.
+  turn = (@going.pace - @coming.pace).abs() * (@high - @low) / 4.0
+  (miss + error + turn) / @slack()
+}
 
 // A burst's pace may change by this ratio, and it may also slow down as this power of frequency.
 const pace_ratio = 1.5

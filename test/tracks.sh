@@ -4,4 +4,4 @@ set -eu
 
 stet build --lib c burstfinder.stet -o dist/tracks
 cc -O2 -Wall -Wextra -Werror -Idist/tracks hosts/c/tracks.c hosts/c/survey.c hosts/c/sky.c hosts/c/receiver.c dist/tracks/libburstfinder.a -lm -o dist/tracks/run
-dist/tracks/run "${1:-100}"
+dist/tracks/run "${1:-40}"

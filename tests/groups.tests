@@ -65,14 +65,20 @@ test "three short bursts keep their rate, though their front jumps every few cha
   expect only(sky.bursts()).drift_rate.is_near(-2.0, 0.2)
 }
 
-test "bursts that have run together keep their rate, though a track goes through all of them" {
+// Each has its first and last channels, its extra rows, and the row at which it lights channel 24.
+const run_together: List<List<(Int, Int, Int, Int)>> = [
+  [(11, 30, 0, 100), (0, 30, 4, 102)],
+  [(16, 44, 4, 102), (16, 30, 0, 105), (12, 30, 6, 106)],
+  [(9, 30, 0, 100), (0, 30, 4, 100), (0, 30, 0, 104), (0, 30, 0, 108)],
+  [(7, 30, 2, 100), (12, 47, 5, 106), (2, 33, 6, 112)],
+  [(13, 30, 6, 100), (12, 30, 1, 100), (0, 30, 0, 105)],
+  [(15, 36, 5, 101), (3, 30, 3, 106), (3, 30, 5, 112)],
+]
+
+test "bursts that have run together keep their rate, though one track goes through them all" {
   var sky = Sky.quiet(210)
-  for (first, last, extra_rows, row) in [(16, 44, 4, 102), (16, 30, 0, 105), (12, 30, 6, 106)] {
-    sky.add(
-      Member { first: First(first), last: Last(last), lag: 0, extra_rows: Step(extra_rows) },
-      row,
-      0.5,
-    )
+  for (first, last, extra_rows, row) in run_together[each(0..run_together.size)] {
+    sky.add(Member { first, last, lag: 0, extra_rows }, row, 0.5)
   }
 
   expect only(sky.bursts()).drift_rate.is_near(-4.0, 0.6)

@@ -75,6 +75,13 @@ void draw_block(int first_row, int last_row, int first_channel, int last_channel
   }
 }
 
+void clip_at(double ceiling) {
+  for (int channel = 0; channel < CHANNELS; channel++) {
+    if (is_named(channel)) continue;
+    for (int row = 0; row < row_count; row++) sky[row][channel] = (float)fmin(sky[row][channel], ceiling);
+  }
+}
+
 static bool lists(const burstfinder_Burst *burst, int64_t channel) {
   for (size_t at = 0; at < burst->masked_channels.size; at++) {
     if (burst->masked_channels.data[at] == channel) return true;

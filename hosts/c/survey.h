@@ -37,6 +37,9 @@ void draw_burst(Drawn burst);
 // Both ends of each range are included.
 void draw_block(int first_row, int last_row, int first_channel, int last_channel, double power);
 
+// The receiver gives no higher reading, outside the named channels.
+void clip_at(double ceiling);
+
 // Watches the sky. It ends the program if a measurement breaks a rule that must always hold.
 void survey(void);
 

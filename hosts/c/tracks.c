@@ -34,12 +34,7 @@ static double given_peak, given_ceiling;
 static bool curve_has_its_rates(uint64_t seed) {
   begin_sky(CURVED_BAND, true, 700, &seed);
   draw_burst(curved(100 + random_share(&seed), 400, given_peak));
-  for (int row = 0; row < row_count; row++) {
-    for (int channel = 0; channel < CHANNELS; channel++) {
-      if (!is_named(channel)) sky[row][channel] = (float)fmin(sky[row][channel], given_ceiling);
-    }
-  }
-
+  clip_at(given_ceiling);
   survey();
   if (!is_tracked(every_channel, 0.15)) return false;
   const burstfinder_Track *track = &reported[0].tracks.data[0];

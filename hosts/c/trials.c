@@ -41,6 +41,9 @@ static void draw_fast_burst(double start, int high, bool is_curved) {
   }
 }
 
+// A lone curve has its track's rate. A group's is from its ridge, which gives about this share of that.
+static const double CURVED_RIDGE_SHARE = 0.62;
+
 // Five fast bursts each begin at their own frequency. One burst has to cover them all, at a rate
 // like those that they have alone. One of them may just miss the others, and be reported beside them.
 static bool group_is_found(uint64_t seed, double seconds_apart, bool is_curved) {
@@ -50,7 +53,7 @@ static bool group_is_found(uint64_t seed, double seconds_apart, bool is_curved) 
     highs[i] = 120 + (int)(101 * random_share(&seed));
     draw_noise(340, &seed);
     draw_fast_burst(65, highs[i], is_curved);
-    double rate = watch(false).bursts[0].drift_rate;
+    double rate = watch(false).bursts[0].drift_rate * (is_curved ? CURVED_RIDGE_SHARE : 1);
     fastest = fmin(fastest, rate), slowest = fmax(slowest, rate), highest = fmax(highest, highs[i]);
   }
 

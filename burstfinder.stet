@@ -8,11 +8,12 @@ import ./src/background { Background }
 import ./src/continuum { View }
 import ./src/crackles { CrackleFilter }
 import ./src/flash
+import ./src/gauge { Gauge, Peak }
 import ./src/history { Cutout, History }
 import ./src/interference { Onset }
 import ./src/lane { Lanes }
 import ./src/mask { Mask }
-import ./src/measure { Gauge, Measures, Peak }
+import ./src/measure { Measures }
 import ./src/ridge { Ridge, Span }
 import ./src/settings { Setting, Settings }
 import ./src/sweep
@@ -163,6 +164,12 @@ export fn Finder.push(edit self, readings: [F32]) -> List<Burst> fails BadRow {
   }
 
   claim if succeeds {
+    every burst in result {
+      has_background(burst, old @background) and @can_be_checked(burst)
+    }
+  }
+
+  claim if succeeds {
     @crackles.stream == old @crackles.stream + [(old @background).find_bright(readings)]
   }
 
@@ -190,6 +197,10 @@ export fn Finder.push(edit self, readings: [F32]) -> List<Burst> fails BadRow {
 export fn Finder.flush(edit self) -> List<Burst> {
   claim identical(@history.stream, old @history.stream) and @run_start == @history.stream.size
   claim every burst in result { @vouches_for(burst, old @run_start) }
+  claim every burst in result {
+    has_background(burst, old @background) and @can_be_checked(burst)
+  }
+
   claim @is_set_up_like(old self) and @crackles.stream == old @crackles.stream
 
   end = @history.next_row()
@@ -247,6 +258,10 @@ fn Finder.report(edit self, ridges: [Ridge]) -> List<Burst> {
   proved require every whole in ridges { @tracer.may_return(whole) }
   claim every burst in result { @vouches_for(burst, @run_start) }
   claim every burst in result {
+    has_background(burst, old @background) and @can_be_checked(burst)
+  }
+
+  claim every burst in result {
     any whole in ridges { (old self).lists_exactly(burst, whole) }
   }
 
@@ -271,6 +286,10 @@ fn Finder.bursts_among(self, ridges: [Ridge]) -> (List<Burst>, List<Size>, Cut?)
   proved require every whole in ridges { @tracer.may_return(whole) }
   claim every burst in result.0 {
     burst.area.first_row >= @tracer.first_row and @is_sound(burst, @run_start)
+  }
+
+  claim every burst in result.0 {
+    has_background(burst, @background) and @can_be_checked(burst)
   }
 
   claim every burst in result.0 {
@@ -428,6 +447,10 @@ fn Finder.burst_from(self, ridge: Ridge, scene: Scene) -> Burst? {
   }
 
   claim if result is some(burst) {
+    has_background(burst, @background) and @can_be_checked(burst)
+  }
+
+  claim if result is some(burst) {
     @lists_just(burst, ridge, scene) and is_listed_in_order(burst)
   }
 
@@ -444,18 +467,11 @@ fn Finder.burst_from(self, ridge: Ridge, scene: Scene) -> Burst? {
   is_hidden = interference.hidden_from(ridge, scene.is_masked, scene.onsets)
   is_held = @transmitters_in(cutout.area, scene)
   (one_end, other_end) = (@frequencies[area.first_channel], @frequencies[area.last_channel])
-  masked_channels = area.channels_where(
-    List.filled_by(is_hidden.size, channel => is_hidden[channel] or is_held[channel])
-  )
+  is_listed = List.filled_by(is_hidden.size, channel => is_hidden[channel] or is_held[channel])
   usual = @background.estimates[area.first_channel..area.last_channel + 1]
   (levels, noises) = (usual.map(each => each.level), usual.map(each => each.noise))
-  measures = @measure(ridge, drift_rate, masked_channels, Gauge {
-    cutout,
-    levels,
-    noises,
-    frequencies: @frequencies,
-  })
-
+  gauge = Gauge { area, cutout, levels, noises, is_listed, frequencies: @frequencies }
+  measures = @measure(ridge, drift_rate, gauge)
   burst = Burst {
     area,
     duration_seconds: F64(area.row_count()) * @settings.row_seconds,
@@ -465,7 +481,7 @@ fn Finder.burst_from(self, ridge: Ridge, scene: Scene) -> Burst? {
     is_cut_short: ridge.ending != :faded
       or interference.runs_into(ridge, scene.onsets, scene.view.is_clear, @settings),
     cutout,
-    masked_channels,
+    masked_channels: area.channels_where(is_listed),
     levels,
     noises,
     peak: measures.peak,
@@ -482,7 +498,7 @@ fn Finder.burst_from(self, ridge: Ridge, scene: Scene) -> Burst? {
   burst
 }
 
-fn Finder.measure(self, ridge: Ridge, rate: F64, listed: [Size], gauge: Gauge) -> Measures {
+fn Finder.measure(self, ridge: Ridge, rate: F64, gauge: Gauge) -> Measures {
   // The light has to be seen to fall on both sides of a peak.
   around = @history.around(ridge.area, min(ridge.area.row_count(), @settings.lull_rows()))
   flashes = flash.find(
@@ -492,7 +508,7 @@ fn Finder.measure(self, ridge: Ridge, rate: F64, listed: [Size], gauge: Gauge) -
     @tracer.downward,
     @settings,
   )
-  lanes = Lanes.new(ridge, around, listed, flashes, @tracer.downward)
+  lanes = Lanes.new(ridge, around, gauge.is_listed, flashes, @tracer.downward)
   measure.of(lanes, rate, gauge, (row, channel) => @height_at(row, channel), @settings)
 }
 

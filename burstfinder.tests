@@ -1,5 +1,6 @@
 import ./src/area { Area }
 import ./src/settings { Settings }
+import ./src/track { Point }
 import ./tests/sky { Sky, brisk, channel_count, frequencies, only }
 
 fn one_burst(row_count: Size = 140) -> Sky {
@@ -293,6 +294,94 @@ test "in any sky, the background is the latest readings outside the bursts, and 
         .filter(at => not bursts.any(burst => burst.area.has(at, channel)))
       expect finder.background.quiet[channel].into_list()
         == outside.last_items(24).map(at => sky.rows[at][channel])
+    }
+  }
+}
+
+// It falls through channels 4 to 43 in a triangle that's `side` rows on each side.
+type Ray { row: Length, quarters: Small, side: Small, power: Length }
+type Glitch = spike(Length, Channel, Wild) | flash(Length, Small) | glow(Length, Channel)
+type Wild = bright | highest | lowest
+type Rays = List<Ray> where 1 <= it.size <= 4
+type Glitches = List<Glitch> where it.size <= 6
+
+table reading_of(wild: Wild) -> F32 {
+  :bright  => 300.0
+  :highest => F32.max_value()
+  :lowest  => -F32.max_value()
+}
+
+fn sky_with(rays: [Ray], glitches: [Glitch], is_noisy: Bool) -> Sky {
+  var sky = if is_noisy {
+    Sky.quiet(240)
+  } else {
+    Sky { rows: List.filled(240, List.filled(48, F32(50))) }
+  }
+
+  for ray in rays {
+    side = Int(ray.side)
+    for step in 0..40 {
+      for away in -side..=side {
+        row = 70 + ray.row + step * Int(ray.quarters) / 4 + away
+        sky.light((row, row + 1), (4 + step, 5 + step), F32(ray.power * (side + 1 - away.abs())))
+      }
+    }
+  }
+
+  for glitch in glitches {
+    match glitch {
+      :spike(row, channel, wild) => sky.rows[70 + row][channel] = reading_of(wild)
+      :flash(row, count) =>
+        sky.light((70 + row, 71 + row + Int(count) / 4), (0, channel_count), 90.0)
+      :glow(row, channel) => sky.light((50 + row, 240), (channel, channel_count), 8.0)
+    }
+  }
+
+  sky
+}
+
+// The rate of the least-squares line, by the textbook's formula.
+fn plain_rate(points: [Point]) -> F64 {
+  count = F64(points.size)
+  (mhz, seconds) = (points.sum(each => each.frequency), points.sum(each => each.seconds))
+  (count * points.sum(each => each.frequency.powi(2)) - mhz * mhz)
+    / (count * points.sum(each => each.frequency * each.seconds) - mhz * seconds)
+}
+
+test "in any sky, tracks are in order, share no reading and have no point above the peak" (
+  rays: Rays,
+  glitches: Glitches,
+  is_noisy: Bool,
+  is_padded: Bool,
+  named: Set<Channel>,
+  gap_rows: Small,
+  lead_in_rows: Small,
+  min_channels: Small,
+  flush_row: u8,
+) {
+  settings = Settings { ..brisk, gap_rows, lead_in_rows, min_channels: 3 + min_channels }
+  mhz = List.filled_by(channel_count, at => 100.0 - F64(if is_padded { at / 5 } else { at }))
+  var finder = Finder.new(mhz, named.keys().first_items(8).map(each => Int(each)), settings)
+  var bursts = List<Burst>(), taken = Set<(Size, Size)>()
+  sky = sky_with(rays, glitches, is_noisy)
+  for row, readings in sky.rows {
+    bursts.append(finder.push(readings))
+    if row == flush_row or row == 239 { bursts.append(finder.flush()) }
+  }
+
+  for burst in bursts {
+    expect burst.tracks.map(each => each.points[0].seconds).is_sorted()
+    for each in burst.tracks {
+      expect (each.rate / plain_rate(each.points)).is_near(1.0, 1e-6)
+      for at, point in each.points {
+        level = burst.levels[point.channel - burst.area.first_channel]
+        expect point.strength == F64(sky.rows[point.row][point.channel]) - level
+        expect burst.peak is some(peak) and point.strength <= peak.strength
+        expect point.seconds.is_near(0.5 * F64(point.row), 0.25)
+        expect at == 0 or each.points[at - 1].channel < point.channel
+        expect not taken.has((point.row, point.channel))
+        taken.add((point.row, point.channel))
+      }
     }
   }
 }

@@ -175,6 +175,7 @@ pub fn Course.is_alone(
 ) -> Bool {
   if not courses.all(each => each.runs_with(self)) { return false }
   elsewhere = lit.count(passages => {
+    if passages.is_empty() { return false }
     mhz = frequencies[passages[0].channel]
     (row, pulse) = (@row_at(mhz), @bead_near(mhz).pulse)
 
@@ -187,5 +188,5 @@ pub fn Course.is_alone(
     F64(passages.sum(each => each.length())) - near > max(near, F64(instant_rows))
   })
 
-  elsewhere * 4 <= lit.size
+  elsewhere * 4 <= lit.count(passages => not passages.is_empty())
 }

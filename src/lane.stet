@@ -35,16 +35,14 @@ pub type Lanes {
 pub fn Lanes.new(
   ridge: Ridge,
   around: Area,
-  listed: [Size],
+  is_listed: [Bool],
   take flashes: List<Flash>,
   downward: Int,
 ) -> Lanes {
-  var is_clear = List.filled(around.last_channel + 1, true)
-  for channel in listed { is_clear[channel] = false }
-  var channels = around.channels_where(is_clear)
+  var channels = around.channels_where(is_listed.map(listed => not listed))
   if downward < 0 { channels.reverse() }
 
-  var by_channel = List.filled(is_clear.size, List<Passage>())
+  var by_channel = List.filled(is_listed.size, List<Passage>())
   for passages in take passage.by_channel(ridge, 0) {
     channel = passages[0].channel
     by_channel[channel] = passages

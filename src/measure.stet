@@ -1,7 +1,10 @@
-// Measures a burst that has been found. Each measurement is read from its cutout.
+// Finds a burst's peak and its tracks.
+//
+// Each channel's lane has pulses. Those are linked down the band into strands, which are spliced
+// where a burst was hidden. The strands that are each one burst become its tracks.
 
 import ./course { Course }
-import ./history { Cutout }
+import ./gauge { Gauge, Peak }
 import ./lane { Lane, Lanes }
 import ./mend
 import ./pulse
@@ -11,30 +14,27 @@ import ./splice
 import ./strand { Bead }
 import ./track { Point, Track }
 
-// One of a cutout's readings.
-pub data Peak {
-  row: Size,
-  channel: Size,
-  // The channel's frequency, in MHz.
-  frequency: F64,
-  // The reading, less the channel's level.
-  strength: F64,
-}
-
-// What a burst's measurements can be checked against. `frequencies` has all of the receiver's.
-pub data Gauge { cutout: read Cutout, levels: [F64], noises: [F64], frequencies: [F64] }
-
-fn Gauge.read_at(self, row: Size, channel: Size) -> Peak {
-  cut = @cutout.area
-  across = channel - cut.first_channel
-  reading = @cutout.readings[(row - cut.first_row) * cut.channel_count() + across]
-  Peak { row, channel, frequency: @frequencies[channel], strength: F64(reading) - @levels[across] }
-}
-
 pub data Measures { peak: Peak?, tracks: List<Track>, drift_rate: F64 }
 
-// A track that may go through several bursts is still trusted if its rate is this near the ridge's.
-const rate_share = 0.05
+spec fn shows_peak(gauge: Gauge, found: Peak?) -> Bool {
+  if found is some(peak) {
+    gauge.shows(peak.row, peak.channel, peak.frequency, peak.strength)
+  }
+}
+
+spec fn shows_points(gauge: Gauge, points: [Point]) -> Bool {
+  every point in points {
+    gauge.shows(point.row, point.channel, point.frequency, point.strength)
+  }
+}
+
+spec fn shows_tracks(gauge: Gauge, tracks: [Track], settings: Settings) -> Bool {
+  every each in tracks {
+    each.rate < 0.0
+      and each.points.size >= settings.min_channels
+      and shows_points(gauge, each.points)
+  }
+}
 
 // `ridge_rate` stays the drift rate unless it's a lone burst with a track. `height_at` takes a row
 // and a channel, and says how many standard deviations that reading is above the background.
@@ -45,74 +45,94 @@ pub fn of(
   height_at: fn(Size, Size) -> F64,
   settings: Settings,
 ) -> Measures {
-  var peak: Peak? = none, steps = List<List<Bead>>(), free = List<List<Bool>>()
+  claim shows_peak(gauge, result.peak) and shows_tracks(gauge, result.tracks, settings)
+  claim if ridge_rate < 0.0 { result.drift_rate < 0.0 }
+
+  var peak: Peak? = none, steps = List<List<Bead>>(), is_own = List<List<Bool>>()
   for step, channel in lanes.channels {
     lane = lanes.lane(step, height_at, settings)
     peak = strongest(peak, lane, gauge)
     mhz = gauge.frequencies[channel]
     steps.push(pulse.find(lane).map(each => Bead { step, channel, mhz, pulse: each }))
-    free.push(lane.is_own)
+    is_own.push(lane.is_own)
   }
 
-  strands = splice.join(strand.find(steps, settings), steps.size)
-  courses = strands.filter_map(each => Course.of(each, settings))
+  courses = splice.join(strand.find(steps, settings), steps.size)
+    .filter_map(each => Course.of(each, settings))
   chosen = mend.all(course.distinct(courses), steps, settings)
-  var tracks = List<Track>()
-  for each in chosen {
-    share = skew.of(each.strand.beads, lanes.around, height_at, settings)
-    points = points_of(each.strand.beads, share, lanes, gauge, edit free, settings)
-    if points.size < settings.min_channels { continue }
-    tracks.push(Track.through(points) else continue)
-  }
-
-  tracks.sort_by(each => each.points[0].seconds)
-  lit = lanes.lit.filter(passages => not passages.is_empty())
+  tracks = tracks_of(chosen, lanes, gauge, is_own, height_at, settings)
   is_lone = chosen.size == 1
     and tracks.size == 1
-    and chosen[0].is_alone(courses, lit, gauge.frequencies, settings)
+    and chosen[0].is_alone(courses, lanes.lit, gauge.frequencies, settings)
     and ((tracks[0].rate / ridge_rate).is_near(1.0, rate_share)
-      or not chosen[0].is_patchwork(
-        channel => gauge.noises[channel - gauge.cutout.area.first_channel]
-      ))
+      or not chosen[0].is_patchwork(channel => gauge.noise_in(channel)))
   Measures { peak, drift_rate: if is_lone { tracks[0].rate } else { ridge_rate }, tracks }
 }
 
-// `free` says for each step which readings may yet be a point, in the rows that the lanes have.
-fn points_of(
-  beads: [Bead],
-  skew_share: F64,
-  lanes: Lanes,
-  gauge: Gauge,
-  edit free: [List<Bool>],
-  settings: Settings,
-) -> List<Point> {
-  var points = List<Point>()
-  for bead in beads {
-    time = lanes.kept_lit(bead.step, bead.pulse.row, bead.pulse.row + skew_share * bead.pulse.width)
-    row = time.round().to_int_clamped()
-    edit is_free = free[bead.step].get(row - lanes.around.first_row) else continue
-    if not replace(edit is_free, false) { continue }
-    Peak { channel, frequency, strength, .. } = gauge.read_at(row, bead.channel)
-    points.push(Point { channel, frequency, seconds: time * settings.row_seconds, row, strength })
-  }
-
-  points
-}
+// A track that may go through several bursts is still trusted if its rate is this near the ridge's.
+const rate_share = 0.05
 
 // Returns the strongest of a lane's own readings, and of the peak so far.
 fn strongest(so_far: Peak?, lane: Lane, gauge: Gauge) -> Peak? {
+  claim if shows_peak(gauge, so_far) { shows_peak(gauge, result) }
+
   var best = so_far
   for at, is_own in lane.is_own {
     if not is_own { continue }
     reading = gauge.read_at(lane.first_row + at, lane.channel)
-    if best is some(other) and not reading.beats(other) { continue }
+    if best is some(other) and not beats(reading, other) { continue }
     best = reading
   }
 
   best
 }
 
-fn Peak.beats(self, other: Peak) -> Bool {
-  if @strength != other.strength { return @strength > other.strength }
-  if @row != other.row { @row < other.row } else { @frequency > other.frequency }
+fn beats(one: Peak, other: Peak) -> Bool {
+  if one.strength != other.strength { return one.strength > other.strength }
+  if one.row != other.row { one.row < other.row } else { one.frequency > other.frequency }
+}
+
+// `is_free` says for each step which readings may be points, in the rows that the lanes have.
+fn tracks_of(
+  courses: [Course],
+  lanes: Lanes,
+  gauge: Gauge,
+  take is_free: List<List<Bool>>,
+  height_at: fn(Size, Size) -> F64,
+  settings: Settings,
+) -> List<Track> {
+  claim shows_tracks(gauge, result, settings)
+
+  var tracks = List<Track>()
+  for each in courses {
+    share = skew.of(each.strand.beads, lanes.around, height_at, settings)
+    points = points_of(each.strand.beads, share, lanes, gauge, edit is_free, settings)
+    if points.size < settings.min_channels { continue }
+    tracks.push(Track.through(points) else continue)
+  }
+
+  tracks.sorted_by(each => each.points[0].seconds)
+}
+
+// Returns the points of some beads, and keeps any other track from having their readings.
+fn points_of(
+  beads: [Bead],
+  skew_share: F64,
+  lanes: Lanes,
+  gauge: Gauge,
+  edit is_free: [List<Bool>],
+  settings: Settings,
+) -> List<Point> {
+  claim shows_points(gauge, result)
+
+  var points = List<Point>()
+  for bead in beads {
+    time = lanes.kept_lit(bead.step, bead.pulse.row, bead.pulse.row + skew_share * bead.pulse.width)
+    row = time.round().to_int() else panic("it's in a row that was lit")
+    if not replace(edit is_free[bead.step][row - lanes.around.first_row], false) { continue }
+    Peak { channel, frequency, strength, .. } = gauge.read_at(row, bead.channel)
+    points.push(Point { channel, frequency, seconds: time * settings.row_seconds, row, strength })
+  }
+
+  points
 }

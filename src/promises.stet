@@ -102,6 +102,52 @@ spec fn Finder.has_measured(self, burst: Burst) -> Bool {
     }
 }
 
+// Says that a burst has its channels' estimates from a background that hadn't learned its first
+// row, or any after that.
+spec fn has_background(burst: Burst, background: Background) -> Bool {
+  cut = burst.cutout.area
+  background.next_row <= burst.area.first_row
+    and cut.last_channel < background.estimates.size
+    and burst.levels.size == cut.last_channel - cut.first_channel + 1
+    and burst.noises.size == burst.levels.size
+    and every at in 0..burst.levels.size {
+      identical(burst.levels[at], background.estimates[cut.first_channel + at].level)
+        and identical(burst.noises[at], background.estimates[cut.first_channel + at].noise)
+    }
+}
+
+// Says that a burst's peak and points can all be checked against its cutout, and that its tracks
+// are long enough and fall.
+spec fn Finder.can_be_checked(self, burst: Burst) -> Bool {
+  (if burst.peak is some(peak) {
+    @has_reading(burst, peak.row, peak.channel, peak.frequency, peak.strength)
+  })
+    and every each in burst.tracks {
+      each.rate < 0.0
+        and each.points.size >= @settings.min_channels
+        and every point in each.points {
+          @has_reading(burst, point.row, point.channel, point.frequency, point.strength)
+        }
+    }
+}
+
+spec fn Finder.has_reading(
+  self,
+  burst: Burst,
+  row: Int,
+  channel: Int,
+  frequency: F64,
+  strength: F64,
+) -> Bool {
+  area = burst.area
+  area.first_row <= row <= area.last_row
+    and area.first_channel <= channel <= area.last_channel
+    and not burst.masked_channels.has(channel)
+    and channel < @frequencies.size
+    and identical(frequency, @frequencies[channel])
+    and gauge.is_strength(strength, row, channel, burst.cutout, burst.levels)
+}
+
 // The most rows that wait in the crackle filter.
 spec fn Finder.most_waiting(self) -> Int { @settings.spark_rows() + 2 }
 

@@ -188,7 +188,10 @@ fn dip_beside(size: Int, heights: [F64], top: Size, direction: Int) -> F64 {
 fn crossing(heights: [F64], top: Size, direction: Int, level: F64) -> F64 {
   var at: Int = top
   while heights[at + direction] > level { at += direction }
-  F64(at) + F64(direction) * (heights[at] - level) / (heights[at] - heights[at + direction])
+
+  // A reading far below the background would leave a thin pulse no width at all.
+  F64(at)
+    + F64(direction) * (heights[at] - level) / (heights[at] - max(heights[at + direction], 0.0))
 }
 
 // Returns the center of what's over a level, from one crossing to the next. The heights are joined

@@ -3,7 +3,7 @@
 
 import ../burstfinder { Burst, Finder }
 import ../src/area { Area }
-import ../src/measure { Peak }
+import ../src/gauge { Peak }
 import ../src/settings { Settings }
 import ../src/track { Point, Track }
 import ./sky { Sky, only }

@@ -128,7 +128,7 @@ pub fn Course.is_patchwork(self, noise_in: fn(Size) -> F64) -> Bool {
 // At a seam, a pulse goes back by a row or changes by this share, besides what this much noise
 // could do.
 const seam_share = 0.1
-const seam_height = 5.0
+const seam_height = 3.0
 
 fn Course.has_seam(self, noise_in: fn(Size) -> F64) -> Bool {
   for at in 1..@strand.size() {
@@ -154,14 +154,22 @@ const smooth_share = 0.015
 // A sheer edge is only placed to the nearest row, which leaves about this much scatter.
 const rounding_rows = 0.35
 
-// Says whether its time goes as some power of the frequency, as one burst's does.
+// Says whether each short stretch of it is straight, or its time goes as some power of the
+// frequency. That's how a fast burst curves, which it does too sharply for the first test.
 fn Course.is_smooth(self) -> Bool {
+  beads = @strand.beads
   delay = @pace * (@strand.top().mhz - @strand.bottom().mhz)
-  noise = 2.0 * stats.mean(@strand.beads.map(bead => bead.pulse.width.sqrt() / bead.pulse.height))
-  List.filled_by(13, at => 1.0 - 0.24 * F64(at)).any(power => {
-    marks = @strand.beads.map(bead => Mark { mhz: bead.mhz.pow(power), time: bead.pulse.row })
-    Line.through(marks).scatter <= max(smooth_share * delay + noise, rounding_rows)
-  })
+  noise = 2.0 * stats.mean(beads.map(bead => bead.pulse.width.sqrt() / bead.pulse.height))
+  limit = max(smooth_share * delay + noise, rounding_rows)
+  size = min(max(beads.size / 6, 12), beads.size)
+  stretches = List.filled_by(beads.size - size + 1, at => line_of(beads[at..at + size]))
+  stretches.all(line => line.scatter <= limit)
+    or List.filled_by(13, at => 1.0 - 0.24 * F64(at)).any(power => {
+      Line.through(beads.map(bead => Mark {
+        mhz: bead.mhz.pow(power),
+        time: bead.pulse.row,
+      })).scatter <= limit
+    })
 }
 
 // Says whether it's the only burst in a ridge, which has some courses and lit some channels.

@@ -154,3 +154,80 @@ test "a track has a point in each channel, and a lone burst takes its rate" {
   expect [120.0, 41.0].all(mhz => track.rate_at(mhz) is some(rate) and rate.is_near(-4.0, 0.01))
   expect [201.0, 40.0, F64.nan()].all(mhz => track.rate_at(mhz) is none)
 }
+
+// Adds a bell curve to each of some channels. `row_in` takes a channel, and gives its peak's row.
+fn Sky.bell(
+  edit self,
+  channels: (Int, Int),
+  deviation: F64,
+  power: fn(Int) -> F64,
+  row_in: fn(F64) -> F64,
+) {
+  for channel in channels.0..=channels.1 {
+    for row in 300..1800 {
+      away = (F64(row) - row_in(F64(channel))) / deviation
+      if away.abs() < 7.0 {
+        @rows[row][channel] += F32(power(channel) * (-away * away / 2.0).exp())
+      }
+    }
+  }
+}
+
+test "a lone burst takes its track's rate however it curves, and though its brightness jumps" {
+  var sky = dark()
+  power = each(1.0, 2.0, 3.0)
+  sky.bell(
+    (20, 179),
+    4.0,
+    channel => if channel < 90 { 30.0 } else { 60.0 },
+    channel => { 400.0 + channel / 10.0 + 60.0 * (channel / 179.0).pow(power) },
+  )
+
+  burst = only(sky.watch())
+  expect only_track(burst).points.size == 160 and burst.drift_rate == only_track(burst).rate
+}
+
+test "one that bends sharply still has one track" {
+  var sky = dark()
+  sky.bell((20, 179), 4.0, _ => 30.0, channel => 400.0 + channel / 4.0 + max(channel - 100.0, 0.0))
+  expect only_track(only(sky.watch())).points.size >= 150
+}
+
+test "a thin, slow burst's tops aren't taken for spikes" {
+  var sky = dark()
+  sky.bell((20, 119), 1.0, _ => 10_000.0, channel => 400.0 + 5.0 * channel)
+  burst = only(sky.watch())
+  expect only_track(burst).points.size == 100 and burst.peak == peak_at(500, 20, 10_000.0)
+}
+
+test "a slow burst that has no track keeps its rate, though a fast one that crosses it has" {
+  var sky = dark()
+  sky.bell((60, 74), 32.0, _ => 30.0, channel => 10.0 * channel)
+  sky.bell((20, 179), 2.0, _ => 30.0, channel => 670.0 + channel / 10.0)
+  burst = only(sky.watch())
+  expect only_track(burst).rate.is_near(-40.0, 1.0) and burst.drift_rate > -1.0
+}
+
+test "a track has no point where a spark hides the peak, and goes on beyond that" {
+  var sky = one_slope()
+  sky.light((490, 494), (0, 200), 200.0)
+  points = only_track(only(sky.watch())).points
+  expect points.size >= 152
+    and points.all(point => point.strength == 30.0 and point.row == 400 + point.channel)
+}
+
+test "a group that's cut short has each of its bursts' tracks in one part or the other" {
+  var sky = dark()
+  for at in 0..40 {
+    sky.bell((20, 179), 4.0, _ => 30.0, channel => 400.0 + 16.0 * F64(at) + channel / 10.0)
+  }
+
+  frequencies = List.filled_by(200, at => 220.0 - F64(at))
+  var finder =
+    Finder.new(frequencies, [], Settings { ..Settings.standard(0.25, 1.0), max_burst_rows: 400 })
+  bursts = sky.push_to(edit finder)
+  tracks = bursts.flat_map(burst => burst.tracks)
+  expect bursts.size == 2 and 40 <= tracks.size <= 41
+  expect tracks.all(track => track.rate.is_near(-40.0, 2.0))
+    and tracks.sum(track => track.points.size) >= 39 * 160
+}

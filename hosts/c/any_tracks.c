@@ -58,12 +58,26 @@ static bool all_that_show_are_tracked(void) {
   return track_count() <= drawn_count;
 }
 
+// With nothing else in the sky, that's the strongest reading of the whole area.
+static bool has_the_strongest_peak(const burstfinder_Burst *burst) {
+  for (int64_t channel = burst->area.first_channel; channel <= burst->area.last_channel; channel++) {
+    if (lists(burst, channel)) continue;
+    double level = burst->levels.data[channel - burst->area.first_channel];
+    for (int64_t row = burst->area.first_row; row <= burst->area.last_row; row++) {
+      if (sky[row][channel] - level > burst->peak.value.strength) return false;
+    }
+  }
+  return true;
+}
+
 // It's the finder's own tests that judge whether a burst is reported whole.
 static bool is_tracked_alone(void) {
   bool is_followed = all_that_show_are_tracked();
   if (reported_count != 1 || showing_count(drawn) < 24) return true;
   return is_followed && reported[0].drift_rate == reported[0].tracks.data[0].rate;
 }
+
+static bool is_measured_alone(void) { return is_tracked_alone() && (reported_count != 1 || has_the_strongest_peak(reported)); }
 
 // It takes from `least_widths` to 30 times its width to fall, and at most five minutes.
 static Drawn any_straight(uint64_t *seed, double width, double least_widths) {
@@ -81,7 +95,7 @@ static bool straight_burst(uint64_t seed) {
   Drawn burst = any_straight(&seed, between(&seed, 0.15, 15), 3);
   begin_sky(STRAIGHT_BAND, chance(&seed, 0.5), rows_for(burst), &seed);
   draw_burst(burst);
-  return is_tracked_alone();
+  return is_measured_alone();
 }
 
 static bool lopsided_burst(uint64_t seed) {
@@ -90,7 +104,7 @@ static bool lopsided_burst(uint64_t seed) {
   burst.rise = (Flank)(3 * random_share(&seed)), burst.decay = (Flank)(2 * random_share(&seed));
   begin_sky(STRAIGHT_BAND, chance(&seed, 0.5), rows_for(burst), &seed);
   draw_burst(burst);
-  return is_tracked_alone();
+  return is_measured_alone();
 }
 
 static Drawn any_curved(uint64_t *seed, Band band, double start, double peak) {
@@ -104,7 +118,7 @@ static bool curved_burst(uint64_t seed) {
   Band band = any_band(&seed);
   begin_sky(band, chance(&seed, 0.5), 700, &seed);
   draw_burst(any_curved(&seed, band, 70, chance(&seed, 0.5) ? between(&seed, 10, 30) : between(&seed, 30, 1e6)));
-  return is_tracked_alone();
+  return is_measured_alone();
 }
 
 static bool clipped_burst(uint64_t seed) {
@@ -115,7 +129,7 @@ static bool clipped_burst(uint64_t seed) {
   begin_sky(burst.is_curved ? CURVED_BAND : STRAIGHT_BAND, false, burst.is_curved ? 500 : rows_for(burst), &seed);
   draw_burst(burst);
   clip_at(255);
-  return is_tracked_alone();
+  return is_measured_alone();
 }
 
 static bool straight_group(uint64_t seed) {
@@ -174,6 +188,31 @@ static bool group_across_a_slow_burst(uint64_t seed) {
   return all_that_show_are_tracked();
 }
 
+// The continuum comes on before the burst or during it, or follows in its wake.
+static bool burst_on_a_continuum(uint64_t seed) {
+  seed = stirred(seed);
+  Drawn burst = chance(&seed, 0.3) ? any_curved(&seed, STRAIGHT_BAND, 90, 1) : any_straight(&seed, between(&seed, 0.3, 8), 8);
+  burst.start += 20, burst.peak = between(&seed, 10, 300);
+  begin_sky(STRAIGHT_BAND, chance(&seed, 0.5), 3000, &seed);
+  draw_burst(burst);
+  double glow = fmax(burst.peak / between(&seed, 2, 6), 4), onset = between(&seed, 70, peak_time(burst, fmax(burst.low, 21)));
+  bool is_wake = chance(&seed, 0.3);
+  for (int channel = 0; channel < CHANNELS; channel++) {
+    int row = (int)((is_wake ? peak_time(burst, mhz_of(channel)) : onset) / ROW_SECONDS);
+    if (!is_wake || power_at(burst, mhz_of(channel), row * ROW_SECONDS) > 0) draw_block(row, row_count, channel, channel, glow);
+  }
+  return is_tracked_alone();
+}
+
+static bool narrow_group(uint64_t seed) {
+  seed = stirred(seed);
+  Drawn burst = {.start = 100, .high = 150, .low = 127, .width = between(&seed, 0.3, 2), .peak = between(&seed, 10, 100)};
+  burst.rate = -23 / (burst.width * between(&seed, 2, 20));
+  begin_sky(STRAIGHT_BAND, false, 900, &seed);
+  for (int count = (int)between(&seed, 1, 6); count > 0; count--, burst.start += 4 * burst.width) draw_burst(burst);
+  return all_that_show_are_tracked();
+}
+
 // There's a spike for each row, and a crackle crosses the burst. A continuum may be under it all.
 static bool burst_among_glitches(uint64_t seed) {
   seed = stirred(seed);
@@ -214,9 +253,11 @@ int main(int argc, char **argv) {
     {"Any clipped burst", clipped_burst, 2},
     {"Any faint or heavily clipped burst", faint_or_flat_burst, 3},
     {"Any straight group", straight_group, 2},
+    {"Any group that's 24 channels wide", narrow_group, 2},
     {"Any curved group", curved_group, 3},
     {"Any two that cross", two_that_cross, 3},
     {"Any group across a slow burst", group_across_a_slow_burst, 2},
+    {"Any burst on a continuum", burst_on_a_continuum, 3},
     {"Any burst among glitches", burst_among_glitches, 5},
   };
 

@@ -82,7 +82,7 @@ void clip_at(double ceiling) {
   }
 }
 
-static bool lists(const burstfinder_Burst *burst, int64_t channel) {
+bool lists(const burstfinder_Burst *burst, int64_t channel) {
   for (size_t at = 0; at < burst->masked_channels.size; at++) {
     if (burst->masked_channels.data[at] == channel) return true;
   }

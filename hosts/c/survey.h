@@ -43,6 +43,8 @@ void clip_at(double ceiling);
 // Watches the sky. It ends the program if a measurement breaks a rule that must always hold.
 void survey(void);
 
+bool lists(const burstfinder_Burst *burst, int64_t channel);
+
 // Says whether a drawn burst has to have a point in a channel that it lights, if that's unlisted.
 typedef bool Judge(const Drawn *burst, double mhz);
 

@@ -110,6 +110,7 @@ pub fn distinct(courses: [Course]) -> List<Course> {
 
   var kept = List<Course>()
   for each in long {
+    // Where a group's bursts run together, their heap falls along with them.
     is_heap = long.count(other => 1.5 * other.width < each.width and each.runs_with(other)) > 1
     if not is_heap and not kept.any(other => each.runs_with(other)) { kept.push(each) }
   }
@@ -163,13 +164,11 @@ fn Course.is_smooth(self) -> Bool {
   limit = max(smooth_share * delay + noise, rounding_rows)
   size = min(max(beads.size / 6, 12), beads.size)
   stretches = List.filled_by(beads.size - size + 1, at => line_of(beads[at..at + size]))
-  stretches.all(line => line.scatter <= limit)
-    or List.filled_by(13, at => 1.0 - 0.24 * F64(at)).any(power => {
-      Line.through(beads.map(bead => Mark {
-        mhz: bead.mhz.pow(power),
-        time: bead.pulse.row,
-      })).scatter <= limit
-    })
+  powers = List.filled_by(13, at => 1.0 - 0.24 * F64(at))  // From 1 to about -2, without 0.
+  stretches.all(line => line.scatter <= limit) or powers.any(power => {
+    marks = beads.map(bead => Mark { mhz: bead.mhz.pow(power), time: bead.pulse.row })
+    Line.through(marks).scatter <= limit
+  })
 }
 
 // Says whether it's the only burst in a ridge, which has some courses and lit some channels.

@@ -84,3 +84,14 @@ test "bursts that have run together keep their rate, though one track goes throu
 
   expect only(sky.bursts()).drift_rate.is_near(-4.0, 0.6)
 }
+
+// These fall at -4 MHz/s, so the drawn test above fails on them. They have since before there were
+// tracks, and a group's rate is to stay as it was. See the open questions in NOTES.md.
+test "three short bursts whose front jumps evenly keep their ridge's rate, which is too fast" {
+  var sky = Sky.quiet(210)
+  for (first, row) in [(16, 100), (10, 103), (0, 106)] {
+    sky.add(Member { first: First(first), last: 30, lag: 0, extra_rows: 0 }, row, 0.5)
+  }
+
+  expect only(sky.bursts()).drift_rate.is_near(-5.6, 0.01)
+}

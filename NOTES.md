@@ -1,7 +1,13 @@
 # Notes
 
 ## Open questions
-None.
+1. When is a burst lone? Bursts that have run together can make one track, whose rate is spoiled
+   where each begins or ends. For now a burst keeps its ridge's rate if its one track leaves much of
+   its light unexplained, or jumps as such a track does and is over 5% from that rate.
+2. Should a burst have points where another of like width has run into it, if the light dips below
+   half on both sides of the pair? For now its peak counts as hidden there, since the pair has one.
+3. May a group's drift rate change where it's far out? Three short bursts that fall at -4 MHz/s can
+   get -5.6 from their ridge. For now that stays, since only a lone burst's rate was to change.
 
 ## Rules that must always hold
 1. A steady transmitter on one channel is never reported as a burst.
@@ -138,6 +144,12 @@ None.
   each. Anything else that begins within six channels of the far side is joined to the burst, unless
   it's far briefer, is too brief for how late it is, or went in on its own. So a transmitter there
   can widen the burst's area.
+- A burst's own light is the bright readings that were linked into it, without any continuum's that
+  it doesn't stand clear of.
+- A crackle or a spark hides the readings that it adds to, and no others in its rows.
+- A lone spike juts out from the rows beside it by `threshold` and a quarter of their light, and
+  isn't in line with like readings in three nearby channels.
+- A flat top peaks at its middle, unless its flanks are lopsided.
 - The drift rates below are for a burst that isn't lone, or has no track.
 - A straight burst's drift rate is the slope of the middle of its light, however ragged its edges
   are. Bursts that overlap so closely that they look like one straight burst are measured as one.

@@ -5,7 +5,8 @@ recorder keeps the receiver, and pushes a row of readings at a time. The library
 channel's background, masks transmitters, drops broadband crackles, sees through continua, and links
 what's left into ridges. A long group of bursts is told from a continuum by following each one down
 the band. It returns each ridge that falls in frequency, with its duration, its drift rate and a
-cutout that begins a little before it.
+cutout that begins a little before it. It also measures the background, the peak, and a track for
+each burst in the ridge that it can follow.
 
 ## Try it
 
@@ -16,8 +17,10 @@ cutout that begins a little before it.
 The sample recorder watches ten minutes of a simulated sky, with FM radio, two other transmitters,
 three crackles and two bursts. It saves each cutout in the folder as a PGM picture, and prints:
 
-    Burst at 119 s: 7 s long, 200 to 40 MHz, -42 MHz/s, 23 channels masked
+    Burst at 119 s: 7 s long, 200 to 40 MHz, -40 MHz/s, 23 channels masked
+      Peak of 10.6 at 120.00 s and 199 MHz, 1 track
     Burst at 231 s: 268 s long, 160 to 60 MHz, -0.4 MHz/s, 22 channels masked
+      Peak of 6.3 at 287.25 s and 141 MHz, 1 track
 
 ## Call it
 
@@ -29,7 +32,13 @@ This reads rows of 200 floats from its standard input. Build it like the recorde
 
 static void report(burstfinder_BurstList bursts) {
   for (size_t i = 0; i < bursts.size; i++) {
-    printf("%g s, %.2g MHz/s\n", bursts.data[i].duration_seconds, bursts.data[i].drift_rate);
+    const burstfinder_Burst *burst = &bursts.data[i];
+    printf("%g s, %.2g MHz/s\n", burst->duration_seconds, burst->drift_rate);
+    if (burst->peak.is_some) printf("  Peak of %g\n", burst->peak.value.strength);
+    for (size_t at = 0; at < burst->tracks.size; at++) {
+      burstfinder_F64OrNone rate = burstfinder_Track_rate_at(&burst->tracks.data[at], 80);
+      if (rate.is_some) printf("  %.2g MHz/s at 80 MHz\n", rate.value);
+    }
   }
   burstfinder_drop_BurstList(&bursts);
 }
@@ -62,7 +71,7 @@ int main(void) {
 }
 ```
 
-dist/c/burstfinder.h describes each setting and each field of a burst.
+dist/c/burstfinder.h describes each setting, and each field of a burst, a peak and a track.
 
 - **Nothing is found in the first minute,** while the background is learned. After that a burst
   usually comes back five rows after it ends, or a second later if there's a flash. It can take
@@ -71,12 +80,16 @@ dist/c/burstfinder.h describes each setting and each field of a burst.
 - **If your readings are whole numbers, give 1 as the least noise.**
 - **Name any band of interference that's over six channels wide** in `always_masked`. The finder
   compares a channel with its neighbors, so it can miss a wide band.
-- **A cutout is yours,** and outlives the finder. Use a finder from one thread at a time.
+- **A burst is yours,** with its cutout and its tracks, and outlives the finder. Use a finder from
+  one thread at a time.
 - **A push takes about 50 ns a reading on average.** Some do a lot more than others, up to 0.3 s at
   4,096 channels, so buffer the receiver's rows. A continuum or a jump in gain took 0.8 s there, and
-  3.5 s in a storm of flashes. A group of twenty minutes took 5 s there, and one of five minutes
+  3.5 s in a storm of flashes. A group of twenty minutes took 6 s there, and one of four minutes
   took 0.07 s at 200 channels. A quiet day at 200 channels and four rows a second
   takes 4 s and about 2 MB. Rows are kept while a ridge is open, for up to twenty minutes.
+- **Measuring adds to the push that reports a burst,** and to no other. That push takes up to three
+  times as long for it. For a group of 280 bursts at 4,096 channels it went from 2 s to 6 s, and
+  from 190 MB to 370 MB.
 - **Dense spikes make one ridge of the whole sky,** and the push that ends it is slow. At 4,096
   channels, with every sixth one named and spikes in 7% of the readings, it took 2 to 4 s. Over
   spikes in 4% to 40% and up to half of the channels named, the worst sky took 11 to 19 s, from run
@@ -100,6 +113,13 @@ These hold for every push and flush that returns. None says that a burst is ever
   the cutout's rows, and no channel outside the cutout. It lists any other just when interference was
   found to hide the burst there, or a transmitter was found there. Finding those is only tested, so a
   cutout can hold interference that isn't listed.
+- A burst's levels and noises are the finder's own for its cutout's channels, from just before the
+  push or flush that reports it. No row from the burst's first on had been learned by then.
+- A peak or a point is one of the cutout's readings, with its channel's frequency, and its strength
+  is exactly that reading less the level given. It's inside the burst's area and in no listed
+  channel, which is checked on every call. That it's the right reading is only tested.
+- A track has at least `min_channels` points. Its rate is negative, and so is any rate at a
+  frequency. That those are the least-squares lines' is only tested.
 - No reading in a reported burst's rectangle is ever added to what the background is learned from,
   either before it's reported or after.
 - A row is refused just when it has the wrong size, a NaN or an infinity, and then nothing changes.
@@ -112,8 +132,10 @@ These hold for every push and flush that returns. None says that a burst is ever
 Finding the bursts is only tested, and on simulated skies, never on a real receiver's data. That
 covers the estimates of the background, which channels get masked, the crackle filter, telling a
 burst or a group from a continuum or a transmitter, linking ridges across rows and masks, finding
-peaks and the drift rate. Linking and learning are compared with plain models. Indexes and sums that
-aren't proved safe are checked at run time, where a slip would end the process.
+peaks and the drift rate. It also covers which reading is a burst's peak, following its tracks,
+their order and times, and that they share no reading. Linking and learning are compared with plain
+models. Indexes and sums that aren't proved safe are checked at run time, where a slip would end the
+process.
 
 | Script in test/ | What it tries, from C |
 |-|-|
@@ -123,6 +145,8 @@ aren't proved safe are checked at run time, where a slip would end the process.
 | curves.sh | Fast bursts that curve, on three receivers and up to 10,000 times the noise |
 | overlaps.sh | Bursts with glows, sparks and transmitters. slow/all_overlaps.sh tries 100 seeds of each |
 | flares.sh | Long groups of bursts, and trains of pulses. slow/all_flares.sh tries 100 seeds of each |
+| tracks.sh | Peaks, tracks and rates in fifteen skies whose true peaks are known |
+| any_tracks.sh | Tracks of drawn bursts of twelve kinds. slow/all_tracks.sh tries more seeds of both |
 | memory.sh | That the heap stays level over 300,000 rows of each of six busy skies |
 | load.sh | The slowest push among dense spikes and masks. slow/worst_load.sh tries a worse sky |
 
@@ -146,12 +170,13 @@ The tests and some random trials showed these limits:
 - A group that's more blurred is only found as one burst would be. If it's level for 90 s, it's a
   continuum, and is lost in whole or in part. So is a blurred stretch of over 80 s in a distinct
   group, and a group that's so bright that the receiver clips its dips.
-- A lone straight burst's rate was within 15% in at least 97 of 100 that were found, from 6 times the
+- A lone straight burst's rate was within 15% in at least 99 of 100 that were found, from 6 times the
   noise up, with no lean either way. A faint one may not be found if it takes less time to fall than
   its own deviation in time, or only a few rows.
 - Other rates are rougher. A chain of fifty bursts or more was over 15% out in about one trial in
-  twenty. Broad, faint bursts tend to come out too slow if they curve or are in a group. A lopsided
-  burst's rate is only sure to be negative, and so is that of a burst that a long flash overlaps.
+  twenty. Broad, faint bursts tend to come out too slow if they curve or are in a group. Without a
+  track, a lopsided burst's rate is only sure to be negative, and so is that of a burst that a long
+  flash overlaps.
 - A burst that lasts longer at low frequencies, and dies away slowly, was found from 10 times the
   noise up to a billion. If it's broad for how fast it falls, it can come and go below about 30.
   Up to 3% of tight groups of such bursts were lost.
@@ -160,9 +185,9 @@ The tests and some random trials showed these limits:
   10 times the noise it was lost in 1% to 6% of runs if it crossed a mask, and in a quarter if it
   fell in 60% of the usual time, or in four fifths if it also began at 150 MHz, just above a mask.
   It was lost more often too if it lit only about 20 channels.
-- A curved burst's one rate is about -30 MHz/s where its edges decide, and -160 where its peaks do,
-  for the same burst from 400 to 45 MHz. Its peaks decided in a fifth of runs at 100 times the
-  noise, and in three quarters at 300.
+- A lone curved burst from 400 to 45 MHz gets about -128 MHz/s from its track, at 20 times the noise
+  or at 10,000. A group of them still has its ridge's rate, which may be anything from -15 to -215,
+  so go by its tracks.
 - A clipped burst is placed by its flanks, so enough of them has to be left. With the top clipped at
   155 times the noise, it was found up to a million times the noise. Clipped at 50 it was found up
   to 10,000, at 30 up to 1,000, and at 15 up to 100. Near those limits, a shape that peaks at once
@@ -209,3 +234,28 @@ The tests and some random trials showed these limits:
   300 in 25 minutes.
 - A burst that lights half of the band at once, for no more than two rows a channel, is taken for a
   crackle. One that's so thin and slow that it goes dark between channels needs a larger `gap_rows`.
+
+The measurements have these limits too. Each rate of failure is from 500 drawn skies.
+- A burst that shows in 24 channels had its one track in every run if it was straight, alone or in a
+  group, or was clipped to no less than a thirteenth of its height. It was wrong in about 1% of runs
+  on a continuum, or where two of like width crossed. That usually loses the part beyond the
+  crossing.
+- Where two bursts of like width have run together, neither has points, unless one is far fainter.
+- A fainter burst usually has a track down to 5 times the noise, though with fewer points. One whose
+  light falls by under 30% on either side has no point there. Bursts that are so blurred throughout
+  may have one track between them, or none.
+- A burst that's followed through under 18 channels only has a track if no other is followed in the
+  same ridge. One whose peaks don't clearly fall, by at least half a row, has none.
+- The top of a curved burst loses its points where it's about a row wide, since it may pass for a
+  crackle or fall between rows. That was 1% to 2% of curved skies, nearly all from 870 MHz down.
+- A burst that's clipped further still has a track, placed by its flanks. If it's lopsided, and 250
+  times as high as the clip or more, its points may be a quarter of its width out.
+- A burst that comes on in a single row had too few points, or late ones, in about one run in twelve.
+  Those were faint, or only a few rows wide.
+- A spike that adds under about a quarter of the light that's under it, and `threshold` more, counts
+  as the burst's. So may one that lies in line with three others. With a spike in one reading of
+  200, one was the peak in 2% of runs. A flash that's too narrow or too long to be a crackle, or a
+  transmitter that isn't listed, can be the peak if it touches the burst.
+- A lone burst may keep its ridge's rate, though it has a track, if its light looks like several
+  bursts'. That was 4% of widening bursts, all of which came on in a single row, and about 1% of
+  those on a continuum among spikes.

@@ -7,18 +7,11 @@
 #include "receiver.h"
 #include "survey.h"
 
-static double between(uint64_t *seed, double low, double high) { return low * pow(high / low, random_share(seed)); }
-
-static bool chance(uint64_t *seed, double share) { return random_share(seed) < share; }
-
-// A small seed's first number is much like the next seed's.
-static uint64_t stirred(uint64_t seed) { return random_share(&seed), random_share(&seed), seed; }
-
 // Says whether the light dips below half of what a burst adds, before another's peak is reached.
 static bool dips(const Drawn *burst, double mhz, int direction) {
   double top = peak_time(*burst, mhz);
-  for (int row = (int)lround(top / ROW_SECONDS) + direction; row >= 0 && row < row_count; row += direction) {
-    double light = 0, seconds = row * ROW_SECONDS;
+  for (int row = (int)lround(top / row_seconds) + direction; row >= 0 && row < row_count; row += direction) {
+    double light = 0, seconds = row * row_seconds;
     for (const Drawn *each = drawn; each < drawn + drawn_count; each++) {
       double power = power_at(*each, mhz, seconds);
       if (each != burst && power > each->peak * 0.9) return false;
@@ -31,7 +24,7 @@ static bool dips(const Drawn *burst, double mhz, int direction) {
 
 // Only what's reported can be measured.
 static bool is_reported(const Drawn *burst, double mhz) {
-  int64_t row = lround(peak_time(*burst, mhz) / ROW_SECONDS);
+  int64_t row = lround(peak_time(*burst, mhz) / row_seconds);
   for (const burstfinder_Burst *each = reported; each < reported + reported_count; each++) {
     bool has_row = row >= each->area.first_row && row <= each->area.last_row;
     if (has_row && mhz >= each->low_frequency && mhz <= each->high_frequency) return true;
@@ -88,7 +81,7 @@ static Drawn any_straight(uint64_t *seed, double width, double least_widths) {
   return burst;
 }
 
-static int rows_for(Drawn burst) { return (int)((peak_time(burst, burst.low) + 30 * burst.width + 5) / ROW_SECONDS); }
+static int rows_for(Drawn burst) { return (int)((peak_time(burst, burst.low) + 30 * burst.width + 5) / row_seconds); }
 
 static bool straight_burst(uint64_t seed) {
   seed = stirred(seed);
@@ -110,8 +103,6 @@ static bool lopsided_burst(uint64_t seed) {
 static Drawn any_curved(uint64_t *seed, Band band, double start, double peak) {
   return (Drawn){.is_curved = true, .start = start + random_share(seed), .high = between(seed, 150, band.high), .peak = peak};
 }
-
-static Band any_band(uint64_t *seed) { return (Band[]){STRAIGHT_BAND, CURVED_BAND, {870, 45}}[(int)(3 * random_share(seed))]; }
 
 static bool curved_burst(uint64_t seed) {
   seed = stirred(seed);
@@ -137,7 +128,7 @@ static bool straight_group(uint64_t seed) {
   Drawn burst = any_straight(&seed, between(&seed, 0.3, 2), 3);
   double spacing = burst.width * between(&seed, 3.5, 5), least = burst.peak, ratio = between(&seed, 1, 4), highest = burst.high;
   int count = (int)between(&seed, 2, 20);
-  begin_sky(STRAIGHT_BAND, chance(&seed, 0.5), rows_for(burst) + (int)(1.2 * count * spacing / ROW_SECONDS), &seed);
+  begin_sky(STRAIGHT_BAND, chance(&seed, 0.5), rows_for(burst) + (int)(1.2 * count * spacing / row_seconds), &seed);
   for (int i = 0; i < count; i++) {
     Drawn member = burst;
     member.high = floor(highest - 20 * random_share(&seed));
@@ -154,7 +145,7 @@ static bool curved_group(uint64_t seed) {
   Band band = any_band(&seed);
   double spacing = between(&seed, 3, 9), least = between(&seed, 10, 1000);
   int count = (int)between(&seed, 2, 20);
-  begin_sky(band, chance(&seed, 0.5), 600 + (int)(count * spacing / ROW_SECONDS), &seed);
+  begin_sky(band, chance(&seed, 0.5), 600 + (int)(count * spacing / row_seconds), &seed);
   for (int i = 0; i < count; i++) draw_burst(any_curved(&seed, band, 70 + i * spacing, least * between(&seed, 1, 4)));
   return all_that_show_are_tracked();
 }
@@ -198,8 +189,8 @@ static bool burst_on_a_continuum(uint64_t seed) {
   double glow = fmax(burst.peak / between(&seed, 2, 6), 4), onset = between(&seed, 70, peak_time(burst, fmax(burst.low, 21)));
   bool is_wake = chance(&seed, 0.3);
   for (int channel = 0; channel < CHANNELS; channel++) {
-    int row = (int)((is_wake ? peak_time(burst, mhz_of(channel)) : onset) / ROW_SECONDS);
-    if (!is_wake || power_at(burst, mhz_of(channel), row * ROW_SECONDS) > 0) draw_block(row, row_count, channel, channel, glow);
+    int row = (int)((is_wake ? peak_time(burst, mhz_of(channel)) : onset) / row_seconds);
+    if (!is_wake || power_at(burst, mhz_of(channel), row * row_seconds) > 0) draw_block(row, row_count, channel, channel, glow);
   }
   return is_tracked_alone();
 }
@@ -222,7 +213,7 @@ static bool burst_among_glitches(uint64_t seed) {
   begin_sky(STRAIGHT_BAND, chance(&seed, 0.5), rows_for(burst) + 800, &seed);
   draw_burst(burst);
   draw_block(260, row_count, 0, CHANNELS - 1, glow);
-  int row = (int)(peak_time(burst, between(&seed, burst.low, burst.high)) / ROW_SECONDS);
+  int row = (int)(peak_time(burst, between(&seed, burst.low, burst.high)) / row_seconds);
   draw_block(row, row + (int)(2 * random_share(&seed)), 0, CHANNELS - 1, between(&seed, 20, 500));
   for (int i = 0; i < row_count; i++) {
     sky[(int)(row_count * random_share(&seed))][(int)(CHANNELS * random_share(&seed))] += (float)(burst.peak * between(&seed, 1, 10));

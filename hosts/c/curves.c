@@ -17,14 +17,14 @@ typedef struct {
 // Its high channels all peak within a row or two, so it matters where in a row it starts.
 static Found watch_curve(Curve curve, uint64_t seed) {
   draw_noise(480, &seed);
-  double start = 70 + ROW_SECONDS * random_share(&seed);
+  double start = 70 + row_seconds * random_share(&seed);
   for (int channel = 0; channel < CHANNELS; channel++) {
     double mhz = frequency_in(curve.band, channel);
     if (mhz > curve.high) continue;
     double middle = start + curve.slowness * (pow(mhz, -0.84) - pow(curve.high, -0.84)) / 0.0084;
     double decay = fmax(pow(10, 7.71) / pow(mhz * 1e6, 0.95), 0.25);
     for (int row = 240; row < row_count; row++) {
-      double decays = (row * ROW_SECONDS - middle) / decay;
+      double decays = (row * row_seconds - middle) / decay;
       sky[row][channel] += (float)(curve.peak * exp(decays < 0 ? -2 * decays * decays : -decays));
       if (curve.is_clipped) sky[row][channel] = fminf(sky[row][channel], 255);
     }

@@ -57,9 +57,9 @@ static void draw_burst(Burst burst) {
     if (!lights(burst, channel)) continue;
     double middle = peak_time(burst, channel);
     double width = burst.is_curved ? 102.3 / pow(frequency_in(band(), channel), 0.95) : burst.width;
-    int end = (int)fmin((middle + 15 * width) / ROW_SECONDS, row_count);
-    for (int row = (int)fmax((middle - 6 * width) / ROW_SECONDS, 0); row < end; row++) {
-      double widths = (row * ROW_SECONDS - middle) / width;
+    int end = (int)fmin((middle + 15 * width) / row_seconds, row_count);
+    for (int row = (int)fmax((middle - 6 * width) / row_seconds, 0); row < end; row++) {
+      double widths = (row * row_seconds - middle) / width;
       double exponent = !burst.is_curved ? widths * widths / 2 : widths < 0 ? 2 * widths * widths : widths;
       sky[row][channel] += (float)(burst.peak * exp(-exponent));
     }
@@ -68,7 +68,7 @@ static void draw_burst(Burst burst) {
 
 static void draw_block(Block block) {
   for (int row = 0; row < row_count; row++) {
-    double since = row * ROW_SECONDS - block.start;
+    double since = row * row_seconds - block.start;
     if (since < 0 || since >= block.seconds) continue;
     for (int channel = block.first_channel; channel <= block.last_channel; channel++) sky[row][channel] += (float)block.power;
   }
@@ -100,13 +100,13 @@ static bool is_inside(const Found *found, int row, int channel) {
 
 // A burst's first and last four channels aren't judged, nor is a peak that's near the cut.
 static bool holds_every_peak(const Found *found) {
-  double cut = found->bursts[0].first_row * ROW_SECONDS + LONGEST_SECONDS;
+  double cut = found->bursts[0].first_row * row_seconds + LONGEST_SECONDS;
   for (int i = 0; i < given.count; i++) {
     for (int channel = 0; channel < CHANNELS; channel++) {
       if (!lights(group[i], channel - 4) || !lights(group[i], channel + 4)) continue;
       double seconds = peak_time(group[i], channel);
       if (is_named(channel) || is_transmitting(channel) || fabs(seconds - cut) <= 10) continue;
-      if (!is_inside(found, (int)lround(seconds / ROW_SECONDS), channel)) return false;
+      if (!is_inside(found, (int)lround(seconds / row_seconds), channel)) return false;
     }
   }
   return true;
@@ -114,7 +114,7 @@ static bool holds_every_peak(const Found *found) {
 
 static bool is_the_lone_burst(const Found *found, size_t at) {
   Burst lone = given.lone;
-  return lone.peak > 0 && fabs(found->bursts[at].first_row * ROW_SECONDS - lone.start) < 5 &&
+  return lone.peak > 0 && fabs(found->bursts[at].first_row * row_seconds - lone.start) < 5 &&
          found->bursts[at].seconds < 30 && fabs(found->bursts[at].high - lone.high) <= 4 &&
          fabs(found->bursts[at].low - lone.low) <= 4 && fabs(found->bursts[at].drift_rate * lone.pace + 1) <= 0.15;
 }
@@ -133,8 +133,8 @@ static bool holds_nothing_else(const Found *found) {
   int lone_count = 0;
   for (size_t at = 0; at < found->count; at++) {
     if (is_the_lone_burst(found, at)) lone_count++;
-    else if (found->bursts[at].first_row * ROW_SECONDS < earliest - 30) return false;
-    else if (found->bursts[at].last_row * ROW_SECONDS > latest + 30) return false;
+    else if (found->bursts[at].first_row * row_seconds < earliest - 30) return false;
+    else if (found->bursts[at].last_row * row_seconds > latest + 30) return false;
   }
   return lone_count == (given.lone.peak > 0);
 }

@@ -40,7 +40,7 @@ static void draw_glow(void) {
   for (int mhz = given.glow.high; mhz > 0 && mhz >= given.sweep.low; mhz--) {
     double start = given.glow.start ? given.glow.start : START + (mhz - given.sweep.high) / given.sweep.drift_rate;
     for (int row = 0; row < row_count; row++) {
-      double since = row * ROW_SECONDS - start;
+      double since = row * row_seconds - start;
       if (since < 0 || since >= given.glow.seconds) continue;
       sky[row][220 - mhz] += (float)(given.glow.power * (given.glow.halving ? exp2(-since / given.glow.halving) : 1));
     }
@@ -55,9 +55,9 @@ static void draw_given(uint64_t seed) {
   }
 
   draw_glow();
-  int row = (int)(START / ROW_SECONDS + given.spark.latest * random_share(&seed));
+  int row = (int)(START / row_seconds + given.spark.latest * random_share(&seed));
   draw_block(row, row + given.spark.rows, 0, CHANNELS, 50);
-  row = (int)(given.transmitter.start / ROW_SECONDS);
+  row = (int)(given.transmitter.start / row_seconds);
   draw_block(row, row_count, FIRST_SPOILED, FIRST_SPOILED + (int)given.transmitter.width, 50);
 }
 

@@ -26,7 +26,7 @@ static Found watch_shape(Shape shape, uint64_t *seed) {
   for (int mhz = shape.high; mhz >= shape.low; mhz--) {
     double x = (double)(shape.high - mhz) / (shape.high - shape.low);
     for (int row = 0; row < row_count; row++) {
-      double widths = (row * ROW_SECONDS - 130 - shape.delay * x) / (shape.width + shape.widening * x);
+      double widths = (row * row_seconds - 130 - shape.delay * x) / (shape.width + shape.widening * x);
       float *reading = &sky[row][220 - mhz];
       *reading += (float)(shape.peak * share_of_peak(widths < 0 ? shape.rise : shape.decay, fabs(widths)));
       if (shape.is_clipped) *reading = fminf(*reading, 255);

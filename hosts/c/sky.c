@@ -7,6 +7,7 @@
 
 float sky[MAX_ROWS][CHANNELS];
 int row_count;
+double row_seconds = 0.25;
 
 void draw_noise(int rows, uint64_t *seed) {
   for (row_count = 0; row_count < rows; row_count++) {
@@ -16,7 +17,7 @@ void draw_noise(int rows, uint64_t *seed) {
 
 void draw_bell(int mhz, double middle, double deviation, double peak) {
   for (int row = 0; row < row_count; row++) {
-    double from_peak = (row * ROW_SECONDS - middle) / deviation;
+    double from_peak = (row * row_seconds - middle) / deviation;
     if (fabs(from_peak) < 5) sky[row][220 - mhz] += (float)(peak * exp(-from_peak * from_peak / 2));
   }
 }
@@ -69,7 +70,7 @@ void watch_each(Band band, bool masks_fm_band, void (*take)(void *owner, burstfi
     if (masks_fm_band && mhz >= 88 && mhz <= 108) masked[masked_count++] = channel;
   }
 
-  burstfinder_Settings settings = burstfinder_Settings_standard(ROW_SECONDS, 0.01);
+  burstfinder_Settings settings = burstfinder_Settings_standard(row_seconds, 0.01);
   burstfinder_Finder finder = burstfinder_Finder_new(
     (burstfinder_F64Slice){frequencies, CHANNELS}, (burstfinder_IntSlice){masked, masked_count}, &settings).ok;
   for (int row = 0; row < row_count; row++) {

@@ -9,10 +9,10 @@
 #include "burstfinder.h"
 
 enum { CHANNELS = 200, MAX_ROWS = 8000, MAX_BURSTS = 500 };
-static const double ROW_SECONDS = 0.25;
 
 extern float sky[MAX_ROWS][CHANNELS];
 extern int row_count;
+extern double row_seconds;  // It's 0.25 unless a trial changes it.
 
 // Begins a new sky. The noise has a standard deviation of 1.
 void draw_noise(int rows, uint64_t *seed);

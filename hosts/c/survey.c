@@ -5,6 +5,8 @@
 #include <stdlib.h>
 #include <string.h>
 
+#include "receiver.h"
+
 #define EXPECT(condition) \
   ((condition) ? (void)0 : (printf("FAILED at line %d: %s\n", __LINE__, #condition), exit(1)))
 
@@ -14,6 +16,14 @@ size_t drawn_count, reported_count;
 
 static Band band;
 static bool has_fm_band;
+
+double between(uint64_t *seed, double low, double high) { return low * pow(high / low, random_share(seed)); }
+
+bool chance(uint64_t *seed, double share) { return random_share(seed) < share; }
+
+uint64_t stirred(uint64_t seed) { return random_share(&seed), random_share(&seed), seed; }
+
+Band any_band(uint64_t *seed) { return (Band[]){STRAIGHT_BAND, CURVED_BAND, {870, 45}}[(int)(3 * random_share(seed))]; }
 
 double mhz_of(int channel) { return frequency_in(band, channel); }
 
@@ -62,9 +72,9 @@ void draw_burst(Drawn burst) {
     if (!lights(burst, mhz_of(channel))) continue;
     Drawn shape = shape_at(burst, mhz_of(channel));
     double middle = peak_time(burst, mhz_of(channel)), reach = 40 * shape.width;
-    int end = (int)fmin((middle + reach) / ROW_SECONDS, row_count);
-    for (int row = (int)fmax((middle - reach) / ROW_SECONDS, 0); row < end; row++) {
-      sky[row][channel] += (float)power_since(shape, row * ROW_SECONDS - middle);
+    int end = (int)fmin((middle + reach) / row_seconds, row_count);
+    for (int row = (int)fmax((middle - reach) / row_seconds, 0); row < end; row++) {
+      sky[row][channel] += (float)power_since(shape, row * row_seconds - middle);
     }
   }
 }
@@ -118,7 +128,7 @@ static void check_track(const burstfinder_Burst *burst, const burstfinder_Track 
   for (size_t at = 0; at < track->points.size; at++) {
     burstfinder_Point point = track->points.data[at];
     check_reading(burst, (burstfinder_Peak){point.row, point.channel, point.frequency, point.strength});
-    EXPECT(fabs(point.seconds / ROW_SECONDS - (double)point.row) <= 0.5);
+    EXPECT(fabs(point.seconds / row_seconds - (double)point.row) <= 0.5);
     EXPECT(at == 0 || point.frequency < track->points.data[at - 1].frequency);
     EXPECT(burst->peak.is_some && point.strength <= burst->peak.value.strength);
     EXPECT(!is_a_point[point.row][point.channel]);
@@ -164,7 +174,7 @@ static bool follows(const burstfinder_Burst *owner, const burstfinder_Track *tra
     burstfinder_Point point = track->points.data[at];
     has_point[point.channel] = true;
     near += fabs(point.seconds - peak_time(*burst, point.frequency)) <=
-            fmax(half_height_width(*burst, point.frequency) / 4, ROW_SECONDS);
+            fmax(half_height_width(*burst, point.frequency) / 4, row_seconds);
   }
   if (near * 10 < track->points.size * 9) return false;
 

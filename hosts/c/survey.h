@@ -23,6 +23,16 @@ extern size_t drawn_count;
 extern burstfinder_Burst reported[MAX_BURSTS];
 extern size_t reported_count;
 
+// Each doubling from `low` to `high` is as likely as any other.
+double between(uint64_t *seed, double low, double high);
+
+bool chance(uint64_t *seed, double share);
+
+// A small seed's first number is much like the next seed's.
+uint64_t stirred(uint64_t seed);
+
+Band any_band(uint64_t *seed);
+
 // Begins a sky of noise. If the FM band is named, it's drawn too.
 void begin_sky(Band band, bool names_fm_band, int rows, uint64_t *seed);
 

@@ -63,7 +63,7 @@ static bool fast_has_spikes(uint64_t seed) {
   begin_sky(STRAIGHT_BAND, false, ROWS, &seed);
   draw_burst(fast(130, 1));
   for (int channel = 30; channel <= 170; channel += 20) {
-    sky[lround(peak_time(drawn[0], mhz_of(channel)) / ROW_SECONDS)][channel] += 200;
+    sky[lround(peak_time(drawn[0], mhz_of(channel)) / row_seconds)][channel] += 200;
   }
   survey();
   return is_tracked(every_channel, 0.15) && strongest() <= 36;

@@ -18,7 +18,7 @@ static bool sample_sky_has_two_bursts(uint64_t seed) {
     {CRACKLE, 122, 0.25, 220, 20, 20, 0}, {CRACKLE, 400, 0.5, 220, 20, 5, 0},
     {SWEEP, 120, 1, 200, 40, 10, -40}, {SWEEP, 240, 8, 160, 60, 3, -0.4},
   };
-  Receiver receiver = {CHANNELS, ROW_SECONDS, sources, sizeof sources / sizeof *sources, .seed = seed};
+  Receiver receiver = {CHANNELS, row_seconds, sources, sizeof sources / sizeof *sources, .seed = seed};
   for (row_count = 0; row_count < TEN_MINUTES; row_count++) receiver_read(&receiver, sky[row_count]);
   Found found = watch(true);
   return found.count == 2 && runs_from_160_to_60(&found, 1);

@@ -1,7 +1,7 @@
 // Picks out the strands that are each one burst. Others are flashes, noise, or bursts that have run
 // together.
 
-import ./line { Line, Mark }
+import ./line { Curve, Line }
 import ./passage { Passage }
 import ./pulse { Pulse }
 import ./settings { Settings }
@@ -164,11 +164,8 @@ fn Course.is_smooth(self) -> Bool {
   limit = max(smooth_share * delay + noise, rounding_rows)
   size = min(max(beads.size / 6, 12), beads.size)
   stretches = List.filled_by(beads.size - size + 1, at => line_of(beads[at..at + size]))
-  powers = List.filled_by(13, at => 1.0 - 0.24 * F64(at))  // From 1 to about -2, without 0.
-  stretches.all(line => line.scatter <= limit) or powers.any(power => {
-    marks = beads.map(bead => Mark { mhz: bead.mhz.pow(power), time: bead.pulse.row })
-    Line.through(marks).scatter <= limit
-  })
+  stretches.all(line => line.scatter <= limit)
+    or Curve.through(strand.marks_of(beads)).scatter() <= limit
 }
 
 // Says whether it's the only burst in a ridge, which has some courses and lit some channels.

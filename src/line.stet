@@ -1,4 +1,4 @@
-// Fits a straight line to times at some frequencies, by least squares.
+// Fits a straight line or a curve to times at some frequencies, by least squares.
 
 // A time, in any unit, at a frequency in MHz.
 pub data Mark { mhz: F64, time: F64 }
@@ -44,3 +44,24 @@ pub fn Line.pace_error(self) -> F64 {
 pub fn Line.error_at(self, mhz: F64) -> F64 {
   (@scatter.powi(2) / @count + (@pace_error() * (@middle.mhz - mhz)).powi(2)).sqrt()
 }
+
+// A line of time against some power of the frequency, which is how a fast burst curves.
+pub type Curve { power: F64, line: Line }
+
+// Returns the one that fits some marks best.
+pub fn Curve.through(marks: [Mark]) -> Curve {
+  curves = List.filled_by(13, at => {
+    power = 1.0 - 0.24 * F64(at)  // From 1 to about -2, without 0.
+    Curve {
+      power,
+      line: Line.through(marks.map(each => Mark { ..each, mhz: each.mhz.pow(power) })),
+    }
+  })
+
+  curves.min_by(each => each.scatter()) else panic("some were tried")
+}
+
+pub fn Curve.time_at(self, mhz: F64) -> F64 { @line.time_at(mhz.pow(@power)) }
+
+// The standard deviation of its marks' times from it.
+pub fn Curve.scatter(self) -> F64 { @line.scatter }

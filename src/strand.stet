@@ -26,10 +26,12 @@ pub fn samples_of(beads: [Bead]) -> List<Bead> {
   List.filled_by(count, at => beads[(2 * at + 1) * beads.size / (2 * count)])
 }
 
-// Returns the line of row against frequency through some beads.
-pub fn line_of(beads: [Bead]) -> Line {
-  Line.through(beads.map(bead => Mark { mhz: bead.mhz, time: bead.pulse.row }))
+pub fn marks_of(beads: [Bead]) -> List<Mark> {
+  beads.map(bead => Mark { mhz: bead.mhz, time: bead.pulse.row })
 }
+
+// Returns the line of row against frequency through some beads.
+pub fn line_of(beads: [Bead]) -> Line { Line.through(marks_of(beads)) }
 
 pub fn width_of(beads: [Bead]) -> F64 { mean(beads.map(bead => bead.pulse.width)) }
 

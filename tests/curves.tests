@@ -1,5 +1,5 @@
 // Fast bursts that curve as real ones do, in normal noise and with the standard settings. There are
-// 200 even channels, and four rows a second. hosts/c/curves.c tries many more seeds.
+// 200 even channels. hosts/c/curves.c and slow_rows.c try many more seeds.
 
 import random
 import ../burstfinder { Burst, Finder }
@@ -15,6 +15,7 @@ type Curve {
   band: (F64, F64) = (400.0, 45.0),
   masks_fm_band: Bool = false,
   slowness: F64 = 1.0,
+  row_seconds: F64 = 0.25,
 }
 
 fn Curve.power(self, mhz: F64, seconds: F64) -> F64 {
@@ -29,10 +30,11 @@ fn Curve.bursts(self) -> List<Burst> {
   masked = List
     .filled_by(200, at => Int(at))
     .filter(at => @masks_fm_band and 88.0 <= frequencies[at] <= 108.0)
-  var finder = Finder.new(frequencies, masked, Settings.standard(0.25, 0.01)), rng = random.new(1)
+  var finder = Finder.new(frequencies, masked, Settings.standard(@row_seconds, 0.01))
+  var rng = random.new(1)
   sky = Sky {
     rows: List.filled_by(480, row => {
-      frequencies.map(mhz => F32(100.0 + rng.normal() + @power(mhz, F64(row) / 4.0)))
+      frequencies.map(mhz => F32(100.0 + rng.normal() + @power(mhz, F64(row) * @row_seconds)))
     }),
   }
 
@@ -67,4 +69,15 @@ test "and one that only slows down in the lowest quarter of its channels" {
 test "a curve that peaks all at once, or climbs, is no burst" {
   (peak, slowness) = (each(10.0, 300.0, 10_000.0), each(0.0, -1.0))
   expect Curve { peak, start: 70.16, high: 400.0, slowness }.bursts().is_empty()
+}
+
+test "a curved burst is found when the rows come slowly, though its top may be left out" {
+  (peak, start, row_seconds) = (each(40.0, 300.0), each(80.1, 80.4, 80.8), each(0.5, 1.0))
+  burst = only(Curve { peak, start, high: 400.0, masks_fm_band: true, row_seconds }.bursts())
+  expect burst.high_frequency >= 80.0 and burst.low_frequency == 45.0
+}
+
+test "slow rows don't make a burst of a curve that peaks all at once, or climbs" {
+  (peak, slowness, row_seconds) = (each(40.0, 300.0), each(0.0, -1.0), each(0.5, 1.0))
+  expect Curve { peak, start: 80.4, high: 400.0, slowness, row_seconds }.bursts().is_empty()
 }

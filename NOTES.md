@@ -74,6 +74,10 @@
 27. A track's rate at a frequency is from the same line through just its points from 0.8 to 1.2
     times that frequency, inclusive. There's none outside the track's range, from under six points,
     or if the line doesn't fall.
+28. A burst is reported, whatever `row_seconds` is, if it adds 30 times the noise, its peak takes
+    four rows or more to fall, and it's over the threshold for three rows in each of 24 unmasked
+    channels. Its top may be left out of its area. Rules 2, 9 and 13 come first, so a crackle is no
+    burst however slowly the rows come. README.md gives the limits.
 
 ## Other rules
 - A reading is a finite 32-bit float, in any unit where more means brighter, and rows come at a
@@ -166,6 +170,9 @@
   faster, or if it's on a continuum. That doesn't go for a ridge that lasts well beyond the group.
 - A curved burst's peaks need only fall in the lowest half or quarter of its channels, if that's 12
   or more. Its rate is then that part's slope.
+- A bright burst that falls too fast for any of that is followed up into its top, even where that's
+  as brief as a crackle. Its peaks have to fall along a curve for nearly three rows, and its light
+  has to get steadily later where it lingers. Its rate is then the slope of those peaks.
 - A clipped peak is placed by how steep its two flanks are, nearer the steeper one. The peaks have to
   fall whether each flank is a bell curve or an exponential, as far as the readings leave that open.
 - A burst that's cut short is still reported, and its rest may be reported as another.

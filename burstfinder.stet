@@ -7,6 +7,7 @@ import ./src/area { Area }
 import ./src/background { Background }
 import ./src/continuum { View }
 import ./src/crackles { CrackleFilter }
+import ./src/dive
 import ./src/flash
 import ./src/gauge { Gauge, Peak }
 import ./src/history { Cutout, History }
@@ -460,7 +461,8 @@ fn Finder.burst_from(self, ridge: Ridge, scene: Scene) -> Burst? {
     @frequencies,
     @settings,
     own => train.slope_in(ridge, own, scene.trains, not scene.view.spells.is_empty(), @settings)
-      else @cut?.slope_of_rest(ridge, @settings),
+      else @cut?.slope_of_rest(ridge, @settings)
+      else @slope_of_dive(ridge, scene),
   )
   area = ridge.area
   cutout = @history.cut_out(Area { ..area, first_row: @lead_in_start(area.first_row) })
@@ -496,6 +498,18 @@ fn Finder.burst_from(self, ridge: Ridge, scene: Scene) -> Burst? {
   }
 
   burst
+}
+
+// Returns the MHz that a ridge falls in a row, if it does that too fast for its edges to show.
+fn Finder.slope_of_dive(self, ridge: Ridge, scene: Scene) -> F64? {
+  dive.slope(
+    @history.around(ridge.area, dive.margin_rows),
+    (row, channel) => @height_at(row, channel),
+    scene.is_masked,
+    @frequencies,
+    @tracer.downward,
+    @settings,
+  )
 }
 
 fn Finder.measure(self, ridge: Ridge, rate: F64, gauge: Gauge) -> Measures {

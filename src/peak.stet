@@ -62,13 +62,21 @@ const top_share = 0.03
 // Returns the first high peak of a passage's heights, which begin at `first_row`. There's none if
 // it's under twice the threshold, or if it's a block, since then its edges say all that's known.
 pub fn find(heights: [F64], first_row: Size, threshold: F64) -> Peak? {
-  smooth = without_flashes(heights)
-  at = first_top(smooth)
-  if smooth[at] <= 2.0 * max(threshold, noise_height) { return none }
+  find_brief(without_flashes(heights), first_row, threshold)
+}
 
-  top = smooth[at] - max(noise_height, top_share * smooth[at])
-  before = Flank.of(smooth[..at + 1].reversed(), top, threshold)
-  after = Flank.of(smooth[at..], top, threshold)
+// Returns the lowest height that's in the top of a peak.
+pub fn top_from(highest: F64) -> F64 { highest - max(noise_height, top_share * highest) }
+
+// This is `find` for a top that may be as brief as a crackle, so it takes a bright one for the
+// peak.
+pub fn find_brief(heights: [F64], first_row: Size, threshold: F64) -> Peak? {
+  at = first_top(heights)
+  if heights[at] <= 2.0 * max(threshold, noise_height) { return none }
+
+  top = top_from(heights[at])
+  before = Flank.of(heights[..at + 1].reversed(), top, threshold)
+  after = Flank.of(heights[at..], top, threshold)
   if before.halving + after.halving <= 0.0 { return none }
   row = F64(first_row + at)
   Peak {

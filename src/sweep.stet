@@ -21,14 +21,14 @@ const fringe_ratio = 6.0
 
 // Returns a ridge's drift rate in MHz a second, or none if it isn't a burst. `height_at` takes a
 // row and a channel, and says how many standard deviations that reading is above the background.
-// `in_group` takes the MHz that the ridge seems to fall in a row, and corrects that if it's a
-// train's.
+// `corrected` takes the MHz that the ridge seems to fall in a row, if any, and corrects that from
+// the light around it.
 pub fn drift_rate(
   ridge: Ridge,
   height_at: fn(Size, Size) -> F64,
   frequencies: [F64],
   settings: Settings,
-  in_group: fn(F64?) -> F64?,
+  corrected: fn(F64?) -> F64?,
 ) -> F64? {
   require settings.min_channels >= 3
   claim if result is some(rate) { rate < 0.0 }
@@ -44,7 +44,7 @@ pub fn drift_rate(
   // A ridge's outline can show a burst under other things, and its crest one that's very bright.
   per_row = slope_of(channels, frequencies, settings)
     else crest.slope(channels.map(outline_of), height_at, frequencies, settings)
-  rate = (try in_group(per_row)) / settings.row_seconds
+  rate = (try corrected(per_row)) / settings.row_seconds
   if rate < 0.0 { rate } else { none }
 }
 

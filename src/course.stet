@@ -5,6 +5,7 @@ import ./line { Curve, Line }
 import ./passage { Passage }
 import ./pulse { Pulse }
 import ./settings { Settings }
+import ./splice
 import ./stats { median }
 import ./strand { Bead, Strand, line_of }
 import ./sweep { instant_rows }
@@ -33,6 +34,12 @@ pub fn Course.of(take path: Strand, settings: Settings) -> Course? {
   }
 }
 
+// Returns the courses that some beads make. There's a list for each step, in order of row.
+pub fn find(steps: [List<Bead>], settings: Settings) -> List<Course> {
+  splice.join(strand.find(steps, settings), steps.size)
+    .filter_map(each => Course.of(each, settings))
+}
+
 // Returns the bead at a frequency, or else the next one down, or else the last.
 fn Course.bead_near(self, mhz: F64) -> Bead {
   @strand.beads.get(@strand.beads.partition_point(bead => bead.mhz > mhz)) else @strand.bottom()
@@ -54,9 +61,11 @@ const near_share = 0.6
 // A thin course that's this many times as fast or slow as a broad one is only crossing it.
 const crossing_ratio = 2.5
 
+fn Course.is_far_faster_than(self, other: Course) -> Bool { crossing_ratio * @pace < other.pace }
+
 // Says whether three in four of its beads are together with another course.
 fn Course.runs_with(self, other: Course) -> Bool {
-  is_crossing = max(@pace, other.pace) > crossing_ratio * min(@pace, other.pace)
+  is_crossing = @is_far_faster_than(other) or other.is_far_faster_than(self)
   if is_crossing and @width < other.width and not strand.are_alike(@width, other.width) {
     return false
   }
@@ -89,7 +98,7 @@ pub fn Course.is_blended_in(self, bead: Bead) -> Bool {
   Pulse { row, width, height, .. } = bead.pulse
 
   // Its nearest bead is only measured from the dip between the two.
-  (own_width, own_height) = (max(below.pulse.width, @width), below.pulse.dip + below.pulse.height)
+  (own_width, own_height) = (max(below.pulse.width, @width), below.pulse.top())
   below.step != bead.step
     and (@row_at(bead.mhz) - row).abs() <= width
     and own_width <= 2.0 * width
@@ -120,7 +129,7 @@ pub fn distinct(courses: [Course]) -> List<Course> {
 
 // Says whether it may go through several bursts that have run together. Its pulses change abruptly
 // or are lost where one of those begins or ends, and it jumps. `noise_in` takes a channel.
-pub fn Course.is_patchwork(self, noise_in: fn(Size) -> F64) -> Bool {
+pub fn Course.may_be_several(self, noise_in: fn(Size) -> F64) -> Bool {
   gaps = stats.steps(@strand.beads.map(bead => F64(bead.step)))
   span = gaps.sum()
   gaps.any(gap => (gap - 1.0) * 4.0 > span) or (@has_seam(noise_in) and not @is_smooth())
@@ -184,7 +193,7 @@ pub fn Course.is_alone(
     (row, pulse) = (@row_at(mhz), @bead_near(mhz).pulse)
 
     // The longest tail that a burst has halves in each width.
-    reach = pulse.width * max(((pulse.dip + pulse.height) / settings.threshold).log2(), 1.5) + 1.0
+    reach = pulse.width * max((pulse.top() / settings.threshold).log2(), 1.5) + 1.0
     near = passages.sum(each => {
       max(min(F64(each.last_row), row + reach) - max(F64(each.first_row), row - reach) + 1.0, 0.0)
     })

@@ -10,7 +10,6 @@ import ./mend
 import ./pulse
 import ./settings { Settings }
 import ./skew
-import ./splice
 import ./strand { Bead }
 import ./track { Point, Track }
 
@@ -57,15 +56,14 @@ pub fn of(
     is_own.push(lane.is_own)
   }
 
-  courses = splice.join(strand.find(steps, settings), steps.size)
-    .filter_map(each => Course.of(each, settings))
+  courses = course.find(steps, settings)
   chosen = mend.all(course.distinct(courses), steps, settings)
   tracks = tracks_of(chosen, lanes, gauge, is_own, height_at, settings)
   is_lone = chosen.size == 1
     and tracks.size == 1
     and chosen[0].is_alone(courses, lanes.lit, gauge.frequencies, settings)
     and ((tracks[0].rate / ridge_rate).is_near(1.0, rate_share)
-      or not chosen[0].is_patchwork(channel => gauge.noise_in(channel)))
+      or not chosen[0].may_be_several(channel => gauge.noise_in(channel)))
   Measures { peak, drift_rate: if is_lone { tracks[0].rate } else { ridge_rate }, tracks }
 }
 

@@ -17,6 +17,8 @@ pub data Pulse {
   height: F64,
 }
 
+pub fn Pulse.top(self) -> F64 { @dip + @height }
+
 // Noise hardly moves a pulse that's this high, so no coarser search need look at it.
 const sure_height = 12.0
 
@@ -136,27 +138,34 @@ fn pulses_in(heights: [F64], stride: F64) -> List<Pulse> {
   least = max(least_height / stride.sqrt(), least_broad_height)
   var pulses = List<Pulse>()
   for top in 1..heights.size - 1 {
-    peak = heights[top]
-    if peak < least or peak <= heights[top - 1] or peak < heights[top + 1] { continue }
-    dip = dip_within(side_size, heights, top)
-    if peak - dip < max(least, least_share * peak) { continue }
-
-    half = (peak + dip) / 2.0
-    (rise, decay) = (crossing(heights, top, -1, half), crossing(heights, top, 1, half))
-    if decay - rise > most_width or (stride > 1.0 and decay - rise < least_width) { continue }
+    found = at_top(heights, top, least) else continue
+    if found.width > most_width or (stride > 1.0 and found.width < least_width) { continue }
 
     // If it has a long tail, this is only its tip, and the next search will see all of it.
-    tail = dip_within(side_size / 2, heights, top) - dip
-    if decay - rise > tip_width and tail > tail_share * (peak - dip) + 1.0 { continue }
-    pulses.push(Pulse {
-      row: middle_over(heights, rise, decay, half),
-      width: decay - rise,
-      dip,
-      height: peak - dip,
-    })
+    tail = dip_within(side_size / 2, heights, top) - found.dip
+    if found.width > tip_width and tail > tail_share * found.height + 1.0 { continue }
+    pulses.push(found)
   }
 
   pulses
+}
+
+// Returns the pulse whose top is at a position, if there's one that's at least so high. Its row and
+// its width are counted in heights.
+fn at_top(heights: [F64], top: Size, least: F64) -> Pulse? {
+  peak = heights[top]
+  if peak < least or peak <= heights[top - 1] or peak < heights[top + 1] { return none }
+  dip = dip_within(side_size, heights, top)
+  if peak - dip < max(least, least_share * peak) { return none }
+
+  half = (peak + dip) / 2.0
+  (rise, decay) = (crossing(heights, top, -1, half), crossing(heights, top, 1, half))
+  Pulse {
+    row: middle_over(heights, rise, decay, half),
+    width: decay - rise,
+    dip,
+    height: peak - dip,
+  }
 }
 
 // Returns the higher of the dips that are within so many heights of a top.

@@ -49,7 +49,7 @@ pub fn find(lane: Lane) -> List<Pulse> {
 }
 
 // Takes one that's measured in heights, each of which stands for `stride` rows.
-fn Pulse.in_rows(self, stride: F64) -> Pulse {
+pub fn Pulse.in_rows(self, stride: F64) -> Pulse {
   Pulse { ..self, row: (@row + 0.5) * stride - 0.5, width: @width * stride }
 }
 
@@ -152,7 +152,7 @@ fn pulses_in(heights: [F64], stride: F64) -> List<Pulse> {
 
 // Returns the pulse whose top is at a position, if there's one that's at least so high. Its row and
 // its width are counted in heights.
-fn at_top(heights: [F64], top: Size, least: F64) -> Pulse? {
+pub fn at_top(heights: [F64], top: Size, least: F64) -> Pulse? {
   peak = heights[top]
   if peak < least or peak <= heights[top - 1] or peak < heights[top + 1] { return none }
   dip = dip_within(side_size, heights, top)

@@ -11,7 +11,13 @@ import ./strand { Bead, Strand, line_of }
 import ./sweep { instant_rows }
 
 // A strand that falls, with the lines that it would go on along at each end.
-pub type Course { pub readonly strand: Strand, pace: F64, width: F64, above: Line, below: Line }
+pub type Course {
+  pub readonly strand: Strand,
+  pace: F64,
+  pub readonly width: F64,
+  above: Line,
+  below: Line,
+}
 
 // Noise seldom gives a flash a pace of this many standard errors, or a delay of so many rows.
 const standard_errors = 4.0
@@ -61,10 +67,12 @@ const near_share = 0.6
 // A thin course that's this many times as fast or slow as a broad one is only crossing it.
 const crossing_ratio = 2.5
 
-fn Course.is_far_faster_than(self, other: Course) -> Bool { crossing_ratio * @pace < other.pace }
+pub fn Course.is_far_faster_than(self, other: Course) -> Bool {
+  crossing_ratio * @pace < other.pace
+}
 
 // Says whether three in four of its beads are together with another course.
-fn Course.runs_with(self, other: Course) -> Bool {
+pub fn Course.runs_with(self, other: Course) -> Bool {
   is_crossing = @is_far_faster_than(other) or other.is_far_faster_than(self)
   if is_crossing and @width < other.width and not strand.are_alike(@width, other.width) {
     return false

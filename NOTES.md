@@ -1,13 +1,12 @@
 # Notes
 
 ## Open questions
-1. When is a burst lone? Bursts that have run together can make one track, whose rate is spoiled
-   where each begins or ends. For now a burst keeps its ridge's rate if its one track leaves much of
-   its light unexplained, or jumps as such a track does and is over 5% from that rate.
-2. Should a burst have points where another of like width has run into it, if the light dips below
-   half on both sides of the pair? For now its peak counts as hidden there, since the pair has one.
-3. May a group's drift rate change where it's far out? Three short bursts that fall at -4 MHz/s can
-   get -5.6 from their ridge. For now that stays, since only a lone burst's rate was to change.
+1. Is a group whose bursts each begin lower than the last a patchy slow burst? Its heap falls like
+   one. For now it's a group, and keeps its tracks, if most of its bursts are as bright at their ends
+   as in their middles. If they fade toward both ends and the light stays on, they're patches.
+2. Should rule 28 come before rule 13 at ten rows a second or more? A burst that takes only four rows
+   to fall can then come on across half of the band at once, and be over there within a second. For
+   now that's a crackle.
 
 ## Rules that must always hold
 1. A steady transmitter on one channel is never reported as a burst.
@@ -65,10 +64,12 @@
 24. A burst shows in a channel if it adds ten times the noise and the light dips below half of that
     on both sides, or if it stands clear of a continuum. A reported burst, or one inside it, that
     shows in 24 unlisted channels has exactly one track, however fast or bright it is and whatever
-    it crosses. One that's cut short may have another in its rest. README.md gives the limits.
+    it crosses, unless it's a patch. One that's cut short may have another in its rest. README.md
+    gives the limits.
 25. That track has a point in nine tenths of those channels. Nine tenths of its points are within a
     quarter of the burst's width at half height of the true peak, or one row if that's more. It goes
     on across masks, transmitters and crackles, with no point where its peak is hidden or cut off.
+    A peak is hidden where a burst of like width has run into it. Rule 30 is for a patchy burst.
 26. A track's rate is from the least-squares line of time against frequency through its points, and
     is always negative. A lone burst that has a track takes that as its drift rate.
 27. A track's rate at a frequency is from the same line through just its points from 0.8 to 1.2
@@ -78,6 +79,13 @@
     four rows or more to fall, and it's over the threshold for three rows in each of 24 unmasked
     channels. Its top may be left out of its area. Rules 2, 9 and 13 come first, so a crackle is no
     burst however slowly the rows come. README.md gives the limits.
+29. A brightening that lies wholly within the light of one far slower burst is a patch, and has no
+    track. A short fast burst there counts as one. One that also shows in six unlisted channels
+    outside that light keeps its track, as do a second slow burst beside it and a group's bursts.
+30. A slow burst that's reported whole has one track, with patches or without. With patches of up to
+    a dozen times the faint parts between them, that has a point in three quarters of its unlisted
+    channels, and a rate within 15% of what it would be without them. Patches don't stop a burst from
+    being lone, and one may hold its peak. README.md gives the limits.
 
 ## Other rules
 - A reading is a finite 32-bit float, in any unit where more means brighter, and rows come at a
@@ -154,6 +162,15 @@
 - A lone spike juts out from the rows beside it by `threshold` and a quarter of their light, and
   isn't in line with like readings in three nearby channels.
 - A flat top peaks at its middle, unless its flanks are lopsided.
+- A slow burst takes over a quarter of `steady_rows` to fall, and longer than its own width at half
+  height. A patch falls at least 2.5 times as fast. The burst's light is where it's usually over the
+  threshold, or over a sixth of a patch's height.
+- A burst that has patches in a sixth of its channels has its points at the middle of its light. Any
+  other burst that's wholly within that light has no track, unless it's slow, unbroken and half as
+  long. The light of two such bursts that are side by side counts as one.
+- A burst is lone if it has one track, which leaves little of its light unexplained. Without patches,
+  that track also mustn't jump as one through several bursts does, unless it's within 5% of the rate
+  below.
 - The drift rates below are for a burst that isn't lone, or has no track.
 - A straight burst's drift rate is the slope of the middle of its light, however ragged its edges
   are. Bursts that overlap so closely that they look like one straight burst are measured as one.

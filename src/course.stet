@@ -17,6 +17,8 @@ pub type Course {
   pub readonly width: F64,
   above: Line,
   below: Line,
+  // It's a slow burst with patches, and its beads are at the middle of its light.
+  pub readonly is_patchy: Bool = false,
 }
 
 // Noise seldom gives a flash a pace of this many standard errors, or a delay of so many rows.
@@ -45,6 +47,8 @@ pub fn find(steps: [List<Bead>], settings: Settings) -> List<Course> {
   splice.join(strand.find(steps, settings), steps.size)
     .filter_map(each => Course.of(each, settings))
 }
+
+pub fn Course.with_patches(take self) -> Course { Course { ..self, is_patchy: true } }
 
 // Returns the bead at a frequency, or else the next one down, or else the last.
 fn Course.bead_near(self, mhz: F64) -> Bead {
@@ -96,6 +100,12 @@ pub fn Course.overlaps(self, other: Course) -> Bool {
     and other.strand.top().pulse.row <= @strand.bottom().pulse.row + margin
 }
 
+// Says whether it has enough of another's beads to make a track.
+pub fn Course.shares_beads(self, other: Course, settings: Settings) -> Bool {
+  @overlaps(other)
+    and @strand.beads.count(bead => other.bead_near(bead.mhz) == bead) >= settings.min_channels
+}
+
 // A burst moves a pulse that it's part of if it has this share of the light.
 const blend_share = 0.2
 
@@ -114,7 +124,7 @@ pub fn Course.is_blended_in(self, bead: Bead) -> Bool {
 }
 
 // A burst that shows has beads in 22 channels, and scraps of other light seldom have this many.
-const long_size = 18
+pub const long_size = 18
 
 // Returns one course for each burst. A short one is only kept if there's nothing else.
 pub fn distinct(courses: [Course]) -> List<Course> {

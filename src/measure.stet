@@ -1,12 +1,16 @@
 // Finds a burst's peak and its tracks.
 //
 // Each channel's lane has pulses. Those are linked down the band into strands, which are spliced
-// where a burst was hidden. The strands that are each one burst become its tracks.
+// where a burst was hidden. The strands that are each one burst become its tracks. A slow burst
+// that has patches is followed through the middle of its light instead.
 
+import ./body { Strip }
 import ./course { Course }
+import ./envelope { Envelope }
 import ./gauge { Gauge, Peak }
 import ./lane { Lane, Lanes }
 import ./mend
+import ./patch
 import ./pulse
 import ./settings { Settings }
 import ./skew
@@ -48,21 +52,25 @@ pub fn of(
   claim if ridge_rate < 0.0 { result.drift_rate < 0.0 }
 
   var peak: Peak? = none, steps = List<List<Bead>>(), is_own = List<List<Bool>>()
+  var strips = List<Strip>()
   for step, channel in lanes.channels {
     lane = lanes.lane(step, height_at, settings)
     peak = strongest(peak, lane, gauge)
     mhz = gauge.frequencies[channel]
     steps.push(pulse.find(lane).map(each => Bead { step, channel, mhz, pulse: each }))
+    (noise, envelope) = (gauge.noise_in(channel), Envelope.of(lane, settings))
+    strips.push(Strip { channel, mhz, noise, envelope })
     is_own.push(lane.is_own)
   }
 
-  courses = course.find(steps, settings)
+  courses = patch.sift(course.find(steps, settings), steps, strips, is_own, settings)
   chosen = mend.all(course.distinct(courses), steps, settings)
   tracks = tracks_of(chosen, lanes, gauge, is_own, height_at, settings)
   is_lone = chosen.size == 1
     and tracks.size == 1
     and chosen[0].is_alone(courses, lanes.lit, gauge.frequencies, settings)
-    and ((tracks[0].rate / ridge_rate).is_near(1.0, rate_share)
+    and (chosen[0].is_patchy
+      or (tracks[0].rate / ridge_rate).is_near(1.0, rate_share)
       or not chosen[0].may_be_several(channel => gauge.noise_in(channel)))
   Measures { peak, drift_rate: if is_lone { tracks[0].rate } else { ridge_rate }, tracks }
 }
@@ -103,7 +111,13 @@ fn tracks_of(
 
   var tracks = List<Track>()
   for each in courses {
-    share = skew.of(each.strand.beads, lanes.around, height_at, settings)
+    // Patches would hide how lopsided a burst is.
+    share = if each.is_patchy {
+      0.0
+    } else {
+      skew.of(each.strand.beads, lanes.around, height_at, settings)
+    }
+
     points = points_of(each.strand.beads, share, lanes, gauge, edit is_free, settings)
     if points.size < settings.min_channels { continue }
     tracks.push(Track.through(points) else continue)

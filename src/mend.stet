@@ -14,6 +14,12 @@ pub fn all(courses: [Course], steps: [List<Bead>], settings: Settings) -> List<C
 
   var mended = List<Course>()
   for each in courses {
+    // Its beads aren't among the steps', which only have its patches.
+    if each.is_patchy {
+      mended.push(each)
+      continue
+    }
+
     near = courses.filter(other => other.overlaps(each))
     var beads = loose.filled(each, settings)
     beads.retain(bead => not near.any(other => other.is_blended_in(bead)))

@@ -19,6 +19,9 @@ pub data Pulse {
 
 pub fn Pulse.top(self) -> F64 { @dip + @height }
 
+// Says whether a row is in its upper half.
+pub fn Pulse.covers(self, row: F64) -> Bool { (row - @row).abs() <= @width / 2.0 }
+
 // Noise hardly moves a pulse that's this high, so no coarser search need look at it.
 const sure_height = 12.0
 

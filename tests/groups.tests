@@ -86,7 +86,7 @@ test "bursts that have run together keep their rate, though one track goes throu
 }
 
 // These fall at -4 MHz/s, so the drawn test above fails on them. They have since before there were
-// tracks, and a group's rate is to stay as it was. See the open questions in NOTES.md.
+// tracks, and a group's rate may stay as it is. README.md gives that limit.
 test "three short bursts whose front jumps evenly keep their ridge's rate, which is too fast" {
   var sky = Sky.quiet(210)
   for (first, row) in [(16, 100), (10, 103), (0, 106)] {

@@ -77,6 +77,11 @@ test "a curved burst is found when the rows come slowly, though its top may be l
   expect burst.high_frequency >= 80.0 and burst.low_frequency == 45.0
 }
 
+test "so it is if the receiver's frequencies rise" {
+  curve = Curve { peak: 40.0, start: 80.1, high: 400.0, band: (45.0, 400.0), row_seconds: 1.0 }
+  expect only(Curve { ..curve, masks_fm_band: true }.bursts()).low_frequency == 45.0
+}
+
 test "slow rows don't make a burst of a curve that peaks all at once, or climbs" {
   (peak, slowness, row_seconds) = (each(40.0, 300.0), each(0.0, -1.0), each(0.5, 1.0))
   expect Curve { peak, start: 80.4, high: 400.0, slowness, row_seconds }.bursts().is_empty()

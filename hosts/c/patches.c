@@ -227,8 +227,8 @@ int main(int argc, char **argv) {
   ok &= passes("Any patchy burst", any_is_one_burst, runs, runs / 50);
   ok &= passes("Any patchy burst, at other rates of rows", any_is_one_burst_at_other_rates_of_rows, runs, runs / 50);
   ok &= passes("Any patchy burst, and a short fast one within it", short_fast_burst_is_a_patch, runs, runs / 50);
-  ok &= passes("Any patchy burst that fast ones cross", fast_ones_cross_any, runs, runs / 25);
-  ok &= passes("Any two side by side", any_two_run_side_by_side, runs, runs / 25);
+  ok &= passes("Any patchy burst that fast ones cross", fast_ones_cross_any, runs, runs / 50);
+  ok &= passes("Any two side by side", any_two_run_side_by_side, runs, runs / 50);
   ok &= passes("Any group that steps down the band", group_that_steps_down_keeps_its_tracks, runs, runs / 50);
   return !ok;
 }

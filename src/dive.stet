@@ -65,7 +65,7 @@ fn follow(
       if found is some(next) and (is_own or not next.lingers) {
         sightings.push(next)
         misses = 0
-      } else if not is_own {
+      } else if not is_own or not sightings.is_empty() {
         misses += 1
       }
     }

@@ -74,6 +74,7 @@ const run_together: List<List<(Int, Int, Int, Int)>> = [
   [(13, 30, 6, 100), (12, 30, 1, 100), (0, 30, 0, 105)],
   [(15, 36, 5, 101), (3, 30, 3, 106), (3, 30, 5, 112)],
   [(18, 30, 0, 100), (8, 30, 2, 104), (8, 30, 3, 110)],
+  [(6, 30, 0, 100), (2, 32, 2, 102), (0, 30, 0, 107), (15, 34, 4, 110)],
 ]
 
 test "bursts that have run together keep their rate, though one track goes through them all" {

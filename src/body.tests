@@ -33,7 +33,7 @@ test "a patchy burst has one body, which holds what's in its light" {
   expect bodies.size == 1 and bodies[0].is_at(200.0)
 
   (row, is_held) = each((290.0, false), (350.0, true), (450.0, true), (510.0, false))
-  pulse = Pulse { row, width: 5.0, dip: 0.0, height: 30.0 }
+  pulse = Pulse { row, width: 5.0, dip: 0.0, height: 30.0, highest: 30.0 }
   expect bodies[0].holds(Bead { step: 20, channel: 20, mhz: 120.0, pulse }, usual) == is_held
 }
 

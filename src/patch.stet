@@ -123,7 +123,8 @@ const least_height = 8.0
 // A patch is this many times as thin as its burst.
 const thin_ratio = 1.5
 
-// Says whether a body has patches in a sixth of its channels. `courses` are no patches.
+// Says whether a body has patches in an eighth of its channels, and in twice `min_channels`.
+// `courses` are no patches.
 fn is_patchy(
   slow: Body,
   courses: [Course],
@@ -132,24 +133,49 @@ fn is_patchy(
   settings: Settings,
 ) -> Bool {
   loose = loose_among(steps, courses)
-  uncrossed = loose_among(steps, courses.filter(each => each.is_far_faster_than(slow.path)))
-  var early = 0, late = 0, jumps = 0, above: F64? = none
+  var early = 0, late = 0
   for own in slow.path.strand.beads {
     thin = loose[own.step].filter(bead => {
       bead.pulse.height >= least_height
         and bead.pulse.width * thin_ratio < own.pulse.width
         and slow.holds(bead, settings)
+        and not keeps_pace(bead, slow.path, steps)
     })
 
     if thin.any(bead => bead.pulse.row < own.pulse.row) { early += 1 }
     if thin.any(bead => bead.pulse.row > own.pulse.row) { late += 1 }
-    strength = strongest_near(own, uncrossed[own.step], strips)
-    if flickers(above, strength, strips[own.step].noise) { jumps += 1 }
-    above = strength
   }
 
+  uncrossed = loose_among(steps, courses.filter(each => each.is_far_faster_than(slow.path)))
+
   // The tip of a lopsided burst is a thin pulse too, but it's always on the same side.
-  (2 * min(early, late) + jumps) * 6 >= slow.path.strand.size()
+  signs = 2 * min(early, late) + count_flickers(slow.path, uncrossed, strips)
+  signs >= 2 * settings.min_channels and signs * 8 >= slow.path.strand.size()
+}
+
+// A patch is left behind once its burst has gone on by this many rows, and by this many steps.
+const telling_rows = 4.0
+const telling_steps = 3
+
+// The pace of a group's bursts is within this share of their heap's.
+const pace_share = 0.3
+
+// Says whether a bead goes on into the steps above or below at a slow course's pace, as the bursts
+// do in a group that has run together.
+fn keeps_pace(bead: Bead, slow: Course, steps: [List<Bead>]) -> Bool {
+  (top, bottom) = (slow.strand.top(), slow.strand.bottom())
+  pace = (bottom.pulse.row - top.pulse.row) / F64(bottom.step - top.step)
+  reach = max((telling_rows / pace).ceil().to_int_clamped(0, steps.size), telling_steps)
+  [-1, 1].any(way => {
+    every far in 1..=reach {
+      delay = F64(way * far) * pace
+      leeway = max(pace_share * delay.abs(), 1.0)
+      steps.get(bead.step + way * far) is some(beads) and beads.any(other => {
+        strand.are_alike(other.pulse.width, bead.pulse.width)
+          and (other.pulse.row - bead.pulse.row - delay).abs() <= leeway
+      })
+    }
+  })
 }
 
 // The rows may miss the top of a pulse that's thinner than this.
@@ -158,7 +184,7 @@ const least_width = 3.0
 fn strongest_near(own: Bead, beads: [Bead], strips: [Strip]) -> F64? {
   near = beads.filter(bead => own.pulse.covers(bead.pulse.row))
   if near.all(bead => bead.pulse.width < least_width) { return none }
-  near.map(bead => strength_of(bead, strips)).max()
+  near.map(bead => bead.pulse.highest * strips[bead.step].noise).max()
 }
 
 // A smooth burst's strength changes by under this ratio from channel to channel, besides this much
@@ -166,9 +192,22 @@ fn strongest_near(own: Bead, beads: [Bead], strips: [Strip]) -> F64? {
 const smooth_ratio = 1.2
 const noise_height = 6.0
 
-// A burst that's about as thin as its patches shows them by how its strength jumps.
-fn flickers(above: F64?, below: F64?, noise: F64) -> Bool {
-  above is some(one)
-    and below is some(other)
-    and max(one, other) > smooth_ratio * min(one, other) + noise_height * noise
+// A burst that's about as thin as its patches shows them by how its strength jumps. This counts the
+// jumps that undo the last, since a group's also jumps where each of its bursts begins or ends.
+fn count_flickers(slow: Course, steps: [List<Bead>], strips: [Strip]) -> Int {
+  var count = 0, above: F64? = none, was_rise: Bool? = none
+  for own in slow.strand.beads {
+    below = strongest_near(own, steps[own.step], strips)
+    if above is some(one)
+        and below is some(other)
+        and max(one, other)
+          > smooth_ratio * min(one, other) + noise_height * strips[own.step].noise {
+      if was_rise == some(other < one) { count += 1 }
+      was_rise = some(other > one)
+    }
+
+    above = below
+  }
+
+  count
 }

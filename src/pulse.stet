@@ -15,6 +15,8 @@ pub data Pulse {
   // The higher of its two dips, and its height from there.
   dip: F64,
   height: F64,
+  // The highest reading in its upper half. That may be in a tip that's too thin to count above.
+  highest: F64,
 }
 
 pub fn Pulse.top(self) -> F64 { @dip + @height }
@@ -46,9 +48,11 @@ pub fn find(lane: Lane) -> List<Pulse> {
     (heights, stride) = (coarsened(heights), 2 * stride)
   }
 
-  pulses
-    .filter(each => each.is_seen_in(lane))
-    .map(each => Pulse { ..each, row: each.row + F64(lane.first_row) })
+  pulses.filter(each => each.is_seen_in(lane)).map(each => Pulse {
+    ..each,
+    row: each.row + F64(lane.first_row),
+    highest: each.part_of(lane.heights).max() else each.highest,
+  })
 }
 
 // Takes one that's measured in heights, each of which stands for `stride` rows.
@@ -168,6 +172,7 @@ pub fn at_top(heights: [F64], top: Size, least: F64) -> Pulse? {
     width: decay - rise,
     dip,
     height: peak - dip,
+    highest: peak,
   }
 }
 

@@ -25,7 +25,7 @@ fn pulses_in(channel: Size, courses: [Course]) -> List<Pulse> {
     if edit pulses.last() is some(before) and before.width == width and row - before.row < width {
       (before.row, before.width) = ((before.row + row) / 2.0, width + row - before.row)
     } else {
-      pulses.push(Pulse { row, width, dip: 0.0, height: 30.0 })
+      pulses.push(Pulse { row, width, dip: 0.0, height: 30.0, highest: 30.0 })
     }
   }
 

@@ -6,7 +6,8 @@ channel's background, masks transmitters, drops broadband crackles, sees through
 what's left into ridges. A long group of bursts is told from a continuum by following each one down
 the band. It returns each ridge that falls in frequency, with its duration, its drift rate and a
 cutout that begins a little before it. It also measures the background, the peak, and a track for
-each burst in the ridge that it can follow.
+each burst in the ridge that it can follow. A slow burst that brightens and fades as it falls has one
+track, and its patches have none.
 
 ## Try it
 
@@ -73,6 +74,8 @@ int main(void) {
 
 dist/c/burstfinder.h describes each setting, and each field of a burst, a peak and a track.
 
+- **The figures here are for four rows a second,** unless they say otherwise. With slower rows, a fast
+  burst has to take four rows to fall. The limits are below.
 - **Nothing is found in the first minute,** while the background is learned. After that a burst
   usually comes back five rows after it ends, or a second later if there's a flash. It can take
   minutes if it met a transmitter or a continuum that had just come on, or ended at a mask. A group
@@ -89,7 +92,8 @@ dist/c/burstfinder.h describes each setting, and each field of a burst, a peak a
   takes 4 s and about 2 MB. Rows are kept while a ridge is open, for up to twenty minutes.
 - **Measuring adds to the push that reports a burst,** and to no other. That push takes up to three
   times as long for it. For a group of 280 bursts at 4,096 channels it went from 2 s to 6 s, and
-  from 190 MB to 370 MB.
+  from 190 MB to 370 MB. Looking for patches has since added about a tenth to that time, and a fifth
+  to that memory. A patchy burst of 19 minutes took 1.1 s there, and 175 MB.
 - **Dense spikes make one ridge of the whole sky,** and the push that ends it is slow. At 4,096
   channels, with every sixth one named and spikes in 7% of the readings, it took 2 to 4 s. Over
   spikes in 4% to 40% and up to half of the channels named, the worst sky took 11 to 19 s, from run
@@ -133,9 +137,9 @@ Finding the bursts is only tested, and on simulated skies, never on a real recei
 covers the estimates of the background, which channels get masked, the crackle filter, telling a
 burst or a group from a continuum or a transmitter, linking ridges across rows and masks, finding
 peaks and the drift rate. It also covers which reading is a burst's peak, following its tracks,
-their order and times, and that they share no reading. Linking and learning are compared with plain
-models. Indexes and sums that aren't proved safe are checked at run time, where a slip would end the
-process.
+their order and times, that they share no reading, telling patches from bursts, and telling a fast
+burst from a crackle when the rows come slowly. Linking and learning are compared with plain models.
+Indexes and sums that aren't proved safe are checked at run time, where a slip would end the process.
 
 | Script in test/ | What it tries, from C |
 |-|-|
@@ -147,10 +151,12 @@ process.
 | flares.sh | Long groups of bursts, and trains of pulses. slow/all_flares.sh tries 100 seeds of each |
 | tracks.sh | Peaks, tracks and rates in fifteen skies whose true peaks are known |
 | any_tracks.sh | Tracks of drawn bursts of twelve kinds. slow/all_tracks.sh tries more seeds of both |
+| patches.sh | Patchy slow bursts, alone and with others. slow/all_patches.sh tries more seeds |
+| slow_rows.sh | Fast bursts and crackles when rows come slowly. slow/all_slow_rows.sh tries more seeds |
 | memory.sh | That the heap stays level over 300,000 rows of each of six busy skies |
 | load.sh | The slowest push among dense spikes and masks. slow/worst_load.sh tries a worse sky |
 
-The tests and some random trials showed these limits:
+The tests and some random trials showed these limits, at four rows a second:
 - Bursts that touch are reported as one, with a drift rate like theirs. A slow burst keeps its rate
   when a fast one crosses it. About one group in a hundred was still lost where its bursts were
   barely found alone, because they lit under 17 channels or lingered almost as fast as they fell.
@@ -176,15 +182,17 @@ The tests and some random trials showed these limits:
 - Other rates are rougher. A chain of fifty bursts or more was over 15% out in about one trial in
   twenty. Broad, faint bursts tend to come out too slow if they curve or are in a group. Without a
   track, a lopsided burst's rate is only sure to be negative, and so is that of a burst that a long
-  flash overlaps.
+  flash overlaps. A group's rate may be far out. Three short bursts at -4 MHz/s got -5.6, since their
+  front jumped evenly from one to the next.
 - A burst that lasts longer at low frequencies, and dies away slowly, was found from 10 times the
   noise up to a billion. If it's broad for how fast it falls, it can come and go below about 30.
   Up to 3% of tight groups of such bursts were lost.
-- A fast burst that curves as real ones do was found in every run from 30 times the noise up to a
-  million, or in 99 of 100 up to 10,000 with its top clipped at 155. Fainter, it can come and go. At
-  10 times the noise it was lost in 1% to 6% of runs if it crossed a mask, and in a quarter if it
-  fell in 60% of the usual time, or in four fifths if it also began at 150 MHz, just above a mask.
-  It was lost more often too if it lit only about 20 channels.
+- A fast burst that curves as real ones do, and takes about four seconds to fall, was found in every
+  run from 30 times the noise up to a million, or in 99 of 100 up to 10,000 with its top clipped at
+  155. Fainter, it can come and go. At 10 times the noise it was lost in up to 6% of runs if it
+  crossed a mask, and in up to a quarter if it fell in 60% of the usual time, or four fifths if it
+  also began at 150 MHz, just above a mask. It was lost more often too if it lit only about 20
+  channels.
 - A lone curved burst from 400 to 45 MHz gets about -128 MHz/s from its track, at 20 times the noise
   or at 10,000. A group of them still has its ridge's rate, which may be anything from -15 to -215,
   so go by its tracks.
@@ -235,6 +243,21 @@ The tests and some random trials showed these limits:
 - A burst that lights half of the band at once, for no more than two rows a channel, is taken for a
   crackle. One that's so thin and slow that it goes dark between channels needs a larger `gap_rows`.
 
+At other rates of rows, a fast burst has these limits:
+- It has to add 30 times the noise, take four rows to fall, and be over the threshold for three rows
+  in each of 24 unmasked channels. So one that falls in four seconds needs a row a second. All of
+  1,500 such curves were found, from four rows a second to one a minute. One that falls in fewer rows
+  may be lost, as a crackle is.
+- Its top may be left out of its area, where it's as brief as a crackle. About 1% of those bursts had
+  no track, and 4% kept their ridge's rate.
+- About 1 in 250 straight ones was lost if it widened or came on in a single row. So were 3% of curves
+  that were clipped at 155 times the noise, and 15% if a crackle came while they fell.
+- At ten rows a second or more, four rows are so brief that it can pass for a spark. That lost 0.4% at
+  ten, and 2% at twenty. With very slow rows, it's a continuum if it stays lit for `steady_rows`.
+- No lone crackle was reported at any rate. But flashes that linger, and come on in rows that follow
+  each other, can pass for a burst if each is lower than the last. So can a dense storm of crackles,
+  each on part of the band.
+
 The measurements have these limits too. Each rate of failure is from 500 drawn skies.
 - A burst that shows in 24 channels had its one track in every run if it was straight, alone or in a
   group, or was clipped to no less than a thirteenth of its height. It was wrong in about 1% of runs
@@ -259,3 +282,23 @@ The measurements have these limits too. Each rate of failure is from 500 drawn s
 - A lone burst may keep its ridge's rate, though it has a track, if its light looks like several
   bursts'. That was 4% of widening bursts, all of which came on in a single row, and about 1% of
   those on a continuum among spikes.
+
+Patches have these limits. Each rate of failure is from 200 drawn skies or more.
+- A short fast burst that's wholly within a slow one's light can't be told from a patch, and has no
+  track. It needs to show in six unlisted channels outside that light.
+- With patches of up to a dozen times the faint parts between them, a lone slow burst had its one
+  track and that track's rate in at least 99 runs of 100. At other rates of rows it was 98, and most
+  of the others were only a few rows wide.
+- A burst that goes dark between patches may come back in pieces. That was 2% of those that pulsed
+  evenly and deeply, and 4% of those at 8 to 20 times the noise. One with a deviation of over 15 s may
+  be taken for a continuum, as 4% were.
+- A slow burst has to take over 22 s to fall, and longer than its own width at half height. The
+  patches of any other may get tracks, as they did in a quarter of those that fell by only 10 to 30
+  MHz.
+- Two patchy bursts side by side had a track each in about 99 runs of 100, if they were 4.5 deviations
+  apart or more. Closer ones may share one.
+- A slow burst that fast ones cross isn't lone, so go by its track and not by its drift rate. A dense
+  group can hide part of that track.
+- A group whose bursts each begin lower than the last keeps their tracks if they end abruptly, and its
+  heap may get a slow one too. If they fade toward both ends, they count as patches. About one group
+  in 1,500 whose slow bursts had run together was also taken for one patchy burst.

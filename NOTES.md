@@ -166,8 +166,9 @@
   height. A patch falls at least 2.5 times as fast. The burst's light is where it's usually over the
   threshold, or over a sixth of a patch's height.
 - A burst that has patches in an eighth of its channels, and in twice `min_channels`, has its points
-  at the middle of its light. Any other burst that's wholly within that light has no track, unless
-  it's slow, unbroken and half as long. The light of two such bursts side by side counts as one.
+  at the middle of its light. Half as many will do if it takes 15 times its own width to fall. Any
+  other burst that's wholly within that light has no track, unless it's slow, unbroken and half as
+  long. The light of two such bursts that are side by side counts as one.
 - A burst is lone if it has one track, which leaves little of its light unexplained. Without patches,
   that track also mustn't jump as one through several bursts does, unless it's within 5% of the rate
   below.

@@ -149,8 +149,17 @@ fn is_patchy(
   uncrossed = loose_among(steps, courses.filter(each => each.is_far_faster_than(slow.path)))
 
   // The tip of a lopsided burst is a thin pulse too, but it's always on the same side.
-  signs = 2 * min(early, late) + count_flickers(slow.path, uncrossed, strips)
+  var signs = 2 * min(early, late) + count_flickers(slow.path, uncrossed, strips)
+  if is_slender(slow.path) { signs *= 2 }
   signs >= 2 * settings.min_channels and signs * 8 >= slow.path.strand.size()
+}
+
+// A slender burst takes this many times its own width to fall.
+const slender_ratio = 15.0
+
+// It has room for fewer patches in each channel, and a group's heap is seldom so thin.
+fn is_slender(slow: Course) -> Bool {
+  slow.strand.bottom().pulse.row - slow.strand.top().pulse.row >= slender_ratio * slow.width
 }
 
 // A patch is left behind once its burst has gone on by this many rows, and by this many steps.

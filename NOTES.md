@@ -1,12 +1,12 @@
 # Notes
 
 ## Open questions
-1. Is a group whose bursts each begin lower than the last a patchy slow burst? Its heap falls like
-   one. For now it's a group, and keeps its tracks, if most of its bursts are as bright at their ends
-   as in their middles. If they fade toward both ends and the light stays on, they're patches.
-2. Should rule 28 come before rule 13 at ten rows a second or more? A burst that takes only four rows
-   to fall can then come on across half of the band at once, and be over there within a second. For
-   now that's a crackle.
+1. Should a burst that's going on when the list changes keep the channels that weren't named while it
+   lit them? For now a channel that's named in any of its cutout's rows is listed, and hidden from all
+   of the burst, as rules 4 and 20 ask. So naming nearly every channel, even for a row, loses it.
+2. Should the background leave out a channel's readings while it's named? For now it learns them, as
+   it always has. So if a band was filled for over half of the time, a burst can't be seen in it for
+   most of a minute after the interference stops, named or not.
 
 ## Rules that must always hold
 1. A steady transmitter on one channel is never reported as a burst.
@@ -33,7 +33,8 @@
     channels, on a receiver of under 120, that's over 8 times the noise.
 12. A steady continuum alone is no burst, even if its front falls.
 13. A flash is also a crackle if it comes on in a single row across `crackle_share` of the unmasked
-    channels, and is over within one second. It adds nothing to a burst's area.
+    channels, and is over within one second. It adds nothing to a burst's area. A burst that fits
+    this is a crackle too, however fast the rows come.
 14. A burst lists every channel of its cutout that held a transmitter during the cutout's rows, if
     that transmitter touched it, or had been on for `steady_rows` when it ended.
 15. A group is a run of bursts that each begin within ten seconds of the one before. One of them is
@@ -82,10 +83,19 @@
 29. A brightening that lies wholly within the light of one far slower burst is a patch, and has no
     track. A short fast burst there counts as one. One that also shows in six unlisted channels
     outside that light keeps its track, as do a second slow burst beside it and a group's bursts.
+    Bursts that each begin lower than the last are a group if most are as bright at their ends as in
+    their middles. If they fade toward both ends and the light stays on, they're patches.
 30. A slow burst that's reported whole has one track, with patches or without. With patches of up to
     a dozen times the faint parts between them, that has a point in three quarters of its unlisted
     channels, and a rate within 15% of what it would be without them. Patches don't stop a burst from
     being lone, and one may hold its peak. README.md gives the limits.
+31. A new list of named channels replaces the old one whole, from the next row that's pushed. Of
+    several between two rows, only the last that's accepted counts. Giving one isn't a flush.
+32. A named channel is masked, and is listed by each burst whose cutout has a row in which it was
+    named. Otherwise it's like any other, and is only masked or listed for the finder's own reasons.
+33. A list is refused if it has a number that's no channel, and the refusal gives the first. That
+    changes nothing, and nor does a list that names the same channels as are named now.
+34. A finder that's given a list before its first row answers just like one that was made with it.
 
 ## Other rules
 - A reading is a finite 32-bit float, in any unit where more means brighter, and rows come at a
@@ -134,8 +144,11 @@
 - A channel is masked while its level or its noise stands out from its neighbors'. That includes a
   dead channel, but not three or more that are only low because a continuum stops short of the
   band's end. The mask is lifted once the background has forgotten the cause.
-- Bursts that a transmitter joined all list the masks since the first one's lead-in began. So a later
-  one may list a channel whose mask was lifted before its own cutout.
+- The finder judges its own masks again as soon as a new list holds, from the background that it has.
+- A list doesn't hide anything from a burst that had ended, even if that hasn't been reported yet.
+- Bursts that other light joined, such as a transmitter, all list the masks since the first one's
+  lead-in began, and the channels that were named until that light ended. So one may list a channel
+  that was only masked before its own cutout, or only named after it.
 - A transmitter that has just come on is masked for the bursts that cross it if it's up to three
   channels wide and outlasts them twice over, or if it stays on until its ridge is found to stand
   still. Any other makes those bursts look longer.

@@ -15,6 +15,7 @@ import ./src/interference { Onset }
 import ./src/lane { Lanes }
 import ./src/mask { Mask }
 import ./src/measure { Measures }
+import ./src/names { Names, either }
 import ./src/ridge { Ridge, Span }
 import ./src/settings { Setting, Settings }
 import ./src/sweep
@@ -69,6 +70,7 @@ pub type Finder {
   settings: Settings,
   frequencies: List<F64>,
   history: History,
+  names: Names,
   background: Background,
   mask: Mask,
   crackles: CrackleFilter,
@@ -85,8 +87,11 @@ pub type Finder {
   claim is_monotonic(@frequencies)
   // No row is learned while it could still be in a burst.
   claim @background.next_row <= @tracer.first_row <= @crackles.next_row <= @history.stream.size
-  // A mask isn't forgotten when it's lifted.
-  claim @masks.size == @crackles.next_row and remembers(@mask, @masks)
+  // Each row that's kept has its names.
+  claim @names.next_row == @history.stream.size and @names.first_row <= @history.first_row
+  claim @names.latest.size == @frequencies.size and @mask.is_masked.size == @frequencies.size
+  // A row is traced with the names that it was pushed with, and no mask is forgotten.
+  claim @masks.size == @crackles.next_row and accounts_for(@mask, @names, @masks)
   // Only bright readings are traced.
   claim @crackles.stream.size == @history.stream.size
   claim every span in @tracer.given { is_all_bright(span, @crackles) }
@@ -106,32 +111,34 @@ export fn Finder.new(frequencies: [F64], always_masked: [Int], settings: Setting
   }
 
   claim if succeeds { identical(result.frequencies, frequencies) }
-  claim if succeeds {
-    every channel in 0..frequencies.size {
-      is_set(result.mask.is_named, channel) == always_masked.has(channel)
-    }
-  }
+  claim if succeeds { result.names_just(always_masked) }
 
   if settings.first_bad() is some(setting) { fail :bad_setting(setting) }
   if frequencies.size < settings.min_channels { fail :too_few_channels }
   if first_bad_frequency(frequencies) is some(channel) { fail :bad_frequency(channel) }
-
-  var is_named = List.filled(frequencies.size, false)
-  for channel in always_masked {
-    if not 0 <= channel < is_named.size { fail :no_such_channel(channel) }
-    is_named[channel] = true
-  }
 
   downward = if frequencies[0] > frequencies[frequencies.size - 1] { 1 } else { -1 }
   Finder {
     settings,
     frequencies,
     history: History.new(frequencies.size),
+    names: Names.new(flags_for(always_masked, frequencies.size)),
     background: Background.new(frequencies.size, settings),
-    mask: Mask.new(is_named),
+    mask: Mask.new(frequencies.size),
     crackles: CrackleFilter.new(downward, settings),
     tracer: Tracer.new(0, downward, settings),
   }
+}
+
+// Says for each channel whether it's in a list.
+fn flags_for(channels: [Int], channel_count: Size) -> List<Bool> fails BadSetup {
+  var is_named = List.filled(channel_count, false)
+  for channel in channels {
+    if not 0 <= channel < channel_count { fail :no_such_channel(channel) }
+    is_named[channel] = true
+  }
+
+  is_named
 }
 
 // Neighbors may be equal, since some receivers pad their rows by repeating a frequency. The ends
@@ -160,6 +167,7 @@ export fn Finder.push(edit self, readings: [F32]) -> List<Burst> fails BadRow {
   claim fails == (readings.size != @frequencies.size or readings.any(x => not x.is_finite()))
   claim if fails { identical(self, old self) }
   claim if succeeds { identical(@history.stream, old @history.stream + [readings]) }
+  claim if succeeds { @names.stream == old @names.stream + [old @names.latest] }
   claim if succeeds {
     every burst in result { @vouches_for(burst, @run_start) }
   }
@@ -186,6 +194,7 @@ export fn Finder.push(edit self, readings: [F32]) -> List<Burst> fails BadRow {
   if readings.find_where(x => not x.is_finite()) is some(channel) { fail :not_finite(channel) }
 
   @history.push(readings)
+  @names.push()
   @crackles.push(@background.find_bright(readings), @background.find_heights(readings))
   bursts = @report(@trace_waiting(has_ended: false))
   @learn_before(@tracer.settle(@crackles.next_row))
@@ -203,6 +212,7 @@ export fn Finder.flush(edit self) -> List<Burst> {
   }
 
   claim @is_set_up_like(old self) and @crackles.stream == old @crackles.stream
+  claim @names.stream == old @names.stream
 
   end = @history.next_row()
   ended = @trace_waiting(has_ended: true)
@@ -225,7 +235,9 @@ fn Finder.trace_waiting(edit self, has_ended: Bool) -> List<Ridge> {
 
   var ended = List<Ridge>()
   end = @history.next_row() - if has_ended { 0 } else { sweep.instant_rows }
-  while @crackles.next_row < end and (has_ended or not @crackles.is_waiting(@mask.is_masked)) {
+  while @crackles.next_row < end {
+    @take_up_names()
+    if not has_ended and @crackles.is_waiting(@mask.is_masked) { break }
     row = @crackles.next_row
     is_lit = @crackles.pop(@mask.is_masked)
     @masks = proof_only(@masks + [@mask.is_masked])
@@ -244,14 +256,27 @@ fn Finder.trace_waiting(edit self, has_ended: Bool) -> List<Ridge> {
         first_row: max(still.area.last_row - @settings.steady_rows, still.area.first_row),
       }
 
-      trains = trains_near(lately, @cut, @history, @background, @mask, @frequencies)
+      trains = trains_near(lately, @cut, @history, @background, @mask.is_masked, @frequencies)
       train.keeps_open(trains, still, row, @settings)
-        or view_of(still, lately, true, trains, @history, @background, @mask, downward)
+        or view_of(still, lately, true, trains, @history, @background, @mask.is_masked, downward)
           .is_busy(@settings)
     }))
   }
 
   ended
+}
+
+// Masks the channels that were named for the next row to be traced.
+fn Finder.take_up_names(edit self) {
+  proved require @crackles.next_row < @history.stream.size
+  claim @mask.is_named == @names.stream[@crackles.next_row]
+
+  is_named = @names.in_row(@crackles.next_row)
+  if is_named == @mask.is_named { return }
+  @mask.name(is_named)
+  if not @background.estimates.is_empty() {
+    @mask.update(@background.estimates, @crackles.next_row, @background.has_glowed)
+  }
 }
 
 // Returns the bursts among some ridges that have ended, and keeps them out of the background.
@@ -319,17 +344,28 @@ fn Finder.bursts_among(self, ridges: [Ridge]) -> (List<Burst>, List<Size>, Cut?)
 }
 
 // A ridge that has ended, the interference that hides some of it, and the distinct bursts around
-// it.
-data Scene { view: View, is_masked: List<Bool>, onsets: List<Onset>, trains: List<Train> }
+// it. The sky around it is read without the channels in `is_ignored`, which are spoiled now or were
+// named in its rows.
+data Scene {
+  view: View,
+  is_masked: List<Bool>,
+  is_ignored: List<Bool>,
+  onsets: List<Onset>,
+  trains: List<Train>,
+}
 
 fn Finder.scene_of(self, whole: Ridge) -> Scene {
   is_still = not whole.standing.is_empty()
-  trains = trains_near(whole.area, @cut, @history, @background, @mask, @frequencies)
-  view =
-    view_of(whole, whole.area, is_still, trains, @history, @background, @mask, @tracer.downward)
+  is_named = @names.in_any_of(@lead_in_start(whole.area.first_row), whole.area.last_row)
+  is_ignored = either(is_named, @mask.is_spoiled)
+  trains = trains_near(whole.area, @cut, @history, @background, is_ignored, @frequencies)
+  view = view_of(
+    whole, whole.area, is_still, trains, @history, @background, is_ignored, @tracer.downward,
+  )
   standing = interference.find_onsets(whole, (row, channel) => @height_at(row, channel), @settings)
   Scene {
-    is_masked: @masked_for(view.ridge, trains),
+    is_masked: @masked_for(view.ridge, is_ignored, trains),
+    is_ignored,
     onsets: view.onsets(standing, @settings),
     view,
     trains,
@@ -349,14 +385,14 @@ fn trains_near(
   cut: Cut?,
   history: History,
   background: Background,
-  mask: Mask,
+  is_masked: [Bool],
   frequencies: [F64],
 ) -> List<Train> {
   train.find(
     history.around(part, background.settings.steady_rows),
     cut,
     (row, channel) => background.height_of(history.row(row)[channel], channel),
-    mask.is_masked,
+    is_masked,
     frequencies,
     background.settings,
   )
@@ -370,7 +406,7 @@ fn view_of(
   trains: [Train],
   history: History,
   background: Background,
-  mask: Mask,
+  is_masked: [Bool],
   downward: Int,
 ) -> View {
   claim result.ridge.is_part_of(whole)
@@ -381,21 +417,23 @@ fn view_of(
     history.around(part, background.settings.steady_rows),
     trains,
     (row, channel) => background.height_of(history.row(row)[channel], channel),
-    mask.is_masked,
+    is_masked,
     downward,
     background.settings,
   ) else View.plain(whole, history.channel_count)
 }
 
-// The channels that were masked since a ridge's lead-in began, and any new transmitters in it.
-fn Finder.masked_for(self, whole: Ridge, trains: [Train]) -> List<Bool> {
+// The channels that are ignored, or were spoiled since a ridge's lead-in began, and any new
+// transmitters in it.
+fn Finder.masked_for(self, whole: Ridge, is_ignored: [Bool], trains: [Train]) -> List<Bool> {
   claim every channel in 0..@mask.is_masked.size {
-    if @mask.was_masked_since(@lead_in_start(whole.area.first_row), channel) {
+    if is_set(is_ignored, channel)
+        or @mask.was_spoiled_since(@lead_in_start(whole.area.first_row), channel) {
       is_set(result, channel)
     }
   }
 
-  var is_masked = @mask.masked_since(@lead_in_start(whole.area.first_row))
+  var is_masked = either(is_ignored, @mask.spoiled_since(@lead_in_start(whole.area.first_row)))
 
   // A continuum may be left in a train's rows, and be lit far longer in one channel than the next.
   interference.mask_transmitters(whole, edit is_masked, @settings, (channel, around) => {
@@ -413,7 +451,7 @@ fn Finder.masked_for(self, whole: Ridge, trains: [Train]) -> List<Bool> {
   for train in trains {
     during = train.part_of(whole.area) else continue
     is_held =
-      transmitter.find(during, whole.still_rows(), trains, @history, @background, @mask.is_masked)
+      transmitter.find(during, whole.still_rows(), trains, @history, @background, is_ignored)
     for channel in during.channels_where(is_held) { is_masked[channel] = true }
   }
 
@@ -427,7 +465,7 @@ fn Finder.transmitters_in(self, cutout: Area, scene: Scene) -> List<Bool> {
     scene.trains,
     @history,
     @background,
-    @mask.is_masked,
+    scene.is_ignored,
   )
 }
 
@@ -473,7 +511,7 @@ fn Finder.burst_from(self, ridge: Ridge, scene: Scene) -> Burst? {
   usual = @background.estimates[area.first_channel..area.last_channel + 1]
   (levels, noises) = (usual.map(each => each.level), usual.map(each => each.noise))
   gauge = Gauge { area, cutout, levels, noises, is_listed, frequencies: @frequencies }
-  measures = @measure(ridge, drift_rate, gauge)
+  measures = @measure(ridge, drift_rate, gauge, scene.is_ignored)
   burst = Burst {
     area,
     duration_seconds: F64(area.row_count()) * @settings.row_seconds,
@@ -512,13 +550,13 @@ fn Finder.slope_of_dive(self, ridge: Ridge, scene: Scene) -> F64? {
   )
 }
 
-fn Finder.measure(self, ridge: Ridge, rate: F64, gauge: Gauge) -> Measures {
+fn Finder.measure(self, ridge: Ridge, rate: F64, gauge: Gauge, is_ignored: [Bool]) -> Measures {
   // The light has to be seen to fall on both sides of a peak.
   around = @history.around(ridge.area, min(ridge.area.row_count(), @settings.lull_rows()))
   flashes = flash.find(
     around,
     (row, channel) => @height_at(row, channel),
-    @mask.is_masked,
+    is_ignored,
     @tracer.downward,
     @settings,
   )
@@ -550,4 +588,5 @@ fn Finder.learn_before(edit self, row: Size) {
   }
 
   @history.forget_before(@background.next_row - @settings.lead_in_rows)
+  @names.forget_before(@history.first_row)
 }

@@ -1,24 +1,42 @@
 // Keeps track of the channels that can't be trusted to show a burst.
 
+import ./names { either }
 import ./stats { Estimate }
 
 pub type Mask {
-  // The channels that the observatory named, which are always masked.
+  // The channels that the observatory named for the row that's being traced.
   pub readonly is_named: List<Bool>,
+  // The channels whose background stands out. One isn't judged again while it's named.
+  pub readonly is_spoiled: List<Bool>,
   pub readonly is_masked: List<Bool>,
-  // For each channel, the row at which its last mask was lifted, or 0.
+  // For each channel, the row at which it last stopped being spoiled, or 0.
   lifted_at: List<Size>,
-} where is_named.size == is_masked.size and lifted_at.size == is_masked.size
-  claim every channel in 0..@is_named.size {
-    if @is_named[channel] { @is_masked[channel] }
+}
+  where is_named.size == is_masked.size
+    and is_spoiled.size == is_masked.size
+    and lifted_at.size == is_masked.size
+  claim every channel in 0..@is_masked.size {
+    @is_masked[channel] == (@is_named[channel] or @is_spoiled[channel])
   }
 
-pub spec fn Mask.was_masked_since(self, row: Int, channel: Int) -> Bool {
-  0 <= channel < @is_masked.size and (@is_masked[channel] or @lifted_at[channel] > max(row, 0))
+pub spec fn Mask.was_spoiled_since(self, row: Int, channel: Int) -> Bool {
+  0 <= channel < @is_masked.size and (@is_spoiled[channel] or @lifted_at[channel] > max(row, 0))
 }
 
-pub fn Mask.new(is_named: [Bool]) -> Mask {
-  Mask { is_named, is_masked: is_named, lifted_at: List.filled(is_named.size, 0) }
+pub fn Mask.new(channel_count: Size) -> Mask {
+  nowhere = List.filled(channel_count, false)
+  Mask {
+    is_named: nowhere,
+    is_spoiled: nowhere,
+    is_masked: nowhere,
+    lifted_at: List.filled(channel_count, 0),
+  }
+}
+
+// Masks these channels in place of those that were named. Call `update` next, since what stands out
+// depends on them.
+pub fn Mask.name(edit self, is_named: [Bool]) {
+  self = Mask { ..self, is_named, is_masked: either(is_named, @is_spoiled) }
 }
 
 // Masks the channels whose background stands out, from this row on, and unmasks the others.
@@ -29,7 +47,7 @@ pub fn Mask.update(edit self, estimates: [Estimate], row: Size, has_glowed: [Boo
 
   // The time that a mask is lifted is kept, and no other.
   claim every channel in 0..@is_masked.size {
-    is_lifted = (old @is_masked)[channel] and not @is_masked[channel]
+    is_lifted = (old @is_spoiled)[channel] and not @is_spoiled[channel]
     @lifted_at[channel] == if is_lifted { row } else { (old @lifted_at)[channel] }
   }
 
@@ -37,6 +55,7 @@ pub fn Mask.update(edit self, estimates: [Estimate], row: Size, has_glowed: [Boo
   first_glow = has_glowed.find(true) else 0
   end_of_glow = (has_glowed.find_last_where(glowed => glowed) else estimates.size - 1) + 1
   for channel in 0..estimates.size {
+    if @is_named[channel] { continue }
     peers = if channel < first_glow {
       estimates[..first_glow]
     } else if channel >= end_of_glow {
@@ -45,20 +64,21 @@ pub fn Mask.update(edit self, estimates: [Estimate], row: Size, has_glowed: [Boo
       estimates
     }
 
-    is_masked = @is_named[channel] or stands_out(channel, estimates, @is_named, peers)
-    if @is_masked[channel] and not is_masked { @lifted_at[channel] = row }
-    @is_masked[channel] = is_masked
+    is_spoiled = stands_out(channel, estimates, @is_named, peers)
+    if @is_spoiled[channel] and not is_spoiled { @lifted_at[channel] = row }
+    @is_spoiled[channel] = is_spoiled
+    @is_masked[channel] = is_spoiled
   }
 }
 
-// Says which channels were masked at any time from a row on.
-pub fn Mask.masked_since(self, row: Int) -> List<Bool> {
+// Says which channels were spoiled at any time from a row on.
+pub fn Mask.spoiled_since(self, row: Int) -> List<Bool> {
   claim result.size == @is_masked.size
-  claim every channel in 0..result.size { result[channel] == @was_masked_since(row, channel) }
+  claim every channel in 0..result.size { result[channel] == @was_spoiled_since(row, channel) }
 
   List.filled_by(
     @is_masked.size,
-    channel => @is_masked[channel] or @lifted_at[channel] > max(row, 0),
+    channel => @is_spoiled[channel] or @lifted_at[channel] > max(row, 0),
   )
 }
 

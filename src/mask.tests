@@ -5,7 +5,7 @@ fn band(level_of: fn(F64) -> F64) -> List<Estimate> {
 }
 
 fn masked_in(estimates: [Estimate]) -> List<Int> {
-  var mask = Mask.new(List.filled(40, false))
+  var mask = Mask.new(40)
   mask.update(estimates, 0)
   List.filled_by(40, i => Int(i)).filter(channel => mask.is_masked[channel])
 }
@@ -25,10 +25,11 @@ test "loud, dead and noisy channels are masked" {
 }
 
 test "a mask is lifted when its transmitter goes, unless the channel was named" {
-  var mask = Mask.new(List.filled_by(40, channel => channel == 3))
+  var mask = Mask.new(40)
+  mask.name(List.filled_by(40, channel => channel == 3))
   mask.update(band(at => if at == 7.0 { 99.0 } else { 0.0 }), 10)
   mask.update(band(_ => 0.0), 20)
   expect mask.is_masked[3] and not mask.is_masked[7]
-  expect mask.masked_since(19)[7] and not mask.masked_since(20)[7]
-  expect mask.masked_since(-5).count(masked => masked) == 2
+  expect mask.spoiled_since(19)[7] and not mask.spoiled_since(20)[7]
+  expect mask.spoiled_since(-5) == List.filled_by(40, channel => channel == 7)
 }

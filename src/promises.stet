@@ -29,12 +29,11 @@ spec fn is_lit_during(burst: Burst, channel: Int, crackles: CrackleFilter) -> Bo
   any row in burst.area.first_row..burst.area.last_row + 1 { crackles.was_bright(row, channel) }
 }
 
-// Says that a channel wasn't named, or masked in any of a cutout's rows.
+// Says that a channel wasn't named or masked in any of a cutout's rows.
 spec fn Finder.was_unmasked(self, cut: Area, channel: Int) -> Bool {
-  not is_set(@mask.is_named, channel)
-    and every row in cut.first_row..min(cut.last_row + 1, @masks.size) {
-      not is_set(@masks[row], channel)
-    }
+  every row in cut.first_row..cut.last_row + 1 {
+    not @names.was_named(row, channel) and not (row < @masks.size and is_set(@masks[row], channel))
+  }
 }
 
 spec fn Finder.has_made_well(self, burst: Burst, run_start: Int) -> Bool {
@@ -54,7 +53,7 @@ spec fn Finder.has_made_well(self, burst: Burst, run_start: Int) -> Bool {
     and history.is_exact(burst.cutout, @history.stream)
 }
 
-// Says that a burst lists each of its cutout's channels that was named, or masked in any of its
+// Says that a burst lists each of its cutout's channels that was named or masked in any of its
 // rows.
 spec fn Finder.has_listed_masks(self, burst: Burst) -> Bool {
   (cut, listed) = (burst.cutout.area, burst.masked_channels)
@@ -155,11 +154,16 @@ spec fn is_all_bright(span: Span, crackles: CrackleFilter) -> Bool {
   every channel in span.first..span.last + 1 { crackles.was_bright(span.row, channel) }
 }
 
-// Says that the mask can still tell of each channel that was masked in an earlier row.
-spec fn remembers(mask: Mask, masks: [List<Bool>]) -> Bool {
+// Says that each row's mask had the channels that were named in it, and no others but those that
+// the mask can still tell were spoiled.
+spec fn accounts_for(mask: Mask, names: Names, masks: [List<Bool>]) -> Bool {
   every row, is_masked in masks {
     every channel in 0..is_masked.size {
-      if is_masked[channel] { mask.was_masked_since(row, channel) }
+      if names.was_named(row, channel) {
+        is_masked[channel]
+      } else {
+        not is_masked[channel] or mask.was_spoiled_since(row, channel)
+      }
     }
   }
 }
@@ -167,7 +171,12 @@ spec fn remembers(mask: Mask, masks: [List<Bool>]) -> Bool {
 spec fn Finder.is_set_up_like(self, other: Finder) -> Bool {
   identical(@settings, other.settings)
     and identical(@frequencies, other.frequencies)
-    and @mask.is_named == other.mask.is_named
+    and @names.latest == other.names.latest
+}
+
+// Says that some channels will be named in the next row, and no others.
+spec fn Finder.names_just(self, channels: [Int]) -> Bool {
+  every channel in 0..@frequencies.size { is_set(@names.latest, channel) == channels.has(channel) }
 }
 
 spec fn is_monotonic(mhz: [F64]) -> Bool { never_falls(mhz) or never_rises(mhz) }

@@ -19,7 +19,7 @@ import ./src/names { Names, either }
 import ./src/ridge { Ridge, Span }
 import ./src/settings { Setting, Settings }
 import ./src/sweep
-import ./src/tracer { Tracer }
+import ./src/tracer { Masks, Tracer }
 import ./src/track { Track }
 import ./src/train { Cut, Train }
 import ./src/transmitter
@@ -130,6 +130,24 @@ export fn Finder.new(frequencies: [F64], always_masked: [Int], settings: Setting
   }
 }
 
+// Replaces the channels that were named, in `always_masked` or here, from the next row that's
+// pushed. The list may be empty, be in any order, and have repeats. It's refused with
+// `no_such_channel` and the first number that's no channel, and then nothing changes. This isn't a
+// flush, and you may call it at any time. A burst lists each channel that was named in any of its
+// cutout's rows.
+export fn Finder.name_channels(edit self, channels: [Int]) fails BadSetup {
+  claim fails == channels.any(channel => not 0 <= channel < @frequencies.size)
+  claim if fails { identical(self, old self) }
+  claim if succeeds { @names_just(channels) }
+  claim if (old self).names_just(channels) { identical(self, old self) }
+
+  // The rows that were pushed keep their names, and nothing else is touched.
+  claim identical(self, Finder { ..old self, names: @names })
+  claim @names.stream == old @names.stream
+
+  @names.replace(flags_for(channels, @frequencies.size))
+}
+
 // Says for each channel whether it's in a list.
 fn flags_for(channels: [Int], channel_count: Size) -> List<Bool> fails BadSetup {
   var is_named = List.filled(channel_count, false)
@@ -216,7 +234,11 @@ export fn Finder.flush(edit self) -> List<Burst> {
 
   end = @history.next_row()
   ended = @trace_waiting(has_ended: true)
-  bursts = @report(ended + @tracer.finish(:cut_short, @mask.is_masked))
+  open = @tracer.finish(:cut_short, @mask.is_masked, each => {
+    masks_of(each, end - 1, @names, @history, @mask, @settings)
+  })
+
+  bursts = @report(ended + open)
   @learn_before(@tracer.settle(end))
   @history.forget_before(end)
   @run_start = proof_only(end)
@@ -248,19 +270,16 @@ fn Finder.trace_waiting(edit self, has_ended: Bool) -> List<Ridge> {
       is_lit[channel] and @background.is_bright(readings[channel], channel)
     })
 
+    @widen_masks(row)
     downward = @tracer.downward
-    ended.append(@tracer.advance(row, spans, @mask.is_masked, still => {
-      // Only its latest rows can tell.
-      lately = Area {
-        ..still.area,
-        first_row: max(still.area.last_row - @settings.steady_rows, still.area.first_row),
-      }
-
-      trains = trains_near(lately, @cut, @history, @background, @mask.is_masked, @frequencies)
-      train.keeps_open(trains, still, row, @settings)
-        or view_of(still, lately, true, trains, @history, @background, @mask.is_masked, downward)
-          .is_busy(@settings)
-    }))
+    ridges = @tracer.advance(
+      row,
+      spans,
+      @mask.is_masked,
+      still => is_busy(still, row, @cut, @history, @background, @mask, @frequencies, downward),
+      each => masks_of(each, row, @names, @history, @mask, @settings),
+    )
+    ended.append(ridges)
   }
 
   ended
@@ -277,6 +296,15 @@ fn Finder.take_up_names(edit self) {
   if not @background.estimates.is_empty() {
     @mask.update(@background.estimates, @crackles.next_row, @background.has_glowed)
   }
+}
+
+// Has the tracer wait longer for what's behind a mask, if a row that widens that has just settled.
+fn Finder.widen_masks(edit self, now: Size) {
+  proved require now < @history.stream.size
+
+  row = now - @settings.gap_rows - 1
+  if row < @history.first_row or not @names.adds_in(row, since: @lead_in_start(row)) { return }
+  @tracer.widen_masks(held => masks_of(held, now, @names, @history, @mask, @settings))
 }
 
 // Returns the bursts among some ridges that have ended, and keeps them out of the background.
@@ -356,8 +384,7 @@ data Scene {
 
 fn Finder.scene_of(self, whole: Ridge) -> Scene {
   is_still = not whole.standing.is_empty()
-  is_named = @names.in_any_of(@lead_in_start(whole.area.first_row), whole.area.last_row)
-  is_ignored = either(is_named, @mask.is_spoiled)
+  is_ignored = ignored_for(whole, whole.area.last_row, @names, @history, @mask, @settings)
   trains = trains_near(whole.area, @cut, @history, @background, is_ignored, @frequencies)
   view = view_of(
     whole, whole.area, is_still, trains, @history, @background, is_ignored, @tracer.downward,
@@ -378,8 +405,64 @@ fn Finder.pieces_of(self, scene: Scene) -> List<Ridge> {
   )
 }
 
-// Returns the trains in and around an area. This and `view_of` take the finder's parts, since the
-// tracer calls them too.
+// Returns the channels that are spoiled now, or were named from a ridge's lead-in to a row. This
+// and the next four take the finder's parts, since the tracer calls them.
+fn ignored_for(
+  whole: Ridge,
+  last_row: Size,
+  names: Names,
+  history: History,
+  mask: Mask,
+  settings: Settings,
+) -> List<Bool> {
+  proved require names.first_row <= history.first_row
+
+  first_row = max(whole.area.first_row - settings.lead_in_rows, history.first_row)
+  either(names.in_any_of(first_row, last_row), mask.is_spoiled)
+}
+
+fn masks_of(
+  whole: Ridge,
+  now: Size,
+  names: Names,
+  history: History,
+  mask: Mask,
+  settings: Settings,
+) -> Masks? {
+  proved require names.first_row <= history.first_row
+
+  if not names.have_changed() { return none }
+  settled_row = max(whole.area.last_row, now - settings.gap_rows - 1)
+  Masks {
+    settled: ignored_for(whole, settled_row, names, history, mask, settings),
+    latest: ignored_for(whole, now, names, history, mask, settings),
+  }
+}
+
+// Says whether a burst is going on inside a ridge that stands still. Only its latest rows can tell.
+fn is_busy(
+  still: Ridge,
+  row: Size,
+  cut: Cut?,
+  history: History,
+  background: Background,
+  mask: Mask,
+  frequencies: [F64],
+  downward: Int,
+) -> Bool {
+  settings = background.settings
+  lately = Area {
+    ..still.area,
+    first_row: max(still.area.last_row - settings.steady_rows, still.area.first_row),
+  }
+
+  trains = trains_near(lately, cut, history, background, mask.is_masked, frequencies)
+  train.keeps_open(trains, still, row, settings)
+    or view_of(still, lately, true, trains, history, background, mask.is_masked, downward)
+      .is_busy(settings)
+}
+
+// Returns the trains in and around an area.
 fn trains_near(
   part: Area,
   cut: Cut?,

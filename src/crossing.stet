@@ -69,6 +69,16 @@ pub fn find(whole: Ridge, is_masked: [Bool], downward: Int, settings: Settings) 
   })
 }
 
+// Returns just the crossings at which a ridge went in and didn't come out.
+pub fn find_hiding(
+  whole: Ridge,
+  is_masked: [Bool],
+  downward: Int,
+  settings: Settings,
+) -> List<Crossing> {
+  find(whole, is_masked, downward, settings).filter(each => each.is_hidden())
+}
+
 // A ridge is moving if it has come this many channels from where it began.
 const min_channels_moved = 2
 
@@ -214,8 +224,22 @@ pub fn join(edit head: List<Crossing>, take tail: List<Crossing>) {
   if head.size > own { head.sort_by_int(each => each.mask.first) }
 }
 
+// Puts in the crossings that were found with another mask, in place of any that they overlap.
+pub fn overlay(edit crossings: List<Crossing>, take others: List<Crossing>) {
+  crossings.retain(each => overlapping(others, each.mask).is_empty())
+  crossings.append(others)
+  crossings.sort_by_int(each => each.mask.first)
+}
+
+pub fn Crossing.has_visit(self) -> Bool { not @entries.is_empty() or not @exits.is_empty() }
+
 // Says whether the ridge went in and hasn't been seen to come out.
 pub fn Crossing.is_hidden(self) -> Bool { @entries.any(entry => entry.is_moving) }
+
+// Masks the channels that the ridge is still behind, if it is.
+pub fn Crossing.keep_masked(self, edit is_masked: [Bool]) {
+  if @is_hidden() { is_masked[@mask.first..@mask.last + 1].fill(true) }
+}
 
 // Drops the visits that nothing still to be traced could answer. Among dense spikes a ridge would
 // gather hundreds at each mask, and every speck would be compared with them all. `open_since` has
@@ -228,7 +252,7 @@ pub fn forget_stale(edit crossings: List<Crossing>, open_since: [Size]) {
     each.exits.retain(exit => high_since <= exit.visit.last_row)
   }
 
-  crossings.retain(each => not each.entries.is_empty() or not each.exits.is_empty())
+  crossings.retain(each => each.has_visit())
 }
 
 // Says whether more of the ridge may yet be traced on either side, once stale visits are forgotten.

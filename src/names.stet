@@ -63,7 +63,8 @@ pub fn Names.in_row(self, row: Size) -> [Bool] {
 
 // Says which channels were named in any of some rows. Both ends are included.
 pub fn Names.in_any_of(self, first_row: Size, last_row: Size) -> List<Bool> {
-  proved require @first_row <= first_row <= last_row
+  proved require @first_row <= first_row
+  require first_row <= last_row
   claim result.size == @latest.size
   claim every channel in 0..result.size {
     result[channel] == any row in first_row..last_row + 1 { @was_named(row, channel) }
@@ -90,6 +91,17 @@ pub fn Names.in_any_of(self, first_row: Size, last_row: Size) -> List<Bool> {
   }
 
   is_named
+}
+
+// Says whether the rows that it remembers had more than one list.
+pub fn Names.have_changed(self) -> Bool { @terms.size > 1 }
+
+// Says whether a row has a named channel that none of the rows from `since` had before it.
+pub fn Names.adds_in(self, row: Size, since: Size) -> Bool {
+  proved require @first_row <= since <= row < @next_row
+
+  if not @have_changed() or row == 0 { return false }
+  since == row or @in_any_of(since, row) != @in_any_of(since, row - 1)
 }
 
 pub fn Names.forget_before(edit self, row: Size) {

@@ -26,6 +26,8 @@ test "it answers as a copy of each row's list would, and keeps only the changes"
   for first in first_row..rows.size {
     expect names.in_row(first) == rows[first]
     for last in first..rows.size {
+      is_added = [0, 1, 2].any(at => rows[last][at] and not rows[first..last].any(row => row[at]))
+      if first < last { expect names.adds_in(last, since: first) == is_added }
       expect names.in_any_of(first, last)
         == List.filled_by(3, channel => rows[first..last + 1].any(row => row[channel]))
     }

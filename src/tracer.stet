@@ -143,6 +143,13 @@ fn Piece.absorb(edit self, take tail: Piece) {
   crossing.join(edit @crossings, crossings)
 }
 
+// The channels that have been masked at any time since a ridge began, if the mask has changed.
+// `settled` leaves out those that came after its last light, and under `gap_rows` + 1 rows ago.
+// They can't be what it came out of, but may be why it went dark.
+pub data Masks { settled: List<Bool>, latest: List<Bool> }
+
+pub fn unchanged(_ridge: Ridge) -> Masks? { none }
+
 pub type Tracer {
   pub readonly settings: Settings,
   pub readonly downward: Int,
@@ -197,6 +204,7 @@ pub fn Tracer.advance(
   spans: [Span],
   is_masked: [Bool],
   is_busy: fn(Ridge) -> Bool,
+  masks_of: fn(Ridge) -> Masks? = unchanged,
 ) -> List<Ridge> {
   proved require every span in spans { span.row >= @first_row }
   claim @first_row == old @first_row and @given == old @given + spans
@@ -237,8 +245,8 @@ pub fn Tracer.advance(
     if take group is some(trail) { trails.push(trail) }
   }
 
-  ended = @hold(@keep_open(trails, row, is_masked, is_busy), is_masked)
-  ended + @release(row, is_masked.size)
+  ended = @hold(@keep_open(trails, row, is_masked, is_busy), is_masked, masks_of)
+  @hold_back(ended + @release(row, is_masked.size), row, masks_of)
 }
 
 spec fn Tracer.may_keep(self, trails: [Trail], groups: [Trail?]) -> Bool {
@@ -248,12 +256,17 @@ spec fn Tracer.may_keep(self, trails: [Trail], groups: [Trail?]) -> Bool {
 }
 
 // Ends every ridge that's still open, or is still behind a mask.
-pub fn Tracer.finish(edit self, ending: Ending, is_masked: [Bool]) -> List<Ridge> {
+pub fn Tracer.finish(
+  edit self,
+  ending: Ending,
+  is_masked: [Bool],
+  masks_of: fn(Ridge) -> Masks? = unchanged,
+) -> List<Ridge> {
   claim @first_row == old @first_row and @given == old @given and @is_empty()
   claim every ridge in result { @may_return(ridge) }
 
   open = replace(edit @trails, []).map(trail => trail.ridge.ended(ending))
-  ended = @hold(open, is_masked)
+  ended = @hold(open, is_masked, masks_of)
   ended + replace(edit @held, []).map(piece => {
     if piece.crossings.any(each => each.is_hidden()) {
       piece.ridge.ended(ending)
@@ -265,13 +278,23 @@ pub fn Tracer.finish(edit self, ending: Ending, is_masked: [Bool]) -> List<Ridge
 
 // Holds the ridges that are near a mask, joined to any pieces that they fit, and returns the
 // others.
-fn Tracer.hold(edit self, take ridges: List<Ridge>, is_masked: [Bool]) -> List<Ridge> {
+fn Tracer.hold(
+  edit self,
+  take ridges: List<Ridge>,
+  is_masked: [Bool],
+  masks_of: fn(Ridge) -> Masks?,
+) -> List<Ridge> {
   proved require every ridge in ridges { @may_return(ridge) }
   claim every ridge in result { @may_return(ridge) }
 
   var others = List<Ridge>()
   for ridge in take ridges {
-    crossings = crossing.find(ridge, is_masked, @downward, @settings)
+    var crossings = crossing.find(ridge, is_masked, @downward, @settings)
+    if masks_of(ridge) is some(masks) {
+      earlier = crossing.find(ridge, @with_held_masks(masks.settled), @downward, @settings)
+      crossing.overlay(edit crossings, earlier.filter(each => each.has_visit()))
+    }
+
     if crossings.is_empty() {
       others.push(ridge)
       continue
@@ -282,6 +305,54 @@ fn Tracer.hold(edit self, take ridges: List<Ridge>, is_masked: [Bool]) -> List<R
     @gather(edit piece, :head)
     @gather(edit piece, :tail)
     @held.push(piece)
+  }
+
+  others
+}
+
+// Adds the masks that held pieces are behind. One may be lifted long before its piece is seen
+// again.
+fn Tracer.with_held_masks(self, is_masked: [Bool]) -> List<Bool> {
+  var all = copy is_masked
+  for piece in @held {
+    for each in piece.crossings { each.keep_masked(edit all) }
+  }
+
+  all
+}
+
+// Looks again at where each held piece may come out, once more masks have settled.
+pub fn Tracer.widen_masks(edit self, masks_of: fn(Ridge) -> Masks?) {
+  claim @first_row == old @first_row and @given == old @given
+
+  for edit piece in @held {
+    masks = masks_of(piece.ridge) else continue
+    wider = crossing.find_hiding(piece.ridge, masks.settled, @downward, @settings)
+    crossing.overlay(edit piece.crossings, wider)
+  }
+}
+
+// Holds the ridges that may only have gone behind a new mask in this row or lately, and returns the
+// others.
+fn Tracer.hold_back(
+  edit self,
+  take ridges: List<Ridge>,
+  row: Size,
+  masks_of: fn(Ridge) -> Masks?,
+) -> List<Ridge> {
+  proved require every ridge in ridges { @may_return(ridge) }
+  claim every ridge in result { @may_return(ridge) }
+
+  var others = List<Ridge>()
+  for ridge in take ridges {
+    has_room = row - ridge.area.first_row + 1 < @settings.max_burst_rows
+    crossings = if has_room and masks_of(ridge) is some(masks) and masks.latest != masks.settled {
+      crossing.find_hiding(ridge, masks.latest, @downward, @settings)
+    } else {
+      []
+    }
+
+    if crossings.is_empty() { others.push(ridge) } else { @held.push(Piece { ridge, crossings }) }
   }
 
   others

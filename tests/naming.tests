@@ -1,5 +1,5 @@
 // Changes the named channels while a finder runs, in noiseless skies. Channel c is at 220 - c MHz,
-// and there are four rows a second.
+// and there are four rows a second. hosts/c/radar.c tries noisy skies.
 
 import ../burstfinder { Burst, Finder }
 import ../src/area { Area }

@@ -16,6 +16,7 @@ typedef struct {
   const char *title;
   bool (*is_lit)(int row, int channel, uint64_t *seed);
   size_t least_bursts;  // In each lap. This shows that the sky does what it's meant to.
+  bool is_renamed;      // Whether the named channels change before every row.
 } Sky;
 
 static bool is_swept(int row, int channel, int first_row, int rows_per_channel) {
@@ -85,6 +86,7 @@ static Usage watch_laps(burstfinder_Finder *finder, Sky sky, int laps) {
   for (int lap = 0; lap < laps; lap++) {
     uint64_t seed = 1;
     for (int row = 0; row < LAP_ROWS; row++) {
+      if (sky.is_renamed) burstfinder_Finder_name_channels(finder, (burstfinder_IntSlice){&(int64_t){24 + row % 12}, 1});
       float readings[CHANNELS];
       for (int channel = 0; channel < CHANNELS; channel++) readings[channel] = sky.is_lit(row, channel, &seed) ? 130 : 100;
       burstfinder_BurstList bursts = burstfinder_Finder_push(finder, (burstfinder_F32Slice){readings, CHANNELS}).ok;
@@ -117,11 +119,12 @@ static bool stays_level(Sky sky) {
 
 int main(void) {
   bool ok = true;
-  ok &= stays_level((Sky){"Bursts among specks", bursts_among_specks, 2});
-  ok &= stays_level((Sky){"Bursts that die behind a mask", bursts_that_die_behind_a_mask, 1});
-  ok &= stays_level((Sky){"An endless zigzag", endless_zigzag, 0});
-  ok &= stays_level((Sky){"Transmitters that come and go", transmitters_that_come_and_go, 1});
-  ok &= stays_level((Sky){"A long group", long_group, 2});
-  ok &= stays_level((Sky){"Dense spikes", dense_spikes, 0});
+  ok &= stays_level((Sky){"Bursts among specks", bursts_among_specks, 2, false});
+  ok &= stays_level((Sky){"Bursts that die behind a mask", bursts_that_die_behind_a_mask, 1, false});
+  ok &= stays_level((Sky){"An endless zigzag", endless_zigzag, 0, false});
+  ok &= stays_level((Sky){"Transmitters that come and go", transmitters_that_come_and_go, 1, false});
+  ok &= stays_level((Sky){"A long group", long_group, 2, false});
+  ok &= stays_level((Sky){"Dense spikes", dense_spikes, 0, false});
+  ok &= stays_level((Sky){"Bursts among names that keep changing", bursts_among_specks, 2, true});
   return !ok;
 }

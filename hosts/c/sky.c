@@ -26,7 +26,7 @@ void draw_sweep(double start, int high, int low, double drift_rate, double devia
   for (int mhz = high; mhz >= low; mhz--) draw_bell(mhz, start + (mhz - high) / drift_rate, deviation, peak);
 }
 
-static void keep(void *owner, burstfinder_BurstList bursts) {
+void add_found(void *owner, burstfinder_BurstList bursts) {
   Found *found = owner;
   for (size_t i = 0; i < bursts.size; i++, found->count++) {
     if (found->count >= MAX_BURSTS) continue;
@@ -57,11 +57,11 @@ Found watch(bool masks_fm_band) { return watch_band((Band){220, 21}, masks_fm_ba
 
 Found watch_band(Band band, bool masks_fm_band) {
   Found found = {0};
-  watch_each(band, masks_fm_band, keep, &found);
+  watch_each(band, masks_fm_band, add_found, &found);
   return found;
 }
 
-void watch_each(Band band, bool masks_fm_band, void (*take)(void *owner, burstfinder_BurstList), void *owner) {
+burstfinder_Finder finder_on(Band band, bool masks_fm_band) {
   double frequencies[CHANNELS];
   int64_t masked[CHANNELS];
   size_t masked_count = 0;
@@ -71,8 +71,12 @@ void watch_each(Band band, bool masks_fm_band, void (*take)(void *owner, burstfi
   }
 
   burstfinder_Settings settings = burstfinder_Settings_standard(row_seconds, 0.01);
-  burstfinder_Finder finder = burstfinder_Finder_new(
+  return burstfinder_Finder_new(
     (burstfinder_F64Slice){frequencies, CHANNELS}, (burstfinder_IntSlice){masked, masked_count}, &settings).ok;
+}
+
+void watch_each(Band band, bool masks_fm_band, void (*take)(void *owner, burstfinder_BurstList), void *owner) {
+  burstfinder_Finder finder = finder_on(band, masks_fm_band);
   for (int row = 0; row < row_count; row++) {
     take(owner, burstfinder_Finder_push(&finder, (burstfinder_F32Slice){sky[row], CHANNELS}).ok);
   }

@@ -33,10 +33,15 @@ typedef struct {
   bool is_listed[CHANNELS];  // Whether any burst lists each channel.
 } Found;
 
+// Adds some bursts to `owner`, which is a Found, and drops them.
+void add_found(void *owner, burstfinder_BurstList bursts);
+
 // The channels are evenly spaced, and the first is the highest. The FM band is 88 to 108 MHz.
 typedef struct { double high, low; } Band;
 
 double frequency_in(Band band, int channel);
+
+burstfinder_Finder finder_on(Band band, bool masks_fm_band);
 
 // Hands over what each push returns, and then what the flush does.
 void watch_each(Band band, bool masks_fm_band, void (*take)(void *owner, burstfinder_BurstList), void *owner);

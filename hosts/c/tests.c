@@ -80,6 +80,13 @@ static void test_bad_input_is_refused(void) {
   pushed = burstfinder_Finder_push(&finder, (burstfinder_F32Slice){row, 3});
   EXPECT(pushed.kind == burstfinder_BurstListOrBadRow_failed);
   EXPECT(pushed.failed.kind == burstfinder_BadRow_wrong_size);
+
+  int64_t named[] = {5, 6, -1};
+  burstfinder_NothingOrBadSetup given = burstfinder_Finder_name_channels(&finder, (burstfinder_IntSlice){named, 3});
+  EXPECT(given.kind == burstfinder_NothingOrBadSetup_failed);
+  EXPECT(given.failed.kind == burstfinder_BadSetup_no_such_channel && given.failed.no_such_channel == 6);
+  given = burstfinder_Finder_name_channels(&finder, (burstfinder_IntSlice){NULL, 0});
+  EXPECT(given.kind == burstfinder_NothingOrBadSetup_ok);
   burstfinder_drop_Finder(&finder);
 }
 

@@ -137,6 +137,10 @@ export fn Finder.new(frequencies: [F64], always_masked: [Int], settings: Setting
 // cutout's rows.
 export fn Finder.name_channels(edit self, channels: [Int]) fails BadSetup {
   claim fails == channels.any(channel => not 0 <= channel < @frequencies.size)
+  claim if channels.first_where(channel => not 0 <= channel < @frequencies.size) is some(first) {
+    fails BadSetup.no_such_channel(number) and number == first
+  }
+
   claim if fails { identical(self, old self) }
   claim if succeeds { @names_just(channels) }
   claim if (old self).names_just(channels) { identical(self, old self) }
@@ -261,6 +265,7 @@ fn Finder.trace_waiting(edit self, has_ended: Bool) -> List<Ridge> {
     @take_up_names()
     if not has_ended and @crackles.is_waiting(@mask.is_masked) { break }
     row = @crackles.next_row
+    @widen_masks(row)
     is_lit = @crackles.pop(@mask.is_masked)
     @masks = proof_only(@masks + [@mask.is_masked])
 
@@ -270,7 +275,6 @@ fn Finder.trace_waiting(edit self, has_ended: Bool) -> List<Ridge> {
       is_lit[channel] and @background.is_bright(readings[channel], channel)
     })
 
-    @widen_masks(row)
     downward = @tracer.downward
     ridges = @tracer.advance(
       row,
@@ -287,7 +291,6 @@ fn Finder.trace_waiting(edit self, has_ended: Bool) -> List<Ridge> {
 
 // Masks the channels that were named for the next row to be traced.
 fn Finder.take_up_names(edit self) {
-  proved require @crackles.next_row < @history.stream.size
   claim @mask.is_named == @names.stream[@crackles.next_row]
 
   is_named = @names.in_row(@crackles.next_row)
@@ -300,7 +303,7 @@ fn Finder.take_up_names(edit self) {
 
 // Has the tracer wait longer for what's behind a mask, if a row that widens that has just settled.
 fn Finder.widen_masks(edit self, now: Size) {
-  proved require now < @history.stream.size
+  claim @tracer.first_row == old @tracer.first_row and @tracer.given == old @tracer.given
 
   row = now - @settings.gap_rows - 1
   if row < @history.first_row or not @names.adds_in(row, since: @lead_in_start(row)) { return }
@@ -383,6 +386,12 @@ data Scene {
 }
 
 fn Finder.scene_of(self, whole: Ridge) -> Scene {
+  claim result.view.ridge.is_part_of(whole)
+  claim every channel in 0..@frequencies.size {
+    is_set(result.is_masked, channel)
+      or @was_unmasked_in(@lead_in_start(whole.area.first_row), whole.area.last_row, channel)
+  }
+
   is_still = not whole.standing.is_empty()
   is_ignored = ignored_for(whole, whole.area.last_row, @names, @history, @mask, @settings)
   trains = trains_near(whole.area, @cut, @history, @background, is_ignored, @frequencies)
@@ -415,8 +424,6 @@ fn ignored_for(
   mask: Mask,
   settings: Settings,
 ) -> List<Bool> {
-  proved require names.first_row <= history.first_row
-
   first_row = max(whole.area.first_row - settings.lead_in_rows, history.first_row)
   either(names.in_any_of(first_row, last_row), mask.is_spoiled)
 }
@@ -429,8 +436,6 @@ fn masks_of(
   mask: Mask,
   settings: Settings,
 ) -> Masks? {
-  proved require names.first_row <= history.first_row
-
   if not names.have_changed() { return none }
   settled_row = max(whole.area.last_row, now - settings.gap_rows - 1)
   Masks {

@@ -188,6 +188,7 @@ pub fn retrace(
   settings: Settings,
 ) -> List<Ridge> {
   claim every piece in result { piece.area.first_row >= whole.area.first_row }
+  claim every piece in result { piece.area.last_row <= whole.area.last_row }
   claim every piece in result {
     every span in piece.spans { is_clear_part(span, whole.spans, is_masked) }
   }

@@ -15,7 +15,7 @@ pub type Names {
   // Oldest first.
   terms: List<Term> = [],
   // The oldest row that's still remembered.
-  pub readonly first_row: ProofOnly<Size> = proof_only(0),
+  pub readonly first_row: Size = 0,
   // For every row that was ever pushed, the channels that were named.
   pub readonly stream: ProofOnly<List<List<Bool>>> = proof_only([]),
 }
@@ -53,7 +53,7 @@ pub fn Names.push(edit self) {
 }
 
 pub fn Names.in_row(self, row: Size) -> [Bool] {
-  proved require @first_row <= row < @next_row
+  require @first_row <= row < @next_row
   claim result == @stream[row]
 
   term = @terms.last_where(each => each.first_row <= row <= each.last_row)
@@ -63,8 +63,7 @@ pub fn Names.in_row(self, row: Size) -> [Bool] {
 
 // Says which channels were named in any of some rows. Both ends are included.
 pub fn Names.in_any_of(self, first_row: Size, last_row: Size) -> List<Bool> {
-  proved require @first_row <= first_row
-  require first_row <= last_row
+  require @first_row <= first_row <= last_row
   claim result.size == @latest.size
   claim every channel in 0..result.size {
     result[channel] == any row in first_row..last_row + 1 { @was_named(row, channel) }
@@ -98,7 +97,7 @@ pub fn Names.have_changed(self) -> Bool { @terms.size > 1 }
 
 // Says whether a row has a named channel that none of the rows from `since` had before it.
 pub fn Names.adds_in(self, row: Size, since: Size) -> Bool {
-  proved require @first_row <= since <= row < @next_row
+  require @first_row <= since <= row < @next_row
 
   if not @have_changed() or row == 0 { return false }
   since == row or @in_any_of(since, row) != @in_any_of(since, row - 1)
@@ -108,7 +107,7 @@ pub fn Names.forget_before(edit self, row: Size) {
   claim @first_row == max(old @first_row, row)
 
   @terms.remove_range(0, @terms.find_where(term => term.last_row >= row) else @terms.size)
-  @first_row = proof_only(max(@first_row, row))
+  @first_row = max(@first_row, row)
 }
 
 // Returns the channels that are set in one list or the other.

@@ -31,8 +31,13 @@ spec fn is_lit_during(burst: Burst, channel: Int, crackles: CrackleFilter) -> Bo
 
 // Says that a channel wasn't named or masked in any of a cutout's rows.
 spec fn Finder.was_unmasked(self, cut: Area, channel: Int) -> Bool {
-  every row in cut.first_row..cut.last_row + 1 {
-    not @names.was_named(row, channel) and not (row < @masks.size and is_set(@masks[row], channel))
+  @was_unmasked_in(cut.first_row, cut.last_row, channel)
+}
+
+spec fn Finder.was_unmasked_in(self, first_row: Int, last_row: Int, channel: Int) -> Bool {
+  every row in first_row..last_row + 1 {
+    not @names.was_named(row, channel)
+      and not (0 <= row < @masks.size and is_set(@masks[row], channel))
   }
 }
 
@@ -191,4 +196,19 @@ spec fn never_rises(mhz: [F64]) -> Bool {
   every later in 0..mhz.size {
     every at in 0..later + 1 { mhz[at] >= mhz[later] }
   }
+}
+
+// A finder that's given a list before its first row is the very one that's made with that list.
+pub fn naming_first_is_making(
+  frequencies: [F64],
+  made: [Int],
+  given: [Int],
+  settings: Settings,
+) -> ProofOnly<Bool> {
+  claim if succeeds { result }
+
+  var renamed = Finder.new(frequencies, made, settings)
+  renamed.name_channels(given)
+  fresh = Finder.new(frequencies, given, settings)
+  proof_only(identical(renamed, fresh))
 }

@@ -164,7 +164,9 @@ pub type Tracer {
   claim every piece in @held { @may_return(piece.ridge) }
 
 pub spec fn Tracer.may_return(self, ridge: Ridge) -> Bool {
-  ridge.area.first_row >= @first_row and every span in ridge.spans { @given.has(span) }
+  ridge.area.first_row >= @first_row
+    and (any span in @given { span.row >= ridge.area.last_row })
+    and every span in ridge.spans { @given.has(span) }
 }
 
 // Says that no ridge that it holds would be too long if it went on to this row.
@@ -324,6 +326,9 @@ fn Tracer.with_held_masks(self, is_masked: [Bool]) -> List<Bool> {
 // Looks again at where each held piece may come out, once more masks have settled.
 pub fn Tracer.widen_masks(edit self, masks_of: fn(Ridge) -> Masks?) {
   claim @first_row == old @first_row and @given == old @given
+  claim every row: Int {
+    if (old self).has_room_for(row) { @has_room_for(row) }
+  }
 
   for edit piece in @held {
     masks = masks_of(piece.ridge) else continue

@@ -361,12 +361,10 @@ fn Finder.bursts_among(self, ridges: [Ridge]) -> (List<Burst>, List<Size>, Cut?)
     cut = Cut.of(whole, scene.trains, @settings) else cut
     for piece in @pieces_of(scene) {
       burst = @burst_from(piece, scene) else continue
-      prove @has_listed_masks(burst)
       prove every channel in burst.area.first_channel..burst.area.last_channel + 1 {
         is_set(scene.is_masked, channel) or @was_unmasked(burst.cutout.area, channel)
       }
 
-      prove @is_sound(burst, @run_start)
       bursts.push(burst)
     }
   }

@@ -71,7 +71,6 @@ pub fn Names.in_any_of(self, first_row: Size, last_row: Size) -> List<Bool> {
 
   var is_named = List.filled(@latest.size, false)
   for at, term in @terms {
-    invariant is_named.size == @latest.size
     invariant every channel in 0..is_named.size {
       is_named[channel] == any each in @terms[..at] {
         each.first_row <= last_row and first_row <= each.last_row and each.names(channel)

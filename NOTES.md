@@ -4,6 +4,8 @@
 1. Should a burst that's going on when the list changes keep the channels that weren't named while it
    lit them? For now a channel that's named in any of its cutout's rows is listed, and hidden from all
    of the burst, as rules 4 and 20 ask. So naming nearly every channel, even for a row, loses it.
+   If just the channels that it has lit so far are named, that part is reported as a burst that had
+   ended, and the rest as another. Joining them, as rule 5 asks, would lose the first part.
 2. Should the background leave out a channel's readings while it's named? For now it learns them, as
    it always has. So if a band was filled for over half of the time, a burst can't be seen in it for
    most of a minute after the interference stops, named or not.
@@ -18,6 +20,7 @@
    Masked channels are listed beside it, and never blanked.
 5. A burst that crosses masked channels is reported once, and not in pieces, however faintly it comes
    out and whatever else lights the far side. Separate bursts that cross the same mask stay apart.
+   That holds while the named channels change too, within the limits in README.md.
 6. A row that's refused changes nothing.
 7. A burst isn't lost because others touch it, however long their group goes on, and the group's
    readings don't update the background.
@@ -145,7 +148,8 @@
   dead channel, but not three or more that are only low because a continuum stops short of the
   band's end. The mask is lifted once the background has forgotten the cause.
 - The finder judges its own masks again as soon as a new list holds, from the background that it has.
-- A list doesn't hide anything from a burst that had ended, even if that hasn't been reported yet.
+- A channel that's only named after a burst has ended isn't hidden from it, even if it hasn't been
+  reported yet. But one that has just gone dark beside a newly named band is waited for behind that.
 - Bursts that other light joined, such as a transmitter, all list the masks since the first one's
   lead-in began, and the channels that were named until that light ended. So one may list a channel
   that was only masked before its own cutout, or only named after it.

@@ -25,7 +25,8 @@ three crackles and two bursts. It saves each cutout in the folder as a PGM pictu
 
 ## Call it
 
-This reads rows of 200 floats from its standard input. Build it like the recorder.
+This reads rows of 200 floats from its standard input, and masks a radar's channels for the second
+hour. Build it like the recorder.
 
 ```c
 #include <stdio.h>
@@ -55,8 +56,20 @@ int main(void) {
     burstfinder_Finder_new((burstfinder_F64Slice){mhz, 200}, always_masked, &settings);
   if (made.kind != burstfinder_FinderOrBadSetup_ok) return 1;
 
+  int64_t radar[20];
+  for (int i = 0; i < 20; i++) radar[i] = 100 + i;
+
   float row[200];
-  while (fread(row, sizeof row, 1, stdin) == 1) {
+  for (long count = 0; fread(row, sizeof row, 1, stdin) == 1; count++) {
+    // Each list replaces the last one whole, from the next row on. An empty one names nothing.
+    if (count == 14400 || count == 28800) {
+      burstfinder_IntSlice named = {radar, count == 14400 ? 20 : 0};
+      burstfinder_NothingOrBadSetup given = burstfinder_Finder_name_channels(&made.ok, named);
+      if (given.kind != burstfinder_NothingOrBadSetup_ok) {
+        fprintf(stderr, "There's no channel %lld.\n", (long long)given.failed.no_such_channel);
+      }
+    }
+
     burstfinder_BurstListOrBadRow pushed =
       burstfinder_Finder_push(&made.ok, (burstfinder_F32Slice){row, 200});
     if (pushed.kind == burstfinder_BurstListOrBadRow_ok) {
@@ -83,6 +96,11 @@ dist/c/burstfinder.h describes each setting, and each field of a burst, a peak a
 - **If your readings are whole numbers, give 1 as the least noise.**
 - **Name any band of interference that's over six channels wide** in `always_masked`. The finder
   compares a channel with its neighbors, so it can miss a wide band.
+- **`name_channels` replaces that list while the finder runs.** Give it every channel that's to stay
+  named. It isn't a flush, and a list that's refused changes nothing. A burst lists each channel that
+  was named in any row of its cutout, and has no points there, so a channel is only back in full for
+  bursts that begin ten seconds after it's freed. If a band was filled for over half of the time, keep
+  it named for a minute more, while the background forgets it.
 - **A burst is yours,** with its cutout and its tracks, and outlives the finder. Use a finder from
   one thread at a time.
 - **A push takes about 50 ns a reading on average.** Some do a lot more than others, up to 0.3 s at
@@ -99,10 +117,13 @@ dist/c/burstfinder.h describes each setting, and each field of a burst, a peak a
   spikes in 4% to 40% and up to half of the channels named, the worst sky took 11 to 19 s, from run
   to run, and the most memory was about 320 MB. At 200 channels it was 0.2 s. Those are
   measurements, and not bounds.
+- **A list that differs from the last slows the next few pushes.** That was 2 ms in all at 4,096
+  channels. Among dense spikes, one that named new channels took up to 0.7 s there. At 200 channels,
+  naming a new one before every row took 7 ms a row among them, and 0.1 ms in a quiet sky.
 - **Running out of memory ends the process,** unless you make the calls inside `burstfinder_TRY`.
 
 ## What's proved
-These hold for every push and flush that returns. None says that a burst is ever found.
+These hold for every call that returns. None says that a burst is ever found.
 - Every burst that's reported has at least `min_channels` channels, which is never under three, that
   each had a reading over the threshold during it, and weren't named or masked in its cutout's rows.
   It lasts at least three rows, and has a negative drift rate. So one channel or one instant is
@@ -113,10 +134,17 @@ These hold for every push and flush that returns. None says that a burst is ever
 - A cutout holds, bit for bit, the readings that were pushed for the burst's channels, masked or
   not. It runs from `lead_in_rows` before the burst, or from the start or the last flush if that's
   later, to the burst's last row.
-- A burst lists, in order, each of its cutout's channels that you named or that was masked in any of
-  the cutout's rows, and no channel outside the cutout. It lists any other just when interference was
+- A burst lists, in order, each of its cutout's channels that was named or masked in any of the
+  cutout's rows, and no channel outside the cutout. It lists any other just when interference was
   found to hide the burst there, or a transmitter was found there. Finding those is only tested, so a
-  cutout can hold interference that isn't listed.
+  cutout can hold interference that isn't listed. So is that a channel stops being listed once it's
+  no longer named.
+- A list that's accepted names just its own channels, from the next row that's pushed until the next
+  list. It changes nothing else, so of several between two rows only the last counts. One that names
+  the same channels as now changes nothing at all. One that's given before the first row leaves the
+  very finder that would have been made with it.
+- A list is refused just when it has a number that's no channel. The refusal gives the first, and
+  nothing changes.
 - A burst's levels and noises are the finder's own for its cutout's channels, from just before the
   push or flush that reports it. No row from the burst's first on had been learned by then.
 - A peak or a point is one of the cutout's readings, with its channel's frequency, and its strength
@@ -153,7 +181,8 @@ Indexes and sums that aren't proved safe are checked at run time, where a slip w
 | any_tracks.sh | Tracks of drawn bursts of twelve kinds. slow/all_tracks.sh tries more seeds of both |
 | patches.sh | Patchy slow bursts, alone and with others. slow/all_patches.sh tries more seeds |
 | slow_rows.sh | Fast bursts and crackles when rows come slowly. slow/all_slow_rows.sh tries more seeds |
-| memory.sh | That the heap stays level over 300,000 rows of each of six busy skies |
+| radar.sh | A radar that's named while it's on, and lists that change during a burst |
+| memory.sh | That the heap stays level over 300,000 rows of each of seven busy skies |
 | load.sh | The slowest push among dense spikes and masks. slow/worst_load.sh tries a worse sky |
 
 The tests and some random trials showed these limits, at four rows a second:
@@ -242,6 +271,17 @@ The tests and some random trials showed these limits, at four rows a second:
   300 in 25 minutes.
 - A burst that lights half of the band at once, for no more than two rows a channel, is taken for a
   crackle. One that's so thin and slow that it goes dark between channels needs a larger `gap_rows`.
+
+Changing the named channels has these limits:
+- A burst came back whole in all but 1 of 2,000 runs in which the list changed up to five times while
+  it fell, with each band ten channels or more from its ends.
+- It may come back in two pieces if every channel that it has lit so far is named, or if a band that
+  it's in or behind is widened to the receiver's end and then freed. It's lost if under
+  `min_channels` of its channels stay unnamed through all of its cutout's rows.
+- Bursts that other light joins, such as a transmitter or a continuum, list whatever was named from
+  the first one's lead-in until that light ended.
+- The background learns a named channel like any other. When a steady band of 20 channels was freed
+  just as it went off, a burst that got there within 55 s was usually split in two.
 
 At other rates of rows, a fast burst has these limits:
 - It has to add 30 times the noise, take four rows to fall, and be over the threshold for three rows

@@ -123,42 +123,53 @@ dist/c/burstfinder.h describes each setting, and each field of a burst, a peak a
 - **Running out of memory ends the process,** unless you make the calls inside `burstfinder_TRY`.
 
 ## What's proved
-These hold for every call that returns. None says that a burst is ever found.
-- Every burst that's reported has at least `min_channels` channels, which is never under three, that
-  each had a reading over the threshold during it, and weren't named or masked in its cutout's rows.
-  It lasts at least three rows, and has a negative drift rate. So one channel or one instant is
-  never a burst. The background that a reading is compared with is only tested, and so is that a
-  burst's extent and rate match the sky.
+These hold for every call that returns. None says that a burst is ever found, or that one that's
+reported is real. Light that doesn't fall can meet them all.
+
+Bursts and cutouts:
+- A burst lasts at least three rows. It has a reading over the threshold in each of `min_channels`
+  channels (never under three) that weren't named or masked in its cutout's rows. So one channel
+  alone, or one instant alone, is never a burst. The background that readings are compared with is
+  only tested.
 - A burst's duration is its number of rows times `row_seconds`. Its high and low frequencies are the
   highest and lowest of its area's channels.
 - A cutout holds, bit for bit, the readings that were pushed for the burst's channels, masked or
   not. It runs from `lead_in_rows` before the burst, or from the start or the last flush if that's
   later, to the burst's last row.
 - A burst lists, in order, each of its cutout's channels that was named or masked in any of the
-  cutout's rows, and no channel outside the cutout. It lists any other just when interference was
-  found to hide the burst there, or a transmitter was found there. Finding those is only tested, so a
-  cutout can hold interference that isn't listed. So is that a channel stops being listed once it's
-  no longer named.
-- A list that's accepted names just its own channels, from the next row that's pushed until the next
-  list. It changes nothing else, so of several between two rows only the last counts. One that names
-  the same channels as now changes nothing at all. One that's given before the first row leaves the
-  very finder that would have been made with it.
-- A list is refused just when it has a number that's no channel. The refusal gives the first, and
-  nothing changes.
-- A burst's levels and noises are the finder's own for its cutout's channels, from just before the
-  push or flush that reports it. No row from the burst's first on had been learned by then.
+  cutout's rows, and no channel outside the cutout. It also lists those in which interference was
+  found, but finding that is only tested. So a cutout can hold interference that isn't listed.
+- No reading in a reported burst's rectangle is ever learned as background, either before it's
+  reported or after.
+
+Measurements:
+- A burst's levels and noises are the ones that the finder had for those channels just before it
+  reported the burst. It had only learned from rows before the burst began.
 - A peak or a point is one of the cutout's readings, with its channel's frequency, and its strength
   is exactly that reading less the level given. It's inside the burst's area and in no listed
   channel, which is checked on every call. That it's the right reading is only tested.
-- A track has at least `min_channels` points. Its rate is negative, and so is any rate at a
-  frequency. That those are the least-squares lines' is only tested.
-- No reading in a reported burst's rectangle is ever added to what the background is learned from,
-  either before it's reported or after.
-- A row is refused just when it has the wrong size, a NaN or an infinity, and then nothing changes.
-- At most `max_burst_rows` + `lead_in_rows` + 2 rows are kept, plus those of one second. No open or
-  waiting ridge began more than `max_burst_rows` before the next row to be traced. The background
-  keeps at most `background_rows` readings a channel, and lets go of a burst once its rows have gone
-  by. That the memory as a whole doesn't grow is only tested.
+- A track has at least `min_channels` points.
+- Every rate is negative, whether it's a burst's, a track's, or a track's at a frequency. That a rate
+  or an area matches the sky is only tested, and so is that a track's rates are least-squares fits.
+
+Rows and lists:
+- A row is refused just when it has the wrong size, a NaN or an infinity. Then nothing changes.
+- A list is refused just when it has a number that's no channel. The refusal gives the first such
+  number, and nothing changes.
+- A list that's accepted names just its own channels, from the next row that's pushed until the next
+  list. Of several between two rows, only the last counts.
+- A list that names the same channels as are named now changes nothing. One that's given before the
+  first row leaves the same finder as if it had been made with that list.
+
+It isn't proved that a clean channel stays unlisted, or that a name only affects the bursts in whose
+rows it held. If a transmitter or a continuum touches a burst, channels that were named well before or
+after it can be listed and hidden from it. That can lose the burst.
+
+Memory:
+- The finder keeps at most `max_burst_rows` + `lead_in_rows` + 2 rows, plus those of one second. It
+  follows no ridge for more than `max_burst_rows`.
+- The background keeps at most `background_rows` readings a channel, and forgets a burst once it has
+  learned past that burst's rows. That the memory as a whole doesn't grow is only tested.
 
 ## What's only tested
 Finding the bursts is only tested, and on simulated skies, never on a real receiver's data. That

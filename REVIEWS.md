@@ -78,3 +78,74 @@ README.md or NOTES.md names each of these. I tried them, and they could hurt.
   the noise added false bursts or widened the real one in 15 of 100.
 - At 4,096 channels, with every sixth one named and spikes in 7% of the readings, 900 rows took 1 s.
   Naming a different extra channel before each row made that 41 s.
+
+## 2027-01-09, second review, at 8168ef3
+I called the built library from C, with the same sky and terms as above, and looked where that review
+didn't. *The fast burst* is a bell curve in channels 20 to 179, with a height of 30, a deviation of 2
+rows and its peak at row 1,000 + (c - 20) / 10. Alone, it has one track and falls at 40 MHz/s.
+
+These came out right: each setting varied alone; 1 to 1,000 rows a second; sloping, rippled,
+logarithmic and padded receivers; readings scaled by 1e-30 to 1e30; correlated, skewed and rounded
+noise; blinking transmitters; harmonics; U bursts; bursts of 24 and 40 minutes; and flashes that don't
+drift. None of 6,000 bursts that crossed a transmitter was lost or split, nor any of 8,000 lone ones
+with a random shape and mask. The order and rates of 7,890 tracks, and `rate_at`, matched a separate
+check. Nothing panicked.
+
+### Bugs, worst first
+1. **A burst is lost if something that rises crosses it.**
+   - Input: 2,000 rows, with the fast burst. From row 612 on, add 50 to channel 199 - (r - 612) / 4 in
+     each row r, rounding the quotient down. That's a sounder, one channel wide, that climbs at 1 MHz/s.
+   - Right: a burst at -40 MHz/s, as it gives without the sounder, which alone gives nothing. The burst
+     meets rule 28, and rules 7 and 24 don't let what touches it lose it. README.md has no such limit.
+   - Got: nothing, in 100 of 100 seeds, without noise, and with the burst at a height of 3,000. With 1
+     to 8 rows a channel and the crossing anywhere, 775 of 1,000 were lost.
+   - A rising burst does it too. A sweep at row 1,000 was lost in 81 of 100, and without noise, when it
+     met a sweep at row 900 that was mirrored, with channel 199 - c for c.
+2. **Making a thin, lopsided burst brighter loses its track, and gives it a wrong peak.**
+   - Input: 2,000 rows without noise. Let x be r - 700 - 5(c - 20). Add 300 exp(-x²/2) to channels 20
+     to 179 up to x = 0, and 300 exp(-x/2) after that.
+   - Right: a peak of 300 at row 700, and a track of 160 points (rules 22, 24 and 25). At a height of
+     30 it gives that track, and a peak of 30. Each channel has the same top, so none is a lone spike.
+   - Got: a peak of 182 at row 699, and no track. With noise, 100 of 100 had no track. So it was at four
+     rows a channel, and with the burst twice as wide in time.
+3. **One dark row in a fast burst gives it two tracks, both with wrong rates.**
+   - Input: 1,600 rows, with the fast burst. Every reading of row 1,008 is 0, as from a recorder that
+     drops a row. A ridge may skip two.
+   - Right: one track at about -40 MHz/s (rules 24 and 25). It's one burst, and is reported as one.
+   - Got: two tracks of about 110 points, at about -60 MHz/s. The count was wrong in 100 of 100
+     seeds, and without noise. It's the same if that row has just the background, or is only dimmed to 80%.
+   - A burst at -80 MHz/s, with a deviation of 4 rows and zeros in row 1,004, got -833 and -808.
+4. **With fast rows, a faint continuum stalls one push for minutes.**
+   - Input: 1,024 channels, and the standard settings for 100 rows a second. There are 40,000 rows,
+     with 5 added to every channel from row 10,000 on.
+   - Right: seconds. With 30 added instead, the slowest push takes 1.5 s. README.md's figure for a
+     continuum is 0.8 s, at 4,096 channels and four rows a second, and it doesn't warn of this.
+   - Got: no burst, which is right, but one push took 103 s of processor time. At 200 channels it took
+     1.4, 5.4 and 20 s at 25, 50 and 100 rows a second. At 1,000, with 3 added, it took 209 s.
+5. **A burst has no track if the receiver repeats each frequency.**
+   - Input: 1,900 rows. Channel c is at 220 - 4(c / 4) MHz, rounding the quotient down. Each has a bell
+     curve with a height of 30, a deviation of 3 rows and its peak at row 820 less its frequency.
+   - Right: one track at -4 MHz/s (rule 24). Equal neighbors are allowed, and the same sky gives that
+     track on a receiver of 50 channels that has each frequency once.
+   - Got: the burst with no track, in 100 of 100 seeds and without noise. So it was with frequencies in
+     pairs, at -1 MHz/s with a deviation of 4 rows. Padding only one end of the row did no harm.
+6. **A slow burst has no track if regular crackles keep step with it.** This needs a close match.
+   - Input: 3,200 rows. Channels 20 to 179 have a bell curve with a height of 30, a deviation of 16
+     rows and its peak at row 1,500 + 6(c - 20). After row 1,400, every sixth row has 100 added.
+   - Right: one track, which goes on across crackles (rules 24 and 25). It has one at 5.75 or 6.25 rows
+     a channel.
+   - Got: none, in 20 of 20 seeds. So it was with 4, 5 or 10 in place of both sixes.
+
+### Known gaps, for the owner to decide
+These are new since the list above, and could hurt. The last isn't named in README.md or NOTES.md, but
+an owner could want it either way.
+- A minute of a calibration source (50 on every channel) lost a fast burst that came 10 s after it, in
+  85 of 100. A drop of 30 in the gain, 10 s before a sweep, left that whole in none of 100.
+- A transmitter on four channels for 73 s (100 on 77 to 80, in rows 850 to 1,140) isn't listed by the
+  sweep at row 1,000. That then begins 37 s early, and has a peak of 131 where its own is 30.
+- Thirteen dead channels side by side split a sweep in two, in 100 of 100, and neither part lists
+  anything. Ten are masked. Three that die 12 s before the sweep split it too.
+- A burst that's under way when the first minute ends is reported from there on, with no sign that its
+  start is missing. A sweep at row 100 came back as channels 158 to 179.
+- A receiver whose frequencies skip a band splits a burst there. Skipping 20 MHz, as for FM radio, split
+  one at -4 MHz/s in 100 of 100. Named channels in that band would have kept it whole.
